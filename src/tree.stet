@@ -1,0 +1,157 @@
+// Named things, each of which may be under another. It holds the regions, where "under" means
+// inside, and the tunes, where it means derived from.
+import unicode
+
+// A position in a tree. A node's parent always comes before it, so there are no loops.
+pub type Node = Size
+
+pub type Tree {
+  pub readonly parents: List<Node?> = [],
+  names: List<Text> = [],
+  by_key: Map<Text, Node> = Map(),
+}
+  claim every node in 0..@parents.size {
+    if @parents[node] is some(parent) { parent < node }
+  }
+
+pub fn Tree.new() -> Tree { Tree {} }
+
+pub fn Tree.add(edit self, name: Str, parent: Node?) -> Node {
+  require if parent is some(above) { above < @parents.size }
+
+  node = @parents.size
+  @parents.push(parent)
+  @names.push(name)
+  @by_key[unicode.name_key(name)] = node
+  node
+}
+
+// Ignores case, and spaces at either end.
+pub fn Tree.find(self, name: Str) -> Node? { @by_key.get(unicode.name_key(name)) }
+
+pub fn Tree.name(self, node: Node) -> Str { @names[node] }
+
+pub fn Tree.size(self) -> Size { @parents.size }
+
+// A node is within itself, and within whatever its parent is within.
+pub spec fn is_within(parents: [Node?], node: Int, top: Int) -> Bool {
+  decreases max(node, 0)
+
+  if node == top { return true }
+  0 <= node < parents.size
+    and parents[node] is some(parent)
+    and parent < node
+    and is_within(parents, parent, top)
+}
+
+pub fn Tree.includes(self, top: Node, node: Node) -> Bool {
+  claim result == is_within(@parents, node, top)
+
+  var at = node
+  while at != top {
+    invariant is_within(@parents, at, top) == is_within(@parents, node, top)
+
+    at = @parents[at] else return false
+  }
+
+  true
+}
+
+// Whether some node is within both.
+pub fn Tree.overlap(self, a: Node, b: Node) -> Bool {
+  claim result == any node: Node {
+    is_within(@parents, node, a) and is_within(@parents, node, b)
+  }
+
+  prove is_within(@parents, a, a) and is_within(@parents, b, b)
+  prove every node: Node {
+    if is_within(@parents, node, a) and is_within(@parents, node, b) {
+      is_within(@parents, a, b) or is_within(@parents, b, a)
+    }
+  } by {
+    ancestors_form_a_line(@parents, node, a, b)
+  }
+
+  @includes(a, b) or @includes(b, a)
+}
+
+proof fn ancestors_form_a_line(parents: [Node?], node: Int, a: Int, b: Int) {
+  claim if is_within(parents, node, a) and is_within(parents, node, b) {
+    is_within(parents, a, b) or is_within(parents, b, a)
+  }
+
+  decreases max(node, 0)
+
+  if 0 <= node < parents.size and parents[node] is some(parent) and parent < node {
+    ancestors_form_a_line(parents, parent, a, b)
+  }
+}
+
+pub spec fn root_of(parents: [Node?], node: Int) -> Int {
+  decreases max(node, 0)
+
+  if 0 <= node < parents.size and parents[node] is some(parent) and parent < node {
+    root_of(parents, parent)
+  } else {
+    node
+  }
+}
+
+pub fn Tree.root(self, node: Node) -> Node {
+  claim result == root_of(@parents, node)
+
+  var at = node
+  while @parents[at] is some(parent) {
+    invariant root_of(@parents, at) == root_of(@parents, node)
+
+    at = parent
+  }
+
+  at
+}
+
+// So comparing roots misses no relative, however distant.
+pub proof fn descendants_share_the_root(parents: [Node?], node: Int, ancestor: Int) {
+  claim if is_within(parents, node, ancestor) {
+    root_of(parents, node) == root_of(parents, ancestor)
+  }
+
+  decreases max(node, 0)
+
+  if 0 <= node < parents.size and parents[node] is some(parent) and parent < node {
+    descendants_share_the_root(parents, parent, ancestor)
+  }
+}
+
+// Returns `top` and all that's under it, with each node followed by its own descendants.
+pub fn Tree.subtree(self, top: Node) -> List<Node> {
+  var children = Map<Node, List<Node>>()
+  for node, parent in reverse @parents {
+    if parent is some(above) { children.get_or_insert(above, []).push(node) }
+  }
+
+  var found = List<Node>(), pending: List<Node> = [top]
+  while pending.pop() is some(node) {
+    found.push(node)
+    if children.get(node) is some(below) { pending.extend(below) }
+  }
+
+  found
+}
+
+// Returns the nodes that aren't under another of them, once each and in the tree's order.
+pub fn Tree.outermost(self, nodes: [Node]) -> List<Node> {
+  chosen = Set.of(nodes)
+  chosen.keys().filter(node => not @ancestors(node).any(above => chosen.has(above))).sorted()
+}
+
+// Returns the node's parent, its grandparent and so on.
+pub fn Tree.ancestors(self, node: Node) -> List<Node> {
+  var found = List<Node>(), at = node
+  while @parents[at] is some(parent) {
+    found.push(parent)
+    at = parent
+  }
+
+  found
+}
