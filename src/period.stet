@@ -1,0 +1,60 @@
+// Runs of whole days.
+import time { Date }
+
+pub type Day = time.DayNumber
+
+// The last day of a licence that has no end, which is 9999-12-31.
+pub const end_of_time = 2_932_896
+
+// Both ends are included.
+pub data Period { first: Day, last: Day } where first <= last
+
+pub fn Period.overlaps(self, other: Period) -> Bool {
+  @first <= other.last and other.first <= @last
+}
+
+pub fn Period.includes(self, other: Period) -> Bool {
+  @first <= other.first and other.last <= @last
+}
+
+pub fn Period.day_count(self) -> Int { @last - @first + 1 }
+
+// Returns the runs of days that none of `taken` touches, earliest first.
+pub fn Period.without(self, taken: [Period]) -> List<Period> {
+  var free = List<Period>(), next: Int = @first
+  for busy in taken.filter(busy => @overlaps(busy)).sorted_by(busy => busy.first) {
+    if next < busy.first { free.push(Period { first: next, last: busy.first - 1 }) }
+    next = max(next, busy.last + 1)
+  }
+
+  if next <= @last { free.push(Period { first: next, last: @last }) }
+  free
+}
+
+pub fn day_text(day: Day) -> Text {
+  if day == end_of_time { "forever" } else { "{Date.from_day_number(day)}" }
+}
+
+pub fn Period.describe(self) -> Text {
+  if @last == end_of_time { return "from {day_text(@first)}, with no end" }
+  "{day_text(@first)} to {day_text(@last)}"
+}
+
+pub table Unreadable | message: Str {
+  start              | "the start has to be a date such as 2027-03-01"
+  end                | "the end has to be a date such as 2027-12-31, or forever"
+  backwards          | "the end is before the start"
+}
+
+pub fn Period.parse(start: Str, end: Str) -> Period {
+  first = parse_day(start) else fail Unreadable.start
+  last = parse_day(end) else fail Unreadable.end
+  if first == end_of_time { fail Unreadable.start }
+  if last < first { fail Unreadable.backwards }
+  Period { first, last }
+}
+
+fn parse_day(text: Str) -> Day? {
+  if text.trim().equals_no_case_ascii("forever") { return end_of_time }
+  (try Date.parse(text.trim())).day_number()
+}
