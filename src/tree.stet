@@ -87,6 +87,28 @@ proof fn ancestors_form_a_line(parents: [Node?], node: Int, a: Int, b: Int) {
   }
 }
 
+pub proof fn within_is_transitive(parents: [Node?]) {
+  claim every node: Int, middle: Int, top: Int {
+    if is_within(parents, node, middle) and is_within(parents, middle, top) {
+      is_within(parents, node, top)
+    }
+  } by {
+    chain(parents, node, middle, top)
+  }
+}
+
+proof fn chain(parents: [Node?], node: Int, middle: Int, top: Int) {
+  claim if is_within(parents, node, middle) and is_within(parents, middle, top) {
+    is_within(parents, node, top)
+  }
+
+  decreases max(node, 0)
+
+  if 0 <= node < parents.size and parents[node] is some(parent) and parent < node {
+    chain(parents, parent, middle, top)
+  }
+}
+
 pub spec fn root_of(parents: [Node?], node: Int) -> Int {
   decreases max(node, 0)
 

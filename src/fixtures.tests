@@ -1,0 +1,93 @@
+// A small jingle house for tests, and a plain model of the spec that shares no code with the
+// program.
+import ./period { Period }
+import ./register { Grant, Register }
+import ./terms { Catalog, Client, Terms }
+import ./tree { Tree }
+
+// The cases are in the order of their nodes. `contains` is written out by hand, for the model.
+pub table Region | parent: Size? | contains: Str {
+  world          | none          | "world europe asia france spain paris"
+  europe         | 0             | "europe france spain paris"
+  asia           | 0             | "asia"
+  france         | 1             | "france paris"
+  spain          | 1             | "spain"
+  paris          | 3             | "paris"
+}
+
+pub table Tune | parent: Size? | family: Str {
+  sunrise      | none          | "sunrise"
+  bossa        | 0             | "sunrise"
+  brass        | 0             | "sunrise"
+  sting        | 1             | "sunrise"
+  polka        | none          | "polka"
+}
+
+pub type Industry = banking | cars
+pub type Buyer = ann | bo | cy
+
+pub const last_day = 9
+pub type SmallDay = Int where 0 <= it <= last_day
+
+// Terms from so few choices that generated ones often meet. The two days can be in either order.
+pub data Deal {
+  buyer: Buyer = :ann,
+  tune: Tune = :sunrise,
+  industry: Industry = :banking,
+  region: Region = :europe,
+  also: Region? = none,
+  days: (SmallDay, SmallDay) = (0, last_day),
+  is_exclusive: Bool = true,
+}
+
+pub fn small_catalog() -> Catalog {
+  var catalog = Catalog { tunes: Tree.new(), regions: Tree.new(), industries: Tree.new() }
+  for tune in Tune.all { _ = catalog.tunes.add(tune.name, tune.parent) }
+  for region in Region.all { _ = catalog.regions.add(region.name, region.parent) }
+  for industry in Industry.all { _ = catalog.industries.add(industry.name, none) }
+  catalog
+}
+
+pub fn Deal.terms(self) -> Terms {
+  var regions: List<Size> = [Int(@region)]
+  if @also is some(other) { regions.push(Int(other)) }
+  Terms {
+    client: Client(@buyer.name),
+    tune: Int(@tune),
+    industry: Int(@industry),
+    regions: small_catalog().regions.outermost(regions),
+    days: Period { first: min(@days.0, @days.1), last: max(@days.0, @days.1) },
+    is_exclusive: @is_exclusive,
+  }
+}
+
+// Leaves out each deal that an earlier one blocks.
+pub fn register_of(deals: [Deal]) -> Register {
+  var register = Register.new(small_catalog())
+  for index, deal in deals {
+    register.add(Grant { id: "C{index}", terms: deal.terms() }) catch _ {}
+  }
+
+  register
+}
+
+// Lists every place and day that the terms cover.
+pub fn places_and_days(terms: Terms) -> List<(Region, Int)> {
+  var covered = List<(Region, Int)>()
+  for place in Region.all {
+    if terms.regions.any(region => Region.all[region].contains.words().has(place.name)) {
+      for day in terms.days.first..=terms.days.last { covered.push((place, day)) }
+    }
+  }
+
+  covered
+}
+
+pub fn breaks_a_promise(a: Terms, b: Terms) -> Bool {
+  theirs = places_and_days(b)
+  a.client.name != b.client.name
+    and (a.is_exclusive or b.is_exclusive)
+    and Tune.all[a.tune].family == Tune.all[b.tune].family
+    and a.industry == b.industry
+    and places_and_days(a).any(ours => theirs.has(ours))
+}

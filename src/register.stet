@@ -1,0 +1,46 @@
+// Every licence that has been given. Nothing gets in without being checked against the rest.
+import ./terms { Catalog, Terms, is_double_booked }
+
+// `id` is a contract's, or that of the request that was granted.
+pub data Grant { id: Text, terms: Terms }
+
+pub type Register { pub readonly catalog: Catalog, pub readonly grants: List<Grant> = [] }
+  // An exclusive grant never overlaps another client's grant.
+  claim every a in @grants {
+    every b in @grants { not is_double_booked(@catalog, a.terms, b.terms) }
+  }
+
+// These grants are in the way.
+pub data Blocked { by: List<Grant> }
+
+pub fn Register.new(catalog: Catalog) -> Register { Register { catalog } }
+
+pub spec fn is_clear(register: Register, terms: Terms) -> Bool {
+  every grant in register.grants { not is_double_booked(register.catalog, terms, grant.terms) }
+}
+
+// Returns the grants that can't stand beside these terms. This is the one check that contracts,
+// requests, offers and trims all go through.
+pub fn Register.blockers(self, terms: Terms) -> List<Grant> {
+  claim every grant in @grants {
+    if is_double_booked(@catalog, terms, grant.terms) { result.has(grant) }
+  }
+
+  claim every grant in result {
+    @grants.has(grant) and is_double_booked(@catalog, terms, grant.terms)
+  }
+
+  claim result.is_empty() == is_clear(self, terms)
+
+  @grants.filter(grant => @catalog.clash(terms, grant.terms))
+}
+
+pub fn Register.add(edit self, grant: Grant) {
+  claim succeeds == is_clear(old self, grant.terms)
+  claim @grants == if succeeds { old @grants + [grant] } else { old @grants }
+  claim identical(@catalog, old @catalog)
+
+  by = @blockers(grant.terms)
+  if not by.is_empty() { fail Blocked { by } }
+  @grants.push(grant)
+}
