@@ -1,0 +1,80 @@
+import ./fixtures { Deal, Region, breaks_a_promise, places_and_days, register_of }
+
+// Bo asks for sole use in Europe on days 0 to 9.
+const request = Deal { buyer: :bo }
+
+fn offered(promises: [Deal], asked: Deal = request) -> List<Text> {
+  register = register_of(promises)
+  find(register, asked.terms()).map(offer => {
+    regions = register.catalog.region_names(offer.regions)
+    "{concession_labels(offer, asked.terms())}: {regions} {offer.days.first}-{offer.days.last}"
+  })
+}
+
+test "a free request needs no offers, and a taken one has none" {
+  expect offered([]) == [] and offered([Deal { region: :world }]) == []
+}
+
+test "a promise that runs out gives a later start, or the other regions at once" {
+  expect offered([Deal { region: :france, days: (0, 3) }])
+    == ["fewer regions: spain 0-9", "later start: europe 4-9"]
+}
+
+test "a promise in the middle leaves both sides, the longer first" {
+  expect offered([Deal { days: (2, 5) }]) == ["later start: europe 6-9", "earlier end: europe 0-1"]
+}
+
+test "a promise in one city rules out every region around it" {
+  expect offered([Deal { region: :paris }], Deal { ..request, region: :world })
+    == ["fewer regions: asia; spain 0-9"]
+}
+
+test "another client's shared use leaves shared use" {
+  expect offered([Deal { is_exclusive: false }]) == ["not exclusive: europe 0-9"]
+}
+
+test "dates and regions are both narrowed when neither is enough" {
+  expect offered([Deal { region: :france }, Deal { region: :spain, days: (0, 4) }])
+    == ["later start, fewer regions: spain 5-9"]
+}
+
+test "two regions are offered together for the days when both are free" {
+  promises = [Deal { region: :asia, days: (0, 1) }, Deal { region: :spain, days: (8, 9) }]
+  expect offered(promises, Deal { ..request, region: :asia, also: :spain })
+    .has("later start, earlier end: asia; spain 2-7")
+}
+
+fn is_free(register: Register, terms: Terms) -> Bool {
+  not register.grants.any(grant => breaks_a_promise(grant.terms, terms))
+}
+
+test "the offers are all free, all differ, and have every free region and day" (
+  deals: List<Deal>,
+  deal: Deal,
+) {
+  // One family and one industry, so that most requests are blocked.
+  register = register_of(deals.map(other => Deal { ..other, tune: :bossa, industry: :cars }))
+  asked = Deal { ..deal, tune: :brass, industry: :cars }.terms()
+  offers = find(register, asked)
+  if is_free(register, asked) {
+    expect offers == []
+    return
+  }
+
+  wanted = places_and_days(asked)
+  for offer in offers {
+    expect is_free(register, offer) and places_and_days(offer).all(use => wanted.has(use))
+    expect offers.count(other => other == offer) == 1
+  }
+
+  for (place, day) in wanted {
+    for is_exclusive in [false, asked.is_exclusive] {
+      days = Period { first: day, last: day }
+      if is_free(register, Terms { ..asked, regions: [Int(place)], days, is_exclusive }) {
+        expect offers.any(offer => {
+          places_and_days(offer).has((place, day)) and (offer.is_exclusive or not is_exclusive)
+        })
+      }
+    }
+  }
+}
