@@ -1,0 +1,5 @@
+industry
+Banking
+Cars
+Groceries
+Soft drinks

@@ -1,0 +1,86 @@
+// Reads contracts and requests, which have the same columns.
+import csv
+import unicode
+import ./desk { Desk }
+import ./period { Period }
+import ./register { Blocked, Grant, Register }
+import ./sheet { Mistake }
+import ./terms { Catalog, Client, Terms }
+import ./tree { Node, Tree }
+
+pub data TermsRow is csv.Csv {
+  id: Text,
+  client: Text,
+  tune: Text,
+  industry: Text,
+  regions: Text,
+  start: Text,
+  end: Text,
+  exclusive: Text,
+}
+
+// A request's id names its summary, and file systems stop at 255 bytes.
+const max_id_bytes = 64
+
+// A contract that covers several tunes or industries takes a row for each, so ids may repeat.
+pub fn parse_contracts(catalog: Catalog, text: Str) -> Register {
+  var contracts = Register.new(catalog)
+  sheet.each_row<TermsRow>("contracts.csv", text, (row, _) => {
+    grant = Grant { id: sheet.name_in("id", row.id), terms: row.terms(catalog) }
+    contracts.add(grant) catch blocked { fail overlap(grant.id, blocked) }
+  })
+
+  contracts
+}
+
+pub fn overlap(id: Str, blocked: Blocked) -> Mistake {
+  others = blocked.by.map(grant => "{grant.id} ({grant.terms.client.name})").join(", ")
+  Mistake { message: "{id} overlaps {others}, and sole use was promised" }
+}
+
+pub fn parse_requests(contracts: Register, text: Str) -> Desk {
+  var desk = Desk.new(contracts), lines_by_id = Map<Text, Int>()
+  sheet.each_row<TermsRow>("requests.csv", text, (row, line) => {
+    id = row.request_id()
+    if lines_by_id.get(unicode.name_key(id)) is some(earlier) {
+      fail Mistake { message: "{id} is already on line {earlier}" }
+    }
+
+    lines_by_id[unicode.name_key(id)] = line
+    _ = desk.receive(id, row.terms(contracts.catalog))
+  })
+
+  desk
+}
+
+pub fn TermsRow.request_id(self) -> Text {
+  id = sheet.name_in("id", @id)
+  if id.size > max_id_bytes {
+    fail Mistake { message: "the id is over {max_id_bytes} bytes long" }
+  }
+
+  id
+}
+
+pub fn TermsRow.terms(self, catalog: Catalog) -> Terms {
+  client = Client(sheet.name_in("client", @client))
+  tune = look_up(catalog.tunes, "tune", @tune)
+  industry = look_up(catalog.industries, "industry", @industry)
+  var regions = List<Node>()
+  for name in @regions.split(';') { regions.push(look_up(catalog.regions, "region", name)) }
+
+  days = Period.parse(@start, @end) catch e { fail Mistake { message: e.message } }
+  is_exclusive = match @exclusive.lower_ascii() {
+    "yes" => true
+    "no" => false
+    else => fail Mistake { message: "exclusive has to be yes or no" }
+  }
+
+  Terms { client, tune, industry, regions: catalog.regions.outermost(regions), days, is_exclusive }
+}
+
+// A name that isn't listed is refused, since a misspelled one would slip past every promise.
+fn look_up(listed: Tree, kind: Str, cell: Str) -> Node {
+  name = sheet.name_in(kind, cell)
+  listed.find(name) else fail Mistake { message: "the {kind} {name} isn't listed" }
+}
