@@ -1,4 +1,5 @@
 // The files in sample/, for tests.
+import system { FakeDisk }
 import ./books { Books }
 import ./desk { Desk }
 
@@ -21,4 +22,11 @@ pub fn sample_books() -> Books {
 
 pub fn sample_desk() -> Desk {
   sample_books().to_desk() catch _ { panic("the sample is valid") }
+}
+
+// A disk with the sample in the folder "house".
+pub fn sample_disk() -> FakeDisk {
+  var disk = FakeDisk.new()
+  for (name, bytes) in files { disk.files["house/{name}"] = copy bytes }
+  disk
 }

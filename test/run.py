@@ -1,0 +1,16 @@
+#!/usr/bin/env python3
+"""Works through the sample's queue in the built program."""
+import shutil
+import sys
+from pathlib import Path
+
+sys.dont_write_bytecode = True
+from terminal import Terminal
+
+shutil.copytree(Path(__file__).parent.parent / "sample", "house")
+DOWN = "\x1b[B"
+
+screen = Terminal("house")
+screen.press("", "Blocked by 2 licences")
+screen.press(DOWN, "Free. It breaks no promise.")
+screen.quit()
