@@ -1,12 +1,23 @@
 // The text of a jingle house's files, and the desk that they describe.
 import ./catalog_sheets
 import ./desk { Desk }
+import ./register_sheet
 import ./terms_sheets
 
-pub data Books { tunes: Text, regions: Text, industries: Text, contracts: Text, requests: Text }
+pub data Books {
+  tunes: Text,
+  regions: Text,
+  industries: Text,
+  contracts: Text,
+  requests: Text,
+  // There's none until the first decision.
+  register: Text? = none,
+}
 
 pub fn Books.to_desk(self) -> Desk {
   catalog = catalog_sheets.parse(@tunes, @regions, @industries)
   contracts = terms_sheets.parse_contracts(catalog, @contracts)
-  terms_sheets.parse_requests(contracts, @requests)
+  var desk = terms_sheets.parse_requests(contracts, @requests)
+  if @register is some(saved) { register_sheet.replay(edit desk, saved) }
+  desk
 }

@@ -21,7 +21,7 @@ pub fn show_terms(catalog: Catalog, terms: Terms) {
     Run { text: catalog.tunes.name(terms.tune), style: strong },
     Run { text: family, style: muted },
     Run { text: " for {catalog.industries.name(terms.industry)}, " },
-    Run { text: if terms.is_exclusive { "exclusive" } else { "not exclusive" }, style: strong },
+    Run { text: terms.exclusivity(), style: strong },
   ])
   ui.text("{catalog.region_names(terms.regions)}, {terms.days.describe()}")
 }

@@ -19,5 +19,10 @@ fn read_books(folder: Path) -> Books {
     industries: io.read_text("{folder}/industries.csv"),
     contracts: io.read_text("{folder}/contracts.csv"),
     requests: io.read_text("{folder}/requests.csv"),
+    register: read_register(folder),
   }
+}
+
+fn read_register(folder: Path) -> Text? {
+  io.read_text("{folder}/register.csv") catch io.Error { reason: :missing, .. } { none }
 }

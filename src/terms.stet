@@ -22,6 +22,10 @@ pub data Terms {
   is_exclusive: Bool,
 } where not regions.is_empty()
 
+pub fn Terms.exclusivity(self) -> Str {
+  if @is_exclusive { "exclusive" } else { "not exclusive" }
+}
+
 // One use that a licence may allow. A family is known by its original tune.
 pub spec data Use { family: Int, industry: Int, place: Int, day: Int }
 

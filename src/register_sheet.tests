@@ -1,0 +1,93 @@
+import ./books { Books }
+import ./fixtures { Deal, register_of }
+import ./sample { sample_books, sample_desk }
+import ./terms { Client }
+
+const today = Date { year: 2027, month: 1, day: 7 }
+
+// The sample's register after R-102 is granted and R-103 is held.
+fn saved() -> Text {
+  var desk = sample_desk()
+  desk.decide(1, Ruling { decision: :granted(desk.requests[1].asked), on: today })
+  desk.decide(2, Ruling { decision: :held, on: today })
+  to_text(desk)
+}
+
+fn decided_books() -> Books { Books { ..sample_books(), register: saved() } }
+
+fn problems(books: Books) -> List<Text> {
+  _ = books.to_desk() catch e { return e.lines }
+  []
+}
+
+test "the register has what was granted and what was asked for" {
+  expect saved().lines()[1..] == [
+    "R-102,granted,2027-01-07,Maple Auto,Open Road Synth,Cars,Canada,2027-04-01,2028-03-31,yes,Canada,2027-04-01,2028-03-31,yes",
+    "R-103,held,2027-01-07,Volta Cars,Open Road,Cars,,,,,North America,2027-06-01,2028-05-31,no",
+  ]
+}
+
+type Choice = grant | trim(Deal) | hold | decline
+
+test "any decisions read back the same, even without the requests" (steps: List<(Deal, Choice)>) {
+  var desk = Desk.new(register_of([]))
+  for index, (deal, choice) in steps {
+    at = desk.receive("R{index}", deal.terms())
+    decision: Decision = match choice {
+      :grant => :granted(deal.terms())
+      :trim(part) => :granted(Deal { ..deal, days: part.days, region: part.region }.terms())
+      :hold => :held
+      :decline => :declined
+    }
+
+    desk.decide(at, Ruling { decision, on: today }) catch _ {}
+  }
+
+  var reread = Desk.new(register_of([]))
+  replay(edit reread, to_text(desk))
+  expect reread.requests == desk.requests.filter(request => request.ruling is not none)
+  expect reread.register.grants == desk.register.grants
+}
+
+test "a name that a spreadsheet would run or change reads back the same" {
+  name = each("=1+1", "007", "'007", "'=x", "'tis", "+44", "Smith, \"Bo\"", "Crédit", "3-4")
+  var desk = Desk.new(register_of([])), reread = Desk.new(register_of([]))
+  at = desk.receive(name, Terms { ..Deal {}.terms(), client: Client(name) })
+  desk.decide(at, Ruling { decision: :held, on: today })
+  replay(edit reread, to_text(desk))
+  expect reread.requests == desk.requests
+  expect not to_text(desk).contains(`"=`) and not to_text(desk).contains(",=")
+}
+
+test "a grant still blocks others after its request is deleted" {
+  var books = decided_books()
+  books.requests = books.requests.lines().filter(line => not line.starts_with("R-102")).join("\n")
+  desk = books.to_desk()
+  expect desk.register.blockers(desk.requests[1].asked).map(grant => grant.id) == ["C-13", "R-102"]
+}
+
+test "a held request that changes is waiting again, and a granted one can't change" {
+  var books = decided_books()
+  books.requests = books.requests.replace("North America", "Mexico")
+  expect books.to_desk().requests[2].status() == "waiting"
+  books.requests = books.requests.replace("Canada", "Ohio")
+  expect problems(books)
+    == ["register.csv, line 2: R-102 has changed in requests.csv since it was granted"]
+}
+
+test "a contract that's added later can't overlap a grant" {
+  var books = decided_books()
+  books.contracts += "C-16,Volta Cars,Open Road,Cars,Canada,2028-03-31,forever,no\n"
+  expect problems(books)
+    == ["register.csv, line 2: R-102 overlaps C-16 (Volta Cars), and sole use was promised"]
+}
+
+test "a register that was edited badly is refused" {
+  edited = each(
+    "",
+    saved().replace("Cars,Canada", "Cars,Mexico"),
+    saved().replace("granted", "given"),
+    saved() + saved().lines()[2],
+  )
+  expect not problems(Books { ..sample_books(), register: edited }).is_empty()
+}

@@ -1,0 +1,58 @@
+import time { Date }
+import ./sample { sample_desk }
+
+fn summary_of(at: Size, decision: Decision) -> Text {
+  var desk = sample_desk()
+  ruling = Ruling { decision, on: Date { year: 2027, month: 1, day: 7 } }
+  desk.decide(at, ruling)
+  text(desk, desk.requests[at], ruling)
+}
+
+test "a trim's summary says what was asked for and what was granted" {
+  desk = sample_desk()
+  first_offer = offers.find(desk.register, desk.requests[0].asked)[0]
+  expect summary_of(0, :granted(first_offer)) == """
+    Offer summary for Meridian Savings
+    Request R-101, 2027-01-07
+
+    Tune       Morning Bell Bossa
+    Industry   Banking
+    Asked for  Europe, 2027-03-01 to 2028-02-29, exclusive
+    Granted    Ireland; Spain, 2027-03-01 to 2028-02-29, exclusive
+
+    This is less than was asked for: fewer regions.
+    The first and last days are included, as is every place inside a region.
+    No other client may use a tune of the Morning Bell family in this industry, there and then.
+
+    """
+}
+
+test "a shared grant promises no sole use" {
+  summary =
+    summary_of(3, :granted(Terms { ..sample_desk().requests[3].asked, is_exclusive: false }))
+  expect summary.contains("Granted    Ireland, 2027-05-01 to 2028-04-30, not exclusive")
+  expect summary.contains("Other clients may use") and not summary.contains("No other client")
+}
+
+test "a refusal or a hold grants nothing, and lists what's available" {
+  summary = summary_of(2, each(Decision.declined, :held))
+  expect summary.contains("Nothing is granted") and not summary.contains("Granted")
+  expect summary.ends_with(
+    "1. Canada; Mexico; California; Ohio, 2027-06-01 to 2028-05-31, not exclusive\n"
+  )
+}
+
+test "no summary names another client or its contract" {
+  desk = sample_desk()
+  at = each(0..6)
+  summary = summary_of(at, each(Decision.declined, :held))
+  for grant in desk.register.grants {
+    is_own = grant.terms.client == desk.requests[at].asked.client
+    expect not summary.contains(grant.id) and summary.contains(grant.terms.client.name) == is_own
+  }
+}
+
+test "any id makes one file name" {
+  expect file_name(Request { ..sample_desk().requests[0], id: "../2027/14" })
+    == "..%2F2027%2F14.txt"
+}
