@@ -1,15 +1,110 @@
 // The folder that holds a jingle house's files. No other module reads or writes them.
+//
+// A decision is made by the one save of register.csv. Its summary is written afterward, so a crash
+// can leave a summary missing but never wrong, and the next load writes what's missing.
 import io
 import ./books { Books }
-import ./desk { Desk }
+import ./desk { Desk, Refusal, Ruling }
+import ./register { Blocked }
+import ./register_sheet
 import ./sheet { Problems }
+import ./summary
+
+// How long to wait while another copy of the program is loading or saving.
+const lock_wait = 10s
 
 // A desk, and the text of the files that describe it.
-pub type Loaded { books: Books, pub readonly desk: Desk }
+pub type Loaded {
+  books: Books,
+  pub readonly desk: Desk,
+  // Why a summary is still missing, if one is.
+  pub readonly summary_failure: Text? = none,
+}
+
+// The files aren't as they were when they were loaded.
+pub data Changed {}
 
 pub fn load(folder: Path) -> Loaded fails Problems {
-  books = read_books(folder) catch e { fail Problems { lines: ["{e.unquoted()}"] } }
-  Loaded { books, desk: books.to_desk() }
+  {
+    _lock = io.lock("{folder}/", lock_wait)
+    books = read_books(folder)
+    desk = books.to_desk()
+    check_no_grant_is_lost(folder, desk)
+    with_summaries(folder, books, desk)
+  } catch io.Error(e) {
+    fail Problems { lines: ["{e.unquoted()}"] }
+  }
+}
+
+// Saves a decision on the request at `at`, but only if the files are still as the manager saw them.
+pub fn record(folder: Path, seen: Loaded, at: Size, ruling: Ruling) -> Loaded
+    fails Changed | Refusal | Blocked | io.Error {
+  claim before save_register(_, _) { last read_books returned now and now == seen.books }
+  claim before save_register(_, _) { Desk.decide returned _ }
+  claim before with_summaries(_, _, _) { save_register returned _ }
+
+  _lock = io.lock("{folder}/", lock_wait)
+  if read_books(folder) != seen.books { fail Changed {} }
+  var desk = seen.desk
+  desk.decide(at, ruling)
+
+  io.remove("{folder}/offers/{summary.file_name(desk.requests[at])}")
+  register = register_sheet.to_text(desk)
+  save_register(folder, register)
+  with_summaries(folder, Books { ..seen.books, register }, desk)
+}
+
+fn save_register(folder: Path, text: Str) { io.save("{folder}/register.csv", text) }
+
+// A summary that can't be written doesn't undo its decision, so that's reported and isn't a
+// failure.
+fn with_summaries(folder: Path, take books: Books, take desk: Desk) -> Loaded {
+  write_missing_summaries(folder, desk) catch e {
+    return Loaded { books, desk, summary_failure: "{e.unquoted()}" }
+  }
+
+  Loaded { books, desk }
+}
+
+fn write_missing_summaries(folder: Path, desk: Desk) {
+  written = Set.of(summary_names(folder))
+  unwritten = desk.requests.filter(request => {
+    request.ruling is not none and not written.has(summary.file_name(request))
+  })
+
+  if unwritten.is_empty() { return }
+
+  // A run that was killed may have left a register that a power cut could still undo.
+  io.sync_parent("{folder}/register.csv")
+  io.make_folders("{folder}/offers")
+  for request in unwritten {
+    ruling = request.ruling else panic("only decided requests were kept")
+    io.save("{folder}/offers/{summary.file_name(request)}", summary.text(desk, request, ruling))
+  }
+}
+
+// A register that was deleted, or replaced by an older copy, would make promised tunes look free.
+fn check_no_grant_is_lost(folder: Path, desk: Desk) {
+  granted = desk.requests.filter(request => request.granted() is not none)
+  ids = Set.of(granted.map(request => request.id))
+  expected_names = Set.of(granted.map(request => summary.file_name(request)))
+
+  var lines = List<Text>()
+  for name in summary_names(folder) {
+    if expected_names.has(name) or not name.ends_with(".txt") { continue }
+    id = summary.granted_id(io.read("{folder}/offers/{name}").utf8_lossy()) else continue
+    if not ids.has(id) {
+      lines.push(
+        "offers/{name} grants {id}, but register.csv doesn't. Restore that row, or remove the summary."
+      )
+    }
+  }
+
+  if not lines.is_empty() { fail Problems { lines } }
+}
+
+fn summary_names(folder: Path) -> List<Text> {
+  io.list_names("{folder}/offers") catch io.Error { reason: :missing, .. } { List<Text>() }
 }
 
 fn read_books(folder: Path) -> Books {

@@ -11,6 +11,14 @@ pub fn text(desk: Desk, request: Request, ruling: Ruling) -> Text {
   letter(desk.register.catalog, request, ruling, available)
 }
 
+// Returns the request's id, if this is the summary of a grant.
+pub fn granted_id(summary: Str) -> Text? {
+  lines = summary.lines()
+  if not lines.any(line => line.starts_with("Granted ")) { return none }
+  id_and_date = try (try lines.get(1)).strip_prefix("Request ")
+  id_and_date.cut_last(',').0
+}
+
 // This isn't given the register, so it has no other client to name.
 fn letter(catalog: Catalog, request: Request, ruling: Ruling, available: [Terms]) -> Text {
   asked = request.asked

@@ -1,0 +1,137 @@
+import sim
+import tasks
+import time { Date }
+import ./desk { Decision }
+import ./offers
+import ./sample { sample_disk }
+
+with Fs, Disk, FileInfo, FileControl = sample_disk()
+
+// R-102 and R-103 both want Open Road for cars in Canada.
+const maple = 1
+const volta = 2
+
+fn today(decision: Decision) -> Ruling {
+  Ruling { decision, on: Date { year: 2027, month: 1, day: 7 } }
+}
+
+// Grants the request, or its first offer if it's blocked.
+fn grant(seen: Loaded, at: Size) -> Loaded {
+  asked = seen.desk.requests[at].asked
+  terms = offers.find(seen.desk.register, asked).first() else asked
+  record("house", seen, at, today(:granted(terms)))
+}
+
+fn file(name: Str) -> Text? {
+  Fs.files.get("house/{name}").map(bytes => bytes.utf8_lossy())
+}
+
+fn file_has(name: Str, text: Str) -> Bool {
+  file(name) is some(contents) and contents.contains(text)
+}
+
+test "a decision updates the register and replaces the summary" {
+  held = record("house", load("house"), maple, today(:held))
+  expect file_has("offers/R-102.txt", "on hold")
+  granted = grant(held, maple)
+  expect file_has("offers/R-102.txt", "Granted    Canada")
+  expect load("house").desk.requests == granted.desk.requests
+}
+
+test "nothing is written for a grant that's blocked" {
+  seen = load("house")
+  expect record(
+    "house",
+    seen,
+    volta,
+    today(:granted(seen.desk.requests[volta].asked)),
+  ) fails Blocked { .. }
+  expect file("register.csv") is none and file("offers/R-103.txt") is none
+}
+
+test "nothing is decided from files that have since changed" {
+  run_as_written()
+  seen = load("house")
+  name = each("tunes", "regions", "industries", "contracts", "requests")
+  Fs.write_file("house/{name}.csv", "changed")
+  expect grant(seen, maple) fails Changed {}
+  expect file("register.csv") is none
+}
+
+test "a grant stands when its summary can't be written, and the next load writes it" {
+  run_as_written()
+  _ = grant(load("house"), maple)
+  io.remove("house/offers/R-102.txt")
+  Fs.free_bytes = 0
+  loaded = load("house")
+  expect loaded.summary_failure is not none and loaded.desk.requests[maple].status() == "granted"
+
+  Fs.free_bytes = 1_000_000
+  expect load("house").summary_failure is none and file_has("offers/R-102.txt", "Granted")
+}
+
+test "a register that has lost a grant is refused, until its summary is removed" {
+  run_as_written()
+  _ = grant(load("house"), maple)
+  io.copy_file("house/offers/R-102.txt", "house/offers/a copy.txt")
+  expect load("house") succeeds
+
+  io.remove("house/offers/a copy.txt")
+  io.remove("house/register.csv")
+  expect load("house") fails Problems {
+    lines: [
+      "offers/R-102.txt grants R-102, but register.csv doesn't. Restore that row, or remove the summary.",
+    ],
+  }
+
+  io.remove("house/offers/R-102.txt")
+  expect load("house").desk.requests[maple].status() == "waiting"
+}
+
+test "of two managers who grant rival requests at once, just one succeeds" {
+  seen = load("house")
+  outcomes = simulate(only: [], () => tasks.map([maple, volta], at => {
+    _ = grant(seen, at) catch e {
+      return if e is Changed(_) { "changed" } else { "failed" }
+    }
+
+    "granted"
+  }))
+
+  desk = load("house").desk
+  expect outcomes.sorted() == ["changed", "granted"]
+  for index, at in [maple, volta] {
+    expect (desk.requests[at].granted() is not none) == (outcomes[index] == "granted")
+  }
+}
+
+// Holds R-102 and then grants it, carrying on from whatever has been saved.
+fn hold_and_grant() {
+  var seen = load("house")
+  if seen.desk.requests[maple].ruling is none { seen = record("house", seen, maple, today(:held)) }
+  if seen.desk.requests[maple].is_open() { _ = grant(seen, maple) }
+}
+
+fn summary_agrees_with_register() -> Bool {
+  file("offers/R-102.txt") is none
+    or file_has("offers/R-102.txt", "on hold") and file_has("register.csv", "R-102,held")
+    or file_has("offers/R-102.txt", "Granted") and file_has("register.csv", "R-102,granted")
+}
+
+test "through crashes, disk faults and a power cut, no grant is lost and no summary is wrong" {
+  _ = record("house", load("house"), volta, today(:declined))
+  _ = grant(load("house"), 0)
+  always(summary_agrees_with_register, () => {
+    is_acknowledged = simulate(() => sim.with_crashes(() => {
+      hold_and_grant() catch _ { return false }
+      file_has("offers/R-102.txt", "Granted")
+    }))
+
+    Disk.restart(Sim.below(9))
+    if is_acknowledged { expect file_has("register.csv", "R-102,granted") }
+  })
+
+  desk = load("house").desk
+  expect desk.requests[0].status() == "trimmed" and desk.requests[volta].status() == "declined"
+  expect (file("offers/R-102.txt") is none) == (desk.requests[maple].ruling is none)
+}
