@@ -1,8 +1,11 @@
 // The state of the interface, and what the manager can do to it.
-import ./desk { Desk, Request }
-import ./folder { Loaded }
+import io
+import time { Date }
+import ./desk { Decision, Desk, Refusal, Request, Ruling }
+import ./folder { Changed, Loaded }
 import ./offers
-import ./register { Grant }
+import ./register { Blocked, Grant }
+import ./summary
 import ./terms { Terms }
 
 // What there is to know about the selected request, whose position on the desk is `at`.
@@ -14,25 +17,98 @@ pub data Review {
   rivals: List<Request>,
 }
 
+// A dialog that confirms a decision is about the selected request.
+pub type Dialog = closed | confirm(Decision) | trouble(title: Text, lines: List<Text>)
+
 // The state is copied for every key, so its large parts are Frozen.
 pub type App {
+  path: Path,
   pub readonly loaded: Frozen<Loaded>,
   // The position on the desk of each row's request.
   pub readonly rows: Frozen<List<Size>> = Frozen.of(List<Size>()),
   pub readonly selected: Size = 0,
   pub readonly review: Frozen<Review>? = none,
+  pub dialog: Dialog = :closed,
+  // The files had mistakes when they were last read, so `loaded` is from before that.
+  pub readonly is_out_of_date: Bool = false,
+  // What was last done.
+  pub readonly notice: Text = "",
 }
 
 pub fn App.open(path: Path) -> App {
-  var app = App { loaded: Frozen.of(folder.load(path)) }
+  var app = App { path, loaded: Frozen.of(folder.load(path)) }
   app.refresh()
+  app.report_missing_summary()
   app
 }
 
 pub fn App.select(edit self, row: Size) {
   if row == @selected { return }
   @selected = row
+  @notice = ""
   @refresh()
+}
+
+// Reads the files again. If they have mistakes, the screen keeps what it had.
+pub fn App.reload(edit self) {
+  loaded = folder.load(@path) catch problems {
+    @dialog = :trouble("The files can't be loaded", problems.lines)
+    @is_out_of_date = true
+    return
+  }
+
+  @show(loaded, "Loaded the files again.")
+}
+
+// Decides the selected request.
+pub fn App.decide(edit self, decision: Decision, today: Date) {
+  at = @review?.at else panic("only a selected request can be decided")
+  @dialog = :closed
+  loaded = folder.record(@path, @loaded, at, Ruling { decision, on: today }) catch e {
+    return match e {
+      Changed(_) => @recover(
+        "Nothing was decided",
+        "The files changed after they were loaded. Look at the request again.",
+      )
+      io.Error(cause) => @recover("The decision may not be saved", "{cause.unquoted()}")
+      Blocked(_) | Refusal(_) => panic("the screen only offers decisions that can be made")
+    }
+  }
+
+  request = loaded.desk.requests[at]
+  notice = "{request.id} is {request.status()}. Its summary is offers/{summary.file_name(request)}."
+  @show(loaded, notice)
+}
+
+// After a failed save, the screen has to show what the files really hold.
+fn App.recover(edit self, title: Str, reason: Str) {
+  @reload()
+  @notice = ""
+  more = if @dialog is :trouble(_, lines) { lines } else { List<Text>() }
+  @dialog = :trouble(title, [copy reason] + more)
+}
+
+// The selection stays on its request, or on its row if that request has left the list.
+fn App.show(edit self, take loaded: Loaded, notice: Str) {
+  was_selected = @review.map(review => copy review.request.id)
+  @loaded = Frozen.of(loaded)
+  @is_out_of_date = false
+  @refresh()
+  if @rows.find_where(at => @loaded.desk.requests[at].id == was_selected) is some(row) {
+    @select(row)
+  }
+
+  @notice = notice
+  @report_missing_summary()
+}
+
+fn App.report_missing_summary(edit self) {
+  reason = @loaded.summary_failure else return
+  @dialog = :trouble("A summary can't be written", [
+    reason,
+    "The register is up to date. Press r later to try the summary again.",
+  ])
+  @notice = ""
 }
 
 // Works out the rows and the review again, after the desk or the selection has changed.

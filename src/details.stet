@@ -31,7 +31,7 @@ pub fn show_review(catalog: Catalog, review: Review) {
   show_terms(catalog, asked)
   show_blockers(catalog, asked, review.blockers)
   if not review.blockers.is_empty() { show_offers(catalog, asked, review.offers) }
-  show_rivals(review.rivals)
+  show_rivals("Competes with", review.rivals)
 }
 
 pub fn show_blockers(catalog: Catalog, asked: Terms, blockers: [Grant]) {
@@ -64,10 +64,10 @@ fn show_offers(catalog: Catalog, asked: Terms, available: [Terms]) {
   }
 }
 
-pub fn show_rivals(rivals: [Request]) {
+pub fn show_rivals(lead: Str, rivals: [Request]) {
   if rivals.is_empty() { return }
   names = rivals.map(rival => "{rival.id} ({rival.asked.client.name}, {rival.status()})")
-  ui.text("Competes with {names.join(", ")}", caution)
+  ui.text("{lead} {names.join(", ")}", caution)
 }
 
 fn item(marker: Str, style: Style, content: fn()) {

@@ -1,8 +1,10 @@
 // What the screen shows, and what each key does.
+import time { Date }
 import extra/term_ui as ui
-import ./app { App }
+import ./app { App, Review }
 import ./desk { Desk, Request }
 import ./details
+import ./dialogs
 
 const request_columns = [
   ui.TableColumn { title: "Request", width: :weighted(2) },
@@ -13,11 +15,43 @@ const request_columns = [
 ]
 
 // This runs again after every key, so the state changes only inside a handler.
-pub fn show(edit app: App) {
+pub fn show(edit app: App, today: Date) {
   ui.panel("Is This Tune Free", height: :percent(33), () => request_list(edit app))
   selection(app)
+  shown = copy app.review
+  if shown is some(review) { decision_keys(edit app, review, today) }
+  if ui.is_pressed(:char('r'), help: "reload") { app.reload() }
   if ui.is_pressed(:char('q'), help: "quit") { ui.quit() }
+  notice(app)
   ui.key_help()
+  dialogs.show(edit app, today)
+}
+
+fn notice(app: App) {
+  if app.is_out_of_date {
+    ui.label("This is out of date. Mend the files, and press r.", details.bad)
+  } else if not app.notice.is_empty() {
+    ui.label(app.notice, details.good)
+  }
+}
+
+fn decision_keys(edit app: App, review: Review, today: Date) {
+  if review.blockers.is_empty() and ui.is_pressed(:char('g'), help: "grant") {
+    app.dialog = :confirm(:granted(review.request.asked))
+  }
+
+  // The help has one entry for all of the digits, which reads "1 to 4 take offer".
+  numbered = review.offers.first_items(9)
+  offers_help = if numbered.size == 1 { "take offer" } else { "to {numbered.size} take offer" }
+  for index, offer in numbered {
+    digit = Char(u8('1' + index))
+    if ui.is_pressed(:char(digit), help: if index == 0 { offers_help } else { "" }) {
+      app.dialog = :confirm(:granted(offer))
+    }
+  }
+
+  if ui.is_pressed(:char('h'), help: "hold") { app.decide(:held, today) }
+  if ui.is_pressed(:char('d'), help: "decline") { app.dialog = :confirm(:declined) }
 }
 
 fn request_list(edit app: App) {

@@ -1,8 +1,11 @@
 // These tests type into the view with no terminal, and with the sample on a fake disk.
-import ./sample { sample_disk }
+import io
+import ./sample { sample_disk, sample_file }
 
 with Fs, Disk, FileInfo, FileControl = sample_disk()
 
+const today = Date { year: 2027, month: 1, day: 7 }
+const escape = "\x1b"
 const down = "\x1b[B"
 
 type Screen { app: App, session: ui.Session }
@@ -14,7 +17,7 @@ fn Screen.open() -> Screen {
 // Returns the text on the screen after these keys are typed.
 fn Screen.press(edit self, keys: Str) -> Text {
   @session.send_keys(keys)
-  @session.render((edit provider) => with ui.View = edit provider { show(edit @app) }).text()
+  @session.render((edit provider) => with ui.View = edit provider { show(edit @app, today) }).text()
 }
 
 fn screen_after(keys: Str) -> Text {
@@ -43,4 +46,87 @@ test "it says so when nothing can be offered" {
 test "an empty queue says so" {
   Fs.files["house/requests.csv"] = copy "id,client,tune,industry,regions,start,end,exclusive".bytes
   expect screen_after(down).contains("Nothing is waiting.")
+}
+
+fn file_has(name: Str, text: Str) -> Bool {
+  Fs.files.get("house/{name}") is some(contents) and contents.contains(text)
+}
+
+test "g asks first, and then grants, which blocks the rival" {
+  var screen = Screen.open()
+  asking = screen.press(down + "g")
+  expect asking.contains("Grant R-102 to Maple Auto?") and asking.contains("This blocks R-103")
+  expect not Fs.files.has("house/register.csv")
+
+  after = screen.press("y")
+  expect after.contains("R-102 is granted. Its summary is offers/R-102.txt.")
+  expect after.contains("Maple Auto was promised sole use of Open Road Synth (R-102)")
+  expect file_has("register.csv", "R-102,granted,2027-01-07")
+  expect file_has("offers/R-102.txt", "Granted    Canada")
+}
+
+test "a blocked request can't be granted whole" {
+  expect not screen_after("gy").contains("grant") and not Fs.files.has("house/register.csv")
+}
+
+test "Escape or n backs out of a decision" {
+  var screen = Screen.open()
+  _ = screen.press(each("1", "d"))
+  _ = screen.press(each(escape, "n"))
+  expect not screen.press("y").contains("?") and not Fs.files.has("house/register.csv")
+}
+
+test "a digit grants that offer" {
+  expect screen_after("2y").contains("R-101 is trimmed.")
+  expect file_has("register.csv", `"Germany; Ireland; Spain","2027-03-01","2027-10-31","yes"`)
+}
+
+test "a held request stays in the queue, and a declined one leaves it" {
+  var screen = Screen.open()
+  expect screen.press("h").contains("R-101 is held.") and screen.app.rows.size == 6
+  expect screen.press("dy").contains("R-101 is declined.") and screen.app.rows.size == 5
+  expect file_has("offers/R-101.txt", "This request is declined.")
+}
+
+test "a contract that's added while the dialog is open stops the grant" {
+  run_as_written()
+  var screen = Screen.open()
+  _ = screen.press(down + "g")
+  io.append_lines("house/contracts.csv", "C-16,Ace,Open Road,Cars,Canada,2027-01-01,forever,no\n")
+  expect screen.press("y").contains("Nothing was decided")
+    and not Fs.files.has("house/register.csv")
+  expect screen.press("\r").contains("Ace already uses Open Road (C-16)")
+}
+
+test "r reads the files again, and the selection stays on its request" {
+  run_as_written()
+  var screen = Screen.open()
+  _ = screen.press(down)
+  Fs.write_file(
+    "house/requests.csv",
+    sample_file("requests.csv")
+      .replace("R-101", "R-1,Al,Open Road,Cars,Spain,2027-01-01,forever,no\nR-101"),
+  )
+  expect screen.press("r").contains("R-102 for Maple Auto") and screen.app.rows.size == 7
+
+  Fs.write_file("house/tunes.csv", "")
+  expect screen.press("r").contains("tunes.csv has no column named tune")
+  expect screen.press("\r").contains("This is out of date.")
+  expect screen.press("gy").contains("Nothing was decided")
+}
+
+test "a full disk is reported, and the request goes on waiting" {
+  run_as_written()
+  var screen = Screen.open()
+  Fs.free_bytes = 0
+  expect screen.press(down + "gy").contains("The decision may not be saved")
+  expect screen.app.loaded.desk.requests[1].status() == "waiting"
+}
+
+test "a summary that can't be written is reported" {
+  run_as_written()
+  var screen = Screen.open()
+  Fs.free_bytes = 400
+  expect screen.press("h").contains("A summary can't be written")
+    and file_has("register.csv", "R-101,held")
 }

@@ -13,4 +13,12 @@ DOWN = "\x1b[B"
 screen = Terminal("house")
 screen.press("", "Blocked by 2 licences")
 screen.press(DOWN, "Free. It breaks no promise.")
+screen.press("gy", "R-102 is granted.")
+screen.quit()
+assert "Granted    Canada" in Path("house/offers/R-102.txt").read_text()
+
+# The grant is still there after a restart.
+screen = Terminal("house")
+screen.press("", "Blocked by 2 licences")
+screen.press(DOWN, "Maple Auto was promised sole use")
 screen.quit()

@@ -1,0 +1,61 @@
+// The boxes that confirm a decision or report trouble.
+import time { Date }
+import extra/term_ui as ui
+import ./app { App }
+import ./desk { Decision }
+import ./details
+import ./offers
+import ./terms { Terms }
+
+const width = ui.Length.percent(90)
+
+pub fn show(edit app: App, today: Date) {
+  match app.dialog {
+    :closed => {}
+    :confirm(decision) => confirm(edit app, decision, today)
+    :trouble(title, lines) => trouble(edit app, title, lines)
+  }
+}
+
+fn confirm(edit app: App, decision: Decision, today: Date) {
+  request = copy app.review?.request else panic("only a selected request can be decided")
+  title = match decision {
+    :granted(_) => "Grant {request.id} to {request.asked.client.name}?"
+    :held => "Hold {request.id}?"
+    :declined => "Decline {request.id}?"
+  }
+
+  ui.dialog("confirm", title, width, () => {
+    if decision is :granted(terms) {
+      consequences(app, request.asked, terms, today)
+    } else {
+      details.show_terms(app.loaded.desk.register.catalog, request.asked)
+    }
+
+    ui.separator()
+    if ui.is_pressed(:char('y'), help: "yes") { app.decide(decision, today) }
+    if ui.is_pressed(:char('n'), help: "no") or ui.is_pressed(:escape) { app.dialog = :closed }
+    ui.key_help()
+  })
+}
+
+fn consequences(app: App, asked: Terms, terms: Terms, today: Date) {
+  desk = app.loaded.desk
+  details.show_terms(desk.register.catalog, terms)
+  if terms != asked {
+    ui.text("Trimmed: {offers.concession_labels(terms, asked)}", details.caution)
+  }
+
+  if terms.days.first < today.day_number() { ui.text("It starts in the past.", details.caution) }
+  details.show_rivals("This blocks", desk.rivals(terms))
+  ui.text("A grant is final.")
+}
+
+fn trouble(edit app: App, title: Str, lines: [Text]) {
+  ui.dialog("trouble", title, width, () => {
+    for line in lines { ui.text(line) }
+    ui.separator()
+    if ui.is_pressed(:enter, help: "close") or ui.is_pressed(:escape) { app.dialog = :closed }
+    ui.key_help()
+  })
+}
