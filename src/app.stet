@@ -7,6 +7,7 @@ import ./offers
 import ./register { Blocked, Grant }
 import ./summary
 import ./terms { Terms }
+import ./trim { Draft }
 
 // What there is to know about the selected request, whose position on the desk is `at`.
 pub data Review {
@@ -29,6 +30,8 @@ pub type App {
   pub readonly selected: Size = 0,
   pub readonly review: Frozen<Review>? = none,
   pub dialog: Dialog = :closed,
+  // A trim of the selected request. It's kept while it's being confirmed, so she can go back to it.
+  pub draft: Draft? = none,
   // The files had mistakes when they were last read, so `loaded` is from before that.
   pub readonly is_out_of_date: Bool = false,
   // What was last done.
@@ -64,6 +67,7 @@ pub fn App.reload(edit self) {
 pub fn App.decide(edit self, decision: Decision, today: Date) {
   at = @review?.at else panic("only a selected request can be decided")
   @dialog = :closed
+  @draft = none
   loaded = folder.record(@path, @loaded, at, Ruling { decision, on: today }) catch e {
     return match e {
       Changed(_) => @recover(

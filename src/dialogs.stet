@@ -1,4 +1,4 @@
-// The boxes that confirm a decision or report trouble.
+// The boxes that trim a request, confirm a decision or report trouble.
 import time { Date }
 import extra/term_ui as ui
 import ./app { App }
@@ -6,14 +6,25 @@ import ./desk { Decision }
 import ./details
 import ./offers
 import ./terms { Terms }
+import ./trim_dialog
 
 const width = ui.Length.percent(90)
 
 pub fn show(edit app: App, today: Date) {
   match app.dialog {
-    :closed => {}
+    :closed => trim(edit app)
     :confirm(decision) => confirm(edit app, decision, today)
     :trouble(title, lines) => trouble(edit app, title, lines)
+  }
+}
+
+fn trim(edit app: App) {
+  edit draft = app.draft else return
+  title = "Trim the request from {draft.asked.client.name}"
+  match trim_dialog.show(title, app.loaded.desk.register, edit draft) {
+    :editing => {}
+    :canceled => app.draft = none
+    :finished(terms) => app.dialog = :confirm(:granted(terms))
   }
 }
 

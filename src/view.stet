@@ -5,6 +5,7 @@ import ./app { App, Review }
 import ./desk { Desk, Request }
 import ./details
 import ./dialogs
+import ./trim { Draft }
 
 const request_columns = [
   ui.TableColumn { title: "Request", width: :weighted(2) },
@@ -48,6 +49,10 @@ fn decision_keys(edit app: App, review: Review, today: Date) {
     if ui.is_pressed(:char(digit), help: if index == 0 { offers_help } else { "" }) {
       app.dialog = :confirm(:granted(offer))
     }
+  }
+
+  if ui.is_pressed(:char('t'), help: "trim") {
+    app.draft = Draft.new(app.loaded.desk.register.catalog.regions, review.request.asked)
   }
 
   if ui.is_pressed(:char('h'), help: "hold") { app.decide(:held, today) }

@@ -130,3 +130,33 @@ test "a summary that can't be written is reported" {
   expect screen.press("h").contains("A summary can't be written")
     and file_has("register.csv", "R-101,held")
 }
+
+const clear_field = "\x15"
+
+test "a trim is checked as it's edited, and can be granted once it's free" {
+  var screen = Screen.open()
+  expect screen.press("t\r").contains("Trim the request from Meridian Savings")
+  expect screen.press("").contains("[x] Germany  blocked")
+
+  // Untick Germany, and start after the promise in France.
+  expect screen.press(down.repeat(4) + " ").contains("Blocked by 1 licence")
+  expect screen.press("\t{clear_field}2027-07\r").contains("Not yet: the start has to be a date")
+  expect screen.press("-01").contains("Free. It breaks no promise.")
+  expect screen.press("\r").contains("France; Ireland; Spain, 2027-07-01 to 2028-02-29")
+
+  // Saying no goes back to the draft.
+  expect screen.press("n").contains("[ ] Germany")
+  expect screen.press("\ry").contains("R-101 is trimmed.")
+  expect file_has("offers/R-101.txt", "Granted    France; Ireland; Spain, 2027-07-01 to 2028-02-29")
+}
+
+test "a trim can give up sole use" {
+  expect screen_after(down.repeat(3) + "t\t\t\t \ry").contains("R-104 is trimmed.")
+  expect file_has("offers/R-104.txt", "Granted    Ireland, 2027-05-01 to 2028-04-30, not exclusive")
+}
+
+test "Escape drops a trim" {
+  var screen = Screen.open()
+  _ = screen.press("t ")
+  expect not screen.press(escape).contains("Trim the") and not Fs.files.has("house/register.csv")
+}

@@ -1,0 +1,91 @@
+// The box in which a request is trimmed by hand. It's checked again after every key.
+import extra/term_ui as ui
+import ./details
+import ./register { Register }
+import ./terms { Terms }
+import ./trim { Choice, Draft }
+
+pub type Outcome = editing | canceled | finished(Terms)
+
+const max_checklist_rows = 9
+
+pub fn show(title: Str, register: Register, edit draft: Draft) -> Outcome {
+  var outcome = Outcome.editing
+  ui.dialog("trim", title, :percent(90), () => {
+    checklist(register, edit draft)
+    is_submitted = fields(edit draft)
+    ui.separator()
+    grantable = verdict(register, draft)
+    ui.separator()
+
+    if grantable is some(terms) and (ui.is_pressed(:enter, help: "grant") or is_submitted) {
+      outcome = :finished(terms)
+    }
+
+    if ui.is_pressed(:escape, help: "cancel") { outcome = :canceled }
+    ui.key_help()
+  })
+
+  outcome
+}
+
+fn checklist(register: Register, edit draft: Draft) {
+  height = ui.Length.fixed(min(draft.choices.size, max_checklist_rows))
+  draft.selected = ui.list("regions", draft.choices.size, draft.selected, height: height, row => {
+    choice_line(register, draft, draft.choices[row])
+  })
+
+  if ui.has_focus("regions") and ui.is_pressed(:char(' '), help: "tick") {
+    draft.toggle(register.catalog.regions, draft.choices[draft.selected].region)
+  }
+}
+
+fn choice_line(register: Register, draft: Draft, choice: Choice) {
+  atlas = register.catalog.regions
+  ui.row(gap: 2, () => {
+    mark = draft.tick(atlas, choice.region).mark
+    ui.label("{"  ".repeat(choice.depth)}{mark} {atlas.name(choice.region)}")
+
+    // While a date is half typed, there's nothing to check.
+    days = draft.days() catch _ { return }
+    alone = Terms {
+      ..draft.asked,
+      regions: [choice.region],
+      days,
+      is_exclusive: draft.is_exclusive,
+    }
+
+    if not register.blockers(alone).is_empty() { ui.label("blocked", details.bad) }
+  })
+}
+
+// Returns true if Enter was pressed in a date.
+fn fields(edit draft: Draft) -> Bool {
+  var is_submitted = false
+  ui.row(gap: 1, () => {
+    ui.label("Start")
+    if ui.text_input("start", edit draft.start, width: :fixed(12)) { is_submitted = true }
+    ui.label("End")
+    if ui.text_input("end", edit draft.end, width: :fixed(12)) { is_submitted = true }
+    if draft.asked.is_exclusive {
+      ui.checkbox("exclusive", "Exclusive", edit draft.is_exclusive)
+    }
+
+    ui.spacer()
+    ui.label("Tab moves", ui.theme().muted)
+  })
+
+  is_submitted
+}
+
+// Says whether the draft is free, and returns its terms if it is.
+fn verdict(register: Register, draft: Draft) -> Terms? {
+  terms = draft.terms() catch unfinished {
+    ui.text("Not yet: {unfinished.message}", details.caution)
+    return none
+  }
+
+  blockers = register.blockers(terms)
+  details.show_blockers(register.catalog, terms, blockers)
+  if blockers.is_empty() { terms } else { none }
+}
