@@ -9,6 +9,12 @@ import ./summary
 import ./terms { Terms }
 import ./trim { Draft }
 
+pub table Tab | title: Str | when_empty: Str {
+  queue       | "Queue"    | "Nothing is waiting."
+  decided     | "Decided"  | "Nothing has been granted or declined."
+  register    | "Register" | "There are no contracts or grants."
+}
+
 // What there is to know about the selected request, whose position on the desk is `at`.
 pub data Review {
   at: Size,
@@ -25,7 +31,8 @@ pub type Dialog = closed | confirm(Decision) | trouble(title: Text, lines: List<
 pub type App {
   path: Path,
   pub readonly loaded: Frozen<Loaded>,
-  // The position on the desk of each row's request.
+  pub readonly tab: Tab = :queue,
+  // The position on the desk of each row's request. The register's tab lists grants, and has none.
   pub readonly rows: Frozen<List<Size>> = Frozen.of(List<Size>()),
   pub readonly selected: Size = 0,
   pub readonly review: Frozen<Review>? = none,
@@ -43,6 +50,21 @@ pub fn App.open(path: Path) -> App {
   app.refresh()
   app.report_missing_summary()
   app
+}
+
+pub fn App.switch_to(edit self, tab: Tab) {
+  if tab == @tab { return }
+  (@tab, @selected, @notice) = (tab, 0, "")
+  @refresh()
+}
+
+pub fn App.row_count(self, tab: Tab) -> Size {
+  if tab is :register { return @loaded.desk.register.grants.size }
+  @loaded.desk.requests.count(request => tab_of(request) == tab)
+}
+
+fn tab_of(request: Request) -> Tab {
+  if request.is_open() { :queue } else { :decided }
 }
 
 pub fn App.select(edit self, row: Size) {
@@ -120,10 +142,10 @@ fn App.refresh(edit self) {
   desk = @loaded.desk
   var rows = List<Size>()
   for at, request in desk.requests {
-    if request.is_open() { rows.push(at) }
+    if tab_of(request) == @tab { rows.push(at) }
   }
 
-  @selected = min(@selected, max(rows.size - 1, 0))
+  @selected = min(@selected, max(@row_count(@tab) - 1, 0))
   @review = rows.get(@selected).map(at => Frozen.of(review(desk, at)))
   @rows = Frozen.of(rows)
 }

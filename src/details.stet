@@ -11,8 +11,8 @@ import ./terms { Catalog, Terms }
 pub const good = Style { color: :green, bold: true }
 pub const bad = Style { color: :red, bold: true }
 pub const caution = Style { color: :yellow }
-const strong = Style { bold: true }
-const muted = Style { dim: true }
+pub const strong = Style { bold: true }
+pub const muted = Style { dim: true }
 
 pub fn show_terms(catalog: Catalog, terms: Terms) {
   original = catalog.tunes.root(terms.tune)
@@ -29,6 +29,15 @@ pub fn show_terms(catalog: Catalog, terms: Terms) {
 pub fn show_review(catalog: Catalog, review: Review) {
   asked = review.request.asked
   show_terms(catalog, asked)
+  if review.request.ruling is some(ruling) {
+    ui.text("It was {review.request.status()} on {ruling.on}.", strong)
+  }
+
+  if review.request.granted() is some(terms) {
+    if terms != asked { show_terms(catalog, terms) }
+    return
+  }
+
   show_blockers(catalog, asked, review.blockers)
   if not review.blockers.is_empty() { show_offers(catalog, asked, review.offers) }
   show_rivals("Competes with", review.rivals)

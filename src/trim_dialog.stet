@@ -72,7 +72,7 @@ fn fields(edit draft: Draft) -> Bool {
     }
 
     ui.spacer()
-    ui.label("Tab moves", ui.theme().muted)
+    ui.label("Tab moves", details.muted)
   })
 
   is_submitted

@@ -1,10 +1,13 @@
 // What the screen shows, and what each key does.
 import time { Date }
 import extra/term_ui as ui
-import ./app { App, Review }
+import ./app { App, Review, Tab }
 import ./desk { Desk, Request }
 import ./details
 import ./dialogs
+import ./period { day_text }
+import ./register { Grant }
+import ./terms { Catalog }
 import ./trim { Draft }
 
 const request_columns = [
@@ -15,17 +18,42 @@ const request_columns = [
   ui.TableColumn { title: "Check", width: :fixed(7) },
 ]
 
+const grant_columns = [
+  ui.TableColumn { title: "Licence", width: :weighted(2) },
+  ui.TableColumn { title: "Client", width: :weighted(4) },
+  ui.TableColumn { title: "Tune", width: :weighted(5) },
+  ui.TableColumn { title: "Use", width: :fixed(6) },
+  ui.TableColumn { title: "Until", width: :fixed(10) },
+]
+
 // This runs again after every key, so the state changes only inside a handler.
 pub fn show(edit app: App, today: Date) {
-  ui.panel("Is This Tune Free", height: :percent(33), () => request_list(edit app))
+  header(edit app)
+  ui.panel("", height: :percent(33), () => row_list(edit app))
   selection(app)
   shown = copy app.review
-  if shown is some(review) { decision_keys(edit app, review, today) }
+  if shown is some(review) and review.request.granted() is none {
+    decision_keys(edit app, review, today)
+  }
+
   if ui.is_pressed(:char('r'), help: "reload") { app.reload() }
   if ui.is_pressed(:char('q'), help: "quit") { ui.quit() }
   notice(app)
   ui.key_help()
   dialogs.show(edit app, today)
+}
+
+fn header(edit app: App) {
+  titles = Tab.all.map(tab => "{tab.title} {app.row_count(tab)}")
+  var position: Size = Int(app.tab)
+  ui.row(gap: 2, () => {
+    ui.label(" Is This Tune Free", details.strong)
+    ui.tabs("tabs", titles.map(title => title[..]), edit position, takes_focus: false)
+    ui.spacer()
+    ui.label("←→ lists  Tab details", details.muted)
+  })
+
+  app.switch_to(Tab.all[position])
 }
 
 fn notice(app: App) {
@@ -59,12 +87,28 @@ fn decision_keys(edit app: App, review: Review, today: Date) {
   if ui.is_pressed(:char('d'), help: "decline") { app.dialog = :confirm(:declined) }
 }
 
-fn request_list(edit app: App) {
-  selected = ui.table_list("rows", request_columns, app.rows.size, app.selected, (row, column) => {
-    request_cell(app.loaded.desk, app.loaded.desk.requests[app.rows[row]], column)
+fn row_list(edit app: App) {
+  columns = if app.tab is :register { grant_columns } else { request_columns }
+  selected = ui.table_list("rows", columns, app.row_count(app.tab), app.selected, (row, column) => {
+    desk = app.loaded.desk
+    if app.tab is :register {
+      grant_cell(desk.register.catalog, desk.register.grants[row], column)
+    } else {
+      request_cell(desk, desk.requests[app.rows[row]], column)
+    }
   })
 
   app.select(selected)
+}
+
+fn grant_cell(catalog: Catalog, grant: Grant, column: Size) {
+  match column {
+    0 => ui.label(grant.id)
+    1 => ui.label(grant.terms.client.name)
+    2 => ui.label(catalog.tunes.name(grant.terms.tune))
+    3 => ui.label(if grant.terms.is_exclusive { "sole" } else { "shared" })
+    else => ui.label(day_text(grant.terms.days.last))
+  }
 }
 
 fn request_cell(desk: Desk, request: Request, column: Size) {
@@ -73,17 +117,25 @@ fn request_cell(desk: Desk, request: Request, column: Size) {
     1 => ui.label(request.asked.client.name)
     2 => ui.label(desk.register.catalog.tunes.name(request.asked.tune))
     3 => ui.label(request.status())
+    _ if request.granted() is not none => ui.label("")
     _ if desk.register.blockers(request.asked).is_empty() => ui.label("free", details.good)
     else => ui.label("blocked", details.bad)
   }
 }
 
 fn selection(app: App) {
-  review = app.review else return ui.panel("", height: :fill, () => ui.text("Nothing is waiting."))
-  request = review.request
-  detail_panel("{request.id} for {request.asked.client.name}", () => {
-    details.show_review(app.loaded.desk.register.catalog, review)
-  })
+  register = app.loaded.desk.register
+  if app.review is some(review) {
+    detail_panel("{review.request.id} for {review.request.asked.client.name}", () => {
+      details.show_review(register.catalog, review)
+    })
+  } else if app.tab is :register and register.grants.get(app.selected) is some(grant) {
+    detail_panel("{grant.id} with {grant.terms.client.name}", () => {
+      details.show_terms(register.catalog, grant.terms)
+    })
+  } else {
+    detail_panel("", () => ui.text(app.tab.when_empty))
+  }
 }
 
 // The scroll is named after the title, so that each selection starts at its top.

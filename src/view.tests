@@ -160,3 +160,42 @@ test "Escape drops a trim" {
   _ = screen.press("t ")
   expect not screen.press(escape).contains("Trim the") and not Fs.files.has("house/register.csv")
 }
+
+const right = "\x1b[C"
+
+test "the decided list shows what was granted, and a grant has no keys" {
+  var screen = Screen.open()
+  decided = screen.press("1y" + right)
+  expect decided.contains("Queue 5") and decided.contains("Decided 1")
+  expect decided.contains("It was trimmed on 2027-01-07.")
+  expect decided.contains("Ireland; Spain, 2027-03-01 to 2028-02-29")
+  expect screen.press("hdyt2y") == decided
+}
+
+test "a declined request can be granted from the decided list" {
+  expect screen_after(down + "dy" + right + "gy").contains("R-102 is granted.")
+}
+
+test "the register lists the contracts and then the grants" {
+  var screen = Screen.open()
+  expect screen.press(down + "gy" + right + right + down + down)
+    .contains("Texas, from 2025-01-01, with no end")
+  expect screen.press(down.repeat(3)).contains("R-102 with Maple Auto")
+}
+
+test "whatever is pressed, the screen agrees with the files and no grant changes" (
+  choices: List<u8>,
+) {
+  run_as_written()
+  var screen = Screen.open()
+  _ = screen.press("")
+  for choice in choices.first_items(40) {
+    before = copy screen.app.loaded.desk.register.grants
+    events = screen.session.active_events().filter(event => event is not :key(:char('q'), _))
+    screen.session.send_event(events[Int(choice) % events.size])
+    _ = screen.press("")
+    expect screen.app.loaded.desk.register.grants.first_items(before.size) == before
+  }
+
+  expect App.open("house").loaded.desk.requests == screen.app.loaded.desk.requests
+}
