@@ -15,13 +15,14 @@ pub table Tab | title: Str | when_empty: Str {
   register    | "Register" | "There are no contracts or grants."
 }
 
-// What there is to know about the selected request, whose position on the desk is `at`.
+// What there is to know about the selected request, whose position on the desk is `at`. The
+// lists are empty once it's granted.
 pub data Review {
   at: Size,
   request: Request,
-  blockers: List<Grant>,
-  offers: List<Terms>,
-  rivals: List<Request>,
+  blockers: List<Grant> = [],
+  offers: List<Terms> = [],
+  rivals: List<Request> = [],
 }
 
 // A dialog that confirms a decision is about the selected request.
@@ -152,6 +153,7 @@ fn App.refresh(edit self) {
 
 fn review(desk: Desk, at: Size) -> Review {
   request = desk.requests[at]
+  if request.granted() is not none { return Review { at, request } }
   Review {
     at,
     request,

@@ -46,8 +46,22 @@ fn confirm(edit app: App, decision: Decision, today: Date) {
     ui.separator()
     if ui.is_pressed(:char('y'), help: "yes") { app.decide(decision, today) }
     if ui.is_pressed(:char('n'), help: "no") or ui.is_pressed(:escape) { app.dialog = :closed }
+    if app.draft is none and decision is :granted(terms) { browse_offers(edit app, terms) }
     ui.key_help()
   })
+}
+
+// There can be more offers than digits, so the arrows lead from one to the next.
+fn browse_offers(edit app: App, shown: Terms) {
+  review = copy app.review else return
+  at = review.offers.find(shown) else return
+  if at > 0 and ui.is_pressed(:left, help: "offer {at}") {
+    app.dialog = :confirm(:granted(review.offers[at - 1]))
+  }
+
+  if at + 1 < review.offers.size and ui.is_pressed(:right, help: "offer {at + 2}") {
+    app.dialog = :confirm(:granted(review.offers[at + 1]))
+  }
 }
 
 fn consequences(app: App, asked: Terms, terms: Terms, today: Date) {

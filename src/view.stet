@@ -49,8 +49,7 @@ fn header(edit app: App) {
   ui.row(gap: 2, () => {
     ui.label(" Is This Tune Free", details.strong)
     ui.tabs("tabs", titles.map(title => title[..]), edit position, takes_focus: false)
-    ui.spacer()
-    ui.label("←→ lists  Tab details", details.muted)
+    ui.label("←→ lists  Tab details", details.muted, :right, :fill)
   })
 
   app.switch_to(Tab.all[position])

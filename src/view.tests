@@ -199,3 +199,18 @@ test "whatever is pressed, the screen agrees with the files and no grant changes
 
   expect App.open("house").loaded.desk.requests == screen.app.loaded.desk.requests
 }
+
+test "the arrows reach an offer beyond the ninth" {
+  run_as_written()
+
+  // A promise on the first of each month leaves R-102 twelve gaps.
+  for month in 0..12 {
+    first = Date { year: 2027, month: 4, day: 1 }.plus_months(month) else panic("that's a date")
+    io.append_lines("house/contracts.csv", "X,Ace,Open Road,Cars,Canada,{first},{first},yes\n")
+  }
+
+  var screen = Screen.open()
+  expect screen.press(down + "9" + right.repeat(5)).contains("Canada, 2028-02-02 to 2028-02-29")
+  expect screen.press("\x1b[Dy").contains("R-102 is trimmed.")
+  expect file_has("offers/R-102.txt", "Granted    Canada, 2027-11-02 to 2027-11-30")
+}

@@ -1,0 +1,60 @@
+#!/usr/bin/env python3
+"""Times the built program on far more than a jingle house would have."""
+import datetime
+import random
+import sys
+import time
+from pathlib import Path
+
+sys.dont_write_bytecode = True
+from terminal import Terminal
+
+random.seed(1)
+house = Path("house")
+house.mkdir()
+
+
+def write(name, header, rows):
+    (house / name).write_text("\n".join([header, *rows]) + "\n")
+
+
+def day(number):
+    return datetime.date(2027, 1, 1) + datetime.timedelta(number)
+
+
+# 200 families of 5 tunes, and a world of 10 areas with 100 towns in each.
+towns = [f"Town {n}" for n in range(1000)]
+write("tunes.csv", "tune,derived_from", [f"Tune {n},{f'Tune {n - 1}' if n % 5 else ''}" for n in range(1000)])
+write("industries.csv", "industry", [f"Trade {n}" for n in range(10)])
+write("regions.csv", "region,inside", ["World,"] + [f"Area {n},World" for n in range(10)]
+      + [f"{town},Area {n // 100}" for n, town in enumerate(towns)])
+
+# 20,000 contracts. Tune 0 is a hit, which is promised to a different client in every town.
+header = "id,client,tune,industry,regions,start,end,exclusive"
+contracts = []
+for n in range(20_000):
+    start = random.randrange(3000)
+    tune, trade = (0, 0) if n < 1000 else (5 * (n // 1000) + n % 5, n % 10)
+    contracts.append(f"C{n},Client {n},Tune {tune},Trade {trade},{towns[n % 1000]},{day(start)},{day(start + 364)},yes")
+write("contracts.csv", header, contracts)
+
+# 2,000 requests. The first wants the hit everywhere, forever.
+write("requests.csv", header, [f"R0,Giant,Tune 4,Trade 0,World,{day(0)},forever,yes"] + [
+    f"R{n},Asker {n},Tune {n % 1000},Trade {n % 7},Area {n % 10},{day(n)},{day(n + 364)},yes" for n in range(1, 2000)])
+
+started = time.monotonic()
+screen = Terminal("house")
+for label, keys, expected in [
+    ("open", "", "Blocked by 1,000 licences"),
+    ("hold the largest request", "h", "R0 is held."),
+    ("trim it", "t ", "no region is ticked"),
+    ("cancel", "\x1b[27u", "R0 for Giant"),
+    ("grant its first offer", "1y", "R0 is trimmed."),
+    ("move down 50 rows", "\x1b[B" * 50, "R51 for Asker 51"),
+    ("go to the last grant", "\x1b[C\x1b[C\x1b[F", "R0 with Giant"),
+    ("reload", "r", "Loaded the files again."),
+]:
+    screen.press(keys, expected)
+    print(f"{label}: {time.monotonic() - started:.2f} s")
+    started = time.monotonic()
+screen.quit()
