@@ -163,8 +163,17 @@ pub fn Tree.subtree(self, top: Node) -> List<Node> {
 
 // Returns the nodes that aren't under another of them, once each and in the tree's order.
 pub fn Tree.outermost(self, nodes: [Node]) -> List<Node> {
-  chosen = Set.of(nodes)
-  chosen.keys().filter(node => not @ancestors(node).any(above => chosen.has(above))).sorted()
+  var is_covered = List.filled(@size(), false), found = List<Node>()
+  for node in nodes { is_covered[node] = true }
+  for node, parent in @parents {
+    if parent is some(above) and is_covered[above] {
+      is_covered[node] = true
+    } else if is_covered[node] {
+      found.push(node)
+    }
+  }
+
+  found
 }
 
 // Returns the node's parent, its grandparent and so on.

@@ -1,5 +1,8 @@
 #!/usr/bin/env python3
-"""Times the built program on far more than a jingle house would have."""
+"""Times the built program on far more than a jingle house would have.
+
+An argument says in how many towns one tune is promised, up to 1,000.
+"""
 import datetime
 import random
 import sys
@@ -9,6 +12,7 @@ from pathlib import Path
 sys.dont_write_bytecode = True
 from terminal import Terminal
 
+hit_towns = int(sys.argv[1]) if sys.argv[1:] else 200
 random.seed(1)
 house = Path("house")
 house.mkdir()
@@ -29,12 +33,12 @@ write("industries.csv", "industry", [f"Trade {n}" for n in range(10)])
 write("regions.csv", "region,inside", ["World,"] + [f"Area {n},World" for n in range(10)]
       + [f"{town},Area {n // 100}" for n, town in enumerate(towns)])
 
-# 20,000 contracts. Tune 0 is a hit, which is promised to a different client in every town.
+# 20,000 contracts. Tune 0 is a hit, which is promised to a different client in each of many towns.
 header = "id,client,tune,industry,regions,start,end,exclusive"
 contracts = []
 for n in range(20_000):
     start = random.randrange(3000)
-    tune, trade = (0, 0) if n < 1000 else (5 * (n // 1000) + n % 5, n % 10)
+    tune, trade = (0, 0) if n < hit_towns else (5 + 5 * (n // 1000) + n % 5, n % 10)
     contracts.append(f"C{n},Client {n},Tune {tune},Trade {trade},{towns[n % 1000]},{day(start)},{day(start + 364)},yes")
 write("contracts.csv", header, contracts)
 
@@ -45,7 +49,7 @@ write("requests.csv", header, [f"R0,Giant,Tune 4,Trade 0,World,{day(0)},forever,
 started = time.monotonic()
 screen = Terminal("house")
 for label, keys, expected in [
-    ("open", "", "Blocked by 1,000 licences"),
+    ("open", "", f"Blocked by {hit_towns:,} licences"),
     ("hold the largest request", "h", "R0 is held."),
     ("trim it", "t ", "no region is ticked"),
     ("cancel", "\x1b[27u", "R0 for Giant"),

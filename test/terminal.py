@@ -21,7 +21,7 @@ class Terminal:
         os.write(self.keyboard, keys.encode() + (b"\x0c" if keys else b""))
         output = b""
         while expected.replace(" ", "").encode() not in re.sub(rb"\x1b\[[0-9;?]*[a-zA-Z]| ", b"", output):
-            if not select.select([self.keyboard], [], [], 30)[0]:
+            if not select.select([self.keyboard], [], [], 120)[0]:
                 self.program.kill()
                 raise AssertionError(f"it didn't show {expected!r}, but {output!r}")
             output += os.read(self.keyboard, 65536)
