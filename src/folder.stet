@@ -3,6 +3,7 @@
 // A decision is made by the one save of register.csv. Its summary is written afterward, so a crash
 // can leave a summary missing but never wrong, and the next load writes what's missing.
 import io
+import unicode
 import ./books { Books }
 import ./desk { Desk, Refusal, Ruling }
 import ./register { Blocked }
@@ -86,14 +87,14 @@ fn write_missing_summaries(folder: Path, desk: Desk) {
 // A register that was deleted, or replaced by an older copy, would make promised tunes look free.
 fn check_no_grant_is_lost(folder: Path, desk: Desk) {
   granted = desk.requests.filter(request => request.granted() is not none)
-  ids = Set.of(granted.map(request => request.id))
+  ids = Set.of(granted.map(request => unicode.name_key(request.id)))
   expected_names = Set.of(granted.map(request => summary.file_name(request)))
 
   var lines = List<Text>()
   for name in summary_names(folder) {
     if expected_names.has(name) or not name.ends_with(".txt") { continue }
     id = summary.granted_id(io.read("{folder}/offers/{name}").utf8_lossy()) else continue
-    if not ids.has(id) {
+    if not ids.has(unicode.name_key(id)) {
       lines.push(
         "offers/{name} grants {id}, but register.csv doesn't. Restore that row, or remove the summary."
       )

@@ -3,7 +3,7 @@ import tasks
 import time { Date }
 import ./desk { Decision }
 import ./offers
-import ./sample { sample_disk }
+import ./sample { sample_disk, sample_file }
 
 with Fs, Disk, FileInfo, FileControl = sample_disk()
 
@@ -134,4 +134,11 @@ test "through crashes, disk faults and a power cut, no grant is lost and no summ
   desk = load("house").desk
   expect desk.requests[0].status() == "trimmed" and desk.requests[volta].status() == "declined"
   expect (file("offers/R-102.txt") is none) == (desk.requests[maple].ruling is none)
+}
+
+test "a granted request can be respelled in another case" {
+  run_as_written()
+  _ = grant(load("house"), maple)
+  Fs.write_file("house/requests.csv", sample_file("requests.csv").replace("R-102", "r-102"))
+  expect load("house").desk.requests[maple].status() == "granted"
 }

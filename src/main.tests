@@ -49,3 +49,13 @@ test "a file that's missing or wrong is named, and the screen doesn't open" {
   expect main() == 1
     and Stderr.bytes.contains("tunefree: house/contracts.csv: no such file or folder")
 }
+
+test "a decision is saved at once, under the date in the manager's time zone" {
+  // The clock starts on 2027-03-01 at 09:00 UTC, which is still February in Hawaii.
+  run_as_written()
+  Env.vars["TZ"] = "HST10"
+  Stdin.after(1s, "h")
+  Stdin.after(2s, "\x03")
+  _ = main()
+  expect Fs.files["house/register.csv"].contains("R-101,held,2027-02-28")
+}

@@ -83,7 +83,7 @@ pub fn replay(edit desk: Desk, text: Str) {
   var positions = Map<Text, Size>(), seen = Set<Text>()
   for at, request in desk.requests { positions[unicode.name_key(request.id)] = at }
 
-  sheet.each_row<RegisterRow>("register.csv", text, (row, _) => {
+  sheet.each_row<RegisterRow>("register.csv", text, is_rewritten: true, (row, _) => {
     id = row.asked().request_id()
     key = unicode.name_key(id)
     if seen.has(key) { fail Mistake { message: "{id} has been decided twice" } }

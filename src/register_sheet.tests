@@ -91,3 +91,8 @@ test "a register that was edited badly is refused" {
   )
   expect not problems(Books { ..sample_books(), register: edited }).is_empty()
 }
+
+test "a column that was added to the register is refused, since the next save would drop it" {
+  noted = saved().lines().map(line => "{line},note").join("\n")
+  expect not problems(Books { ..sample_books(), register: noted }).is_empty()
+}

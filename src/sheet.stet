@@ -12,14 +12,24 @@ pub fn located(file: Str, line: Int, message: Str) -> Text { "{file}, line {line
 
 const cell_options = csv.RecordOptions { trim_cells: true, unescape_formulas: true }
 
-// Passes on each row with its line. Columns are found by name, and other columns are ignored.
-pub fn each_row<T: csv.Csv + Owned>(file: Str, text: Str, handle: fn(T, Int) fails Mistake) {
+// Passes on each row with its line. Columns are found by name. Others are ignored, unless the
+// program rewrites the file and so would drop them.
+pub fn each_row<T: csv.Csv + Owned>(
+  file: Str,
+  text: Str,
+  is_rewritten: Bool = false,
+  handle: fn(T, Int) fails Mistake,
+) {
   var problems = List<Text>()
   {
     var reader = csv.named_reader(text, ',')
     reader.rename_columns(name => unicode.name_key(name).replace(" ", "_"))
     for column in csv.column_names<T>() {
       if not reader.names.has(column) { problems.push("{file} has no column named {column}") }
+    }
+
+    if is_rewritten and reader.names.size > csv.column_names<T>().size {
+      problems.push("{file} has an extra column, which the next save would drop")
     }
 
     has_columns = problems.is_empty()

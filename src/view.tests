@@ -214,3 +214,13 @@ test "the arrows reach an offer beyond the ninth" {
   expect screen.press("\x1b[Dy").contains("R-102 is trimmed.")
   expect file_has("offers/R-102.txt", "Granted    Canada, 2027-11-02 to 2027-11-30")
 }
+
+test "a grant that starts in the past is allowed, with a warning" {
+  run_as_written()
+  Fs.write_file(
+    "house/requests.csv",
+    sample_file("requests.csv").replace("2027-04-01", "2027-01-06"),
+  )
+  expect screen_after(down + "g").contains("It starts in the past.")
+  expect screen_after(down + "t\t\t\ry").contains("R-102 is granted.")
+}
