@@ -26,3 +26,23 @@
 ## Other rules
 - A licence covers both its first and its last day.
 - A client's own grants never block its requests, and non-exclusive grants never block each other.
+- A request for sole use is blocked by another client's non-exclusive grant too.
+- Names are compared without regard to case, or to spaces at either end. Any other difference in a
+  client's name makes it another client.
+- A region may have places that aren't listed, so all of its listed regions don't add up to it. An
+  offer that leaves out part of a region names only listed ones.
+- Offers stay within the dates that were asked for. Those that give up the fewest kinds of thing come
+  first, and then the longest. Giving up sole use is offered only where it frees more.
+- Today's date blocks nothing. A grant that starts in the past gets a warning.
+- A request's id is unique and at most 64 bytes long, since it names a file. Contracts may share an
+  id, so that one for several tunes or industries can take a row for each.
+- A decided request stays in the register after it's removed from requests.csv. If it's changed there,
+  a held or declined one is waiting again, and a granted one is a mistake that stops the load.
+- If any file has changed since it was loaded, a decision isn't made, and the files are loaded again.
+- A summary of a hold or a refusal lists the offers as they were when it was written.
+- A summary that's missing is written again at the next load or decision. One that's there is replaced
+  only by a new decision on its request, so delete it after editing its row of register.csv.
+- The load stops if offers/ has the summary of a grant that register.csv lacks, or if register.csv has
+  an extra column, which a save would drop.
+- The exit code is 0 after q, 1 for mistakes in the files or no terminal, 2 for a wrong command line
+  or time zone, and 130 after Ctrl-C.
