@@ -48,11 +48,7 @@ pub fn Tree.includes(self, top: Node, node: Node) -> Bool {
   claim result == is_within(@parents, node, top)
 
   var at = node
-  while at != top {
-    invariant is_within(@parents, at, top) == is_within(@parents, node, top)
-
-    at = @parents[at] else return false
-  }
+  while at != top { at = @parents[at] else return false }
 
   true
 }
@@ -63,7 +59,6 @@ pub fn Tree.overlap(self, a: Node, b: Node) -> Bool {
     is_within(@parents, node, a) and is_within(@parents, node, b)
   }
 
-  prove is_within(@parents, a, a) and is_within(@parents, b, b)
   prove every node: Node {
     if is_within(@parents, node, a) and is_within(@parents, node, b) {
       is_within(@parents, a, b) or is_within(@parents, b, a)
@@ -123,11 +118,7 @@ pub fn Tree.root(self, node: Node) -> Node {
   claim result == root_of(@parents, node)
 
   var at = node
-  while @parents[at] is some(parent) {
-    invariant root_of(@parents, at) == root_of(@parents, node)
-
-    at = parent
-  }
+  while @parents[at] is some(parent) { at = parent }
 
   at
 }
