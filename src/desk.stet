@@ -10,6 +10,11 @@ pub data Ruling { decision: Decision, on: Date }
 pub data Request { id: Text, asked: Terms, ruling: Ruling? = none }
 
 pub fn Request.granted(self) -> Terms? {
+  claim match @ruling?.decision {
+    some(:granted(terms)) => result == terms
+    none | some(:held) | some(:declined) => result is none
+  }
+
   if @ruling?.decision is some(:granted(terms)) { terms } else { none }
 }
 
@@ -30,6 +35,11 @@ pub type Desk { pub readonly register: Register, pub readonly requests: List<Req
   claim every request in @requests {
     if request.granted() is some(terms) { @register.grants.has(Grant { id: request.id, terms }) }
   }
+  // No method drops or changes a grant, or changes what the names in one mean.
+  claim every method {
+    (old @register.grants).is_prefix_of(@register.grants)
+      and identical(@register.catalog, old @register.catalog)
+  }
 
 pub table Refusal | message: Str {
   already_granted | "it has already been granted"
@@ -40,35 +50,46 @@ pub fn Desk.new(contracts: Register) -> Desk { Desk { register: contracts } }
 
 // Adds a waiting request, and returns its position.
 pub fn Desk.receive(edit self, id: Str, asked: Terms) -> Size {
+  claim @requests == old @requests + [Request { id, asked }] and result == old @requests.size
+  claim identical(@register, old @register)
+
   @requests.push(Request { id, asked })
   @requests.size - 1
 }
 
 // A hold or a refusal can be replaced by another decision, but a grant is final.
+pub spec fn can_decide(register: Register, request: Request, decision: Decision) -> Bool {
+  request.granted() is none
+    and if decision is :granted(terms) {
+      is_clear(register, terms) and gives_no_more(register.catalog, terms, request.asked)
+    }
+}
+
 pub fn Desk.decide(edit self, at: Size, ruling: Ruling) {
   require at < @requests.size
 
   spec request = old @requests[at]
 
-  // No grant is lost or changed, and no other request is touched.
-  claim every grant in old @register.grants { @register.grants.has(grant) }
-  claim if request.granted() is not none { fails }
-  claim if fails {
-    @requests == old @requests and @register.grants == old @register.grants
-  }
+  // So a free request, offer or trim is never refused, and nothing else is granted.
+  claim succeeds == can_decide(old @register, request, ruling.decision)
 
-  claim @requests.size == old @requests.size
-  claim every other in 0..@requests.size { other == at or @requests[other] == old @requests[other] }
+  // A grant adds only itself to the register, and a hold or a refusal adds nothing.
+  claim @register.grants
+    == if succeeds and ruling.decision is :granted(terms) {
+      old @register.grants + [Grant { id: request.id, terms }]
+    } else {
+      old @register.grants
+    }
 
-  claim if succeeds { @requests[at] == Request { ..request, ruling } }
-  claim if succeeds and ruling.decision is :granted(terms) {
-    gives_no_more(@register.catalog, terms, request.asked)
-  }
+  claim identical(@register.catalog, old @register.catalog)
 
-  // A request that breaks no promise can be granted.
-  claim if request.granted() is none and is_clear(old @register, request.asked) {
-    if ruling.decision == :granted(request.asked) { succeeds }
-  }
+  // No other request is touched.
+  claim @requests
+    == if succeeds {
+      (old @requests).with_item_at(at, Request { ..request, ruling })
+    } else {
+      old @requests
+    }
 
   if @requests[at].granted() is not none { fail Refusal.already_granted }
   if ruling.decision is :granted(terms) {
@@ -90,5 +111,27 @@ pub proof fn granted_requests_break_no_promise(desk: Desk, request: Request, oth
 
 // Returns the requests in the queue that granting these terms would block.
 pub fn Desk.rivals(self, terms: Terms) -> List<Request> {
+  // A held request reserves nothing, so this warning is all that protects it.
+  claim every other in @requests {
+    if other.ruling?.decision is none | some(:held) {
+      result.has(other) == is_double_booked(@register.catalog, terms, other.asked)
+    }
+  }
+
+  claim every other in result {
+    @requests.has(other) and other.ruling?.decision is none | some(:held)
+  }
+
   @requests.filter(other => other.is_open() and @register.catalog.clash(terms, other.asked))
+}
+
+// A grant never takes away a queued request's chance, unless the manager was warned of that one.
+pub proof fn only_rivals_become_blocked(before: Desk, after: Desk, grant: Grant, other: Request) {
+  require after.register.grants == before.register.grants + [grant]
+  require identical(after.register.catalog, before.register.catalog)
+  require before.requests.has(other) and other.is_open()
+
+  claim if before.rivals(grant.terms) returns warned and not warned.has(other) {
+    is_clear(after.register, other.asked) == is_clear(before.register, other.asked)
+  }
 }

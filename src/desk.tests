@@ -40,6 +40,7 @@ test "a trim can't add to a request, or be for something else" {
 test "a hold stays in the queue and reserves nothing" {
   var desk = two_rivals()
   desk.decide(0, today(:held))
+  expect desk.register.grants == []
   expect desk.requests[0].is_open() and desk.rivals(bo.terms()).size == 1
   expect desk.decide(1, today(:granted(bo.terms()))) succeeds
 }

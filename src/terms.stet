@@ -74,8 +74,14 @@ pub fn Catalog.clash(self, a: Terms, b: Terms) -> Bool {
 
 // Whether `part` is `whole`, or what's left after giving up days, places or sole use.
 pub fn Catalog.is_part_of(self, part: Terms, whole: Terms) -> Bool {
-  claim if result { gives_no_more(self, part, whole) }
-  claim if part == whole { result }
+  claim result == gives_no_more(self, part, whole)
+
+  // If it gives no more, then each of its regions is allowed on its first and last days.
+  spec family = root_of(@tunes.parents, part.tune)
+  prove every place in part.regions {
+    allows(self, part, Use { family, industry: part.industry, place, day: part.days.first })
+      and allows(self, part, Use { family, industry: part.industry, place, day: part.days.last })
+  }
 
   proof tree.within_is_transitive(@regions.parents)
   part.client == whole.client
