@@ -19,10 +19,31 @@ pub fn Period.includes(self, other: Period) -> Bool {
 
 pub fn Period.day_count(self) -> Int { @last - @first + 1 }
 
+pub spec fn has_day(periods: [Period], day: Int) -> Bool {
+  any period in periods { period.first <= day <= period.last }
+}
+
 // Returns the runs of days that none of `taken` touches, earliest first.
 pub fn Period.without(self, taken: [Period]) -> List<Period> {
+  claim every day: Day {
+    has_day(result, day) == (@first <= day <= @last and not has_day(taken, day))
+  }
+
+  // Each run is as long as it can be.
+  claim every i in 1..result.size { result[i - 1].last + 1 < result[i].first }
+  claim never panics
+
   var free = List<Period>(), next: Int = @first
-  for busy in taken.filter(busy => @overlaps(busy)).sorted_by(busy => busy.first) {
+  in_order = taken.filter(busy => @overlaps(busy)).sorted_by(busy => busy.first)
+  for at, busy in in_order {
+    invariant @first <= next <= end_of_time + 1
+    invariant every done in in_order[..at] { done.last < next }
+    invariant every run in free { run.last + 1 < next }
+    invariant every i in 1..free.size { free[i - 1].last + 1 < free[i].first }
+    invariant every day: Day {
+      has_day(free, day) == (@first <= day <= @last and day < next and not has_day(taken, day))
+    }
+
     if next < busy.first { free.push(Period { first: next, last: busy.first - 1 }) }
     next = max(next, busy.last + 1)
   }
