@@ -136,27 +136,106 @@ pub proof fn descendants_share_the_root(parents: [Node?], node: Int, ancestor: I
   }
 }
 
+pub spec fn is_within_any(parents: [Node?], node: Int, tops: [Node]) -> Bool {
+  any top in tops { is_within(parents, node, top) }
+}
+
 // Returns `top` and all that's under it, with each node followed by its own descendants.
 pub fn Tree.subtree(self, top: Node) -> List<Node> {
-  var children = Map<Node, List<Node>>()
-  for node, parent in reverse @parents {
-    if parent is some(above) { children.get_or_insert(above, []).push(node) }
-  }
+  claim every node: Node { result.has(node) == is_within(@parents, node, top) }
 
+  children = @children()
   var found = List<Node>(), pending: List<Node> = [top]
   while pending.pop() is some(node) {
+    invariant every other in found { is_within(@parents, other, top) }
+    invariant every other in pending { is_within(@parents, other, top) }
+    invariant found.has(top) or pending.has(top)
+    invariant every child in 0..@size() {
+      if @parents[child] is some(parent) and found.has(parent) {
+        found.has(child) or pending.has(child)
+      }
+    }
+
     found.push(node)
     if children.get(node) is some(below) { pending.extend(below) }
+  }
+
+  prove every node: Node {
+    if is_within(@parents, node, top) { found.has(node) }
+  } by {
+    closed_list_has_descendants(@parents, found, node, top)
   }
 
   found
 }
 
+// Returns the children of each node that has any, last first.
+fn Tree.children(self) -> Map<Node, List<Node>> {
+  claim every child in 0..@size() {
+    if @parents[child] is some(above) { result.get(above) is some(below) and below.has(child) }
+  }
+
+  claim every above, below in result {
+    every child in below { child < @size() and @parents[child] == above }
+  }
+
+  var children = Map<Node, List<Node>>()
+  for node, parent in reverse @parents {
+    invariant every child in node..@size() {
+      if @parents[child] is some(above) { children.get(above) is some(below) and below.has(child) }
+    }
+
+    invariant every above, below in children {
+      every child in below { child < @size() and @parents[child] == above }
+    }
+
+    if parent is some(above) { children.get_or_insert(above, []).push(node) }
+  }
+
+  children
+}
+
+proof fn closed_list_has_descendants(parents: [Node?], nodes: [Node], node: Node, top: Node) {
+  require nodes.has(top)
+  require every child in 0..parents.size {
+    if parents[child] is some(parent) and nodes.has(parent) { nodes.has(child) }
+  }
+
+  claim if is_within(parents, node, top) { nodes.has(node) }
+  decreases node
+
+  if node < parents.size and parents[node] is some(parent) and parent < node {
+    closed_list_has_descendants(parents, nodes, parent, top)
+  }
+}
+
 // Returns the nodes that aren't under another of them, once each and in the tree's order.
 pub fn Tree.outermost(self, nodes: [Node]) -> List<Node> {
+  // So the result covers just what `nodes` do.
+  claim every node in result { nodes.has(node) }
+  claim every node in nodes { is_within_any(@parents, node, result) }
+
   var is_covered = List.filled(@size(), false), found = List<Node>()
-  for node in nodes { is_covered[node] = true }
+  for at, node in nodes {
+    invariant is_covered.size == @size()
+    invariant every done in nodes[..at] { done < @size() }
+    invariant every other in 0..@size() { is_covered[other] == nodes[..at].has(other) }
+
+    is_covered[node] = true
+  }
+
   for node, parent in @parents {
+    invariant is_covered.size == @size()
+    invariant every other in found { nodes.has(other) }
+    invariant every later in node..@size() { is_covered[later] == nodes.has(later) }
+    invariant every done in 0..node {
+      if nodes.has(done) { is_covered[done] }
+    }
+
+    invariant every done in 0..node {
+      if is_covered[done] { is_within_any(@parents, done, found) }
+    }
+
     if parent is some(above) and is_covered[above] {
       is_covered[node] = true
     } else if is_covered[node] {
