@@ -1,14 +1,29 @@
 // Finds the parts of a blocked request that are still available.
-import ./period { Period }
-import ./register { Grant, Register, is_clear }
-import ./terms { Catalog, Terms, gives_no_more }
-import ./tree { Node }
+part proofs/offers
+
+import ./openings { Obstacle, is_available, touches }
+import ./register { Register, is_clear }
+import ./terms { Terms, Use, allows, covers, gives_no_more, is_double_booked }
+import ./tree { Node, is_within, root_of }
 
 // Returns narrower terms that could be granted, those that give up least first. There are none if
 // nothing blocks the request.
 pub fn find(register: Register, asked: Terms) -> List<Terms> {
-  claim every offer in result {
-    is_clear(register, offer) and gives_no_more(register.catalog, offer, asked)
+  claim every offer in result { could_grant(register, asked, offer) }
+
+  claim if is_clear(register, asked) { result.is_empty() }
+
+  // Each region of any trim that could be granted is in some offer, for all of the trim's days.
+  claim every trim: Terms {
+    if not is_clear(register, asked) and could_grant(register, asked, trim) {
+      every region in trim.regions {
+        any offer in result {
+          covers(register.catalog, offer.regions, region)
+            and offer.days.includes(trim.days)
+            and (offer.is_exclusive or not trim.is_exclusive)
+        }
+      }
+    }
   }
 
   if register.blockers(asked).is_empty() { return [] }
@@ -22,46 +37,71 @@ pub fn find(register: Register, asked: Terms) -> List<Terms> {
   }
 
   offers.sort_by(offer => (concessions(offer, asked).size, -offer.days.day_count()))
-
-  // The search only proposes. Each offer then goes through the same check as a new request.
-  if not offers.all(offer => passes(register, offer, asked)) { panic("an offer failed its check") }
   offers
 }
 
-fn passes(register: Register, offer: Terms, asked: Terms) -> Bool {
-  register.blockers(offer).is_empty() and register.catalog.is_part_of(offer, asked)
+// The trim passes the same check as a new request, and gives no more than was asked for.
+pub spec fn could_grant(register: Register, asked: Terms, trim: Terms) -> Bool {
+  is_clear(register, trim) and gives_no_more(register.catalog, trim, asked)
 }
 
-// A region that was asked for or is inside one, with the runs of days when all of it is free.
-data Opening { region: Node, free: List<Period> }
-
-// Returns a part for each longest run of days when the whole request or one of its regions is free.
-// Each part has every region that's free for all of its run.
 fn free_parts(register: Register, asked: Terms) -> List<Terms> {
-  catalog = register.catalog
-  blockers = register.blockers(asked)
-  openings = asked.regions.flat_map(top => catalog.regions.subtree(top)).map(region => Opening {
-    region,
-    free: asked.days.without(taken_days(catalog, blockers, region)),
-  })
+  claim every part in result {
+    could_grant(register, asked, part)
+      and part == Terms { ..asked, regions: part.regions, days: part.days }
+  }
 
-  var runs = Set.of(asked.days.without(blockers.map(grant => grant.terms.days)))
-  for opening in openings { runs.extend(opening.free) }
+  claim every trim: Terms {
+    if could_grant(register, asked, trim) and trim.is_exclusive == asked.is_exclusive {
+      every region in trim.regions {
+        any part in result {
+          covers(register.catalog, part.regions, region) and part.days.includes(trim.days)
+        }
+      }
+    }
+  }
 
-  runs.map(days => {
-    free = openings.filter_map(opening => {
-      if opening.free.any(run => run.includes(days)) { opening.region } else { none }
-    })
+  obstacles = obstacles_to(register, asked)
+  parts = openings.free_parts(register.catalog, obstacles, asked)
+  prove every part in parts { could_grant(register, asked, part) } by {
+    free_parts_can_be_granted(register, obstacles, asked, part)
+  }
 
-    Terms { ..asked, regions: catalog.regions.outermost(free), days }
-  })
+  prove every trim: Terms {
+    if could_grant(register, asked, trim) and trim.is_exclusive == asked.is_exclusive {
+      every region in trim.regions {
+        is_available(register.catalog, obstacles, asked, region, trim.days)
+      }
+    }
+  } by {
+    grantable_trims_are_free(register, obstacles, asked, trim)
+  }
+
+  parts
 }
 
-fn taken_days(catalog: Catalog, blockers: [Grant], region: Node) -> List<Period> {
-  blockers.filter_map(grant => {
-    is_here = grant.terms.regions.any(theirs => catalog.regions.overlap(region, theirs))
-    if is_here { grant.terms.days } else { none }
-  })
+fn obstacles_to(register: Register, asked: Terms) -> List<Obstacle> {
+  claim are_obstacles_to(register, asked, result)
+
+  register.blockers(asked)
+    .map(grant => Obstacle { regions: grant.terms.regions, days: grant.terms.days })
+}
+
+spec fn are_obstacles_to(register: Register, asked: Terms, obstacles: [Obstacle]) -> Bool {
+  every grant in register.grants {
+    if is_double_booked(register.catalog, asked, grant.terms) {
+      any obstacle in obstacles {
+        obstacle.regions == grant.terms.regions and obstacle.days == grant.terms.days
+      }
+    }
+  }
+    and every obstacle in obstacles {
+      any grant in register.grants {
+        is_double_booked(register.catalog, asked, grant.terms)
+          and obstacle.regions == grant.terms.regions
+          and obstacle.days == grant.terms.days
+      }
+    }
 }
 
 pub table Concession | label: Str {

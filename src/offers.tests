@@ -1,4 +1,5 @@
 import ./fixtures { Deal, Region, breaks_a_promise, places_and_days, register_of }
+import ./period { Period }
 
 // Bo asks for sole use in Europe on days 0 to 9.
 const request = Deal { buyer: :bo }

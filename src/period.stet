@@ -23,6 +23,10 @@ pub spec fn has_day(periods: [Period], day: Int) -> Bool {
   any period in periods { period.first <= day <= period.last }
 }
 
+pub spec fn one_includes(periods: [Period], days: Period) -> Bool {
+  any period in periods { period.includes(days) }
+}
+
 // Returns the runs of days that none of `taken` touches, earliest first.
 pub fn Period.without(self, taken: [Period]) -> List<Period> {
   claim every day: Day {
@@ -31,6 +35,10 @@ pub fn Period.without(self, taken: [Period]) -> List<Period> {
 
   // Each run is as long as it can be.
   claim every i in 1..result.size { result[i - 1].last + 1 < result[i].first }
+  claim every days: Period {
+    one_includes(result, days) == (@includes(days) and not taken.any(busy => busy.overlaps(days)))
+  }
+
   claim never panics
 
   var free = List<Period>(), next: Int = @first
@@ -42,6 +50,12 @@ pub fn Period.without(self, taken: [Period]) -> List<Period> {
     invariant every i in 1..free.size { free[i - 1].last + 1 < free[i].first }
     invariant every day: Day {
       has_day(free, day) == (@first <= day <= @last and day < next and not has_day(taken, day))
+    }
+
+    invariant next == @first or any done in taken { done.last == next - 1 }
+    invariant every days: Period {
+      one_includes(free, days)
+        == (@includes(days) and days.first < next and not taken.any(other => other.overlaps(days)))
     }
 
     if next < busy.first { free.push(Period { first: next, last: busy.first - 1 }) }

@@ -1,0 +1,75 @@
+// Steering around the obstacles comes to the same thing as passing the register's check.
+part of offers
+
+proof fn free_parts_can_be_granted(
+  register: Register,
+  obstacles: [Obstacle],
+  asked: Terms,
+  part: Terms,
+) {
+  require are_obstacles_to(register, asked, obstacles)
+  require part == Terms { ..asked, regions: part.regions, days: part.days }
+  require every region in part.regions {
+    is_available(register.catalog, obstacles, asked, region, part.days)
+  }
+
+  claim could_grant(register, asked, part)
+
+  tree.within_is_transitive(register.catalog.regions.parents)
+  prove gives_no_more(register.catalog, part, asked)
+  prove every grant in register.grants {
+    if is_double_booked(register.catalog, part, grant.terms) {
+      is_double_booked(register.catalog, asked, grant.terms)
+    }
+  }
+
+  prove every grant in register.grants {
+    if is_double_booked(register.catalog, part, grant.terms) {
+      grant.terms.days.overlaps(part.days)
+        and any region in part.regions { touches(register.catalog, grant.terms.regions, region) }
+    }
+  }
+}
+
+proof fn grantable_trims_are_free(
+  register: Register,
+  obstacles: [Obstacle],
+  asked: Terms,
+  trim: Terms,
+) {
+  require are_obstacles_to(register, asked, obstacles)
+  require could_grant(register, asked, trim) and trim.is_exclusive == asked.is_exclusive
+
+  claim every region in trim.regions {
+    is_available(register.catalog, obstacles, asked, region, trim.days)
+  }
+
+  spec catalog = register.catalog
+  spec family = root_of(catalog.tunes.parents, trim.tune)
+  prove every place in trim.regions {
+    allows(catalog, trim, Use { family, industry: trim.industry, place, day: trim.days.first })
+      and allows(catalog, trim, Use { family, industry: trim.industry, place, day: trim.days.last })
+  }
+
+  prove every grant in register.grants {
+    every place: Node {
+      if is_double_booked(catalog, asked, grant.terms)
+          and grant.terms.days.overlaps(trim.days)
+          and covers(catalog, trim.regions, place)
+          and covers(catalog, grant.terms.regions, place) {
+        allows(catalog, trim, Use {
+          family,
+          industry: trim.industry,
+          place,
+          day: max(trim.days.first, grant.terms.days.first),
+        })
+          and allows(catalog, grant.terms, Use {
+            family,
+            industry: trim.industry,
+            place,
+            day: max(trim.days.first, grant.terms.days.first),
+          })
+      }
+    }
+  }
+}
