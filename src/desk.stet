@@ -1,7 +1,7 @@
 // The requests, and what the manager has decided about each.
 import time { Date }
 import ./register { Grant, Register, is_clear }
-import ./terms { Terms, gives_no_more, is_double_booked }
+import ./terms { Terms, gives_no_more, is_double_booked, is_listed }
 
 // A trim is a grant of less than was asked for.
 pub type Decision = granted(Terms) | held | declined
@@ -35,6 +35,7 @@ pub type Desk { pub readonly register: Register, pub readonly requests: List<Req
   claim every request in @requests {
     if request.granted() is some(terms) { @register.grants.has(Grant { id: request.id, terms }) }
   }
+  claim every request in @requests { is_listed(@register.catalog, request.asked) }
   // No method drops or changes a grant, or changes what the names in one mean.
   claim every method {
     (old @register.grants).is_prefix_of(@register.grants)
@@ -50,6 +51,8 @@ pub fn Desk.new(contracts: Register) -> Desk { Desk { register: contracts } }
 
 // Adds a waiting request, and returns its position.
 pub fn Desk.receive(edit self, id: Str, asked: Terms) -> Size {
+  proved require is_listed(@register.catalog, asked)
+
   claim @requests == old @requests + [Request { id, asked }] and result == old @requests.size
   claim identical(@register, old @register)
 

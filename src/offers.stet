@@ -3,14 +3,16 @@ part proofs/offers
 
 import ./openings { Obstacle, is_available, touches }
 import ./register { Register, is_clear }
-import ./terms { Terms, Use, allows, covers, gives_no_more, is_double_booked }
+import ./terms { Terms, Use, allows, covers, gives_no_more, is_double_booked, is_listed }
 import ./tree { Node, is_within, root_of }
 
 // Returns narrower terms that could be granted, those that give up least first. There are none if
 // nothing blocks the request.
 pub fn find(register: Register, asked: Terms) -> List<Terms> {
-  claim every offer in result { could_grant(register, asked, offer) }
+  proved require is_listed(register.catalog, asked)
 
+  claim never panics
+  claim every offer in result { could_grant(register, asked, offer) }
   claim if is_clear(register, asked) { result.is_empty() }
 
   // Each region of any trim that could be granted is in some offer, for all of the trim's days.
@@ -46,6 +48,9 @@ pub spec fn could_grant(register: Register, asked: Terms, trim: Terms) -> Bool {
 }
 
 fn free_parts(register: Register, asked: Terms) -> List<Terms> {
+  proved require is_listed(register.catalog, asked)
+
+  claim never panics
   claim every part in result {
     could_grant(register, asked, part)
       and part == Terms { ..asked, regions: part.regions, days: part.days }

@@ -1,10 +1,16 @@
 // Works out where and when a request is free. It isn't told whose licences are in the way.
 import ./period { Period, one_includes }
-import ./terms { Catalog, Terms, covers }
+import ./terms { Catalog, Terms, covers, is_listed }
 import ./tree { Node, is_within }
 
 // Where and when another client's licence stands in a request's way.
 pub data Obstacle { regions: List<Node>, days: Period }
+
+pub spec fn are_listed(catalog: Catalog, obstacles: [Obstacle]) -> Bool {
+  every obstacle in obstacles {
+    every region in obstacle.regions { region < catalog.regions.size() }
+  }
+}
 
 pub spec fn touches(catalog: Catalog, regions: [Node], region: Node) -> Bool {
   any place: Node {
@@ -30,6 +36,9 @@ pub spec fn is_available(
 // Returns a part for each longest run of days when the whole request or one of its regions is free.
 // Each part has every region that's free for all of its run.
 pub fn free_parts(catalog: Catalog, obstacles: [Obstacle], asked: Terms) -> List<Terms> {
+  proved require is_listed(catalog, asked) and are_listed(catalog, obstacles)
+
+  claim never panics
   claim every part in result {
     part == Terms { ..asked, regions: part.regions, days: part.days }
       and every region in part.regions {
@@ -46,7 +55,19 @@ pub fn free_parts(catalog: Catalog, obstacles: [Obstacle], asked: Terms) -> List
   }
 
   openings = openings_in(catalog, obstacles, asked)
-  runs = distinct_runs(asked.days.without(obstacles.map(obstacle => obstacle.days)), openings)
+  free_everywhere = asked.days.without(obstacles.map(obstacle => obstacle.days))
+  runs = distinct_runs(free_everywhere, openings)
+
+  // So no part is left without a region.
+  prove every days in free_everywhere {
+    one_includes(free_everywhere, days)
+      and is_available(catalog, obstacles, asked, asked.regions[0], days)
+  }
+
+  prove every days in runs {
+    any opening in openings { one_includes(opening.free, days) }
+  }
+
   runs.map(days => Terms { ..asked, regions: free_regions(catalog, openings, days), days })
 }
 
@@ -54,6 +75,10 @@ pub fn free_parts(catalog: Catalog, obstacles: [Obstacle], asked: Terms) -> List
 data Opening { region: Node, free: List<Period> }
 
 fn openings_in(catalog: Catalog, obstacles: [Obstacle], asked: Terms) -> List<Opening> {
+  proved require is_listed(catalog, asked) and are_listed(catalog, obstacles)
+
+  claim never panics
+  claim every opening in result { opening.region < catalog.regions.size() }
   claim every region: Node {
     if covers(catalog, asked.regions, region) {
       any opening in result { opening.region == region }
@@ -79,6 +104,9 @@ fn openings_in(catalog: Catalog, obstacles: [Obstacle], asked: Terms) -> List<Op
 }
 
 fn taken_days(catalog: Catalog, obstacles: [Obstacle], region: Node) -> List<Period> {
+  proved require region < catalog.regions.size() and are_listed(catalog, obstacles)
+
+  claim never panics
   claim every days in result {
     any obstacle in obstacles {
       obstacle.days == days and touches(catalog, obstacle.regions, region)
@@ -121,6 +149,9 @@ fn distinct_runs(free_everywhere: [Period], openings: [Opening]) -> List<Period>
 }
 
 fn free_regions(catalog: Catalog, openings: [Opening], days: Period) -> List<Node> {
+  proved require every opening in openings { opening.region < catalog.regions.size() }
+
+  claim never panics
   claim every region in result {
     any opening in openings {
       opening.region == region and one_includes(opening.free, days)

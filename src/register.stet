@@ -1,5 +1,5 @@
 // Every licence that has been given. Nothing gets in without being checked against the rest.
-import ./terms { Catalog, Terms, is_double_booked }
+import ./terms { Catalog, Terms, is_double_booked, is_listed }
 
 // `id` is a contract's, or that of the request that was granted.
 pub data Grant { id: Text, terms: Terms }
@@ -9,6 +9,7 @@ pub type Register { pub readonly catalog: Catalog, pub readonly grants: List<Gra
   claim every a in @grants {
     every b in @grants { not is_double_booked(@catalog, a.terms, b.terms) }
   }
+  claim every grant in @grants { is_listed(@catalog, grant.terms) }
 
 // These grants are in the way.
 pub data Blocked { by: List<Grant> }
@@ -36,6 +37,8 @@ pub fn Register.blockers(self, terms: Terms) -> List<Grant> {
 }
 
 pub fn Register.add(edit self, grant: Grant) {
+  proved require is_listed(@catalog, grant.terms)
+
   claim succeeds == is_clear(old self, grant.terms)
   claim @grants == if succeeds { old @grants + [grant] } else { old @grants }
   claim identical(@catalog, old @catalog)

@@ -6,6 +6,8 @@ import ./terms { Catalog, Terms }
 pub fn file_name(request: Request) -> Text { "{request.id.percent_encode()}.txt" }
 
 pub fn text(desk: Desk, request: Request, ruling: Ruling) -> Text {
+  proved require desk.requests.has(request)
+
   is_grant = ruling.decision is :granted(_)
   available = if is_grant { List<Terms>() } else { offers.find(desk.register, request.asked) }
   letter(desk.register.catalog, request, ruling, available)

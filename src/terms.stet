@@ -26,6 +26,13 @@ pub fn Terms.exclusivity(self) -> Str {
   if @is_exclusive { "exclusive" } else { "not exclusive" }
 }
 
+// Whether the catalog has the tune, the industry and the regions.
+pub spec fn is_listed(catalog: Catalog, terms: Terms) -> Bool {
+  terms.tune < catalog.tunes.size()
+    and terms.industry < catalog.industries.size()
+    and every region in terms.regions { region < catalog.regions.size() }
+}
+
 // One use that a licence may allow. A family is known by its original tune.
 pub spec data Use { family: Int, industry: Int, place: Int, day: Int }
 
@@ -75,6 +82,7 @@ pub fn Catalog.clash(self, a: Terms, b: Terms) -> Bool {
 // Whether `part` is `whole`, or what's left after giving up days, places or sole use.
 pub fn Catalog.is_part_of(self, part: Terms, whole: Terms) -> Bool {
   claim result == gives_no_more(self, part, whole)
+  claim if result and is_listed(self, whole) { is_listed(self, part) }
 
   // If it gives no more, then each of its regions is allowed on its first and last days.
   spec family = root_of(@tunes.parents, part.tune)

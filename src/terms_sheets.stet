@@ -5,7 +5,7 @@ import ./desk { Desk }
 import ./period { Period }
 import ./register { Blocked, Grant, Register }
 import ./sheet { Mistake }
-import ./terms { Catalog, Client, Terms }
+import ./terms { Catalog, Client, Terms, is_listed }
 import ./tree { Node, Tree }
 
 pub data TermsRow is csv.Csv {
@@ -63,6 +63,8 @@ pub fn TermsRow.request_id(self) -> Text {
 }
 
 pub fn TermsRow.terms(self, catalog: Catalog) -> Terms {
+  claim if succeeds { is_listed(catalog, result) }
+
   client = Client(sheet.name_in("client", @client))
   tune = look_up(catalog.tunes, "tune", @tune)
   industry = look_up(catalog.industries, "industry", @industry)

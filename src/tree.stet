@@ -13,11 +13,15 @@ pub type Tree {
   claim every node in 0..@parents.size {
     if @parents[node] is some(parent) { parent < node }
   }
+  claim @names.size == @parents.size
+  claim every _, node in @by_key { node < @parents.size }
 
 pub fn Tree.new() -> Tree { Tree {} }
 
 pub fn Tree.add(edit self, name: Str, parent: Node?) -> Node {
   require if parent is some(above) { above < @parents.size }
+
+  claim @parents == old @parents + [parent] and result == old @parents.size
 
   node = @parents.size
   @parents.push(parent)
@@ -27,7 +31,11 @@ pub fn Tree.add(edit self, name: Str, parent: Node?) -> Node {
 }
 
 // Ignores case, and spaces at either end.
-pub fn Tree.find(self, name: Str) -> Node? { @by_key.get(unicode.name_key(name)) }
+pub fn Tree.find(self, name: Str) -> Node? {
+  claim if result is some(node) { node < @size() }
+
+  @by_key.get(unicode.name_key(name))
+}
 
 pub fn Tree.name(self, node: Node) -> Str { @names[node] }
 
@@ -48,7 +56,11 @@ pub fn Tree.includes(self, top: Node, node: Node) -> Bool {
   claim result == is_within(@parents, node, top)
 
   var at = node
-  while at != top { at = @parents[at] else return false }
+  while at != top {
+    invariant at <= node
+
+    at = @parents[at] else return false
+  }
 
   true
 }
