@@ -90,14 +90,16 @@ pub fn replay(edit desk: Desk, text: Str) {
     seen.add(key)
 
     asked = row.asked().terms(desk.register.catalog)
-    decision = row.to_decision(desk.register.catalog)
+    var decision = row.to_decision(desk.register.catalog)
     at = positions.get(key) else desk.receive(id, asked)
-    if desk.requests[at].asked != asked {
+    client = desk.requests[at].asked.client
+    if desk.requests[at].asked != asked.respelled(client) {
       // A request that has changed since it was held or declined is waiting again.
       if decision is not :granted(_) { return }
       fail Mistake { message: "{id} has changed in requests.csv since it was granted" }
     }
 
+    if decision is :granted(terms) { decision = :granted(terms.respelled(client)) }
     desk.decide(at, Ruling { decision, on: row.decided_on }) catch e {
       fail match e {
         Blocked(blocked) => terms_sheets.overlap(id, blocked)

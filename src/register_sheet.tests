@@ -75,6 +75,15 @@ test "a held request that changes is waiting again, and a granted one can't chan
     == ["register.csv, line 2: R-102 has changed in requests.csv since it was granted"]
 }
 
+test "a decided request's client can be respelled in another case, but not replaced" {
+  var books = decided_books()
+  books.requests = books.requests.replace("Maple Auto", "MAPLE AUTO").replace("Volta", "volta")
+  expect books.to_desk().requests[1..3].map(request => request.status()) == ["granted", "held"]
+  books.requests = books.requests.replace("MAPLE AUTO", "Maple Autos")
+  expect problems(books)
+    == ["register.csv, line 2: R-102 has changed in requests.csv since it was granted"]
+}
+
 test "a contract that's added later can't overlap a grant" {
   var books = decided_books()
   books.contracts += "C-16,Volta Cars,Open Road,Cars,Canada,2028-03-31,forever,no\n"

@@ -26,6 +26,11 @@ pub fn Terms.exclusivity(self) -> Str {
   if @is_exclusive { "exclusive" } else { "not exclusive" }
 }
 
+// Takes on this spelling of the client's name, unless it's another client's.
+pub fn Terms.respelled(self, client: Client) -> Terms {
+  if @client.key == client.key { Terms { ..self, client } } else { self }
+}
+
 // Whether the catalog has the tune, the industry and the regions.
 pub spec fn is_listed(catalog: Catalog, terms: Terms) -> Bool {
   terms.tune < catalog.tunes.size()
