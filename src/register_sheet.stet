@@ -3,10 +3,12 @@ import csv
 import time { Date }
 import unicode
 import ./desk { Decision, Desk, Refusal, Request, Ruling }
-import ./register { Blocked }
-import ./sheet { Mistake }
-import ./terms { Catalog, Terms }
+import ./register { Blocked, Grant }
+import ./sheet { Mistake, Problems }
+import ./terms { Catalog, Terms, is_listed }
 import ./terms_sheets { TermsRow }
+
+const file_name = "register.csv"
 
 type Outcome = granted | held | declined
 
@@ -78,35 +80,130 @@ fn yes_or_no(answer: Bool) -> Str {
   if answer { "yes" } else { "no" }
 }
 
+// A decided request, and the line of the file that it's on.
+pub data Entry { line: Int, request: Request }
+
+pub fn parse(catalog: Catalog, text: Str) -> List<Entry> {
+  claim if succeeds {
+    every entry in result { is_listed(catalog, entry.request.asked) }
+  }
+
+  var entries = List<Entry>(), seen = Set<Text>()
+  sheet.each_row<RegisterRow>(file_name, text, is_rewritten: true, (row, line) => {
+    invariant every entry in entries { is_listed(catalog, entry.request.asked) }
+
+    id = row.asked().request_id()
+    if not seen.add(unicode.name_key(id)) {
+      fail Mistake { message: "{id} has been decided twice" }
+    }
+
+    asked = row.asked().terms(catalog)
+    ruling = Ruling { decision: row.to_decision(catalog), on: row.decided_on }
+    entries.push(Entry { line, request: Request { id, asked, ruling } })
+  })
+
+  entries
+}
+
+// Whether this is the grant that was saved. requests.csv may spell its id and client in another
+// case.
+pub spec fn is_grant_of(grant: Grant, saved: Request) -> Bool {
+  saved.granted() is some(terms)
+    and unicode.name_key(grant.id) == unicode.name_key(saved.id)
+    and grant.terms == terms.respelled(grant.terms.client)
+}
+
 // Makes each saved decision again, so that an edited file gets the same checks as the manager does.
 pub fn replay(edit desk: Desk, text: Str) {
-  var positions = Map<Text, Size>(), seen = Set<Text>()
-  for at, request in desk.requests { positions[unicode.name_key(request.id)] = at }
+  // No saved grant is skipped or changed, and no other is made up.
+  claim if succeeds {
+    parse(old desk.register.catalog, text) returns entries
+      and has_just_these_grants(old desk.register.grants, entries, desk.register.grants)
+  }
 
-  sheet.each_row<RegisterRow>("register.csv", text, is_rewritten: true, (row, _) => {
-    id = row.asked().request_id()
-    key = unicode.name_key(id)
-    if seen.has(key) { fail Mistake { message: "{id} has been decided twice" } }
-    seen.add(key)
+  claim identical(desk.register.catalog, old desk.register.catalog)
 
-    asked = row.asked().terms(desk.register.catalog)
-    var decision = row.to_decision(desk.register.catalog)
-    at = positions.get(key) else desk.receive(id, asked)
-    client = desk.requests[at].asked.client
-    if desk.requests[at].asked != asked.respelled(client) {
-      // A request that has changed since it was held or declined is waiting again.
-      if decision is not :granted(_) { return }
-      fail Mistake { message: "{id} has changed in requests.csv since it was granted" }
+  entries = parse(desk.register.catalog, text)
+  var positions = positions_by_id(desk.requests), problems = List<Text>()
+  for index, entry in entries {
+    invariant identical(desk.register.catalog, old desk.register.catalog)
+    invariant are_positions_in(desk.requests, positions)
+    invariant if problems.is_empty() {
+      has_just_these_grants(old desk.register.grants, entries[..index], desk.register.grants)
     }
 
-    if decision is :granted(terms) { decision = :granted(terms.respelled(client)) }
-    desk.decide(at, Ruling { decision, on: row.decided_on }) catch e {
-      fail match e {
-        Blocked(blocked) => terms_sheets.overlap(id, blocked)
-        Refusal(refusal) => Mistake { message: refusal.message }
-      }
+    saved = entry.request
+    at = positions.get(unicode.name_key(saved.id)) else desk.receive(saved.id, saved.asked)
+    restore(edit desk, at, saved) catch mistake {
+      problems.push(sheet.located(file_name, entry.line, mistake.message))
     }
-  })
+  }
+
+  if not problems.is_empty() { fail Problems { lines: problems } }
+}
+
+pub spec fn has_just_these_grants(contracts: [Grant], entries: [Entry], grants: [Grant]) -> Bool {
+  contracts.is_prefix_of(grants)
+    and (every entry in entries {
+      entry.request.granted() is none or any grant in grants { is_grant_of(grant, entry.request) }
+    })
+    and (every grant in grants {
+      contracts.has(grant) or any entry in entries { is_grant_of(grant, entry.request) }
+    })
+}
+
+spec fn are_positions_in(requests: [Request], positions: Map<Text, Size>) -> Bool {
+  every key, at in positions {
+    at < requests.size and unicode.name_key(requests[at].id) == key
+  }
+}
+
+fn positions_by_id(requests: [Request]) -> Map<Text, Size> {
+  claim are_positions_in(requests, result)
+
+  var positions = Map<Text, Size>()
+  for at, request in requests {
+    invariant are_positions_in(requests, positions)
+
+    positions[unicode.name_key(request.id)] = at
+  }
+
+  positions
+}
+
+fn restore(edit desk: Desk, at: Size, saved: Request) {
+  require at < desk.requests.size
+
+  spec request = old desk.requests[at]
+  claim desk.register.grants
+    == if succeeds and saved.granted() is some(terms) {
+      old desk.register.grants
+        + [Grant { id: request.id, terms: terms.respelled(request.asked.client) }]
+    } else {
+      old desk.register.grants
+    }
+
+  claim identical(desk.register.catalog, old desk.register.catalog)
+  claim desk.requests.size == old desk.requests.size
+  claim every other in 0..desk.requests.size {
+    desk.requests[other].id == old desk.requests[other].id
+  }
+
+  var ruling = saved.ruling else panic("the register only has decided requests")
+  client = desk.requests[at].asked.client
+  if desk.requests[at].asked != saved.asked.respelled(client) {
+    // A request that has changed since it was held or declined is waiting again.
+    if saved.granted() is none { return }
+    fail Mistake { message: "{saved.id} has changed in requests.csv since it was granted" }
+  }
+
+  if saved.granted() is some(terms) { ruling.decision = :granted(terms.respelled(client)) }
+  desk.decide(at, ruling) catch e {
+    fail match e {
+      Blocked(blocked) => terms_sheets.overlap(saved.id, blocked)
+      Refusal(refusal) => Mistake { message: refusal.message }
+    }
+  }
 }
 
 fn RegisterRow.asked(self) -> TermsRow {
