@@ -5,9 +5,9 @@
 import io
 import unicode
 import ./books { Books }
-import ./desk { Desk, Refusal, Ruling }
+import ./desk { Desk, Refusal, Request, Ruling, can_decide }
 import ./register { Blocked }
-import ./register_sheet
+import ./register_sheet { reads_back_as }
 import ./sheet { Problems }
 import ./summary
 
@@ -40,26 +40,59 @@ pub fn load(folder: Path) -> Loaded fails Problems {
 // Saves a decision on the request at `at`, but only if the files are still as the manager saw them.
 pub fn record(folder: Path, seen: Loaded, at: Size, ruling: Ruling) -> Loaded
     fails Changed | Refusal | Blocked | io.Error {
+  require at < seen.desk.requests.size
+
+  spec catalog = seen.desk.register.catalog
+  spec request = seen.desk.requests[at]
+  spec decided = seen.desk.requests.with_item_at(at, Request { ..request, ruling })
+  spec is_allowed = can_decide(seen.desk.register, request, ruling.decision)
+
+  claim before read_books(_) { io.lock returned _ }
   claim before save_register(_, _) { last read_books returned now and now == seen.books }
   claim before save_register(_, _) { Desk.decide returned _ }
   claim before with_summaries(_, _, _) { save_register returned _ }
+
+  // What's saved has this decision and all the earlier ones, and so does what's shown afterward.
+  claim before save_register(_, text) { reads_back_as(catalog, text, decided) }
+  claim if succeeds {
+    result.desk.requests == decided
+      and any save_register(_, text) returned _ { result.books.register == text }
+  }
+
+  // The old summary goes first, so that a crash can't leave it beside the new decision.
+  claim before save_register(_, _) { io.remove returned _ }
+
+  // Only a change to the files or a fault of the disk stops a decision that's allowed.
+  claim if is_allowed {
+    succeeds or fails Changed or fails io.Error
+  } else {
+    fails and io.remove never called
+  }
 
   _lock = io.lock("{folder}/", lock_wait)
   if read_books(folder) != seen.books { fail Changed {} }
   var desk = seen.desk
   desk.decide(at, ruling)
+  register = register_sheet.to_text(desk)
 
   io.remove("{folder}/offers/{summary.file_name(desk.requests[at])}")
-  register = register_sheet.to_text(desk)
   save_register(folder, register)
   with_summaries(folder, Books { ..seen.books, register }, desk)
 }
 
-fn save_register(folder: Path, text: Str) { io.save("{folder}/register.csv", text) }
+fn save_register(folder: Path, text: Str) {
+  claim if succeeds {
+    any io.save(_, saved, is_durable) returned _ { saved == text and is_durable }
+  }
+
+  io.save("{folder}/register.csv", text)
+}
 
 // A summary that can't be written doesn't undo its decision, so that's reported and isn't a
 // failure.
 fn with_summaries(folder: Path, take books: Books, take desk: Desk) -> Loaded {
+  claim result.books == old books and identical(result.desk, old desk)
+
   write_missing_summaries(folder, desk) catch e {
     return Loaded { books, desk, summary_failure: "{e.unquoted()}" }
   }

@@ -33,7 +33,28 @@ data RegisterRow {
 
 RegisterRow is csv.Csv { is_saved = true }
 
+// Whether the text reads back as just the decided ones among these requests.
+pub spec fn reads_back_as(catalog: Catalog, text: Str, requests: [Request]) -> Bool {
+  parse(catalog, text) returns entries
+    and entries.map(entry => entry.request)
+      == requests.filter(request => request.ruling is not none)
+}
+
 pub fn to_text(desk: Desk) -> Text {
+  claim reads_back_as(desk.register.catalog, result, desk.requests)
+
+  // Nothing is proved of how csv writes a record, so the text is read back before it can be saved.
+  text = write_rows(desk)
+  entries = parse(desk.register.catalog, text) catch _ { panic("the new register can't be read") }
+  if entries.map(entry => entry.request)
+      != desk.requests.filter(request => request.ruling is not none) {
+    panic("the new register doesn't read back the same")
+  }
+
+  text
+}
+
+fn write_rows(desk: Desk) -> Text {
   var writer = csv.Writer.for_people(',')
   writer.write_header<RegisterRow>()
   for request in desk.requests {

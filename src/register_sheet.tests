@@ -1,5 +1,6 @@
 import ./books { Books }
 import ./fixtures { Deal, register_of }
+import ./period { Period }
 import ./sample { sample_books, sample_desk }
 import ./terms { Client }
 
@@ -57,6 +58,22 @@ test "a name that a spreadsheet would run or change reads back the same" {
   replay(edit reread, to_text(desk))
   expect reread.requests == desk.requests
   expect not to_text(desk).contains(`"=`) and not to_text(desk).contains(",=")
+}
+
+test "so does any name that's made of the marks that CSV and spreadsheets treat specially" {
+  marks = ["", "'", "=", "-", ",", ";", "\"", " ", "7", "a", "\u{feff}"]
+  name = sheet.name_in("name", each(marks) + each(marks) + each(marks)) catch _ { return }
+  var desk = Desk.new(register_of([]))
+  at = desk.receive(name, Terms { ..Deal {}.terms(), client: Client(name) })
+  desk.decide(at, Ruling { decision: :granted(desk.requests[at].asked), on: today })
+  expect parse(desk.register.catalog, to_text(desk)).map(entry => entry.request) == desk.requests
+}
+
+test "the first and the last possible days read back the same" {
+  var desk = Desk.new(register_of([]))
+  at = desk.receive("R0", Terms { ..Deal {}.terms(), days: Period.parse("0000-01-01", "forever") })
+  desk.decide(at, Ruling { decision: :granted(desk.requests[at].asked), on: today })
+  expect parse(desk.register.catalog, to_text(desk)).map(entry => entry.request) == desk.requests
 }
 
 test "a grant still blocks others after its request is deleted" {
