@@ -35,6 +35,9 @@ pub type Desk { pub readonly register: Register, pub readonly requests: List<Req
   claim every request in @requests {
     if request.granted() is some(terms) { @register.grants.has(Grant { id: request.id, terms }) }
   }
+  claim every request in @requests {
+    if request.granted() is some(terms) { gives_no_more(@register.catalog, terms, request.asked) }
+  }
   claim every request in @requests { is_listed(@register.catalog, request.asked) }
   // No method drops or changes a grant, or changes what the names in one mean.
   claim every method {

@@ -75,7 +75,7 @@ pub fn record(folder: Path, seen: Loaded, at: Size, ruling: Ruling) -> Loaded
   desk.decide(at, ruling)
   register = register_sheet.to_text(desk)
 
-  io.remove("{folder}/offers/{summary.file_name(desk.requests[at])}")
+  io.remove(summary_path(folder, summary.file_name(desk.requests[at])))
   save_register(folder, register)
   with_summaries(folder, Books { ..seen.books, register }, desk)
 }
@@ -101,6 +101,16 @@ fn with_summaries(folder: Path, take books: Books, take desk: Desk) -> Loaded {
 }
 
 fn write_missing_summaries(folder: Path, desk: Desk) {
+  // Each file is a summary of a decision on this desk, under its own request's name.
+  claim before io.save(path, saved, _) {
+    last summary.text(of_desk, request, _) returned text
+      and identical(of_desk, desk)
+      and saved == text
+      and identical(path, summary_path(folder, summary.file_name(request)))
+  }
+
+  claim before io.save(_, _, _) { io.sync_parent returned _ }
+
   written = Set.of(summary_names(folder))
   unwritten = desk.requests.filter(request => {
     request.ruling is not none and not written.has(summary.file_name(request))
@@ -113,7 +123,7 @@ fn write_missing_summaries(folder: Path, desk: Desk) {
   io.make_folders("{folder}/offers")
   for request in unwritten {
     ruling = request.ruling else panic("only decided requests were kept")
-    io.save("{folder}/offers/{summary.file_name(request)}", summary.text(desk, request, ruling))
+    io.save(summary_path(folder, summary.file_name(request)), summary.text(desk, request, ruling))
   }
 }
 
@@ -126,7 +136,7 @@ fn check_no_grant_is_lost(folder: Path, desk: Desk) {
   var lines = List<Text>()
   for name in summary_names(folder) {
     if expected_names.has(name) or not name.ends_with(".txt") { continue }
-    id = summary.granted_id(io.read("{folder}/offers/{name}").utf8_lossy()) else continue
+    id = summary.granted_id(io.read(summary_path(folder, name)).utf8_lossy()) else continue
     if not ids.has(unicode.name_key(id)) {
       lines.push(
         "offers/{name} grants {id}, but register.csv doesn't. Restore that row, or remove the summary."
@@ -136,6 +146,8 @@ fn check_no_grant_is_lost(folder: Path, desk: Desk) {
 
   if not lines.is_empty() { fail Problems { lines } }
 }
+
+fn summary_path(folder: Path, name: Str) -> Path { "{folder}/offers/{name}" }
 
 fn summary_names(folder: Path) -> List<Text> {
   io.list_names("{folder}/offers") catch io.Error { reason: :missing, .. } { List<Text>() }

@@ -1,16 +1,46 @@
 // The offer summary, which is written for the client. So it never says who else holds a licence.
 import ./desk { Decision, Desk, Request, Ruling }
-import ./offers
-import ./terms { Catalog, Terms }
+import ./offers { could_grant }
+import ./register { Register }
+import ./terms { Catalog, Terms, gives_no_more }
 
 pub fn file_name(request: Request) -> Text { "{request.id.percent_encode()}.txt" }
 
 pub fn text(desk: Desk, request: Request, ruling: Ruling) -> Text {
-  proved require desk.requests.has(request)
+  proved require desk.requests.has(request) and request.ruling == ruling
+
+  claim any letter(_, _, _, _) returned lines {
+    result == joined(lines) and is_backed(desk.register, request, lines)
+  }
+
+  // What it lists as available could be granted.
+  claim before letter(_, _, _, listed) {
+    every offer in listed { could_grant(desk.register, request.asked, offer) }
+  }
 
   is_grant = ruling.decision is :granted(_)
   available = if is_grant { List<Terms>() } else { offers.find(desk.register, request.asked) }
-  letter(desk.register.catalog, request, ruling, available)
+  joined(letter(desk.register.catalog, request, ruling, available))
+}
+
+fn joined(lines: [Text]) -> Text { lines.join("\n") + "\n" }
+
+// The lines promise nothing, or just a grant that the register has for this request.
+spec fn is_backed(register: Register, request: Request, lines: [Text]) -> Bool {
+  promises_only(register.catalog, lines, none) or any grant in register.grants {
+    grant.id == request.id
+      and gives_no_more(register.catalog, grant.terms, request.asked)
+      and promises_only(register.catalog, lines, grant.terms)
+  }
+}
+
+// Only two kinds of line promise anything. One says what's granted, and one that it's for sole use.
+spec fn promises_only(catalog: Catalog, lines: [Text], granted: Terms?) -> Bool {
+  every line in lines {
+    (not line.starts_with("Granted")
+        or granted is some(terms) and line == granted_line(catalog, terms))
+      and (not line.starts_with("No other client") or granted is some(given) and given.is_exclusive)
+  }
 }
 
 // Returns the request's id, if this is the summary of a grant.
@@ -22,7 +52,12 @@ pub fn granted_id(summary: Str) -> Text? {
 }
 
 // This isn't given the register, so it has no other client to name.
-fn letter(catalog: Catalog, request: Request, ruling: Ruling, available: [Terms]) -> Text {
+fn letter(catalog: Catalog, request: Request, ruling: Ruling, available: [Terms]) -> List<Text> {
+  proved require request.ruling == ruling
+
+  claim promises_only(catalog, result, request.granted())
+  claim if request.granted() is some(terms) { result.has(granted_line(catalog, terms)) }
+
   asked = request.asked
   var lines: List<Text> = [
     "Offer summary for {asked.client.name}",
@@ -38,18 +73,25 @@ fn letter(catalog: Catalog, request: Request, ruling: Ruling, available: [Terms]
     lines += ["", "These parts are available, but not reserved:"]
   }
 
-  for index, offer in available { lines.push("{index + 1}. {extent(catalog, offer)}") }
-  lines.join("\n") + "\n"
+  for index, offer in available {
+    invariant promises_only(catalog, lines, request.granted())
+    invariant if request.granted() is some(terms) { lines.has(granted_line(catalog, terms)) }
+
+    lines.push("{index + 1}. {extent(catalog, offer)}")
+  }
+
+  lines
 }
 
 fn outcome(catalog: Catalog, asked: Terms, decision: Decision) -> List<Text> {
   match decision {
-    :granted(terms) =>
-      ["Granted    {extent(catalog, terms)}", ""] + grant_notes(catalog, asked, terms)
+    :granted(terms) => [granted_line(catalog, terms), ""] + grant_notes(catalog, asked, terms)
     :held => ["", "This request is on hold. Nothing is granted or reserved."]
     :declined => ["", "This request is declined. Nothing is granted."]
   }
 }
+
+fn granted_line(catalog: Catalog, terms: Terms) -> Text { "Granted    {extent(catalog, terms)}" }
 
 fn grant_notes(catalog: Catalog, asked: Terms, terms: Terms) -> List<Text> {
   var notes = List<Text>()
