@@ -2,8 +2,8 @@
 part proofs/offers
 
 import ./openings { Obstacle, is_available, touches }
-import ./register { Register, is_clear }
-import ./terms { Terms, Use, allows, covers, gives_no_more, is_double_booked, is_listed }
+import ./register { Grant, Register, differ_only_in_names, in_the_way, is_clear }
+import ./terms { Catalog, Terms, Use, allows, covers, gives_no_more, is_double_booked, is_listed }
 import ./tree { Node, is_within, root_of }
 
 // Returns narrower terms that could be granted, those that give up least first. There are none if
@@ -87,6 +87,7 @@ fn free_parts(register: Register, asked: Terms) -> List<Terms> {
 
 fn obstacles_to(register: Register, asked: Terms) -> List<Obstacle> {
   claim are_obstacles_to(register, asked, result)
+  claim identical(result, obstacles_among(register.catalog, register.grants, asked))
 
   register.blockers(asked)
     .map(grant => Obstacle { regions: grant.terms.regions, days: grant.terms.days })

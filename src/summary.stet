@@ -1,7 +1,7 @@
 // The offer summary, which is written for the client. So it never says who else holds a licence.
 import ./desk { Decision, Desk, Request, Ruling }
 import ./offers { could_grant }
-import ./register { Register }
+import ./register { Register, differ_only_in_names }
 import ./terms { Catalog, Terms, gives_no_more }
 
 pub fn file_name(request: Request) -> Text { "{request.id.percent_encode()}.txt" }
@@ -21,6 +21,20 @@ pub fn text(desk: Desk, request: Request, ruling: Ruling) -> Text {
   is_grant = ruling.decision is :granted(_)
   available = if is_grant { List<Terms>() } else { offers.find(desk.register, request.asked) }
   joined(letter(desk.register.catalog, request, ruling, available))
+}
+
+// A summary is the same whoever the other clients are, whatever their licences are called, and
+// whatever else is in the queue. So it can't name another client.
+pub proof fn other_clients_stay_hidden(a: Desk, b: Desk, request: Request, ruling: Ruling) {
+  require a.requests.has(request) and b.requests.has(request) and request.ruling == ruling
+  require identical(a.register.catalog, b.register.catalog)
+  require differ_only_in_names(a.register.grants, b.register.grants, request.asked.client)
+
+  claim if text(a, request, ruling) returns one and text(b, request, ruling) returns other {
+    one == other
+  }
+
+  offers.offers_ignore_names(a.register, b.register, request.asked)
 }
 
 fn joined(lines: [Text]) -> Text { lines.join("\n") + "\n" }

@@ -73,3 +73,37 @@ proof fn grantable_trims_are_free(
     }
   }
 }
+
+spec fn obstacles_among(catalog: Catalog, grants: [Grant], asked: Terms) -> [Obstacle] {
+  in_the_way(catalog, grants, asked)
+    .map(grant => Obstacle { regions: grant.terms.regions, days: grant.terms.days })
+}
+
+proof fn obstacles_ignore_names(catalog: Catalog, a: [Grant], b: [Grant], asked: Terms) {
+  require differ_only_in_names(a, b, asked.client)
+
+  claim identical(obstacles_among(catalog, a, asked), obstacles_among(catalog, b, asked))
+  decreases a.size
+
+  if a.size > 0 {
+    spec last = a.size - 1
+    obstacles_ignore_names(catalog, a[..last], b[..last], asked)
+    prove every use: Use {
+      allows(catalog, a[last].terms, use) == allows(catalog, b[last].terms, use)
+    }
+
+    prove is_double_booked(catalog, asked, a[last].terms)
+      == is_double_booked(catalog, asked, b[last].terms)
+    prove identical(a, a[..last] + [a[last]]) and identical(b, b[..last] + [b[last]])
+  }
+}
+
+pub proof fn offers_ignore_names(a: Register, b: Register, asked: Terms) {
+  require identical(a.catalog, b.catalog) and is_listed(a.catalog, asked)
+  require differ_only_in_names(a.grants, b.grants, asked.client)
+
+  claim identical(find(a, asked), find(b, asked))
+
+  obstacles_ignore_names(a.catalog, a.grants, b.grants, asked)
+  obstacles_ignore_names(a.catalog, a.grants, b.grants, Terms { ..asked, is_exclusive: false })
+}
