@@ -43,6 +43,6 @@
 - A summary that's missing is written again at the next load or decision. One that's there is replaced
   only by a new decision on its request, so delete it after editing its row of register.csv.
 - The load stops if offers/ has the summary of a grant that register.csv lacks, or if register.csv has
-  an extra column, which a save would drop.
+  an extra column, which a save would drop. Such a summary stops a decision too.
 - The exit code is 0 after q, 1 for mistakes in the files or no terminal, 2 for a wrong command line
   or time zone, and 130 after Ctrl-C.

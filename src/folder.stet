@@ -30,7 +30,8 @@ pub fn load(folder: Path) -> Loaded fails Problems {
     _lock = io.lock("{folder}/", lock_wait)
     books = read_books(folder)
     desk = books.to_desk()
-    check_no_grant_is_lost(folder, desk)
+    lost = lost_grants(folder, desk)
+    if not lost.is_empty() { fail Problems { lines: lost } }
     with_summaries(folder, books, desk)
   } catch io.Error(e) {
     fail Problems { lines: ["{e.unquoted()}"] }
@@ -49,6 +50,7 @@ pub fn record(folder: Path, seen: Loaded, at: Size, ruling: Ruling) -> Loaded
 
   claim before read_books(_) { io.lock returned _ }
   claim before save_register(_, _) { last read_books returned now and now == seen.books }
+  claim before io.remove(_, _) { last lost_grants returned lost and lost.is_empty() }
   claim before save_register(_, _) { Desk.decide returned _ }
   claim before with_summaries(_, _, _) { save_register returned _ }
 
@@ -71,6 +73,10 @@ pub fn record(folder: Path, seen: Loaded, at: Size, ruling: Ruling) -> Loaded
 
   _lock = io.lock("{folder}/", lock_wait)
   if read_books(folder) != seen.books { fail Changed {} }
+
+  // The register may only look unchanged because it was put back after another copy's grant.
+  if not lost_grants(folder, seen.desk).is_empty() { fail Changed {} }
+
   var desk = seen.desk
   desk.decide(at, ruling)
   register = register_sheet.to_text(desk)
@@ -128,7 +134,8 @@ fn write_missing_summaries(folder: Path, desk: Desk) {
 }
 
 // A register that was deleted, or replaced by an older copy, would make promised tunes look free.
-fn check_no_grant_is_lost(folder: Path, desk: Desk) {
+// Returns a line for each summary that shows such a loss.
+fn lost_grants(folder: Path, desk: Desk) -> List<Text> {
   granted = desk.requests.filter(request => request.granted() is not none)
   ids = Set.of(granted.map(request => unicode.name_key(request.id)))
   expected_names = Set.of(granted.map(request => summary.file_name(request)))
@@ -144,7 +151,7 @@ fn check_no_grant_is_lost(folder: Path, desk: Desk) {
     }
   }
 
-  if not lines.is_empty() { fail Problems { lines } }
+  lines
 }
 
 fn summary_path(folder: Path, name: Str) -> Path { "{folder}/offers/{name}" }

@@ -88,6 +88,21 @@ test "a register that has lost a grant is refused, until its summary is removed"
   expect load("house").desk.requests[maple].status() == "waiting"
 }
 
+test "nothing is decided after another copy's grant has been lost from the register" {
+  run_as_written()
+  seen = load("house")
+  _ = grant(seen, maple)
+  io.remove("house/register.csv")
+
+  // A grant to Volta would break the promise to Maple, and a hold would remove its only trace.
+  (at, decision) = each(
+    (volta, Decision.granted(offers.find(seen.desk.register, seen.desk.requests[volta].asked)[0])),
+    (maple, Decision.held),
+  )
+  expect record("house", seen, at, today(decision)) fails Changed {}
+  expect file("register.csv") is none and file_has("offers/R-102.txt", "Granted")
+}
+
 test "of two managers who grant rival requests at once, just one succeeds" {
   seen = load("house")
   outcomes = simulate(only: [], () => tasks.map([maple, volta], at => {
