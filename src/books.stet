@@ -1,7 +1,7 @@
 // The text of a jingle house's files, and the desk that they describe.
 import ./catalog_sheets
 import ./desk { Desk }
-import ./register_sheet
+import ./register_sheet { agrees_with }
 import ./terms_sheets
 
 pub data Books {
@@ -15,6 +15,15 @@ pub data Books {
 }
 
 pub fn Books.to_desk(self) -> Desk {
+  claim if succeeds { agrees_with(result, @register) }
+
+  // Every contract that was read is enforced too.
+  claim if succeeds {
+    any terms_sheets.parse_contracts(_, text) returned read {
+      text == @contracts and read.grants.is_prefix_of(result.register.grants)
+    }
+  }
+
   catalog = catalog_sheets.parse(@tunes, @regions, @industries)
   contracts = terms_sheets.parse_contracts(catalog, @contracts)
   var desk = terms_sheets.parse_requests(contracts, @requests)

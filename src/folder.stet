@@ -7,7 +7,7 @@ import unicode
 import ./books { Books }
 import ./desk { Desk, Refusal, Request, Ruling, can_decide }
 import ./register { Blocked }
-import ./register_sheet { reads_back_as }
+import ./register_sheet { agrees_with, reads_back_as }
 import ./sheet { Problems }
 import ./summary
 
@@ -21,11 +21,16 @@ pub type Loaded {
   // Why a summary is still missing, if one is.
   pub readonly summary_failure: Text? = none,
 }
+  claim agrees_with(@desk, @books.register)
 
 // The files aren't as they were when they were loaded.
 pub data Changed {}
 
 pub fn load(folder: Path) -> Loaded fails Problems {
+  claim before read_books(_) { io.lock returned _ }
+  claim before with_summaries(_, books, _) { last read_books returned read and read == books }
+  claim never uses files except [files.read, io.lock, write_missing_summaries]
+
   {
     _lock = io.lock("{folder}/", lock_wait)
     books = read_books(folder)
@@ -52,7 +57,17 @@ pub fn record(folder: Path, seen: Loaded, at: Size, ruling: Ruling) -> Loaded
   claim before save_register(_, _) { last read_books returned now and now == seen.books }
   claim before io.remove(_, _) { last lost_grants returned lost and lost.is_empty() }
   claim before save_register(_, _) { Desk.decide returned _ }
-  claim before with_summaries(_, _, _) { save_register returned _ }
+  claim before with_summaries(_, books, _) {
+    any save_register(_, text) returned _ { books.register == text }
+  }
+
+  claim never uses files except [
+    files.read,
+    io.lock,
+    io.remove,
+    save_register,
+    write_missing_summaries,
+  ]
 
   // What's saved has this decision and all the earlier ones, and so does what's shown afterward.
   claim before save_register(_, text) { reads_back_as(catalog, text, decided) }
@@ -97,6 +112,8 @@ fn save_register(folder: Path, text: Str) {
 // A summary that can't be written doesn't undo its decision, so that's reported and isn't a
 // failure.
 fn with_summaries(folder: Path, take books: Books, take desk: Desk) -> Loaded {
+  proved require agrees_with(desk, books.register)
+
   claim result.books == old books and identical(result.desk, old desk)
 
   write_missing_summaries(folder, desk) catch e {
@@ -116,6 +133,7 @@ fn write_missing_summaries(folder: Path, desk: Desk) {
   }
 
   claim before io.save(_, _, _) { io.sync_parent returned _ }
+  claim never uses files except [files.read, io.sync_parent, io.make_folders, io.save]
 
   written = Set.of(summary_names(folder))
   unwritten = desk.requests.filter(request => {

@@ -9,6 +9,7 @@ import terminal
 import zone { Zone }
 import extra/term_ui as ui
 import ./app { App }
+import ./folder
 import ./view
 
 // Clears jingle requests against the promises already made. FOLDER has tunes.csv, regions.csv,
@@ -20,6 +21,9 @@ Options is cli.Cli { folder as "FOLDER" }
 
 // How long the program has to finish after a signal such as SIGTERM.
 const time_to_stop = 5s
+
+// So the claims on these two functions cover every change to a file.
+claim never uses files except [files.read, folder.load, folder.record]
 
 // Takes over the terminal, runs the view until it ends, and then puts the terminal back.
 fn run_on_screen(edit app: App, local: Zone) -> ui.Ending {

@@ -42,6 +42,7 @@ pub spec fn reads_back_as(catalog: Catalog, text: Str, requests: [Request]) -> B
 
 pub fn to_text(desk: Desk) -> Text {
   claim reads_back_as(desk.register.catalog, result, desk.requests)
+  claim agrees_with(desk, result)
 
   // Nothing is proved of how csv writes a record, so the text is read back before it can be saved.
   text = write_rows(desk)
@@ -49,6 +50,20 @@ pub fn to_text(desk: Desk) -> Text {
   if entries.map(entry => entry.request)
       != desk.requests.filter(request => request.ruling is not none) {
     panic("the new register doesn't read back the same")
+  }
+
+  prove every request in desk.requests {
+    if request.ruling is not none { entries.map(entry => entry.request).has(request) }
+  }
+
+  prove every request in desk.requests {
+    if request.ruling is not none {
+      any entry in entries { entry.request == request }
+    }
+  }
+
+  prove every at, entry in entries {
+    entries.map(other => other.request)[at] == entry.request and desk.requests.has(entry.request)
   }
 
   text
@@ -142,8 +157,14 @@ pub fn replay(edit desk: Desk, text: Str) {
       and has_just_these_grants(old desk.register.grants, entries, desk.register.grants)
   }
 
+  claim if succeeds and every request in old desk.requests { request.ruling is none } {
+    parse(old desk.register.catalog, text) returns entries
+      and has_every_grant(entries, desk.requests)
+  }
+
   claim identical(desk.register.catalog, old desk.register.catalog)
 
+  spec was_undecided = every request in desk.requests { request.ruling is none }
   entries = parse(desk.register.catalog, text)
   var positions = positions_by_id(desk.requests), problems = List<Text>()
   for index, entry in entries {
@@ -152,6 +173,8 @@ pub fn replay(edit desk: Desk, text: Str) {
     invariant if problems.is_empty() {
       has_just_these_grants(old desk.register.grants, entries[..index], desk.register.grants)
     }
+
+    invariant if was_undecided { has_every_grant(entries, desk.requests) }
 
     saved = entry.request
     at = positions.get(unicode.name_key(saved.id)) else desk.receive(saved.id, saved.asked)
@@ -171,6 +194,26 @@ pub spec fn has_just_these_grants(contracts: [Grant], entries: [Entry], grants: 
     and (every grant in grants {
       contracts.has(grant) or any entry in entries { is_grant_of(grant, entry.request) }
     })
+}
+
+pub spec fn has_every_grant(entries: [Entry], requests: [Request]) -> Bool {
+  every request in requests {
+    if request.granted() is some(terms) {
+      any entry in entries { is_grant_of(Grant { id: request.id, terms }, entry.request) }
+    }
+  }
+}
+
+// The file has each request that the desk has granted, and the desk enforces each grant in the
+// file.
+pub spec fn agrees_with(desk: Desk, text: Text?) -> Bool {
+  saved = text else return every request in desk.requests { request.granted() is none }
+  parse(desk.register.catalog, saved) returns entries
+    and has_every_grant(entries, desk.requests)
+    and every entry in entries {
+      entry.request.granted() is none
+        or any grant in desk.register.grants { is_grant_of(grant, entry.request) }
+    }
 }
 
 spec fn are_positions_in(requests: [Request], positions: Map<Text, Size>) -> Bool {
@@ -208,6 +251,13 @@ fn restore(edit desk: Desk, at: Size, saved: Request) {
   claim desk.requests.size == old desk.requests.size
   claim every other in 0..desk.requests.size {
     desk.requests[other].id == old desk.requests[other].id
+  }
+
+  claim every other in 0..desk.requests.size {
+    desk.requests[other].granted() == old desk.requests[other].granted()
+      or (other == at
+        and saved.granted() is some(terms)
+        and desk.requests[at].granted() == terms.respelled(request.asked.client))
   }
 
   var ruling = saved.ruling else panic("the register only has decided requests")

@@ -39,8 +39,16 @@ pub fn overlap(id: Str, blocked: Blocked) -> Mistake {
 }
 
 pub fn parse_requests(contracts: Register, text: Str) -> Desk {
+  claim if succeeds {
+    identical(result.register, contracts)
+      and every request in result.requests { request.ruling is none }
+  }
+
   var desk = Desk.new(contracts), lines_by_id = Map<Text, Int>()
   sheet.each_row<TermsRow>("requests.csv", text, (row, line) => {
+    invariant identical(desk.register, contracts)
+    invariant every request in desk.requests { request.ruling is none }
+
     id = row.request_id()
     if lines_by_id.get(unicode.name_key(id)) is some(earlier) {
       fail Mistake { message: "{id} is already on line {earlier}" }
