@@ -1,7 +1,7 @@
 // A request that the manager is narrowing by hand.
 import ./period { Period, day_text }
-import ./terms { Terms }
-import ./tree { Node, Tree }
+import ./terms { Catalog, Terms, gives_no_more }
+import ./tree { Node, Tree, is_within_any }
 
 // A line of the checklist. `depth` counts from the region that was asked for.
 pub data Choice { region: Node, depth: Size }
@@ -20,7 +20,18 @@ pub type Draft {
 // Why a draft doesn't describe a part of its request.
 pub data Unfinished { message: Text }
 
+// It's a draft of this request, and every region that's ticked or can be ticked was asked for.
+pub spec fn is_draft_of(atlas: Tree, asked: Terms, draft: Draft) -> Bool {
+  draft.asked == asked
+    and (every region in draft.regions { is_within_any(atlas.parents, region, asked.regions) })
+    and (every choice in draft.choices {
+      is_within_any(atlas.parents, choice.region, asked.regions)
+    })
+}
+
 pub fn Draft.new(atlas: Tree, asked: Terms) -> Draft {
+  claim is_draft_of(atlas, asked, result)
+
   choices = asked.regions.flat_map(top => atlas.subtree(top).map(region => {
     Choice { region, depth: atlas.ancestors(region).count(above => atlas.includes(top, above)) }
   }))
@@ -48,6 +59,14 @@ pub fn Draft.tick(self, atlas: Tree, region: Node) -> Tick {
 
 // Ticking all the regions inside another doesn't tick that one, which may have unlisted places.
 pub fn Draft.toggle(edit self, atlas: Tree, region: Node) {
+  claim if is_draft_of(atlas, @asked, old self)
+      and is_within_any(atlas.parents, region, @asked.regions) {
+    is_draft_of(atlas, @asked, self)
+  }
+
+  claim identical(self, Draft { ..old self, regions: @regions })
+
+  proof tree.within_is_transitive(atlas.parents)
   if @tick(atlas, region) is not :whole {
     @regions = atlas.outermost(@regions + [region])
     return
@@ -68,6 +87,24 @@ pub fn Draft.days(self) -> Period {
 }
 
 pub fn Draft.terms(self) -> Terms {
+  // No ticks or dates lead outside the request.
+  claim every catalog: Catalog {
+    if succeeds and is_draft_of(catalog.regions, @asked, self) {
+      gives_no_more(catalog, result, @asked)
+    }
+  }
+
+  prove every catalog: Catalog {
+    every place: Int, region: Node {
+      if tree.is_within(catalog.regions.parents, place, region)
+          and is_within_any(catalog.regions.parents, region, @asked.regions) {
+        is_within_any(catalog.regions.parents, place, @asked.regions)
+      }
+    }
+  } by {
+    tree.within_is_transitive(catalog.regions.parents)
+  }
+
   days = @days()
   if @regions.is_empty() { fail Unfinished { message: "no region is ticked" } }
   if @is_exclusive and not @asked.is_exclusive {

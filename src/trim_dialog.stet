@@ -1,17 +1,27 @@
 // The box in which a request is trimmed by hand. It's checked again after every key.
 import extra/term_ui as ui
 import ./details
+import ./offers { could_grant }
 import ./register { Register }
 import ./terms { Terms }
-import ./trim { Choice, Draft }
+import ./trim { Choice, Draft, is_draft_of }
 
 pub type Outcome = editing | canceled | finished(Terms)
 
 const max_checklist_rows = 9
 
 pub fn show(title: Str, register: Register, edit draft: Draft) -> Outcome {
+  spec asked = old draft.asked
+  spec was_sound = is_draft_of(register.catalog.regions, asked, old draft)
+
+  claim if was_sound { is_draft_of(register.catalog.regions, asked, draft) }
+  claim if was_sound and result is :finished(terms) { could_grant(register, asked, terms) }
+
   var outcome = Outcome.editing
   ui.dialog("trim", title, :percent(90), () => {
+    invariant if was_sound { is_draft_of(register.catalog.regions, asked, draft) }
+    invariant if was_sound and outcome is :finished(terms) { could_grant(register, asked, terms) }
+
     checklist(register, edit draft)
     is_submitted = fields(edit draft)
     ui.separator()
@@ -30,6 +40,10 @@ pub fn show(title: Str, register: Register, edit draft: Draft) -> Outcome {
 }
 
 fn checklist(register: Register, edit draft: Draft) {
+  claim if is_draft_of(register.catalog.regions, old draft.asked, old draft) {
+    is_draft_of(register.catalog.regions, old draft.asked, draft)
+  }
+
   height = ui.Length.fixed(min(draft.choices.size, max_checklist_rows))
   draft.selected = ui.list("regions", draft.choices.size, draft.selected, height: height, row => {
     choice_line(register, draft, draft.choices[row])
@@ -80,6 +94,10 @@ fn fields(edit draft: Draft) -> Bool {
 
 // Says whether the draft is free, and returns its terms if it is.
 fn verdict(register: Register, draft: Draft) -> Terms? {
+  claim if is_draft_of(register.catalog.regions, draft.asked, draft) and result is some(terms) {
+    could_grant(register, draft.asked, terms)
+  }
+
   terms = draft.terms() catch unfinished {
     ui.text("Not yet: {unfinished.message}", details.caution)
     return none
