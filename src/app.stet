@@ -1,13 +1,13 @@
 // The state of the interface, and what the manager can do to it.
 import io
 import time { Date }
-import ./desk { Decision, Desk, Refusal, Request, Ruling }
+import ./desk { Decision, Desk, Refusal, Request, Ruling, can_decide }
 import ./folder { Changed, Loaded }
-import ./offers
-import ./register { Blocked, Grant }
+import ./offers { could_grant }
+import ./register { Blocked, Grant, in_the_way }
 import ./summary
 import ./terms { Terms }
-import ./trim { Draft }
+import ./trim { Draft, is_draft_of }
 
 pub table Tab | title: Str | when_empty: Str {
   queue       | "Queue"    | "Nothing is waiting."
@@ -25,6 +25,20 @@ pub data Review {
   rivals: List<Request> = [],
 }
 
+pub spec fn is_review_of(desk: Desk, review: Review) -> Bool {
+  asked = review.request.asked
+  review.at < desk.requests.size
+    and review.request == desk.requests[review.at]
+    and if review.request.granted() is not none {
+      review.offers.is_empty()
+    } else {
+      review.blockers == in_the_way(desk.register.catalog, desk.register.grants, asked)
+        and review.offers == offers.find(desk.register, asked)
+        and review.rivals == desk.rivals(asked)
+        and every offer in review.offers { could_grant(desk.register, asked, offer) }
+    }
+}
+
 // A dialog that confirms a decision is about the selected request.
 pub type Dialog = closed | confirm(Decision) | trouble(title: Text, lines: List<Text>)
 
@@ -37,13 +51,28 @@ pub type App {
   pub readonly rows: Frozen<List<Size>> = Frozen.of(List<Size>()),
   pub readonly selected: Size = 0,
   pub readonly review: Frozen<Review>? = none,
-  pub dialog: Dialog = :closed,
+  pub readonly dialog: Dialog = :closed,
   // A trim of the selected request. It's kept while it's being confirmed, so she can go back to it.
-  pub draft: Draft? = none,
+  pub readonly draft: Draft? = none,
   // The files had mistakes when they were last read, so `loaded` is from before that.
   pub readonly is_out_of_date: Bool = false,
   // What was last done.
   pub readonly notice: Text = "",
+}
+  // The review is never left over from before a decision or a load.
+  claim if @review is some(review) { is_review_of(@loaded.desk, review) }
+  claim if @dialog is :confirm(decision) { can_make(@loaded.desk, @review, decision) }
+  claim if @draft is some(draft) { can_trim(@loaded.desk, @review, draft) }
+
+// Whether the desk would accept this decision on the selected request.
+pub spec fn can_make(desk: Desk, selection: Frozen<Review>?, decision: Decision) -> Bool {
+  selection is some(review) and can_decide(desk.register, review.request, decision)
+}
+
+pub spec fn can_trim(desk: Desk, selection: Frozen<Review>?, draft: Draft) -> Bool {
+  selection is some(review)
+    and review.request.granted() is none
+    and is_draft_of(desk.register.catalog.regions, review.request.asked, draft)
 }
 
 pub fn App.open(path: Path) -> App {
@@ -86,8 +115,30 @@ pub fn App.reload(edit self) {
   @show(loaded, "Loaded the files again.")
 }
 
+pub fn App.ask_to_confirm(edit self, decision: Decision) {
+  proved require can_make(@loaded.desk, @review, decision)
+
+  claim identical(self, App { ..old self, dialog: :confirm(decision) })
+
+  @dialog = :confirm(decision)
+}
+
+pub fn App.close_dialog(edit self) { @dialog = :closed }
+
+pub fn App.set_draft(edit self, take draft: Draft?) {
+  proved require if draft is some(trim) { can_trim(@loaded.desk, @review, trim) }
+
+  claim identical(self, App { ..old self, draft: old draft })
+
+  @draft = draft
+}
+
 // Decides the selected request.
 pub fn App.decide(edit self, decision: Decision, today: Date) {
+  proved require can_make(@loaded.desk, @review, decision)
+
+  claim folder.record never failed Blocked and folder.record never failed Refusal
+
   at = @review?.at else panic("only a selected request can be decided")
   @dialog = :closed
   @draft = none
@@ -118,7 +169,7 @@ fn App.recover(edit self, title: Str, reason: Str) {
 // The selection stays on its request, or on its row if that request has left the list.
 fn App.show(edit self, take loaded: Loaded, notice: Str) {
   was_selected = @review.map(review => copy review.request.id)
-  @loaded = Frozen.of(loaded)
+  (@loaded, @review, @dialog, @draft) = (Frozen.of(loaded), none, :closed, none)
   @is_out_of_date = false
   @refresh()
   if @rows.find_where(at => @loaded.desk.requests[at].id == was_selected) is some(row) {
@@ -149,9 +200,17 @@ fn App.refresh(edit self) {
   @selected = min(@selected, max(@row_count(@tab) - 1, 0))
   @review = rows.get(@selected).map(at => Frozen.of(review(desk, at)))
   @rows = Frozen.of(rows)
+
+  // These were about the request that was selected before.
+  @draft = none
+  if @dialog is :confirm(_) { @dialog = :closed }
 }
 
 fn review(desk: Desk, at: Size) -> Review {
+  require at < desk.requests.size
+
+  claim result.at == at and is_review_of(desk, result)
+
   request = desk.requests[at]
   if request.granted() is not none { return Review { at, request } }
   Review {

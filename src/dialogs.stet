@@ -19,16 +19,16 @@ pub fn show(edit app: App, today: Date) {
 }
 
 fn trim(edit app: App) {
-  edit draft = app.draft else return
+  var draft = copy app.draft else return
   title = "Trim the request from {draft.asked.client.name}"
-  match trim_dialog.show(title, app.loaded.desk.register, edit draft) {
-    :editing => {}
-    :canceled => app.draft = none
-    :finished(terms) => app.dialog = :confirm(:granted(terms))
-  }
+  outcome = trim_dialog.show(title, app.loaded.desk.register, edit draft)
+  app.set_draft(if outcome is :canceled { none } else { draft })
+  if outcome is :finished(terms) { app.ask_to_confirm(:granted(terms)) }
 }
 
 fn confirm(edit app: App, decision: Decision, today: Date) {
+  proved require app.dialog == :confirm(decision)
+
   request = copy app.review?.request else panic("only a selected request can be decided")
   title = match decision {
     :granted(_) => "Grant {request.id} to {request.asked.client.name}?"
@@ -45,7 +45,7 @@ fn confirm(edit app: App, decision: Decision, today: Date) {
 
     ui.separator()
     if ui.is_pressed(:char('y'), help: "yes") { app.decide(decision, today) }
-    if ui.is_pressed(:char('n'), help: "no") or ui.is_pressed(:escape) { app.dialog = :closed }
+    if ui.is_pressed(:char('n'), help: "no") or ui.is_pressed(:escape) { app.close_dialog() }
     if app.draft is none and decision is :granted(terms) { browse_offers(edit app, terms) }
     ui.key_help()
   })
@@ -56,11 +56,11 @@ fn browse_offers(edit app: App, shown: Terms) {
   review = copy app.review else return
   at = review.offers.find(shown) else return
   if at > 0 and ui.is_pressed(:left, help: "offer {at}") {
-    app.dialog = :confirm(:granted(review.offers[at - 1]))
+    app.ask_to_confirm(:granted(review.offers[at - 1]))
   }
 
   if at + 1 < review.offers.size and ui.is_pressed(:right, help: "offer {at + 2}") {
-    app.dialog = :confirm(:granted(review.offers[at + 1]))
+    app.ask_to_confirm(:granted(review.offers[at + 1]))
   }
 }
 
@@ -80,7 +80,7 @@ fn trouble(edit app: App, title: Str, lines: [Text]) {
   ui.dialog("trouble", title, width, () => {
     for line in lines { ui.text(line) }
     ui.separator()
-    if ui.is_pressed(:enter, help: "close") or ui.is_pressed(:escape) { app.dialog = :closed }
+    if ui.is_pressed(:enter, help: "close") or ui.is_pressed(:escape) { app.close_dialog() }
     ui.key_help()
   })
 }

@@ -207,6 +207,8 @@ pub spec fn has_every_grant(entries: [Entry], requests: [Request]) -> Bool {
 // The file has each request that the desk has granted, and the desk enforces each grant in the
 // file.
 pub spec fn agrees_with(desk: Desk, text: Text?) -> Bool {
+  opaque
+
   saved = text else return every request in desk.requests { request.granted() is none }
   parse(desk.register.catalog, saved) returns entries
     and has_every_grant(entries, desk.requests)

@@ -64,26 +64,34 @@ fn notice(app: App) {
 }
 
 fn decision_keys(edit app: App, review: Review, today: Date) {
+  proved require app.review is some(selected)
+    and selected.value == review
+    and review.request.granted() is none
+
   if review.blockers.is_empty() and ui.is_pressed(:char('g'), help: "grant") {
-    app.dialog = :confirm(:granted(review.request.asked))
+    app.ask_to_confirm(:granted(review.request.asked))
   }
 
   // The help has one entry for all of the digits, which reads "1 to 4 take offer".
   numbered = review.offers.first_items(9)
   offers_help = if numbered.size == 1 { "take offer" } else { "to {numbered.size} take offer" }
   for index, offer in numbered {
+    invariant identical(app.loaded, old app.loaded) and identical(app.review, old app.review)
+
     digit = Char(u8('1' + index))
     if ui.is_pressed(:char(digit), help: if index == 0 { offers_help } else { "" }) {
-      app.dialog = :confirm(:granted(offer))
+      app.ask_to_confirm(:granted(offer))
     }
   }
 
   if ui.is_pressed(:char('t'), help: "trim") {
-    app.draft = Draft.new(app.loaded.desk.register.catalog.regions, review.request.asked)
+    app.set_draft(Draft.new(app.loaded.desk.register.catalog.regions, review.request.asked))
   }
 
-  if ui.is_pressed(:char('h'), help: "hold") { app.decide(:held, today) }
-  if ui.is_pressed(:char('d'), help: "decline") { app.dialog = :confirm(:declined) }
+  // A hold moves on from this review, so it's made after the other keys have been read.
+  is_held = ui.is_pressed(:char('h'), help: "hold")
+  if ui.is_pressed(:char('d'), help: "decline") { app.ask_to_confirm(:declined) }
+  if is_held { app.decide(:held, today) }
 }
 
 fn row_list(edit app: App) {
