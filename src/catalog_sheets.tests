@@ -45,3 +45,25 @@ test "a file that's empty, lacks a column or isn't CSV is refused" {
   expect problems("").size == 2
   expect problems("region,inside\nEurope,,\n")[0].starts_with("regions.csv, line 2: ")
 }
+
+// Node n is under `picks[n] % (n + 1)`, unless that's itself. The rows are sorted by their ranks.
+test "any tree is read with each name under its own parent, in whatever order the rows come" (
+  picks: List<(u8, u8)>,
+) {
+  var parents = List<Text>(), rows = List<(u8, Text)>()
+  for node, (pick, rank) in picks {
+    above = Int(pick) % (node + 1)
+    parents.push(if above == node { "" } else { "Name number {above}" })
+    rows.push((rank, "Name number {node},{parents[node].upper_ascii()}\n"))
+  }
+
+  text = rows.sorted().map(row => row.1).join("")
+  catalog = parse("tune,derived_from\n" + text, "region,inside\n" + text, "industry\n")
+  for tree in [catalog.tunes, catalog.regions] {
+    expect tree.size() == picks.size
+    for number, parent in parents {
+      node = tree.find("Name number {number}") else panic("a row was lost")
+      expect (tree.parents[node].map(above => copy tree.name(above)) else "") == parent
+    }
+  }
+}

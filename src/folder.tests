@@ -88,6 +88,28 @@ test "a register that has lost a grant is refused, until its summary is removed"
   expect load("house").desk.requests[maple].status() == "waiting"
 }
 
+test "so is an older copy of the register, in which the request was only held" {
+  run_as_written()
+  Fs.write_file("house/requests.csv", sample_file("requests.csv").replace("R-102", `"R, 102"`))
+  held = record("house", load("house"), maple, today(:held))
+  io.copy_file("house/register.csv", "house/backup.csv")
+  _ = grant(held, maple)
+  expect load("house") succeeds
+
+  io.copy_file("house/backup.csv", "house/register.csv")
+  expect load("house") fails Problems {
+    lines: [
+      "offers/R%2C%20102.txt grants R, 102, but register.csv doesn't. Restore that row, or remove the summary.",
+    ],
+  }
+}
+
+test "a register or a folder of summaries that can't be read isn't taken for a missing one" {
+  run_as_written()
+  Fs.files[each("house/register.csv", "house/offers")] = [0xff]
+  expect load("house") fails Problems { .. }
+}
+
 test "nothing is decided after another copy's grant has been lost from the register" {
   run_as_written()
   seen = load("house")

@@ -1,4 +1,4 @@
-import ./fixtures { Deal, register_of, small_catalog }
+import ./fixtures { Deal, breaks_a_promise, register_of, small_catalog }
 import ./sheet { Problems }
 
 const header = "id,client,tune,industry,regions,start,end,exclusive\n"
@@ -45,4 +45,26 @@ test "contracts that overlap each other are refused" {
   expect parse_contracts(small_catalog(), header + rows) fails Problems {
     lines: ["contracts.csv, line 4: C2 overlaps C1 (Ann), and sole use was promised"],
   }
+}
+
+// Writes the row by hand, without the program's own wording of regions and dates.
+fn row_of(id: Str, deal: Deal) -> Text {
+  regions = deal.region.name + (deal.also.map(other => ";{other.name}") else "")
+  first = (min(deal.days.0, deal.days.1) + 1).zero_pad(2)
+  last = (max(deal.days.0, deal.days.1) + 1).zero_pad(2)
+  exclusive = if deal.is_exclusive { "yes" } else { "no" }
+  "{id},{deal.buyer.name},{deal.tune.name},{deal.industry.name},{regions},"
+    + "1970-01-{first},1970-01-{last},{exclusive}\n"
+}
+
+test "every row of contracts is enforced as it's written, even if they share an id" (
+  deals: List<Deal>,
+) {
+  var kept = List<Deal>()
+  for deal in deals {
+    if not kept.any(earlier => breaks_a_promise(earlier.terms(), deal.terms())) { kept.push(deal) }
+  }
+
+  read = parse_contracts(small_catalog(), header + kept.map(deal => row_of("C1", deal)).join(""))
+  expect read.grants.map(grant => grant.terms) == kept.map(deal => deal.terms())
 }

@@ -39,6 +39,35 @@ test "a free request names the requests that compete with it" {
   expect screen.contains("Competes with R-103 (Volta Cars, waiting)")
 }
 
+test "the list says which requests are free" {
+  rows = screen_after("").lines().filter(line => line.contains(" waiting "))
+  expect rows[..4].map(row => (row.contains(" free "), row.contains(" blocked")))
+    == [(false, true), (true, false), (false, true), (false, true)]
+}
+
+test "an overlap is shown as the smaller region, whichever side that's on" {
+  expect screen_after(down.repeat(4)).contains("The overlap is Mexico, 2027-02-01 to 2027-12-31")
+}
+
+test "a grant warns of every request that it blocks, even a held one, and of no other" {
+  run_as_written()
+  io.append_lines(
+    "house/requests.csv",
+    """
+      A,Al,Morning Bell,Banking,Spain,2027-03-01,forever,no
+      B,Bea,Morning Bell,Banking,Ireland,2027-03-01,forever,no
+      C,Cy,Morning Bell,Banking,Germany,2027-03-01,2027-03-01,no
+
+      """,
+  )
+  var screen = Screen.open()
+  expect screen.press(down.repeat(7) + "h").contains("B is held.")
+
+  // R-101's first offer is for Ireland and Spain, so it leaves Germany to C.
+  warning = screen.press("\x1b[H1").lines().first_where(line => line.contains("This blocks"))
+  expect warning is some(line) and line.contains("This blocks A (Al, waiting), B (Bea, held)  ")
+}
+
 test "it says so when nothing can be offered" {
   expect screen_after(down.repeat(4)).contains("No part of it is available.")
 }
