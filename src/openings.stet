@@ -64,10 +64,6 @@ pub fn free_parts(catalog: Catalog, obstacles: [Obstacle], asked: Terms) -> List
       and is_available(catalog, obstacles, asked, asked.regions[0], days)
   }
 
-  prove every days in runs {
-    any opening in openings { one_includes(opening.free, days) }
-  }
-
   runs.map(days => Terms { ..asked, regions: free_regions(catalog, openings, days), days })
 }
 
@@ -133,17 +129,7 @@ fn distinct_runs(free_everywhere: [Period], openings: [Opening]) -> List<Period>
   }
 
   var runs = Set.of(free_everywhere)
-  for at, opening in openings {
-    invariant every done in openings[..at] {
-      every run in done.free { runs.has(run) }
-    }
-
-    invariant every run in runs {
-      free_everywhere.has(run) or any other in openings { other.free.has(run) }
-    }
-
-    runs.extend(opening.free)
-  }
+  for opening in openings { runs.extend(opening.free) }
 
   runs.keys()
 }

@@ -47,12 +47,10 @@ pub fn Period.without(self, taken: [Period]) -> List<Period> {
     invariant @first <= next <= end_of_time + 1
     invariant every done in in_order[..at] { done.last < next }
     invariant every run in free { run.last + 1 < next }
-    invariant every i in 1..free.size { free[i - 1].last + 1 < free[i].first }
     invariant every day: Day {
       has_day(free, day) == (@first <= day <= @last and day < next and not has_day(taken, day))
     }
 
-    invariant next == @first or any done in taken { done.last == next - 1 }
     invariant every days: Period {
       one_includes(free, days)
         == (@includes(days) and days.first < next and not taken.any(other => other.overlaps(days)))

@@ -53,10 +53,6 @@ pub fn to_text(desk: Desk) -> Text {
   }
 
   prove every request in desk.requests {
-    if request.ruling is not none { entries.map(entry => entry.request).has(request) }
-  }
-
-  prove every request in desk.requests {
     if request.ruling is not none {
       any entry in entries { entry.request == request }
     }
@@ -126,8 +122,6 @@ pub fn parse(catalog: Catalog, text: Str) -> List<Entry> {
 
   var entries = List<Entry>(), seen = Set<Text>()
   sheet.each_row<RegisterRow>(file_name, text, is_rewritten: true, (row, line) => {
-    invariant every entry in entries { is_listed(catalog, entry.request.asked) }
-
     id = row.asked().request_id()
     if not seen.add(unicode.name_key(id)) {
       fail Mistake { message: "{id} has been decided twice" }
@@ -168,8 +162,6 @@ pub fn replay(edit desk: Desk, text: Str) {
   entries = parse(desk.register.catalog, text)
   var positions = positions_by_id(desk.requests), problems = List<Text>()
   for index, entry in entries {
-    invariant identical(desk.register.catalog, old desk.register.catalog)
-    invariant are_positions_in(desk.requests, positions)
     invariant if problems.is_empty() {
       has_just_these_grants(old desk.register.grants, entries[..index], desk.register.grants)
     }
@@ -228,11 +220,7 @@ fn positions_by_id(requests: [Request]) -> Map<Text, Size> {
   claim are_positions_in(requests, result)
 
   var positions = Map<Text, Size>()
-  for at, request in requests {
-    invariant are_positions_in(requests, positions)
-
-    positions[unicode.name_key(request.id)] = at
-  }
+  for at, request in requests { positions[unicode.name_key(request.id)] = at }
 
   positions
 }

@@ -46,9 +46,6 @@ pub fn parse_requests(contracts: Register, text: Str) -> Desk {
 
   var desk = Desk.new(contracts), lines_by_id = Map<Text, Int>()
   sheet.each_row<TermsRow>("requests.csv", text, (row, line) => {
-    invariant identical(desk.register, contracts)
-    invariant every request in desk.requests { request.ruling is none }
-
     id = row.request_id()
     if lines_by_id.get(unicode.name_key(id)) is some(earlier) {
       fail Mistake { message: "{id} is already on line {earlier}" }

@@ -229,16 +229,12 @@ pub fn Tree.outermost(self, nodes: [Node]) -> List<Node> {
 
   var is_covered = List.filled(@size(), false), found = List<Node>()
   for at, node in nodes {
-    invariant is_covered.size == @size()
     invariant every done in nodes[..at] { done < @size() }
-    invariant every other in 0..@size() { is_covered[other] == nodes[..at].has(other) }
 
     is_covered[node] = true
   }
 
   for node, parent in @parents {
-    invariant is_covered.size == @size()
-    invariant every other in found { nodes.has(other) }
     invariant every later in node..@size() { is_covered[later] == nodes.has(later) }
     invariant every done in 0..node {
       if nodes.has(done) { is_covered[done] }

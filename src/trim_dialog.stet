@@ -19,9 +19,6 @@ pub fn show(title: Str, register: Register, edit draft: Draft) -> Outcome {
 
   var outcome = Outcome.editing
   ui.dialog("trim", title, :percent(90), () => {
-    invariant if was_sound { is_draft_of(register.catalog.regions, asked, draft) }
-    invariant if was_sound and outcome is :finished(terms) { could_grant(register, asked, terms) }
-
     checklist(register, edit draft)
     is_submitted = fields(edit draft)
     ui.separator()

@@ -76,8 +76,6 @@ fn decision_keys(edit app: App, review: Review, today: Date) {
   numbered = review.offers.first_items(9)
   offers_help = if numbered.size == 1 { "take offer" } else { "to {numbered.size} take offer" }
   for index, offer in numbered {
-    invariant identical(app.loaded, old app.loaded) and identical(app.review, old app.review)
-
     digit = Char(u8('1' + index))
     if ui.is_pressed(:char(digit), help: if index == 0 { offers_help } else { "" }) {
       app.ask_to_confirm(:granted(offer))

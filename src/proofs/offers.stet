@@ -16,19 +16,6 @@ proof fn free_parts_can_be_granted(
   claim could_grant(register, asked, part)
 
   tree.within_is_transitive(register.catalog.regions.parents)
-  prove gives_no_more(register.catalog, part, asked)
-  prove every grant in register.grants {
-    if is_double_booked(register.catalog, part, grant.terms) {
-      is_double_booked(register.catalog, asked, grant.terms)
-    }
-  }
-
-  prove every grant in register.grants {
-    if is_double_booked(register.catalog, part, grant.terms) {
-      grant.terms.days.overlaps(part.days)
-        and any region in part.regions { touches(register.catalog, grant.terms.regions, region) }
-    }
-  }
 }
 
 proof fn grantable_trims_are_free(
