@@ -138,6 +138,12 @@ pub fn App.decide(edit self, decision: Decision, today: Date) {
   proved require can_make(@loaded.desk, @review, decision)
 
   claim folder.record never failed Blocked and folder.record never failed Refusal
+  claim folder.record called
+  claim before folder.record(_, seen, position, ruling) {
+    identical(seen.desk, old @loaded.desk)
+      and position == old @review?.at
+      and ruling == Ruling { decision, on: today }
+  }
 
   at = @review?.at else panic("only a selected request can be decided")
   @dialog = :closed

@@ -78,6 +78,9 @@ pub fn record(folder: Path, seen: Loaded, at: Size, ruling: Ruling) -> Loaded
 
   // The old summary goes first, so that a crash can't leave it beside the new decision.
   claim before save_register(_, _) { io.remove returned _ }
+  claim before io.remove(path, _) {
+    identical(path, summary_path(folder, summary.file_name(Request { ..request, ruling })))
+  }
 
   // Only a change to the files or a fault of the disk stops a decision that's allowed.
   claim if is_allowed {
@@ -115,6 +118,7 @@ fn with_summaries(folder: Path, take books: Books, take desk: Desk) -> Loaded {
   proved require agrees_with(desk, books.register)
 
   claim result.books == old books and identical(result.desk, old desk)
+  claim before write_missing_summaries(_, summarized) { identical(summarized, old desk) }
 
   write_missing_summaries(folder, desk) catch e {
     return Loaded { books, desk, summary_failure: "{e.unquoted()}" }

@@ -28,6 +28,8 @@ pub fn Terms.exclusivity(self) -> Str {
 
 // Takes on this spelling of the client's name, unless it's another client's.
 pub fn Terms.respelled(self, client: Client) -> Terms {
+  claim result == Terms { ..self, client: result.client } and result.client.key == @client.key
+
   if @client.key == client.key { Terms { ..self, client } } else { self }
 }
 
