@@ -22,6 +22,8 @@
 5. A grant is never lost or changed, whether by a later decision, a crash or a second copy of the
    program.
 6. An offer summary never promises what the register doesn't hold, and never names another client.
+7. A grant adds only itself to the register, and a hold or a refusal adds nothing. Before a grant, I'm
+   warned of every waiting or held request that it would block.
 
 ## Other rules
 - A licence covers both its first and its last day.

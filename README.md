@@ -36,23 +36,54 @@ the register count just as contracts do, so there's no need to copy them across.
 
 ## What's proved
 These hold for the contracts, requests and trees as they were read from the files.
+
+**The check**
 - An exclusive contract or grant never overlaps another client's for the same tune family, industry,
   place and day, where a region includes every region inside it.
-- The check finds exactly the contracts and grants that a request would clash with, and a request
-  that clashes with none and isn't yet granted can be granted.
-- A grant or a trim never gives more than was asked for, and no decision changes an earlier grant or
-  another request.
+- The check finds exactly the contracts and grants that a request would clash with. The rivals are
+  exactly the waiting and held requests that a grant would block.
+
+**Offers**
+- Every offer passes the same check as a new request, and gives no more than was asked for.
+- If a request is blocked, each region of any trim that could be granted is in some offer, for all of
+  the trim's days, and for sole use if the trim is. The search for offers can't panic.
+
+**Decisions**
+- A grant is accepted exactly when it clashes with nothing, gives no more than was asked for, and its
+  request hasn't been granted. A hold or a refusal needs only the last of those.
+- A grant adds only itself to the register, and a hold or a refusal adds nothing. No decision changes
+  an earlier grant, another request, or the tunes, regions and industries.
+- The screen never submits a grant, an offer or a trim that would be refused. The blockers, offers and
+  rivals that it keeps for a request are never left over from before a decision or a load.
+
+**The files**
 - A decision is only saved if the files, when read again just before, were as they had been loaded.
+  The request's old summary is removed first, and the new one is written only after the save.
+- Loading enforces every grant that's read from register.csv, and grants no other request.
+- The only files that are written or removed are the register and the summaries. A summary is saved
+  under its own request's name.
+
+**Summaries**
+- A "Granted" line is only written for a grant that the register holds for that request, and a promise
+  of sole use only for an exclusive one. The parts that are listed as available could be granted when
+  it's written. Putting those terms into words is only tested.
+- A summary is the same whoever the other clients are and whatever their licences are called, so it
+  can't name them. Its offers do show where and when a tune isn't free.
+
+The proofs say nothing of what's done to the files by hand. A summary isn't rewritten when you edit
+its row of register.csv, and a grant follows its region or tune if you move that in its tree.
 
 ## What's checked on every call
-Each offer goes through the same check as a new request, and is checked to be within the request,
-before it's shown or put in a summary.
+Before the register is saved, its text is read back, and has to give just this decision and all the
+earlier ones. It's proved that no save skips this. If it failed, no file would be touched.
 
 ## What's only tested
-- That the offers cover every listed region and day that's free, against a model that lists them all.
-- Reading and writing the files, matching names, the screen, and the wording of the summaries,
-  including that they name no other client.
+- Turning the files' rows into trees, contracts, requests and decisions, and matching names.
+- What the screen draws, what each key and tick does, and which row is selected.
+- The order of the offers, that no two are alike, and that each has all the regions that it could.
+- The wording of the summaries, and that a missing one is written.
 - That crashes, power cuts, disk faults and a second copy of the program lose no grant, and leave no
   summary that the register doesn't back.
-- Size. With 20,000 contracts, 2,000 requests and 1,000 regions, it opens in about a second. A single
-  request that's blocked by 1,000 licences in different places takes about five.
+- That a summary whose grant has gone from register.csv stops a load or a decision.
+- Size. With 20,000 contracts, 2,000 requests and 1,000 regions, it opens in about a second, even if
+  one request is blocked by 1,000 licences in different places.
