@@ -29,7 +29,7 @@ pub data Changed {}
 pub fn load(folder: Path) -> Loaded fails Problems {
   claim before read_books(_) { io.lock returned _ }
   claim before with_summaries(_, books, _) { last read_books returned read and read == books }
-  claim never uses files except [files.read, io.lock, write_missing_summaries]
+  claim never uses files except [files.read, io.lock, with_summaries]
 
   {
     _lock = io.lock("{folder}/", lock_wait)
@@ -57,17 +57,12 @@ pub fn record(folder: Path, seen: Loaded, at: Size, ruling: Ruling) -> Loaded
   claim before save_register(_, _) { last read_books returned now and now == seen.books }
   claim before io.remove(_, _) { last lost_grants returned lost and lost.is_empty() }
   claim before save_register(_, _) { Desk.decide returned _ }
+  claim before io.remove(_, _) { register_sheet.to_text returned _ }
   claim before with_summaries(_, books, _) {
     any save_register(_, text) returned _ { books.register == text }
   }
 
-  claim never uses files except [
-    files.read,
-    io.lock,
-    io.remove,
-    save_register,
-    write_missing_summaries,
-  ]
+  claim never uses files except [files.read, io.lock, io.remove, save_register, with_summaries]
 
   // What's saved has this decision and all the earlier ones, and so does what's shown afterward.
   claim before save_register(_, text) { reads_back_as(catalog, text, decided) }
@@ -104,12 +99,16 @@ pub fn record(folder: Path, seen: Loaded, at: Size, ruling: Ruling) -> Loaded
   with_summaries(folder, Books { ..seen.books, register }, desk)
 }
 
+fn register_path(folder: Path) -> Path { "{folder}/register.csv" }
+
 fn save_register(folder: Path, text: Str) {
+  claim before io.save(path, _, _) { identical(path, register_path(folder)) }
+  claim never uses files except [io.save]
   claim if succeeds {
     any io.save(_, saved, is_durable) returned _ { saved == text and is_durable }
   }
 
-  io.save("{folder}/register.csv", text)
+  io.save(register_path(folder), text)
 }
 
 // A summary that can't be written doesn't undo its decision, so that's reported and isn't a
@@ -118,6 +117,7 @@ fn with_summaries(folder: Path, take books: Books, take desk: Desk) -> Loaded {
   proved require agrees_with(desk, books.register)
 
   claim result.books == old books and identical(result.desk, old desk)
+  claim never uses files except [write_missing_summaries]
   claim before write_missing_summaries(_, summarized) { identical(summarized, old desk) }
 
   write_missing_summaries(folder, desk) catch e {
@@ -147,7 +147,7 @@ fn write_missing_summaries(folder: Path, desk: Desk) {
   if unwritten.is_empty() { return }
 
   // A run that was killed may have left a register that a power cut could still undo.
-  io.sync_parent("{folder}/register.csv")
+  io.sync_parent(register_path(folder))
   io.make_folders("{folder}/offers")
   for request in unwritten {
     ruling = request.ruling else panic("only decided requests were kept")
@@ -194,5 +194,5 @@ fn read_books(folder: Path) -> Books {
 }
 
 fn read_register(folder: Path) -> Text? {
-  io.read_text("{folder}/register.csv") catch io.Error { reason: :missing, .. } { none }
+  io.read_text(register_path(folder)) catch io.Error { reason: :missing, .. } { none }
 }
