@@ -3,7 +3,9 @@ import tasks
 import time { Date }
 import ./desk { Decision }
 import ./offers
+import ./period { Period }
 import ./sample { sample_disk, sample_file }
+import ./terms { Terms }
 
 with Fs, Disk, FileInfo, FileControl = sample_disk()
 
@@ -102,6 +104,40 @@ test "so is an older copy of the register, in which the request was only held" {
       "offers/R%2C%20102.txt grants R, 102, but register.csv doesn't. Restore that row, or remove the summary.",
     ],
   }
+}
+
+test "so is an older copy in which the request was granted less" {
+  run_as_written()
+  seen = load("house")
+  april = Terms {
+    ..seen.desk.requests[maple].asked,
+    days: Period.parse("2027-04-01", "2027-04-30"),
+  }
+
+  _ = record("house", seen, maple, today(:granted(april)))
+
+  // The trim is taken back, and the whole year is granted.
+  io.rename("house/register.csv", "house/backup.csv")
+  io.remove("house/offers/R-102.txt")
+  _ = grant(load("house"), maple)
+
+  io.copy_file("house/backup.csv", "house/register.csv")
+  expect load("house") fails Problems {
+    lines: [
+      "offers/R-102.txt promises more than register.csv grants to R-102. Restore that row, or remove the summary.",
+    ],
+  }
+}
+
+test "a summary that has been made into a letter still shows a lost grant" {
+  run_as_written()
+  _ = grant(load("house"), maple)
+  written = io.read_text("house/offers/R-102.txt")
+  io.save("house/offers/R-102.txt", "Dear Sam,\n\n{written}\nYours, Jo\n".replace("\n", "\r\n"))
+  expect load("house") succeeds
+
+  io.remove("house/register.csv")
+  expect load("house") fails Problems { .. }
 }
 
 test "a register or a folder of summaries that can't be read isn't taken for a missing one" {
