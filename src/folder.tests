@@ -2,6 +2,7 @@ import sim
 import tasks
 import time { Date }
 import ./desk { Decision }
+import ./fixtures { Deal, Region, Tune, places_and_days, register_of }
 import ./offers
 import ./period { Period }
 import ./sample { sample_disk, sample_file }
@@ -138,6 +139,72 @@ test "a summary that has been made into a letter still shows a lost grant" {
 
   io.remove("house/register.csv")
   expect load("house") fails Problems { .. }
+}
+
+// What differs between a grant as it was promised and as the register has it.
+type Difference = nothing | buyer | tune | industry | regions | days | exclusivity
+
+fn changed(deal: Deal, difference: Difference, other: Deal) -> Deal {
+  match difference {
+    :nothing => deal
+    :buyer => Deal { ..deal, buyer: other.buyer }
+    :tune => Deal { ..deal, tune: other.tune }
+    :industry => Deal { ..deal, industry: other.industry }
+    :regions => Deal { ..deal, region: other.region, also: other.also }
+    :days => Deal { ..deal, days: other.days }
+    :exclusivity => Deal { ..deal, is_exclusive: other.is_exclusive }
+  }
+}
+
+fn desk_granting(terms: Terms) -> Desk {
+  var desk = Desk.new(register_of([]))
+  desk.decide(desk.receive("R1", terms), today(:granted(terms)))
+  desk
+}
+
+test "the files open, and a decision is made, only if the register has all that a summary promises" (
+  deal: Deal,
+  other: Deal,
+  greeting: Bool,
+) {
+  run_as_written()
+  promised = deal.terms()
+  kept = changed(deal, each(Difference.all), other).terms()
+  write_small_house()
+  io.save("house/register.csv", register_sheet.to_text(desk_granting(kept)))
+  seen = load("house")
+
+  sent = desk_granting(promised)
+  letter = summary.text(sent, sent.requests[0], today(:granted(promised)))
+  io.save("house/offers/R1.txt", if greeting { "Dear Sam,\n{letter}" } else { letter })
+
+  is_backed = (kept.client, kept.tune, kept.industry)
+      == (promised.client, promised.tune, promised.industry)
+    and (kept.is_exclusive or not promised.is_exclusive)
+    and places_and_days(promised).all(use => places_and_days(kept).has(use))
+  if is_backed {
+    expect load("house") succeeds
+    expect record("house", seen, 0, today(:held)) succeeds
+  } else {
+    expect load("house") fails Problems { .. }
+    expect record("house", seen, 0, today(:held)) fails Changed {}
+  }
+}
+
+// The small catalog and one waiting request. Since the summary was written, the regions have been
+// put in another order and the tunes in another case.
+fn write_small_house() {
+  tunes = Tune.all.map(tune => "{tune.name},{tune.parent.map(at => Tune.all[at].name) else ""}")
+  regions = Region.all.reversed().map(region => {
+    "{region.name},{region.parent.map(at => Region.all[at].name) else ""}"
+  })
+
+  header = "id,client,tune,industry,regions,start,end,exclusive\n"
+  io.save("house/tunes.csv", "tune,derived_from\n" + tunes.join("\n").upper_ascii())
+  io.save("house/regions.csv", "region,inside\n" + regions.join("\n"))
+  io.save("house/industries.csv", "industry\nbanking\ncars")
+  io.save("house/contracts.csv", header)
+  io.save("house/requests.csv", header + "R0,di,polka,cars,asia,2027-01-01,forever,no")
 }
 
 test "a register or a folder of summaries that can't be read isn't taken for a missing one" {
