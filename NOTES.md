@@ -44,7 +44,9 @@
 - A summary of a hold or a refusal lists the offers as they were when it was written.
 - A summary that's missing is written again at the next load or decision. One that's there is replaced
   only by a new decision on its request, so delete it after editing its row of register.csv.
-- The load stops if offers/ has the summary of a grant that register.csv lacks, or if register.csv has
-  an extra column, which a save would drop. Such a summary stops a decision too.
+- The load stops, and so does a decision, if a summary in offers/ promises anything that its request's
+  row of register.csv doesn't grant, or names a tune, industry or region that's no longer listed. Lines
+  can be added around a summary, but it's only recognized by its "Request" and "Granted" lines.
+- The load stops if register.csv has an extra column, which a save would drop.
 - The exit code is 0 after q, 1 for mistakes in the files or no terminal, 2 for a wrong command line
   or time zone, and 130 after Ctrl-C.

@@ -84,6 +84,6 @@ earlier ones. It's proved that no save skips this. If it failed, no file would b
 - The wording of the summaries, and that a missing one is written.
 - That crashes, power cuts, disk faults and a second copy of the program lose no grant, and leave no
   summary that the register doesn't back.
-- That a summary whose grant has gone from register.csv stops a load or a decision.
+- That a summary which promises more than register.csv holds stops a load or a decision.
 - Size. With 20,000 contracts, 2,000 requests and 1,000 regions, it opens in about a second, even if
   one request is blocked by 1,000 licences in different places.

@@ -10,6 +10,8 @@ import ./register { Blocked }
 import ./register_sheet { agrees_with, reads_back_as }
 import ./sheet { Problems }
 import ./summary
+import ./terms { Catalog, Terms }
+import ./terms_sheets { TermsRow }
 
 // How long to wait while another copy of the program is loading or saving.
 const lock_wait = 10s
@@ -155,25 +157,36 @@ fn write_missing_summaries(folder: Path, desk: Desk) {
   }
 }
 
-// A register that was deleted, or replaced by an older copy, would make promised tunes look free.
-// Returns a line for each summary that shows such a loss.
+// A register that was deleted, edited or replaced by an older copy would make promised tunes look
+// free. Returns a line for each summary that shows such a loss.
 fn lost_grants(folder: Path, desk: Desk) -> List<Text> {
-  granted = desk.requests.filter(request => request.granted() is not none)
-  ids = Set.of(granted.map(request => unicode.name_key(request.id)))
-  expected_names = Set.of(granted.map(request => summary.file_name(request)))
+  var granted = Map<Text, Terms>()
+  for request in desk.requests {
+    if request.granted() is some(terms) { granted[unicode.name_key(request.id)] = terms }
+  }
 
   var lines = List<Text>()
   for name in summary_names(folder) {
-    if expected_names.has(name) or not name.ends_with(".txt") { continue }
-    id = summary.granted_id(io.read(summary_path(folder, name)).utf8_lossy()) else continue
-    if not ids.has(unicode.name_key(id)) {
-      lines.push(
-        "offers/{name} grants {id}, but register.csv doesn't. Restore that row, or remove the summary."
-      )
+    if not name.ends_with(".txt") { continue }
+    promise = summary.promise_in(io.read(summary_path(folder, name)).utf8_lossy()) else continue
+    if shortfall(desk.register.catalog, promise, granted) is some(reason) {
+      lines.push("offers/{name} {reason}. Restore that row, or remove the summary.")
     }
   }
 
   lines
+}
+
+// Says why the grants, by the keys of their ids, don't keep this promise.
+fn shortfall(catalog: Catalog, promise: TermsRow, granted: Map<Text, Terms>) -> Text? {
+  kept = granted.get(unicode.name_key(promise.id))
+    else return "grants {promise.id}, but register.csv doesn't"
+  promised = promise.terms(catalog) catch mistake {
+    return "doesn't match {promise.id} in register.csv, since {mistake.message}"
+  }
+
+  if catalog.is_part_of(promised.respelled(kept.client), kept) { return none }
+  "promises more than register.csv grants to {promise.id}"
 }
 
 fn summary_path(folder: Path, name: Str) -> Path { "{folder}/offers/{name}" }

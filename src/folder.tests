@@ -6,7 +6,6 @@ import ./fixtures { Deal, Region, Tune, places_and_days, register_of }
 import ./offers
 import ./period { Period }
 import ./sample { sample_disk, sample_file }
-import ./terms { Terms }
 
 with Fs, Disk, FileInfo, FileControl = sample_disk()
 
@@ -139,6 +138,20 @@ test "a summary that has been made into a letter still shows a lost grant" {
 
   io.remove("house/register.csv")
   expect load("house") fails Problems { .. }
+}
+
+test "a summary that names what's no longer listed stops the load" {
+  run_as_written()
+  _ = grant(load("house"), maple)
+  for name in ["regions.csv", "requests.csv", "register.csv"] {
+    io.save("house/{name}", io.read_text("house/{name}").replace("Canada", "Quebec"))
+  }
+
+  expect load("house") fails Problems {
+    lines: [
+      "offers/R-102.txt doesn't match R-102 in register.csv, since the region Canada isn't listed. Restore that row, or remove the summary.",
+    ],
+  }
 }
 
 // What differs between a grant as it was promised and as the register has it.

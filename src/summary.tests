@@ -1,4 +1,5 @@
 import time { Date }
+import ./books { Books }
 import ./sample { sample_desk }
 
 fn summary_of(at: Size, decision: Decision) -> Text {
@@ -55,4 +56,31 @@ test "no summary names another client or its contract" {
 test "any id makes one file name" {
   expect file_name(Request { ..sample_desk().requests[0], id: "../2027/14" })
     == "..%2F2027%2F14.txt"
+}
+
+test "a grant reads back from its summary, even if its names look like the summary's own words" {
+  name =
+    each("Granted", "Request 7, 2027-01-07", "A, from B to C", "X, with no end", "not exclusive")
+  terms = each("2027-03-01,2027-03-01", "2027-03-01,forever") + each(",yes", ",no")
+  header = "id,client,tune,industry,regions,start,end,exclusive\n"
+  cell = "\"{name}\""
+  var desk = Books {
+    tunes: "tune,derived_from\n{cell},",
+    regions: "region,inside\nOhio,\n{cell},",
+    industries: "industry\n{cell}",
+    contracts: header,
+    requests: header + "{cell},{cell},{cell},{cell},\"Ohio;{name}\",{terms}",
+  }.to_desk()
+
+  asked = copy desk.requests[0].asked
+  on = Date { year: 2027, month: 1, day: 7 }
+
+  held = Ruling { decision: :held, on }
+  desk.decide(0, held)
+  expect promise_in(text(desk, desk.requests[0], held)) is none
+
+  granted = Ruling { decision: :granted(asked), on }
+  desk.decide(0, granted)
+  promise = promise_in(text(desk, desk.requests[0], granted)) else panic("it's a grant")
+  expect promise.id == name and promise.terms(desk.register.catalog) == asked
 }
