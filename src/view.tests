@@ -253,3 +253,19 @@ test "a grant that starts in the past is allowed, with a warning" {
   expect screen_after(down + "g").contains("It starts in the past.")
   expect screen_after(down + "t\t\t\ry").contains("R-102 is granted.")
 }
+
+// Ace has the first of Ohio's markets, so an offer for Ohio has to name all the others.
+fn add_markets(count: Size) {
+  rows = List.filled_by(count, number => "Market number {number},Ohio\n")
+  io.append_lines("house/regions.csv", rows.join(""))
+  io.append_lines(
+    "house/contracts.csv",
+    "X,Ace,Open Road,Cars,Market number 0,2027-01-01,forever,yes\n",
+  )
+}
+
+test "a grant of too many regions to fit the screen still shows what it blocks" {
+  run_as_written()
+  add_markets(120)
+  expect screen_after(down + down + "1").contains("This blocks R-102 (Maple Auto, waiting)")
+}
