@@ -269,3 +269,31 @@ test "a grant of too many regions to fit the screen still shows what it blocks" 
   add_markets(120)
   expect screen_after(down + down + "1").contains("This blocks R-102 (Maple Auto, waiting)")
 }
+
+type MarketCount = Int where 2 <= it <= 150
+type Columns = Int where 60 <= it <= 120
+type Rows = Int where 10 <= it <= 30
+
+test "whenever a grant is put to the manager, its warnings are in sight" (
+  markets: MarketCount,
+  columns: Columns,
+  rows: Rows,
+) {
+  run_as_written()
+  add_markets(markets)
+  io.append_lines(
+    "house/contracts.csv",
+    "Y,Ace,Open Road,Cars,Market number 1,2026-01-01,2026-06-30,yes\n",
+  )
+  Fs.write_file(
+    "house/requests.csv",
+    sample_file("requests.csv").replace("2027-06-01", "2026-06-01"),
+  )
+  var screen = Screen { app: App.open("house"), session: ui.Session.new((columns, rows)) }
+
+  // She opens an offer, or reads to the end of one and steps to the other.
+  page_down = "\x1b[6~"
+  keys = each("1", "2", "1" + page_down.repeat(20) + right, "2" + page_down.repeat(20) + "\x1b[D")
+  asking = screen.press(down + down + keys)
+  expect asking.contains("This blocks R-102") and asking.contains("It starts in the past.")
+}
