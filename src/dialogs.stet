@@ -36,7 +36,9 @@ fn confirm(edit app: App, decision: Decision, today: Date) {
     :declined => "Decline {request.id}?"
   }
 
-  ui.dialog("confirm", title, width, () => {
+  // Each offer has a dialog of its own, so that it starts at its top.
+  offer = if decision is :granted(terms) { app.review?.offers.find(terms) } else { none }
+  ui.dialog("confirm {offer else 0}", title, width, () => {
     if decision is :granted(terms) {
       consequences(app, request.asked, terms, today)
     } else {
@@ -64,15 +66,16 @@ fn browse_offers(edit app: App, shown: Terms) {
   }
 }
 
+// The warnings come first, since the regions alone can fill the screen.
 fn consequences(app: App, asked: Terms, terms: Terms, today: Date) {
   desk = app.loaded.desk
-  details.show_terms(desk.register.catalog, terms)
   if terms != asked {
     ui.text("Trimmed: {offers.concession_labels(terms, asked)}", details.caution)
   }
 
   if terms.days.first < today.day_number() { ui.text("It starts in the past.", details.caution) }
   details.show_rivals("This blocks", desk.rivals(terms))
+  details.show_terms(desk.register.catalog, terms)
   ui.text("A grant is final.")
 }
 
