@@ -297,3 +297,10 @@ test "whenever a grant is put to the manager, its warnings are in sight" (
   asking = screen.press(down + down + keys)
   expect asking.contains("This blocks R-102") and asking.contains("It starts in the past.")
 }
+
+test "a promise that ends the day before forever leaves nothing to offer" {
+  run_as_written()
+  io.append_lines("house/contracts.csv", "X,Ace,Open Road,Cars,Canada,2020-01-01,9999-12-30,yes\n")
+  Fs.write_file("house/requests.csv", sample_file("requests.csv").replace("2028-03-31", "forever"))
+  expect screen_after(down + "1y").contains("No part of it is available.")
+}
