@@ -6,8 +6,8 @@ pub type Day = time.DayNumber
 // The last day of a licence that has no end, which is 9999-12-31.
 pub const end_of_time = 2_932_896
 
-// Both ends are included.
-pub data Period { first: Day, last: Day } where first <= last
+// Both ends are included. Forever is only an end, so no period starts then.
+pub data Period { first: Day, last: Day } where first <= last and first < end_of_time
 
 pub fn Period.overlaps(self, other: Period) -> Bool {
   @first <= other.last and other.first <= @last

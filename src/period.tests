@@ -11,6 +11,10 @@ test "what isn't a period is refused" {
   expect Period.parse("2027-01-02", "2027-01-01") fails :backwards
 }
 
+test "any period could be written in a file" (days: Period) {
+  expect Period.parse(day_text(days.first), day_text(days.last)) == days
+}
+
 test "periods overlap if they share even one day" {
   week = Period { first: 1, last: 7 }
   expect week.overlaps(Period { first: 7, last: 9 }) and week.overlaps(Period { first: 0, last: 1 })
