@@ -26,7 +26,7 @@
    warned of every waiting or held request that it would block.
 
 ## Other rules
-- A licence covers both its first and its last day.
+- A licence covers both its first and its last day. 9999-12-31 means forever, so nothing starts then.
 - A client's own grants never block its requests, and non-exclusive grants never block each other.
 - A request for sole use is blocked by another client's non-exclusive grant too.
 - Names are compared without regard to case, or to spaces at either end. Any other difference in a

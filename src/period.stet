@@ -30,7 +30,9 @@ pub spec fn one_includes(periods: [Period], days: Period) -> Bool {
 // Returns the runs of days that none of `taken` touches, earliest first.
 pub fn Period.without(self, taken: [Period]) -> List<Period> {
   claim every day: Day {
-    has_day(result, day) == (@first <= day <= @last and not has_day(taken, day))
+    if day < end_of_time {
+      has_day(result, day) == (@first <= day <= @last and not has_day(taken, day))
+    }
   }
 
   // Each run is as long as it can be.
@@ -60,7 +62,7 @@ pub fn Period.without(self, taken: [Period]) -> List<Period> {
     next = max(next, busy.last + 1)
   }
 
-  if next <= @last { free.push(Period { first: next, last: @last }) }
+  if next <= @last and next < end_of_time { free.push(Period { first: next, last: @last }) }
   free
 }
 
