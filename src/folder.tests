@@ -295,3 +295,11 @@ test "a granted request can be respelled in another case" {
   Fs.write_file("house/requests.csv", sample_file("requests.csv").replace("R-102", "r-102"))
   expect load("house").desk.requests[maple].status() == "granted"
 }
+
+test "a new decision replaces the summary from before the id was respelled" {
+  run_as_written()
+  _ = record("house", load("house"), maple, today(:declined))
+  Fs.write_file("house/requests.csv", sample_file("requests.csv").replace("R-102", "r-102"))
+  _ = grant(load("house"), maple)
+  expect io.list_names("house/offers") == ["r-102.txt"]
+}
