@@ -303,3 +303,45 @@ test "a new decision replaces the summary from before the id was respelled" {
   _ = grant(load("house"), maple)
   expect io.list_names("house/offers") == ["r-102.txt"]
 }
+
+// One id in four spellings, with its accent typed as one character or as two.
+table Spelling | id: Str {
+  upper        | "\u{c9}T/1"
+  lower        | "\u{e9}t/1"
+  mixed        | "\u{c9}t/1"
+  decomposed   | "E\u{301}T/1"
+}
+
+type Step = respell(Spelling) | hold | decline
+type Steps = List<Step> where it.size <= 8
+
+test "however a request is respelled, a decision leaves it just the new summary" (steps: Steps) {
+  run_as_written()
+  requests = sample_file("requests.csv").replace("R-103", "\u{c9}T/10")
+  Fs.write_file("house/requests.csv", requests.replace("R-102", Spelling.upper.id))
+  _ = record("house", load("house"), volta, today(:held))
+  io.save("house/offers/notes.txt", "Ring Sam")
+  others = summaries()
+
+  for step in [Step.hold] + steps {
+    if step is :respell(spelling) {
+      Fs.write_file("house/requests.csv", requests.replace("R-102", spelling.id))
+      continue
+    }
+
+    (decision, words) = if step is :hold {
+      (Decision.held, "on hold")
+    } else {
+      (:declined, "declined")
+    }
+
+    _ = record("house", load("house"), maple, today(decision))
+    own = summaries().filter(text => text.contains("Maple Auto"))
+    expect own.size == 1 and own[0].contains(words)
+    expect summaries().filter(text => not text.contains("Maple Auto")) == others
+  }
+}
+
+fn summaries() -> List<Text> {
+  io.list_names("house/offers").map(name => io.read_text("house/offers/{name}"))
+}
