@@ -81,7 +81,8 @@ earlier ones. It's proved that no save skips this. If it failed, no file would b
 - Turning the files' rows into trees, contracts, requests and decisions, and matching names.
 - What the screen draws, what each key and tick does, and which row is selected.
 - The order of the offers, that no two are alike, and that each has all the regions that it could.
-- The wording of the summaries, and that a missing one is written.
+- The wording of the summaries, that a missing one is written, and that an old one is still removed
+  after its request's id has been respelled in another case.
 - That crashes, power cuts, disk faults and a second copy of the program lose no grant, and leave no
   summary that the register doesn't back.
 - That a summary which promises more than register.csv holds stops a load or a decision.

@@ -64,7 +64,13 @@ pub fn record(folder: Path, seen: Loaded, at: Size, ruling: Ruling) -> Loaded
     any save_register(_, text) returned _ { books.register == text }
   }
 
-  claim never uses files except [files.read, io.lock, io.remove, save_register, with_summaries]
+  claim never uses files except [
+    files.read,
+    io.lock,
+    remove_summaries,
+    save_register,
+    with_summaries,
+  ]
 
   // What's saved has this decision and all the earlier ones, and so does what's shown afterward.
   claim before save_register(_, text) { reads_back_as(catalog, text, decided) }
@@ -74,10 +80,8 @@ pub fn record(folder: Path, seen: Loaded, at: Size, ruling: Ruling) -> Loaded
   }
 
   // The old summary goes first, so that a crash can't leave it beside the new decision.
-  claim before save_register(_, _) { io.remove returned _ }
-  claim before io.remove(path, _) {
-    identical(path, summary_path(folder, summary.file_name(Request { ..request, ruling })))
-  }
+  claim before save_register(_, _) { remove_summaries returned _ }
+  claim before remove_summaries(_, removed) { removed.id == request.id }
 
   // Only a change to the files or a fault of the disk stops a decision that's allowed.
   claim if is_allowed {
@@ -96,9 +100,30 @@ pub fn record(folder: Path, seen: Loaded, at: Size, ruling: Ruling) -> Loaded
   desk.decide(at, ruling)
   register = register_sheet.to_text(desk)
 
-  io.remove(summary_path(folder, summary.file_name(desk.requests[at])))
+  remove_summaries(folder, desk.requests[at])
   save_register(folder, register)
   with_summaries(folder, Books { ..seen.books, register }, desk)
+}
+
+// There's one for each way that the request's id has been spelled.
+fn remove_summaries(folder: Path, request: Request) {
+  spec own_path = summary_path(folder, summary.file_name(request))
+
+  claim never uses files except [files.read, io.remove]
+  claim if succeeds {
+    any io.remove(path, _) returned _ { identical(path, own_path) }
+  }
+
+  claim before io.remove(path, _) {
+    identical(path, own_path) or any name: Text {
+      summary.is_file_of(name, request) and identical(path, summary_path(folder, name))
+    }
+  }
+
+  io.remove(summary_path(folder, summary.file_name(request)))
+  for name in summary_names(folder) {
+    if summary.is_file_of(name, request) { io.remove(summary_path(folder, name)) }
+  }
 }
 
 fn register_path(folder: Path) -> Path { "{folder}/register.csv" }

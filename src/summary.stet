@@ -1,4 +1,5 @@
 // The offer summary, which is written for the client. So it never says who else holds a licence.
+import unicode
 import ./desk { Decision, Desk, Request, Ruling }
 import ./offers { could_grant }
 import ./register { Register, differ_only_in_names }
@@ -6,6 +7,13 @@ import ./terms { Catalog, Terms, gives_no_more }
 import ./terms_sheets { TermsRow }
 
 pub fn file_name(request: Request) -> Text { "{request.id.percent_encode()}.txt" }
+
+// Whether this is the request's file name, under any spelling of its id.
+pub fn is_file_of(name: Str, request: Request) -> Bool {
+  name.strip_suffix(".txt") is some(stem)
+    and stem.percent_decode() is some(id)
+    and unicode.name_key(id) == unicode.name_key(request.id)
+}
 
 pub fn text(desk: Desk, request: Request, ruling: Ruling) -> Text {
   proved require desk.requests.has(request) and request.ruling == ruling
