@@ -10,6 +10,15 @@
 - **Can regions partly overlap,** as the EU and the Nordics do? No. A region is directly inside at
   most one other, so list the countries of such a deal. Industries don't nest.
 - **Can a grant be taken back?** Not by a key. Delete its line from register.csv, and its summary.
+- **Should a promise be fixed to the trees as they were when it was made?** It isn't. Move a promised
+  tune out of its family, or a country out of a promised region, and others can be granted what the
+  client's summary still promises, with no warning. The alternative is to keep the family and the
+  places in the register, and to stop if they shrink, which makes a wrong tree harder to correct.
+- **Should a contract that disappears be noticed?** It isn't, so a contracts.csv that has lost rows
+  makes their tunes look free. The alternative is to remember the contracts, and to ask.
+- **Should a hold's or a refusal's summary be kept up to date?** It isn't, so it may list a part that
+  has since been granted to another. If its request is changed, even to another client, it stays until
+  the next decision on that id, though its row leaves the register at the next save.
 
 ## Rules that must always hold
 1. A client who was promised sole use never shares it: an exclusive grant never overlaps another
@@ -40,6 +49,7 @@
   id, so that one for several tunes or industries can take a row for each.
 - A decided request stays in the register after it's removed from requests.csv. If it's changed there,
   a held or declined one is waiting again, and a granted one is a mistake that stops the load.
+- A link that leads out of the folder isn't followed, and stops the load.
 - If any file has changed since it was loaded, a decision isn't made, and the files are loaded again.
 - A summary of a hold or a refusal lists the offers as they were when it was written.
 - A summary that's missing is written again at the next load or decision. One that's there is replaced

@@ -19,7 +19,8 @@ decline it, and the program updates the register and writes an offer summary for
 | r, q | Reads the files again, or quits. Each decision is saved as it's made |
 
 ## The folder
-You keep five CSV files, as in sample/. The program never changes them, and ignores other columns.
+You keep five CSV files in UTF-8, as in sample/. The program never changes them. It ignores other
+columns, but no two may have the same heading.
 
 | File | Columns |
 |-|-|
@@ -71,7 +72,8 @@ These hold for the contracts, requests and trees as they were read from the file
   can't name them. Its offers do show where and when a tune isn't free.
 
 The proofs say nothing of what's done to the files by hand. A summary isn't rewritten when you edit
-its row of register.csv, and a grant follows its region or tune if you move that in its tree.
+its row of register.csv. A promise follows its region or tune if you move that in its tree, and is
+gone if you delete its contract, and neither gives a warning.
 
 ## What's checked on every call
 Before the register is saved, its text is read back, and has to give just this decision and all the
