@@ -304,3 +304,21 @@ test "a promise that ends the day before forever leaves nothing to offer" {
   Fs.write_file("house/requests.csv", sample_file("requests.csv").replace("2028-03-31", "forever"))
   expect screen_after(down + "1y").contains("No part of it is available.")
 }
+
+test "a shared grant's summary doesn't deny the sole use that its client has by a contract" {
+  run_as_written()
+  io.append_lines(
+    "house/requests.csv",
+    "R-107,Harbor Bank,Morning Bell Brass,Banking,Paris,2027-02-01,2027-03-31,no\n",
+  )
+  expect screen_after(down.repeat(6) + "gy").contains("R-107 is granted.")
+  written = io.read_text("house/offers/R-107.txt")
+  expect written.ends_with("\nThis grant does not give sole use.\n")
+  expect not written.lower_ascii().contains("other client")
+
+  // One that was written with the earlier wording stays valid, and stays as it is.
+  earlier =
+    written.replace("This grant does not give sole use.", "Other clients may use this tune too.")
+  io.save("house/offers/R-107.txt", earlier)
+  expect screen_after("").contains("Decided 1") and file_has("offers/R-107.txt", earlier)
+}
