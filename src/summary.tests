@@ -1,6 +1,8 @@
 import time { Date }
 import ./books { Books }
+import ./fixtures { Deal, breaks_a_promise, register_of }
 import ./sample { sample_desk }
+import ./terms { Client }
 
 fn summary_of(at: Size, decision: Decision) -> Text {
   var desk = sample_desk()
@@ -33,6 +35,21 @@ test "a shared grant promises no sole use" {
     summary_of(3, :granted(Terms { ..sample_desk().requests[3].asked, is_exclusive: false }))
   expect summary.contains("Granted    Ireland, 2027-05-01 to 2028-04-30, not exclusive")
   expect summary.contains("Other clients may use") and not summary.contains("No other client")
+}
+
+test "whatever a grant's summary says of other clients is true, whoever holds what" (
+  contracts: List<Deal>,
+  deal: Deal,
+) {
+  var desk = Desk.new(register_of(contracts))
+  ruling = Ruling { decision: :granted(deal.terms()), on: Date { year: 2027, month: 1, day: 7 } }
+  desk.decide(desk.receive("R1", deal.terms()), ruling) catch _ { return }
+
+  stranger = Terms { ..deal.terms(), client: Client("a stranger"), is_exclusive: false }
+  is_shut_out = desk.register.grants.any(grant => breaks_a_promise(grant.terms, stranger))
+  for line in text(desk, desk.requests[0], ruling).lower_ascii().lines() {
+    if line.contains("other client") { expect line.starts_with("no other client") == is_shut_out }
+  }
 }
 
 test "a refusal or a hold grants nothing, and lists what's available" {
