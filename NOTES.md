@@ -42,6 +42,8 @@ None.
 - If any file has changed since it was loaded, a decision isn't made, and the files are loaded again.
 - The summary of an unchanged hold or refusal is a dated letter, and isn't kept up to date. It lists the
   offers as they were when it was written.
+- A new summary of a non-exclusive grant ends "This grant does not give sole use.", and says nothing of
+  other clients. One with the earlier wording stays valid.
 - A summary that's missing is written again at the next load or decision. One that's there is replaced
   only by a new decision on its request, so delete it after editing its row of register.csv.
 - The load stops, and so does a decision, if a summary in offers/ promises anything that its request's

@@ -151,7 +151,8 @@ fn grant_notes(catalog: Catalog, asked: Terms, terms: Terms) -> List<Text> {
       original = catalog.tunes.name(catalog.tunes.root(terms.tune))
       "No other client may use a tune of the {original} family in this industry, there and then."
     } else {
-      "Other clients may use this tune too."
+      // Others may still be shut out, by another licence of the same client.
+      "This grant does not give sole use."
     }
   )
   notes

@@ -34,7 +34,8 @@ test "a shared grant promises no sole use" {
   summary =
     summary_of(3, :granted(Terms { ..sample_desk().requests[3].asked, is_exclusive: false }))
   expect summary.contains("Granted    Ireland, 2027-05-01 to 2028-04-30, not exclusive")
-  expect summary.contains("Other clients may use") and not summary.contains("No other client")
+  expect summary.ends_with("\nThis grant does not give sole use.\n")
+  expect not summary.contains("No other client")
 }
 
 test "whatever a grant's summary says of other clients is true, whoever holds what" (
