@@ -322,3 +322,32 @@ test "a shared grant's summary doesn't deny the sole use that its client has by 
   io.save("house/offers/R-107.txt", earlier)
   expect screen_after("").contains("Decided 1") and file_has("offers/R-107.txt", earlier)
 }
+
+// A promise on the first of each later month leaves R-108 one offer for each month from 2030 on.
+fn add_request_with_offers(count: Size) {
+  start = Date { year: 2030, month: 1, day: 1 }
+  for month in 1..count {
+    first = start.plus_months(month) else panic("that's a date")
+    io.append_lines(
+      "house/contracts.csv",
+      "C-20,Lone Star Motors,Open Road,Cars,Spain,{first},{first},yes\n",
+    )
+  }
+
+  after = start.plus_months(count) else panic("that's a date")
+  end = day_text(after.day_number() - 1)
+  io.append_lines("house/requests.csv", "R-108,Volta Cars,Open Road,Cars,Spain,{start},{end},no\n")
+}
+
+test "typing 10 grants the tenth offer" {
+  run_as_written()
+  add_request_with_offers(12)
+  var screen = Screen { app: App.open("house"), session: ui.Session.new((80, 80)) }
+  expect screen.press(down.repeat(6)).contains("10 Spain, 2030-09-02 to 2030-09-30")
+
+  first = screen.press("1")
+  expect first.contains("offer 1 of 12") and screen.press("3") == first
+  expect screen.press("0").contains("offer 10 of 12")
+  expect screen.press("y").contains("R-108 is trimmed.")
+  expect file_has("offers/R-108.txt", "Granted    Spain, 2030-09-02 to 2030-09-30")
+}
