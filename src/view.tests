@@ -351,3 +351,35 @@ test "typing 10 grants the tenth offer" {
   expect screen.press("y").contains("R-108 is trimmed.")
   expect file_has("offers/R-108.txt", "Granted    Spain, 2030-09-02 to 2030-09-30")
 }
+
+type OfferCount = Int where 2 <= it <= 25
+type Digit = Int where 0 <= it <= 9
+type OfferKey = digit(Digit) | previous | next
+type OfferKeys = List<OfferKey> where it.size <= 5
+
+test "whatever number is typed, the question names the offer that y grants" (
+  count: OfferCount,
+  keys: OfferKeys,
+  columns: Columns,
+) {
+  run_as_written()
+  add_request_with_offers(count)
+  var screen = Screen { app: App.open("house"), session: ui.Session.new((columns, 24)) }
+  var number = min(each(1, 2, 9), count)
+  expect screen.press(down.repeat(6) + "{number}").contains("offer {number} of {count}")
+  listed = copy screen.app.review?.offers else panic("R-108 is selected")
+
+  for key in keys {
+    (typed, meant) = match key {
+      :digit(digit) => ("{digit}", "{number}{digit}".to_int() else panic("they're digits"))
+      :previous => ("\x1b[D", number - 1)
+      :next => (right, number + 1)
+    }
+
+    if 1 <= meant <= count { number = meant }
+    expect screen.press(typed).contains("offer {number} of {count}")
+  }
+
+  _ = screen.press("y")
+  expect App.open("house").loaded.desk.requests[6].granted() == listed[number - 1]
+}
