@@ -33,6 +33,8 @@ None.
   offer that leaves out part of a region names only listed ones.
 - Offers stay within the dates that were asked for. Those that give up the fewest kinds of thing come
   first, and then the longest. Giving up sole use is offered only where it frees more.
+- The question about an offer says which it is, as "offer 10 of 12". A further digit extends that number
+  if there is such an offer, and otherwise does nothing.
 - Today's date blocks nothing. A grant that starts in the past gets a warning.
 - A request's id is unique and at most 64 bytes long, since it names a file. Contracts may share an
   id, so that one for several tunes or industries can take a row for each.

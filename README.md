@@ -13,7 +13,7 @@ decline it, and the program updates the register and writes an offer summary for
 | ↑ ↓ | Chooses a row. After Tab, they scroll the details |
 | ← → | Switches between the queue, the decided requests and the register |
 | g | Grants a free request. Like a trim or a refusal, it asks first: y or n |
-| 1 to 9 | Grants that offer. While it asks, ← and → step through all the offers |
+| 1, 2, … | Grants that offer. While it asks, a further digit extends the number, and ← and → step through all the offers |
 | t | Trims by hand. Space ticks a region, Tab moves to the dates, and Enter grants |
 | h, d | Holds it in the queue, or declines it. Either can be decided again |
 | r, q | Reads the files again, or quits. Each decision is saved as it's made |

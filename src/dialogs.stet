@@ -30,15 +30,21 @@ fn confirm(edit app: App, decision: Decision, today: Date) {
   proved require app.dialog == :confirm(decision)
 
   request = copy app.review?.request else panic("only a selected request can be decided")
-  title = match decision {
+  question = match decision {
     :granted(_) => "Grant {request.id} to {request.asked.client.name}?"
     :held => "Hold {request.id}?"
     :declined => "Decline {request.id}?"
   }
 
+  // The number comes first, so that a long name can't push it out of sight.
+  title = if which_offer(app, decision) is some(offer) {
+    "Take {offer}: {question}"
+  } else {
+    question
+  }
+
   // Each offer has a dialog of its own, so that it starts at its top.
-  offer = if decision is :granted(terms) { app.review?.offers.find(terms) } else { none }
-  ui.dialog("confirm {offer else 0}", title, width, () => {
+  ui.dialog(title, title, width, () => {
     if decision is :granted(terms) {
       consequences(app, request.asked, terms, today)
     } else {
@@ -53,7 +59,15 @@ fn confirm(edit app: App, decision: Decision, today: Date) {
   })
 }
 
-// There can be more offers than digits, so the arrows lead from one to the next.
+// This is none unless the decision is to take an offer. A trim by hand isn't one.
+fn which_offer(app: App, decision: Decision) -> Text? {
+  :granted(terms) = decision else return none
+  if app.draft is not none { return none }
+  listed = (try app.review).offers
+  "offer {(try listed.find(terms)) + 1} of {listed.size}"
+}
+
+// The arrows lead from one offer to the next, and a digit extends the offer's number.
 fn browse_offers(edit app: App, shown: Terms) {
   review = copy app.review else return
   at = review.offers.find(shown) else return
@@ -63,6 +77,13 @@ fn browse_offers(edit app: App, shown: Terms) {
 
   if at + 1 < review.offers.size and ui.is_pressed(:right, help: "offer {at + 2}") {
     app.ask_to_confirm(:granted(review.offers[at + 1]))
+  }
+
+  for digit in 0..10 {
+    number = (at + 1) * 10 + digit
+    if number <= review.offers.size and ui.is_pressed(:char(Char(u8('0' + digit)))) {
+      app.ask_to_confirm(:granted(review.offers[number - 1]))
+    }
   }
 }
 

@@ -73,9 +73,9 @@ fn decision_keys(edit app: App, review: Review, today: Date) {
   }
 
   // The help has one entry for all of the digits, which reads "1 to 4 take offer".
-  numbered = review.offers.first_items(9)
-  offers_help = if numbered.size == 1 { "take offer" } else { "to {numbered.size} take offer" }
-  for index, offer in numbered {
+  count = review.offers.size
+  offers_help = if count == 1 { "take offer" } else { "to {count} take offer" }
+  for index, offer in review.offers.first_items(9) {
     digit = Char(u8('1' + index))
     if ui.is_pressed(:char(digit), help: if index == 0 { offers_help } else { "" }) {
       app.ask_to_confirm(:granted(offer))
