@@ -383,3 +383,19 @@ test "whatever number is typed, the question names the offer that y grants" (
   _ = screen.press("y")
   expect App.open("house").loaded.desk.requests[6].granted() == listed[number - 1]
 }
+
+test "a refusal's summary goes when its request is changed to another client" {
+  run_as_written()
+  expect screen_after("dy").contains("R-101 is declined.")
+  Fs.write_file(
+    "house/requests.csv",
+    sample_file("requests.csv").replace("Meridian Savings", "Alder Bank"),
+  )
+  var screen = Screen.open()
+  expect screen.app.loaded.desk.requests[0].status() == "waiting"
+  expect not Fs.files.has("house/offers/R-101.txt")
+
+  expect screen.press("h").contains("R-101 is held.")
+  expect file_has("offers/R-101.txt", "Offer summary for Alder Bank")
+  expect not file_has("offers/R-101.txt", "Meridian Savings")
+}
