@@ -345,3 +345,53 @@ test "however a request is respelled, a decision leaves it just the new summary"
 fn summaries() -> List<Text> {
   io.list_names("house/offers").map(name => io.read_text("house/offers/{name}"))
 }
+
+// Each changes one cell of R-102's row in requests.csv, or changes it back.
+table Change | cell: Str         | other: Str {
+  client     | "Maple Auto"      | "Alder Bank"
+  tune       | "Open Road Synth" | "Pocket Polka"
+  industry   | "Cars"            | "Groceries"
+  regions    | "Canada"          | "Ohio"
+  end        | "2028-03-31"      | "forever"
+  sole_use   | "yes"             | "no"
+}
+
+type Event = change(Change) | hold | decline | decide_another | reword | respell
+type Events = List<Event> where it.size <= 8
+
+test "after any changes and decisions, a request has a summary only of the decision that stands" (
+  events: Events,
+) {
+  run_as_written()
+  header = "id,client,tune,industry,regions,start,end,exclusive\n"
+  var row = "R-102,Maple Auto,Open Road Synth,Cars,Canada,2027-04-01,2028-03-31,yes"
+  for event in [Event.decline] + events {
+    if event is :change(change) {
+      is_as_asked = row.contains(change.cell)
+      (from, to) = if is_as_asked {
+        (change.cell, change.other)
+      } else {
+        (change.other, change.cell)
+      }
+
+      row = row.replace(from, to)
+    }
+
+    if event is :respell { row = row.replace("R-102", "r-102") }
+    io.save("house/requests.csv", "{header}X,Xi,Open Road,Cars,Spain,2027-01-01,forever,no\n{row}")
+    var seen = load("house")
+    if event is :hold { seen = record("house", seen, maple, today(:held)) }
+    if event is :decline { seen = record("house", seen, maple, today(:declined)) }
+    if event is :decide_another { seen = record("house", seen, 0, today(:held)) }
+
+    request = seen.desk.requests[maple]
+    own = io.list_names("house/offers").filter(name => name != "X.txt")
+    expect own.is_empty() == (request.ruling is none)
+    for name in own {
+      expect file_has("offers/{name}", request.asked.client.name)
+      if event is :reword {
+        io.save("house/offers/{name}", "Sorry, {request.asked.client.name}.")
+      }
+    }
+  }
+}
