@@ -40,14 +40,16 @@ None.
   id, so that one for several tunes or industries can take a row for each.
 - A decided request stays in the register after it's removed from requests.csv. If it's changed there,
   a held or declined one is waiting again, and a granted one is a mistake that stops the load.
+- The old summary of a request that's waiting again is removed at that load, and so is a request's
+  summary that's addressed to another client. If it can't be removed, the load stops.
 - A link that leads out of the folder isn't followed, and stops the load.
 - If any file has changed since it was loaded, a decision isn't made, and the files are loaded again.
 - The summary of an unchanged hold or refusal is a dated letter, and isn't kept up to date. It lists the
   offers as they were when it was written.
 - A new summary of a non-exclusive grant ends "This grant does not give sole use.", and says nothing of
   other clients. One with the earlier wording stays valid.
-- A summary that's missing is written again at the next load or decision. One that's there is replaced
-  only by a new decision on its request, so delete it after editing its row of register.csv.
+- A summary that's missing is written again at the next load or decision. One that's there doesn't
+  follow its row of register.csv, so delete it after editing that row.
 - The load stops, and so does a decision, if a summary in offers/ promises anything that its request's
   row of register.csv doesn't grant, or names a tune, industry or region that's no longer listed. Lines
   can be added around a summary, but it's only recognized by its "Request" and "Granted" lines.

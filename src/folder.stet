@@ -31,7 +31,12 @@ pub data Changed {}
 pub fn load(folder: Path) -> Loaded fails Problems {
   claim before read_books(_) { io.lock returned _ }
   claim before with_summaries(_, books, _) { last read_books returned read and read == books }
-  claim never uses files except [files.read, io.lock, with_summaries]
+  claim before remove_stale_summaries(_, _, _) {
+    last lost_grants returned lost and lost.is_empty()
+  }
+
+  claim if succeeds { remove_stale_summaries returned _ }
+  claim never uses files except [files.read, io.lock, remove_stale_summaries, with_summaries]
 
   {
     _lock = io.lock("{folder}/", lock_wait)
@@ -39,6 +44,7 @@ pub fn load(folder: Path) -> Loaded fails Problems {
     desk = books.to_desk()
     lost = lost_grants(folder, desk)
     if not lost.is_empty() { fail Problems { lines: lost } }
+    remove_stale_summaries(folder, books, desk)
     with_summaries(folder, books, desk)
   } catch io.Error(e) {
     fail Problems { lines: ["{e.unquoted()}"] }
@@ -126,6 +132,27 @@ fn remove_summaries(folder: Path, request: Request) {
   }
 }
 
+// Removes the summary of each request that has changed since it was held or declined. Its row may
+// have left the register, or been changed too, so one that's for another client goes in any case.
+fn remove_stale_summaries(folder: Path, books: Books, desk: Desk) {
+  claim never uses files except [files.read, io.remove]
+  claim before io.remove(path, _) {
+    any name: Text { identical(path, summary_path(folder, name)) }
+  }
+
+  saved = books.register.map(text => register_sheet.parse(desk.register.catalog, text)) else []
+  was_decided = Set.of(saved.map(entry => unicode.name_key(entry.request.id)))
+  requests = Map.of(desk.requests, request => (unicode.name_key(request.id), request))
+  for name in summary_names(folder) {
+    key = summary.id_key_in(name) else continue
+    request = requests.get(key) else continue
+    is_waiting_again = request.ruling is none and was_decided.has(key)
+    if is_waiting_again or summary.is_for_another_client(read_summary(folder, name), request) {
+      io.remove(summary_path(folder, name))
+    }
+  }
+}
+
 fn register_path(folder: Path) -> Path { "{folder}/register.csv" }
 
 fn save_register(folder: Path, text: Str) {
@@ -193,7 +220,7 @@ fn lost_grants(folder: Path, desk: Desk) -> List<Text> {
   var lines = List<Text>()
   for name in summary_names(folder) {
     if not name.ends_with(".txt") { continue }
-    promise = summary.promise_in(io.read(summary_path(folder, name)).utf8_lossy()) else continue
+    promise = summary.promise_in(read_summary(folder, name)) else continue
     if shortfall(desk.register.catalog, promise, granted) is some(reason) {
       lines.push("offers/{name} {reason}. Restore that row, or remove the summary.")
     }
@@ -215,6 +242,10 @@ fn shortfall(catalog: Catalog, promise: TermsRow, granted: Map<Text, Terms>) -> 
 }
 
 fn summary_path(folder: Path, name: Str) -> Path { "{folder}/offers/{name}" }
+
+fn read_summary(folder: Path, name: Str) -> Text {
+  io.read(summary_path(folder, name)).utf8_lossy()
+}
 
 fn summary_names(folder: Path) -> List<Text> {
   io.list_names("{folder}/offers") catch io.Error { reason: :missing, .. } { List<Text>() }

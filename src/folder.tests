@@ -395,3 +395,28 @@ test "after any changes and decisions, a request has a summary only of the decis
     }
   }
 }
+
+test "a summary for another client goes, even if its row has left the register or was changed too" {
+  run_as_written()
+  _ = record("house", load("house"), maple, today(:declined))
+  for name in ["requests.csv", "register.csv"] {
+    io.save("house/{name}", io.read_text("house/{name}").replace("Maple Auto", "Alder Bank"))
+  }
+
+  has_row = each(true, false)
+  if not has_row { io.remove("house/register.csv") }
+  _ = load("house")
+  expect summaries().map(text => text.contains("Alder Bank")) == if has_row { [true] } else { [] }
+}
+
+test "a load leaves an unchanged hold's summary alone, and a note that isn't a summary" {
+  run_as_written()
+  _ = grant(record("house", load("house"), volta, today(:held)), maple)
+  io.save("house/offers/R-101.txt", "Ring Sam")
+  before = summaries()
+  expect file_has("offers/R-103.txt", "1. Canada; Mexico")
+
+  Fs.write_file("house/requests.csv", sample_file("requests.csv").replace("Volta", "VOLTA"))
+  _ = load("house")
+  expect summaries() == before
+}

@@ -10,9 +10,12 @@ pub fn file_name(request: Request) -> Text { "{request.id.percent_encode()}.txt"
 
 // Whether this is the request's file name, under any spelling of its id.
 pub fn is_file_of(name: Str, request: Request) -> Bool {
-  name.strip_suffix(".txt") is some(stem)
-    and stem.percent_decode() is some(id)
-    and unicode.name_key(id) == unicode.name_key(request.id)
+  id_key_in(name) == unicode.name_key(request.id)
+}
+
+// Returns the key of the id that a file is named for.
+pub fn id_key_in(name: Str) -> Text? {
+  unicode.name_key(try (try name.strip_suffix(".txt")).percent_decode())
 }
 
 pub fn text(desk: Desk, request: Request, ruling: Ruling) -> Text {
@@ -81,6 +84,11 @@ pub fn promise_in(summary: Str) -> TermsRow? {
     end,
     exclusive: if exclusivity == " not exclusive" { "no" } else { "yes" },
   }
+}
+
+pub fn is_for_another_client(summary: Str, request: Request) -> Bool {
+  field(summary.lines(), "Offer summary for ") is some(client)
+    and unicode.name_key(client) != request.asked.client.key
 }
 
 fn field(lines: [Str], label: Str) -> Text? {
