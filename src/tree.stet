@@ -41,6 +41,15 @@ pub fn Tree.name(self, node: Node) -> Str { @names[node] }
 
 pub fn Tree.size(self) -> Size { @parents.size }
 
+pub fn Tree.nodes_where(self, is_wanted: fn(Node) -> Bool) -> List<Node> {
+  var found = List<Node>()
+  for node in 0..@size() {
+    if is_wanted(node) { found.push(node) }
+  }
+
+  found
+}
+
 // A node is within itself, and within whatever its parent is within.
 pub spec fn is_within(parents: [Node?], node: Int, top: Int) -> Bool {
   decreases max(node, 0)
