@@ -1,5 +1,6 @@
 // Reads contracts and requests, which have the same columns.
 import csv
+import json { Json }
 import unicode
 import ./desk { Desk }
 import ./period { Period }
@@ -19,6 +20,22 @@ pub data TermsRow is csv.Csv {
   exclusive: Text,
 }
 
+pub TermsRow is Json
+
+pub fn TermsRow.new(catalog: Catalog, grant: Grant) -> TermsRow {
+  terms = grant.terms
+  TermsRow {
+    id: grant.id,
+    client: terms.client.name,
+    tune: catalog.tunes.name(terms.tune),
+    industry: catalog.industries.name(terms.industry),
+    regions: catalog.region_names(terms.regions),
+    start: period.day_text(terms.days.first),
+    end: period.day_text(terms.days.last),
+    exclusive: if terms.is_exclusive { "yes" } else { "no" },
+  }
+}
+
 // A request's id names its summary, and file systems stop at 255 bytes.
 const max_id_bytes = 64
 
@@ -26,7 +43,7 @@ const max_id_bytes = 64
 pub fn parse_contracts(catalog: Catalog, text: Str) -> Register {
   var contracts = Register.new(catalog)
   sheet.each_row<TermsRow>("contracts.csv", text, (row, _) => {
-    grant = Grant { id: sheet.name_in("id", row.id), terms: row.terms(catalog) }
+    grant = row.grant(catalog)
     contracts.add(grant) catch blocked { fail overlap(grant.id, blocked) }
   })
 
@@ -65,6 +82,10 @@ pub fn TermsRow.request_id(self) -> Text {
   }
 
   id
+}
+
+pub fn TermsRow.grant(self, catalog: Catalog) -> Grant {
+  Grant { id: sheet.name_in("id", @id), terms: @terms(catalog) }
 }
 
 pub fn TermsRow.terms(self, catalog: Catalog) -> Terms {
