@@ -399,3 +399,84 @@ test "a refusal's summary goes when its request is changed to another client" {
   expect file_has("offers/R-101.txt", "Offer summary for Alder Bank")
   expect not file_has("offers/R-101.txt", "Meridian Savings")
 }
+
+fn replace_in(name: Str, from: Str, to: Str) {
+  io.save("house/{name}", io.read_text("house/{name}").replace(from, to))
+}
+
+fn delete_row(name: Str, id: Str) {
+  rows = io.read_text("house/{name}").lines().filter(line => not line.starts_with(id))
+  io.save("house/{name}", rows.join("\n") + "\n")
+}
+
+// Returns each line of the screen that says what a licence has lost.
+fn losses_on(screen: Str) -> List<Text> {
+  screen.lines()
+    .map(line => copy line.replace("│", "").trim())
+    .filter(line => line.contains(") loses ") or line.contains(") is "))
+}
+
+test "a tune that leaves its family is asked about, until it's put back" {
+  run_as_written()
+  var screen = Screen.open()
+  _ = screen.press(down + "gy")
+  replace_in("tunes.csv", "Open Road Synth,Open Road", "Open Road Synth,")
+  asking = screen.press("r")
+  expect losses_on(asking) == [
+    "C-13 (Lone Star Motors) loses Open Road Synth",
+    "R-102 (Maple Auto) loses Open Road; Open Road Acoustic",
+  ]
+
+  files = copy Fs.files
+  for key in ["g", "1", "t", "h", "d", "\r", escape] { expect screen.press(key) == asking }
+  expect Fs.files == files
+
+  Fs.write_file("house/tunes.csv", sample_file("tunes.csv"))
+  queue = screen.press("r")
+  expect queue.contains("R-103 for Volta Cars") and losses_on(queue).is_empty()
+  expect queue.contains("1 Mexico; California; Ohio, 2027-06-01") and not queue.contains("│ 2 ")
+}
+
+test "a place that leaves its region is asked about at each start, until y accepts it" {
+  run_as_written()
+  _ = Screen.open()
+  replace_in("regions.csv", "Paris,France", "Paris,Europe")
+  var declining = Screen.open()
+  expect losses_on(declining.press("")) == ["C-11 (Harbor Bank) loses Paris"]
+  _ = declining.press(each("n", "q"))
+  expect declining.session.has_quit()
+
+  expect losses_on(screen_after("")) == ["C-11 (Harbor Bank) loses Paris"]
+  expect screen_after("y").contains("1 Paris; Ireland; Spain, 2027-03-01 to 2028-02-29")
+  expect screen_after("").contains("R-101 for Meridian Savings")
+}
+
+test "a contract that's gone is asked about, and y accepts only what was shown" {
+  run_as_written()
+  _ = Screen.open()
+  delete_row("contracts.csv", "C-15")
+  var screen = Screen.open()
+  expect losses_on(screen.press("")) == ["C-15 (Fizzwell) is gone"]
+
+  replace_in("contracts.csv", "2028-10-31", "2028-06-30")
+  shortened: List<Text> = ["C-12 (Lindenkasse) loses 2028-07-01 to 2028-10-31"]
+  expect losses_on(screen.press("yh")) == shortened and not Fs.files.has("house/register.csv")
+  expect losses_on(screen_after("")) == shortened
+
+  after = screen.press("y" + down.repeat(4))
+  expect after.contains("R-105 for Popsy Cola") and after.contains("Free. It breaks no promise.")
+}
+
+test "sorting, respelling and widening ask nothing, and what was added is watched from then on" {
+  run_as_written()
+  _ = Screen.open()
+  replace_in("regions.csv", "Paris,France", "Paris,Brittany\nLyon,France")
+  rows = sample_file("contracts.csv").lines().map(line => copy line)
+  io.save("house/contracts.csv", rows[0] + "\n" + rows[1..].reversed().join("\n"))
+  replace_in("contracts.csv", "Fizzwell", "FIZZWELL")
+  replace_in("contracts.csv", "2028-10-31", "2029-10-31")
+  expect screen_after("").contains("R-101 for Meridian Savings")
+
+  replace_in("regions.csv", "Lyon,France", "Lyon,Europe")
+  expect losses_on(screen_after("")) == ["C-11 (Harbor Bank) loses Lyon"]
+}
