@@ -61,6 +61,21 @@ pub fn Deal.terms(self) -> Terms {
   }
 }
 
+// What differs between a licence as it was promised and as the files have it.
+pub type Difference = nothing | buyer | tune | industry | regions | days | exclusivity
+
+pub fn Deal.changed(self, difference: Difference, other: Deal) -> Deal {
+  match difference {
+    :nothing => self
+    :buyer => Deal { ..self, buyer: other.buyer }
+    :tune => Deal { ..self, tune: other.tune }
+    :industry => Deal { ..self, industry: other.industry }
+    :regions => Deal { ..self, region: other.region, also: other.also }
+    :days => Deal { ..self, days: other.days }
+    :exclusivity => Deal { ..self, is_exclusive: other.is_exclusive }
+  }
+}
+
 // Leaves out each deal that an earlier one blocks.
 pub fn register_of(deals: [Deal]) -> Register {
   var register = Register.new(small_catalog())

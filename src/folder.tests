@@ -2,7 +2,8 @@ import sim
 import tasks
 import time { Date }
 import ./desk { Decision }
-import ./fixtures { Deal, Region, Tune, places_and_days, register_of }
+import ./fixtures { Deal, Difference, Region, Tune, places_and_days, register_of }
+import ./houses { Edits, House, Rows }
 import ./offers
 import ./period { Period }
 import ./sample { sample_disk, sample_file }
@@ -154,21 +155,6 @@ test "a summary that names what's no longer listed stops the load" {
   }
 }
 
-// What differs between a grant as it was promised and as the register has it.
-type Difference = nothing | buyer | tune | industry | regions | days | exclusivity
-
-fn changed(deal: Deal, difference: Difference, other: Deal) -> Deal {
-  match difference {
-    :nothing => deal
-    :buyer => Deal { ..deal, buyer: other.buyer }
-    :tune => Deal { ..deal, tune: other.tune }
-    :industry => Deal { ..deal, industry: other.industry }
-    :regions => Deal { ..deal, region: other.region, also: other.also }
-    :days => Deal { ..deal, days: other.days }
-    :exclusivity => Deal { ..deal, is_exclusive: other.is_exclusive }
-  }
-}
-
 fn desk_granting(terms: Terms) -> Desk {
   var desk = Desk.new(register_of([]))
   desk.decide(desk.receive("R1", terms), today(:granted(terms)))
@@ -182,7 +168,7 @@ test "the files open, and a decision is made, only if the register has all that 
 ) {
   run_as_written()
   promised = deal.terms()
-  kept = changed(deal, each(Difference.all), other).terms()
+  kept = deal.changed(each(Difference.all), other).terms()
   write_small_house()
   io.save("house/register.csv", register_sheet.to_text(desk_granting(kept)))
   seen = load("house")
@@ -419,4 +405,37 @@ test "a load leaves an unchanged hold's summary alone, and a note that isn't a s
   Fs.write_file("house/requests.csv", sample_file("requests.csv").replace("Volta", "VOLTA"))
   _ = load("house")
   expect summaries() == before
+}
+
+test "after any edits to the files, a decision is saved just if no licence has lost anything" (
+  rows: Rows,
+  asked: Deal,
+  rounds: (Edits, Edits),
+) {
+  run_as_written()
+  var house = House(rows, asked)
+  house.write()
+  _ = grant(load("house"), 0)
+
+  var accepted = house
+  for edits in [rounds.0, rounds.1] {
+    for change in edits { house.apply(change) }
+    house.write()
+
+    // A mistake that the files show by themselves, such as an overlap, stops the load.
+    _ = read_books("house").to_desk() catch _ {
+      expect load("house") fails Problems { .. }
+      continue
+    }
+
+    seen = load("house")
+    if house.shrunk_since(accepted).is_empty() {
+      expect record("house", seen, 1, today(:held)) succeeds
+      accepted = house
+    } else {
+      files = copy Fs.files
+      expect record("house", seen, 1, today(:held)) fails Changed {}
+      expect Fs.files == files
+    }
+  }
 }
