@@ -1,7 +1,8 @@
 # Notes
 
 ## Open questions about the spec
-None.
+- **Should R-103 have just one offer after R-102 is granted,** as the ticket's first case says? It has
+  two, as it had before. Canada is free for its last two months, and rule 4 says that has to be offered.
 
 ## Rules that must always hold
 1. A client who was promised sole use never shares it: an exclusive grant never overlaps another
@@ -16,6 +17,8 @@ None.
 6. An offer summary never promises what the register doesn't hold, and never names another client.
 7. A grant adds only itself to the register, and a hold or a refusal adds nothing. Before a grant, I'm
    warned of every waiting or held request that it would block.
+8. No decision is saved while a contract or grant has shrunk and I haven't accepted that loss, even after
+   a crash or with a second copy running.
 
 ## Other rules
 - A licence covers both its first and its last day. 9999-12-31 means forever, so nothing starts then.
@@ -26,7 +29,7 @@ None.
 - A tune has one parent. A family is an original and all that descends from it, so cousins block each
   other.
 - A region is directly inside at most one other, so regions can't partly overlap. Industries don't nest.
-- No key takes a grant back. Delete its line from register.csv, and its summary.
+- No key takes a grant back. Delete its line from register.csv and its summary, and accept the loss.
 - Names are compared without regard to case, or to spaces at either end. Any other difference in a
   client's name makes it another client.
 - A region may have places that aren't listed, so all of its listed regions don't add up to it. An
@@ -53,6 +56,15 @@ None.
 - The load stops, and so does a decision, if a summary in offers/ promises anything that its request's
   row of register.csv doesn't grant, or names a tune, industry or region that's no longer listed. Lines
   can be added around a summary, but it's only recognized by its "Request" and "Granted" lines.
+- The rows that share a contract's id count together, so splitting or joining them loses nothing. A
+  contract never stands in for a grant of the same id, or a grant for a contract.
+- A licence covers its tune's whole family and every place inside its regions, so it shrinks if any of
+  those is deleted or renamed. An end that changes from forever to 9999-12-30 frees nothing, and isn't
+  asked about.
+- While losses are shown, no summary is written. If another copy has saved accepted.json since they
+  were loaded, y accepts nothing, and the files are loaded again.
+- A damaged accepted.json stops the load. If it can't be saved, the folder opens with a warning, and
+  no decision or summary is saved until it can be.
 - The load stops if register.csv has an extra column, which a save would drop.
-- The exit code is 0 after q, 1 for mistakes in the files or no terminal, 2 for a wrong command line
+- The exit code is 0 after q or n, 1 for mistakes in the files or no terminal, 2 for a wrong command line
   or time zone, and 130 after Ctrl-C.

@@ -35,6 +35,24 @@ Separate regions with `;`. Write dates as `2027-03-01`, and an open end as `fore
 The program keeps `register.csv`, which has a row for each decision, and `offers/ID.txt`. Grants in
 the register count just as contracts do, so there's no need to copy them across.
 
+## When a promise shrinks
+At each start and reload, the files are compared with those that last loaded and were accepted, which
+the program keeps in `accepted.json`. A folder without that file opens, and is watched from then on.
+
+A contract or grant, exclusive or not, has shrunk if it covers fewer tunes, places or days than it did,
+has lost its sole use, has another client or industry, or is gone. Each loss is listed with its id and
+client, and nothing can be decided until you answer.
+
+| Key | What it does |
+|-|-|
+| ↑ ↓, Page Up, Page Down, Home, End | Scrolls the list |
+| y | Accepts just the losses in the list, for good |
+| r | Reads the files again, after you've corrected them |
+| n, q | Quits and accepts nothing, so the next start asks again |
+
+Adding or sorting rows, changing a name's case and widening a licence ask nothing. **A rename can't be
+told from a loss, so it asks too.**
+
 ## What's proved
 These hold for the contracts, requests and trees as they were read from the files.
 
@@ -72,8 +90,7 @@ These hold for the contracts, requests and trees as they were read from the file
   can't name them. Its offers do show where and when a tune isn't free.
 
 The proofs say nothing of what's done to the files by hand. A summary isn't rewritten when you edit
-its row of register.csv. A promise follows its region or tune if you move that in its tree, and is
-gone if you delete its contract, and neither gives a warning.
+its row of register.csv.
 
 ## What's checked on every call
 Before the register is saved, its text is read back, and has to give just this decision and all the

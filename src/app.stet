@@ -78,7 +78,7 @@ pub spec fn can_trim(desk: Desk, selection: Frozen<Review>?, draft: Draft) -> Bo
 pub fn App.open(path: Path) -> App {
   var app = App { path, loaded: Frozen.of(folder.load(path)) }
   app.refresh()
-  app.report_missing_summary()
+  app.report_unsaved()
   app
 }
 
@@ -113,6 +113,24 @@ pub fn App.reload(edit self) {
   }
 
   @show(loaded, "Loaded the files again.")
+}
+
+// Accepts the losses that are shown, and then looks for any that have come since.
+pub fn App.accept_losses(edit self) {
+  accepted = folder.accept(@path, @loaded) catch e {
+    return match e {
+      Changed(_) => @recover("Nothing was accepted", "accepted.json changed after it was loaded.")
+      io.Error(cause) => @recover("The losses may not be accepted", "{cause.unquoted()}")
+    }
+  }
+
+  @show(accepted, "")
+  @reload()
+  @notice = if @loaded.losses.is_empty() {
+    "The losses are accepted."
+  } else {
+    "The earlier losses are accepted. These have come since."
+  }
 }
 
 pub fn App.ask_to_confirm(edit self, decision: Decision) {
@@ -183,15 +201,23 @@ fn App.show(edit self, take loaded: Loaded, notice: Str) {
   }
 
   @notice = notice
-  @report_missing_summary()
+  @report_unsaved()
 }
 
-fn App.report_missing_summary(edit self) {
-  reason = @loaded.summary_failure else return
-  @dialog = :trouble("A summary can't be written", [
-    reason,
-    "The register is up to date. Press r later to try the summary again.",
-  ])
+fn App.report_unsaved(edit self) {
+  if @loaded.watch_failure is some(reason) {
+    @dialog = :trouble("accepted.json can't be saved", [
+      reason,
+      "The register is up to date, but summaries and decisions have to wait. Press r later.",
+    ])
+  } else {
+    reason = @loaded.summary_failure else return
+    @dialog = :trouble("A summary can't be written", [
+      reason,
+      "The register is up to date. Press r later to try the summary again.",
+    ])
+  }
+
   @notice = ""
 }
 

@@ -12,6 +12,8 @@ pub data Books {
   requests: Text,
   // There's none until the first decision.
   register: Text? = none,
+  // There's none until the folder has been opened.
+  accepted: Text? = none,
 }
 
 pub fn Books.to_desk(self) -> Desk {

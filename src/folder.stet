@@ -2,11 +2,16 @@
 //
 // A decision is made by the one save of register.csv. Its summary is written afterward, so a crash
 // can leave a summary missing but never wrong, and the next load writes what's missing.
+//
+// accepted.json only moves on when nothing has shrunk, or when the manager accepts the losses. A
+// grant is noted there before it's saved, so that a crash can't leave it unwatched.
 import io
 import unicode
+import ./accepted { Accepted }
 import ./books { Books }
 import ./desk { Desk, Refusal, Request, Ruling, can_decide }
-import ./register { Blocked }
+import ./losses { Loss }
+import ./register { Blocked, Grant }
 import ./register_sheet { agrees_with, reads_back_as }
 import ./sheet { Problems }
 import ./summary
@@ -20,23 +25,27 @@ const lock_wait = 10s
 pub type Loaded {
   books: Books,
   pub readonly desk: Desk,
+  // What has shrunk since the files were last accepted. While there's any, nothing can be decided.
+  pub readonly losses: List<Loss> = [],
+  // Why accepted.json is behind the files, if nothing has shrunk and it still is.
+  pub readonly watch_failure: Text? = none,
   // Why a summary is still missing, if one is.
   pub readonly summary_failure: Text? = none,
 }
   claim agrees_with(@desk, @books.register)
 
-// The files aren't as they were when they were loaded.
+// The files aren't as they were when they were loaded, or have shrunk since they were accepted.
 pub data Changed {}
 
 pub fn load(folder: Path) -> Loaded fails Problems {
   claim before read_books(_) { io.lock returned _ }
-  claim before with_summaries(_, books, _) { last read_books returned read and read == books }
+  claim before catch_up(_, books, _) { last read_books returned read and read == books }
   claim before remove_stale_summaries(_, _, _) {
     last lost_grants returned lost and lost.is_empty()
   }
 
   claim if succeeds { remove_stale_summaries returned _ }
-  claim never uses files except [files.read, io.lock, remove_stale_summaries, with_summaries]
+  claim never uses files except [files.read, io.lock, remove_stale_summaries, catch_up]
 
   {
     _lock = io.lock("{folder}/", lock_wait)
@@ -45,10 +54,28 @@ pub fn load(folder: Path) -> Loaded fails Problems {
     lost = lost_grants(folder, desk)
     if not lost.is_empty() { fail Problems { lines: lost } }
     remove_stale_summaries(folder, books, desk)
-    with_summaries(folder, books, desk)
+    losses = losses_since_accepted(books, desk)
+    if not losses.is_empty() { return Loaded { books, desk, losses } }
+    catch_up(folder, books, desk)
   } catch io.Error(e) {
     fail Problems { lines: ["{e.unquoted()}"] }
   }
+}
+
+fn losses_since_accepted(books: Books, desk: Desk) -> List<Loss> {
+  before = accepted.parse(books.accepted else return [])
+  if before == Accepted(books, desk) { [] } else { before.losses(desk) }
+}
+
+// Accepts the files as the manager saw them, so whatever they have lost since is still a loss.
+pub fn accept(folder: Path, seen: Loaded) -> Loaded fails Changed | io.Error {
+  _lock = io.lock("{folder}/", lock_wait)
+
+  // Another copy of the program may have accepted promises that weren't compared.
+  if read_optional(accepted_path(folder)) != seen.books.accepted { fail Changed {} }
+
+  books = save_accepted(folder, seen.books, Accepted(seen.books, seen.desk))
+  Loaded { books, desk: seen.desk }
 }
 
 // Saves a decision on the request at `at`, but only if the files are still as the manager saw them.
@@ -66,7 +93,7 @@ pub fn record(folder: Path, seen: Loaded, at: Size, ruling: Ruling) -> Loaded
   claim before io.remove(_, _) { last lost_grants returned lost and lost.is_empty() }
   claim before save_register(_, _) { Desk.decide returned _ }
   claim before io.remove(_, _) { register_sheet.to_text returned _ }
-  claim before with_summaries(_, books, _) {
+  claim before catch_up(_, books, _) {
     any save_register(_, text) returned _ { books.register == text }
   }
 
@@ -74,8 +101,9 @@ pub fn record(folder: Path, seen: Loaded, at: Size, ruling: Ruling) -> Loaded
     files.read,
     io.lock,
     remove_summaries,
+    save_accepted,
     save_register,
-    with_summaries,
+    catch_up,
   ]
 
   // What's saved has this decision and all the earlier ones, and so does what's shown afterward.
@@ -96,6 +124,8 @@ pub fn record(folder: Path, seen: Loaded, at: Size, ruling: Ruling) -> Loaded
     fails and io.remove never called
   }
 
+  if not seen.losses.is_empty() { fail Changed {} }
+
   _lock = io.lock("{folder}/", lock_wait)
   if read_books(folder) != seen.books { fail Changed {} }
 
@@ -106,9 +136,14 @@ pub fn record(folder: Path, seen: Loaded, at: Size, ruling: Ruling) -> Loaded
   desk.decide(at, ruling)
   register = register_sheet.to_text(desk)
 
+  pending = desk.requests[at].granted().map(terms => {
+    TermsRow(desk.register.catalog, Grant { id: desk.requests[at].id, terms })
+  })
+
+  books = save_accepted(folder, seen.books, Accepted { ..Accepted(seen.books, seen.desk), pending })
   remove_summaries(folder, desk.requests[at])
   save_register(folder, register)
-  with_summaries(folder, Books { ..seen.books, register }, desk)
+  catch_up(folder, Books { ..books, register }, desk)
 }
 
 // There's one for each way that the request's id has been spelled.
@@ -165,20 +200,39 @@ fn save_register(folder: Path, text: Str) {
   io.save(register_path(folder), text)
 }
 
-// A summary that can't be written doesn't undo its decision, so that's reported and isn't a
-// failure.
-fn with_summaries(folder: Path, take books: Books, take desk: Desk) -> Loaded {
-  proved require agrees_with(desk, books.register)
+fn accepted_path(folder: Path) -> Path { "{folder}/accepted.json" }
 
-  claim result.books == old books and identical(result.desk, old desk)
-  claim never uses files except [write_missing_summaries]
-  claim before write_missing_summaries(_, summarized) { identical(summarized, old desk) }
-
-  write_missing_summaries(folder, desk) catch e {
-    return Loaded { books, desk, summary_failure: "{e.unquoted()}" }
+// Returns the books as they are afterward.
+fn save_accepted(folder: Path, books: Books, promises: Accepted) -> Books {
+  text = promises.to_text()
+  if books.accepted != text {
+    // A run that was killed may have left a register that a power cut could still undo.
+    io.sync_parent(register_path(folder))
+    io.save(accepted_path(folder), text)
   }
 
-  Loaded { books, desk }
+  Books { ..books, accepted: text }
+}
+
+// Brings accepted.json and then the summaries up to date, so that a summary only promises what's
+// watched. A failure doesn't undo a decision, so it's only reported.
+fn catch_up(folder: Path, take books: Books, take desk: Desk) -> Loaded {
+  proved require agrees_with(desk, books.register)
+
+  claim result.books == Books { ..old books, accepted: result.books.accepted }
+  claim identical(result.desk, old desk)
+  claim never uses files except [save_accepted, write_missing_summaries]
+  claim before write_missing_summaries(_, summarized) { identical(summarized, old desk) }
+
+  saved = save_accepted(folder, books, Accepted(books, desk)) catch e {
+    return Loaded { books, desk, watch_failure: "{e.unquoted()}" }
+  }
+
+  write_missing_summaries(folder, desk) catch e {
+    return Loaded { books: saved, desk, summary_failure: "{e.unquoted()}" }
+  }
+
+  Loaded { books: saved, desk }
 }
 
 fn write_missing_summaries(folder: Path, desk: Desk) {
@@ -258,10 +312,11 @@ fn read_books(folder: Path) -> Books {
     industries: io.read_text("{folder}/industries.csv"),
     contracts: io.read_text("{folder}/contracts.csv"),
     requests: io.read_text("{folder}/requests.csv"),
-    register: read_register(folder),
+    register: read_optional(register_path(folder)),
+    accepted: read_optional(accepted_path(folder)),
   }
 }
 
-fn read_register(folder: Path) -> Text? {
-  io.read_text(register_path(folder)) catch io.Error { reason: :missing, .. } { none }
+fn read_optional(path: Path) -> Text? {
+  io.read_text(path) catch io.Error { reason: :missing, .. } { none }
 }

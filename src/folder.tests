@@ -120,7 +120,7 @@ test "so is an older copy in which the request was granted less" {
   // The trim is taken back, and the whole year is granted.
   io.rename("house/register.csv", "house/backup.csv")
   io.remove("house/offers/R-102.txt")
-  _ = grant(load("house"), maple)
+  _ = grant(accept("house", load("house")), maple)
 
   io.copy_file("house/backup.csv", "house/register.csv")
   expect load("house") fails Problems {
@@ -429,7 +429,9 @@ test "after any edits to the files, a decision is saved just if no licence has l
     }
 
     seen = load("house")
-    if house.shrunk_since(accepted).is_empty() {
+    shrunk = house.shrunk_since(accepted)
+    expect Set.of(seen.losses.map(loss => loss.id.lower_ascii())) == shrunk
+    if shrunk.is_empty() {
       expect record("house", seen, 1, today(:held)) succeeds
       accepted = house
     } else {

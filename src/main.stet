@@ -22,8 +22,8 @@ Options is cli.Cli { folder as "FOLDER" }
 // How long the program has to finish after a signal such as SIGTERM.
 const time_to_stop = 5s
 
-// So the claims on these two functions cover every change to a file.
-claim never uses files except [files.read, folder.load, folder.record]
+// So the claims on these three functions cover every change to a file.
+claim never uses files except [files.read, folder.load, folder.accept, folder.record]
 
 // Takes over the terminal, runs the view until it ends, and then puts the terminal back.
 fn run_on_screen(edit app: App, local: Zone) -> ui.Ending {

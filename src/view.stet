@@ -28,6 +28,36 @@ const grant_columns = [
 
 // This runs again after every key, so the state changes only inside a handler.
 pub fn show(edit app: App, today: Date) {
+  if app.loaded.losses.is_empty() { lists(edit app, today) } else { losses(edit app) }
+  notice(app)
+  ui.key_help()
+  dialogs.show(edit app, today)
+}
+
+// This takes the place of the lists, whose checks can't be trusted until it's answered.
+fn losses(edit app: App) {
+  shown = copy app.loaded
+  ui.row(gap: 2, () => {
+    ui.label(" Promises have shrunk. Accept these losses?", details.bad)
+    ui.label("↑↓ scroll", details.muted, :right, :fill)
+  })
+
+  ui.panel(shown.losses.size.with_noun("loss", "losses"), height: :fill, padding: (1, 0), () => {
+    ui.scroll_list("losses", shown.losses.size, at => {
+      loss = shown.losses[at]
+      ui.text("{loss.id} ({loss.client}) {loss.words}")
+    })
+  })
+
+  is_accepted = ui.is_pressed(:char('y'), help: "accept for good")
+  is_reloaded = ui.is_pressed(:char('r'), help: "reload")
+  if is_accepted { app.accept_losses() }
+  if is_reloaded { app.reload() }
+  if is_accepted or is_reloaded { ui.scroll_to("losses", 0) }
+  if ui.is_pressed(:char('n'), help: "or q quit") or ui.is_pressed(:char('q')) { ui.quit() }
+}
+
+fn lists(edit app: App, today: Date) {
   header(edit app)
   ui.panel("", height: :percent(33), () => row_list(edit app))
   selection(app)
@@ -38,9 +68,6 @@ pub fn show(edit app: App, today: Date) {
 
   if ui.is_pressed(:char('r'), help: "reload") { app.reload() }
   if ui.is_pressed(:char('q'), help: "quit") { ui.quit() }
-  notice(app)
-  ui.key_help()
-  dialogs.show(edit app, today)
 }
 
 fn header(edit app: App) {

@@ -434,7 +434,11 @@ test "a tune that leaves its family is asked about, until it's put back" {
   Fs.write_file("house/tunes.csv", sample_file("tunes.csv"))
   queue = screen.press("r")
   expect queue.contains("R-103 for Volta Cars") and losses_on(queue).is_empty()
-  expect queue.contains("1 Mexico; California; Ohio, 2027-06-01") and not queue.contains("│ 2 ")
+
+  // Canada is only offered from the day after Maple Auto's year ends.
+  expect queue.contains("1 Mexico; California; Ohio, 2027-06-01 to 2028-05-31")
+  expect queue.contains("2 Canada; Mexico; California; Ohio, 2028-04-01 to 2028-05-31")
+  expect screen.app.review?.offers.size == 2
 }
 
 test "a place that leaves its region is asked about at each start, until y accepts it" {
