@@ -63,6 +63,8 @@
   asked about.
 - While losses are shown, no summary is written. If another copy has saved accepted.json since they
   were loaded, y accepts nothing, and the files are loaded again.
+- y writes a shrunk grant's summary again if it doesn't promise sole use of the family as that's now
+  called, and removes any such copy in offers/. Other summaries keep whatever was typed in them.
 - A damaged accepted.json stops the load. If it can't be saved, the folder opens with a warning, and
   no decision or summary is saved until it can be.
 - The load stops if register.csv has an extra column, which a save would drop.

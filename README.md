@@ -46,7 +46,7 @@ client, and nothing can be decided until you answer.
 | Key | What it does |
 |-|-|
 | ↑ ↓, Page Up, Page Down, Home, End | Scrolls the list |
-| y | Accepts just the losses in the list, for good |
+| y | Accepts just the losses in the list, for good. A summary that would then promise too much is written again, and any copy of it in offers/ is removed |
 | r | Reads the files again, after you've corrected them |
 | n, q | Quits and accepts nothing, so the next start asks again |
 

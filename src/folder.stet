@@ -74,8 +74,24 @@ pub fn accept(folder: Path, seen: Loaded) -> Loaded fails Changed | io.Error {
   // Another copy of the program may have accepted promises that weren't compared.
   if read_optional(accepted_path(folder)) != seen.books.accepted { fail Changed {} }
 
+  // These go first, so that a crash can't leave them. The next load writes them again.
+  remove_overstated_summaries(folder, seen)
   books = save_accepted(folder, seen.books, Accepted(seen.books, seen.desk))
   Loaded { books, desk: seen.desk }
+}
+
+// Each load checks a summary's terms, so all that one can still promise too much of is the family
+// that it names.
+fn remove_overstated_summaries(folder: Path, seen: Loaded) {
+  shrunk = Set.of(seen.losses.map(loss => unicode.name_key(loss.id)))
+  granted = granted_by_id(seen.desk)
+  for (name, promise) in promises_in_summaries(folder) {
+    key = unicode.name_key(promise.id)
+    terms = granted.get(key) else continue
+    if not shrunk.has(key) or not terms.is_exclusive { continue }
+    sole_use = summary.sole_use_line(seen.desk.register.catalog, terms)
+    if not read_summary(folder, name).contains(sole_use) { io.remove(summary_path(folder, name)) }
+  }
 }
 
 // Saves a decision on the request at `at`, but only if the files are still as the manager saw them.
@@ -266,21 +282,31 @@ fn write_missing_summaries(folder: Path, desk: Desk) {
 // A register that was deleted, edited or replaced by an older copy would make promised tunes look
 // free. Returns a line for each summary that shows such a loss.
 fn lost_grants(folder: Path, desk: Desk) -> List<Text> {
+  granted = granted_by_id(desk)
+  promises_in_summaries(folder).filter_map(((name, promise)) => {
+    reason = try shortfall(desk.register.catalog, promise, granted)
+    "offers/{name} {reason}. Restore that row, or remove the summary."
+  })
+}
+
+fn granted_by_id(desk: Desk) -> Map<Text, Terms> {
   var granted = Map<Text, Terms>()
   for request in desk.requests {
     if request.granted() is some(terms) { granted[unicode.name_key(request.id)] = terms }
   }
 
-  var lines = List<Text>()
+  granted
+}
+
+// Returns the name of each summary that grants something, and what it grants.
+fn promises_in_summaries(folder: Path) -> List<(Text, TermsRow)> {
+  var promises = List<(Text, TermsRow)>()
   for name in summary_names(folder) {
     if not name.ends_with(".txt") { continue }
-    promise = summary.promise_in(read_summary(folder, name)) else continue
-    if shortfall(desk.register.catalog, promise, granted) is some(reason) {
-      lines.push("offers/{name} {reason}. Restore that row, or remove the summary.")
-    }
+    promises.push((name, summary.promise_in(read_summary(folder, name)) else continue))
   }
 
-  lines
+  promises
 }
 
 // Says why the grants, by the keys of their ids, don't keep this promise.

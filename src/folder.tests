@@ -411,6 +411,7 @@ test "after any edits to the files, a decision is saved just if no licence has l
   rows: Rows,
   asked: Deal,
   rounds: (Edits, Edits),
+  is_accepting: Bool,
 ) {
   run_as_written()
   var house = House(rows, asked)
@@ -438,6 +439,16 @@ test "after any edits to the files, a decision is saved just if no licence has l
       files = copy Fs.files
       expect record("house", seen, 1, today(:held)) fails Changed {}
       expect Fs.files == files
+      if not is_accepting { continue }
+      _ = accept("house", seen)
+      expect load("house").losses.is_empty()
+      accepted = house
+    }
+
+    // The summary only promises a family that the granted tune is still in.
+    if asked.is_exclusive {
+      letter = io.read_text("house/offers/R1.txt").lower_ascii()
+      expect house.granted_family().any(tune => letter.contains("of the {tune} family"))
     }
   }
 }

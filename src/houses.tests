@@ -118,18 +118,26 @@ fn House.line(self, id: Str, deal: Deal, industry: Str) -> Text {
 
 fn listed_regions(deal: Deal) -> List<Size> { [Int(deal.region), Int(deal.also else deal.region)] }
 
+fn House.family_of(self, deal: Deal) -> List<Text> {
+  original = lineage(@tunes, Int(deal.tune)).last()
+  Tune.all
+    .filter(tune => lineage(@tunes, Int(tune)).last() == original)
+    .map(tune => copy @tunes[Int(tune)].name)
+}
+
+pub fn House.granted_family(self) -> List<Text> { @family_of(@asked) }
+
 // Lists each use that a licence allows, and lists it again if it's for sole use. R1 has been
 // granted.
 fn House.rights(self) -> Set<(Text, Text)> {
   var rights = Set<(Text, Text)>()
   for (id, deal) in @rows.map(((id, deal)) => (id.name, deal)) + [("r1", @asked)] {
     days = deal.terms().days
-    for tune in 0..@tunes.size {
-      if lineage(@tunes, tune).last() != lineage(@tunes, Int(deal.tune)).last() { continue }
+    for tune in @family_of(deal) {
       for place in 0..@regions.size {
         if not lineage(@regions, place).any(top => listed_regions(deal).has(top)) { continue }
         for day in days.first..=days.last {
-          use = "{deal.buyer},{deal.industry},{@tunes[tune].name},{@regions[place].name},{day}"
+          use = "{deal.buyer},{deal.industry},{tune},{@regions[place].name},{day}"
           rights.add((id, use))
           if deal.is_exclusive { rights.add((id, "sole {use}")) }
         }

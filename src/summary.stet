@@ -156,14 +156,18 @@ fn grant_notes(catalog: Catalog, asked: Terms, terms: Terms) -> List<Text> {
   notes.push("The first and last days are included, as is every place inside a region.")
   notes.push(
     if terms.is_exclusive {
-      original = catalog.tunes.name(catalog.tunes.root(terms.tune))
-      "No other client may use a tune of the {original} family in this industry, there and then."
+      sole_use_line(catalog, terms)
     } else {
       // Others may still be shut out, by another licence of the same client.
       "This grant does not give sole use."
     }
   )
   notes
+}
+
+pub fn sole_use_line(catalog: Catalog, terms: Terms) -> Text {
+  original = catalog.tunes.name(catalog.tunes.root(terms.tune))
+  "No other client may use a tune of the {original} family in this industry, there and then."
 }
 
 fn extent(catalog: Catalog, terms: Terms) -> Text {

@@ -484,3 +484,23 @@ test "sorting, respelling and widening ask nothing, and what was added is watche
   replace_in("regions.csv", "Lyon,France", "Lyon,Europe")
   expect losses_on(screen_after("")) == ["C-11 (Harbor Bank) loses Lyon"]
 }
+
+test "y writes again a summary that would promise too much, and leaves the others as they are" {
+  run_as_written()
+  var screen = Screen.open()
+  _ = screen.press("1ygy")
+  for name in ["R-101.txt", "R-102.txt"] {
+    io.save("house/offers/{name}", "Dear Sam,\n" + io.read_text("house/offers/{name}"))
+  }
+
+  io.copy_file("house/offers/R-102.txt", "house/offers/a copy.txt")
+  replace_in("tunes.csv", "Synth,Open Road", "Synth,")
+  replace_in("tunes.csv", "Three-Note Bell,Morning Bell Brass", "Three-Note Bell,")
+  expect losses_on(screen.press("r")).has("R-101 (Meridian Savings) loses Three-Note Bell")
+  expect file_has("offers/R-102.txt", "the Open Road family")
+
+  expect screen.press("y").contains("The losses are accepted.")
+  expect io.list_names("house/offers") == ["R-101.txt", "R-102.txt"]
+  expect file_has("offers/R-102.txt", "the Open Road Synth family")
+  expect file_has("offers/R-101.txt", "Dear Sam")
+}
