@@ -66,7 +66,8 @@
 - y writes a shrunk grant's summary again if it doesn't promise sole use of the family as that's now
   called, and removes any such copy in offers/. Other summaries keep whatever was typed in them.
 - A damaged accepted.json stops the load. If it can't be saved, the folder opens with a warning, and
-  no decision or summary is saved until it can be.
+  no decision or summary is saved until it can be. Deleting it accepts the files as they are at the next
+  start, but not at a reload.
 - The load stops if register.csv has an extra column, which a save would drop.
 - The exit code is 0 after q or n, 1 for mistakes in the files or no terminal, 2 for a wrong command line
   or time zone, and 130 after Ctrl-C.

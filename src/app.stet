@@ -106,7 +106,7 @@ pub fn App.select(edit self, row: Size) {
 
 // Reads the files again. If they have mistakes, the screen keeps what it had.
 pub fn App.reload(edit self) {
-  loaded = folder.load(@path) catch problems {
+  loaded = folder.load(@path, @loaded) catch problems {
     @dialog = :trouble("The files can't be loaded", problems.lines)
     @is_out_of_date = true
     return

@@ -25,7 +25,9 @@ const lock_wait = 10s
 pub type Loaded {
   books: Books,
   pub readonly desk: Desk,
-  // What has shrunk since the files were last accepted. While there's any, nothing can be decided.
+  // The promises as they were last accepted.
+  promises: Accepted,
+  // What they have lost since. While there's any, nothing can be decided.
   pub readonly losses: List<Loss> = [],
   // Why accepted.json is behind the files, if nothing has shrunk and it still is.
   pub readonly watch_failure: Text? = none,
@@ -37,7 +39,8 @@ pub type Loaded {
 // The files aren't as they were when they were loaded, or have shrunk since they were accepted.
 pub data Changed {}
 
-pub fn load(folder: Path) -> Loaded fails Problems {
+// `earlier` is what this run last loaded.
+pub fn load(folder: Path, earlier: Frozen<Loaded>? = none) -> Loaded fails Problems {
   claim before read_books(_) { io.lock returned _ }
   claim before catch_up(_, books, _) { last read_books returned read and read == books }
   claim before remove_stale_summaries(_, _, _) {
@@ -54,17 +57,24 @@ pub fn load(folder: Path) -> Loaded fails Problems {
     lost = lost_grants(folder, desk)
     if not lost.is_empty() { fail Problems { lines: lost } }
     remove_stale_summaries(folder, books, desk)
-    losses = losses_since_accepted(books, desk)
-    if not losses.is_empty() { return Loaded { books, desk, losses } }
+    if last_accepted(books, earlier) is some(promises) and promises != Accepted(books, desk) {
+      losses = promises.losses(desk)
+      if not losses.is_empty() { return Loaded { books, desk, promises, losses } }
+    }
+
     catch_up(folder, books, desk)
   } catch io.Error(e) {
     fail Problems { lines: ["{e.unquoted()}"] }
   }
 }
 
-fn losses_since_accepted(books: Books, desk: Desk) -> List<Loss> {
-  before = accepted.parse(books.accepted else return [])
-  if before == Accepted(books, desk) { [] } else { before.losses(desk) }
+// This run knows better than an accepted.json that has been deleted, or that it couldn't save.
+fn last_accepted(books: Books, earlier: Frozen<Loaded>?) -> Accepted? {
+  if earlier is some(seen) and (books.accepted is none or books.accepted == seen.books.accepted) {
+    return seen.promises
+  }
+
+  accepted.parse(try books.accepted)
 }
 
 // Accepts the files as the manager saw them, so whatever they have lost since is still a loss.
@@ -76,8 +86,8 @@ pub fn accept(folder: Path, seen: Loaded) -> Loaded fails Changed | io.Error {
 
   // These go first, so that a crash can't leave them. The next load writes them again.
   remove_overstated_summaries(folder, seen)
-  books = save_accepted(folder, seen.books, Accepted(seen.books, seen.desk))
-  Loaded { books, desk: seen.desk }
+  promises = Accepted(seen.books, seen.desk)
+  Loaded { books: save_accepted(folder, seen.books, promises), desk: seen.desk, promises }
 }
 
 // Each load checks a summary's terms, so all that one can still promise too much of is the family
@@ -156,7 +166,7 @@ pub fn record(folder: Path, seen: Loaded, at: Size, ruling: Ruling) -> Loaded
     TermsRow(desk.register.catalog, Grant { id: desk.requests[at].id, terms })
   })
 
-  books = save_accepted(folder, seen.books, Accepted { ..Accepted(seen.books, seen.desk), pending })
+  books = save_accepted(folder, seen.books, Accepted { ..seen.promises, pending })
   remove_summaries(folder, desk.requests[at])
   save_register(folder, register)
   catch_up(folder, Books { ..books, register }, desk)
@@ -240,15 +250,16 @@ fn catch_up(folder: Path, take books: Books, take desk: Desk) -> Loaded {
   claim never uses files except [save_accepted, write_missing_summaries]
   claim before write_missing_summaries(_, summarized) { identical(summarized, old desk) }
 
-  saved = save_accepted(folder, books, Accepted(books, desk)) catch e {
-    return Loaded { books, desk, watch_failure: "{e.unquoted()}" }
+  promises = Accepted(books, desk)
+  saved = save_accepted(folder, books, promises) catch e {
+    return Loaded { books, desk, promises, watch_failure: "{e.unquoted()}" }
   }
 
   write_missing_summaries(folder, desk) catch e {
-    return Loaded { books: saved, desk, summary_failure: "{e.unquoted()}" }
+    return Loaded { books: saved, desk, promises, summary_failure: "{e.unquoted()}" }
   }
 
-  Loaded { books: saved, desk }
+  Loaded { books: saved, desk, promises }
 }
 
 fn write_missing_summaries(folder: Path, desk: Desk) {

@@ -504,3 +504,28 @@ test "y writes again a summary that would promise too much, and leaves the other
   expect file_has("offers/R-102.txt", "the Open Road Synth family")
   expect file_has("offers/R-101.txt", "Dear Sam")
 }
+
+test "a folder whose accepted.json can't be saved opens, and is watched for as long as it's open" {
+  run_as_written()
+  if each(true, false) { _ = Screen.open() }
+  io.append_lines("house/contracts.csv", "C-16,Ace,Open Road,Cars,Spain,2027-01-01,forever,no\n")
+  Fs.free_bytes = 400
+  var screen = Screen.open()
+  expect screen.press("").contains("accepted.json can't be saved")
+  expect screen.press("\rh").contains("The decision may not be saved")
+  expect not Fs.files.has("house/register.csv")
+
+  Fs.free_bytes = 1_000_000
+  delete_row("contracts.csv", "C-16")
+  expect losses_on(screen.press("\rr")) == ["C-16 (Ace) is gone"]
+  expect screen.press("y").contains("The losses are accepted.")
+}
+
+test "deleting accepted.json while the folder is open accepts nothing" {
+  run_as_written()
+  var screen = Screen.open()
+  io.remove("house/accepted.json")
+  delete_row("contracts.csv", "C-15")
+  expect screen.press("h").contains("Nothing was decided")
+  expect losses_on(screen.press("\r")) == ["C-15 (Fizzwell) is gone"]
+}
