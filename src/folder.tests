@@ -1,4 +1,5 @@
 import sim
+import system { FakeLog }
 import tasks
 import time { Date }
 import ./desk { Decision }
@@ -451,4 +452,93 @@ test "after any edits to the files, a decision is saved just if no licence has l
       expect house.granted_family().any(tune => letter.contains("of the {tune} family"))
     }
   }
+}
+
+fn blank_the_parent() {
+  io.save("house/tunes.csv", sample_file("tunes.csv").replace("Synth,Open Road", "Synth,"))
+}
+
+fn shrunk_ids() -> List<Text> { load("house").losses.map(loss => copy loss.id) }
+
+test "wherever a grant is cut short, it's watched just if it reached the register"
+    with Log = FakeLog.new() {
+  seen = load("house")
+
+  // Nothing runs after a crash, since a load would mend accepted.json.
+  simulate(() => sim.with_crashes(() => {
+    if not Log.lines.is_empty() { return }
+    Log.line("started")
+    _ = grant(seen, maple) catch _ {}
+  }))
+
+  Disk.restart(Sim.below(9))
+  blank_the_parent()
+  expect shrunk_ids()
+    == if file_has("register.csv", "R-102") { ["C-13", "R-102"] } else { ["C-13"] }
+}
+
+test "wherever y is cut short, the loss is asked about again or no summary promises too much" {
+  _ = grant(load("house"), maple)
+  blank_the_parent()
+  is_acknowledged = simulate(() => sim.with_crashes(() => {
+    _ = accept("house", load("house")) catch _ { return false }
+    _ = load("house") catch _ {}
+    true
+  }))
+
+  Disk.restart(Sim.below(9))
+  if shrunk_ids().is_empty() {
+    expect file_has("offers/R-102.txt", "the Open Road Synth family")
+  } else {
+    expect not is_acknowledged and shrunk_ids() == ["C-13", "R-102"]
+  }
+}
+
+test "a copy that's asking can't accept away a grant that another copy makes" {
+  _ = load("house")
+  blank_the_parent()
+  asking = load("house")
+  io.save("house/tunes.csv", sample_file("tunes.csv"))
+  deciding = load("house")
+
+  // One copy presses y on the list that it has, while the other grants R-102.
+  outcomes = simulate(only: [], () => tasks.map([true, false], is_accepting => {
+    _ = (if is_accepting { accept("house", asking) } else { grant(deciding, maple) }) catch e {
+      return if e is Changed(_) { "changed" } else { "failed" }
+    }
+
+    if is_accepting { "accepted" } else { "granted" }
+  }))
+
+  blank_the_parent()
+  if outcomes[0] == "accepted" {
+    expect outcomes[1] == "changed" and shrunk_ids().is_empty()
+  } else {
+    expect outcomes == ["changed", "granted"] and shrunk_ids() == ["C-13", "R-102"]
+  }
+}
+
+test "a contract that only another copy has loaded is missed before any decision" {
+  run_as_written()
+  seen = load("house")
+  io.append_lines("house/contracts.csv", "C-16,Ace,Open Road,Cars,Canada,2027-01-01,forever,yes\n")
+  _ = load("house")
+  io.save("house/contracts.csv", sample_file("contracts.csv"))
+  expect grant(seen, maple) fails Changed {}
+  expect load("house", Frozen.of(seen)).losses.map(loss => copy loss.id) == ["C-16"]
+}
+
+test "a damaged accepted.json isn't taken for a missing one" {
+  run_as_written()
+  Fs.files["house/accepted.json"] = each(List<u8>(), [0xff], copy `{"tunes":""}`.bytes)
+  expect load("house") fails Problems { .. }
+}
+
+test "a folder from before accepted.json opens, and its grants are watched from then on" {
+  run_as_written()
+  _ = grant(load("house"), maple)
+  io.remove("house/accepted.json")
+  expect shrunk_ids().is_empty()
+  blank_the_parent()
+  expect shrunk_ids() == ["C-13", "R-102"]
 }

@@ -529,3 +529,47 @@ test "deleting accepted.json while the folder is open accepts nothing" {
   expect screen.press("h").contains("Nothing was decided")
   expect losses_on(screen.press("\r")) == ["C-15 (Fizzwell) is gone"]
 }
+
+test "a long list of losses can be read to its end, and the next list starts at its top" {
+  run_as_written()
+  add_markets(300)
+  for number in 0..40 {
+    io.append_lines(
+      "house/contracts.csv",
+      "A{number},Al,Pocket Polka,Cars,Spain,2027-01-01,forever,no\n",
+    )
+  }
+
+  _ = Screen.open()
+  delete_row("contracts.csv", "A")
+  replace_in("regions.csv", ",Ohio", ",")
+  var screen = Screen { app: App.open("house"), session: ui.Session.new(each((80, 24), (40, 10))) }
+
+  // C-15's one loss is taller than the screen.
+  first = screen.press("")
+  var read = copy first, shown = copy first
+  loop {
+    next = screen.press(down)
+    if next == shown { break }
+    read += next
+    shown = next
+  }
+
+  expect read.contains(" 150;") and read.contains(" 299") and shown.contains("A39 (Al) is gone")
+
+  // The scroll bar's length depends on which items have been measured.
+  expect screen.press("r").replace("┃", " ").lines()[..6] == first.replace("┃", " ").lines()[..6]
+}
+
+test "a mistake that's made while it asks is reported, and the question stays" {
+  run_as_written()
+  _ = Screen.open()
+  delete_row("contracts.csv", "C-15")
+  var screen = Screen.open()
+  Fs.write_file("house/tunes.csv", "")
+  expect screen.press("r").contains("tunes.csv has no column named tune")
+  expect losses_on(screen.press("y\r")) == ["C-15 (Fizzwell) is gone"]
+
+  Fs.write_file("house/tunes.csv", sample_file("tunes.csv"))
+  expect losses_on(screen.press("r")) == ["C-15 (Fizzwell) is gone"]
+}

@@ -46,7 +46,13 @@ write("contracts.csv", header, contracts)
 write("requests.csv", header, [f"R0,Giant,Tune 4,Trade 0,World,{day(0)},forever,yes"] + [
     f"R{n},Asker {n},Tune {n % 1000},Trade {n % 7},Area {n % 10},{day(n)},{day(n + 364)},yes" for n in range(1, 2000)])
 
-started = time.monotonic()
+
+def step(label, keys, expected):
+    started = time.monotonic()
+    screen.press(keys, expected)
+    print(f"{label}: {time.monotonic() - started:.2f} s")
+
+
 screen = Terminal("house")
 for label, keys, expected in [
     ("open", "", f"Blocked by {hit_towns:,} licences"),
@@ -58,7 +64,14 @@ for label, keys, expected in [
     ("go to the last grant", "\x1b[C\x1b[C\x1b[F", "R0 with Giant"),
     ("reload", "r", "Loaded the files again."),
 ]:
-    screen.press(keys, expected)
-    print(f"{label}: {time.monotonic() - started:.2f} s")
-    started = time.monotonic()
+    step(label, keys, expected)
+
+write("contracts.csv", header, reversed(contracts))
+step("reload after sorting the contracts", "r\x1b[H", "C19999 with Client 19999")
+
+# Every contract loses four tunes.
+write("tunes.csv", "tune,derived_from", [f"Tune {n}," for n in range(1000)])
+step("reload after every family is broken up", "r", "C19999 (Client 19999) loses Tune")
+step("go to the last loss", "\x1b[F", "R0 (Giant) loses Tune 3")
+step("accept the losses", "y", "The losses are accepted.")
 screen.quit()

@@ -22,3 +22,16 @@ screen = Terminal("house")
 screen.press("", "Blocked by 2 licences")
 screen.press(DOWN, "Maple Auto was promised sole use")
 screen.quit()
+
+# A slip in the tree is asked about at each start, until it's accepted.
+tunes = Path("house/tunes.csv")
+tunes.write_text(tunes.read_text().replace("Synth,Open Road", "Synth,"))
+screen = Terminal("house")
+screen.press("", "R-102 (Maple Auto) loses Open Road; Open Road Acoustic")
+screen.quit()
+
+screen = Terminal("house")
+screen.press("", "C-13 (Lone Star Motors) loses Open Road Synth")
+screen.press("y", "The losses are accepted.")
+screen.quit()
+assert "the Open Road Synth family" in Path("house/offers/R-102.txt").read_text()
