@@ -117,6 +117,8 @@ pub fn App.reload(edit self) {
 
 // Accepts the losses that are shown, and then looks for any that have come since.
 pub fn App.accept_losses(edit self) {
+  claim before folder.accept(_, seen) { identical(seen, old @loaded.value) }
+
   accepted = folder.accept(@path, @loaded) catch e {
     return match e {
       Changed(_) => @recover("Nothing was accepted", "accepted.json changed after it was loaded.")

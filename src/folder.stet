@@ -48,6 +48,21 @@ pub fn load(folder: Path, earlier: Frozen<Loaded>? = none) -> Loaded fails Probl
   }
 
   claim if succeeds { remove_stale_summaries returned _ }
+
+  // The files only count as accepted if the comparison finds no loss, or there's nothing to
+  // compare.
+  claim before catch_up(_, books, desk) {
+    last last_accepted(of_books, _) returned known
+      and of_books == books
+      and (known is none
+        or known == Accepted(books, desk)
+        or last Accepted.losses(compared, with_desk) returned lost
+          and known == compared
+          and identical(with_desk, desk)
+          and lost.is_empty())
+  }
+
+  claim if succeeds and result.losses.is_empty() { catch_up returned _ }
   claim never uses files except [files.read, io.lock, remove_stale_summaries, catch_up]
 
   {
@@ -79,6 +94,18 @@ fn last_accepted(books: Books, earlier: Frozen<Loaded>?) -> Accepted? {
 
 // Accepts the files as the manager saw them, so whatever they have lost since is still a loss.
 pub fn accept(folder: Path, seen: Loaded) -> Loaded fails Changed | io.Error {
+  claim before read_optional(_) { io.lock returned _ }
+  claim before save_accepted(_, books, promises) {
+    books == seen.books
+      and promises == Accepted(seen.books, seen.desk)
+      and remove_overstated_summaries returned _
+      and last read_optional returned now
+      and now == seen.books.accepted
+  }
+
+  claim if succeeds { save_accepted returned _ }
+  claim never uses files except [files.read, io.lock, remove_overstated_summaries, save_accepted]
+
   _lock = io.lock("{folder}/", lock_wait)
 
   // Another copy of the program may have accepted promises that weren't compared.
@@ -93,6 +120,11 @@ pub fn accept(folder: Path, seen: Loaded) -> Loaded fails Changed | io.Error {
 // Each load checks a summary's terms, so all that one can still promise too much of is the family
 // that it names.
 fn remove_overstated_summaries(folder: Path, seen: Loaded) {
+  claim never uses files except [files.read, io.remove]
+  claim before io.remove(path, _) {
+    any name: Text { identical(path, summary_path(folder, name)) }
+  }
+
   shrunk = Set.of(seen.losses.map(loss => unicode.name_key(loss.id)))
   granted = granted_by_id(seen.desk)
   for (name, promise) in promises_in_summaries(folder) {
@@ -131,6 +163,9 @@ pub fn record(folder: Path, seen: Loaded, at: Size, ruling: Ruling) -> Loaded
     save_register,
     catch_up,
   ]
+
+  // No decision is saved while a loss is waiting for an answer, or before accepted.json is.
+  claim before save_register(_, _) { seen.losses.is_empty() and save_accepted returned _ }
 
   // What's saved has this decision and all the earlier ones, and so does what's shown afterward.
   claim before save_register(_, text) { reads_back_as(catalog, text, decided) }
@@ -230,6 +265,13 @@ fn accepted_path(folder: Path) -> Path { "{folder}/accepted.json" }
 
 // Returns the books as they are afterward.
 fn save_accepted(folder: Path, books: Books, promises: Accepted) -> Books {
+  claim before io.save(path, _, _) { identical(path, accepted_path(folder)) }
+  claim never uses files except [io.sync_parent, io.save]
+  claim if succeeds { result == Books { ..books, accepted: promises.to_text() } }
+  claim if succeeds and result != books {
+    any io.save(_, saved, is_durable) returned _ { result.accepted == saved.utf8() and is_durable }
+  }
+
   text = promises.to_text()
   if books.accepted != text {
     // A run that was killed may have left a register that a power cut could still undo.
@@ -248,7 +290,9 @@ fn catch_up(folder: Path, take books: Books, take desk: Desk) -> Loaded {
   claim result.books == Books { ..old books, accepted: result.books.accepted }
   claim identical(result.desk, old desk)
   claim never uses files except [save_accepted, write_missing_summaries]
-  claim before write_missing_summaries(_, summarized) { identical(summarized, old desk) }
+  claim before write_missing_summaries(_, summarized) {
+    identical(summarized, old desk) and save_accepted returned _
+  }
 
   promises = Accepted(books, desk)
   saved = save_accepted(folder, books, promises) catch e {

@@ -1,10 +1,10 @@
 // Finds what contracts or grants have lost between two versions of the files. Positions in a tree
 // differ from one version to the next, so tunes, places and industries are matched by name.
 import unicode
-import ./period { Period }
+import ./period { Day, Period, end_of_time, has_day }
 import ./register { Grant }
-import ./terms { Catalog, Terms }
-import ./tree { Node, Tree }
+import ./terms { Catalog, Terms, covers }
+import ./tree { Node, Tree, root_of }
 
 // `words` follow the id and the client, as in "loses Paris".
 pub data Loss { id: Text, client: Text, words: Text }
@@ -12,6 +12,16 @@ pub data Loss { id: Text, client: Text, words: Text }
 // Two versions of the catalog. For each earlier tune and place, it has the family and the place
 // that go by that name now.
 pub type Comparison { before: Catalog, now: Catalog, families: List<Node?>, places: List<Node?> }
+  claim @families.size == @before.tunes.size() and @places.size == @before.regions.size()
+  claim every tune in 0..@families.size {
+    if @families[tune] is some(family) {
+      namesake(@before.tunes, tune, @now.tunes) is some(found)
+        and family == root_of(@now.tunes.parents, found)
+    }
+  }
+  claim every place in 0..@places.size {
+    @places[place] == namesake(@before.regions, place, @now.regions)
+  }
 
 pub fn Comparison.new(before: Catalog, now: Catalog) -> Comparison {
   Comparison {
@@ -28,24 +38,74 @@ pub fn Comparison.new(before: Catalog, now: Catalog) -> Comparison {
 
 fn namesake(before: Tree, node: Node, now: Tree) -> Node? { now.find(before.name(node)) }
 
-// The rows that share an id count together, so splitting or joining them loses nothing.
-pub fn Comparison.losses(self, promised: [Grant], held: [Grant]) -> List<Loss> {
-  held_by_id = held.group_by(grant => unicode.name_key(grant.id))
-  var losses = Set<Loss>()
-  for key, earlier in promised.group_by(grant => unicode.name_key(grant.id)) {
-    rows = held_by_id.get(key).map(grants => grants.map(grant => grant.terms)) else []
-    for grant in earlier {
-      for words in @lost_by(grant.terms, rows, has_other_rows: earlier.size > 1) {
-        losses.add(Loss { id: grant.id, client: grant.terms.client.name, words })
+// Whether the earlier row covered this tune in this place on this day.
+spec fn covered(before: Catalog, was: Terms, tune: Node, place: Node, day: Day) -> Bool {
+  tune < before.tunes.size()
+    and place < before.regions.size()
+    and root_of(before.tunes.parents, tune) == root_of(before.tunes.parents, was.tune)
+    and covers(before, was.regions, place)
+    and was.days.first <= day <= was.days.last
+    and day < end_of_time
+}
+
+// Whether a row covers the tune and the place that have those names now, and is as exclusive.
+spec fn Comparison.still_covers(
+  self,
+  was: Terms,
+  row: Terms,
+  tune: Node,
+  place: Node,
+  day: Day,
+) -> Bool {
+  tune < @families.size
+    and place < @places.size
+    and @families[tune] == root_of(@now.tunes.parents, row.tune)
+    and @places[place] is some(found)
+    and covers(@now, row.regions, found)
+    and row.days.first <= day <= row.days.last
+    and (row.is_exclusive or not was.is_exclusive)
+}
+
+// The grants give the same client all that `was` did, in the same industry.
+spec fn Comparison.is_kept(self, was: Terms, grants: [Grant]) -> Bool {
+  every tune: Node, place: Node, day: Day {
+    if covered(@before, was, tune, place, day) {
+      any grant in grants {
+        grant.terms.client.key == was.client.key
+          and namesake(@before.industries, was.industry, @now.industries) == grant.terms.industry
+          and @still_covers(was, grant.terms, tune, place, day)
       }
     }
   }
-
-  losses.keys()
 }
 
+// The rows that share an id count together, so splitting or joining them loses nothing.
+pub fn Comparison.losses(self, promised: [Grant], held: [Grant]) -> List<Loss> {
+  // No loss is missed.
+  claim every grant in promised {
+    if result.is_empty() {
+      @is_kept(grant.terms, held.filter(other => key_of(other) == key_of(grant)))
+    }
+  }
+
+  earlier = promised.group_by(key_of)
+  rows = held.group_by(key_of)
+  losses = promised.flat_map(grant => {
+    key = key_of(grant)
+    lost = @lost_by(grant.terms, rows.get(key) else [], has_other_rows: earlier[key].size > 1)
+    lost.map(words => Loss { id: grant.id, client: grant.terms.client.name, words })
+  })
+
+  Set.of(losses).keys()
+}
+
+fn key_of(grant: Grant) -> Text { unicode.name_key(grant.id) }
+
 // Says what a row had that none of its licence's rows has now.
-fn Comparison.lost_by(self, was: Terms, rows: [Terms], has_other_rows: Bool) -> List<Text> {
+fn Comparison.lost_by(self, was: Terms, grants: [Grant], has_other_rows: Bool) -> List<Text> {
+  claim if result.is_empty() { @is_kept(was, grants) }
+
+  rows = grants.map(grant => grant.terms)
   first = rows.first() else return ["is gone"]
 
   // Another client or industry may only be a rename, so it mustn't hide what else was lost.
@@ -69,69 +129,121 @@ fn Comparison.lost_by(self, was: Terms, rows: [Terms], has_other_rows: Bool) -> 
 }
 
 // Why some of a row's tunes are no longer covered in one of its places.
-type Lack = tunes | place | days(lost: List<Period>, no_longer_sole: List<Period>)
+type Lack = tunes | place | days(List<Period>) | sole_use(List<Period>)
 
 // `family` is where those tunes are now, and is none if they aren't listed.
 data Gap { family: Node?, place: Node, lack: Lack }
 
 fn Comparison.gaps(self, was: Terms, rows: [Terms]) -> List<Gap> {
+  claim every tune: Node, place: Node, day: Day {
+    if result.is_empty() and covered(@before, was, tune, place, day) {
+      any row in rows { @still_covers(was, row, tune, place, day) }
+    }
+  }
+
   places = @places_of(was)
-  Set.of(@tunes_of(was).map(tune => @families[tune])).keys().flat_map(family => {
-    in_family = rows.filter(row => @now.tunes.root(row.tune) == family)
-    places.filter_map(place => @lack(was, in_family, place)
-      .map(lack => Gap { family, place, lack }))
-  })
+  families = Set.of(@tunes_of(was).map(tune => @families[tune])).keys()
+  prove every tune: Node, place: Node, day: Day {
+    if covered(@before, was, tune, place, day) {
+      families.has(@families[tune]) and places.has(place)
+    }
+  }
+
+  families.flat_map(family => @gaps_in(was, rows, family, places))
 }
 
-fn Comparison.tunes_of(self, was: Terms) -> List<Node> {
-  original = @before.tunes.root(was.tune)
-  @before.tunes.nodes_where(tune => @before.tunes.root(tune) == original)
-}
-
-fn Comparison.places_of(self, was: Terms) -> List<Node> {
-  @before.regions.nodes_where(place => was.regions.any(top => @before.regions.includes(top, place)))
-}
-
-fn Comparison.lack(self, was: Terms, rows: [Terms], place: Node) -> Lack? {
-  if rows.is_empty() { return :tunes }
-  covered = rows.filter_map(row => if @reaches(row, place) { row.days } else { none })
-  if covered.is_empty() { return :place }
-
-  lost = was.days.without(covered)
-  sole =
-    rows.filter_map(row => if row.is_exclusive and @reaches(row, place) { row.days } else { none })
-  no_longer_sole = if was.is_exclusive { was.days.without(sole + lost) } else { List<Period>() }
-  if lost.is_empty() and no_longer_sole.is_empty() { none } else { :days(lost, no_longer_sole) }
-}
-
-// Whether a row of the files as they are now covers this earlier place.
-fn Comparison.reaches(self, row: Terms, place: Node) -> Bool {
-  @places[place] is some(found) and row.regions.any(top => @now.regions.includes(top, found))
-}
-
-// Tunes and places are only named beside the days if the loss isn't of all of them.
-fn Comparison.describe(self, was: Terms, gaps: [Gap]) -> List<Text> {
-  var lost = List<Text>()
-  for (family, lack), group in gaps.group_by(gap => (gap.family, gap.lack)) {
-    tunes = @tunes_of(was).filter(tune => @families[tune] == family)
-    tune_names = tunes.map(tune => @before.tunes.name(tune)).join("; ")
-    place_names = @before.region_names(group.map(gap => gap.place))
-    of_tunes = if tunes.size < @tunes_of(was).size { " for {tune_names}" } else { "" }
-    in_places = if group.size < @places_of(was).size { " in {place_names}" } else { "" }
-    match lack {
-      :tunes => lost.push(tune_names)
-      :place => lost.push(place_names + of_tunes)
-      :days(days, no_longer_sole) => {
-        if not days.is_empty() { lost.push("{day_names(days)}{in_places}{of_tunes}") }
-        if not no_longer_sole.is_empty() {
-          when = if no_longer_sole == [was.days] { "" } else { " of {day_names(no_longer_sole)}" }
-          lost.push("sole use{when}{in_places}{of_tunes}")
+fn Comparison.gaps_in(self, was: Terms, rows: [Terms], family: Node?, places: [Node]) -> List<Gap> {
+  claim every tune in 0..@families.size {
+    every place in places {
+      every day: Day {
+        if result.is_empty()
+            and @families[tune] == family
+            and was.days.first <= day <= was.days.last
+            and day < end_of_time {
+          any row in rows { @still_covers(was, row, tune, place, day) }
         }
       }
     }
   }
 
-  lost
+  in_family = rows.filter(row => @now.tunes.root(row.tune) == family)
+  places.flat_map(place => @lacks(was, in_family, place).map(lack => Gap { family, place, lack }))
+}
+
+fn Comparison.tunes_of(self, was: Terms) -> List<Node> {
+  claim every tune in 0..@before.tunes.size() {
+    if root_of(@before.tunes.parents, tune) == root_of(@before.tunes.parents, was.tune) {
+      result.has(tune)
+    }
+  }
+
+  original = @before.tunes.root(was.tune)
+  @before.tunes.nodes_where(tune => @before.tunes.root(tune) == original)
+}
+
+fn Comparison.places_of(self, was: Terms) -> List<Node> {
+  claim every place in 0..@before.regions.size() {
+    if covers(@before, was.regions, place) { result.has(place) }
+  }
+
+  @before.regions.nodes_where(place => was.regions.any(top => @before.regions.includes(top, place)))
+}
+
+fn Comparison.lacks(self, was: Terms, rows: [Terms], place: Node) -> List<Lack> {
+  claim every day: Day {
+    if result.is_empty() and was.days.first <= day <= was.days.last and day < end_of_time {
+      any row in rows {
+        @reaches(row, place)
+          and row.days.first <= day <= row.days.last
+          and (row.is_exclusive or not was.is_exclusive)
+      }
+    }
+  }
+
+  if rows.is_empty() { return [:tunes] }
+  kept = rows.filter_map(row => if @reaches(row, place) { row.days } else { none })
+  if kept.is_empty() { return [:place] }
+
+  var lacks = List<Lack>()
+  lost = was.days.without(kept)
+  if not lost.is_empty() { lacks.push(:days(lost)) }
+  if not was.is_exclusive { return lacks }
+
+  sole = rows.filter_map(row => {
+    if row.is_exclusive and @reaches(row, place) { row.days } else { none }
+  })
+
+  shared = was.days.without(sole + lost)
+  if not shared.is_empty() { lacks.push(:sole_use(shared)) }
+  lacks
+}
+
+// Whether a row of the files as they are now covers this earlier place.
+fn Comparison.reaches(self, row: Terms, place: Node) -> Bool {
+  claim result == (@places[place] is some(found) and covers(@now, row.regions, found))
+
+  @places[place] is some(found) and row.regions.any(top => @now.regions.includes(top, found))
+}
+
+// Tunes and places are only named beside the days if the loss isn't of all of them.
+fn Comparison.describe(self, was: Terms, gaps: [Gap]) -> List<Text> {
+  claim result.is_empty() == gaps.is_empty()
+
+  gaps.group_by(gap => (gap.family, gap.lack)).map(((family, lack), group) => {
+    relatives = @tunes_of(was)
+    tunes = relatives.filter(tune => @families[tune] == family)
+    tune_names = tunes.map(tune => @before.tunes.name(tune)).join("; ")
+    place_names = @before.region_names(group.map(gap => gap.place))
+    of_tunes = if tunes.size < relatives.size { " for {tune_names}" } else { "" }
+    in_places = if group.size < @places_of(was).size { " in {place_names}" } else { "" }
+    match lack {
+      :tunes => tune_names
+      :place => place_names + of_tunes
+      :days(days) => "{day_names(days)}{in_places}{of_tunes}"
+      :sole_use(days) if days == [was.days] => "sole use{in_places}{of_tunes}"
+      :sole_use(days) => "sole use of {day_names(days)}{in_places}{of_tunes}"
+    }
+  })
 }
 
 fn day_names(runs: [Period]) -> Text {
