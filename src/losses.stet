@@ -1,7 +1,7 @@
 // Finds what contracts or grants have lost between two versions of the files. Positions in a tree
 // differ from one version to the next, so tunes, places and industries are matched by name.
 import unicode
-import ./period { Day, Period, end_of_time, has_day }
+import ./period { Day, Period, end_of_time }
 import ./register { Grant }
 import ./terms { Catalog, Terms, covers }
 import ./tree { Node, Tree, root_of }
@@ -105,27 +105,31 @@ fn key_of(grant: Grant) -> Text { unicode.name_key(grant.id) }
 fn Comparison.lost_by(self, was: Terms, grants: [Grant], has_other_rows: Bool) -> List<Text> {
   claim if result.is_empty() { @is_kept(was, grants) }
 
-  rows = grants.map(grant => grant.terms)
-  first = rows.first() else return ["is gone"]
-
   // Another client or industry may only be a rename, so it mustn't hide what else was lost.
   var lost = List<Text>()
-  var kept = rows.filter(row => row.client.key == was.client.key)
-  if kept.is_empty() {
-    lost.push("is now for another client, {first.client.name}")
-    kept = rows
-  }
+  of_client = grants.first_where(grant => grant.terms.client.key == was.client.key)
+  heir = (of_client else grants.first() else return ["is gone"]).terms
+  if of_client is none { lost.push("is now for another client, {heir.client.name}") }
 
-  industry = namesake(@before.industries, was.industry, @now.industries)
-  if kept.any(row => row.industry == industry) {
-    kept.retain(row => row.industry == industry)
-  } else {
-    other = @now.industries.name(kept[0].industry)
+  var industry = namesake(@before.industries, was.industry, @now.industries)
+  if not grants.any(
+    grant => grant.terms.industry == industry and grant.terms.client.key == heir.client.key
+  ) {
+    industry = heir.industry
+    other = @now.industries.name(heir.industry)
     lost.push("is now for {other}, and not for {@before.industries.name(was.industry)}")
   }
 
+  // One id may have thousands of rows, so only those that could matter are copied.
+  families = @families_of(was)
+  rows = grants.filter_map(grant => {
+    row = grant.terms
+    is_related = row.industry == industry and families.has(@now.tunes.root(row.tune))
+    if is_related and row.client.key == heir.client.key { row } else { none }
+  })
+
   which_row = if has_other_rows { ", from its row for {@row_name(was)}" } else { "" }
-  lost + @describe(was, @gaps(was, kept)).map(words => "loses {words}{which_row}")
+  lost + @describe(was, @gaps(was, rows)).map(words => "loses {words}{which_row}")
 }
 
 // Why some of a row's tunes are no longer covered in one of its places.
@@ -142,7 +146,7 @@ fn Comparison.gaps(self, was: Terms, rows: [Terms]) -> List<Gap> {
   }
 
   places = @places_of(was)
-  families = Set.of(@tunes_of(was).map(tune => @families[tune])).keys()
+  families = @families_of(was)
   prove every tune: Node, place: Node, day: Day {
     if covered(@before, was, tune, place, day) {
       families.has(@families[tune]) and places.has(place)
@@ -168,6 +172,11 @@ fn Comparison.gaps_in(self, was: Terms, rows: [Terms], family: Node?, places: [N
 
   in_family = rows.filter(row => @now.tunes.root(row.tune) == family)
   places.flat_map(place => @lacks(was, in_family, place).map(lack => Gap { family, place, lack }))
+}
+
+// Returns the families that the row's tunes are in now.
+fn Comparison.families_of(self, was: Terms) -> List<Node?> {
+  Set.of(@tunes_of(was).map(tune => @families[tune])).keys()
 }
 
 fn Comparison.tunes_of(self, was: Terms) -> List<Node> {

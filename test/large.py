@@ -74,4 +74,12 @@ write("tunes.csv", "tune,derived_from", [f"Tune {n}," for n in range(1000)])
 step("reload after every family is broken up", "r", "C19999 (Client 19999) loses Tune")
 step("go to the last loss", "\x1b[F", "R0 (Giant) loses Tune 3")
 step("accept the losses", "y", "The losses are accepted.")
+
+# One contract may have any number of rows.
+rows = [f"C,Client,Tune {n // 20},Trade {n % 10},{towns[n % 1000]},2000-01-01,2000-12-31,yes" for n in range(20_000)]
+write("contracts.csv", header, rows)
+step("reload after every contract is replaced", "r", "C19999 (Client 19999) is gone")
+step("accept that", "y", "The losses are accepted.")
+write("contracts.csv", header, rows[1:])
+step("reload after one of its 20,000 rows is deleted", "r", "C (Client) loses Town 0")
 screen.quit()
