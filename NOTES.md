@@ -59,8 +59,7 @@
 - The rows that share a contract's id count together, so splitting or joining them loses nothing. A
   contract never stands in for a grant of the same id, or a grant for a contract.
 - A licence covers its tune's whole family and every place inside its regions, so it shrinks if any of
-  those is deleted or renamed. An end that changes from forever to 9999-12-30 frees nothing, and isn't
-  asked about.
+  those is deleted or renamed.
 - While losses are shown, no summary is written. If another copy has saved accepted.json since they
   were loaded, y accepts nothing, and the files are loaded again.
 - y writes a shrunk grant's summary again if it doesn't promise sole use of the family as that's now

@@ -45,7 +45,6 @@ spec fn covered(before: Catalog, was: Terms, tune: Node, place: Node, day: Day) 
     and root_of(before.tunes.parents, tune) == root_of(before.tunes.parents, was.tune)
     and covers(before, was.regions, place)
     and was.days.first <= day <= was.days.last
-    and day < end_of_time
 }
 
 // Whether a row covers the tune and the place that have those names now, and is as exclusive.
@@ -133,7 +132,7 @@ fn Comparison.lost_by(self, was: Terms, grants: [Grant], has_other_rows: Bool) -
 }
 
 // Why some of a row's tunes are no longer covered in one of its places.
-type Lack = tunes | place | days(List<Period>) | sole_use(List<Period>)
+type Lack = tunes | place | days(List<Period>) | sole_use(List<Period>) | open_end
 
 // `family` is where those tunes are now, and is none if they aren't listed.
 data Gap { family: Node?, place: Node, lack: Lack }
@@ -162,8 +161,7 @@ fn Comparison.gaps_in(self, was: Terms, rows: [Terms], family: Node?, places: [N
       every day: Day {
         if result.is_empty()
             and @families[tune] == family
-            and was.days.first <= day <= was.days.last
-            and day < end_of_time {
+            and was.days.first <= day <= was.days.last {
           any row in rows { @still_covers(was, row, tune, place, day) }
         }
       }
@@ -200,7 +198,7 @@ fn Comparison.places_of(self, was: Terms) -> List<Node> {
 
 fn Comparison.lacks(self, was: Terms, rows: [Terms], place: Node) -> List<Lack> {
   claim every day: Day {
-    if result.is_empty() and was.days.first <= day <= was.days.last and day < end_of_time {
+    if result.is_empty() and was.days.first <= day <= was.days.last {
       any row in rows {
         @reaches(row, place)
           and row.days.first <= day <= row.days.last
@@ -216,14 +214,20 @@ fn Comparison.lacks(self, was: Terms, rows: [Terms], place: Node) -> List<Lack> 
   var lacks = List<Lack>()
   lost = was.days.without(kept)
   if not lost.is_empty() { lacks.push(:days(lost)) }
-  if not was.is_exclusive { return lacks }
-
-  sole = rows.filter_map(row => {
-    if row.is_exclusive and @reaches(row, place) { row.days } else { none }
+  kept_in_full = rows.filter_map(row => {
+    if (row.is_exclusive or not was.is_exclusive) and @reaches(row, place) {
+      row.days
+    } else {
+      none
+    }
   })
 
-  shared = was.days.without(sole + lost)
+  shared = was.days.without(kept_in_full + lost)
   if not shared.is_empty() { lacks.push(:sole_use(shared)) }
+
+  // No run of days starts at forever, so an end on the day before leaves none to list.
+  is_still_open = kept_in_full.any(days => days.last == end_of_time)
+  if lacks.is_empty() and was.days.last == end_of_time and not is_still_open { return [:open_end] }
   lacks
 }
 
@@ -251,6 +255,7 @@ fn Comparison.describe(self, was: Terms, gaps: [Gap]) -> List<Text> {
       :days(days) => "{day_names(days)}{in_places}{of_tunes}"
       :sole_use(days) if days == [was.days] => "sole use{in_places}{of_tunes}"
       :sole_use(days) => "sole use of {day_names(days)}{in_places}{of_tunes}"
+      :open_end => "its open end{in_places}{of_tunes}"
     }
   })
 }

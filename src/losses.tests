@@ -35,6 +35,8 @@ test "a row can lose days, sole use, its client or its industry, or be gone" {
     == ["C-12 (Lindenkasse) loses 2028-07-01 to 2028-10-31"]
   expect lost_by_replacing("2025-01-01,forever", "2025-01-02,2030-12-31")
     == ["C-13 (Lone Star Motors) loses 2025-01-01 to 2025-01-01; 2031-01-01 to forever"]
+  expect lost_by_replacing("forever", "9999-12-30")
+    == ["C-13 (Lone Star Motors) loses its open end"]
   expect lost_by_replacing("forever,yes", "forever,no")
     == ["C-13 (Lone Star Motors) loses sole use"]
   expect lost_by_replacing("Ireland; Spain", "Spain") == ["C-14 (Corner Basket) loses Ireland"]
