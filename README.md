@@ -33,7 +33,8 @@ Separate regions with `;`. Write dates as `2027-03-01`, and an open end as `fore
 `yes` or `no`. A mistake, such as a name that isn't listed, is reported with its file and line.
 
 The program keeps `register.csv`, which has a row for each decision, and `offers/ID.txt`. Grants in
-the register count just as contracts do, so there's no need to copy them across.
+the register count just as contracts do, so there's no need to copy them across. If you change a
+held or declined request, it's waiting again, and its old summary is removed.
 
 ## When a promise shrinks
 At each start and reload, the files are compared with those that last loaded and were accepted, which
@@ -75,12 +76,21 @@ These hold for the contracts, requests and trees as they were read from the file
 - The screen never submits a grant, an offer or a trim that would be refused. The blockers, offers and
   rivals that it keeps for a request are never left over from before a decision or a load.
 
+**Promises that shrink**
+- If the comparison of two versions of the contracts, or of the grants, finds no loss, then each id
+  still gives its client every tune, place and day that it did, in the same industry, and for sole use
+  if it was. Choosing the two versions, and reading the earlier one back, is only tested.
+- A load only moves accepted.json on if it finds no loss, or has nothing to compare with. y saves the
+  files as they were shown, and only if accepted.json hasn't changed since.
+- No decision is saved from a load that found a loss.
+
 **The files**
-- A decision is only saved if the files, when read again just before, were as they had been loaded.
-  The request's old summary is removed first, and the new one is written only after the save.
+- A decision is only saved if the files, including accepted.json, were as they had been loaded when
+  they were read again just before. The request's old summary is removed first, and the new one is
+  written only after the save.
 - Loading enforces every grant that's read from register.csv, and grants no other request.
-- The only files that are written or removed are the register and the summaries. A summary is saved
-  under its own request's name.
+- The only files that are written or removed are the register, accepted.json and those in offers/. A
+  summary is saved under its own request's name.
 
 **Summaries**
 - A "Granted" line is only written for a grant that the register holds for that request, and a promise
@@ -102,8 +112,11 @@ earlier ones. It's proved that no save skips this. If it failed, no file would b
 - The order of the offers, that no two are alike, and that each has all the regions that it could.
 - The wording of the summaries, that a missing one is written, and that an old one is still removed
   after its request's id has been respelled in another case.
-- That crashes, power cuts, disk faults and a second copy of the program lose no grant, and leave no
-  summary that the register doesn't back.
+- That a changed request's old summary is removed, and that y writes again one that promises too much.
+- That every licence that has shrunk is in the list, that no other is, and the wording of each loss.
+- That crashes, power cuts, disk faults and a second copy of the program lose no grant, leave none
+  unwatched, and leave no summary that the register doesn't back.
 - That a summary which promises more than register.csv holds stops a load or a decision.
 - Size. With 20,000 contracts, 2,000 requests and 1,000 regions, it opens in about a second, even if
-  one request is blocked by 1,000 licences in different places.
+  one request is blocked by 1,000 licences in different places. Listing a loss for every contract
+  takes about two.
