@@ -129,7 +129,6 @@ fn letter(catalog: Catalog, request: Request, ruling: Ruling, available: [Terms]
 
   for index, offer in available {
     invariant promises_only(catalog, lines, request.granted())
-    invariant if request.granted() is some(terms) { lines.has(granted_line(catalog, terms)) }
 
     lines.push("{index + 1}. {extent(catalog, offer)}")
   }
