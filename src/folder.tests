@@ -424,8 +424,7 @@ test "after any edits to the files, a decision is saved just if no licence has l
     for change in edits { house.apply(change) }
     house.write()
 
-    // A mistake that the files show by themselves, such as an overlap, stops the load.
-    _ = read_books("house").to_desk() catch _ {
+    if has_mistakes() {
       expect load("house") fails Problems { .. }
       continue
     }
@@ -452,6 +451,29 @@ test "after any edits to the files, a decision is saved just if no licence has l
       expect house.granted_family().any(tune => letter.contains("of the {tune} family"))
     }
   }
+}
+
+// Whether the files show a mistake by themselves, such as an overlap, or a summary that names a
+// region which isn't listed.
+fn has_mistakes() -> Bool {
+  desk = read_books("house").to_desk() catch _ { return true }
+  not lost_grants("house", desk).is_empty()
+}
+
+test "a region that only a summary still names can't be renamed" {
+  run_as_written()
+  var house = House([], Deal { region: :france, also: :spain })
+  house.write()
+  _ = grant(load("house"), 0)
+
+  // The next save lists France alone, since Spain is now inside it.
+  house.apply(:move_region(:spain, :france))
+  house.write()
+  _ = record("house", load("house"), 1, today(:held))
+
+  house.apply(:rename_region(:spain))
+  house.write()
+  expect load("house") fails Problems { .. }
 }
 
 fn blank_the_parent() {
