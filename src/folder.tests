@@ -516,6 +516,19 @@ test "wherever y is cut short, the loss is asked about again or no summary promi
   }
 }
 
+test "a summary that a killed run removed doesn't come back once the loss is accepted" {
+  _ = grant(load("house"), maple)
+  blank_the_parent()
+  faults = "crash_after(Fs.remove, 1), error(Disk.open_above, 3, failed(other))"
+  simulate(replay: faults, () => sim.with_crashes(() => {
+    _ = accept("house", load("house")) catch _ { return }
+    _ = load("house") catch _ {}
+  }))
+
+  Disk.restart(each(0..9))
+  expect not shrunk_ids().is_empty() or file_has("offers/R-102.txt", "the Open Road Synth family")
+}
+
 test "a copy that's asking can't accept away a grant that another copy makes" {
   _ = load("house")
   blank_the_parent()
