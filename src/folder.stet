@@ -120,7 +120,8 @@ pub fn accept(folder: Path, seen: Loaded) -> Loaded fails Changed | io.Error {
 // Each load checks a summary's terms, so all that one can still promise too much of is the family
 // that it names.
 fn remove_overstated_summaries(folder: Path, seen: Loaded) {
-  claim never uses files except [files.read, io.remove]
+  claim never uses files except [files.read, io.remove, io.sync]
+  claim if succeeds { io.sync returned _ }
   claim before io.remove(path, _) {
     any name: Text { identical(path, summary_path(folder, name)) }
   }
@@ -134,6 +135,9 @@ fn remove_overstated_summaries(folder: Path, seen: Loaded) {
     sole_use = summary.sole_use_line(seen.desk.register.catalog, terms)
     if not read_summary(folder, name).contains(sole_use) { io.remove(summary_path(folder, name)) }
   }
+
+  // A run that was killed may have removed one that a power cut could still bring back.
+  io.sync("{folder}/offers")
 }
 
 // Saves a decision on the request at `at`, but only if the files are still as the manager saw them.
