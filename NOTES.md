@@ -1,17 +1,17 @@
 # Notes
 
 ## Open questions about the spec
-- **Should R-103 have just one offer after R-102 is granted,** as the ticket's first case says? It has
-  two, as it had before. Canada is free for its last two months, and rule 4 says that has to be offered.
+None.
 
 ## Rules that must always hold
 1. A client who was promised sole use never shares it: an exclusive grant never overlaps another
    client's grant for the same tune family, industry, place and day. A region includes all the
-   regions inside it.
+   regions inside it, other than its exceptions.
 2. I'm shown every promise that a request would break, and a request that breaks none can be granted.
 3. Every offer passes the same checks as a new request, and neither an offer nor a trim gives more
    than was asked for.
-4. If any listed region is free on any day that was asked for, some offer has it.
+4. If any place that was asked for, listed or not, is free on any day that was asked for, some offer
+   has it.
 5. A grant is never lost or changed, whether by a later decision, a crash or a second copy of the
    program.
 6. An offer summary never promises what the register doesn't hold, and never names another client.
@@ -19,6 +19,7 @@
    warned of every waiting or held request that it would block.
 8. No decision is saved while a contract or grant has shrunk and I haven't accepted that loss, even after
    a crash or with a second copy running.
+9. A licence never gives, blocks or promises a place that it excepts, even after a restart.
 
 ## Other rules
 - A licence covers both its first and its last day. 9999-12-31 means forever, so nothing starts then.
@@ -32,8 +33,16 @@
 - No key takes a grant back. Delete its line from register.csv and its summary, and accept the loss.
 - Names are compared without regard to case, or to spaces at either end. Any other difference in a
   client's name makes it another client.
-- A region may have places that aren't listed, so all of its listed regions don't add up to it. An
-  offer that leaves out part of a region names only listed ones.
+- A region may have places that aren't listed, so all of its listed regions don't add up to it.
+  `France (except Brittany; Paris)` is the rest of France, which can be granted and can block.
+- The load stops for an exception that isn't listed, isn't inside its region or is that region, for an
+  empty, unclosed or nested list of exceptions, and for a listed region with "(except" in its name.
+- The same places are always written in the same way: with the fewest names, in the order of the rows
+  of regions.csv. Retyping them in another way changes nothing.
+- Each offer has every place that was asked for and is free for all of its days. An exception that
+  wasn't in the request counts as "fewer regions".
+- In a trim, a region is wholly ticked if all that was asked for of it is. Space then unticks it and all
+  that's inside it, and otherwise ticks all that was asked for of it. What the request excepts has no row.
 - Offers stay within the dates that were asked for. Those that give up the fewest kinds of thing come
   first, and then the longest. Giving up sole use is offered only where it frees more.
 - The question about an offer says which it is, as "offer 10 of 12". A further digit extends that number
@@ -51,6 +60,8 @@
   offers as they were when it was written.
 - A new summary of a non-exclusive grant ends "This grant does not give sole use.", and says nothing of
   other clients. One with the earlier wording stays valid.
+- The summary of a grant with exceptions says "The excepted places are not granted.", and doesn't say
+  that every place inside a region is included.
 - A summary that's missing is written again at the next load or decision. One that's there doesn't
   follow its row of register.csv, so delete it after editing that row.
 - The load stops, and so does a decision, if a summary in offers/ promises anything that its request's
@@ -60,6 +71,9 @@
   contract never stands in for a grant of the same id, or a grant for a contract.
 - A licence covers its tune's whole family and every place inside its regions, so it shrinks if any of
   those is deleted or renamed.
+- A new exception is a loss, and so is a place that's moved into one. Dropping an exception isn't.
+- A newly listed place counts as having been an unlisted part of the region that it's put in. So listing
+  Lyon and excepting it from France in one edit is a loss, and so is renaming an exception.
 - While losses are shown, no summary is written. If another copy has saved accepted.json since they
   were loaded, y accepts nothing, and the files are loaded again.
 - y writes a shrunk grant's summary again if it doesn't promise sole use of the family as that's now
