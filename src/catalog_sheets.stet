@@ -63,7 +63,7 @@ fn grow(entries: [Entry]) -> Tree {
 
   var tree = Tree.new(), pending = children.swap_remove("") else List<Entry>()
   while pending.pop() is some(entry) {
-    _ = tree.add(entry.name, tree.find(entry.parent))
+    _ = tree.add(entry.name, tree.find(entry.parent), entry.line)
     if children.get(unicode.name_key(entry.name)) is some(below) { pending.extend(below) }
   }
 

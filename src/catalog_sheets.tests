@@ -67,3 +67,10 @@ test "any tree is read with each name under its own parent, in whatever order th
     }
   }
 }
+
+test "regions are written in the order of their rows, whatever they're inside" {
+  catalog =
+    with_regions("region,inside\nParis,France\nEurope,\nFrance,Europe\nSpain,Europe\nLyon,France")
+  regions = ["Lyon", "Spain", "Paris"].filter_map(name => catalog.regions.find(name))
+  expect catalog.region_names(catalog.regions.outermost(regions)) == "Paris; Spain; Lyon"
+}

@@ -124,5 +124,5 @@ pub fn Catalog.shared_regions(self, ours: [Node], theirs: [Node]) -> List<Node> 
 }
 
 pub fn Catalog.region_names(self, regions: [Node]) -> Text {
-  regions.map(region => @regions.name(region)).join("; ")
+  regions.sorted_by(region => @regions.line(region)).map(region => @regions.name(region)).join("; ")
 }

@@ -8,17 +8,19 @@ pub type Node = Size
 pub type Tree {
   pub readonly parents: List<Node?> = [],
   names: List<Text> = [],
+  // Where each node is in the manager's list, which may have it before its parent.
+  lines: List<Int> = [],
   by_key: Map<Text, Node> = Map(),
 }
   claim every node in 0..@parents.size {
     if @parents[node] is some(parent) { parent < node }
   }
-  claim @names.size == @parents.size
+  claim @names.size == @parents.size and @lines.size == @parents.size
   claim every _, node in @by_key { node < @parents.size }
 
 pub fn Tree.new() -> Tree { Tree {} }
 
-pub fn Tree.add(edit self, name: Str, parent: Node?) -> Node {
+pub fn Tree.add(edit self, name: Str, parent: Node?, line: Int = 0) -> Node {
   require if parent is some(above) { above < @parents.size }
 
   claim @parents == old @parents + [parent] and result == old @parents.size
@@ -26,6 +28,7 @@ pub fn Tree.add(edit self, name: Str, parent: Node?) -> Node {
   node = @parents.size
   @parents.push(parent)
   @names.push(name)
+  @lines.push(line)
   @by_key[unicode.name_key(name)] = node
   node
 }
@@ -38,6 +41,8 @@ pub fn Tree.find(self, name: Str) -> Node? {
 }
 
 pub fn Tree.name(self, node: Node) -> Str { @names[node] }
+
+pub fn Tree.line(self, node: Node) -> Int { @lines[node] }
 
 pub fn Tree.size(self) -> Size { @parents.size }
 
