@@ -1,5 +1,6 @@
 // A small jingle house for tests, and a plain model of the spec that shares no code with the
 // program.
+import ./areas { Area }
 import ./period { Period }
 import ./register { Grant, Register }
 import ./terms { Catalog, Client, Terms }
@@ -13,6 +14,21 @@ pub table Region | parent: Size? | contains: Str {
   france         | 1             | "france paris"
   spain          | 1             | "spain"
   paris          | 3             | "paris"
+}
+
+pub fn Region.includes(self, place: Region) -> Bool { @contains.words().has(place.name) }
+
+// Leaves out the exceptions that aren't inside the region.
+pub fn area(region: Region, less: [Region] = []) -> Area {
+  exceptions = less.filter(place => place != region and region.includes(place))
+  Area { region: Int(region), exceptions: exceptions.map(place => Int(place)) }
+}
+
+pub fn places_in(regions: [Area]) -> List<Region> {
+  Region.all.filter(place => regions.any(part => {
+    Region.all[part.region].includes(place)
+      and not part.exceptions.any(exception => Region.all[exception].includes(place))
+  }))
 }
 
 pub table Tune | parent: Size? | family: Str {

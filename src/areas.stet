@@ -1,0 +1,121 @@
+// Sets of places, as lists of regions with exceptions.
+//
+// As a place, a node stands for all of its region that isn't in a listed region inside it. So
+// France is the rest of France, and a set that has Brittany and Paris needn't have it.
+import ./tree { Node, Tree, is_within }
+
+// A region, less each exception and all that's inside it. A parent comes before its children, so no
+// exception is the region or is around it.
+pub data Area { region: Node, exceptions: List<Node> = [] }
+  where every exception in exceptions { region < exception }
+
+pub spec fn is_in(atlas: Tree, area: Area, place: Int) -> Bool {
+  is_within(atlas.parents, place, area.region)
+    and every exception in area.exceptions { not is_within(atlas.parents, place, exception) }
+}
+
+pub spec fn covers(atlas: Tree, areas: [Area], place: Int) -> Bool {
+  any area in areas { is_in(atlas, area, place) }
+}
+
+pub spec fn are_listed(atlas: Tree, areas: [Area]) -> Bool {
+  every area in areas {
+    area.region < atlas.size() and every exception in area.exceptions { exception < atlas.size() }
+  }
+}
+
+pub fn Area.has(self, atlas: Tree, place: Node) -> Bool {
+  claim result == is_in(atlas, self, place)
+
+  atlas.includes(@region, place)
+    and not @exceptions.any(exception => atlas.includes(exception, place))
+}
+
+pub fn has(atlas: Tree, areas: [Area], place: Node) -> Bool {
+  claim result == covers(atlas, areas, place)
+
+  areas.any(area => area.has(atlas, place))
+}
+
+// Says of each place whether the areas cover it.
+pub fn mask(atlas: Tree, areas: [Area]) -> List<Bool> {
+  claim result.size == atlas.size()
+  claim every place in 0..atlas.size() { result[place] == covers(atlas, areas, place) }
+
+  var is_covered = List.filled(atlas.size(), false), is_excepted = List.filled(atlas.size(), false)
+  for area in areas {
+    is_covered[area.region] = true
+    for exception in area.exceptions { is_excepted[exception] = true }
+  }
+
+  // A place goes with its parent unless it's named. Another area may cover what one excepts.
+  for place, parent in atlas.parents {
+    if parent is some(above) and is_covered[above] {
+      is_covered[place] = not is_excepted[place] or has(atlas, areas, place)
+    }
+  }
+
+  is_covered
+}
+
+// Returns the one way to describe these places with the fewest names, in the tree's order. It names
+// just the places that differ from their parents, as any description has to.
+pub fn outline(atlas: Tree, is_covered: [Bool]) -> List<Area> {
+  require is_covered.size == atlas.size()
+
+  claim every place: Node {
+    covers(atlas, result, place) == (place < atlas.size() and is_covered[place])
+  }
+
+  var areas = List<Area>(), area_of: List<Size> = List.filled(atlas.size(), 0)
+  for place, parent in atlas.parents {
+    if parent is some(above) and is_covered[above] {
+      area_of[place] = area_of[above]
+      if not is_covered[place] { areas[area_of[above]].exceptions.push(place) }
+    } else if is_covered[place] {
+      area_of[place] = areas.size
+      areas.push(Area { region: place })
+    }
+  }
+
+  areas
+}
+
+// Tidy lists are equal if they cover the same places.
+pub fn tidy(atlas: Tree, areas: [Area]) -> List<Area> {
+  claim every place in 0..atlas.size() {
+    covers(atlas, result, place) == covers(atlas, areas, place)
+  }
+
+  outline(atlas, mask(atlas, areas))
+}
+
+// Whether some place is in both. If one is, so is the inner of their two regions.
+pub fn overlap(atlas: Tree, ours: [Area], theirs: [Area]) -> Bool {
+  claim result == any place: Node { covers(atlas, ours, place) and covers(atlas, theirs, place) }
+
+  ours.any(our => theirs.any(their => our.meets(atlas, their)))
+}
+
+fn Area.meets(self, atlas: Tree, other: Area) -> Bool {
+  @has(atlas, other.region) or other.has(atlas, @region)
+}
+
+// Returns the places that are in both lists. It isn't tidy.
+pub fn common(atlas: Tree, ours: [Area], theirs: [Area]) -> List<Area> {
+  claim every place: Node {
+    covers(atlas, result, place) == (covers(atlas, ours, place) and covers(atlas, theirs, place))
+  }
+
+  ours.flat_map(our => theirs.filter_map(their => our.common_with(atlas, their)))
+}
+
+fn Area.common_with(self, atlas: Tree, other: Area) -> Area? {
+  if not @meets(atlas, other) { return none }
+  region = max(@region, other.region)
+  exceptions = (@exceptions + other.exceptions).filter(exception => {
+    region < exception and atlas.includes(region, exception)
+  })
+
+  Area { region, exceptions }
+}
