@@ -90,6 +90,19 @@ pub fn tidy(atlas: Tree, areas: [Area]) -> List<Area> {
   outline(atlas, mask(atlas, areas))
 }
 
+pub fn includes(atlas: Tree, outer: [Area], inner: [Area]) -> Bool {
+  claim result == every place: Node {
+    if covers(atlas, inner, place) { covers(atlas, outer, place) }
+  }
+
+  is_in_outer = mask(atlas, outer)
+  for place, is_in_inner in mask(atlas, inner) {
+    if is_in_inner and not is_in_outer[place] { return false }
+  }
+
+  true
+}
+
 // Whether some place is in both. If one is, so is the inner of their two regions.
 pub fn overlap(atlas: Tree, ours: [Area], theirs: [Area]) -> Bool {
   claim result == any place: Node { covers(atlas, ours, place) and covers(atlas, theirs, place) }

@@ -37,4 +37,5 @@ test "two lists share just the places that each has" (a: Typed, b: Typed) {
   in_both = places_in(ours).filter(place => places_in(theirs).has(place))
   expect places_in(common(atlas(), ours, theirs)) == in_both
   expect overlap(atlas(), ours, theirs) == not in_both.is_empty()
+  expect includes(atlas(), ours, theirs) == (in_both == places_in(theirs))
 }

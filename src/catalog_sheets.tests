@@ -1,3 +1,5 @@
+import ./areas { Area }
+
 fn with_regions(regions: Str) -> Catalog { parse("tune,derived_from\n", regions, "industry\n") }
 
 fn problems(regions: Str) -> List<Text> {
@@ -72,5 +74,7 @@ test "regions are written in the order of their rows, whatever they're inside" {
   catalog =
     with_regions("region,inside\nParis,France\nEurope,\nFrance,Europe\nSpain,Europe\nLyon,France")
   regions = ["Lyon", "Spain", "Paris"].filter_map(name => catalog.regions.find(name))
-  expect catalog.region_names(catalog.regions.outermost(regions)) == "Paris; Spain; Lyon"
+  expect catalog.region_names(regions.map(region => Area { region })) == "Paris; Spain; Lyon"
+  expect catalog.region_names([Area { region: 0, exceptions: regions }])
+    == "Europe (except Paris; Spain; Lyon)"
 }

@@ -65,13 +65,13 @@ pub fn small_catalog() -> Catalog {
 }
 
 pub fn Deal.terms(self) -> Terms {
-  var regions: List<Size> = [Int(@region)]
-  if @also is some(other) { regions.push(Int(other)) }
+  var regions: List<Area> = [area(@region)]
+  if @also is some(other) { regions.push(area(other)) }
   Terms {
     client: Client(@buyer.name),
     tune: Int(@tune),
     industry: Int(@industry),
-    regions: small_catalog().regions.outermost(regions),
+    regions: areas.tidy(small_catalog().regions, regions),
     days: Period { first: min(@days.0, @days.1), last: max(@days.0, @days.1) },
     is_exclusive: @is_exclusive,
   }
@@ -105,10 +105,8 @@ pub fn register_of(deals: [Deal]) -> Register {
 // Lists every place and day that the terms cover.
 pub fn places_and_days(terms: Terms) -> List<(Region, Int)> {
   var covered = List<(Region, Int)>()
-  for place in Region.all {
-    if terms.regions.any(region => Region.all[region].contains.words().has(place.name)) {
-      for day in terms.days.first..=terms.days.last { covered.push((place, day)) }
-    }
+  for place in places_in(terms.regions) {
+    for day in terms.days.first..=terms.days.last { covered.push((place, day)) }
   }
 
   covered

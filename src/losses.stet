@@ -1,9 +1,10 @@
 // Finds what contracts or grants have lost between two versions of the files. Positions in a tree
 // differ from one version to the next, so tunes, places and industries are matched by name.
 import unicode
+import ./areas { Area, covers }
 import ./period { Day, Period, end_of_time }
 import ./register { Grant }
-import ./terms { Catalog, Terms, covers }
+import ./terms { Catalog, Terms }
 import ./tree { Node, Tree, root_of }
 
 // `words` follow the id and the client, as in "loses Paris".
@@ -43,7 +44,7 @@ spec fn covered(before: Catalog, was: Terms, tune: Node, place: Node, day: Day) 
   tune < before.tunes.size()
     and place < before.regions.size()
     and root_of(before.tunes.parents, tune) == root_of(before.tunes.parents, was.tune)
-    and covers(before, was.regions, place)
+    and covers(before.regions, was.regions, place)
     and was.days.first <= day <= was.days.last
 }
 
@@ -60,7 +61,7 @@ spec fn Comparison.still_covers(
     and place < @places.size
     and @families[tune] == root_of(@now.tunes.parents, row.tune)
     and @places[place] is some(found)
-    and covers(@now, row.regions, found)
+    and covers(@now.regions, row.regions, found)
     and row.days.first <= day <= row.days.last
     and (row.is_exclusive or not was.is_exclusive)
 }
@@ -190,10 +191,10 @@ fn Comparison.tunes_of(self, was: Terms) -> List<Node> {
 
 fn Comparison.places_of(self, was: Terms) -> List<Node> {
   claim every place in 0..@before.regions.size() {
-    if covers(@before, was.regions, place) { result.has(place) }
+    if covers(@before.regions, was.regions, place) { result.has(place) }
   }
 
-  @before.regions.nodes_where(place => was.regions.any(top => @before.regions.includes(top, place)))
+  @before.regions.nodes_where(place => areas.has(@before.regions, was.regions, place))
 }
 
 fn Comparison.lacks(self, was: Terms, rows: [Terms], place: Node) -> List<Lack> {
@@ -233,9 +234,9 @@ fn Comparison.lacks(self, was: Terms, rows: [Terms], place: Node) -> List<Lack> 
 
 // Whether a row of the files as they are now covers this earlier place.
 fn Comparison.reaches(self, row: Terms, place: Node) -> Bool {
-  claim result == (@places[place] is some(found) and covers(@now, row.regions, found))
+  claim result == (@places[place] is some(found) and covers(@now.regions, row.regions, found))
 
-  @places[place] is some(found) and row.regions.any(top => @now.regions.includes(top, found))
+  @places[place] is some(found) and areas.has(@now.regions, row.regions, found)
 }
 
 // Tunes and places are only named beside the days if the loss isn't of all of them.
@@ -246,7 +247,7 @@ fn Comparison.describe(self, was: Terms, gaps: [Gap]) -> List<Text> {
     relatives = @tunes_of(was)
     tunes = relatives.filter(tune => @families[tune] == family)
     tune_names = tunes.map(tune => @before.tunes.name(tune)).join("; ")
-    place_names = @before.region_names(group.map(gap => gap.place))
+    place_names = @before.region_names(group.map(gap => Area { region: gap.place }))
     of_tunes = if tunes.size < relatives.size { " for {tune_names}" } else { "" }
     in_places = if group.size < @places_of(was).size { " in {place_names}" } else { "" }
     match lack {

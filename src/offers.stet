@@ -1,9 +1,10 @@
 // Finds the parts of a blocked request that are still available.
 part proofs/offers
 
+import ./areas { covers }
 import ./openings { Obstacle, is_available, touches }
 import ./register { Grant, Register, differ_only_in_names, in_the_way, is_clear }
-import ./terms { Catalog, Terms, Use, allows, covers, gives_no_more, is_double_booked, is_listed }
+import ./terms { Catalog, Terms, Use, allows, gives_no_more, is_double_booked, is_listed }
 import ./tree { Node, is_within, root_of }
 
 // Returns narrower terms that could be granted, those that give up least first. There are none if
@@ -18,9 +19,9 @@ pub fn find(register: Register, asked: Terms) -> List<Terms> {
   // Each region of any trim that could be granted is in some offer, for all of the trim's days.
   claim every trim: Terms {
     if not is_clear(register, asked) and could_grant(register, asked, trim) {
-      every region in trim.regions {
+      every region in trim.regions.map(area => area.region) {
         any offer in result {
-          covers(register.catalog, offer.regions, region)
+          covers(register.catalog.regions, offer.regions, region)
             and offer.days.includes(trim.days)
             and (offer.is_exclusive or not trim.is_exclusive)
         }
@@ -58,9 +59,9 @@ fn free_parts(register: Register, asked: Terms) -> List<Terms> {
 
   claim every trim: Terms {
     if could_grant(register, asked, trim) and trim.is_exclusive == asked.is_exclusive {
-      every region in trim.regions {
+      every region in trim.regions.map(area => area.region) {
         any part in result {
-          covers(register.catalog, part.regions, region) and part.days.includes(trim.days)
+          covers(register.catalog.regions, part.regions, region) and part.days.includes(trim.days)
         }
       }
     }
@@ -74,7 +75,7 @@ fn free_parts(register: Register, asked: Terms) -> List<Terms> {
 
   prove every trim: Terms {
     if could_grant(register, asked, trim) and trim.is_exclusive == asked.is_exclusive {
-      every region in trim.regions {
+      every region in trim.regions.map(area => area.region) {
         is_available(register.catalog, obstacles, asked, region, trim.days)
       }
     }

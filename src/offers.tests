@@ -1,4 +1,4 @@
-import ./fixtures { Deal, Region, breaks_a_promise, places_and_days, register_of }
+import ./fixtures { Deal, area, breaks_a_promise, places_and_days, register_of }
 import ./period { Period }
 
 // Bo asks for sole use in Europe on days 0 to 9.
@@ -71,7 +71,7 @@ test "the offers are all free, all differ, and have every free region and day" (
   for (place, day) in wanted {
     for is_exclusive in [false, asked.is_exclusive] {
       days = Period { first: day, last: day }
-      if is_free(register, Terms { ..asked, regions: [Int(place)], days, is_exclusive }) {
+      if is_free(register, Terms { ..asked, regions: [area(place)], days, is_exclusive }) {
         expect offers.any(offer => {
           places_and_days(offer).has((place, day)) and (offer.is_exclusive or not is_exclusive)
         })

@@ -1,20 +1,19 @@
 // Works out where and when a request is free. It isn't told whose licences are in the way.
+import ./areas { Area, covers }
 import ./period { Period, one_includes }
-import ./terms { Catalog, Terms, covers, is_listed }
+import ./terms { Catalog, Terms, is_listed }
 import ./tree { Node, is_within }
 
 // Where and when another client's licence stands in a request's way.
-pub data Obstacle { regions: List<Node>, days: Period }
+pub data Obstacle { regions: List<Area>, days: Period }
 
 pub spec fn are_listed(catalog: Catalog, obstacles: [Obstacle]) -> Bool {
-  every obstacle in obstacles {
-    every region in obstacle.regions { region < catalog.regions.size() }
-  }
+  every obstacle in obstacles { areas.are_listed(catalog.regions, obstacle.regions) }
 }
 
-pub spec fn touches(catalog: Catalog, regions: [Node], region: Node) -> Bool {
+pub spec fn touches(catalog: Catalog, regions: [Area], region: Node) -> Bool {
   any place: Node {
-    is_within(catalog.regions.parents, place, region) and covers(catalog, regions, place)
+    is_within(catalog.regions.parents, place, region) and covers(catalog.regions, regions, place)
   }
 }
 
@@ -26,7 +25,7 @@ pub spec fn is_available(
   region: Node,
   days: Period,
 ) -> Bool {
-  covers(catalog, asked.regions, region)
+  covers(catalog.regions, asked.regions, region)
     and asked.days.includes(days)
     and every obstacle in obstacles {
       not (obstacle.days.overlaps(days) and touches(catalog, obstacle.regions, region))
@@ -41,15 +40,15 @@ pub fn free_parts(catalog: Catalog, obstacles: [Obstacle], asked: Terms) -> List
   claim never panics
   claim every part in result {
     part == Terms { ..asked, regions: part.regions, days: part.days }
-      and every region in part.regions {
-        is_available(catalog, obstacles, asked, region, part.days)
+      and every area in part.regions {
+        is_available(catalog, obstacles, asked, area.region, part.days)
       }
   }
 
   claim every region: Node, days: Period {
     if is_available(catalog, obstacles, asked, region, days) {
       any part in result {
-        covers(catalog, part.regions, region) and part.days.includes(days)
+        covers(catalog.regions, part.regions, region) and part.days.includes(days)
       }
     }
   }
@@ -61,10 +60,13 @@ pub fn free_parts(catalog: Catalog, obstacles: [Obstacle], asked: Terms) -> List
   // So no part is left without a region.
   prove every days in free_everywhere {
     one_includes(free_everywhere, days)
-      and is_available(catalog, obstacles, asked, asked.regions[0], days)
+      and is_available(catalog, obstacles, asked, asked.regions[0].region, days)
   }
 
-  runs.map(days => Terms { ..asked, regions: free_regions(catalog, openings, days), days })
+  runs.map(days => {
+    regions = free_regions(catalog, openings, days).map(region => Area { region })
+    Terms { ..asked, regions, days }
+  })
 }
 
 // A region that was asked for or is inside one, with the runs of days when all of it is free.
@@ -76,7 +78,7 @@ fn openings_in(catalog: Catalog, obstacles: [Obstacle], asked: Terms) -> List<Op
   claim never panics
   claim every opening in result { opening.region < catalog.regions.size() }
   claim every region: Node {
-    if covers(catalog, asked.regions, region) {
+    if covers(catalog.regions, asked.regions, region) {
       any opening in result { opening.region == region }
     }
   }
@@ -88,9 +90,9 @@ fn openings_in(catalog: Catalog, obstacles: [Obstacle], asked: Terms) -> List<Op
     }
   }
 
-  regions = asked.regions.flat_map(top => catalog.regions.subtree(top))
+  regions = asked.regions.flat_map(top => catalog.regions.subtree(top.region))
   prove every region: Node {
-    regions.has(region) == covers(catalog, asked.regions, region)
+    regions.has(region) == covers(catalog.regions, asked.regions, region)
   }
 
   regions.map(region => Opening {
@@ -114,7 +116,7 @@ fn taken_days(catalog: Catalog, obstacles: [Obstacle], region: Node) -> List<Per
   }
 
   obstacles.filter_map(obstacle => {
-    is_here = obstacle.regions.any(theirs => catalog.regions.overlap(region, theirs))
+    is_here = areas.overlap(catalog.regions, [Area { region }], obstacle.regions)
     if is_here { obstacle.days } else { none }
   })
 }
@@ -145,7 +147,9 @@ fn free_regions(catalog: Catalog, openings: [Opening], days: Period) -> List<Nod
   }
 
   claim every opening in openings {
-    if one_includes(opening.free, days) { covers(catalog, result, opening.region) }
+    if one_includes(opening.free, days) {
+      tree.is_within_any(catalog.regions.parents, opening.region, result)
+    }
   }
 
   catalog.regions.outermost(openings.filter_map(opening => {

@@ -1,4 +1,4 @@
-import ./fixtures { Deal, breaks_a_promise, register_of, small_catalog }
+import ./fixtures { Deal, area, breaks_a_promise, register_of, small_catalog }
 import ./terms { Client }
 
 // Ann has sole use of the bossa for banking in France, on days 3 to 6.
@@ -16,6 +16,15 @@ test "a promise blocks the regions inside its own and around it" {
   expect is_blocked(Deal { ..rival, region: each(:paris, :france, :europe, :world) })
   expect is_blocked(Deal { ..rival, region: :asia, also: :paris })
   expect not is_blocked(Deal { ..rival, region: :spain, also: :asia })
+}
+
+test "an excepted place blocks nobody, and the rest of its region does" {
+  var register = Register.new(small_catalog())
+  rest_of_france = Terms { ..promise.terms(), regions: [area(:france, [:paris])] }
+  register.add(Grant { id: "C0", terms: rest_of_france })
+  expect register.blockers(Deal { ..rival, region: :paris }.terms()).is_empty()
+  expect register.blockers(Terms { ..rival.terms(), regions: [area(:world, [:france])] }).is_empty()
+  expect register.blockers(Terms { ..rival.terms(), regions: [area(:world, [:paris])] }).size == 1
 }
 
 test "a promise holds on its first and last days, and no others" {

@@ -1,7 +1,8 @@
 // What a licence covers, and when two licences can't both be given.
 import unicode
+import ./areas { Area, are_listed, covers, is_in }
 import ./period { Day, Period }
-import ./tree { Node, Tree, is_within, root_of }
+import ./tree { Node, Tree, root_of }
 
 // The names that terms can use. No industry is under another.
 pub data Catalog { tunes: Tree, regions: Tree, industries: Tree }
@@ -17,7 +18,8 @@ pub data Terms {
   client: Client,
   tune: Node,
   industry: Node,
-  regions: List<Node>,
+  // These are kept tidy, so that terms for the same places are equal.
+  regions: List<Area>,
   days: Period,
   is_exclusive: Bool,
 } where not regions.is_empty()
@@ -37,7 +39,7 @@ pub fn Terms.respelled(self, client: Client) -> Terms {
 pub spec fn is_listed(catalog: Catalog, terms: Terms) -> Bool {
   terms.tune < catalog.tunes.size()
     and terms.industry < catalog.industries.size()
-    and every region in terms.regions { region < catalog.regions.size() }
+    and are_listed(catalog.regions, terms.regions)
 }
 
 // One use that a licence may allow. A family is known by its original tune.
@@ -47,11 +49,7 @@ pub spec fn allows(catalog: Catalog, terms: Terms, use: Use) -> Bool {
   use.family == root_of(catalog.tunes.parents, terms.tune)
     and use.industry == terms.industry
     and terms.days.first <= use.day <= terms.days.last
-    and covers(catalog, terms.regions, use.place)
-}
-
-pub spec fn covers(catalog: Catalog, regions: [Node], place: Int) -> Bool {
-  any region in regions { is_within(catalog.regions.parents, place, region) }
+    and covers(catalog.regions, terms.regions, use.place)
 }
 
 // One client was promised sole use of something that the other is allowed too.
@@ -68,8 +66,8 @@ pub fn Catalog.clash(self, a: Terms, b: Terms) -> Bool {
   spec family = root_of(@tunes.parents, a.tune)
   spec day = max(a.days.first, b.days.first)
   prove every place: Node {
-    if covers(self, a.regions, place)
-        and covers(self, b.regions, place)
+    if covers(@regions, a.regions, place)
+        and covers(@regions, b.regions, place)
         and a.industry == b.industry
         and a.days.overlaps(b.days)
         and family == root_of(@tunes.parents, b.tune) {
@@ -83,7 +81,7 @@ pub fn Catalog.clash(self, a: Terms, b: Terms) -> Bool {
     and (a.is_exclusive or b.is_exclusive)
     and @tunes.root(a.tune) == @tunes.root(b.tune)
     and a.client.key != b.client.key
-    and a.regions.any(ours => b.regions.any(theirs => @regions.overlap(ours, theirs)))
+    and areas.overlap(@regions, a.regions, b.regions)
 }
 
 // Whether `part` is `whole`, or what's left after giving up days, places or sole use.
@@ -91,20 +89,21 @@ pub fn Catalog.is_part_of(self, part: Terms, whole: Terms) -> Bool {
   claim result == gives_no_more(self, part, whole)
   claim if result and is_listed(self, whole) { is_listed(self, part) }
 
-  // If it gives no more, then each of its regions is allowed on its first and last days.
+  // If it gives no more, then each of its places is allowed on its first and last days.
   spec family = root_of(@tunes.parents, part.tune)
-  prove every place in part.regions {
-    allows(self, part, Use { family, industry: part.industry, place, day: part.days.first })
-      and allows(self, part, Use { family, industry: part.industry, place, day: part.days.last })
+  prove every place: Node {
+    if covers(@regions, part.regions, place) {
+      allows(self, part, Use { family, industry: part.industry, place, day: part.days.first })
+        and allows(self, part, Use { family, industry: part.industry, place, day: part.days.last })
+    }
   }
 
-  proof tree.within_is_transitive(@regions.parents)
   part.client == whole.client
     and part.tune == whole.tune
     and part.industry == whole.industry
     and (whole.is_exclusive or not part.is_exclusive)
     and whole.days.includes(part.days)
-    and part.regions.all(inner => whole.regions.any(outer => @regions.includes(outer, inner)))
+    and areas.includes(@regions, whole.regions, part.regions)
 }
 
 pub spec fn gives_no_more(catalog: Catalog, part: Terms, whole: Terms) -> Bool {
@@ -116,13 +115,18 @@ pub spec fn gives_no_more(catalog: Catalog, part: Terms, whole: Terms) -> Bool {
     }
 }
 
-// Returns the regions that are in both lists, or inside one of each.
-pub fn Catalog.shared_regions(self, ours: [Node], theirs: [Node]) -> List<Node> {
-  inside_theirs = ours.filter(inner => theirs.any(outer => @regions.includes(outer, inner)))
-  inside_ours = theirs.filter(inner => ours.any(outer => @regions.includes(outer, inner)))
-  @regions.outermost(inside_theirs + inside_ours)
+// Returns the places that are in both lists.
+pub fn Catalog.shared_regions(self, ours: [Area], theirs: [Area]) -> List<Area> {
+  areas.tidy(@regions, areas.common(@regions, ours, theirs))
 }
 
-pub fn Catalog.region_names(self, regions: [Node]) -> Text {
-  regions.sorted_by(region => @regions.line(region)).map(region => @regions.name(region)).join("; ")
+pub fn Catalog.region_names(self, regions: [Area]) -> Text {
+  in_order = regions.sorted_by(area => @regions.line(area.region))
+  in_order.map(area => area_name(@regions, area)).join("; ")
+}
+
+fn area_name(atlas: Tree, area: Area) -> Text {
+  if area.exceptions.is_empty() { return atlas.name(area.region) }
+  exceptions = area.exceptions.sorted_by(place => atlas.line(place)).map(place => atlas.name(place))
+  "{atlas.name(area.region)} (except {exceptions.join("; ")})"
 }

@@ -2,6 +2,7 @@
 import csv
 import json { Json }
 import unicode
+import ./areas { Area }
 import ./desk { Desk }
 import ./period { Period }
 import ./register { Blocked, Grant, Register }
@@ -94,8 +95,10 @@ pub fn TermsRow.terms(self, catalog: Catalog) -> Terms {
   client = Client(sheet.name_in("client", @client))
   tune = look_up(catalog.tunes, "tune", @tune)
   industry = look_up(catalog.industries, "industry", @industry)
-  var regions = List<Node>()
-  for name in @regions.split(';') { regions.push(look_up(catalog.regions, "region", name)) }
+  var regions = List<Area>()
+  for name in @regions.split(';') {
+    regions.push(Area { region: look_up(catalog.regions, "region", name) })
+  }
 
   days = Period.parse(@start, @end) catch e { fail Mistake { message: e.message } }
   is_exclusive = match @exclusive.lower_ascii() {
@@ -104,7 +107,14 @@ pub fn TermsRow.terms(self, catalog: Catalog) -> Terms {
     else => fail Mistake { message: "exclusive has to be yes or no" }
   }
 
-  Terms { client, tune, industry, regions: catalog.regions.outermost(regions), days, is_exclusive }
+  Terms {
+    client,
+    tune,
+    industry,
+    regions: areas.tidy(catalog.regions, regions),
+    days,
+    is_exclusive,
+  }
 }
 
 // A name that isn't listed is refused, since a misspelled one would slip past every promise.

@@ -1,4 +1,5 @@
 // A request that the manager is narrowing by hand.
+import ./areas { Area }
 import ./period { Period, day_text }
 import ./terms { Catalog, Terms, gives_no_more }
 import ./tree { Node, Tree, is_within_any }
@@ -23,23 +24,25 @@ pub data Unfinished { message: Text }
 // It's a draft of this request, and every region that's ticked or can be ticked was asked for.
 pub spec fn is_draft_of(atlas: Tree, asked: Terms, draft: Draft) -> Bool {
   draft.asked == asked
-    and (every region in draft.regions { is_within_any(atlas.parents, region, asked.regions) })
+    and (every region in draft.regions { is_within_any(atlas.parents, region, tops_of(asked)) })
     and (every choice in draft.choices {
-      is_within_any(atlas.parents, choice.region, asked.regions)
+      is_within_any(atlas.parents, choice.region, tops_of(asked))
     })
 }
+
+fn tops_of(terms: Terms) -> List<Node> { terms.regions.map(area => area.region) }
 
 pub fn Draft.new(atlas: Tree, asked: Terms) -> Draft {
   claim is_draft_of(atlas, asked, result)
 
-  choices = asked.regions.flat_map(top => atlas.subtree(top).map(region => {
+  choices = tops_of(asked).flat_map(top => atlas.subtree(top).map(region => {
     Choice { region, depth: atlas.ancestors(region).count(above => atlas.includes(top, above)) }
   }))
 
   Draft {
     asked,
     choices,
-    regions: asked.regions,
+    regions: tops_of(asked),
     start: day_text(asked.days.first),
     end: day_text(asked.days.last),
     is_exclusive: asked.is_exclusive,
@@ -60,7 +63,7 @@ pub fn Draft.tick(self, atlas: Tree, region: Node) -> Tick {
 // Ticking all the regions inside another doesn't tick that one, which may have unlisted places.
 pub fn Draft.toggle(edit self, atlas: Tree, region: Node) {
   claim if is_draft_of(atlas, @asked, old self)
-      and is_within_any(atlas.parents, region, @asked.regions) {
+      and is_within_any(atlas.parents, region, tops_of(@asked)) {
     is_draft_of(atlas, @asked, self)
   }
 
@@ -97,8 +100,8 @@ pub fn Draft.terms(self) -> Terms {
   prove every catalog: Catalog {
     every place: Int, region: Node {
       if tree.is_within(catalog.regions.parents, place, region)
-          and is_within_any(catalog.regions.parents, region, @asked.regions) {
-        is_within_any(catalog.regions.parents, place, @asked.regions)
+          and is_within_any(catalog.regions.parents, region, tops_of(@asked)) {
+        is_within_any(catalog.regions.parents, place, tops_of(@asked))
       }
     }
   } by {
@@ -111,5 +114,10 @@ pub fn Draft.terms(self) -> Terms {
     fail Unfinished { message: "sole use wasn't asked for" }
   }
 
-  Terms { ..@asked, regions: @regions, days, is_exclusive: @is_exclusive }
+  Terms {
+    ..@asked,
+    regions: @regions.map(region => Area { region }),
+    days,
+    is_exclusive: @is_exclusive,
+  }
 }

@@ -7,7 +7,8 @@ fn toggled(deal: Deal, regions: [Region]) -> Draft {
 }
 
 fn ticked(regions: [Region]) -> Text {
-  small_catalog().region_names(toggled(Deal { region: :world }, regions).regions)
+  small_catalog()
+    .region_names(toggled(Deal { region: :world }, regions).regions.map(region => Area { region }))
 }
 
 test "a new draft is the whole request" (deal: Deal) {

@@ -9,7 +9,7 @@ proof fn free_parts_can_be_granted(
 ) {
   require are_obstacles_to(register, asked, obstacles)
   require part == Terms { ..asked, regions: part.regions, days: part.days }
-  require every region in part.regions {
+  require every region in part.regions.map(area => area.region) {
     is_available(register.catalog, obstacles, asked, region, part.days)
   }
 
@@ -27,13 +27,13 @@ proof fn grantable_trims_are_free(
   require are_obstacles_to(register, asked, obstacles)
   require could_grant(register, asked, trim) and trim.is_exclusive == asked.is_exclusive
 
-  claim every region in trim.regions {
+  claim every region in trim.regions.map(area => area.region) {
     is_available(register.catalog, obstacles, asked, region, trim.days)
   }
 
   spec catalog = register.catalog
   spec family = root_of(catalog.tunes.parents, trim.tune)
-  prove every place in trim.regions {
+  prove every place in trim.regions.map(area => area.region) {
     allows(catalog, trim, Use { family, industry: trim.industry, place, day: trim.days.first })
       and allows(catalog, trim, Use { family, industry: trim.industry, place, day: trim.days.last })
   }
@@ -42,8 +42,8 @@ proof fn grantable_trims_are_free(
     every place: Node {
       if is_double_booked(catalog, asked, grant.terms)
           and grant.terms.days.overlaps(trim.days)
-          and covers(catalog, trim.regions, place)
-          and covers(catalog, grant.terms.regions, place) {
+          and covers(catalog.regions, trim.regions, place)
+          and covers(catalog.regions, grant.terms.regions, place) {
         allows(catalog, trim, Use {
           family,
           industry: trim.industry,
