@@ -64,7 +64,7 @@ pub fn Accepted.losses(self, desk: Desk) -> List<Loss> {
 // Returns the catalog, the contracts and the grants. They were checked against each other when they
 // were accepted, so that isn't done again.
 fn Accepted.read(self, in_register: [Grant]) -> (Catalog, List<Grant>, List<Grant>) {
-  catalog = catalog_sheets.parse(@tunes, @regions, @industries)
+  catalog = catalog_sheets.parse(@tunes, @regions, @industries, were_accepted: true)
   var contracts = List<Grant>(), grants = @grants.map(row => row.grant(catalog))
   sheet.each_row<TermsRow>(
     "contracts.csv",

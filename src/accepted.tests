@@ -51,3 +51,14 @@ test "a record that's cut short or makes no sense is refused" {
     granted_books(),
   ) fails Problems { .. }
 }
+
+test "a record from when a name could have (except in it isn't taken for a damaged one" {
+  now = accepted(sample_books())
+  before = Accepted {
+    ..now,
+    regions: now.regions.replace("Germany", "Germany (except Berlin)"),
+    contracts: now.contracts.replace("Germany", "Germany (except Berlin)"),
+  }
+
+  expect lost_since(before, sample_books()).has("C-12 loses Germany (except Berlin)")
+}

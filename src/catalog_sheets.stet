@@ -1,6 +1,7 @@
 // Reads the tunes, regions and industries that contracts and requests can name.
 import csv
 import unicode
+import ./region_cells
 import ./sheet { Mistake, Problems }
 import ./terms { Catalog }
 import ./tree { Node, Tree }
@@ -12,7 +13,8 @@ data IndustryRow is csv.Csv { industry: Text }
 // `parent` is empty for a root.
 data Entry { line: Int, name: Text, parent: Text }
 
-pub fn parse(tunes: Str, regions: Str, industries: Str) -> Catalog {
+// Lists that were accepted before there were exceptions may have any name, and are still compared.
+pub fn parse(tunes: Str, regions: Str, industries: Str, were_accepted: Bool = false) -> Catalog {
   Catalog {
     tunes: parse_tree<TuneRow>("tunes.csv", tunes, row => {
       (sheet.name_in("tune", row.tune), row.derived_from)
@@ -20,6 +22,10 @@ pub fn parse(tunes: Str, regions: Str, industries: Str) -> Catalog {
     regions: parse_tree<RegionRow>("regions.csv", regions, row => {
       if row.region.has(';') {
         fail Mistake { message: "a region's name can't have a semicolon" }
+      }
+
+      if not were_accepted and region_cells.cut_at_opening(row.region) is not none {
+        fail Mistake { message: "a region's name can't have \"(except\"" }
       }
 
       (sheet.name_in("region", row.region), row.inside)

@@ -78,3 +78,9 @@ test "regions are written in the order of their rows, whatever they're inside" {
   expect catalog.region_names([Area { region: 0, exceptions: regions }])
     == "Europe (except Paris; Spain; Lyon)"
 }
+
+test "a region's name can't look like a list of exceptions" {
+  name = each("Europe (except UK)", "Europe ( EXCEPT UK", "A (B) (exceptional)")
+  expect problems("region,inside\n{name},")
+    == [`regions.csv, line 2: a region's name can't have "(except"`]
+}

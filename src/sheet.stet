@@ -1,6 +1,7 @@
 // Reads the rows of a CSV file that a person keeps, and reports every mistake with its line.
 import csv
 import unicode
+import ./tree { Node, Tree }
 
 // What's wrong with one row.
 pub data Mistake { message: Text }
@@ -58,4 +59,10 @@ pub fn name_in(column: Str, cell: Str) -> Text {
   }
 
   name
+}
+
+// A name that isn't listed is refused, since a misspelled one would slip past every promise.
+pub fn look_up(listed: Tree, kind: Str, cell: Str) -> Node {
+  name = name_in(kind, cell)
+  listed.find(name) else fail Mistake { message: "the {kind} {name} isn't listed" }
 }

@@ -2,13 +2,12 @@
 import csv
 import json { Json }
 import unicode
-import ./areas { Area }
 import ./desk { Desk }
 import ./period { Period }
+import ./region_cells
 import ./register { Blocked, Grant, Register }
 import ./sheet { Mistake }
 import ./terms { Catalog, Client, Terms, is_listed }
-import ./tree { Node, Tree }
 
 pub data TermsRow is csv.Csv {
   id: Text,
@@ -93,13 +92,9 @@ pub fn TermsRow.terms(self, catalog: Catalog) -> Terms {
   claim if succeeds { is_listed(catalog, result) }
 
   client = Client(sheet.name_in("client", @client))
-  tune = look_up(catalog.tunes, "tune", @tune)
-  industry = look_up(catalog.industries, "industry", @industry)
-  var regions = List<Area>()
-  for name in @regions.split(';') {
-    regions.push(Area { region: look_up(catalog.regions, "region", name) })
-  }
-
+  tune = sheet.look_up(catalog.tunes, "tune", @tune)
+  industry = sheet.look_up(catalog.industries, "industry", @industry)
+  regions = region_cells.parse(catalog.regions, @regions)
   days = Period.parse(@start, @end) catch e { fail Mistake { message: e.message } }
   is_exclusive = match @exclusive.lower_ascii() {
     "yes" => true
@@ -107,18 +102,5 @@ pub fn TermsRow.terms(self, catalog: Catalog) -> Terms {
     else => fail Mistake { message: "exclusive has to be yes or no" }
   }
 
-  Terms {
-    client,
-    tune,
-    industry,
-    regions: areas.tidy(catalog.regions, regions),
-    days,
-    is_exclusive,
-  }
-}
-
-// A name that isn't listed is refused, since a misspelled one would slip past every promise.
-fn look_up(listed: Tree, kind: Str, cell: Str) -> Node {
-  name = sheet.name_in(kind, cell)
-  listed.find(name) else fail Mistake { message: "the {kind} {name} isn't listed" }
+  Terms { client, tune, industry, regions, days, is_exclusive }
 }
