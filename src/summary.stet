@@ -152,7 +152,12 @@ fn grant_notes(catalog: Catalog, asked: Terms, terms: Terms) -> List<Text> {
     notes.push("This is less than was asked for: {offers.concession_labels(terms, asked)}.")
   }
 
-  notes.push("The first and last days are included, as is every place inside a region.")
+  if terms.regions.all(area => area.exceptions.is_empty()) {
+    notes.push("The first and last days are included, as is every place inside a region.")
+  } else {
+    notes += ["The first and last days are included.", "The excepted places are not granted."]
+  }
+
   notes.push(
     if terms.is_exclusive {
       sole_use_line(catalog, terms)

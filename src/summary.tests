@@ -1,6 +1,7 @@
 import time { Date }
 import ./books { Books }
 import ./fixtures { Deal, breaks_a_promise, register_of }
+import ./region_cells
 import ./sample { sample_desk }
 import ./terms { Client }
 
@@ -28,6 +29,18 @@ test "a trim's summary says what was asked for and what was granted" {
     No other client may use a tune of the Morning Bell family in this industry, there and then.
 
     """
+}
+
+test "a summary says that every place is included just if nothing is excepted" {
+  desk = sample_desk()
+  (cell, has_exceptions) =
+    each(("Ireland; Spain", false), ("Europe (except France; Germany)", true))
+  regions = region_cells.parse(desk.register.catalog.regions, cell)
+  summary = summary_of(0, :granted(Terms { ..desk.requests[0].asked, regions }))
+  expect promise_in(summary)?.regions == cell
+  expect summary.contains("The first and last days are included")
+  expect summary.contains("every place") == not has_exceptions
+  expect summary.contains("\nThe excepted places are not granted.\n") == has_exceptions
 }
 
 test "a shared grant promises no sole use" {
