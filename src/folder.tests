@@ -401,7 +401,7 @@ test "a load leaves an unchanged hold's summary alone, and a note that isn't a s
   _ = grant(record("house", load("house"), volta, today(:held)), maple)
   io.save("house/offers/R-101.txt", "Ring Sam")
   before = summaries()
-  expect file_has("offers/R-103.txt", "1. Canada; Mexico")
+  expect file_has("offers/R-103.txt", "1. North America (except Texas)")
 
   Fs.write_file("house/requests.csv", sample_file("requests.csv").replace("Volta", "VOLTA"))
   _ = load("house")
@@ -576,4 +576,47 @@ test "a folder from before accepted.json opens, and its grants are watched from 
   expect shrunk_ids().is_empty()
   blank_the_parent()
   expect shrunk_ids() == ["C-13", "R-102"]
+}
+
+test "a grant from before there were exceptions asks nothing, and stays as it is" {
+  run_as_written()
+  listed = "Canada; Mexico; California; Ohio"
+  row = `"R-103","granted","2027-01-07","Volta Cars","Open Road","Cars","Canada; Mexico; California; Ohio","2027-06-01","2028-05-31","no","North America","2027-06-01","2028-05-31","no"`
+  header = "id,decision,decided_on,client,tune,industry,regions,start,end,exclusive,"
+    + "asked_regions,asked_start,asked_end,asked_exclusive"
+  letter = """
+    Offer summary for Volta Cars
+    Request R-103, 2027-01-07
+
+    Tune       Open Road
+    Industry   Cars
+    Asked for  North America, 2027-06-01 to 2028-05-31, not exclusive
+    Granted    {listed}, 2027-06-01 to 2028-05-31, not exclusive
+
+    This is less than was asked for: fewer regions.
+    The first and last days are included, as is every place inside a region.
+    This grant does not give sole use.
+
+    """
+  watched = TermsRow {
+    id: "R-103",
+    client: "Volta Cars",
+    tune: "Open Road",
+    industry: "Cars",
+    regions: listed,
+    start: "2027-06-01",
+    end: "2028-05-31",
+    exclusive: "no",
+  }
+
+  io.save("house/accepted.json", Accepted { ..load("house").promises, grants: [watched] }.to_text())
+  io.save("house/register.csv", "\u{feff}{header}\r\n{row}\r\n")
+  io.make_folders("house/offers")
+  io.save("house/offers/R-103.txt", letter)
+
+  files = copy Fs.files
+  seen = load("house")
+  expect seen.losses.is_empty() and Fs.files == files
+  _ = record("house", seen, maple, today(:held))
+  expect file_has("register.csv", row) and file("offers/R-103.txt") == letter
 }

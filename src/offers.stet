@@ -1,11 +1,11 @@
 // Finds the parts of a blocked request that are still available.
 part proofs/offers
 
-import ./areas { covers }
-import ./openings { Obstacle, is_available, touches }
+import ./areas { Area, covers }
+import ./openings { Obstacle, is_all_available, is_available }
 import ./register { Grant, Register, differ_only_in_names, in_the_way, is_clear }
 import ./terms { Catalog, Terms, Use, allows, gives_no_more, is_double_booked, is_listed }
-import ./tree { Node, is_within, root_of }
+import ./tree { Node, Tree, is_within, root_of }
 
 // Returns narrower terms that could be granted, those that give up least first. There are none if
 // nothing blocks the request.
@@ -16,16 +16,11 @@ pub fn find(register: Register, asked: Terms) -> List<Terms> {
   claim every offer in result { could_grant(register, asked, offer) }
   claim if is_clear(register, asked) { result.is_empty() }
 
-  // Each region of any trim that could be granted is in some offer, for all of the trim's days.
+  // Each place of any trim that could be granted is in some offer, for all of the trim's days. If
+  // the trim has all of a region, then so does one such offer.
   claim every trim: Terms {
     if not is_clear(register, asked) and could_grant(register, asked, trim) {
-      every region in trim.regions.map(area => area.region) {
-        any offer in result {
-          covers(register.catalog.regions, offer.regions, region)
-            and offer.days.includes(trim.days)
-            and (offer.is_exclusive or not trim.is_exclusive)
-        }
-      }
+      has_each_place(register.catalog.regions, result, trim)
     }
   }
 
@@ -48,6 +43,25 @@ pub spec fn could_grant(register: Register, asked: Terms, trim: Terms) -> Bool {
   is_clear(register, trim) and gives_no_more(register.catalog, trim, asked)
 }
 
+spec fn has_each_place(atlas: Tree, offers: [Terms], trim: Terms) -> Bool {
+  every place: Node {
+    if covers(atlas, trim.regions, place) {
+      any offer in offers {
+        covers(atlas, offer.regions, place)
+          and (has_all_of(atlas, offer, place) or not has_all_of(atlas, trim, place))
+          and offer.days.includes(trim.days)
+          and (offer.is_exclusive or not trim.is_exclusive)
+      }
+    }
+  }
+}
+
+spec fn has_all_of(atlas: Tree, terms: Terms, region: Node) -> Bool {
+  every place: Node {
+    if is_within(atlas.parents, place, region) { covers(atlas, terms.regions, place) }
+  }
+}
+
 fn free_parts(register: Register, asked: Terms) -> List<Terms> {
   proved require is_listed(register.catalog, asked)
 
@@ -59,11 +73,7 @@ fn free_parts(register: Register, asked: Terms) -> List<Terms> {
 
   claim every trim: Terms {
     if could_grant(register, asked, trim) and trim.is_exclusive == asked.is_exclusive {
-      every region in trim.regions.map(area => area.region) {
-        any part in result {
-          covers(register.catalog.regions, part.regions, region) and part.days.includes(trim.days)
-        }
-      }
+      has_each_place(register.catalog.regions, result, trim)
     }
   }
 
@@ -75,9 +85,7 @@ fn free_parts(register: Register, asked: Terms) -> List<Terms> {
 
   prove every trim: Terms {
     if could_grant(register, asked, trim) and trim.is_exclusive == asked.is_exclusive {
-      every region in trim.regions.map(area => area.region) {
-        is_available(register.catalog, obstacles, asked, region, trim.days)
-      }
+      is_all_free(register.catalog.regions, obstacles, asked, trim)
     }
   } by {
     grantable_trims_are_free(register, obstacles, asked, trim)

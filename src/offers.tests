@@ -1,4 +1,4 @@
-import ./fixtures { Deal, area, breaks_a_promise, places_and_days, register_of }
+import ./fixtures { Deal, Region, area, breaks_a_promise, places_and_days, places_in, register_of }
 import ./period { Period }
 
 // Bo asks for sole use in Europe on days 0 to 9.
@@ -18,25 +18,32 @@ test "a free request needs no offers, and a taken one has none" {
 
 test "a promise that runs out gives a later start, or the other regions at once" {
   expect offered([Deal { region: :france, days: (0, 3) }])
-    == ["fewer regions: spain 0-9", "later start: europe 4-9"]
+    == ["fewer regions: europe (except france) 0-9", "later start: europe 4-9"]
 }
 
 test "a promise in the middle leaves both sides, the longer first" {
   expect offered([Deal { days: (2, 5) }]) == ["later start: europe 6-9", "earlier end: europe 0-1"]
 }
 
-test "a promise in one city rules out every region around it" {
+test "a promise in one city is an exception to the regions around it" {
   expect offered([Deal { region: :paris }], Deal { ..request, region: :world })
-    == ["fewer regions: asia; spain 0-9"]
+    == ["fewer regions: world (except paris) 0-9"]
 }
 
 test "another client's shared use leaves shared use" {
   expect offered([Deal { is_exclusive: false }]) == ["not exclusive: europe 0-9"]
 }
 
+test "the rest of a region is offered when all its listed places are taken" {
+  expect offered([Deal { region: :france }, Deal { region: :spain, days: (0, 4) }]) == [
+    "fewer regions: europe (except france; spain) 0-9",
+    "later start, fewer regions: europe (except france) 5-9",
+  ]
+}
+
 test "dates and regions are both narrowed when neither is enough" {
-  expect offered([Deal { region: :france }, Deal { region: :spain, days: (0, 4) }])
-    == ["later start, fewer regions: spain 5-9"]
+  expect offered([Deal { region: :france }, Deal { days: (0, 4) }])
+    == ["later start, fewer regions: europe (except france) 5-9"]
 }
 
 test "two regions are offered together for the days when both are free" {
@@ -45,11 +52,14 @@ test "two regions are offered together for the days when both are free" {
     .has("later start, earlier end: asia; spain 2-7")
 }
 
+// The place without the listed places inside it.
+fn only(place: Region) -> Area { area(place, Region.all) }
+
 fn is_free(register: Register, terms: Terms) -> Bool {
   not register.grants.any(grant => breaks_a_promise(grant.terms, terms))
 }
 
-test "the offers are all free, all differ, and have every free region and day" (
+test "the offers are all free, all differ, and have every free place and day" (
   deals: List<Deal>,
   deal: Deal,
 ) {
@@ -66,12 +76,14 @@ test "the offers are all free, all differ, and have every free region and day" (
   for offer in offers {
     expect is_free(register, offer) and places_and_days(offer).all(use => wanted.has(use))
     expect offers.count(other => other == offer) == 1
+    expect places_in(offer.regions) == places_in(asked.regions)
+      .filter(place => { is_free(register, Terms { ..offer, regions: [only(place)] }) })
   }
 
   for (place, day) in wanted {
     for is_exclusive in [false, asked.is_exclusive] {
       days = Period { first: day, last: day }
-      if is_free(register, Terms { ..asked, regions: [area(place)], days, is_exclusive }) {
+      if is_free(register, Terms { ..asked, regions: [only(place)], days, is_exclusive }) {
         expect offers.any(offer => {
           places_and_days(offer).has((place, day)) and (offer.is_exclusive or not is_exclusive)
         })

@@ -2,157 +2,132 @@
 import ./areas { Area, covers }
 import ./period { Period, one_includes }
 import ./terms { Catalog, Terms, is_listed }
-import ./tree { Node, is_within }
+import ./tree { Node, Tree, is_within }
 
 // Where and when another client's licence stands in a request's way.
 pub data Obstacle { regions: List<Area>, days: Period }
 
-pub spec fn are_listed(catalog: Catalog, obstacles: [Obstacle]) -> Bool {
-  every obstacle in obstacles { areas.are_listed(catalog.regions, obstacle.regions) }
+pub spec fn are_listed(atlas: Tree, obstacles: [Obstacle]) -> Bool {
+  every obstacle in obstacles { areas.are_listed(atlas, obstacle.regions) }
 }
 
-pub spec fn touches(catalog: Catalog, regions: [Area], region: Node) -> Bool {
-  any place: Node {
-    is_within(catalog.regions.parents, place, region) and covers(catalog.regions, regions, place)
-  }
-}
-
-// The region and the days were asked for, and no obstacle touches the region on any of those days.
+// The place and the days were asked for, and no obstacle covers the place on any of those days.
 pub spec fn is_available(
-  catalog: Catalog,
+  atlas: Tree,
+  obstacles: [Obstacle],
+  asked: Terms,
+  place: Node,
+  days: Period,
+) -> Bool {
+  covers(atlas, asked.regions, place)
+    and asked.days.includes(days)
+    and every obstacle in obstacles {
+      not (obstacle.days.overlaps(days) and covers(atlas, obstacle.regions, place))
+    }
+}
+
+// The region was asked for, and all that was asked for of it is available.
+pub spec fn is_all_available(
+  atlas: Tree,
   obstacles: [Obstacle],
   asked: Terms,
   region: Node,
   days: Period,
 ) -> Bool {
-  covers(catalog.regions, asked.regions, region)
-    and asked.days.includes(days)
-    and every obstacle in obstacles {
-      not (obstacle.days.overlaps(days) and touches(catalog, obstacle.regions, region))
+  is_available(atlas, obstacles, asked, region, days) and every place: Node {
+    if is_within(atlas.parents, place, region) and covers(atlas, asked.regions, place) {
+      is_available(atlas, obstacles, asked, place, days)
     }
+  }
 }
 
-// Returns a part for each longest run of days when the whole request or one of its regions is free.
-// Each part has every region that's free for all of its run.
+// Returns a part for each longest run of days when the whole request, one of its regions or the
+// rest of one is free.
 pub fn free_parts(catalog: Catalog, obstacles: [Obstacle], asked: Terms) -> List<Terms> {
-  proved require is_listed(catalog, asked) and are_listed(catalog, obstacles)
+  proved require is_listed(catalog, asked) and are_listed(catalog.regions, obstacles)
 
   claim never panics
+
+  // Each part has just the places that are free for all of its run.
   claim every part in result {
-    part == Terms { ..asked, regions: part.regions, days: part.days }
-      and every area in part.regions {
-        is_available(catalog, obstacles, asked, area.region, part.days)
-      }
+    part == Terms { ..asked, regions: part.regions, days: part.days } and every place: Node {
+      covers(catalog.regions, part.regions, place)
+        == is_available(catalog.regions, obstacles, asked, place, part.days)
+    }
   }
 
-  claim every region: Node, days: Period {
-    if is_available(catalog, obstacles, asked, region, days) {
+  claim every place: Node, days: Period {
+    if is_available(catalog.regions, obstacles, asked, place, days) {
       any part in result {
-        covers(catalog.regions, part.regions, region) and part.days.includes(days)
+        covers(catalog.regions, part.regions, place) and part.days.includes(days)
       }
     }
   }
 
-  openings = openings_in(catalog, obstacles, asked)
+  // A region that's free isn't only offered in pieces.
+  claim every region: Node, days: Period {
+    if is_all_available(catalog.regions, obstacles, asked, region, days) {
+      any part in result {
+        is_all_available(catalog.regions, obstacles, asked, region, part.days)
+          and part.days.includes(days)
+      }
+    }
+  }
+
+  atlas = catalog.regions
   free_everywhere = asked.days.without(obstacles.map(obstacle => obstacle.days))
-  runs = distinct_runs(free_everywhere, openings)
-
-  // So no part is left without a region.
-  prove every days in free_everywhere {
-    one_includes(free_everywhere, days)
-      and is_available(catalog, obstacles, asked, asked.regions[0].region, days)
-  }
-
-  runs.map(days => {
-    regions = free_regions(catalog, openings, days).map(region => Area { region })
-    Terms { ..asked, regions, days }
-  })
+  by_region = List.filled_by(atlas.size(), region => runs_in(atlas, obstacles, asked, region))
+  by_place = List.filled_by(atlas.size(), place => runs_at(atlas, obstacles, asked, place))
+  runs = distinct_runs(free_everywhere, by_region + by_place)
+  runs.map(days => Terms { ..asked, regions: free_places(atlas, by_place, days), days })
 }
 
-// A region that was asked for or is inside one, with the runs of days when all of it is free.
-data Opening { region: Node, free: List<Period> }
-
-fn openings_in(catalog: Catalog, obstacles: [Obstacle], asked: Terms) -> List<Opening> {
-  proved require is_listed(catalog, asked) and are_listed(catalog, obstacles)
-
-  claim never panics
-  claim every opening in result { opening.region < catalog.regions.size() }
-  claim every region: Node {
-    if covers(catalog.regions, asked.regions, region) {
-      any opening in result { opening.region == region }
-    }
+// Returns the runs of days when the place is free, whatever is taken in the regions inside it.
+fn runs_at(atlas: Tree, obstacles: [Obstacle], asked: Terms, place: Node) -> List<Period> {
+  claim every days: Period {
+    one_includes(result, days) == is_available(atlas, obstacles, asked, place, days)
   }
 
-  claim every opening in result {
-    every days: Period {
-      one_includes(opening.free, days)
-        == is_available(catalog, obstacles, asked, opening.region, days)
-    }
-  }
-
-  regions = asked.regions.flat_map(top => catalog.regions.subtree(top.region))
-  prove every region: Node {
-    regions.has(region) == covers(catalog.regions, asked.regions, region)
-  }
-
-  regions.map(region => Opening {
-    region,
-    free: asked.days.without(taken_days(catalog, obstacles, region)),
-  })
+  if not areas.has(atlas, asked.regions, place) { return [] }
+  asked.days.without(taken_days(obstacles, theirs => areas.has(atlas, theirs, place)))
 }
 
-fn taken_days(catalog: Catalog, obstacles: [Obstacle], region: Node) -> List<Period> {
-  proved require region < catalog.regions.size() and are_listed(catalog, obstacles)
-
-  claim never panics
-  claim every days in result {
-    any obstacle in obstacles {
-      obstacle.days == days and touches(catalog, obstacle.regions, region)
-    }
+// Returns the runs of days when all that was asked for of the region is free.
+fn runs_in(atlas: Tree, obstacles: [Obstacle], asked: Terms, region: Node) -> List<Period> {
+  claim every days: Period {
+    one_includes(result, days) == is_all_available(atlas, obstacles, asked, region, days)
   }
 
-  claim every obstacle in obstacles {
-    if touches(catalog, obstacle.regions, region) { result.has(obstacle.days) }
-  }
-
-  obstacles.filter_map(obstacle => {
-    is_here = areas.overlap(catalog.regions, [Area { region }], obstacle.regions)
-    if is_here { obstacle.days } else { none }
-  })
+  if not areas.has(atlas, asked.regions, region) { return [] }
+  wanted = areas.common(atlas, asked.regions, [Area { region }])
+  asked.days.without(taken_days(obstacles, theirs => areas.overlap(atlas, wanted, theirs)))
 }
 
-fn distinct_runs(free_everywhere: [Period], openings: [Opening]) -> List<Period> {
+fn taken_days(obstacles: [Obstacle], is_here: fn([Area]) -> Bool) -> List<Period> {
+  obstacles.filter_map(obstacle => if is_here(obstacle.regions) { obstacle.days } else { none })
+}
+
+fn distinct_runs(free_everywhere: [Period], openings: [List<Period>]) -> List<Period> {
   claim every opening in openings {
-    every run in opening.free { result.has(run) }
+    every run in opening { result.has(run) }
   }
 
   claim every run in result {
-    free_everywhere.has(run) or any opening in openings { opening.free.has(run) }
+    free_everywhere.has(run) or any opening in openings { opening.has(run) }
   }
 
   var runs = Set.of(free_everywhere)
-  for opening in openings { runs.extend(opening.free) }
+  for opening in openings { runs.extend(opening) }
 
   runs.keys()
 }
 
-fn free_regions(catalog: Catalog, openings: [Opening], days: Period) -> List<Node> {
-  proved require every opening in openings { opening.region < catalog.regions.size() }
+fn free_places(atlas: Tree, by_place: [List<Period>], days: Period) -> List<Area> {
+  proved require by_place.size == atlas.size()
 
-  claim never panics
-  claim every region in result {
-    any opening in openings {
-      opening.region == region and one_includes(opening.free, days)
-    }
+  claim every place: Node {
+    covers(atlas, result, place) == (place < atlas.size() and one_includes(by_place[place], days))
   }
 
-  claim every opening in openings {
-    if one_includes(opening.free, days) {
-      tree.is_within_any(catalog.regions.parents, opening.region, result)
-    }
-  }
-
-  catalog.regions.outermost(openings.filter_map(opening => {
-    if opening.free.any(run => run.includes(days)) { opening.region } else { none }
-  }))
+  areas.outline(atlas, by_place.map(runs => runs.any(run => run.includes(days))))
 }

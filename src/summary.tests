@@ -22,10 +22,11 @@ test "a trim's summary says what was asked for and what was granted" {
     Tune       Morning Bell Bossa
     Industry   Banking
     Asked for  Europe, 2027-03-01 to 2028-02-29, exclusive
-    Granted    Ireland; Spain, 2027-03-01 to 2028-02-29, exclusive
+    Granted    Europe (except France; Germany), 2027-03-01 to 2028-02-29, exclusive
 
     This is less than was asked for: fewer regions.
-    The first and last days are included, as is every place inside a region.
+    The first and last days are included.
+    The excepted places are not granted.
     No other client may use a tune of the Morning Bell family in this industry, there and then.
 
     """
@@ -39,7 +40,7 @@ test "a summary says that every place is included just if nothing is excepted" {
   summary = summary_of(0, :granted(Terms { ..desk.requests[0].asked, regions }))
   expect promise_in(summary)?.regions == cell
   expect summary.contains("The first and last days are included")
-  expect summary.contains("every place") == not has_exceptions
+  expect summary.contains(", as is every place inside a region.\n") == not has_exceptions
   expect summary.contains("\nThe excepted places are not granted.\n") == has_exceptions
 }
 
@@ -70,7 +71,7 @@ test "a refusal or a hold grants nothing, and lists what's available" {
   summary = summary_of(2, each(Decision.declined, :held))
   expect summary.contains("Nothing is granted") and not summary.contains("Granted")
   expect summary.ends_with(
-    "1. Canada; Mexico; California; Ohio, 2027-06-01 to 2028-05-31, not exclusive\n"
+    "1. North America (except Texas), 2027-06-01 to 2028-05-31, not exclusive\n"
   )
 }
 

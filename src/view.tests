@@ -1,6 +1,7 @@
 // These tests type into the view with no terminal, and with the sample on a fake disk.
 import io
 import ./sample { sample_disk, sample_file }
+import ./sheet { Problems }
 
 with Fs, Disk, FileInfo, FileControl = sample_disk()
 
@@ -30,7 +31,9 @@ test "a blocked request is shown with the promises it would break, and its offer
   expect screen.contains("Morning Bell Bossa (Morning Bell family) for Banking, exclusive")
   expect screen.contains("Harbor Bank was promised sole use of Morning Bell Brass (C-11)")
   expect screen.contains("The overlap is France, 2027-03-01 to 2027-06-30")
-  expect screen.contains("1 Ireland; Spain, 2027-03-01 to 2028-02-29  fewer regions")
+  expect screen.contains(
+    "1 Europe (except France; Germany), 2027-03-01 to 2028-02-29  fewer regions"
+  )
 }
 
 test "a free request names the requests that compete with it" {
@@ -63,7 +66,7 @@ test "a grant warns of every request that it blocks, even a held one, and of no 
   var screen = Screen.open()
   expect screen.press(down.repeat(7) + "h").contains("B is held.")
 
-  // R-101's first offer is for Ireland and Spain, so it leaves Germany to C.
+  // R-101's first offer has Ireland and Spain, and it leaves Germany to C.
   warning = screen.press("\x1b[H1").lines().first_where(line => line.contains("This blocks"))
   expect warning is some(line) and line.contains("This blocks A (Al, waiting), B (Bea, held)  ")
 }
@@ -107,7 +110,7 @@ test "Escape or n backs out of a decision" {
 
 test "a digit grants that offer" {
   expect screen_after("2y").contains("R-101 is trimmed.")
-  expect file_has("register.csv", `"Germany; Ireland; Spain","2027-03-01","2027-10-31","yes"`)
+  expect file_has("register.csv", "Europe (except France),2027-03-01,2027-10-31,yes")
 }
 
 test "a held request stays in the queue, and a declined one leaves it" {
@@ -197,7 +200,7 @@ test "the decided list shows what was granted, and a grant has no keys" {
   decided = screen.press("1y" + right)
   expect decided.contains("Queue 5") and decided.contains("Decided 1")
   expect decided.contains("It was trimmed on 2027-01-07.")
-  expect decided.contains("Ireland; Spain, 2027-03-01 to 2028-02-29")
+  expect decided.contains("Europe (except France; Germany), 2027-03-01 to 2028-02-29")
   expect screen.press("hdyt2y") == decided
 }
 
@@ -254,13 +257,16 @@ test "a grant that starts in the past is allowed, with a warning" {
   expect screen_after(down + "t\t\t\ry").contains("R-102 is granted.")
 }
 
-// Ace has the first of Ohio's markets, so an offer for Ohio has to name all the others.
+// Ace has all of Ohio's markets but number 1, so an offer for Ohio has to except each of them.
 fn add_markets(count: Size) {
   rows = List.filled_by(count, number => "Market number {number},Ohio\n")
   io.append_lines("house/regions.csv", rows.join(""))
+  taken = List
+    .filled_by(count, number => "Market number {number}")
+    .filter(name => name != "Market number 1")
   io.append_lines(
     "house/contracts.csv",
-    "X,Ace,Open Road,Cars,Market number 0,2027-01-01,forever,yes\n",
+    "X,Ace,Open Road,Cars,{taken.join(";")},2027-01-01,forever,yes\n",
   )
 }
 
@@ -436,8 +442,8 @@ test "a tune that leaves its family is asked about, until it's put back" {
   expect queue.contains("R-103 for Volta Cars") and losses_on(queue).is_empty()
 
   // Canada is only offered from the day after Maple Auto's year ends.
-  expect queue.contains("1 Mexico; California; Ohio, 2027-06-01 to 2028-05-31")
-  expect queue.contains("2 Canada; Mexico; California; Ohio, 2028-04-01 to 2028-05-31")
+  expect queue.contains("1 North America (except Canada; Texas), 2027-06-01 to 2028-05-31")
+  expect queue.contains("2 North America (except Texas), 2028-04-01 to 2028-05-31")
   expect screen.app.review?.offers.size == 2
 }
 
@@ -451,7 +457,7 @@ test "a place that leaves its region is asked about at each start, until y accep
   expect declining.session.has_quit()
 
   expect losses_on(screen_after("")) == ["C-11 (Harbor Bank) loses Paris"]
-  expect screen_after("y").contains("1 Paris; Ireland; Spain, 2027-03-01 to 2028-02-29")
+  expect screen_after("y").contains("1 Europe (except France; Germany), 2027-03-01 to 2028-02-29")
   expect screen_after("").contains("R-101 for Meridian Savings")
 }
 
@@ -572,4 +578,79 @@ test "a mistake that's made while it asks is reported, and the question stays" {
 
   Fs.write_file("house/tunes.csv", sample_file("tunes.csv"))
   expect losses_on(screen.press("r")) == ["C-15 (Fizzwell) is gone"]
+}
+
+// The selected request's offers, each with its regions and days.
+fn Screen.offers(self) -> List<Text> {
+  listed = @app.review?.offers else panic("a request is selected")
+  listed.map(offer => {
+    "{@app.loaded.desk.register.catalog.region_names(offer.regions)}, {offer.days.describe()}"
+  })
+}
+
+test "an offer has all of a region but what's taken" {
+  var screen = Screen.open()
+  expect screen.press(down + down).contains("1 North America (except Texas), 2027-06-01")
+  expect screen.offers() == ["North America (except Texas), 2027-06-01 to 2028-05-31"]
+
+  _ = screen.press("\x1b[Agy")
+  expect screen.offers() == [
+    "North America (except Canada; Texas), 2027-06-01 to 2028-05-31",
+    "North America (except Texas), 2028-04-01 to 2028-05-31",
+  ]
+}
+
+test "a grant with exceptions has the places that are listed later, unless they're in one" {
+  run_as_written()
+  var screen = Screen.open()
+  expect screen.offers() == [
+    "Europe (except France; Germany), 2027-03-01 to 2028-02-29",
+    "Europe (except France), 2027-03-01 to 2027-10-31",
+    "Europe (except Germany), 2027-07-01 to 2028-02-29",
+    "Europe, 2027-07-01 to 2027-10-31",
+  ]
+
+  _ = screen.press("1y")
+  expect file_has(each("register.csv", "offers/R-101.txt"), "Europe (except France; Germany)")
+  expect file_has("offers/R-101.txt", "The excepted places are not granted.")
+
+  io.append_lines("house/regions.csv", "Portugal,Europe\nLyon,France\n")
+  io.append_lines(
+    "house/requests.csv",
+    "R-107,Alder Bank,Morning Bell,Banking,Portugal; Lyon,2027-08-01,2027-09-30,yes\n",
+  )
+  screen = Screen.open()
+  shown = screen.press(down.repeat(5))
+  expect shown.contains("Portugal; Lyon, 2027-08-01") and shown.contains("Blocked by 1 licence")
+  expect shown.contains("(R-101)") and shown.contains("The overlap is Portugal, 2027-08-01")
+  expect screen.offers() == ["Lyon, 2027-08-01 to 2027-09-30"]
+}
+
+test "one client can have a region, and another its exception" {
+  run_as_written()
+  year = "2027-01-01,2027-12-31,yes\n"
+  io.append_lines(
+    "house/contracts.csv",
+    "C-16,Tiller Trucks,Pocket Polka,Cars,Paris; Europe (except France),{year}",
+  )
+  io.append_lines("house/requests.csv", "R-107,Volta Cars,Pocket Polka,Cars,World,{year}")
+  var screen = Screen.open()
+  expect screen.press(down.repeat(6)).contains("The overlap is Europe (except France); Paris, 2027")
+  expect screen.offers()
+    == ["World (except Europe); France (except Paris), 2027-01-01 to 2027-12-31"]
+
+  expect screen.press("1y").contains("R-107 is trimmed.")
+  expect screen_after("").contains("Decided 1")
+}
+
+test "a summary that has lost an exception stops the load" {
+  run_as_written()
+  expect screen_after(down + down + "1y").contains("R-103 is trimmed.")
+  path: Path = "house/offers/R-103.txt"
+  io.save(path, io.read_text(path).replace(" (except Texas)", ""))
+  expect App.open("house") fails Problems {
+    lines: [
+      "offers/R-103.txt promises more than register.csv grants to R-103. Restore that row, or remove the summary.",
+    ],
+  }
 }

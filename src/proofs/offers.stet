@@ -1,6 +1,14 @@
 // Steering around the obstacles comes to the same thing as passing the register's check.
 part of offers
 
+spec fn is_all_free(atlas: Tree, obstacles: [Obstacle], asked: Terms, part: Terms) -> Bool {
+  every place: Node {
+    if covers(atlas, part.regions, place) {
+      is_available(atlas, obstacles, asked, place, part.days)
+    }
+  }
+}
+
 proof fn free_parts_can_be_granted(
   register: Register,
   obstacles: [Obstacle],
@@ -9,13 +17,9 @@ proof fn free_parts_can_be_granted(
 ) {
   require are_obstacles_to(register, asked, obstacles)
   require part == Terms { ..asked, regions: part.regions, days: part.days }
-  require every region in part.regions.map(area => area.region) {
-    is_available(register.catalog, obstacles, asked, region, part.days)
-  }
+  require is_all_free(register.catalog.regions, obstacles, asked, part)
 
   claim could_grant(register, asked, part)
-
-  tree.within_is_transitive(register.catalog.regions.parents)
 }
 
 proof fn grantable_trims_are_free(
@@ -27,15 +31,20 @@ proof fn grantable_trims_are_free(
   require are_obstacles_to(register, asked, obstacles)
   require could_grant(register, asked, trim) and trim.is_exclusive == asked.is_exclusive
 
-  claim every region in trim.regions.map(area => area.region) {
-    is_available(register.catalog, obstacles, asked, region, trim.days)
-  }
+  claim is_all_free(register.catalog.regions, obstacles, asked, trim)
 
   spec catalog = register.catalog
   spec family = root_of(catalog.tunes.parents, trim.tune)
-  prove every place in trim.regions.map(area => area.region) {
-    allows(catalog, trim, Use { family, industry: trim.industry, place, day: trim.days.first })
-      and allows(catalog, trim, Use { family, industry: trim.industry, place, day: trim.days.last })
+  prove every place: Node {
+    if covers(catalog.regions, trim.regions, place) {
+      allows(catalog, trim, Use { family, industry: trim.industry, place, day: trim.days.first })
+        and allows(catalog, trim, Use {
+          family,
+          industry: trim.industry,
+          place,
+          day: trim.days.last,
+        })
+    }
   }
 
   prove every grant in register.grants {
