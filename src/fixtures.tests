@@ -51,6 +51,8 @@ pub data Deal {
   tune: Tune = :sunrise,
   industry: Industry = :banking,
   region: Region = :europe,
+  // An exception to `region`, if it's inside it.
+  less: Region? = none,
   also: Region? = none,
   days: (SmallDay, SmallDay) = (0, last_day),
   is_exclusive: Bool = true,
@@ -64,8 +66,12 @@ pub fn small_catalog() -> Catalog {
   catalog
 }
 
+pub fn Deal.exception(self) -> Region? {
+  if @less is some(place) and place != @region and @region.includes(place) { place } else { none }
+}
+
 pub fn Deal.terms(self) -> Terms {
-  var regions: List<Area> = [area(@region)]
+  var regions: List<Area> = [area(@region, Region.all.filter(place => place == @exception()))]
   if @also is some(other) { regions.push(area(other)) }
   Terms {
     client: Client(@buyer.name),
@@ -86,7 +92,7 @@ pub fn Deal.changed(self, difference: Difference, other: Deal) -> Deal {
     :buyer => Deal { ..self, buyer: other.buyer }
     :tune => Deal { ..self, tune: other.tune }
     :industry => Deal { ..self, industry: other.industry }
-    :regions => Deal { ..self, region: other.region, also: other.also }
+    :regions => Deal { ..self, region: other.region, less: other.less, also: other.also }
     :days => Deal { ..self, days: other.days }
     :exclusivity => Deal { ..self, is_exclusive: other.is_exclusive }
   }

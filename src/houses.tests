@@ -110,13 +110,20 @@ fn lines_of(entries: [Entry]) -> Text {
 }
 
 fn House.line(self, id: Str, deal: Deal, industry: Str) -> Text {
-  regions = listed_regions(deal).map(at => @regions[at].name).join("; ")
+  var regions = copy @regions[Int(deal.region)].name
+  if deal.exception() is some(place) { regions += " (except {@regions[Int(place)].name})" }
+  if deal.also is some(other) { regions += "; {@regions[Int(other)].name}" }
   days = "{day_text(deal.terms().days.first)},{day_text(deal.terms().days.last)}"
   sole = if deal.is_exclusive { "yes" } else { "no" }
   "{id},{deal.buyer.name},{@tunes[Int(deal.tune)].name},{industry},{regions},{days},{sole}\n"
 }
 
-fn listed_regions(deal: Deal) -> List<Size> { [Int(deal.region), Int(deal.also else deal.region)] }
+fn House.covers(self, deal: Deal, place: Size) -> Bool {
+  around = lineage(@regions, place)
+  is_excepted = deal.exception() is some(exception) and around.has(Int(exception))
+  around.has(Int(deal.region)) and not is_excepted
+    or deal.also is some(other) and around.has(Int(other))
+}
 
 fn House.family_of(self, deal: Deal) -> List<Text> {
   original = lineage(@tunes, Int(deal.tune)).last()
@@ -135,7 +142,7 @@ fn House.rights(self) -> Set<(Text, Text)> {
     days = deal.terms().days
     for tune in @family_of(deal) {
       for place in 0..@regions.size {
-        if not lineage(@regions, place).any(top => listed_regions(deal).has(top)) { continue }
+        if not @covers(deal, place) { continue }
         for day in days.first..=days.last {
           use = "{deal.buyer},{deal.industry},{tune},{@regions[place].name},{day}"
           rights.add((id, use))

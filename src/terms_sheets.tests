@@ -49,7 +49,8 @@ test "contracts that overlap each other are refused" {
 
 // Writes the row by hand, without the program's own wording of regions and dates.
 fn row_of(id: Str, deal: Deal) -> Text {
-  regions = deal.region.name + (deal.also.map(other => ";{other.name}") else "")
+  exception = deal.exception().map(place => "(except {place.name})") else ""
+  regions = deal.region.name + exception + (deal.also.map(other => ";{other.name}") else "")
   first = (min(deal.days.0, deal.days.1) + 1).zero_pad(2)
   last = (max(deal.days.0, deal.days.1) + 1).zero_pad(2)
   exclusive = if deal.is_exclusive { "yes" } else { "no" }

@@ -1,17 +1,17 @@
 // A request that the manager is narrowing by hand.
-import ./areas { Area }
+import ./areas { Area, covers }
 import ./period { Period, day_text }
 import ./terms { Catalog, Terms, gives_no_more }
-import ./tree { Node, Tree, is_within_any }
+import ./tree { Node, Tree, is_within }
 
-// A line of the checklist. `depth` counts from the region that was asked for.
+// A line of the checklist. `depth` counts the regions around it that have a line too.
 pub data Choice { region: Node, depth: Size }
 
 pub type Draft {
   pub readonly asked: Terms,
   pub readonly choices: List<Choice>,
-  // None of these is inside another.
-  regions: List<Node>,
+  // What's ticked, which is kept tidy.
+  pub readonly regions: List<Area>,
   pub selected: Size = 0,
   pub start: Text,
   pub end: Text,
@@ -21,28 +21,31 @@ pub type Draft {
 // Why a draft doesn't describe a part of its request.
 pub data Unfinished { message: Text }
 
-// It's a draft of this request, and every region that's ticked or can be ticked was asked for.
+// It's a draft of this request, and every place that's ticked or has a line was asked for.
 pub spec fn is_draft_of(atlas: Tree, asked: Terms, draft: Draft) -> Bool {
   draft.asked == asked
-    and (every region in draft.regions { is_within_any(atlas.parents, region, tops_of(asked)) })
-    and (every choice in draft.choices {
-      is_within_any(atlas.parents, choice.region, tops_of(asked))
+    and (every place: Node {
+      if covers(atlas, draft.regions, place) { covers(atlas, asked.regions, place) }
     })
+    and (every choice in draft.choices { covers(atlas, asked.regions, choice.region) })
 }
-
-fn tops_of(terms: Terms) -> List<Node> { terms.regions.map(area => area.region) }
 
 pub fn Draft.new(atlas: Tree, asked: Terms) -> Draft {
   claim is_draft_of(atlas, asked, result)
 
-  choices = tops_of(asked).flat_map(top => atlas.subtree(top).map(region => {
-    Choice { region, depth: atlas.ancestors(region).count(above => atlas.includes(top, above)) }
-  }))
+  is_asked = areas.mask(atlas, asked.regions)
+  choices = atlas.outermost(asked.regions.map(area => area.region))
+    .flat_map(top => atlas.subtree(top))
+    .filter(region => is_asked[region])
+    .map(region => Choice {
+      region,
+      depth: atlas.ancestors(region).count(above => is_asked[above]),
+    })
 
   Draft {
     asked,
     choices,
-    regions: tops_of(asked),
+    regions: asked.regions,
     start: day_text(asked.days.first),
     end: day_text(asked.days.last),
     is_exclusive: asked.is_exclusive,
@@ -55,29 +58,34 @@ pub table Tick | mark: Str {
   empty        | "[ ]"
 }
 
+// A region is wholly ticked if all that was asked for of it is.
 pub fn Draft.tick(self, atlas: Tree, region: Node) -> Tick {
-  if @regions.any(chosen => atlas.includes(chosen, region)) { return :whole }
-  if @regions.any(chosen => atlas.includes(region, chosen)) { :partly } else { :empty }
+  if areas.includes(atlas, @regions, @asked_of(atlas, region)) { return :whole }
+  if areas.overlap(atlas, @regions, [Area { region }]) { :partly } else { :empty }
+}
+
+pub fn Draft.asked_of(self, atlas: Tree, region: Node) -> List<Area> {
+  areas.tidy(atlas, areas.common(atlas, @asked.regions, [Area { region }]))
 }
 
 // Ticking all the regions inside another doesn't tick that one, which may have unlisted places.
 pub fn Draft.toggle(edit self, atlas: Tree, region: Node) {
-  claim if is_draft_of(atlas, @asked, old self)
-      and is_within_any(atlas.parents, region, tops_of(@asked)) {
-    is_draft_of(atlas, @asked, self)
-  }
-
+  claim if is_draft_of(atlas, @asked, old self) { is_draft_of(atlas, @asked, self) }
   claim identical(self, Draft { ..old self, regions: @regions })
 
-  proof tree.within_is_transitive(atlas.parents)
-  if @tick(atlas, region) is not :whole {
-    @regions = atlas.outermost(@regions + [region])
-    return
+  // Nothing outside the region changes.
+  claim every place in 0..atlas.size() {
+    if not is_within(atlas.parents, place, region) {
+      covers(atlas, @regions, place) == covers(atlas, old @regions, place)
+    }
   }
 
-  // A region around this one is split into the parts that don't touch it.
-  chosen_parts = @regions.flat_map(chosen => atlas.subtree(chosen))
-  @regions = atlas.outermost(chosen_parts.filter(part => not atlas.overlap(part, region)))
+  is_ticking = @tick(atlas, region) is not :whole
+  is_asked = areas.mask(atlas, @asked.regions)
+  was_ticked = areas.mask(atlas, @regions)
+  @regions = areas.outline(atlas, List.filled_by(atlas.size(), place => {
+    if atlas.includes(region, place) { is_ticking and is_asked[place] } else { was_ticked[place] }
+  }))
 }
 
 pub fn Draft.days(self) -> Period {
@@ -97,27 +105,11 @@ pub fn Draft.terms(self) -> Terms {
     }
   }
 
-  prove every catalog: Catalog {
-    every place: Int, region: Node {
-      if tree.is_within(catalog.regions.parents, place, region)
-          and is_within_any(catalog.regions.parents, region, tops_of(@asked)) {
-        is_within_any(catalog.regions.parents, place, tops_of(@asked))
-      }
-    }
-  } by {
-    tree.within_is_transitive(catalog.regions.parents)
-  }
-
   days = @days()
   if @regions.is_empty() { fail Unfinished { message: "no region is ticked" } }
   if @is_exclusive and not @asked.is_exclusive {
     fail Unfinished { message: "sole use wasn't asked for" }
   }
 
-  Terms {
-    ..@asked,
-    regions: @regions.map(region => Area { region }),
-    days,
-    is_exclusive: @is_exclusive,
-  }
+  Terms { ..@asked, regions: @regions, days, is_exclusive: @is_exclusive }
 }

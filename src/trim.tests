@@ -1,4 +1,4 @@
-import ./fixtures { Deal, Region, small_catalog }
+import ./fixtures { Deal, Region, places_in, small_catalog }
 
 fn toggled(deal: Deal, regions: [Region]) -> Draft {
   var draft = Draft.new(small_catalog().regions, deal.terms())
@@ -7,19 +7,19 @@ fn toggled(deal: Deal, regions: [Region]) -> Draft {
 }
 
 fn ticked(regions: [Region]) -> Text {
-  small_catalog()
-    .region_names(toggled(Deal { region: :world }, regions).regions.map(region => Area { region }))
+  small_catalog().region_names(toggled(Deal { region: :world }, regions).regions)
 }
 
 test "a new draft is the whole request" (deal: Deal) {
   expect toggled(deal, []).terms() == deal.terms()
 }
 
-test "unticking a region splits those around it, and ticking one takes in all of it" {
-  expect ticked([:paris]) == "asia; spain"
-  expect ticked([:paris, :france]) == "asia; france; spain"
-  expect ticked([:paris, :europe]) == "europe; asia"
-  expect ticked([:paris, :world]) == "world"
+test "unticking a region leaves the rest of those around it, and ticking one takes in all of it" {
+  expect ticked([:paris]) == "world (except paris)"
+  expect ticked([:france, :spain]) == "world (except france; spain)"
+  expect ticked([:europe, :paris]) == "world (except europe); paris"
+  expect ticked([:paris, each(Region.france, :europe, :world)]) == "world"
+  expect ticked([:world, :france, :spain]) == "france; spain"
   expect ticked([:world]) == ""
 }
 
@@ -35,13 +35,31 @@ test "a draft that's empty or goes beyond its request says why" {
   }
 }
 
-test "no ticks lead outside the request" (deal: Deal, picks: List<u8>) {
+test "what the request excepts has no line, and stays out" {
+  deal = Deal { less: :france, also: :paris }
+  expect toggled(deal, []).choices.map(choice => (Region.all[choice.region], choice.depth))
+    == [(:europe, 0), (:paris, 1), (:spain, 1)]
+  expect toggled(deal, [:europe]).regions.is_empty()
+  expect toggled(deal, [:europe, :europe]).terms() == deal.terms()
+}
+
+test "a tick changes just its own region, and none leads outside the request" (
+  deal: Deal,
+  picks: List<u8>,
+) {
   catalog = small_catalog()
-  var draft = toggled(deal, [])
+  asked = places_in(deal.terms().regions)
+  var draft = toggled(deal, []), model = Set.of(asked)
   for pick in picks {
     region = draft.choices[Int(pick) % draft.choices.size].region
-    was_whole = draft.tick(catalog.regions, region) is :whole
+    inside = Set.of(asked.filter(place => Region.all[region].includes(place)))
+    was_whole = model.has_all(inside)
+    expect draft.tick(catalog.regions, region)
+      == if was_whole { Tick.whole } else if model.has_any(inside) { :partly } else { :empty }
+
     draft.toggle(catalog.regions, region)
+    model = if was_whole { model.difference(inside) } else { model.union(inside) }
+    expect Set.of(places_in(draft.regions)) == model
     expect draft.tick(catalog.regions, region) == if was_whole { Tick.empty } else { :whole }
     if not draft.regions.is_empty() { expect catalog.is_part_of(draft.terms(), deal.terms()) }
   }

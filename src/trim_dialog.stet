@@ -1,6 +1,5 @@
 // The box in which a request is trimmed by hand. It's checked again after every key.
 import extra/term_ui as ui
-import ./areas { Area }
 import ./details
 import ./offers { could_grant }
 import ./register { Register }
@@ -62,7 +61,7 @@ fn choice_line(register: Register, draft: Draft, choice: Choice) {
     days = draft.days() catch _ { return }
     alone = Terms {
       ..draft.asked,
-      regions: [Area { region: choice.region }],
+      regions: draft.asked_of(atlas, choice.region),
       days,
       is_exclusive: draft.is_exclusive,
     }

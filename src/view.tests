@@ -174,12 +174,15 @@ test "a trim is checked as it's edited, and can be granted once it's free" {
   expect screen.press(down.repeat(4) + " ").contains("Blocked by 1 licence")
   expect screen.press("\t{clear_field}2027-07\r").contains("Not yet: the start has to be a date")
   expect screen.press("-01").contains("Free. It breaks no promise.")
-  expect screen.press("\r").contains("France; Ireland; Spain, 2027-07-01 to 2028-02-29")
+  expect screen.press("\r").contains("Europe (except Germany), 2027-07-01 to 2028-02-29")
 
   // Saying no goes back to the draft.
   expect screen.press("n").contains("[ ] Germany")
   expect screen.press("\ry").contains("R-101 is trimmed.")
-  expect file_has("offers/R-101.txt", "Granted    France; Ireland; Spain, 2027-07-01 to 2028-02-29")
+  expect file_has(
+    "offers/R-101.txt",
+    "Granted    Europe (except Germany), 2027-07-01 to 2028-02-29",
+  )
 }
 
 test "a trim can give up sole use" {
