@@ -38,14 +38,18 @@ pub fn show_review(catalog: Catalog, review: Review) {
     return
   }
 
+  show_check(review.blockers)
   show_blockers(catalog, asked, review.blockers)
   if not review.blockers.is_empty() { show_offers(catalog, asked, review.offers) }
   show_rivals("Competes with", review.rivals)
 }
 
-pub fn show_blockers(catalog: Catalog, asked: Terms, blockers: [Grant]) {
+pub fn show_check(blockers: [Grant]) {
   if blockers.is_empty() { return ui.text("Free. It breaks no promise.", good) }
   ui.text("Blocked by {blockers.size.with_noun("licence", "licences")}", bad)
+}
+
+pub fn show_blockers(catalog: Catalog, asked: Terms, blockers: [Grant]) {
   for grant in blockers {
     theirs = grant.terms
     holds = if theirs.is_exclusive { "was promised sole use of" } else { "already uses" }

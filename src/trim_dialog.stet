@@ -3,7 +3,7 @@ import extra/term_ui as ui
 import ./details
 import ./offers { could_grant }
 import ./register { Register }
-import ./terms { Terms }
+import ./terms { Catalog, Terms }
 import ./trim { Choice, Draft, is_draft_of }
 
 pub type Outcome = editing | canceled | finished(Terms)
@@ -89,7 +89,8 @@ fn fields(edit draft: Draft) -> Bool {
   is_submitted
 }
 
-// Says whether the draft is free, and returns its terms if it is.
+// Says whether the draft is free, and returns its terms if it is. That comes before the regions,
+// which alone can fill the screen.
 fn verdict(register: Register, draft: Draft) -> Terms? {
   claim if is_draft_of(register.catalog.regions, draft.asked, draft) and result is some(terms) {
     could_grant(register, draft.asked, terms)
@@ -97,10 +98,24 @@ fn verdict(register: Register, draft: Draft) -> Terms? {
 
   terms = draft.terms() catch unfinished {
     ui.text("Not yet: {unfinished.message}", details.caution)
+    regions(register.catalog, draft)
     return none
   }
 
   blockers = register.blockers(terms)
+  ui.row(gap: 1, () => {
+    details.show_check(blockers)
+    ui.spacer()
+
+    // The key help leaves Enter out while a date has the focus.
+    if blockers.is_empty() { ui.label("Enter grants", details.muted) }
+  })
+
+  regions(register.catalog, draft)
   details.show_blockers(register.catalog, terms, blockers)
   if blockers.is_empty() { terms } else { none }
+}
+
+fn regions(catalog: Catalog, draft: Draft) {
+  if not draft.regions.is_empty() { ui.text("Regions: {catalog.region_names(draft.regions)}") }
 }

@@ -657,3 +657,64 @@ test "a summary that has lost an exception stops the load" {
     ],
   }
 }
+
+test "a trim shows its regions in words, and grants those words" {
+  var screen = Screen.open()
+  rest = screen.press(down + down + "t" + down.repeat(3) + " ")
+  expect rest.contains("Regions: North America (except United States)  ")
+  expect rest.contains("Free. It breaks no promise.") and rest.contains("[-] North America")
+
+  words = "North America (except United States); Ohio"
+  expect screen.press(down + down + " ").contains("Regions: {words}  ")
+  expect screen.press("\ry").contains("R-103 is trimmed.")
+  expect file_has("register.csv", words)
+  expect file_has("offers/R-103.txt", "This is less than was asked for: fewer regions.")
+}
+
+test "a trim names Enter just when it would grant, wherever the focus is and however long it is" {
+  run_as_written()
+  if each(true, false) {
+    add_markets(120)
+    taken = List.filled_by(120, number => "Market number {number}").join(";")
+    replace_in("requests.csv", "North America", "North America (except {taken})")
+  }
+
+  var screen = Screen.open()
+  untick_texas = each("", "\x1b[F ")
+  typed = each("", "\t", "\t\t", "\tx")
+  shown = screen.press(down + down + "t" + untick_texas + typed)
+  would_grant = untick_texas != "" and typed != "\tx"
+  expect shown.contains("Regions: North America")
+  expect shown.contains("Enter grants") == would_grant
+  expect screen.press("\r").contains("Grant R-103") == would_grant
+}
+
+test "a request's own exception can't be ticked, and retyping its places leaves it held" {
+  run_as_written()
+  typed = "united states ( EXCEPT texas )"
+  io.append_lines(
+    "house/requests.csv",
+    "R-107,Volta Cars,Open Road,Cars,{typed},2027-06-01,2027-12-31,no\n",
+  )
+  var screen = Screen.open()
+  shown = screen.press(down.repeat(6))
+  expect shown.contains("United States (except Texas), 2027") and shown.contains("Free. It breaks")
+
+  expect screen.press("t ").contains("no region is ticked")
+  trimming = screen.press(" ")
+  expect trimming.contains("Regions: United States (except Texas)")
+  expect not trimming.contains("] Texas") and not trimming.contains("  blocked  ")
+  _ = screen.press(escape)
+  expect screen.press("h").contains("R-107 is held.")
+
+  replace_in("requests.csv", typed, "Ohio; United States (except Texas)")
+  expect screen.press("r").contains("It was held")
+  replace_in(
+    "requests.csv",
+    "Ohio; United States (except Texas)",
+    "United States (except Texas); Texas",
+  )
+  widened = screen.press("r")
+  expect screen.app.loaded.desk.requests[6].status() == "waiting"
+  expect widened.contains("United States, 2027-06-01") and widened.contains("(C-13)")
+}
