@@ -1,7 +1,7 @@
 // Finds what contracts or grants have lost between two versions of the files. Positions in a tree
 // differ from one version to the next, so tunes, places and industries are matched by name.
 import unicode
-import ./areas { Area, covers }
+import ./areas { covers }
 import ./period { Day, Period, end_of_time }
 import ./register { Grant }
 import ./terms { Catalog, Terms }
@@ -247,7 +247,7 @@ fn Comparison.describe(self, was: Terms, gaps: [Gap]) -> List<Text> {
     relatives = @tunes_of(was)
     tunes = relatives.filter(tune => @families[tune] == family)
     tune_names = tunes.map(tune => @before.tunes.name(tune)).join("; ")
-    place_names = @before.region_names(group.map(gap => Area { region: gap.place }))
+    place_names = @place_names(group)
     of_tunes = if tunes.size < relatives.size { " for {tune_names}" } else { "" }
     in_places = if group.size < @places_of(was).size { " in {place_names}" } else { "" }
     match lack {
@@ -259,6 +259,13 @@ fn Comparison.describe(self, was: Terms, gaps: [Gap]) -> List<Text> {
       :open_end => "its open end{in_places}{of_tunes}"
     }
   })
+}
+
+fn Comparison.place_names(self, gaps: [Gap]) -> Text {
+  var is_lost = List.filled(@before.regions.size(), false)
+  for gap in gaps { is_lost[gap.place] = true }
+
+  @before.region_names(areas.outline(@before.regions, is_lost))
 }
 
 fn day_names(runs: [Period]) -> Text {

@@ -72,6 +72,12 @@ test "another case, a wider licence or another tune of the family loses nothing"
   expect lost_by_replacing(from, to).is_empty()
 }
 
+test "a new exception is a loss, and lost places are written with the fewest names" {
+  expect lost_by_replacing("Soft drinks,World", "Soft drinks,World (except Europe); Paris")
+    == ["C-15 (Fizzwell) loses Europe (except Paris)"]
+  expect lost_by_replacing("Banking,France", "Banking,Spain") == ["C-11 (Harbor Bank) loses France"]
+}
+
 // Ace's contract has these rows, each from its regions to its sole use.
 fn with_rows(rows: [Str]) -> Books {
   lines = rows.map(row => "C,Ace,Open Road,Cars,{row}\n")
@@ -94,10 +100,23 @@ test "the rows of one contract count together" {
     "Spain,2027-07-01,2027-12-31,no",
   ])
   expect lost_between(whole, less) == [
-    "C (Ace) loses France",
+    "C (Ace) loses France (except Brittany; Paris)",
     "C (Ace) loses 2027-06-01 to 2027-06-30 in Spain",
     "C (Ace) loses sole use of 2027-07-01 to 2027-12-31 in Spain",
   ]
   expect lost_between(split, less)[2]
     == "C (Ace) loses sole use, from its row for Open Road, Cars, Spain, 2027-07-01 to 2027-12-31"
+}
+
+// Ace's contract is for these regions, and the sample's list of regions has this replacement.
+fn with_regions(regions: Str, from: Str = "Paris", to: Str = "Paris") -> Books {
+  books = with_rows(["{regions},2027-01-01,2027-12-31,yes"])
+  Books { ..books, regions: books.regions.replace(from, to) }
+}
+
+test "a place that's moved into an exception is lost, and dropping an exception loses nothing" {
+  before = with_regions("Europe (except France)")
+  expect lost_between(before, with_regions("Europe (except France)", "Spain,Europe", "Spain,Paris"))
+    == ["C (Ace) loses Spain"]
+  expect lost_between(before, with_regions(each("Europe", "Europe (except Paris)"))).is_empty()
 }

@@ -718,3 +718,20 @@ test "a request's own exception can't be ticked, and retyping its places leaves 
   expect screen.app.loaded.desk.requests[6].status() == "waiting"
   expect widened.contains("United States, 2027-06-01") and widened.contains("(C-13)")
 }
+
+test "a new exception is asked about, and dropping it isn't" {
+  run_as_written()
+  var screen = Screen.open()
+  replace_in("contracts.csv", "World", "World (except Mexico)")
+  expect losses_on(screen.press("r")) == ["C-15 (Fizzwell) loses Mexico"]
+  freed = screen.press("y" + down.repeat(4))
+  expect freed.contains("R-105 for Popsy Cola") and freed.contains("Free. It breaks no promise.")
+
+  replace_in("contracts.csv", "World (except Mexico)", "World")
+  blocked = screen.press("r")
+  expect blocked.contains("R-105 for Popsy Cola") and blocked.contains("Blocked by 1 licence")
+
+  replace_in("contracts.csv", "France", "Brittany; Paris")
+  expect losses_on(screen.press("r"))
+    == ["C-11 (Harbor Bank) loses France (except Brittany; Paris)"]
+}
