@@ -135,16 +135,16 @@ fn House.family_of(self, deal: Deal) -> List<Text> {
 pub fn House.granted_family(self) -> List<Text> { @family_of(@asked) }
 
 // Lists each use that a licence allows, and lists it again if it's for sole use. R1 has been
-// granted.
-fn House.rights(self) -> Set<(Text, Text)> {
+// granted. Each of `places` is a name, and the listed region whose rights it has.
+fn House.rights(self, places: [(Text, Size)]) -> Set<(Text, Text)> {
   var rights = Set<(Text, Text)>()
   for (id, deal) in @rows.map(((id, deal)) => (id.name, deal)) + [("r1", @asked)] {
     days = deal.terms().days
     for tune in @family_of(deal) {
-      for place in 0..@regions.size {
+      for (name, place) in places {
         if not @covers(deal, place) { continue }
         for day in days.first..=days.last {
-          use = "{deal.buyer},{deal.industry},{tune},{@regions[place].name},{day}"
+          use = "{deal.buyer},{deal.industry},{tune},{name},{day}"
           rights.add((id, use))
           if deal.is_exclusive { rights.add((id, "sole {use}")) }
         }
@@ -157,5 +157,17 @@ fn House.rights(self) -> Set<(Text, Text)> {
 
 // Returns the ids, in lower case, of the licences that had a right in `before` that they lack here.
 pub fn House.shrunk_since(self, before: House) -> Set<Text> {
-  Set.of(before.rights().difference(@rights()).map(right => right.0))
+  // A place with a new name was an unlisted part of the nearest region that has kept its own.
+  var earlier_places = before.places()
+  for (name, place) in @places() {
+    around =
+      lineage(@regions, place).first_where(at => @regions[at].name == before.regions[at].name)
+    if around is some(region) { earlier_places.push((name, region)) }
+  }
+
+  Set.of(before.rights(earlier_places).difference(@rights(@places())).map(right => right.0))
+}
+
+fn House.places(self) -> List<(Text, Size)> {
+  List.filled_by(@regions.size, at => (@regions[at].name, at))
 }

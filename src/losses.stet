@@ -25,16 +25,37 @@ pub type Comparison { before: Catalog, now: Catalog, families: List<Node?>, plac
   }
 
 pub fn Comparison.new(before: Catalog, now: Catalog) -> Comparison {
+  regions = with_new_places(before.regions, now.regions)
   Comparison {
-    before,
+    before: Catalog { ..before, regions },
     now,
     families: List.filled_by(before.tunes.size(), tune => {
       namesake(before.tunes, tune, now.tunes).map(found => now.tunes.root(found))
     }),
-    places: List.filled_by(before.regions.size(), place => {
-      namesake(before.regions, place, now.regions)
-    }),
+    places: List.filled_by(regions.size(), place => namesake(regions, place, now.regions)),
   }
+}
+
+// A place that has been listed since was an unlisted part of the region that it's in, so an
+// exception for it is a loss. This adds those to the earlier regions, and orders them all as they
+// are now.
+fn with_new_places(before: Tree, now: Tree) -> Tree {
+  claim before.parents.is_prefix_of(result.parents)
+  claim every place in 0..before.size() { result.name(place) == before.name(place) }
+
+  var all = Tree.new()
+  for place, parent in before.parents {
+    line = namesake(before, place, now).map(found => now.line(found)) else before.line(place)
+    _ = all.add(before.name(place), parent, line)
+  }
+
+  for place, parent in now.parents {
+    if namesake(now, place, before) is not none { continue }
+    around = parent.map(above => namesake(now, above, all) else panic("a parent comes first"))
+    _ = all.add(now.name(place), around, now.line(place))
+  }
+
+  all
 }
 
 fn namesake(before: Tree, node: Node, now: Tree) -> Node? { now.find(before.name(node)) }

@@ -120,3 +120,24 @@ test "a place that's moved into an exception is lost, and dropping an exception 
     == ["C (Ace) loses Spain"]
   expect lost_between(before, with_regions(each("Europe", "Europe (except Paris)"))).is_empty()
 }
+
+test "a place that's listed and excepted in one edit is lost, if its region had it" {
+  before = with_regions("France; Spain")
+  with_lyon = "Lyon,France\nParis"
+  expect lost_between(before, with_regions("France (except Lyon); Spain", "Paris", with_lyon))
+    == ["C (Ace) loses Lyon"]
+  expect lost_between(before, with_regions("Ireland", "Paris", with_lyon))
+    == ["C (Ace) loses France; Spain"]
+
+  expect lost_between(before, with_regions("France; Spain", "Paris", with_lyon)).is_empty()
+  expect lost_between(
+    with_regions("Europe (except France)"),
+    with_regions("Europe (except France; Lyon)", "Paris", with_lyon),
+  ).is_empty()
+}
+
+test "lost places are in the order that the list has now" {
+  var now = with_regions("Europe (except France; Spain; Malta)", "France,Europe\n", "")
+  now.regions += "Malta,Europe\nFrance,Europe\n"
+  expect lost_between(with_regions("Europe"), now) == ["C (Ace) loses Spain; Malta; France"]
+}
