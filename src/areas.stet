@@ -6,8 +6,16 @@ import ./tree { Node, Tree, is_within }
 
 // A region, less each exception and all that's inside it. A parent comes before its children, so no
 // exception is the region or is around it.
-pub data Area { region: Node, exceptions: List<Node> = [] }
-  where every exception in exceptions { region < exception }
+pub type Area { pub readonly region: Node, pub readonly exceptions: List<Node> = [] }
+  claim every exception in @exceptions { @region < exception }
+
+pub Area is Equal
+
+pub fn Area.new(region: Node, exceptions: [Node] = []) -> Area {
+  require every exception in exceptions { region < exception }
+
+  Area { region, exceptions }
+}
 
 pub spec fn is_in(atlas: Tree, area: Area, place: Int) -> Bool {
   is_within(atlas.parents, place, area.region)

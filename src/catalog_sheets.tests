@@ -74,9 +74,8 @@ test "regions are written in the order of their rows, whatever they're inside" {
   catalog =
     with_regions("region,inside\nParis,France\nEurope,\nFrance,Europe\nSpain,Europe\nLyon,France")
   regions = ["Lyon", "Spain", "Paris"].filter_map(name => catalog.regions.find(name))
-  expect catalog.region_names(regions.map(region => Area { region })) == "Paris; Spain; Lyon"
-  expect catalog.region_names([Area { region: 0, exceptions: regions }])
-    == "Europe (except Paris; Spain; Lyon)"
+  expect catalog.region_names(regions.map(region => Area(region))) == "Paris; Spain; Lyon"
+  expect catalog.region_names([Area(0, regions)]) == "Europe (except Paris; Spain; Lyon)"
 }
 
 test "a region's name can't look like a list of exceptions" {

@@ -21,7 +21,7 @@ pub fn Region.includes(self, place: Region) -> Bool { @contains.words().has(plac
 // Leaves out the exceptions that aren't inside the region.
 pub fn area(region: Region, less: [Region] = []) -> Area {
   exceptions = less.filter(place => place != region and region.includes(place))
-  Area { region: Int(region), exceptions: exceptions.map(place => Int(place)) }
+  Area(Int(region), exceptions.map(place => Int(place)))
 }
 
 pub fn places_in(regions: [Area]) -> List<Region> {

@@ -268,12 +268,11 @@ fn Comparison.describe(self, was: Terms, gaps: [Gap]) -> List<Text> {
     relatives = @tunes_of(was)
     tunes = relatives.filter(tune => @families[tune] == family)
     tune_names = tunes.map(tune => @before.tunes.name(tune)).join("; ")
-    place_names = @place_names(group)
     of_tunes = if tunes.size < relatives.size { " for {tune_names}" } else { "" }
-    in_places = if group.size < @places_of(was).size { " in {place_names}" } else { "" }
+    in_places = if group.size < @places_of(was).size { " in {@place_names(group)}" } else { "" }
     match lack {
       :tunes => tune_names
-      :place => place_names + of_tunes
+      :place => @place_names(group) + of_tunes
       :days(days) => "{day_names(days)}{in_places}{of_tunes}"
       :sole_use(days) if days == [was.days] => "sole use{in_places}{of_tunes}"
       :sole_use(days) => "sole use of {day_names(days)}{in_places}{of_tunes}"

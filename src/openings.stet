@@ -99,7 +99,7 @@ fn runs_in(atlas: Tree, obstacles: [Obstacle], asked: Terms, region: Node) -> Li
   }
 
   if not areas.has(atlas, asked.regions, region) { return [] }
-  wanted = areas.common(atlas, asked.regions, [Area { region }])
+  wanted = areas.common(atlas, asked.regions, [Area(region)])
   asked.days.without(taken_days(obstacles, theirs => areas.overlap(atlas, wanted, theirs)))
 }
 

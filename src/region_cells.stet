@@ -87,5 +87,5 @@ fn area_of(atlas: Tree, name: Str, excepted: [Text]) -> Area {
     }
   }
 
-  Area { region, exceptions }
+  Area(region, exceptions)
 }

@@ -61,11 +61,11 @@ pub table Tick | mark: Str {
 // A region is wholly ticked if all that was asked for of it is.
 pub fn Draft.tick(self, atlas: Tree, region: Node) -> Tick {
   if areas.includes(atlas, @regions, @asked_of(atlas, region)) { return :whole }
-  if areas.overlap(atlas, @regions, [Area { region }]) { :partly } else { :empty }
+  if areas.overlap(atlas, @regions, [Area(region)]) { :partly } else { :empty }
 }
 
 pub fn Draft.asked_of(self, atlas: Tree, region: Node) -> List<Area> {
-  areas.tidy(atlas, areas.common(atlas, @asked.regions, [Area { region }]))
+  areas.tidy(atlas, areas.common(atlas, @asked.regions, [Area(region)]))
 }
 
 // Ticking all the regions inside another doesn't tick that one, which may have unlisted places.
