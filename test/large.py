@@ -82,4 +82,24 @@ step("reload after every contract is replaced", "r", "C19999 (Client 19999) is g
 step("accept that", "y", "The losses are accepted.")
 write("contracts.csv", header, rows[1:])
 step("reload after one of its 20,000 rows is deleted", "r", "C (Client) loses Town 0")
+step("accept that", "y", "The losses are accepted.")
+
+# Every row gains exceptions, and a request that excepts half of the towns meets the hit's contracts.
+def row_with(n, regions):
+    return f"E{n},Client {n},Tune {500 + n // 100},Trade {n % 10},{regions},2000-01-01,2000-12-31,no"
+
+
+hits = [f"H{n},Client {n},Tune 999,Trade 0,{towns[n]},{day(n)},{day(n + 364)},yes" for n in range(hit_towns)]
+write("contracts.csv", header, hits + [row_with(n, f"Area {n % 10}") for n in range(20_000)])
+step("reload after that contract is replaced", "r", "C (Client) is gone")
+step("accept that", "y", "The losses are accepted.")
+write("contracts.csv", header, hits + [
+    row_with(n, f"Area {n % 10} (except {'; '.join(towns[n % 10 * 100:][:5])})") for n in range(20_000)])
+write("requests.csv", header, [f"RX,Picky,Tune 999,Trade 0,World (except {'; '.join(towns[::2])}),{day(0)},forever,yes"])
+step("reload after every contract gains five exceptions", "r", "E0 (Client 0) loses Town 0; Town 1")
+step("accept that", "y", "The losses are accepted.")
+step("show a request with 500 exceptions", "\x1b[D\x1b[D", "RX for Picky")
+step("trim it", "t\x1b[B ", "Regions: World (except Area 0; Town 100;")
+step("cancel", "\x1b[27u", "RX for Picky")
+step("grant its first offer", "1y", "RX is trimmed.")
 screen.quit()
