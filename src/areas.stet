@@ -2,6 +2,8 @@
 //
 // As a place, a node stands for all of its region that isn't in a listed region inside it. So
 // France is the rest of France, and a set that has Brittany and Paris needn't have it.
+part proofs/areas
+
 import ./tree { Node, Tree, is_within }
 
 // A region, less each exception and all that's inside it. A parent comes before its children, so no
@@ -47,17 +49,38 @@ pub fn has(atlas: Tree, areas: [Area], place: Node) -> Bool {
 
 // Says of each place whether the areas cover it.
 pub fn mask(atlas: Tree, areas: [Area]) -> List<Bool> {
-  claim result.size == atlas.size()
+  claim are_listed(atlas, areas) and result.size == atlas.size()
   claim every place in 0..atlas.size() { result[place] == covers(atlas, areas, place) }
 
   var is_covered = List.filled(atlas.size(), false), is_excepted = List.filled(atlas.size(), false)
-  for area in areas {
+  for at, area in areas {
+    invariant are_listed(atlas, areas[..at])
+    invariant every place in 0..atlas.size() {
+      is_covered[place] == is_a_region(areas[..at], place)
+    }
+
+    invariant every done in areas[..at] {
+      every exception in done.exceptions { is_excepted[exception] }
+    }
+
     is_covered[area.region] = true
-    for exception in area.exceptions { is_excepted[exception] = true }
+    spec earlier = is_excepted
+    for next, exception in area.exceptions {
+      invariant every done in area.exceptions[..next] { done < atlas.size() and is_excepted[done] }
+      invariant every place in 0..atlas.size() {
+        if earlier[place] { is_excepted[place] }
+      }
+
+      is_excepted[exception] = true
+    }
   }
 
   // A place goes with its parent unless it's named. Another area may cover what one excepts.
   for place, parent in atlas.parents {
+    invariant every done in 0..place { is_covered[done] == covers(atlas, areas, done) }
+    invariant every later in place..atlas.size() { is_covered[later] == is_a_region(areas, later) }
+
+    proof all_follow_the_parent(atlas, areas, place)
     if parent is some(above) and is_covered[above] {
       is_covered[place] = not is_excepted[place] or has(atlas, areas, place)
     }
@@ -71,12 +94,18 @@ pub fn mask(atlas: Tree, areas: [Area]) -> List<Bool> {
 pub fn outline(atlas: Tree, is_covered: [Bool]) -> List<Area> {
   require is_covered.size == atlas.size()
 
+  claim are_listed(atlas, result)
   claim every place: Node {
     covers(atlas, result, place) == (place < atlas.size() and is_covered[place])
   }
 
   var areas = List<Area>(), area_of: List<Size> = List.filled(atlas.size(), 0)
   for place, parent in atlas.parents {
+    invariant is_outline(atlas, is_covered, areas, area_of, place)
+    invariant every done in 0..place {
+      if is_covered[done] { area_of[done] < areas.size }
+    }
+
     if parent is some(above) and is_covered[above] {
       area_of[place] = area_of[above]
       if not is_covered[place] { areas[area_of[above]].exceptions.push(place) }
@@ -86,15 +115,21 @@ pub fn outline(atlas: Tree, is_covered: [Bool]) -> List<Area> {
     }
   }
 
+  prove every place: Node {
+    covers(atlas, areas, place) == (place < atlas.size() and is_covered[place])
+  } by {
+    outline_is_exact(atlas, is_covered, areas, area_of, place)
+  }
+
   areas
 }
 
 // Tidy lists are equal if they cover the same places.
 pub fn tidy(atlas: Tree, areas: [Area]) -> List<Area> {
-  claim every place in 0..atlas.size() {
-    covers(atlas, result, place) == covers(atlas, areas, place)
-  }
+  claim are_listed(atlas, result)
+  claim every place: Node { covers(atlas, result, place) == covers(atlas, areas, place) }
 
+  proof covered_places_are_listed(atlas, areas)
   outline(atlas, mask(atlas, areas))
 }
 
@@ -103,6 +138,9 @@ pub fn includes(atlas: Tree, outer: [Area], inner: [Area]) -> Bool {
     if covers(atlas, inner, place) { covers(atlas, outer, place) }
   }
 
+  claim are_listed(atlas, inner)
+
+  proof covered_places_are_listed(atlas, inner)
   is_in_outer = mask(atlas, outer)
   for place, is_in_inner in mask(atlas, inner) {
     if is_in_inner and not is_in_outer[place] { return false }
@@ -112,13 +150,25 @@ pub fn includes(atlas: Tree, outer: [Area], inner: [Area]) -> Bool {
 }
 
 // Whether some place is in both. If one is, so is the inner of their two regions.
-pub fn overlap(atlas: Tree, ours: [Area], theirs: [Area]) -> Bool {
+pub inline fn overlap(atlas: Tree, ours: [Area], theirs: [Area]) -> Bool {
   claim result == any place: Node { covers(atlas, ours, place) and covers(atlas, theirs, place) }
 
   ours.any(our => theirs.any(their => our.meets(atlas, their)))
 }
 
-fn Area.meets(self, atlas: Tree, other: Area) -> Bool {
+inline fn Area.meets(self, atlas: Tree, other: Area) -> Bool {
+  claim result == any place: Node { is_in(atlas, self, place) and is_in(atlas, other, place) }
+
+  proof follows_the_parent(atlas, self, @region)
+  proof follows_the_parent(atlas, other, other.region)
+  prove every place: Node {
+    if is_in(atlas, self, place) and is_in(atlas, other, place) {
+      is_in(atlas, self, other.region) or is_in(atlas, other, @region)
+    }
+  } by {
+    shared_place_shows_at_the_top(atlas, self, other, place)
+  }
+
   @has(atlas, other.region) or other.has(atlas, @region)
 }
 
@@ -128,15 +178,37 @@ pub fn common(atlas: Tree, ours: [Area], theirs: [Area]) -> List<Area> {
     covers(atlas, result, place) == (covers(atlas, ours, place) and covers(atlas, theirs, place))
   }
 
+  claim if are_listed(atlas, ours) and are_listed(atlas, theirs) { are_listed(atlas, result) }
+
   ours.flat_map(our => theirs.filter_map(their => our.common_with(atlas, their)))
 }
 
 fn Area.common_with(self, atlas: Tree, other: Area) -> Area? {
+  claim every place: Node {
+    (result is some(area) and is_in(atlas, area, place))
+      == (is_in(atlas, self, place) and is_in(atlas, other, place))
+  }
+
   if not @meets(atlas, other) { return none }
   region = max(@region, other.region)
   exceptions = (@exceptions + other.exceptions).filter(exception => {
     region < exception and atlas.includes(region, exception)
   })
 
-  Area { region, exceptions }
+  area = Area { region, exceptions }
+  prove is_in(atlas, self, region) and is_in(atlas, other, region) by {
+    follows_the_parent(atlas, self, @region)
+    follows_the_parent(atlas, other, other.region)
+    tree.within_comes_later(atlas.parents)
+  }
+
+  prove every place: Node {
+    is_in(atlas, area, place) == (is_in(atlas, self, place) and is_in(atlas, other, place))
+  } by {
+    shared_place_shows_at_the_top(atlas, self, other, place)
+    only_inner_exceptions_matter(atlas, self, region, place)
+    only_inner_exceptions_matter(atlas, other, region, place)
+  }
+
+  area
 }

@@ -96,7 +96,7 @@ pub fn Tree.overlap(self, a: Node, b: Node) -> Bool {
   @includes(a, b) or @includes(b, a)
 }
 
-proof fn ancestors_form_a_line(parents: [Node?], node: Int, a: Int, b: Int) {
+pub proof fn ancestors_form_a_line(parents: [Node?], node: Int, a: Int, b: Int) {
   claim if is_within(parents, node, a) and is_within(parents, node, b) {
     is_within(parents, a, b) or is_within(parents, b, a)
   }
@@ -105,6 +105,23 @@ proof fn ancestors_form_a_line(parents: [Node?], node: Int, a: Int, b: Int) {
 
   if 0 <= node < parents.size and parents[node] is some(parent) and parent < node {
     ancestors_form_a_line(parents, parent, a, b)
+  }
+}
+
+pub proof fn within_comes_later(parents: [Node?]) {
+  claim every node: Int, top: Int {
+    if is_within(parents, node, top) { top <= node }
+  } by {
+    comes_later(parents, node, top)
+  }
+}
+
+proof fn comes_later(parents: [Node?], node: Int, top: Int) {
+  claim if is_within(parents, node, top) { top <= node }
+  decreases max(node, 0)
+
+  if 0 <= node < parents.size and parents[node] is some(parent) and parent < node {
+    comes_later(parents, parent, top)
   }
 }
 
