@@ -1,8 +1,9 @@
 // Finds the parts of a blocked request that are still available.
 part proofs/offers
 
-import ./areas { Area, covers }
+import ./areas { covers }
 import ./openings { Obstacle, is_all_available, is_available }
+import ./period { Period }
 import ./register { Grant, Register, differ_only_in_names, in_the_way, is_clear }
 import ./terms { Catalog, Terms, Use, allows, gives_no_more, is_double_booked, is_listed }
 import ./tree { Node, Tree, is_within, root_of }
@@ -24,6 +25,19 @@ pub fn find(register: Register, asked: Terms) -> List<Terms> {
     }
   }
 
+  // No free place is thrown away, listed or not, and no offer lacks one that it could have.
+  claim every place: Node, days: Period {
+    if not is_clear(register, asked) and is_free(register, asked, place, days) {
+      any offer in result {
+        covers(register.catalog.regions, offer.regions, place) and offer.days.includes(days)
+      }
+    }
+  }
+
+  claim every offer in result {
+    has_every_free_place(register, Terms { ..asked, is_exclusive: offer.is_exclusive }, offer)
+  }
+
   if register.blockers(asked).is_empty() { return [] }
 
   var offers = free_parts(register, asked)
@@ -41,6 +55,25 @@ pub fn find(register: Register, asked: Terms) -> List<Terms> {
 // The trim passes the same check as a new request, and gives no more than was asked for.
 pub spec fn could_grant(register: Register, asked: Terms, trim: Terms) -> Bool {
   is_clear(register, trim) and gives_no_more(register.catalog, trim, asked)
+}
+
+// The place and the days were asked for, and no licence that blocks the request has it then.
+spec fn is_free(register: Register, asked: Terms, place: Node, days: Period) -> Bool {
+  covers(register.catalog.regions, asked.regions, place)
+    and asked.days.includes(days)
+    and every grant in register.grants {
+      not (is_double_booked(register.catalog, asked, grant.terms)
+        and grant.terms.days.overlaps(days)
+        and covers(register.catalog.regions, grant.terms.regions, place))
+    }
+}
+
+spec fn has_every_free_place(register: Register, asked: Terms, offer: Terms) -> Bool {
+  every place: Node {
+    if is_free(register, asked, place, offer.days) {
+      covers(register.catalog.regions, offer.regions, place)
+    }
+  }
 }
 
 spec fn has_each_place(atlas: Tree, offers: [Terms], trim: Terms) -> Bool {
@@ -77,8 +110,23 @@ fn free_parts(register: Register, asked: Terms) -> List<Terms> {
     }
   }
 
+  claim every part in result { has_every_free_place(register, asked, part) }
+  claim every place: Node, days: Period {
+    if is_free(register, asked, place, days) {
+      any part in result {
+        covers(register.catalog.regions, part.regions, place) and part.days.includes(days)
+      }
+    }
+  }
+
   obstacles = obstacles_to(register, asked)
   parts = openings.free_parts(register.catalog, obstacles, asked)
+  prove every place: Node, days: Period {
+    if is_free(register, asked, place, days) {
+      is_available(register.catalog.regions, obstacles, asked, place, days)
+    }
+  }
+
   prove every part in parts { could_grant(register, asked, part) } by {
     free_parts_can_be_granted(register, obstacles, asked, part)
   }

@@ -1,5 +1,5 @@
+import ./areas { Area }
 import ./fixtures { Deal, Region, area, breaks_a_promise, places_and_days, places_in, register_of }
-import ./period { Period }
 
 // Bo asks for sole use in Europe on days 0 to 9.
 const request = Deal { buyer: :bo }

@@ -1,6 +1,6 @@
 // What a licence covers, and when two licences can't both be given.
 import unicode
-import ./areas { Area, are_listed, covers, is_in }
+import ./areas { Area, are_listed, covers }
 import ./period { Day, Period }
 import ./tree { Node, Tree, root_of }
 
