@@ -15,6 +15,12 @@ test "a list covers what any of its areas does, even inside another's exception"
   expect tidy(atlas(), [area(:france), area(:europe, [:france])]) == [area(:europe)]
 }
 
+test "regions overlap in either order, and neighbors don't" {
+  (paris, europe) = ([area(:paris)], [area(:europe)])
+  expect overlap(atlas(), paris, europe) and overlap(atlas(), europe, paris)
+  expect not overlap(atlas(), paris, [area(each(Region.spain, :asia))])
+}
+
 test "all the listed places in a region don't add up to it" {
   expect tidy(atlas(), [area(:spain), area(:france)]) == [area(:france), area(:spain)]
   rest = [area(:europe, [:france, :spain])]

@@ -79,23 +79,6 @@ pub fn Tree.includes(self, top: Node, node: Node) -> Bool {
   true
 }
 
-// Whether some node is within both.
-pub fn Tree.overlap(self, a: Node, b: Node) -> Bool {
-  claim result == any node: Node {
-    is_within(@parents, node, a) and is_within(@parents, node, b)
-  }
-
-  prove every node: Node {
-    if is_within(@parents, node, a) and is_within(@parents, node, b) {
-      is_within(@parents, a, b) or is_within(@parents, b, a)
-    }
-  } by {
-    ancestors_form_a_line(@parents, node, a, b)
-  }
-
-  @includes(a, b) or @includes(b, a)
-}
-
 pub proof fn ancestors_form_a_line(parents: [Node?], node: Int, a: Int, b: Int) {
   claim if is_within(parents, node, a) and is_within(parents, node, b) {
     is_within(parents, a, b) or is_within(parents, b, a)

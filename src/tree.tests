@@ -24,11 +24,6 @@ test "a node includes what's under it at any depth, and nothing else" {
   expect not atlas().includes(paris, europe) and not atlas().includes(spain, paris)
 }
 
-test "nodes overlap in either order, and neighbors don't" {
-  expect atlas().overlap(paris, europe) and atlas().overlap(europe, paris)
-  expect not atlas().overlap(france, spain) and not atlas().overlap(asia, paris)
-}
-
 test "the way up ends at the root" {
   expect atlas().ancestors(paris) == [france, europe]
   expect atlas().root(paris) == europe and atlas().root(asia) == asia
