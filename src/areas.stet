@@ -54,22 +54,13 @@ pub fn mask(atlas: Tree, areas: [Area]) -> List<Bool> {
 
   var is_covered = List.filled(atlas.size(), false), is_excepted = List.filled(atlas.size(), false)
   for at, area in areas {
-    invariant are_listed(atlas, areas[..at])
-    invariant every place in 0..atlas.size() {
-      is_covered[place] == is_a_region(areas[..at], place)
-    }
-
     invariant every done in areas[..at] {
       every exception in done.exceptions { is_excepted[exception] }
     }
 
     is_covered[area.region] = true
-    spec earlier = is_excepted
     for next, exception in area.exceptions {
       invariant every done in area.exceptions[..next] { done < atlas.size() and is_excepted[done] }
-      invariant every place in 0..atlas.size() {
-        if earlier[place] { is_excepted[place] }
-      }
 
       is_excepted[exception] = true
     }
@@ -102,9 +93,6 @@ pub fn outline(atlas: Tree, is_covered: [Bool]) -> List<Area> {
   var areas = List<Area>(), area_of: List<Size> = List.filled(atlas.size(), 0)
   for place, parent in atlas.parents {
     invariant is_outline(atlas, is_covered, areas, area_of, place)
-    invariant every done in 0..place {
-      if is_covered[done] { area_of[done] < areas.size }
-    }
 
     if parent is some(above) and is_covered[above] {
       area_of[place] = area_of[above]
@@ -129,7 +117,6 @@ pub fn tidy(atlas: Tree, areas: [Area]) -> List<Area> {
   claim are_listed(atlas, result)
   claim every place: Node { covers(atlas, result, place) == covers(atlas, areas, place) }
 
-  proof covered_places_are_listed(atlas, areas)
   outline(atlas, mask(atlas, areas))
 }
 
@@ -140,7 +127,6 @@ pub fn includes(atlas: Tree, outer: [Area], inner: [Area]) -> Bool {
 
   claim are_listed(atlas, inner)
 
-  proof covered_places_are_listed(atlas, inner)
   is_in_outer = mask(atlas, outer)
   for place, is_in_inner in mask(atlas, inner) {
     if is_in_inner and not is_in_outer[place] { return false }
@@ -150,6 +136,7 @@ pub fn includes(atlas: Tree, outer: [Area], inner: [Area]) -> Bool {
 }
 
 // Whether some place is in both. If one is, so is the inner of their two regions.
+// This is inline so that callers can prove that it never panics.
 pub inline fn overlap(atlas: Tree, ours: [Area], theirs: [Area]) -> Bool {
   claim result == any place: Node { covers(atlas, ours, place) and covers(atlas, theirs, place) }
 

@@ -121,15 +121,8 @@ fn free_parts(register: Register, asked: Terms) -> List<Terms> {
 
   obstacles = obstacles_to(register, asked)
   parts = openings.free_parts(register.catalog, obstacles, asked)
-  prove every place: Node, days: Period {
-    if is_free(register, asked, place, days) {
-      is_available(register.catalog.regions, obstacles, asked, place, days)
-    }
-  }
 
-  prove every part in parts { could_grant(register, asked, part) } by {
-    free_parts_can_be_granted(register, obstacles, asked, part)
-  }
+  prove every part in parts { could_grant(register, asked, part) }
 
   prove every trim: Terms {
     if could_grant(register, asked, trim) and trim.is_exclusive == asked.is_exclusive {

@@ -77,7 +77,6 @@ pub fn free_parts(catalog: Catalog, obstacles: [Obstacle], asked: Terms) -> List
   atlas = catalog.regions
   by_place = List.filled_by(atlas.size(), place => runs_at(atlas, obstacles, asked, place))
   runs = free_runs(atlas, obstacles, asked, by_place)
-  proof areas.covered_places_are_listed(atlas, asked.regions)
   runs.map(days => Terms { ..asked, regions: free_places(atlas, by_place, days), days })
 }
 

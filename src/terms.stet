@@ -99,7 +99,6 @@ pub fn Catalog.is_part_of(self, part: Terms, whole: Terms) -> Bool {
   }
 
   proof areas.regions_are_covered(@regions, part.regions)
-  prove covers(@regions, part.regions, part.regions[0].region)
   part.client == whole.client
     and part.tune == whole.tune
     and part.industry == whole.industry

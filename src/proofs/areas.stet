@@ -69,6 +69,7 @@ proof fn shared_place_shows_at_the_top(atlas: Tree, a: Area, b: Area, place: Nod
       and is_within(atlas.parents, place, max(a.region, b.region))
   }
 
+  // One region is inside the other, and an exception around that one would be around the place too.
   tree.ancestors_form_a_line(atlas.parents, place, a.region, b.region)
   tree.within_comes_later(atlas.parents)
   tree.within_is_transitive(atlas.parents)
@@ -84,6 +85,7 @@ proof fn only_inner_exceptions_matter(atlas: Tree, area: Area, top: Node, place:
     }
   }
 
+  // An exception around the place is either inside `top` or around it, and none is around it.
   tree.within_comes_later(atlas.parents)
   tree.within_is_transitive(atlas.parents)
   prove every exception in area.exceptions {

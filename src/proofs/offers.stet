@@ -9,19 +9,6 @@ spec fn is_all_free(atlas: Tree, obstacles: [Obstacle], asked: Terms, part: Term
   }
 }
 
-proof fn free_parts_can_be_granted(
-  register: Register,
-  obstacles: [Obstacle],
-  asked: Terms,
-  part: Terms,
-) {
-  require are_obstacles_to(register, asked, obstacles)
-  require part == Terms { ..asked, regions: part.regions, days: part.days }
-  require is_all_free(register.catalog.regions, obstacles, asked, part)
-
-  claim could_grant(register, asked, part)
-}
-
 proof fn grantable_trims_are_free(
   register: Register,
   obstacles: [Obstacle],
