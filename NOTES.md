@@ -1,7 +1,10 @@
 # Notes
 
 ## Open questions about the spec
-None.
+- **Should the register keep an exception that has ended up inside another?** If Germany is moved into
+  France by mistake, the next save writes a grant of `Europe (except France; Germany)` with the fewest
+  names, as `Europe (except France)`. Moving Germany back then widens that grant with no question, as
+  moving Paris out of France would. The load only stops if that clashes or no longer matches the request.
 
 ## Rules that must always hold
 1. A client who was promised sole use never shares it: an exclusive grant never overlaps another
@@ -37,6 +40,8 @@ None.
   `France (except Brittany; Paris)` is the rest of France, which can be granted and can block.
 - The load stops for an exception that isn't listed, isn't inside its region or is that region, for an
   empty, unclosed or nested list of exceptions, and for a listed region with "(except" in its name.
+  A name may have other brackets. If two names differ only by a last ")", a list that could end at
+  either bracket is refused.
 - The same places are always written in the same way: with the fewest names, in the order of the rows
   of regions.csv. Retyping them in another way changes nothing.
 - Each offer has every place that was asked for and is free for all of its days. An exception that
@@ -74,6 +79,7 @@ None.
 - A new exception is a loss, and so is a place that's moved into one. Dropping an exception isn't.
 - A newly listed place counts as having been an unlisted part of the region that it's put in. So listing
   Lyon and excepting it from France in one edit is a loss, and so is renaming an exception.
+- A loss is worded by what was inside what before the edit.
 - While losses are shown, no summary is written. If another copy has saved accepted.json since they
   were loaded, y accepts nothing, and the files are loaded again.
 - y writes a shrunk grant's summary again if it doesn't promise sole use of the family as that's now

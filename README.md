@@ -14,7 +14,7 @@ decline it, and the program updates the register and writes an offer summary for
 | ← → | Switches between the queue, the decided requests and the register |
 | g | Grants a free request. Like a trim or a refusal, it asks first: y or n |
 | 1, 2, … | Grants that offer. While it asks, a further digit extends the number, and ← and → step through all the offers |
-| t | Trims by hand. Space ticks a region, Tab moves to the dates, and Enter grants |
+| t | Trims by hand. Space ticks or unticks a region, Tab moves to the dates, and Enter grants |
 | h, d | Holds it in the queue, or declines it. Either can be decided again |
 | r, q | Reads the files again, or quits. Each decision is saved as it's made |
 
@@ -32,6 +32,12 @@ columns, but no two may have the same heading.
 Separate regions with `;`. Write dates as `2027-03-01`, and an open end as `forever`. `exclusive` is
 `yes` or `no`. A mistake, such as a name that isn't listed, is reported with its file and line.
 
+Any region may be followed by exceptions, as in `North America (except Canada; Texas); Spain`. That
+part covers its region, unlisted places included, less each exception and all that's inside it. A
+licence covers whatever any of its parts covers, so `Europe (except France); Paris` has Paris, and no
+more of France. However you type them, the program writes the same places in the same way: with the
+fewest names, in the order of regions.csv.
+
 The program keeps `register.csv`, which has a row for each decision, and `offers/ID.txt`. Grants in
 the register count just as contracts do, so there's no need to copy them across. If you change a
 held or declined request, it's waiting again, and its old summary is removed.
@@ -41,8 +47,9 @@ At each start and reload, the files are compared with those that last loaded and
 the program keeps in `accepted.json`. A folder without that file opens, and is watched from then on.
 
 A contract or grant, exclusive or not, has shrunk if it covers fewer tunes, places or days than it did,
-has lost its sole use, has another client or industry, or is gone. Each loss is listed with its id and
-client, and nothing can be decided until you answer.
+has lost its sole use, has another client or industry, or is gone. So a new exception is a loss, and so
+is a place that's moved into one. Each loss is listed with its id and client, and nothing can be
+decided until you answer.
 
 | Key | What it does |
 |-|-|
@@ -51,22 +58,27 @@ client, and nothing can be decided until you answer.
 | r | Reads the files again, after you've corrected them |
 | n, q | Quits and accepts nothing, so the next start asks again |
 
-Adding or sorting rows, changing a name's case and widening a licence ask nothing. **A rename can't be
-told from a loss, so it asks too.**
+Adding or sorting rows, changing a name's case, dropping an exception and widening a licence ask
+nothing. **A rename can't be told from a loss, so it asks too.**
 
 ## What's proved
-These hold for the contracts, requests and trees as they were read from the files.
+These hold for the contracts, requests and trees as they were read from the files. A place is a listed
+region less the listed regions inside it, so places that aren't listed count too.
 
 **The check**
 - An exclusive contract or grant never overlaps another client's for the same tune family, industry,
-  place and day, where a region includes every region inside it.
+  place and day, where a region includes every region inside it, other than its exceptions.
 - The check finds exactly the contracts and grants that a request would clash with. The rivals are
-  exactly the waiting and held requests that a grant would block.
+  exactly the waiting and held requests that a grant would block. An excepted place blocks nobody,
+  and makes no rival.
+- Rewriting a list of regions with fewer names doesn't change which places it covers.
 
 **Offers**
 - Every offer passes the same check as a new request, and gives no more than was asked for.
-- If a request is blocked, each region of any trim that could be granted is in some offer, for all of
-  the trim's days, and for sole use if the trim is. The search for offers can't panic.
+- If a request is blocked, each place that was asked for and is free on a run of its days is in some
+  offer for all of that run. Each offer has every place that was asked for and is free for all its days.
+- Each place of any trim that could be granted is in some offer, for all of the trim's days, and for sole
+  use if the trim is. So is each region that the trim has all of. The search for offers can't panic.
 
 **Decisions**
 - A grant is accepted exactly when it clashes with nothing, gives no more than was asked for, and its
@@ -79,7 +91,8 @@ These hold for the contracts, requests and trees as they were read from the file
 **Promises that shrink**
 - If the comparison of two versions of the contracts, or of the grants, finds no loss, then each id
   still gives its client every tune, place and day that it did, in the same industry, and for sole use
-  if it was. Choosing the two versions, and reading the earlier one back, is only tested.
+  if it was. Choosing the two versions, reading the earlier one back, and counting a newly listed place
+  as part of its region before then, are only tested.
 - A load only moves accepted.json on if it finds no loss, or has nothing to compare with. y saves the
   files as they were shown, and only if accepted.json hasn't changed since.
 - No decision is saved from a load that found a loss.
@@ -107,9 +120,11 @@ Before the register is saved, its text is read back, and has to give just this d
 earlier ones. It's proved that no save skips this. If it failed, no file would be touched.
 
 ## What's only tested
-- Turning the files' rows into trees, contracts, requests and decisions, and matching names.
+- Turning the files' rows into trees, contracts, requests and decisions, and matching names. That
+  includes reading exceptions, and refusing those that are wrong.
+- That the same places are always written in the same way, with the fewest names and in your order.
 - What the screen draws, what each key and tick does, and which row is selected.
-- The order of the offers, that no two are alike, and that each has all the regions that it could.
+- The order of the offers, and that no two are alike.
 - The wording of the summaries, that a missing one is written, and that an old one is still removed
   after its request's id has been respelled in another case.
 - That a changed request's old summary is removed, and that y writes again one that promises too much.
@@ -119,4 +134,4 @@ earlier ones. It's proved that no save skips this. If it failed, no file would b
 - That a summary which promises more than register.csv holds stops a load or a decision.
 - Size. With 20,000 contracts, 2,000 requests and 1,000 regions, it opens in about a second, even if
   one request is blocked by 1,000 licences in different places. Listing a loss for every contract
-  takes about two.
+  takes about two, as it does if every one gains exceptions.
