@@ -1,18 +1,18 @@
 # Notes
 
 ## Open questions about the spec
-- **Should the register keep an exception that has ended up inside another?** If Germany is moved into
-  France by mistake, the next save writes a grant of `Europe (except France; Germany)` with the fewest
-  names, as `Europe (except France)`. Moving Germany back then widens that grant with no question, as
-  moving Paris out of France would. The load only stops if that clashes or no longer matches the request.
+- **What if the later dates run into another licence?** R-105 is blocked until 2029-12-31. If somebody
+  else has June 2030, the eleven months from 2030-01-01 would be refused too. The spec says that every
+  suggested alternative passes the same checks as a new request, so the dates are put off again, to
+  2030-07-01, and there's no line if that licence has no end. The other way is to show no line at all.
 
 ## Rules that must always hold
 1. A client who was promised sole use never shares it: an exclusive grant never overlaps another
    client's grant for the same tune family, industry, place and day. A region includes all the
    regions inside it, other than its exceptions.
 2. I'm shown every promise that a request would break, and a request that breaks none can be granted.
-3. Every offer passes the same checks as a new request, and neither an offer nor a trim gives more
-   than was asked for.
+3. Every offer passes the same checks as a new request, and so do the later dates. Neither an offer nor
+   a trim gives more than was asked for.
 4. If any place that was asked for, listed or not, is free on any day that was asked for, some offer
    has it.
 5. A grant is never lost or changed, whether by a later decision, a crash or a second copy of the
@@ -23,6 +23,9 @@
 8. No decision is saved while a contract or grant has shrunk and I haven't accepted that loss, even after
    a crash or with a second copy running.
 9. A licence never gives, blocks or promises a place that it excepts, even after a restart.
+10. The later dates have just as many days as were asked for. They grant and reserve nothing, and don't
+    change the offers or their numbers.
+11. Saving one decision never changes the regions of another.
 
 ## Other rules
 - A licence covers both its first and its last day. 9999-12-31 means forever, so nothing starts then.
@@ -42,14 +45,20 @@
   empty, unclosed or nested list of exceptions, and for a listed region with "(except" in its name.
   A name may have other brackets. If two names differ only by a last ")", a list that could end at
   either bracket is refused.
-- The same places are always written in the same way: with the fewest names, in the order of the rows
-  of regions.csv. Retyping them in another way changes nothing.
+- Places are written with the fewest names, in the order of the rows of regions.csv. Retyping them in
+  another way changes nothing.
+- A row of register.csv gets those words when its own decision is made. Other decisions leave its
+  `regions` and `asked_regions` as they are, in their order and case too, even if they were typed by hand.
+  The screen and a summary that's written again still use the fewest names.
 - Each offer has every place that was asked for and is free for all of its days. An exception that
   wasn't in the request counts as "fewer regions".
 - In a trim, a region is wholly ticked if all that was asked for of it is. Space then unticks it and all
   that's inside it, and otherwise ticks all that was asked for of it. What the request excepts has no row.
 - Offers stay within the dates that were asked for. Those that give up the fewest kinds of thing come
   first, and then the longest. Giving up sole use is offered only where it frees more.
+- A blocked request that's waiting, held or declined shows "In full later", with the first later dates
+  on which all of it is free. There are none if it has no end, or if they'd run past 9999-12-30, as they
+  would after a licence with no end. They aren't an offer, so they have no number and no key.
 - The question about an offer says which it is, as "offer 10 of 12". A further digit extends that number
   if there is such an offer, and otherwise does nothing.
 - Today's date blocks nothing. A grant that starts in the past gets a warning.
@@ -62,7 +71,8 @@
 - A link that leads out of the folder isn't followed, and stops the load.
 - If any file has changed since it was loaded, a decision isn't made, and the files are loaded again.
 - The summary of an unchanged hold or refusal is a dated letter, and isn't kept up to date. It lists the
-  offers as they were when it was written.
+  offers as they were when it was written, and ends with the later dates, if there were any. A grant's
+  summary never has those.
 - A new summary of a non-exclusive grant ends "This grant does not give sole use.", and says nothing of
   other clients. One with the earlier wording stays valid.
 - The summary of a grant with exceptions says "The excepted places are not granted.", and doesn't say
