@@ -1,9 +1,9 @@
-// Finds the parts of a blocked request that are still available.
+// Finds the parts of a blocked request that are still available, and when all of it is.
 part proofs/offers
 
 import ./areas { covers }
 import ./openings { Obstacle, is_all_available, is_available }
-import ./period { Period }
+import ./period { Period, end_of_time }
 import ./register { Grant, Register, differ_only_in_names, in_the_way, is_clear }
 import ./terms { Catalog, Terms, Use, allows, gives_no_more, is_double_booked, is_listed }
 import ./tree { Node, Tree, is_within, root_of }
@@ -158,6 +158,17 @@ spec fn are_obstacles_to(register: Register, asked: Terms, obstacles: [Obstacle]
           and obstacle.days == grant.terms.days
       }
     }
+}
+
+// Returns the first dates on which all of a blocked request could run, for as many days as it asks.
+pub fn later_dates(register: Register, asked: Terms) -> Period? {
+  if asked.days.last == end_of_time { return none }
+
+  // A licence that starts after the request's own end can still be in the way of later dates.
+  ahead = Period { first: asked.days.first, last: end_of_time - 1 }
+  taken = obstacles_to(register, Terms { ..asked, days: ahead }).map(obstacle => obstacle.days)
+  days = try ahead.first_gap(taken, asked.days.day_count())
+  if days == asked.days { none } else { days }
 }
 
 pub table Concession | label: Str {

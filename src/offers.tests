@@ -91,3 +91,57 @@ test "the offers are all free, all differ, and have every free place and day" (
     }
   }
 }
+
+// Bo asks for days 0 to 2.
+const short_request = Deal { ..request, days: (0, 2) }
+
+fn later(promises: [Deal], asked: Terms = short_request.terms()) -> (Int, Int)? {
+  later_dates(register_of(promises), asked).map(days => (Int(days.first), Int(days.last)))
+}
+
+test "the later dates start when the last blocker has ended, and a free request has none" {
+  expect later([Deal { region: :spain, days: (2, 5) }, Deal { region: :paris, days: (0, 1) }])
+    == (6, 8)
+  expect later([]) is none and later([Deal { days: (3, 9) }]) is none
+}
+
+test "the later dates pass over a gap that's a day too short, and take one that just fits" {
+  expect later([Deal { days: (6, 7) }, Deal { days: (0, 3) }]) == (8, 10)
+  expect later([Deal { days: (7, 7) }, Deal { days: (0, 3) }]) == (4, 6)
+}
+
+test "a later licence that wouldn't block the request doesn't put it off" {
+  harmless = each(
+    Deal { buyer: :bo },
+    Deal { tune: :polka },
+    Deal { industry: :cars },
+    Deal { region: :world, less: :europe },
+  )
+  expect later([Deal { days: (0, 3) }, Deal { ..harmless, days: (4, 9) }]) == (4, 6)
+}
+
+test "there are no later dates for a request with no end, or after a licence with none" {
+  asked = short_request.terms()
+  promise = Deal { days: (0, 3) }
+  expect later([promise], Terms { ..asked, days: Period { first: 0, last: end_of_time } }) is none
+
+  // It blocks the request as it stands, or only once that's put off.
+  var register = register_of([promise])
+  days = Period { first: each(0, 6), last: end_of_time }
+  register.add(Grant { id: "C", terms: Terms { ..promise.terms(), days } })
+  expect later_dates(register, asked) is none
+}
+
+test "the later dates are those found by putting the request off a day at a time" (
+  deals: List<Deal>,
+  deal: Deal,
+) {
+  register = register_of(deals.map(other => Deal { ..other, tune: :bossa, industry: :cars }))
+  asked = Deal { ..deal, tune: :brass, industry: :cars }.terms()
+  var moved = copy asked
+  while not is_free(register, moved) {
+    moved.days = Period { first: moved.days.first + 1, last: moved.days.last + 1 }
+  }
+
+  expect later_dates(register, asked) == if moved == asked { none } else { moved.days }
+}

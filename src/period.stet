@@ -66,6 +66,14 @@ pub fn Period.without(self, taken: [Period]) -> List<Period> {
   free
 }
 
+// Returns the earliest `day_count` days in a row that none of `taken` touches.
+pub fn Period.first_gap(self, taken: [Period], day_count: Int) -> Period? {
+  require day_count >= 1
+
+  run = try @without(taken).first_where(run => run.day_count() >= day_count)
+  Period { first: run.first, last: run.first + day_count - 1 }
+}
+
 pub fn day_text(day: Day) -> Text {
   if day == end_of_time { "forever" } else { "{Date.from_day_number(day)}" }
 }
