@@ -4,6 +4,7 @@ import time { Date }
 import ./desk { Decision, Desk, Refusal, Request, Ruling, can_decide }
 import ./folder { Changed, Loaded }
 import ./offers { could_grant }
+import ./period { Period }
 import ./register { Blocked, Grant, in_the_way }
 import ./summary
 import ./terms { Terms }
@@ -16,12 +17,13 @@ pub table Tab | title: Str | when_empty: Str {
 }
 
 // What there is to know about the selected request, whose position on the desk is `at`. The
-// lists are empty once it's granted.
+// lists are empty once it's granted, and it has no later dates.
 pub data Review {
   at: Size,
   request: Request,
   blockers: List<Grant> = [],
   offers: List<Terms> = [],
+  later_dates: Period? = none,
   rivals: List<Request> = [],
 }
 
@@ -30,10 +32,11 @@ pub spec fn is_review_of(desk: Desk, review: Review) -> Bool {
   review.at < desk.requests.size
     and review.request == desk.requests[review.at]
     and if review.request.granted() is not none {
-      review.offers.is_empty()
+      review.offers.is_empty() and review.later_dates is none
     } else {
       review.blockers == in_the_way(desk.register.catalog, desk.register.grants, asked)
         and review.offers == offers.find(desk.register, asked)
+        and review.later_dates == offers.later_dates(desk.register, asked)
         and review.rivals == desk.rivals(asked)
         and every offer in review.offers { could_grant(desk.register, asked, offer) }
     }
@@ -252,6 +255,7 @@ fn review(desk: Desk, at: Size) -> Review {
     request,
     blockers: desk.register.blockers(request.asked),
     offers: offers.find(desk.register, request.asked),
+    later_dates: offers.later_dates(desk.register, request.asked),
     rivals: desk.rivals(request.asked),
   }
 }

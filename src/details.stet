@@ -41,6 +41,7 @@ pub fn show_review(catalog: Catalog, review: Review) {
   show_check(review.blockers)
   show_blockers(catalog, asked, review.blockers)
   if not review.blockers.is_empty() { show_offers(catalog, asked, review.offers) }
+  if review.later_dates is some(days) { ui.text("In full later: {days.describe()}") }
   show_rivals("Competes with", review.rivals)
 }
 

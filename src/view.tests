@@ -735,3 +735,107 @@ test "a new exception is asked about, and dropping it isn't" {
   expect losses_on(screen.press("r"))
     == ["C-11 (Harbor Bank) loses France (except Brittany; Paris)"]
 }
+
+// This is tall enough to show all of a request's details at once.
+fn Screen.open_tall() -> Screen {
+  Screen { app: App.open("house"), session: ui.Session.new((80, 40)) }
+}
+
+// Returns the line with the later dates, after the one that's above it.
+fn later_on(screen: Str) -> (Text, Text)? {
+  lines = screen.replace("│", "").replace("┃", "").lines().map(line => copy line.trim())
+  at = try lines.find_where(line => line.contains("In full later"))
+  (lines[at - 1], lines[at])
+}
+
+const nothing_available = "No part of it is available."
+
+test "a request with no offers is told when it could run, and is free once it asks for then" {
+  run_as_written()
+  var screen = Screen.open()
+  shown = screen.press(down.repeat(4))
+  expect later_on(shown) == (nothing_available, "In full later: 2030-01-01 to 2030-11-30")
+  expect screen.press("1ygy") == shown and not Fs.files.has("house/register.csv")
+
+  declined = screen.press("dy" + right)
+  expect declined.contains("It was declined") and later_on(declined) == later_on(shown)
+
+  replace_in("requests.csv", "Mexico,2027-02-01,2027-12-31", "Mexico,2030-01-01,2030-11-30")
+  free = screen.press("r\x1b[D" + down.repeat(4))
+  expect free.contains("R-105 for Popsy Cola") and free.contains("Free. It breaks no promise.")
+  expect screen.app.review?.request.status() == "waiting" and later_on(free) is none
+}
+
+test "the later dates come under the offers, have no number, and go once it's granted" {
+  var screen = Screen.open_tall()
+  shown = screen.press("")
+  expect later_on(shown)
+    == (
+      "4 Europe, 2027-07-01 to 2027-10-31  later start, earlier end",
+      "In full later: 2028-11-01 to 2029-11-01",
+    )
+  expect screen.offers().size == 4 and screen.press("5y") == shown
+
+  granted = screen.press("1y" + right)
+  expect granted.contains("It was trimmed") and later_on(granted) is none
+}
+
+test "a held request keeps its later dates" {
+  var screen = Screen.open_tall()
+  shown = screen.press(down.repeat(3))
+  expect later_on(shown)?.1 == "In full later: 2028-01-01 to 2028-12-31"
+  expect screen.offers().size == 2
+
+  held = screen.press("h")
+  expect held.contains("It was held") and later_on(held) == later_on(shown)
+}
+
+test "a request that's free, is blocked for good or has no end has no later dates" {
+  run_as_written()
+  var screen = Screen.open_tall()
+  expect later_on(screen.press(down.repeat(each(1, 2, 5)))) is none
+
+  replace_in("requests.csv", "Mexico,2027-02-01,2027-12-31", "Mexico,2027-02-01,forever")
+  expect later_on(screen.press("r\x1b[H" + down.repeat(4))) is none
+  expect screen.offers() == ["Mexico, from 2030-01-01, with no end"]
+}
+
+test "the later dates follow a grant with no reload" {
+  run_as_written()
+  io.append_lines(
+    "house/requests.csv",
+    "R-107,Alder Motors,Open Road,Cars,Canada,2027-09-01,2027-11-30,yes\n",
+  )
+  var screen = Screen.open()
+  expect screen.press(down.repeat(6)).contains("Free. It breaks no promise.")
+
+  blocked = screen.press("\x1b[H" + down + "gy" + down.repeat(4))
+  expect blocked.contains("R-107 for Alder Motors")
+  expect later_on(blocked)?.1 == "In full later: 2028-04-01 to 2028-06-30"
+}
+
+test "the later dates can end on 9999-12-30, and no later" {
+  run_as_written()
+  var screen = Screen.open()
+  replace_in("contracts.csv", "2029-12-31", "9999-01-30")
+  expect later_on(screen.press("r" + down.repeat(4)))?.1
+    == "In full later: 9999-01-31 to 9999-12-30"
+
+  replace_in("contracts.csv", "9999-01-30", "9999-01-31")
+  shown = screen.press("r")
+  expect shown.contains(nothing_available) and later_on(shown) is none
+}
+
+test "the later dates don't run into a licence that starts after the blocker has ended" {
+  run_as_written()
+  io.append_lines(
+    "house/contracts.csv",
+    "C-16,Ace,Pocket Polka,Soft drinks,Mexico,2030-06-01,2030-06-30,yes\n",
+  )
+  expect later_on(screen_after(down.repeat(4)))?.1 == "In full later: 2030-07-01 to 2031-05-30"
+}
+
+test "on a small screen, the details scroll to the later dates" {
+  expect later_on(screen_after("\t" + down.repeat(3)))?.1
+    == "In full later: 2028-11-01 to 2029-11-01"
+}
