@@ -2,6 +2,7 @@
 import unicode
 import ./desk { Decision, Desk, Request, Ruling }
 import ./offers { could_grant }
+import ./period { Period, day_text }
 import ./register { Register, differ_only_in_names }
 import ./terms { Catalog, Terms, gives_no_more }
 import ./terms_sheets { TermsRow }
@@ -21,18 +22,19 @@ pub fn id_key_in(name: Str) -> Text? {
 pub fn text(desk: Desk, request: Request, ruling: Ruling) -> Text {
   proved require desk.requests.has(request) and request.ruling == ruling
 
-  claim any letter(_, _, _, _) returned lines {
+  claim any letter(_, _, _, _, _) returned lines {
     result == joined(lines) and is_backed(desk.register, request, lines)
   }
 
   // What it lists as available could be granted.
-  claim before letter(_, _, _, listed) {
+  claim before letter(_, _, _, listed, _) {
     every offer in listed { could_grant(desk.register, request.asked, offer) }
   }
 
   is_grant = ruling.decision is :granted(_)
   available = if is_grant { List<Terms>() } else { offers.find(desk.register, request.asked) }
-  joined(letter(desk.register.catalog, request, ruling, available))
+  later = if is_grant { none } else { offers.later_dates(desk.register, request.asked) }
+  joined(letter(desk.register.catalog, request, ruling, available, later))
 }
 
 // A summary is the same whoever the other clients are, whatever their licences are called, and
@@ -106,7 +108,13 @@ fn split_days(place_and_days: Str) -> (Text, Text, Text) {
 }
 
 // This isn't given the register, so it has no other client to name.
-fn letter(catalog: Catalog, request: Request, ruling: Ruling, available: [Terms]) -> List<Text> {
+fn letter(
+  catalog: Catalog,
+  request: Request,
+  ruling: Ruling,
+  available: [Terms],
+  later: Period?,
+) -> List<Text> {
   proved require request.ruling == ruling
 
   claim promises_only(catalog, result, request.granted())
@@ -133,7 +141,13 @@ fn letter(catalog: Catalog, request: Request, ruling: Ruling, available: [Terms]
     lines.push("{index + 1}. {extent(catalog, offer)}")
   }
 
+  if later is some(days) { lines += ["", later_line(days)] }
   lines
+}
+
+fn later_line(days: Period) -> Text {
+  dates = "from {day_text(days.first)} to {day_text(days.last)}"
+  "You could ask for all of it {dates}. Those dates are not reserved."
 }
 
 fn outcome(catalog: Catalog, asked: Terms, decision: Decision) -> List<Text> {

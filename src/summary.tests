@@ -75,6 +75,27 @@ test "a refusal or a hold grants nothing, and lists what's available" {
   )
 }
 
+test "a refusal or a hold ends with the later dates, after any offers" {
+  decision = each(Decision.declined, :held)
+  expect summary_of(3, decision).ends_with("""
+
+    These parts are available, but not reserved:
+    1. Ireland, 2027-05-01 to 2028-04-30, not exclusive
+    2. Ireland, 2028-01-01 to 2028-04-30, exclusive
+
+    You could ask for all of it from 2028-01-01 to 2028-12-31. Those dates are not reserved.
+
+    """)
+
+  expect summary_of(4, decision).lines()[8..] == [
+    "",
+    "You could ask for all of it from 2030-01-01 to 2030-11-30. Those dates are not reserved.",
+  ]
+
+  // These are free, or blocked for good.
+  expect not summary_of(each(1, 2, 5), decision).contains("You could ask")
+}
+
 test "no summary names another client or its contract" {
   desk = sample_desk()
   at = each(0..6)

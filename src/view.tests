@@ -759,6 +759,9 @@ test "a request with no offers is told when it could run, and is free once it as
 
   declined = screen.press("dy" + right)
   expect declined.contains("It was declined") and later_on(declined) == later_on(shown)
+  expect io.read_text("house/offers/R-105.txt").ends_with(
+    "\n\nYou could ask for all of it from 2030-01-01 to 2030-11-30. Those dates are not reserved.\n"
+  )
 
   replace_in("requests.csv", "Mexico,2027-02-01,2027-12-31", "Mexico,2030-01-01,2030-11-30")
   free = screen.press("r\x1b[D" + down.repeat(4))
@@ -778,6 +781,7 @@ test "the later dates come under the offers, have no number, and go once it's gr
 
   granted = screen.press("1y" + right)
   expect granted.contains("It was trimmed") and later_on(granted) is none
+  expect not io.read_text("house/offers/R-101.txt").contains("2028-11-01")
 }
 
 test "a held request keeps its later dates" {
@@ -788,6 +792,17 @@ test "a held request keeps its later dates" {
 
   held = screen.press("h")
   expect held.contains("It was held") and later_on(held) == later_on(shown)
+  expect file_has("offers/R-104.txt", "all of it from 2028-01-01 to 2028-12-31.")
+  expect screen_after("").contains("R-101 for Meridian Savings")
+}
+
+test "a summary from before there were later dates stays as it is" {
+  run_as_written()
+  _ = screen_after(down.repeat(3) + "h")
+  earlier = copy io.read_text("house/offers/R-104.txt").cut_text("\nYou could ask").0
+  io.save("house/offers/R-104.txt", earlier)
+  expect screen_after("h").contains("R-101 is held.")
+  expect io.read_text("house/offers/R-104.txt") == earlier
 }
 
 test "a request that's free, is blocked for good or has no end has no later dates" {
