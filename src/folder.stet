@@ -199,7 +199,12 @@ pub fn record(folder: Path, seen: Loaded, at: Size, ruling: Ruling) -> Loaded
 
   var desk = seen.desk
   desk.decide(at, ruling)
-  register = register_sheet.to_text(desk)
+  id = desk.requests[at].id
+  kept = register_sheet.other_wordings(desk.register.catalog, seen.books.register, id) catch _ {
+    panic("the register was read when it was loaded")
+  }
+
+  register = register_sheet.to_text(desk, kept)
 
   pending = desk.requests[at].granted().map(terms => {
     TermsRow(desk.register.catalog, Grant { id: desk.requests[at].id, terms })

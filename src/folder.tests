@@ -466,14 +466,66 @@ test "a region that only a summary still names can't be renamed" {
   house.write()
   _ = grant(load("house"), 0)
 
-  // The next save lists France alone, since Spain is now inside it.
+  // The register is retyped to list France alone, since Spain is now inside it.
   house.apply(:move_region(:spain, :france))
   house.write()
-  _ = record("house", load("house"), 1, today(:held))
+  io.save("house/register.csv", register_sheet.to_text(load("house").desk))
+  expect not file_has("register.csv", "spain")
 
   house.apply(:rename_region(:spain))
   house.write()
   expect load("house") fails Problems { .. }
+}
+
+type Moves = List<(Region, Region?)> where 1 <= it.size <= 3
+
+test "wherever regions are moved, a decision leaves another's row as it was" (
+  asked: Deal,
+  moves: Moves,
+  is_granted: Bool,
+) {
+  run_as_written()
+  original = House([], asked)
+  original.write()
+  first = load("house")
+  decided = if is_granted { grant(first, 0) } else { record("house", first, 0, today(:held)) }
+  row = copy io.read_text("house/register.csv").lines()[1]
+
+  var house = copy original
+  for (place, parent) in moves { house.apply(:move_region(place, parent)) }
+  house.write()
+  if has_mistakes() { return }
+  _ = accept("house", load("house"))
+  seen = load("house")
+  _ = record("house", seen, 1, today(:held))
+
+  // A hold that no longer matches its request is waiting again, and has no row.
+  if seen.desk.requests[0].ruling is none { return }
+  expect io.read_text("house/register.csv").lines()[1] == row
+
+  original.write()
+  expect read_books("house").to_desk().requests[0] == decided.desk.requests[0]
+}
+
+test "regions that were typed by hand stay as typed, until their own request is decided again" {
+  run_as_written()
+  _ = record("house", grant(load("house"), 0), volta, today(:held))
+  granted = "spain;Europe ( EXCEPT Germany;France; Paris)"
+  asked = "Ohio; north america"
+  typed = io.read_text("house/register.csv")
+    .replace("Europe (except France; Germany)", granted)
+    .replace("North America", asked)
+  io.save("house/register.csv", typed)
+  Fs.write_file("house/requests.csv", sample_file("requests.csv").replace("R-", each("R-", "r-")))
+
+  var seen = record("house", load("house"), 5, today(:held))
+  seen = record("house", seen, 5, today(:declined))
+  expect file_has("register.csv", `"` + granted + `"`)
+    and file_has("register.csv", `"` + asked + `"`)
+
+  _ = record("house", seen, volta, today(each(Decision.held, :declined)))
+  expect file_has("register.csv", granted) and not file_has("register.csv", asked)
+  expect file_has("register.csv", "North America")
 }
 
 fn blank_the_parent() {

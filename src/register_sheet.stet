@@ -33,6 +33,22 @@ data RegisterRow {
 
 RegisterRow is csv.Csv { is_saved = true }
 
+// A row's `regions` and `asked_regions` as they're typed, less any spaces at either end. The same
+// places may take fewer names while a region is misplaced, but those names would mean other places
+// once it's moved back.
+pub data Wording { granted: Text, asked: Text }
+
+// Returns the wording of every saved row but this request's, by the keys of their ids.
+pub fn other_wordings(catalog: Catalog, saved: Text?, id: Str) -> Map<Text, Wording> {
+  var wordings = Map<Text, Wording>()
+  for entry in parse(catalog, saved else return wordings) {
+    key = unicode.name_key(entry.request.id)
+    if key != unicode.name_key(id) { wordings[key] = entry.wording }
+  }
+
+  wordings
+}
+
 // Whether the text reads back as just the decided ones among these requests.
 pub spec fn reads_back_as(catalog: Catalog, text: Str, requests: [Request]) -> Bool {
   parse(catalog, text) returns entries
@@ -40,16 +56,23 @@ pub spec fn reads_back_as(catalog: Catalog, text: Str, requests: [Request]) -> B
       == requests.filter(request => request.ruling is not none)
 }
 
-pub fn to_text(desk: Desk) -> Text {
+// A row that has no wording in `kept` is written with the fewest names.
+pub fn to_text(desk: Desk, kept: Map<Text, Wording> = Map()) -> Text {
   claim reads_back_as(desk.register.catalog, result, desk.requests)
   claim agrees_with(desk, result)
 
   // Nothing is proved of how csv writes a record, so the text is read back before it can be saved.
-  text = write_rows(desk)
+  text = write_rows(desk, kept)
   entries = parse(desk.register.catalog, text) catch _ { panic("the new register can't be read") }
   if entries.map(entry => entry.request)
       != desk.requests.filter(request => request.ruling is not none) {
     panic("the new register doesn't read back the same")
+  }
+
+  if entries.any(entry => {
+    kept.get(unicode.name_key(entry.request.id)) is some(wording) and entry.wording != wording
+  }) {
+    panic("the new register rewords another request's regions")
   }
 
   prove every request in desk.requests {
@@ -65,14 +88,17 @@ pub fn to_text(desk: Desk) -> Text {
   text
 }
 
-fn write_rows(desk: Desk) -> Text {
+fn write_rows(desk: Desk, kept: Map<Text, Wording>) -> Text {
   var writer = csv.Writer.for_people(',')
   writer.write_header<RegisterRow>()
   for request in desk.requests {
     ruling = request.ruling else continue
-    writer.write_record(row_for(desk.register.catalog, request, ruling)) catch _ {
-      panic("a row has the header's columns")
+    var row = row_for(desk.register.catalog, request, ruling)
+    if kept.get(unicode.name_key(request.id)) is some(wording) {
+      (row.regions, row.asked_regions) = (wording.granted, wording.asked)
     }
+
+    writer.write_record(row) catch _ { panic("a row has the header's columns") }
   }
 
   // Without this mark, Excel misreads accented names.
@@ -112,8 +138,8 @@ fn yes_or_no(answer: Bool) -> Str {
   if answer { "yes" } else { "no" }
 }
 
-// A decided request, and the line of the file that it's on.
-pub data Entry { line: Int, request: Request }
+// A decided request, the line of the file that it's on, and how that words its regions.
+pub data Entry { line: Int, request: Request, wording: Wording }
 
 pub fn parse(catalog: Catalog, text: Str) -> List<Entry> {
   claim if succeeds {
@@ -129,7 +155,8 @@ pub fn parse(catalog: Catalog, text: Str) -> List<Entry> {
 
     asked = row.asked().terms(catalog)
     ruling = Ruling { decision: row.to_decision(catalog), on: row.decided_on }
-    entries.push(Entry { line, request: Request { id, asked, ruling } })
+    wording = Wording { granted: unicode.trim(row.regions), asked: unicode.trim(row.asked_regions) }
+    entries.push(Entry { line, request: Request { id, asked, ruling }, wording })
   })
 
   entries

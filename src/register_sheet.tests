@@ -1,6 +1,7 @@
 import ./books { Books }
-import ./fixtures { Deal, register_of }
+import ./fixtures { Deal, register_of, small_catalog }
 import ./period { Period }
+import ./register { Register }
 import ./sample { sample_books, sample_desk }
 import ./terms { Client }
 
@@ -67,6 +68,21 @@ test "so does any name that's made of the marks that CSV and spreadsheets treat 
   at = desk.receive(name, Terms { ..Deal {}.terms(), client: Client(name) })
   desk.decide(at, Ruling { decision: :granted(desk.requests[at].asked), on: today })
   expect parse(desk.register.catalog, to_text(desk)).map(entry => entry.request) == desk.requests
+}
+
+test "a cell of regions that's kept reads back the same, whatever is typed around its name" {
+  name = each("x", "7x", "007", "=x", "'x", "-x")
+  marks = ["", "'", " ", "\t", "\n", "\r", "\u{a0}", "paris;"]
+  cell = each(marks) + each(marks) + name + each("", " ", "\n", "\u{a0}")
+  var catalog = small_catalog()
+  _ = catalog.regions.add(name, none)
+
+  header = csv.column_names<RegisterRow>().join(",")
+  typed = "{header}\nR0,held,2027-01-07,ann,polka,cars,,,,,\"{cell}\",2027-01-01,2027-01-01,no"
+  var desk = Desk.new(Register.new(catalog))
+  replay(edit desk, typed) catch _ { return }
+  kept = other_wordings(catalog, typed, "R1")
+  expect other_wordings(catalog, to_text(desk, kept), "R1") == kept
 }
 
 test "the first and the last possible days read back the same" {

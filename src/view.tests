@@ -854,3 +854,41 @@ test "on a small screen, the details scroll to the later dates" {
   expect later_on(screen_after("\t" + down.repeat(3)))?.1
     == "In full later: 2028-11-01 to 2029-11-01"
 }
+
+fn register_row(id: Str) -> Text {
+  saved = io.read_text("house/register.csv")
+  saved.lines().first_where(line => line.contains(id)) else panic("it has been decided")
+}
+
+test "an exception that's moved into another by mistake outlasts a decision" {
+  run_as_written()
+  var screen = Screen.open()
+  _ = screen.press("1y")
+  row = register_row("R-101")
+  expect row.contains("Europe (except France; Germany)")
+
+  replace_in("regions.csv", "Germany,Europe", "Germany,France")
+  expect screen.press("rh").contains("R-102 is held.") and register_row("R-101") == row
+
+  replace_in("regions.csv", "Germany,France", "Germany,Europe")
+  expect losses_on(screen.press("r")) == ["C-11 (Harbor Bank) loses Germany"]
+  expect screen.press("y").contains("R-102 for Maple Auto")
+}
+
+test "so does a region that's moved into another, as granted and as asked for" {
+  run_as_written()
+  io.append_lines(
+    "house/requests.csv",
+    "R-107,Volta Cars,Morning Bell,Cars,Brittany; Paris,2027-06-01,2027-12-31,yes\n",
+  )
+  var screen = Screen.open()
+  expect screen.press(down.repeat(6) + "gy").contains("R-107 is granted.")
+
+  replace_in("regions.csv", "Paris,France", "Paris,Brittany")
+  expect screen.press("r\x1b[Hh").contains("R-101 is held.")
+  expect register_row("R-107").count("Brittany; Paris") == 2
+
+  replace_in("regions.csv", "Paris,Brittany", "Paris,France")
+  queue = screen.press("r")
+  expect queue.contains("Loaded the files again.") and queue.contains("R-101 for Meridian Savings")
+}
