@@ -12,7 +12,7 @@ import ./books { Books }
 import ./desk { Desk, Refusal, Request, Ruling, can_decide }
 import ./losses { Loss }
 import ./register { Blocked, Grant }
-import ./register_sheet { agrees_with, reads_back_as }
+import ./register_sheet { agrees_with, reads_back_as, rewords_no_other }
 import ./sheet { Problems }
 import ./summary
 import ./terms { Catalog, Terms }
@@ -176,6 +176,11 @@ pub fn record(folder: Path, seen: Loaded, at: Size, ruling: Ruling) -> Loaded
   claim if succeeds {
     result.desk.requests == decided
       and any save_register(_, text) returned _ { result.books.register == text }
+  }
+
+  // Saving one decision never changes the regions of another.
+  claim before save_register(_, text) {
+    rewords_no_other(catalog, seen.books.register, text, request.id)
   }
 
   // The old summary goes first, so that a crash can't leave it beside the new decision.

@@ -162,13 +162,56 @@ spec fn are_obstacles_to(register: Register, asked: Terms, obstacles: [Obstacle]
 
 // Returns the first dates on which all of a blocked request could run, for as many days as it asks.
 pub fn later_dates(register: Register, asked: Terms) -> Period? {
+  proved require is_listed(register.catalog, asked)
+
+  claim never panics
+  claim if result is some(days) { could_run(register, asked, days) }
+  claim if is_clear(register, asked) or asked.days.last == end_of_time { result is none }
+
+  // A client is never told to wait longer than it has to, or told nothing when there are dates.
+  claim every days: Period {
+    if not is_clear(register, asked) and could_run(register, asked, days) {
+      result is some(found) and found.first <= days.first
+    }
+  }
+
+  // Every licence that blocks the request has ended by then.
+  claim every grant in register.grants {
+    if result is some(days) and is_double_booked(register.catalog, asked, grant.terms) {
+      grant.terms.days.last < days.first
+    }
+  }
+
   if asked.days.last == end_of_time { return none }
 
   // A licence that starts after the request's own end can still be in the way of later dates.
   ahead = Period { first: asked.days.first, last: end_of_time - 1 }
   taken = obstacles_to(register, Terms { ..asked, days: ahead }).map(obstacle => obstacle.days)
-  days = try ahead.first_gap(taken, asked.days.day_count())
-  if days == asked.days { none } else { days }
+  prove every days: Period {
+    if ahead.includes(days) {
+      is_clear(register, Terms { ..asked, days }) == not taken.any(busy => busy.overlaps(days))
+    }
+  } by {
+    only_days_matter(register, asked, ahead, days)
+  }
+
+  prove is_clear(register, asked) == not taken.any(busy => busy.overlaps(asked.days)) by {
+    only_days_matter(register, asked, ahead, asked.days)
+  }
+
+  gap = try ahead.first_gap(taken, asked.days.day_count())
+  proof only_days_matter(register, asked, ahead, gap)
+  proof only_days_matter(register, asked, ahead, asked.days)
+  if gap == asked.days { none } else { gap }
+}
+
+// The days are later, are just as many as were asked for, and end by 9999-12-30. The request would
+// pass the check if it asked for them.
+pub spec fn could_run(register: Register, asked: Terms, days: Period) -> Bool {
+  asked.days.first < days.first
+    and days.last - days.first == asked.days.last - asked.days.first
+    and days.last < end_of_time
+    and is_clear(register, Terms { ..asked, days })
 }
 
 pub table Concession | label: Str {

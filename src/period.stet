@@ -66,9 +66,22 @@ pub fn Period.without(self, taken: [Period]) -> List<Period> {
   free
 }
 
+spec fn is_gap(whole: Period, taken: [Period], days: Period) -> Bool {
+  whole.includes(days) and not taken.any(busy => busy.overlaps(days))
+}
+
 // Returns the earliest `day_count` days in a row that none of `taken` touches.
 pub fn Period.first_gap(self, taken: [Period], day_count: Int) -> Period? {
   require day_count >= 1
+
+  claim if result is some(gap) { gap.day_count() == day_count and is_gap(self, taken, gap) }
+  claim every days: Period {
+    if days.day_count() == day_count and is_gap(self, taken, days) {
+      result is some(gap) and gap.first <= days.first
+    }
+  }
+
+  claim never panics
 
   run = try @without(taken).first_where(run => run.day_count() >= day_count)
   Period { first: run.first, last: run.first + day_count - 1 }

@@ -40,13 +40,41 @@ pub data Wording { granted: Text, asked: Text }
 
 // Returns the wording of every saved row but this request's, by the keys of their ids.
 pub fn other_wordings(catalog: Catalog, saved: Text?, id: Str) -> Map<Text, Wording> {
+  claim if succeeds and saved is some(text) {
+    parse(catalog, text) returns rows and every entry in rows {
+      result.get(key_of(entry))
+        == if key_of(entry) == unicode.name_key(id) { none } else { entry.wording }
+    }
+  }
+
   var wordings = Map<Text, Wording>()
-  for entry in parse(catalog, saved else return wordings) {
-    key = unicode.name_key(entry.request.id)
-    if key != unicode.name_key(id) { wordings[key] = entry.wording }
+  entries = parse(catalog, saved else return wordings)
+  for at, entry in entries {
+    invariant not wordings.has(unicode.name_key(id))
+    invariant every done in entries[..at] {
+      key_of(done) == unicode.name_key(id) or wordings.get(key_of(done)) == done.wording
+    }
+
+    if key_of(entry) != unicode.name_key(id) { wordings[key_of(entry)] = entry.wording }
   }
 
   wordings
+}
+
+fn key_of(entry: Entry) -> Text { unicode.name_key(entry.request.id) }
+
+// Whether each row that's in both texts, other than this request's, words its regions as it did.
+pub spec fn rewords_no_other(catalog: Catalog, earlier: Text?, text: Str, id: Str) -> Bool {
+  saved = earlier else return true
+  parse(catalog, saved) returns old_rows
+    and parse(catalog, text) returns rows
+    and every was in old_rows {
+      every row in rows {
+        if key_of(row) == key_of(was) and key_of(row) != unicode.name_key(id) {
+          row.wording == was.wording
+        }
+      }
+    }
 }
 
 // Whether the text reads back as just the decided ones among these requests.
@@ -60,6 +88,9 @@ pub spec fn reads_back_as(catalog: Catalog, text: Str, requests: [Request]) -> B
 pub fn to_text(desk: Desk, kept: Map<Text, Wording> = Map()) -> Text {
   claim reads_back_as(desk.register.catalog, result, desk.requests)
   claim agrees_with(desk, result)
+  claim parse(desk.register.catalog, result) returns rows and every row in rows {
+    if kept.get(key_of(row)) is some(wording) { row.wording == wording }
+  }
 
   // Nothing is proved of how csv writes a record, so the text is read back before it can be saved.
   text = write_rows(desk, kept)
@@ -70,7 +101,7 @@ pub fn to_text(desk: Desk, kept: Map<Text, Wording> = Map()) -> Text {
   }
 
   if entries.any(entry => {
-    kept.get(unicode.name_key(entry.request.id)) is some(wording) and entry.wording != wording
+    kept.get(key_of(entry)) is some(wording) and entry.wording != wording
   }) {
     panic("the new register rewords another request's regions")
   }
@@ -146,8 +177,23 @@ pub fn parse(catalog: Catalog, text: Str) -> List<Entry> {
     every entry in result { is_listed(catalog, entry.request.asked) }
   }
 
+  claim if succeeds {
+    every a in result {
+      every b in result {
+        if key_of(a) == key_of(b) { a.wording == b.wording }
+      }
+    }
+  }
+
   var entries = List<Entry>(), seen = Set<Text>()
   sheet.each_row<RegisterRow>(file_name, text, is_rewritten: true, (row, line) => {
+    invariant every entry in entries { seen.has(key_of(entry)) }
+    invariant every a in entries {
+      every b in entries {
+        if key_of(a) == key_of(b) { a.wording == b.wording }
+      }
+    }
+
     id = row.asked().request_id()
     if not seen.add(unicode.name_key(id)) {
       fail Mistake { message: "{id} has been decided twice" }

@@ -1,7 +1,7 @@
 // The offer summary, which is written for the client. So it never says who else holds a licence.
 import unicode
 import ./desk { Decision, Desk, Request, Ruling }
-import ./offers { could_grant }
+import ./offers { could_grant, could_run }
 import ./period { Period, day_text }
 import ./register { Register, differ_only_in_names }
 import ./terms { Catalog, Terms, gives_no_more }
@@ -31,6 +31,16 @@ pub fn text(desk: Desk, request: Request, ruling: Ruling) -> Text {
     every offer in listed { could_grant(desk.register, request.asked, offer) }
   }
 
+  // A hold or a refusal has the later dates, which are free, and a grant has none.
+  claim before letter(_, _, _, _, dates) {
+    if ruling.decision is :granted(_) {
+      dates is none
+    } else {
+      dates == offers.later_dates(desk.register, request.asked)
+        and if dates is some(days) { could_run(desk.register, request.asked, days) }
+    }
+  }
+
   is_grant = ruling.decision is :granted(_)
   available = if is_grant { List<Terms>() } else { offers.find(desk.register, request.asked) }
   later = if is_grant { none } else { offers.later_dates(desk.register, request.asked) }
@@ -49,6 +59,7 @@ pub proof fn other_clients_stay_hidden(a: Desk, b: Desk, request: Request, rulin
   }
 
   offers.offers_ignore_names(a.register, b.register, request.asked)
+  offers.later_dates_ignore_names(a.register, b.register, request.asked)
 }
 
 fn joined(lines: [Text]) -> Text { lines.join("\n") + "\n" }

@@ -57,6 +57,45 @@ proof fn grantable_trims_are_free(
   }
 }
 
+// Of the licences that would block a request over a long period, some of its days are blocked by
+// just those that overlap them.
+proof fn only_days_matter(register: Register, asked: Terms, long: Period, days: Period) {
+  require long.includes(days)
+
+  spec catalog = register.catalog
+  claim every grant in register.grants {
+    is_double_booked(catalog, Terms { ..asked, days }, grant.terms)
+      == (is_double_booked(catalog, Terms { ..asked, days: long }, grant.terms)
+        and grant.terms.days.overlaps(days))
+  } by {
+    clash_narrows(catalog, asked, grant.terms, long, days)
+  }
+}
+
+proof fn clash_narrows(catalog: Catalog, asked: Terms, other: Terms, long: Period, days: Period) {
+  require long.includes(days)
+
+  claim is_double_booked(catalog, Terms { ..asked, days }, other)
+    == (is_double_booked(catalog, Terms { ..asked, days: long }, other)
+      and other.days.overlaps(days))
+
+  spec day = max(days.first, other.days.first)
+  prove every use: Use {
+    if allows(catalog, Terms { ..asked, days: long }, use)
+        and allows(catalog, other, use)
+        and other.days.overlaps(days) {
+      allows(catalog, Terms { ..asked, days }, Use { ..use, day })
+        and allows(catalog, other, Use { ..use, day })
+    }
+  }
+
+  prove every use: Use {
+    if allows(catalog, Terms { ..asked, days }, use) {
+      allows(catalog, Terms { ..asked, days: long }, use)
+    }
+  }
+}
+
 spec fn obstacles_among(catalog: Catalog, grants: [Grant], asked: Terms) -> [Obstacle] {
   in_the_way(catalog, grants, asked)
     .map(grant => Obstacle { regions: grant.terms.regions, days: grant.terms.days })
@@ -89,4 +128,14 @@ pub proof fn offers_ignore_names(a: Register, b: Register, asked: Terms) {
 
   obstacles_ignore_names(a.catalog, a.grants, b.grants, asked)
   obstacles_ignore_names(a.catalog, a.grants, b.grants, Terms { ..asked, is_exclusive: false })
+}
+
+pub proof fn later_dates_ignore_names(a: Register, b: Register, asked: Terms) {
+  require identical(a.catalog, b.catalog) and is_listed(a.catalog, asked)
+  require differ_only_in_names(a.grants, b.grants, asked.client)
+
+  claim later_dates(a, asked) == later_dates(b, asked)
+
+  spec ahead = Period { first: asked.days.first, last: end_of_time - 1 }
+  obstacles_ignore_names(a.catalog, a.grants, b.grants, Terms { ..asked, days: ahead })
 }
