@@ -187,6 +187,8 @@ pub fn later_dates(register: Register, asked: Terms) -> Period? {
   // A licence that starts after the request's own end can still be in the way of later dates.
   ahead = Period { first: asked.days.first, last: end_of_time - 1 }
   taken = obstacles_to(register, Terms { ..asked, days: ahead }).map(obstacle => obstacle.days)
+
+  // So the gaps are just the days on which it would pass the check.
   prove every days: Period {
     if ahead.includes(days) {
       is_clear(register, Terms { ..asked, days }) == not taken.any(busy => busy.overlaps(days))
@@ -195,13 +197,7 @@ pub fn later_dates(register: Register, asked: Terms) -> Period? {
     only_days_matter(register, asked, ahead, days)
   }
 
-  prove is_clear(register, asked) == not taken.any(busy => busy.overlaps(asked.days)) by {
-    only_days_matter(register, asked, ahead, asked.days)
-  }
-
   gap = try ahead.first_gap(taken, asked.days.day_count())
-  proof only_days_matter(register, asked, ahead, gap)
-  proof only_days_matter(register, asked, ahead, asked.days)
   if gap == asked.days { none } else { gap }
 }
 

@@ -88,12 +88,6 @@ proof fn clash_narrows(catalog: Catalog, asked: Terms, other: Terms, long: Perio
         and allows(catalog, other, Use { ..use, day })
     }
   }
-
-  prove every use: Use {
-    if allows(catalog, Terms { ..asked, days }, use) {
-      allows(catalog, Terms { ..asked, days: long }, use)
-    }
-  }
 }
 
 spec fn obstacles_among(catalog: Catalog, grants: [Grant], asked: Terms) -> [Obstacle] {
