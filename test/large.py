@@ -5,6 +5,7 @@ An argument says in how many towns one tune is promised, up to 1,000.
 """
 import datetime
 import random
+import shutil
 import sys
 import time
 from pathlib import Path
@@ -103,3 +104,20 @@ step("trim it", "t\x1b[B ", "Regions: World (except Area 0; Town 100;")
 step("cancel", "\x1b[27u", "RX for Picky")
 step("grant its first offer", "1y", "RX is trimmed.")
 screen.quit()
+
+# In a new house, 2,000 requests are on hold. Each of a tune's next 2,000 contracts leaves too short a gap.
+house = Path("queue")
+shutil.copytree("house", house, ignore=shutil.ignore_patterns("offers", "register.csv", "accepted.json"))
+write("contracts.csv", header, contracts[2000:] + [
+    f"G{n},Client {n},Tune 999,Trade 0,{towns[n % 1000]},{day(30 * n)},{day(30 * n)},yes" for n in range(2000)])
+held = [(f"R{n}", f"Asker {n},Tune {n % 990},Trade {n % 7}", f"Area {n % 10}; {towns[n % 10 * 100]},{day(n)},{day(n + 364)},yes")
+        for n in range(2000)]
+write("requests.csv", header, [f"RL,Patient,Tune 999,Trade 0,World,{day(0)},{day(29)},yes"] + [",".join(row) for row in held])
+write("register.csv", "id,decision,decided_on,client,tune,industry,regions,start,end,exclusive,"
+      "asked_regions,asked_start,asked_end,asked_exclusive", [f"{id},held,{day(0)},{who},,,,,{what}" for id, who, what in held])
+
+screen = Terminal(house)
+step("open, and write 2,000 summaries", "", f"In full later: {day(30 * 1999 + 1)} to {day(30 * 2000)}")
+step("hold one more", "h", "RL is held.")
+screen.quit()
+assert (house / "register.csv").read_text().count("; Town") == 2000
