@@ -18,6 +18,15 @@ decline it, and the program updates the register and writes an offer summary for
 | h, d | Holds it in the queue, or declines it. Either can be decided again |
 | r, q | Reads the files again, or quits. Each decision is saved as it's made |
 
+Under its offers, a blocked request says when all of it could run:
+
+    In full later: 2030-01-01 to 2030-11-30
+
+Those are the first later dates, of just as many days, on which no licence would block it. No key grants
+them and nothing reserves them, so change the request's dates if the client wants them. A new summary of
+a hold or a refusal ends with them too. There's no such line if the request has no end, if a licence with
+no end is in the way, or if the dates would run past 9999-12-30.
+
 ## The folder
 You keep five CSV files in UTF-8, as in sample/. The program never changes them. It ignores other
 columns, but no two may have the same heading.
@@ -40,7 +49,8 @@ fewest names, in the order of regions.csv.
 
 The program keeps `register.csv`, which has a row for each decision, and `offers/ID.txt`. Grants in
 the register count just as contracts do, so there's no need to copy them across. If you change a
-held or declined request, it's waiting again, and its old summary is removed.
+held or declined request, it's waiting again, and its old summary is removed. A row's regions are
+written when its own decision is made, and other decisions leave them as they're worded.
 
 ## When a promise shrinks
 At each start and reload, the files are compared with those that last loaded and were accepted, which
@@ -80,13 +90,19 @@ region less the listed regions inside it, so places that aren't listed count too
 - Each place of any trim that could be granted is in some offer, for all of the trim's days, and for sole
   use if the trim is. So is each region that the trim has all of. The search for offers can't panic.
 
+**Later dates**
+- They're later than the request, have just as many days, and end by 9999-12-30. Every licence that
+  blocks the request has ended by then, and it would pass the check if it asked for them.
+- If a blocked request has any such dates, the earliest are found. A request that's free or has no end
+  gets none.
+
 **Decisions**
 - A grant is accepted exactly when it clashes with nothing, gives no more than was asked for, and its
   request hasn't been granted. A hold or a refusal needs only the last of those.
 - A grant adds only itself to the register, and a hold or a refusal adds nothing. No decision changes
   an earlier grant, another request, or the tunes, regions and industries.
-- The screen never submits a grant, an offer or a trim that would be refused. The blockers, offers and
-  rivals that it keeps for a request are never left over from before a decision or a load.
+- The screen never submits a grant, an offer or a trim that would be refused. The blockers, offers,
+  later dates and rivals that it keeps for a request are never left over from before a decision or a load.
 
 **Promises that shrink**
 - If the comparison of two versions of the contracts, or of the grants, finds no loss, then each id
@@ -108,21 +124,24 @@ region less the listed regions inside it, so places that aren't listed count too
 **Summaries**
 - A "Granted" line is only written for a grant that the register holds for that request, and a promise
   of sole use only for an exclusive one. The parts that are listed as available could be granted when
-  it's written. Putting those terms into words is only tested.
+  it's written. A hold's or a refusal's summary is given the later dates as they are then, and a grant's
+  is given none. Putting those terms and dates into words is only tested.
 - A summary is the same whoever the other clients are and whatever their licences are called, so it
-  can't name them. Its offers do show where and when a tune isn't free.
+  can't name them. Its offers and later dates do show where and when a tune isn't free.
 
 The proofs say nothing of what's done to the files by hand. A summary isn't rewritten when you edit
 its row of register.csv.
 
 ## What's checked on every call
 Before the register is saved, its text is read back, and has to give just this decision and all the
-earlier ones. It's proved that no save skips this. If it failed, no file would be touched.
+earlier ones, with every other request's regions worded as they were. It's proved that no save skips
+this. If it failed, no file would be touched.
 
 ## What's only tested
 - Turning the files' rows into trees, contracts, requests and decisions, and matching names. That
   includes reading exceptions, and refusing those that are wrong.
-- That the same places are always written in the same way, with the fewest names and in your order.
+- That the same places are written in the same way, with the fewest names and in your order, and that a
+  decision writes its own row so.
 - What the screen draws, what each key and tick does, and which row is selected.
 - The order of the offers, and that no two are alike.
 - The wording of the summaries, that a missing one is written, and that an old one is still removed
