@@ -72,70 +72,75 @@ Adding or sorting rows, changing a name's case, dropping an exception and wideni
 nothing. **A rename can't be told from a loss, so it asks too.**
 
 ## What's proved
-These hold for the contracts, requests and trees as they were read from the files. A place is a listed
-region less the listed regions inside it, so places that aren't listed count too.
+These hold for the contracts, requests and trees as they were read from the files. Places that aren't
+listed count too: France has Brittany, Paris and the rest of France.
 
 **The check**
 - An exclusive contract or grant never overlaps another client's for the same tune family, industry,
   place and day, where a region includes every region inside it, other than its exceptions.
-- The check finds exactly the contracts and grants that a request would clash with. The rivals are
-  exactly the waiting and held requests that a grant would block. An excepted place blocks nobody,
-  and makes no rival.
-- Rewriting a list of regions with fewer names doesn't change which places it covers.
+- The check finds exactly the contracts and grants that a request would clash with. It also finds a
+  grant's rivals, which are exactly the waiting and held requests that it would block. An excepted
+  place blocks nobody.
+- Rewriting a list of regions with fewer names doesn't change which places it covers, as long as
+  regions.csv stays as it is. `Europe; Ireland` is saved as `Europe`, so it loses Ireland if you move
+  that out of Europe.
 
 **Offers**
 - Every offer passes the same check as a new request, and gives no more than was asked for.
-- If a request is blocked, each place that was asked for and is free on a run of its days is in some
-  offer for all of that run. Each offer has every place that was asked for and is free for all its days.
-- Each place of any trim that could be granted is in some offer, for all of the trim's days, and for sole
-  use if the trim is. So is each region that the trim has all of. The search for offers can't panic.
+- Nothing that's free is left out. If a blocked request could be granted just one place or one whole
+  region for a run of days, then some offer includes all of that, with sole use if that could be given.
+- Each offer has every place that was asked for and is free on all of the offer's days.
+- The search for offers can't crash.
 
 **Later dates**
-- They're later than the request, have just as many days, and end by 9999-12-30. Every licence that
-  blocks the request has ended by then, and it would pass the check if it asked for them.
+- They start later than the request, have just as many days, and end by 9999-12-30. Every licence that
+  blocks the request ends before they start, and the request would pass the check with those dates.
 - If a blocked request has any such dates, the earliest are found. A request that's free or has no end
   gets none.
 
 **Decisions**
-- A grant is accepted exactly when it clashes with nothing, gives no more than was asked for, and its
-  request hasn't been granted. A hold or a refusal needs only the last of those.
+- A request that has been granted can't be decided again. Any other can be held or declined, and can be
+  granted exactly when the grant clashes with nothing and gives no more than was asked for.
 - A grant adds only itself to the register, and a hold or a refusal adds nothing. No decision changes
   an earlier grant, another request, or the tunes, regions and industries.
 - The screen never submits a grant, an offer or a trim that would be refused. The blockers, offers,
   later dates and rivals that it keeps for a request are never left over from before a decision or a load.
 
 **Promises that shrink**
-- If the comparison of two versions of the contracts, or of the grants, finds no loss, then each id
-  still gives its client every tune, place and day that it did, in the same industry, and for sole use
-  if it was. Choosing the two versions, reading the earlier one back, and counting a newly listed place
-  as part of its region before then, are only tested.
-- A load only moves accepted.json on if it finds no loss, or has nothing to compare with. y saves the
-  files as they were shown, and only if accepted.json hasn't changed since.
+- If no loss is found, each contract and grant still gives its client every tune, place and day that it
+  did, in the same industry, and with sole use if it had that. What it gave before comes from
+  accepted.json. Reading that back, choosing what to compare, and allowing for newly listed places are
+  only tested.
+- A load only updates accepted.json if it finds no loss, or has nothing to compare with. y accepts the
+  files as they were when the losses were shown, and only if accepted.json hasn't changed since.
 - No decision is saved from a load that found a loss.
 
 **The files**
-- A decision is only saved if the files, including accepted.json, were as they had been loaded when
-  they were read again just before. The request's old summary is removed first, and the new one is
-  written only after the save.
-- Loading enforces every grant that's read from register.csv, and grants no other request.
+- Just before a decision is saved, the CSV files and accepted.json are read again, and it's only saved
+  if none has changed. The request's old summary is removed first, and the new one is written last.
+- Loading enforces every grant that's read from register.csv, and grants no other request. Restoring
+  holds and refusals is only tested.
 - The only files that are written or removed are the register, accepted.json and those in offers/. A
-  summary is saved under its own request's name.
+  summary is saved under its own request's name. Making a safe file name from an id such as `../x` is
+  only tested.
+- Nothing is proved about which summaries a load or y removes, so keep your own notes outside offers/.
 
 **Summaries**
 - A "Granted" line is only written for a grant that the register holds for that request, and a promise
-  of sole use only for an exclusive one. The parts that are listed as available could be granted when
-  it's written. A hold's or a refusal's summary is given the later dates as they are then, and a grant's
-  is given none. Putting those terms and dates into words is only tested.
+  of sole use only for an exclusive one.
+- When a hold's or a refusal's summary is written, the parts that it lists as available could be
+  granted, and it has the later dates, if there are any. A grant's summary has no later dates.
 - A summary is the same whoever the other clients are and whatever their licences are called, so it
   can't name them. Its offers and later dates do show where and when a tune isn't free.
 
-The proofs say nothing of what's done to the files by hand. A summary isn't rewritten when you edit
-its row of register.csv.
+Putting a summary's terms and dates into words is only tested. The proofs say nothing of what's done to
+the files by hand. A summary isn't rewritten when you edit its row of register.csv or move a region.
 
 ## What's checked on every call
 Before the register is saved, its text is read back, and has to give just this decision and all the
-earlier ones, with every other request's regions worded as they were. It's proved that no save skips
-this. If it failed, no file would be touched.
+earlier ones that still stand, with their regions worded as they were. It's proved that no save skips
+this. If it failed, no file would be touched. A hold or a refusal no longer stands once its request has
+changed, so the next save drops its row.
 
 ## What's only tested
 - Turning the files' rows into trees, contracts, requests and decisions, and matching names. That
