@@ -892,3 +892,40 @@ test "so does a region that's moved into another, as granted and as asked for" {
   queue = screen.press("r")
   expect queue.contains("Loaded the files again.") and queue.contains("R-101 for Meridian Savings")
 }
+
+fn Screen.status(self, id: Str) -> Text {
+  request = @app.loaded.desk.requests.first_where(request => request.id == id)
+  (request else panic("it's on the desk")).status()
+}
+
+fn summary_of(id: Str) -> Text { io.read_text("house/offers/{id}.txt") }
+
+test "a hold's letter stays as it's typed, until its request changes" {
+  run_as_written()
+  _ = screen_after(down.repeat(3) + "h")
+  letter =
+    "Offer summary for Dana Ruiz, Green Grocer\nFee agreed by phone: $4,000\n" + summary_of("R-104")
+  io.save("house/offers/R-104.txt", letter)
+
+  var screen = Screen.open()
+  expect screen.press("h").contains("R-101 is held.")
+  expect screen.status("R-104") == "held" and summary_of("R-104") == letter
+
+  replace_in("requests.csv", "Green Grocer", "Blue Grocer")
+  _ = screen.press("r")
+  expect screen.status("R-104") == "waiting" and not Fs.files.has("house/offers/R-104.txt")
+}
+
+test "a line that begins as one of a summary's does can go above or below it" {
+  run_as_written()
+  _ = screen_after(down + each("gy", "h"))
+  line = each(
+    "Request taken by phone on Monday.\n",
+    "Tune approved by Dana.\n",
+    "Industry contact: Dana\n",
+    "Granted requests are invoiced monthly.\n",
+  )
+  letter = each(line + summary_of("R-102"), summary_of("R-102") + line)
+  io.save("house/offers/R-102.txt", letter)
+  expect screen_after("h").contains("R-101 is held.") and summary_of("R-102") == letter
+}
