@@ -8,6 +8,7 @@ import ./houses { Edits, House, Rows }
 import ./offers
 import ./period { Period }
 import ./sample { sample_disk, sample_file }
+import ./typing { Notes }
 
 with Fs, Disk, FileInfo, FileControl = sample_disk()
 
@@ -671,4 +672,51 @@ test "a grant from before there were exceptions asks nothing, and stays as it is
   expect seen.losses.is_empty() and Fs.files == files
   _ = record("house", seen, maple, today(:held))
   expect file_has("register.csv", row) and file("offers/R-103.txt") == letter
+}
+
+fn replace_in(names: [Str], from: Str, to: Str) {
+  for name in names {
+    io.save("house/{name}", io.read_text("house/{name}").replace(from, to))
+  }
+}
+
+// Returns R-102's summary as it is afterward.
+fn type_in_summary(notes: Notes) -> Text {
+  letter = notes.around(io.read_text("house/offers/R-102.txt"))
+  io.save("house/offers/R-102.txt", letter)
+  letter
+}
+
+test "whatever is typed around a summary, it stays so while its decision stands" (notes: Notes) {
+  run_as_written()
+  seen = load("house")
+  decision = each(Decision.held, :declined, :granted(seen.desk.requests[maple].asked))
+  _ = record("house", seen, maple, today(decision))
+  letter = type_in_summary(notes)
+
+  _ = record("house", load("house"), 0, today(:held))
+  expect load("house").desk.requests[maple].ruling == today(decision)
+  expect file("offers/R-102.txt") == letter
+}
+
+test "nothing that's typed around a summary hides that it promises too much" (notes: Notes) {
+  run_as_written()
+  _ = grant(load("house"), maple)
+  _ = type_in_summary(notes)
+  (from, to) = each(("2028-03-31", "2027-04-30"), ("Maple Auto", "Alder Bank"))
+  replace_in(["requests.csv", "register.csv"], from, to)
+  expect load("house") fails Problems {
+    lines: [
+      "offers/R-102.txt promises more than register.csv grants to R-102. Restore that row, or remove the summary.",
+    ],
+  }
+}
+
+test "or that it's for another client" (notes: Notes) {
+  run_as_written()
+  _ = record("house", load("house"), maple, today(:held))
+  _ = type_in_summary(notes)
+  replace_in(["requests.csv", "register.csv"], "Maple Auto", "Alder Bank")
+  _ = load("house")
+  expect file_has("offers/R-102.txt", "Alder Bank") and not file_has("offers/R-102.txt", "Maple")
 }
