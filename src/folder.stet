@@ -10,6 +10,7 @@ import unicode
 import ./accepted { Accepted }
 import ./books { Books }
 import ./desk { Desk, Refusal, Request, Ruling, can_decide }
+import ./letters
 import ./losses { Loss }
 import ./register { Blocked, Grant }
 import ./register_sheet { agrees_with, reads_back_as, rewords_no_other }
@@ -257,7 +258,8 @@ fn remove_stale_summaries(folder: Path, books: Books, desk: Desk) {
     key = summary.id_key_in(name) else continue
     request = requests.get(key) else continue
     is_waiting_again = request.ruling is none and was_decided.has(key)
-    if is_waiting_again or summary.is_for_another_client(read_summary(folder, name), request) {
+    if is_waiting_again
+        or letters.is_for_another_client(name, read_summary(folder, name), request.asked.client) {
       io.remove(summary_path(folder, name))
     }
   }
@@ -372,7 +374,9 @@ fn promises_in_summaries(folder: Path) -> List<(Text, TermsRow)> {
   var promises = List<(Text, TermsRow)>()
   for name in summary_names(folder) {
     if not name.ends_with(".txt") { continue }
-    promises.push((name, summary.promise_in(read_summary(folder, name)) else continue))
+    for promise in letters.promises_in(name, read_summary(folder, name)) {
+      promises.push((name, promise))
+    }
   }
 
   promises

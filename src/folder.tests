@@ -676,7 +676,7 @@ test "a grant from before there were exceptions asks nothing, and stays as it is
 
 fn replace_in(names: [Str], from: Str, to: Str) {
   for name in names {
-    io.save("house/{name}", io.read_text("house/{name}").replace(from, to))
+    Fs.files["house/{name}"] = (file(name) else panic("it's there")).replace(from, to).into_bytes()
   }
 }
 
@@ -719,4 +719,33 @@ test "or that it's for another client" (notes: Notes) {
   replace_in(["requests.csv", "register.csv"], "Maple Auto", "Alder Bank")
   _ = load("house")
   expect file_has("offers/R-102.txt", "Alder Bank") and not file_has("offers/R-102.txt", "Maple")
+}
+
+test "a line inside a summary, or another request's summary beside it, changes nothing" {
+  run_as_written()
+  _ = grant(load("house"), maple)
+  written = io.read_text("house/offers/R-102.txt")
+  other = written.replace("R-102", "R-9").replace("Canada", "World")
+  label = each("Request", "Tune", "Industry", "Asked for", "Granted", "No other")
+  letter = each(
+    written.replace("\n{label}", "\nApproved, fee 4000\n{label}"),
+    written.replace("\nAsked for", "\nTune approved by Dana\nAsked for"),
+    other + written,
+    written + other,
+  )
+  io.save("house/offers/R-102.txt", letter)
+  expect load("house") succeeds
+  expect file("offers/R-102.txt") == letter
+}
+
+test "a summary that's no longer whole still shows a lost grant, and isn't removed as another's" {
+  run_as_written()
+  _ = record("house", grant(load("house"), maple), volta, today(:held))
+  replace_in(["offers/R-102.txt", "offers/R-103.txt"], "Asked for", "You wanted")
+  replace_in(["offers/R-103.txt"], "Volta Cars", "Sam at Volta Cars")
+  expect load("house") succeeds
+  expect file_has("offers/R-103.txt", "Sam at Volta Cars")
+
+  io.remove("house/register.csv")
+  expect load("house") fails Problems { .. }
 }

@@ -5,7 +5,6 @@ import ./offers { could_grant, could_run }
 import ./period { Period, day_text }
 import ./register { Register, differ_only_in_names }
 import ./terms { Catalog, Terms, gives_no_more }
-import ./terms_sheets { TermsRow }
 
 pub fn file_name(request: Request) -> Text { "{request.id.percent_encode()}.txt" }
 
@@ -80,42 +79,6 @@ spec fn promises_only(catalog: Catalog, lines: [Text], granted: Terms?) -> Bool 
         or granted is some(terms) and line == granted_line(catalog, terms))
       and (not line.starts_with("No other client") or granted is some(given) and given.is_exclusive)
   }
-}
-
-// Reads back what a summary grants, if anything. It may have had other lines put around it.
-pub fn promise_in(summary: Str) -> TermsRow? {
-  lines = summary.lines()
-  (place_and_days, exclusivity) = (try field(lines, "Granted ")).cut_last(',')
-  (regions, start, end) = split_days(place_and_days)
-  TermsRow {
-    id: (try field(lines, "Request ")).cut_last(',').0,
-    client: field(lines, "Offer summary for ") else "",
-    tune: field(lines, "Tune ") else "",
-    industry: field(lines, "Industry ") else "",
-    regions,
-    start,
-    end,
-    exclusive: if exclusivity == " not exclusive" { "no" } else { "yes" },
-  }
-}
-
-pub fn is_for_another_client(summary: Str, request: Request) -> Bool {
-  field(summary.lines(), "Offer summary for ") is some(client)
-    and unicode.name_key(client) != request.asked.client.key
-}
-
-fn field(lines: [Str], label: Str) -> Text? {
-  line = try lines.first_where(line => line.starts_with(label))
-  line.trim_prefix(label).trim()
-}
-
-// Returns the regions, the start and the end. A region's name may have commas, so this works from
-// the right.
-fn split_days(place_and_days: Str) -> (Text, Text, Text) {
-  (regions, days) = place_and_days.trim_suffix(", with no end").cut_last(',')
-  if (days else "").strip_prefix(" from ") is some(start) { return (regions, start, "forever") }
-  (start, end) = (days else "").cut_text(" to ")
-  (regions, start, end else "")
 }
 
 // This isn't given the register, so it has no other client to name.

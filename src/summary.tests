@@ -1,6 +1,7 @@
 import time { Date }
 import ./books { Books }
 import ./fixtures { Deal, breaks_a_promise, register_of }
+import ./letters { promises_in }
 import ./region_cells
 import ./sample { sample_desk }
 import ./terms { Client }
@@ -38,7 +39,7 @@ test "a summary says that every place is included just if nothing is excepted" {
     each(("Ireland; Spain", false), ("Europe (except France; Germany)", true))
   regions = region_cells.parse(desk.register.catalog.regions, cell)
   summary = summary_of(0, :granted(Terms { ..desk.requests[0].asked, regions }))
-  expect promise_in(summary)?.regions == cell
+  expect promises_in("R-101.txt", summary).map(promise => copy promise.regions) == [cell]
   expect summary.contains("The first and last days are included")
   expect summary.contains(", as is every place inside a region.\n") == not has_exceptions
   expect summary.contains("\nThe excepted places are not granted.\n") == has_exceptions
@@ -130,10 +131,11 @@ test "a grant reads back from its summary, even if its names look like the summa
 
   held = Ruling { decision: :held, on }
   desk.decide(0, held)
-  expect promise_in(text(desk, desk.requests[0], held)) is none
+  file = file_name(desk.requests[0])
+  expect promises_in(file, text(desk, desk.requests[0], held)).is_empty()
 
   granted = Ruling { decision: :granted(asked), on }
   desk.decide(0, granted)
-  promise = promise_in(text(desk, desk.requests[0], granted)) else panic("it's a grant")
+  [promise] = promises_in(file, text(desk, desk.requests[0], granted)) else panic("it's a grant")
   expect promise.id == name and promise.terms(desk.register.catalog) == asked
 }
