@@ -929,3 +929,30 @@ test "a line that begins as one of a summary's does can go above or below it" {
   io.save("house/offers/R-102.txt", letter)
   expect screen_after("h").contains("R-101 is held.") and summary_of("R-102") == letter
 }
+
+test "y leaves a summary alone if it's wrapped, or its original is respelled or has a new one" {
+  run_as_written()
+  _ = screen_after("1y")
+  (gap, original) =
+    each(("\n", "Morning Bell,"), (" ", "Morning bell,"), (" ", "Morning Bell,Dawn\nDawn,"))
+  letter = summary_of("R-101").replace("industry, ", "industry,{gap}") + "Fee 4000\n"
+  io.save("house/offers/R-101.txt", letter)
+  replace_in("regions.csv", "Ireland,Europe", "Ireland,World")
+  replace_in("tunes.csv", "\nMorning Bell,", "\n{original}")
+
+  var screen = Screen.open()
+  expect losses_on(screen.press("")) == ["R-101 (Meridian Savings) loses Ireland"]
+  expect screen.press("y").contains("The losses are accepted.") and summary_of("R-101") == letter
+}
+
+test "y leaves a summary alone if the slip that it asked about has been put right since" {
+  run_as_written()
+  _ = screen_after(down + "gy")
+  letter = summary_of("R-102") + "Fee 4000\n"
+  io.save("house/offers/R-102.txt", letter)
+  replace_in("tunes.csv", "Synth,Open Road", "Synth,")
+
+  var screen = Screen.open()
+  io.save("house/tunes.csv", sample_file("tunes.csv"))
+  expect screen.press("y").contains("The losses are accepted.") and summary_of("R-102") == letter
+}
