@@ -8,7 +8,7 @@ import ./houses { Edits, House, Rows }
 import ./offers
 import ./period { Period }
 import ./sample { sample_disk, sample_file }
-import ./typing { Notes }
+import ./typing { Notes, Wrapping }
 
 with Fs, Disk, FileInfo, FileControl = sample_disk()
 
@@ -748,4 +748,54 @@ test "a summary that's no longer whole still shows a lost grant, and isn't remov
 
   io.remove("house/register.csv")
   expect load("house") fails Problems { .. }
+}
+
+// Grants R1 sole use, types in its summary and then edits the files. Every name has two words, so
+// it can be wrapped. Returns the summary, and whether R1's tune has left the family that it names.
+fn grant_and_edit(asked: Deal, notes: Notes, wrapping: Wrapping?, edits: Edits) -> (Text, Bool) {
+  var house = House([], Deal { ..asked, is_exclusive: true })
+  for tune in Tune.all { house.apply(:rename_tune(tune)) }
+  for place in Region.all { house.apply(:rename_region(place)) }
+  house.write()
+  _ = grant(load("house"), 0)
+
+  written = io.read_text("house/offers/R1.txt")
+  letter = notes.around(wrapping.map(editor => editor.apply(written)) else written)
+  io.save("house/offers/R1.txt", letter)
+  expect load("house") succeeds
+
+  for change in edits { house.apply(change) }
+  house.write()
+  (letter, not house.granted_family().has("{asked.tune.family} two"))
+}
+
+test "y writes a summary again just if its tune has left the family, however it's been typed in" (
+  asked: Deal,
+  notes: Notes,
+  wrapping: Wrapping?,
+  edits: Edits,
+) {
+  run_as_written()
+  (letter, has_left) = grant_and_edit(asked, notes, wrapping, edits)
+  if has_mistakes() { return }
+
+  _ = accept("house", load("house"))
+  desk = load("house").desk
+  request = desk.requests[0]
+  ruling = request.ruling else panic("it was granted")
+  expect file("offers/R1.txt")
+    == if has_left { summary.text(desk, request, ruling) } else { letter }
+}
+
+test "the last sentence can be broken anywhere, even inside a word" {
+  run_as_written()
+  _ = grant(load("house"), maple)
+  written = io.read_text("house/offers/R-102.txt")
+  at = written.size - each(2..88)
+  letter = "{written[..at]}\n{written[at..]}"
+  io.save("house/offers/R-102.txt", letter)
+
+  replace_in(["tunes.csv"], "Acoustic,Open Road", "Acoustic,")
+  _ = accept("house", load("house"))
+  expect file("offers/R-102.txt") == letter
 }

@@ -30,3 +30,30 @@ pub data Notes { above: Lines, below: Lines }
 pub fn Notes.around(self, summary: Str) -> Text { typed(@above) + summary + typed(@below) }
 
 fn typed(notes: [Note]) -> Text { notes.map(note => "{note.line}\n").join("") }
+
+type Width = Int where 1 <= it <= 100
+
+// How an editor wraps text. A line may end at a space or after a hyphen.
+pub data Wrapping { width: Width, joins_lines: Bool, indents: Bool, uses_cr_lf: Bool }
+
+pub fn Wrapping.apply(self, text: Str) -> Text {
+  paragraphs = text.split_text(if @joins_lines { "\n\n" } else { "\n" })
+  wrapped =
+    paragraphs.map(paragraph => @fill(paragraph)).join(if @joins_lines { "\n\n" } else { "\n" })
+  (wrapped + "\n").replace("\n", if @uses_cr_lf { "\r\n" } else { "\n" })
+}
+
+fn Wrapping.fill(self, paragraph: Str) -> Text {
+  var lines = List<Text>(), line = ""
+  for word in paragraph.words() {
+    for at, piece in word.split_inclusive('-') {
+      if not line.is_empty() and line.size + piece.size >= @width {
+        lines.push(replace(edit line, ""))
+      }
+
+      line += if at == 0 and not line.is_empty() { " {piece}" } else { copy piece }
+    }
+  }
+
+  (lines + [line]).join(if @indents { "\n  " } else { "\n" })
+}
