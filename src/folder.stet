@@ -10,7 +10,7 @@ import unicode
 import ./accepted { Accepted }
 import ./books { Books }
 import ./desk { Desk, Refusal, Request, Ruling, can_decide }
-import ./letters
+import ./letters { Promise }
 import ./losses { Loss }
 import ./register { Blocked, Grant }
 import ./register_sheet { agrees_with, reads_back_as, rewords_no_other }
@@ -118,8 +118,7 @@ pub fn accept(folder: Path, seen: Loaded) -> Loaded fails Changed | io.Error {
   Loaded { books: save_accepted(folder, seen.books, promises), desk: seen.desk, promises }
 }
 
-// Each load checks a summary's terms, so all that one can still promise too much of is the family
-// that it names.
+// The manager may have put a slip right since she was asked about it, and then the summary stays.
 fn remove_overstated_summaries(folder: Path, seen: Loaded) {
   claim never uses files except [files.read, io.remove, io.sync]
   claim if succeeds { io.sync returned _ }
@@ -127,18 +126,23 @@ fn remove_overstated_summaries(folder: Path, seen: Loaded) {
     any name: Text { identical(path, summary_path(folder, name)) }
   }
 
-  shrunk = Set.of(seen.losses.map(loss => unicode.name_key(loss.id)))
-  granted = granted_by_id(seen.desk)
-  for (name, promise) in promises_in_summaries(folder) {
-    key = unicode.name_key(promise.id)
-    terms = granted.get(key) else continue
-    if not shrunk.has(key) or not terms.is_exclusive { continue }
-    sole_use = summary.sole_use_line(seen.desk.register.catalog, terms)
-    if not read_summary(folder, name).contains(sole_use) { io.remove(summary_path(folder, name)) }
+  var overstated = families_left(folder, seen.desk)
+  if not overstated.is_empty() and changed_desk(folder, seen) is some(desk) {
+    still = families_left(folder, desk)
+    overstated.retain((name, _) => still.has(name))
   }
+
+  for name, _ in overstated { io.remove(summary_path(folder, name)) }
 
   // A run that was killed may have removed one that a power cut could still bring back.
   io.sync("{folder}/offers")
+}
+
+// Returns the desk that the files describe now, if they've changed and have no mistakes.
+fn changed_desk(folder: Path, seen: Loaded) -> Desk? {
+  books = read_books(folder) catch _ { return none }
+  if books == seen.books { return none }
+  books.to_desk() catch _ { return none }
 }
 
 // Saves a decision on the request at `at`, but only if the files are still as the manager saw them.
@@ -360,6 +364,18 @@ fn lost_grants(folder: Path, desk: Desk) -> List<Text> {
   })
 }
 
+// Returns each summary that promises a family which its granted tune has left, with that family.
+fn families_left(folder: Path, desk: Desk) -> Map<Text, Text> {
+  granted = granted_by_id(desk)
+  var families = Map<Text, Text>()
+  for (name, promise) in promises_in_summaries(folder) {
+    kept = granted.get(unicode.name_key(promise.id())) else continue
+    families[name] = promise.family_left(desk.register.catalog.tunes, kept) else continue
+  }
+
+  families
+}
+
 fn granted_by_id(desk: Desk) -> Map<Text, Terms> {
   var granted = Map<Text, Terms>()
   for request in desk.requests {
@@ -370,8 +386,8 @@ fn granted_by_id(desk: Desk) -> Map<Text, Terms> {
 }
 
 // Returns the name of each summary that grants something, and what it grants.
-fn promises_in_summaries(folder: Path) -> List<(Text, TermsRow)> {
-  var promises = List<(Text, TermsRow)>()
+fn promises_in_summaries(folder: Path) -> List<(Text, Promise)> {
+  var promises = List<(Text, Promise)>()
   for name in summary_names(folder) {
     if not name.ends_with(".txt") { continue }
     for promise in letters.promises_in(name, read_summary(folder, name)) {
@@ -383,15 +399,15 @@ fn promises_in_summaries(folder: Path) -> List<(Text, TermsRow)> {
 }
 
 // Says why the grants, by the keys of their ids, don't keep this promise.
-fn shortfall(catalog: Catalog, promise: TermsRow, granted: Map<Text, Terms>) -> Text? {
-  kept = granted.get(unicode.name_key(promise.id))
-    else return "grants {promise.id}, but register.csv doesn't"
-  promised = promise.terms(catalog) catch mistake {
-    return "doesn't match {promise.id} in register.csv, since {mistake.message}"
+fn shortfall(catalog: Catalog, promise: Promise, granted: Map<Text, Terms>) -> Text? {
+  kept = granted.get(unicode.name_key(promise.id()))
+    else return "grants {promise.id()}, but register.csv doesn't"
+  promised = promise.terms(catalog, kept) catch mistake {
+    return "doesn't match {promise.id()} in register.csv, since {mistake.message}"
   }
 
   if catalog.is_part_of(promised.respelled(kept.client), kept) { return none }
-  "promises more than register.csv grants to {promise.id}"
+  "promises more than register.csv grants to {promise.id()}"
 }
 
 fn summary_path(folder: Path, name: Str) -> Path { "{folder}/offers/{name}" }

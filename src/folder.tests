@@ -799,3 +799,32 @@ test "the last sentence can be broken anywhere, even inside a word" {
   _ = accept("house", load("house"))
   expect file("offers/R-102.txt") == letter
 }
+
+test "a letter stays, however it's wrapped along with the notes around it" (
+  notes: Notes,
+  wrapping: Wrapping,
+) {
+  run_as_written()
+  seen = load("house")
+  decision = each(Decision.held, :declined, :granted(seen.desk.requests[maple].asked))
+  _ = record("house", seen, maple, today(decision))
+  letter = wrapping.apply(type_in_summary(notes))
+  io.save("house/offers/R-102.txt", letter)
+  expect load("house") succeeds
+  expect file("offers/R-102.txt") == letter
+}
+
+test "a reworded sentence promises too much just if it names a family that the tune isn't in" {
+  run_as_written()
+  _ = grant(load("house"), maple)
+  (sentence, is_kept) = each(
+    ("You alone may use the OPEN\nROAD family.", false),
+    ("You alone may use the Open Road Synth family.", true),
+    ("Regards to the Ruiz family.", true),
+  )
+  letter = io.read_text("house/offers/R-102.txt").cut_text("No other client").0 + sentence
+  io.save("house/offers/R-102.txt", letter)
+  blank_the_parent()
+  _ = accept("house", load("house"))
+  expect file("offers/R-102.txt") == if is_kept { letter } else { none }
+}

@@ -1,34 +1,94 @@
 // Reads summaries back from the files in offers/, which the manager may have made into letters.
 //
-// Her own lines may begin with any words, so a summary is only recognized as a whole.
+// Her own lines may begin with any words, so a summary is only recognized as a whole. Her editor
+// may have wrapped it, so a line break can stand for a space.
 import time { Date }
 import unicode
 import ./period { Period }
 import ./summary
-import ./terms { Client }
+import ./terms { Catalog, Client, Terms }
 import ./terms_sheets { TermsRow }
+import ./tree { Tree }
 
-const greeting = "Offer summary for "
+const greeting = "Offer summary for"
 
 // Each name runs on to the next label, so it has any lines that were typed in between. `granted`
 // is all that follows that label.
 data Letter { id: Text, client: Text, tune: Text, industry: Text, granted: Text? }
 
-// Returns what the file with this name and text grants.
-pub fn promises_in(name: Str, text: Str) -> List<TermsRow> {
-  found = letters_in(name, text)
-  if found.is_empty() and reworded_letter("\n{text}") is some(letter) {
-    return promises_of([letter])
-  }
+// What a summary grants. `closing` is all that follows its extent.
+pub type Promise { letter: Letter, extent: Extent, closing: Text }
 
-  promises_of(found)
+// Returns what the file with this name and text grants.
+pub fn promises_in(name: Str, text: Str) -> List<Promise> {
+  var found = letters_in(name, text)
+  if found.is_empty() and reworded_letter(text) is some(letter) { found.push(letter) }
+  found.filter_map(letter => {
+    granted = try letter.granted
+    (words, closing) = cut_after_extent(granted) else (first_line(granted), granted[..])
+    Promise { letter, extent: extent_in(words), closing }
+  })
 }
 
 // A file that has no whole summary isn't taken to be for anyone.
 pub fn is_for_another_client(name: Str, text: Str, client: Client) -> Bool {
   found = letters_in(name, text)
-  not found.is_empty()
-    and found.all(letter => unicode.name_key(first_line(letter.client)) != client.key)
+  not found.is_empty() and not found.any(letter => letter.is_for(client))
+}
+
+// If the client's own name has the greeting in it, a letter only has what comes after that.
+fn Letter.is_for(self, client: Client) -> Bool {
+  begins_with_name(@client, client.name)
+    or client.name.cut_last_text("{greeting} ").1 is some(rest) and begins_with_name(@client, rest)
+}
+
+pub fn Promise.id(self) -> Str { @letter.id }
+
+// Only the name that's expected, from `kept`, can show whether a line is the rest of it or a note.
+pub fn Promise.terms(self, catalog: Catalog, kept: Terms) -> Terms {
+  TermsRow {
+    id: @id(),
+    client: if @letter.is_for(kept.client) {
+      kept.client.name[..]
+    } else {
+      first_line(@letter.client)
+    },
+    tune: name_at_start(@letter.tune, catalog.tunes.name(kept.tune)),
+    industry: name_at_start(@letter.industry, catalog.industries.name(kept.industry)),
+    regions: @extent.regions,
+    start: @extent.start,
+    end: @extent.end,
+    exclusive: if @extent.is_exclusive { "yes" } else { "no" },
+  }.terms(catalog)
+}
+
+// Returns the family that it promises sole use of, if the granted tune isn't in that one now.
+pub fn Promise.family_left(self, tunes: Tree, kept: Terms) -> Text? {
+  if not @extent.is_exclusive { return none }
+  family = tunes.root(kept.tune)
+  if original_in(@closing) is some(words) {
+    name = unwrapped(words)
+    original = tunes.find(name)
+      else tunes
+        .nodes_where(tune => tunes.root(tune) == family and spells(words, tunes.name(tune)))
+        .first()
+    return if original.map(tune => tunes.root(tune)) == family { none } else { name }
+  }
+
+  // The sentence has been reworded, so any family that's named could be the one that's promised.
+  closing = unicode.name_key(unwrapped(@closing))
+  named = tunes.nodes_where(tune => {
+    tunes.root(tune) != family
+      and closing.contains("the {unicode.name_key(tunes.name(tune))} family")
+  })
+
+  tunes.name(try named.first())
+}
+
+// Returns the name in the first sentence about sole use. Any later one is the manager's.
+fn original_in(closing: Str) -> Str? {
+  (_, sentence) = try cut_at_first(closing, "No other client may use a tune of the")
+  (try cut_at_first(sentence, "family in this industry,")).0
 }
 
 // Returns the whole summaries of the request that the file is named for, or else any others.
@@ -38,30 +98,31 @@ fn letters_in(name: Str, text: Str) -> List<Letter> {
   if own.is_empty() { whole } else { own }
 }
 
-// Splits the text before each line that could begin a summary.
+// Splits the text before each greeting, and drops indents and blank lines.
 fn sections(text: Str) -> List<Text> {
-  var found = List<Text>(), section = ""
-  for line in text.lines() {
-    if line.starts_with(greeting) { found.push(replace(edit section, "")) }
-    section += "\n{line}"
+  lines = text.trim_prefix("\u{feff}").lines().map(line => line.trim())
+  tidy = "\n{lines.filter(line => not line.is_empty()).join("\n")}\n"
+  var found = List<Text>(), start: Size = 0
+  for at in positions(tidy, greeting) {
+    found.push("{tidy[start..at]}\n")
+    start = at
   }
 
-  found + [section]
+  found + [copy tidy[start..]]
 }
 
 fn whole_letter(section: Str) -> Letter? {
   (heading, outcome) = try cut_after_extent(section)
   (_, from_client) = try cut_at(heading, greeting)
-  (client, from_request) = try cut_at(from_client, "Request ")
-  (request, from_tune) = try cut_at(from_request, "Tune ")
-  (tune, from_industry) = try cut_at(from_tune, "Industry ")
-  (industry, _) = try cut_at(from_industry, "Asked for ")
-  (id, date) = first_line(request).cut_last(',')
-  _ = try Date.parse((try date).trim())
+  (client, from_request) = try cut_at(from_client, "Request")
+  (request, from_tune) = try cut_at(from_request, "Tune")
+  (tune, from_industry) = try cut_at(from_tune, "Industry")
+  (industry, _) = try cut_at(from_industry, "Asked for")
+  id = try first_lines(request).filter_map(lines => id_before_date(lines)).first()
 
   letter = Letter { id, client, tune, industry, granted: none }
-  grant = cut_at(outcome, "Granted ")
-  before_grant = grant?.0 else outcome
+  grant = cut_at_first(outcome, "Granted")
+  before_grant = unwrapped(grant?.0 else outcome)
   if ["on hold", "declined"].any(state => before_grant.contains("This request is {state}")) {
     return letter
   }
@@ -69,40 +130,35 @@ fn whole_letter(section: Str) -> Letter? {
   Letter { ..letter, granted: (try grant).1 }
 }
 
+fn id_before_date(words: Str) -> Text? {
+  line = unwrapped(words)
+  (id, date) = line.cut_last(',')
+  _ = try Date.parse((try date).trim())
+  id
+}
+
 // What's left of a grant's summary can still show that the register has lost it. This goes by the
 // first line that begins with each label.
 fn reworded_letter(text: Str) -> Letter? {
+  lines = "\n{text.lines().join("\n")}"
   Letter {
-    id: first_line(try after(text, "Request ")).cut_last(',').0,
-    client: after(text, greeting) else "",
-    tune: after(text, "Tune ") else "",
-    industry: after(text, "Industry ") else "",
-    granted: try after(text, "Granted "),
+    id: first_line(try after_label(lines, "Request")).cut_last(',').0,
+    client: after_label(lines, greeting) else "",
+    tune: after_label(lines, "Tune") else "",
+    industry: after_label(lines, "Industry") else "",
+    granted: try after_label(lines, "Granted"),
   }
 }
 
-fn promises_of(found: [Letter]) -> List<TermsRow> {
-  found.filter_map(letter => {
-    extent = extent_in(first_line(try letter.granted))
-    TermsRow {
-      id: letter.id,
-      client: first_line(letter.client),
-      tune: first_line(letter.tune),
-      industry: first_line(letter.industry),
-      regions: extent.regions,
-      start: extent.start,
-      end: extent.end,
-      exclusive: if extent.exclusivity == " not exclusive" { "no" } else { "yes" },
-    }
-  })
-}
+fn after_label(text: Str, label: Str) -> Str? { text.cut_text("\n{label} ").1 }
 
 // The parts of "Canada, 2027-04-01 to 2028-03-31, exclusive".
-data Extent { regions: Text, start: Text, end: Text, exclusivity: Text }
+data Extent { regions: Text, start: Text, end: Text, is_exclusive: Bool }
 
 // A region's name may have commas, so this works from the right.
-fn extent_in(text: Str) -> Extent {
-  (place_and_days, exclusivity) = text.cut_last(',')
+fn extent_in(words: Str) -> Extent {
+  line = unwrapped(words)
+  (place_and_days, exclusivity) = line.cut_last(',')
   (regions, days) = place_and_days.trim_suffix(", with no end").cut_last(',')
   (start, end) = if (days else "").strip_prefix(" from ") is some(first) {
     (first, some("forever"))
@@ -110,14 +166,13 @@ fn extent_in(text: Str) -> Extent {
     (days else "").cut_text(" to ")
   }
 
-  Extent { regions, start, end: end else "", exclusivity: exclusivity else "" }
+  Extent { regions, start, end: end else "", is_exclusive: exclusivity != " not exclusive" }
 }
 
 // Cuts the text where its first extent ends.
 fn cut_after_extent(text: Str) -> (Str, Str)? {
-  last_word = "exclusive"
   var rest = text
-  while rest.cut_text(last_word).1 is some(later) {
+  while rest.cut_text("exclusive").1 is some(later) {
     head = text[..text.size - later.size]
     if extent_in(head).has_days() { return (head, later) }
     rest = later
@@ -131,12 +186,65 @@ fn Extent.has_days(self) -> Bool {
   true
 }
 
-// Returns what comes before and after the first label that follows a line break.
-fn cut_at(text: Str, label: Str) -> (Str, Str)? {
-  (before, rest) = text.cut_text("\n{label}")
-  (before, try rest)
+// Returns the position of the space or line break before each occurrence of these words.
+fn positions(text: Str, label: Str) -> List<Size> {
+  flat = text.replace("\n", " ")
+  var found = List<Size>(), from: Size = 0
+  while flat.bytes[from..].find_bytes(" {label} ") is some(offset) {
+    found.push(from + offset)
+    from += offset + 1
+  }
+
+  found
 }
 
-fn after(text: Str, label: Str) -> Str? { cut_at(text, label)?.1 }
+// Returns what comes before and after the label at one of its positions.
+fn cut(text: Str, at: Size, label: Str) -> (Str, Str) {
+  (text[..at], text[at + 1 + label.size..].trim_start())
+}
+
+fn cut_at_first(text: Str, label: Str) -> (Str, Str)? {
+  cut(text, try positions(text, label).first(), label)
+}
+
+// A name may have a label's words in it, so a label that begins a line goes before any other.
+fn cut_at(text: Str, label: Str) -> (Str, Str)? {
+  found = positions(text, label)
+  cut(text, try (found.first_where(at => text[at] == '\n') else found.first()), label)
+}
 
 fn first_line(text: Str) -> Str { text.cut('\n').0.trim() }
+
+// Returns the first line, the first two and so on.
+fn first_lines(text: Str) -> List<Str> {
+  var found = List<Str>()
+  for at, byte in text.bytes {
+    if byte == '\n' { found.push(text[..at]) }
+  }
+
+  found + [text]
+}
+
+// A line that was broken after a hyphen had no space there.
+fn unwrapped(text: Str) -> Text {
+  text.replace(" -\n", " - ").replace("-\n", "-").replace("\n", " ")
+}
+
+// Whether the words are this name, in any case and wherever it was broken.
+fn spells(words: Str, name: Str) -> Bool {
+  key = unicode.name_key(name)
+  var rest = key[..]
+  for line in words.lines() {
+    rest = (rest.strip_prefix(unicode.name_key(line)) else return false).trim_start()
+  }
+
+  rest.is_empty()
+}
+
+fn begins_with_name(text: Str, name: Str) -> Bool {
+  first_lines(text).any(lines => spells(lines, name))
+}
+
+fn name_at_start(text: Str, expected: Str) -> Text {
+  if begins_with_name(text, expected) { expected } else { first_line(text) }
+}

@@ -157,7 +157,7 @@ fn grant_notes(catalog: Catalog, asked: Terms, terms: Terms) -> List<Text> {
   notes
 }
 
-pub fn sole_use_line(catalog: Catalog, terms: Terms) -> Text {
+fn sole_use_line(catalog: Catalog, terms: Terms) -> Text {
   original = catalog.tunes.name(catalog.tunes.root(terms.tune))
   "No other client may use a tune of the {original} family in this industry, there and then."
 }

@@ -38,8 +38,10 @@ test "a summary says that every place is included just if nothing is excepted" {
   (cell, has_exceptions) =
     each(("Ireland; Spain", false), ("Europe (except France; Germany)", true))
   regions = region_cells.parse(desk.register.catalog.regions, cell)
-  summary = summary_of(0, :granted(Terms { ..desk.requests[0].asked, regions }))
-  expect promises_in("R-101.txt", summary).map(promise => copy promise.regions) == [cell]
+  terms = Terms { ..desk.requests[0].asked, regions }
+  summary = summary_of(0, :granted(terms))
+  expect summary.contains("\nGranted    {cell}, 2027")
+  expect promises_in("R-101.txt", summary)[0].terms(desk.register.catalog, terms) == terms
   expect summary.contains("The first and last days are included")
   expect summary.contains(", as is every place inside a region.\n") == not has_exceptions
   expect summary.contains("\nThe excepted places are not granted.\n") == has_exceptions
@@ -113,8 +115,17 @@ test "any id makes one file name" {
 }
 
 test "a grant reads back from its summary, even if its names look like the summary's own words" {
-  name =
-    each("Granted", "Request 7, 2027-01-07", "A, from B to C", "X, with no end", "not exclusive")
+  name = each(
+    "Granted",
+    "Request 7, 2027-01-07",
+    "A, from B to C",
+    "X, with no end",
+    "not exclusive",
+    "Tune 4 Industry",
+    "An Offer summary for X",
+    "Asked for it",
+    "the family",
+  )
   terms = each("2027-03-01,2027-03-01", "2027-03-01,forever") + each(",yes", ",no")
   header = "id,client,tune,industry,regions,start,end,exclusive\n"
   cell = "\"{name}\""
@@ -137,5 +148,6 @@ test "a grant reads back from its summary, even if its names look like the summa
   granted = Ruling { decision: :granted(asked), on }
   desk.decide(0, granted)
   [promise] = promises_in(file, text(desk, desk.requests[0], granted)) else panic("it's a grant")
-  expect promise.id == name and promise.terms(desk.register.catalog) == asked
+  expect promise.id() == name and promise.terms(desk.register.catalog, asked) == asked
+  expect promise.family_left(desk.register.catalog.tunes, asked) is none
 }
