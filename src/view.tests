@@ -956,3 +956,58 @@ test "y leaves a summary alone if the slip that it asked about has been put righ
   io.save("house/tunes.csv", sample_file("tunes.csv"))
   expect screen.press("y").contains("The losses are accepted.") and summary_of("R-102") == letter
 }
+
+const family_left = "offers/R-102.txt promises the Open Road family, which R-102's tune has left. Remove the summary, and it will be written again."
+
+test "a summary of a family that its tune has left stops the load, if there's nothing to ask" {
+  run_as_written()
+  _ = screen_after(down + "gy")
+  letter = summary_of("R-102").replace("the Open Road", each("the Open Road", "the Open\nRoad"))
+  io.save("house/offers/R-102.txt", letter)
+  replace_in("tunes.csv", "Synth,Open Road", "Synth,")
+  io.remove("house/accepted.json")
+
+  files = copy Fs.files
+  for _ in 0..2 {
+    expect App.open("house") fails Problems { lines: [family_left] }
+    expect Fs.files == files
+  }
+
+  io.remove("house/offers/R-102.txt")
+  expect screen_after("").contains("R-101 for Meridian Savings")
+  expect file_has("offers/R-102.txt", "the Open Road Synth family")
+}
+
+test "if there are losses, they're asked about first, and y writes it again" {
+  run_as_written()
+  _ = screen_after(down + "gy")
+  io.save("house/offers/R-102.txt", summary_of("R-102").replace("the Open Road", "the Open\nRoad"))
+  replace_in("tunes.csv", "Synth,Open Road", "Synth,")
+
+  var screen = Screen.open()
+  expect losses_on(screen.press("")) == [
+    "C-13 (Lone Star Motors) loses Open Road Synth",
+    "R-102 (Maple Auto) loses Open Road; Open Road Acoustic",
+  ]
+
+  expect screen.press("y").contains("The losses are accepted.")
+  expect file_has("offers/R-102.txt", "the Open Road Synth family")
+}
+
+test "such a summary that's put back stops a decision, and goes with the next losses" {
+  run_as_written()
+  _ = screen_after(down + "gy")
+  letter = summary_of("R-102")
+  replace_in("tunes.csv", "Synth,Open Road", "Synth,")
+  var screen = Screen.open()
+  _ = screen.press("y")
+
+  io.save("house/offers/R-102.txt", letter)
+  expect screen.press(down + "1y").contains("Nothing was decided")
+  expect not file_has("register.csv", "R-103")
+
+  delete_row("contracts.csv", "C-15")
+  expect losses_on(screen.press("\rr")) == ["C-15 (Fizzwell) is gone"]
+  expect screen.press("y").contains("The losses are accepted.")
+  expect file_has("offers/R-102.txt", "the Open Road Synth family")
+}
