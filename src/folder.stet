@@ -50,6 +50,11 @@ pub fn load(folder: Path, earlier: Frozen<Loaded>? = none) -> Loaded fails Probl
 
   claim if succeeds { remove_stale_summaries returned _ }
 
+  // The queue only opens if no summary was found to promise a family that its tune has left.
+  claim before catch_up(_, _, desk) {
+    last families_left(_, checked) returned found and identical(checked, desk) and found.is_empty()
+  }
+
   // The files only count as accepted if the comparison finds no loss, or there's nothing to
   // compare.
   claim before catch_up(_, books, desk) {
@@ -158,6 +163,12 @@ pub fn record(folder: Path, seen: Loaded, at: Size, ruling: Ruling) -> Loaded
   claim before read_books(_) { io.lock returned _ }
   claim before save_register(_, _) { last read_books returned now and now == seen.books }
   claim before io.remove(_, _) { last lost_grants returned lost and lost.is_empty() }
+  claim before io.remove(_, _) {
+    last families_left(_, checked) returned found
+      and identical(checked, seen.desk)
+      and found.is_empty()
+  }
+
   claim before save_register(_, _) { Desk.decide returned _ }
   claim before io.remove(_, _) { register_sheet.to_text returned _ }
   claim before catch_up(_, books, _) {

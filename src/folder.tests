@@ -4,7 +4,7 @@ import tasks
 import time { Date }
 import ./desk { Decision }
 import ./fixtures { Deal, Difference, Region, Tune, places_and_days, register_of }
-import ./houses { Edits, House, Rows }
+import ./houses { Edit, Edits, House, Rows }
 import ./offers
 import ./period { Period }
 import ./sample { sample_disk, sample_file }
@@ -752,7 +752,7 @@ test "a summary that's no longer whole still shows a lost grant, and isn't remov
 
 // Grants R1 sole use, types in its summary and then edits the files. Every name has two words, so
 // it can be wrapped. Returns the summary, and whether R1's tune has left the family that it names.
-fn grant_and_edit(asked: Deal, notes: Notes, wrapping: Wrapping?, edits: Edits) -> (Text, Bool) {
+fn grant_and_edit(asked: Deal, notes: Notes, wrapping: Wrapping?, edits: [Edit]) -> (Text, Bool) {
   var house = House([], Deal { ..asked, is_exclusive: true })
   for tune in Tune.all { house.apply(:rename_tune(tune)) }
   for place in Region.all { house.apply(:rename_region(place)) }
@@ -773,10 +773,12 @@ test "y writes a summary again just if its tune has left the family, however it'
   asked: Deal,
   notes: Notes,
   wrapping: Wrapping?,
+  parent: Tune?,
   edits: Edits,
 ) {
   run_as_written()
-  (letter, has_left) = grant_and_edit(asked, notes, wrapping, edits)
+  (letter, has_left) =
+    grant_and_edit(asked, notes, wrapping, [Edit.move_tune(asked.tune, parent)] + edits)
   if has_mistakes() { return }
 
   _ = accept("house", load("house"))
@@ -827,4 +829,44 @@ test "a reworded sentence promises too much just if it names a family that the t
   blank_the_parent()
   _ = accept("house", load("house"))
   expect file("offers/R-102.txt") == if is_kept { letter } else { none }
+}
+
+// The ways that edited files can come to count as accepted, other than by y alone.
+type Acceptance = record_deleted | record_replaced | summary_put_back
+
+test "however the files are accepted, they open just if no summary's tune has left its family" (
+  asked: Deal,
+  notes: Notes,
+  wrapping: Wrapping?,
+  parent: Tune?,
+  edits: Edits,
+) {
+  run_as_written()
+  (letter, has_left) =
+    grant_and_edit(asked, notes, wrapping, [Edit.move_tune(asked.tune, parent)] + edits)
+  if has_mistakes() { return }
+
+  match each(Acceptance.all) {
+    :record_deleted => io.remove("house/accepted.json")
+    :record_replaced => {
+      books = read_books("house")
+      io.save("house/accepted.json", Accepted(books, books.to_desk()).to_text())
+    }
+    :summary_put_back => {
+      _ = accept("house", load("house"))
+      seen = load("house")
+      io.save("house/offers/R1.txt", letter)
+      if has_left {
+        expect record("house", seen, 1, today(:held)) fails Changed {}
+      }
+    }
+  }
+
+  if has_left {
+    expect load("house") fails Problems { .. }
+  } else {
+    expect record("house", load("house"), 1, today(:held)) succeeds
+  }
+
+  expect file("offers/R1.txt") == letter
 }
