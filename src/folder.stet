@@ -83,6 +83,9 @@ pub fn load(folder: Path, earlier: Frozen<Loaded>? = none) -> Loaded fails Probl
       if not losses.is_empty() { return Loaded { books, desk, promises, losses } }
     }
 
+    // There's no loss for y to accept, so the manager has to remove these herself.
+    left = families_left(folder, desk)
+    if not left.is_empty() { fail Problems { lines: left.values() } }
     catch_up(folder, books, desk)
   } catch io.Error(e) {
     fail Problems { lines: ["{e.unquoted()}"] }
@@ -217,6 +220,7 @@ pub fn record(folder: Path, seen: Loaded, at: Size, ruling: Ruling) -> Loaded
 
   // The register may only look unchanged because it was put back after another copy's grant.
   if not lost_grants(folder, seen.desk).is_empty() { fail Changed {} }
+  if not families_left(folder, seen.desk).is_empty() { fail Changed {} }
 
   var desk = seen.desk
   desk.decide(at, ruling)
@@ -375,16 +379,20 @@ fn lost_grants(folder: Path, desk: Desk) -> List<Text> {
   })
 }
 
-// Returns each summary that promises a family which its granted tune has left, with that family.
+// Returns a line for each summary that promises a family which its tune has left, by its file's
+// name.
 fn families_left(folder: Path, desk: Desk) -> Map<Text, Text> {
   granted = granted_by_id(desk)
-  var families = Map<Text, Text>()
+  var lines = Map<Text, Text>()
   for (name, promise) in promises_in_summaries(folder) {
     kept = granted.get(unicode.name_key(promise.id())) else continue
-    families[name] = promise.family_left(desk.register.catalog.tunes, kept) else continue
+    family = promise.family_left(desk.register.catalog.tunes, kept) else continue
+    lines[name] =
+      "offers/{name} promises the {family} family, which {promise.id()}'s tune has left. "
+        + "Remove the summary, and it will be written again."
   }
 
-  families
+  lines
 }
 
 fn granted_by_id(desk: Desk) -> Map<Text, Terms> {
