@@ -1011,3 +1011,52 @@ test "such a summary that's put back stops a decision, and goes with the next lo
   expect screen.press("y").contains("The losses are accepted.")
   expect file_has("offers/R-102.txt", "the Open Road Synth family")
 }
+
+fn add_volta_request(regions: Str) {
+  io.append_lines(
+    "house/requests.csv",
+    "R-107,Volta Cars,Morning Bell,Cars,{regions},2027-06-01,2027-12-31,yes\n",
+  )
+}
+
+test "a refusal or a hold stands when a region that its request names is moved" {
+  run_as_written()
+  add_volta_request("Europe; Ireland")
+  (keys, status) = each(("dy", "declined"), ("h", "held"))
+  _ = screen_after(down.repeat(6) + keys)
+  letter = summary_of("R-107") + "Fee 4000\n"
+  io.save("house/offers/R-107.txt", letter)
+
+  replace_in("regions.csv", "Ireland,Europe", "Ireland,World")
+  var screen = Screen.open()
+  expect screen.status("R-107") == status and summary_of("R-107") == letter
+  expect screen.press(down + "h").contains("R-102 is held.")
+  screen = Screen.open()
+  expect screen.press("").contains("R-101 for Meridian Savings")
+  expect screen.status("R-107") == status and summary_of("R-107") == letter
+
+  replace_in("requests.csv", "Europe; Ireland", "Spain")
+  _ = screen.press("r")
+  expect screen.status("R-107") == "waiting" and not Fs.files.has("house/offers/R-107.txt")
+}
+
+test "a grant is asked about for the region that's moved, and stays granted" {
+  run_as_written()
+  add_volta_request("France; Paris")
+  _ = screen_after(down.repeat(6) + "gy")
+  replace_in("regions.csv", "Paris,France", "Paris,Europe")
+  var screen = Screen.open()
+  expect losses_on(screen.press(""))
+    == ["C-11 (Harbor Bank) loses Paris", "R-107 (Volta Cars) loses Paris"]
+  expect screen.press("y" + down + "h").contains("R-102 is held.")
+
+  desk = App.open("house").loaded.desk
+  expect screen_after("").contains("R-101 for Meridian Savings")
+  expect desk.requests[6].granted() is some(terms)
+    and desk.register.catalog.region_names(terms.regions) == "France"
+
+  replace_in("requests.csv", "France; Paris", "Spain")
+  expect App.open("house") fails Problems {
+    lines: ["register.csv, line 3: R-107 has changed in requests.csv since it was granted"],
+  }
+}
