@@ -2,11 +2,13 @@ import sim
 import system { FakeLog }
 import tasks
 import time { Date }
+import ./areas
 import ./desk { Decision }
 import ./fixtures { Deal, Difference, Region, Tune, places_and_days, register_of }
 import ./houses { Edit, Edits, House, Rows }
 import ./offers
 import ./period { Period }
+import ./region_cells
 import ./sample { sample_disk, sample_file }
 import ./typing { Notes, Wrapping }
 
@@ -500,8 +502,6 @@ test "wherever regions are moved, a decision leaves another's row as it was" (
   seen = load("house")
   _ = record("house", seen, 1, today(:held))
 
-  // A hold that no longer matches its request is waiting again, and has no row.
-  if seen.desk.requests[0].ruling is none { return }
   expect io.read_text("house/register.csv").lines()[1] == row
 
   original.write()
@@ -869,4 +869,51 @@ test "however the files are accepted, they open just if no summary's tune has le
   }
 
   expect file("offers/R1.txt") == letter
+}
+
+fn House.move_regions(edit self, moves: Moves) {
+  for (place, parent) in moves { @apply(:move_region(place, parent)) }
+  @write()
+}
+
+// Returns the desk without the register, unless an exception is no longer inside its region.
+fn undecided_desk() -> Desk? {
+  Books { ..read_books("house"), register: none }.to_desk() catch _ { return none }
+}
+
+test "wherever regions are moved, before and after it, a decision on an untouched request stands" (
+  asked: Deal,
+  also: Region,
+  moves: (Moves, Moves, Moves),
+) {
+  run_as_written()
+  var house = House([], Deal { ..asked, also })
+  house.move_regions(moves.0)
+  first = undecided_desk() else return
+  whole = first.requests[0].asked
+  decision = each(Decision.held, :declined, :granted(whole))
+  _ = record("house", load("house"), 0, today(decision))
+  letter = file("offers/R1.txt")
+
+  // The second time, she moves the very region that the request may not have needed to name.
+  for later in [moves.1, moves.2.map(((_, parent)) => (also, parent))] {
+    house.move_regions(later)
+    now = undecided_desk() else continue
+    atlas = now.register.catalog.regions
+    if decision is :granted(_) {
+      // A move can take a place that the request excepts into the grant, which the rules forbid.
+      given = region_cells.parse(atlas, first.register.catalog.region_names(whole.regions))
+      if not areas.includes(atlas, now.requests[0].asked.regions, given) {
+        expect asked.exception() is not none and load("house") fails Problems { .. }
+        continue
+      }
+    }
+
+    _ = accept("house", load("house"))
+    _ = record("house", load("house"), 1, today(:held))
+    request = load("house").desk.requests[0]
+    expect request.granted() is not none or request.ruling == today(decision)
+    expect (request.granted() is not none) == (decision is :granted(_))
+    expect file("offers/R1.txt") == letter
+  }
 }
