@@ -13,7 +13,7 @@ import ./desk { Desk, Refusal, Request, Ruling, can_decide }
 import ./letters { Promise }
 import ./losses { Loss }
 import ./register { Blocked, Grant }
-import ./register_sheet { agrees_with, reads_back_as, rewords_no_other }
+import ./register_sheet { agrees_with, is_worded_as_typed, reads_back_as, rewords_no_other }
 import ./sheet { Problems }
 import ./summary
 import ./terms { Catalog, Terms }
@@ -202,6 +202,11 @@ pub fn record(folder: Path, seen: Loaded, at: Size, ruling: Ruling) -> Loaded
     rewords_no_other(catalog, seen.books.register, text, request.id)
   }
 
+  // The regions that were asked for are saved as they're typed, so no move can set the two apart.
+  claim before save_register(_, text) {
+    is_worded_as_typed(catalog, seen.books.requests, text, request.id)
+  }
+
   // The old summary goes first, so that a crash can't leave it beside the new decision.
   claim before save_register(_, _) { remove_summaries returned _ }
   claim before remove_summaries(_, removed) { removed.id == request.id }
@@ -225,8 +230,17 @@ pub fn record(folder: Path, seen: Loaded, at: Size, ruling: Ruling) -> Loaded
   var desk = seen.desk
   desk.decide(at, ruling)
   id = desk.requests[at].id
-  kept = register_sheet.other_wordings(desk.register.catalog, seen.books.register, id) catch _ {
+  var kept = register_sheet.other_wordings(desk.register.catalog, seen.books.register, id) catch _ {
     panic("the register was read when it was loaded")
+  }
+
+  typed = terms_sheets.typed_regions(seen.books.requests, id) catch _ {
+    panic("the requests were read when they were loaded")
+  }
+
+  if typed is some(cell) {
+    kept[unicode.name_key(id)] =
+      register_sheet.own_wording(desk.register.catalog, desk.requests[at], cell)
   }
 
   register = register_sheet.to_text(desk, kept)

@@ -917,3 +917,15 @@ test "wherever regions are moved, before and after it, a decision on an untouche
     expect file("offers/R1.txt") == letter
   }
 }
+
+test "a request can be decided, whatever is typed around its region's name" {
+  run_as_written()
+  name = each("7x", "007", "=x", "'x", "-x")
+  marks = ["", "'", " ", "\n", "\u{a0}", "Ohio;"]
+  cell = each(marks) + each(marks) + name + each("", "\r\n", "\u{a0}")
+  io.append_lines("house/regions.csv", "{name},World\n")
+  replace_in(["requests.csv"], "Canada", "\"{cell}\"")
+  _ = undecided_desk() else return
+  _ = grant(load("house"), maple)
+  expect load("house").desk.requests[maple].status() == "granted"
+}

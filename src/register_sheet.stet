@@ -61,6 +61,22 @@ pub fn other_wordings(catalog: Catalog, saved: Text?, id: Str) -> Map<Text, Word
   wordings
 }
 
+// What was asked for is saved as it's typed in requests.csv, so that the two go on meaning the same
+// places wherever a region is moved. What's granted has the fewest names.
+pub fn own_wording(catalog: Catalog, request: Request, typed: Str) -> Wording {
+  granted = request.granted().map(terms => catalog.region_names(terms.regions))
+  Wording { granted: granted else "", asked: typed }
+}
+
+// Whether this request's row has the regions that it asks for just as requests.csv does.
+pub spec fn is_worded_as_typed(catalog: Catalog, requests: Str, text: Str, id: Str) -> Bool {
+  terms_sheets.typed_regions(requests, id) returns typed
+    and parse(catalog, text) returns rows
+    and every row in rows {
+      if key_of(row) == unicode.name_key(id) and typed is some(cell) { row.wording.asked == cell }
+    }
+}
+
 fn key_of(entry: Entry) -> Text { unicode.name_key(entry.request.id) }
 
 // Whether each row that's in both texts, other than this request's, words its regions as it did.
@@ -335,7 +351,10 @@ fn restore(edit desk: Desk, at: Size, saved: Request) {
   desk.decide(at, ruling) catch e {
     fail match e {
       Blocked(blocked) => terms_sheets.overlap(saved.id, blocked)
-      Refusal(refusal) => Mistake { message: refusal.message }
+      Refusal(refusal) => Mistake {
+        message: "{refusal.message}. If a region has been moved since {saved.id} was granted, "
+          + "move it back. Otherwise correct this row.",
+      }
     }
   }
 }

@@ -75,6 +75,16 @@ pub fn parse_requests(contracts: Register, text: Str) -> Desk {
   desk
 }
 
+// Returns a request's regions as they're typed, if it's in this text of requests.csv.
+pub fn typed_regions(text: Str, id: Str) -> Text? {
+  var typed: Text? = none
+  sheet.each_row<TermsRow>("requests.csv", text, (row, _) => {
+    if unicode.name_key(row.id) == unicode.name_key(id) { typed = unicode.trim(row.regions) }
+  })
+
+  typed
+}
+
 pub fn TermsRow.request_id(self) -> Text {
   id = sheet.name_in("id", @id)
   if id.size > max_id_bytes {

@@ -1060,3 +1060,29 @@ test "a grant is asked about for the region that's moved, and stays granted" {
     lines: ["register.csv, line 3: R-107 has changed in requests.csv since it was granted"],
   }
 }
+
+test "a move that would give a grant a place that its request excepts stops the load" {
+  run_as_written()
+  add_volta_request("Europe (except France; Paris)")
+  _ = screen_after(down.repeat(6) + "gy")
+  replace_in("regions.csv", "Paris,France", "Paris,Europe")
+  expect App.open("house") fails Problems {
+    lines: [
+      "register.csv, line 2: that's more than was asked for. If a region has been moved since R-107 was granted, move it back. Otherwise correct this row.",
+    ],
+  }
+
+  replace_in("regions.csv", "Paris,Europe", "Paris,France")
+  expect Screen.open().status("R-107") == "granted"
+}
+
+test "a hold from before the regions were kept as typed stands, until one of them is moved" {
+  run_as_written()
+  add_volta_request("Europe; Ireland")
+  _ = screen_after(down.repeat(6) + "h")
+  replace_in("register.csv", "Europe; Ireland", "Europe")
+  expect Screen.open().status("R-107") == "held"
+
+  replace_in("regions.csv", "Ireland,Europe", "Ireland,World")
+  expect Screen.open().status("R-107") == "waiting"
+}
