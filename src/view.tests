@@ -1086,3 +1086,69 @@ test "a hold from before the regions were kept as typed stands, until one of the
   replace_in("regions.csv", "Ireland,Europe", "Ireland,World")
   expect Screen.open().status("R-107") == "waiting"
 }
+
+fn rename(from: Str, to: Str, list: Str = "regions.csv") {
+  for name in [list, "requests.csv"] { replace_in(name, from, to) }
+}
+
+test "a refusal is waiting again once a region's name is corrected" {
+  run_as_written()
+  _ = screen_after(down.repeat(4) + "dy")
+  rename("Mexico", "México")
+  var screen = Screen.open()
+  expect losses_on(screen.press("")) == ["C-15 (Fizzwell) loses Mexico"]
+  expect screen.press("y").contains("The losses are accepted.")
+  expect screen.status("R-105") == "waiting" and not Fs.files.has("house/offers/R-105.txt")
+  expect screen_after("").contains("R-101 for Meridian Savings")
+}
+
+test "so is a hold, once an industry's name is corrected" {
+  run_as_written()
+  io.append_lines("house/industries.csv", "Airlnes\n")
+  add_volta_request("Spain")
+  replace_in("requests.csv", "Cars,Spain", "Airlnes,Spain")
+  expect screen_after(down.repeat(6) + "h").contains("R-107 is held.")
+
+  rename("Airlnes", "Airlines", "industries.csv")
+  var screen = Screen.open()
+  expect screen.press("").contains("R-101 for Meridian Savings")
+  expect screen.status("R-107") == "waiting" and not Fs.files.has("house/offers/R-107.txt")
+}
+
+test "correcting a name that's been granted stops the load, which says what to do" {
+  run_as_written()
+  _ = screen_after(down + "gy")
+  rename("Canada", "Kanada")
+  files = copy Fs.files
+  expect App.open("house") fails Problems {
+    lines: [
+      "register.csv, line 2: the region Canada isn't listed. R-102 is granted, so undo that change to the lists, or correct this row and remove its summary.",
+    ],
+  }
+
+  expect Fs.files == files
+  if each(true, false) {
+    rename("Kanada", "Canada")
+    expect screen_after("").contains("R-101 for Meridian Savings")
+  } else {
+    replace_in("register.csv", "Canada", "Kanada")
+    io.remove("house/offers/R-102.txt")
+    expect screen_after("y").contains("The losses are accepted.")
+    expect file_has("offers/R-102.txt", "Granted    Kanada")
+  }
+}
+
+test "so does correcting one that only a withdrawn request has" {
+  run_as_written()
+  _ = screen_after(down.repeat(4) + each("dy", "h"))
+  delete_row("requests.csv", "R-105")
+  rename("Mexico", "México")
+  expect App.open("house") fails Problems {
+    lines: [
+      "register.csv, line 2: the region Mexico isn't listed. R-105 is no longer in requests.csv, so undo that change to the lists, or correct or delete this row.",
+    ],
+  }
+
+  delete_row("register.csv", "R-105")
+  expect screen_after("y").contains("The losses are accepted.")
+}
