@@ -929,3 +929,59 @@ test "a request can be decided, whatever is typed around its region's name" {
   _ = grant(load("house"), maple)
   expect load("house").desk.requests[maple].status() == "granted"
 }
+
+test "after any edit that leaves the manager's own files right, a hold stands or is waiting again" (
+  asked: Deal,
+  edits: Edits,
+  renames_industry: Bool,
+) {
+  run_as_written()
+  var house = House([], asked)
+  house.write()
+  row = io.read_text("house/requests.csv").lines()[1].lower_ascii()
+  ruling = today(each(Decision.held, :declined))
+  _ = record("house", load("house"), 0, ruling)
+  letter = file("offers/R1.txt")
+
+  for change in edits { house.apply(change) }
+  house.write()
+  if renames_industry {
+    replace_in(["industries.csv", "contracts.csv", "requests.csv"], "cars", "autos")
+  }
+
+  _ = undecided_desk() else return
+  is_untouched = io.read_text("house/requests.csv").lines()[1].lower_ascii() == row
+
+  // The second time, a save has dropped the row if it no longer stands.
+  for _ in 0..2 {
+    _ = accept("house", load("house"))
+    seen = load("house")
+    expect seen.desk.requests[0].ruling == if is_untouched { ruling } else { none }
+    expect io.list_names("house/offers").has("R1.txt") == is_untouched
+    if is_untouched { expect file("offers/R1.txt") == letter }
+    _ = record("house", seen, 1, today(:held))
+  }
+}
+
+test "a grant is never dropped for a name that's corrected, and the load says which one it is" (
+  asked: Deal,
+  is_withdrawn: Bool,
+) {
+  run_as_written()
+  House([], asked).write()
+  _ = grant(load("house"), 0)
+
+  // With these gone, only the register knows of the grant.
+  io.remove("house/accepted.json")
+  io.remove("house/offers/R1.txt")
+  name = each(asked.tune.name, asked.industry.name, asked.region.name)
+  replace_in(["tunes.csv", "regions.csv", "industries.csv", "requests.csv"], name, "{name} two")
+  if is_withdrawn { replace_in(["requests.csv"], "R1,", "R3,") }
+  _ = load("house") catch problems {
+    expect problems.lines.size == 1
+      and problems.lines[0].contains("{name} isn't listed. R1 is granted")
+    return
+  }
+
+  expect false
+}
