@@ -284,8 +284,8 @@ fn remove_stale_summaries(folder: Path, books: Books, desk: Desk) {
     any name: Text { identical(path, summary_path(folder, name)) }
   }
 
-  saved = books.register.map(text => register_sheet.parse(desk.register.catalog, text)) else []
-  was_decided = Set.of(saved.map(entry => unicode.name_key(entry.request.id)))
+  saved = books.register.map(text => register_sheet.parse(desk.register.catalog, text))
+  was_decided = (saved else register_sheet.Saved {}).keys()
   requests = Map.of(desk.requests, request => (unicode.name_key(request.id), request))
   for name in summary_names(folder) {
     key = summary.id_key_in(name) else continue

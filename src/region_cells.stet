@@ -83,6 +83,7 @@ fn area_of(atlas: Tree, name: Str, excepted: [Text]) -> Area {
     if not atlas.includes(region, exception) {
       fail Mistake {
         message: "the exception {atlas.name(exception)} isn't inside {atlas.name(region)}",
+        depends_on_lists: true,
       }
     }
   }

@@ -41,14 +41,14 @@ pub data Wording { granted: Text, asked: Text }
 // Returns the wording of every saved row but this request's, by the keys of their ids.
 pub fn other_wordings(catalog: Catalog, saved: Text?, id: Str) -> Map<Text, Wording> {
   claim if succeeds and saved is some(text) {
-    parse(catalog, text) returns rows and every entry in rows {
+    parse(catalog, text) returns rows and every entry in rows.entries {
       result.get(key_of(entry))
         == if key_of(entry) == unicode.name_key(id) { none } else { entry.wording }
     }
   }
 
   var wordings = Map<Text, Wording>()
-  entries = parse(catalog, saved else return wordings)
+  entries = parse(catalog, saved else return wordings).entries
   for at, entry in entries {
     invariant not wordings.has(unicode.name_key(id))
     invariant every done in entries[..at] {
@@ -72,7 +72,7 @@ pub fn own_wording(catalog: Catalog, request: Request, typed: Str) -> Wording {
 pub spec fn is_worded_as_typed(catalog: Catalog, requests: Str, text: Str, id: Str) -> Bool {
   terms_sheets.typed_regions(requests, id) returns typed
     and parse(catalog, text) returns rows
-    and every row in rows {
+    and every row in rows.entries {
       if key_of(row) == unicode.name_key(id) and typed is some(cell) { row.wording.asked == cell }
     }
 }
@@ -84,8 +84,8 @@ pub spec fn rewords_no_other(catalog: Catalog, earlier: Text?, text: Str, id: St
   saved = earlier else return true
   parse(catalog, saved) returns old_rows
     and parse(catalog, text) returns rows
-    and every was in old_rows {
-      every row in rows {
+    and every was in old_rows.entries {
+      every row in rows.entries {
         if key_of(row) == key_of(was) and key_of(row) != unicode.name_key(id) {
           row.wording == was.wording
         }
@@ -95,8 +95,8 @@ pub spec fn rewords_no_other(catalog: Catalog, earlier: Text?, text: Str, id: St
 
 // Whether the text reads back as just the decided ones among these requests.
 pub spec fn reads_back_as(catalog: Catalog, text: Str, requests: [Request]) -> Bool {
-  parse(catalog, text) returns entries
-    and entries.map(entry => entry.request)
+  parse(catalog, text) returns rows
+    and rows.entries.map(entry => entry.request)
       == requests.filter(request => request.ruling is not none)
 }
 
@@ -104,13 +104,14 @@ pub spec fn reads_back_as(catalog: Catalog, text: Str, requests: [Request]) -> B
 pub fn to_text(desk: Desk, kept: Map<Text, Wording> = Map()) -> Text {
   claim reads_back_as(desk.register.catalog, result, desk.requests)
   claim agrees_with(desk, result)
-  claim parse(desk.register.catalog, result) returns rows and every row in rows {
+  claim parse(desk.register.catalog, result) returns rows and every row in rows.entries {
     if kept.get(key_of(row)) is some(wording) { row.wording == wording }
   }
 
   // Nothing is proved of how csv writes a record, so the text is read back before it can be saved.
   text = write_rows(desk, kept)
-  entries = parse(desk.register.catalog, text) catch _ { panic("the new register can't be read") }
+  read = parse(desk.register.catalog, text) catch _ { panic("the new register can't be read") }
+  entries = read.entries
   if entries.map(entry => entry.request)
       != desk.requests.filter(request => request.ruling is not none) {
     panic("the new register doesn't read back the same")
@@ -188,20 +189,30 @@ fn yes_or_no(answer: Bool) -> Str {
 // A decided request, the line of the file that it's on, and how that words its regions.
 pub data Entry { line: Int, request: Request, wording: Wording }
 
-pub fn parse(catalog: Catalog, text: Str) -> List<Entry> {
+// A hold or a refusal whose terms no longer fit the lists, and the reason.
+pub data Outdated { line: Int, id: Text, reason: Text }
+
+pub data Saved { entries: List<Entry> = [], outdated: List<Outdated> = [] }
+
+// Returns the keys of all the rows' ids.
+pub fn Saved.keys(self) -> Set<Text> {
+  Set.of(@entries.map(entry => key_of(entry)) + @outdated.map(row => unicode.name_key(row.id)))
+}
+
+pub fn parse(catalog: Catalog, text: Str) -> Saved {
   claim if succeeds {
-    every entry in result { is_listed(catalog, entry.request.asked) }
+    every entry in result.entries { is_listed(catalog, entry.request.asked) }
   }
 
   claim if succeeds {
-    every a in result {
-      every b in result {
+    every a in result.entries {
+      every b in result.entries {
         if key_of(a) == key_of(b) { a.wording == b.wording }
       }
     }
   }
 
-  var entries = List<Entry>(), seen = Set<Text>()
+  var entries = List<Entry>(), outdated = List<Outdated>(), seen = Set<Text>()
   sheet.each_row<RegisterRow>(file_name, text, is_rewritten: true, (row, line) => {
     invariant every entry in entries { seen.has(key_of(entry)) }
     invariant every a in entries {
@@ -215,13 +226,24 @@ pub fn parse(catalog: Catalog, text: Str) -> List<Entry> {
       fail Mistake { message: "{id} has been decided twice" }
     }
 
-    asked = row.asked().terms(catalog)
-    ruling = Ruling { decision: row.to_decision(catalog), on: row.decided_on }
+    (asked, decision) = (row.asked().terms(catalog), row.to_decision(catalog)) catch mistake {
+      if not mistake.depends_on_lists { fail mistake }
+      if row.decision is :granted {
+        fail Mistake {
+          message: "{mistake.message}. {id} is granted, so undo that change to the lists, "
+            + "or correct this row and remove its summary.",
+        }
+      }
+
+      return outdated.push(Outdated { line, id, reason: mistake.message })
+    }
+
+    ruling = Ruling { decision, on: row.decided_on }
     wording = Wording { granted: unicode.trim(row.regions), asked: unicode.trim(row.asked_regions) }
     entries.push(Entry { line, request: Request { id, asked, ruling }, wording })
   })
 
-  entries
+  Saved { entries, outdated }
 }
 
 // Whether this is the grant that was saved. requests.csv may spell its id and client in another
@@ -236,20 +258,28 @@ pub spec fn is_grant_of(grant: Grant, saved: Request) -> Bool {
 pub fn replay(edit desk: Desk, text: Str) {
   // No saved grant is skipped or changed, and no other is made up.
   claim if succeeds {
-    parse(old desk.register.catalog, text) returns entries
-      and has_just_these_grants(old desk.register.grants, entries, desk.register.grants)
+    parse(old desk.register.catalog, text) returns rows
+      and has_just_these_grants(old desk.register.grants, rows.entries, desk.register.grants)
   }
 
   claim if succeeds and every request in old desk.requests { request.ruling is none } {
-    parse(old desk.register.catalog, text) returns entries
-      and has_every_grant(entries, desk.requests)
+    parse(old desk.register.catalog, text) returns rows
+      and has_every_grant(rows.entries, desk.requests)
   }
 
   claim identical(desk.register.catalog, old desk.register.catalog)
 
   spec was_undecided = every request in desk.requests { request.ruling is none }
-  entries = parse(desk.register.catalog, text)
-  var positions = positions_by_id(desk.requests), problems = List<Text>()
+  Saved { entries, outdated } = parse(desk.register.catalog, text)
+  var positions = positions_by_id(desk.requests)
+
+  // A request in requests.csv fits the lists, so it has changed since, and is left waiting.
+  var problems = outdated.filter(row => not positions.has(unicode.name_key(row.id))).map(row => {
+    advice = "{row.id} is no longer in requests.csv, so undo that change to the lists, "
+      + "or correct or delete this row."
+    sheet.located(file_name, row.line, "{row.reason}. {advice}")
+  })
+
   for index, entry in entries {
     invariant if problems.is_empty() {
       has_just_these_grants(old desk.register.grants, entries[..index], desk.register.grants)
@@ -291,9 +321,9 @@ pub spec fn agrees_with(desk: Desk, text: Text?) -> Bool {
   opaque
 
   saved = text else return every request in desk.requests { request.granted() is none }
-  parse(desk.register.catalog, saved) returns entries
-    and has_every_grant(entries, desk.requests)
-    and every entry in entries {
+  parse(desk.register.catalog, saved) returns rows
+    and has_every_grant(rows.entries, desk.requests)
+    and every entry in rows.entries {
       entry.request.granted() is none
         or any grant in desk.register.grants { is_grant_of(grant, entry.request) }
     }

@@ -67,7 +67,8 @@ test "so does any name that's made of the marks that CSV and spreadsheets treat 
   var desk = Desk.new(register_of([]))
   at = desk.receive(name, Terms { ..Deal {}.terms(), client: Client(name) })
   desk.decide(at, Ruling { decision: :granted(desk.requests[at].asked), on: today })
-  expect parse(desk.register.catalog, to_text(desk)).map(entry => entry.request) == desk.requests
+  expect parse(desk.register.catalog, to_text(desk)).entries.map(entry => entry.request)
+    == desk.requests
 }
 
 test "a cell of regions that's kept reads back the same, whatever is typed around its name" {
@@ -89,7 +90,8 @@ test "the first and the last possible days read back the same" {
   var desk = Desk.new(register_of([]))
   at = desk.receive("R0", Terms { ..Deal {}.terms(), days: Period.parse("0000-01-01", "forever") })
   desk.decide(at, Ruling { decision: :granted(desk.requests[at].asked), on: today })
-  expect parse(desk.register.catalog, to_text(desk)).map(entry => entry.request) == desk.requests
+  expect parse(desk.register.catalog, to_text(desk)).entries.map(entry => entry.request)
+    == desk.requests
 }
 
 test "a grant still blocks others after its request is deleted" {
@@ -137,4 +139,16 @@ test "a register that was edited badly is refused" {
 test "a column that was added to the register is refused, since the next save would drop it" {
   noted = saved().lines().map(line => "{line},note").join("\n")
   expect not problems(Books { ..sample_books(), register: noted }).is_empty()
+}
+
+test "a hold is waiting again once an exception that's been moved away is taken out of it" {
+  var books = decided_books()
+  books.register = saved().replace("North America", "North America (except Mexico)")
+  books.regions = books.regions.replace("Mexico,North America", "Mexico,World")
+  expect books.to_desk().requests[2].status() == "waiting"
+}
+
+test "a hold's row that's damaged in another way still stops the load" {
+  (from, to) = each(("Open Road,Cars", ",Cars"), ("2028-05-31,no", "2028-05-31,maybe"))
+  expect not problems(Books { ..sample_books(), register: saved().replace(from, to) }).is_empty()
 }

@@ -3,8 +3,9 @@ import csv
 import unicode
 import ./tree { Node, Tree }
 
-// What's wrong with one row.
-pub data Mistake { message: Text }
+// What's wrong with one row. One that `depends_on_lists` may have been right until the tunes,
+// regions or industries were edited.
+pub data Mistake { message: Text, depends_on_lists: Bool = false }
 
 // What's wrong with the files. Each line says where.
 pub data Problems { lines: List<Text> }
@@ -64,5 +65,6 @@ pub fn name_in(column: Str, cell: Str) -> Text {
 // A name that isn't listed is refused, since a misspelled one would slip past every promise.
 pub fn look_up(listed: Tree, kind: Str, cell: Str) -> Node {
   name = name_in(kind, cell)
-  listed.find(name) else fail Mistake { message: "the {kind} {name} isn't listed" }
+  listed.find(name)
+    else fail Mistake { message: "the {kind} {name} isn't listed", depends_on_lists: true }
 }
