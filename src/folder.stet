@@ -116,34 +116,25 @@ pub fn accept(folder: Path, seen: Loaded) -> Loaded fails Changed | io.Error {
   claim never uses files except [files.read, io.lock, remove_overstated_summaries, save_accepted]
 
   _lock = io.lock("{folder}/", lock_wait)
+  overstated = overstated_summaries(folder, seen)
 
   // Another copy of the program may have accepted promises that weren't compared.
   if read_optional(accepted_path(folder)) != seen.books.accepted { fail Changed {} }
 
   // These go first, so that a crash can't leave them. The next load writes them again.
-  remove_overstated_summaries(folder, seen)
+  remove_overstated_summaries(folder, overstated)
   promises = Accepted(seen.books, seen.desk)
   Loaded { books: save_accepted(folder, seen.books, promises), desk: seen.desk, promises }
 }
 
-// The manager may have put a slip right since she was asked about it, and then the summary stays.
-fn remove_overstated_summaries(folder: Path, seen: Loaded) {
-  claim never uses files except [files.read, io.remove, io.sync]
-  claim if succeeds { io.sync returned _ }
-  claim before io.remove(path, _) {
-    any name: Text { identical(path, summary_path(folder, name)) }
-  }
-
-  var overstated = families_left(folder, seen.desk)
-  if not overstated.is_empty() and changed_desk(folder, seen) is some(desk) {
-    still = families_left(folder, desk)
-    overstated.retain((name, _) => still.has(name))
-  }
-
-  for name, _ in overstated { io.remove(summary_path(folder, name)) }
-
-  // A run that was killed may have removed one that a power cut could still bring back.
-  io.sync("{folder}/offers")
+// Returns the names of those that promise too much, both by the files that the manager was asked
+// about and by the files as they are. She may have put a slip right since.
+fn overstated_summaries(folder: Path, seen: Loaded) -> List<Text> {
+  names = families_left(folder, seen.desk).keys()
+  if names.is_empty() { return names }
+  desk = changed_desk(folder, seen) else return names
+  still = families_left(folder, desk)
+  names.filter(name => still.has(name))
 }
 
 // Returns the desk that the files describe now, if they've changed and have no mistakes.
@@ -151,6 +142,19 @@ fn changed_desk(folder: Path, seen: Loaded) -> Desk? {
   books = read_books(folder) catch _ { return none }
   if books == seen.books { return none }
   books.to_desk() catch _ { return none }
+}
+
+fn remove_overstated_summaries(folder: Path, names: [Text]) {
+  claim never uses files except [io.remove, io.sync]
+  claim if succeeds { io.sync returned _ }
+  claim before io.remove(path, _) {
+    any name in names { identical(path, summary_path(folder, name)) }
+  }
+
+  for name in names { io.remove(summary_path(folder, name)) }
+
+  // A run that was killed may have removed one that a power cut could still bring back.
+  io.sync("{folder}/offers")
 }
 
 // Saves a decision on the request at `at`, but only if the files are still as the manager saw them.
