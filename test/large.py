@@ -121,3 +121,23 @@ step("open, and write 2,000 summaries", "", f"In full later: {day(30 * 1999 + 1)
 step("hold one more", "h", "RL is held.")
 screen.quit()
 assert (house / "register.csv").read_text().count("; Town") == 2000
+
+# Those 2,000 are granted sole use instead, each of its own tune, and then every tune leaves its family.
+house = Path("grants")
+shutil.copytree("queue", house, ignore=shutil.ignore_patterns("offers", "accepted.json"))
+write("tunes.csv", "tune,derived_from", [f"Original {n},\nTune {n},Original {n}" for n in range(2000)])
+write("contracts.csv", header, [])
+granted = [(id, f"Asker {n},Tune {n},Trade 0", what) for n, (id, _, what) in enumerate(held)]
+write("requests.csv", header, [f"RL,Patient,Tune 0,Trade 1,World,{day(0)},{day(29)},yes"] + [",".join(row) for row in granted])
+write("register.csv", "id,decision,decided_on,client,tune,industry,regions,start,end,exclusive,"
+      "asked_regions,asked_start,asked_end,asked_exclusive", [f"{id},granted,{day(0)},{who},{what},{what}" for id, who, what in granted])
+
+screen = Terminal(house)
+step("open, and write 2,000 grants' summaries", "", "RL for Patient")
+step("reload, and check them", "r", "Loaded the files again.")
+step("hold one", "h", "RL is held.")
+write("tunes.csv", "tune,derived_from", [f"Original {n},\nTune {n}," for n in range(2000)])
+step("reload after every tune leaves its family", "r", "R0 (Asker 0) loses Original 0")
+step("accept that, and write them all again", "y", "The losses are accepted.")
+screen.quit()
+assert "the Tune 1999 family" in (house / "offers/R1999.txt").read_text()
