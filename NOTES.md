@@ -1,10 +1,11 @@
 # Notes
 
 ## Open questions about the spec
-- **What if the later dates run into another licence?** R-105 is blocked until 2029-12-31. If somebody
-  else has June 2030, the eleven months from 2030-01-01 would be refused too. The spec says that every
-  suggested alternative passes the same checks as a new request, so the dates are put off again, to
-  2030-07-01, and there's no line if that licence has no end. The other way is to show no line at all.
+- **What if a move leaves a grant with a place that its request doesn't ask for?** Trim a request for
+  `Europe` to Ireland, and move Ireland to World. Or grant `Europe (except France; Paris)`, which is saved
+  as `Europe (except France)`, and move Paris to Europe. The register can't tell that from a row that was
+  edited to give more than was asked for, so the load stops, and names the request. The other way is to
+  open, and no longer check a saved grant's regions against its request.
 
 ## Rules that must always hold
 1. A client who was promised sole use never shares it: an exclusive grant never overlaps another
@@ -17,7 +18,8 @@
    has it.
 5. A grant is never lost or changed, whether by a later decision, a crash or a second copy of the
    program.
-6. An offer summary never promises what the register doesn't hold, and never names another client.
+6. An offer summary never promises what the register doesn't hold, however I came to accept the files,
+   and never names another client.
 7. A grant adds only itself to the register, and a hold or a refusal adds nothing. Before a grant, I'm
    warned of every waiting or held request that it would block.
 8. No decision is saved while a contract or grant has shrunk and I haven't accepted that loss, even after
@@ -26,6 +28,10 @@
 10. The later dates have just as many days as were asked for. They grant and reserve nothing, and don't
     change the offers or their numbers.
 11. Saving one decision never changes the regions of another.
+12. No start, reload or y deletes what I typed around a summary, so long as its decision stands and it
+    doesn't promise too much.
+13. Moving a region never makes an untouched request count as changed, if its row of the register has the
+    regions as they were typed. Every decision saves them so.
 
 ## Other rules
 - A licence covers both its first and its last day. 9999-12-31 means forever, so nothing starts then.
@@ -47,9 +53,10 @@
   either bracket is refused.
 - Places are written with the fewest names, in the order of the rows of regions.csv. Retyping them in
   another way changes nothing.
-- A row of register.csv gets those words when its own decision is made. Other decisions leave its
-  `regions` and `asked_regions` as they are, in their order and case too, even if they were typed by hand.
-  The screen and a summary that's written again still use the fewest names.
+- A row of register.csv gets those words in `regions` when its own decision is made, and in `asked_regions`
+  too if its request has left requests.csv. Other decisions leave both as they are, in their order and case
+  too, even if they were typed by hand. The screen and a summary that's written again use the fewest names.
+- A grant that loses a region which its request names, as `France; Paris` can, is then shown as trimmed.
 - Each offer has every place that was asked for and is free for all of its days. An exception that
   wasn't in the request counts as "fewer regions".
 - In a trim, a region is wholly ticked if all that was asked for of it is. Space then unticks it and all
@@ -58,7 +65,8 @@
   first, and then the longest. Giving up sole use is offered only where it frees more.
 - A blocked request that's waiting, held or declined shows "In full later", with the first later dates
   on which all of it is free. There are none if it has no end, or if they'd run past 9999-12-30, as they
-  would after a licence with no end. They aren't an offer, so they have no number and no key.
+  would after a licence with no end. Dates that run into another licence are put off again until they're
+  free. They aren't an offer, so they have no number and no key.
 - The question about an offer says which it is, as "offer 10 of 12". A further digit extends that number
   if there is such an offer, and otherwise does nothing.
 - Today's date blocks nothing. A grant that starts in the past gets a warning.
@@ -80,8 +88,9 @@
 - A summary that's missing is written again at the next load or decision. One that's there doesn't
   follow its row of register.csv, so delete it after editing that row.
 - The load stops, and so does a decision, if a summary in offers/ promises anything that its request's
-  row of register.csv doesn't grant, or names a tune, industry or region that's no longer listed. Lines
-  can be added around a summary, but it's only recognized by its "Request" and "Granted" lines.
+  row of register.csv doesn't grant, or names a tune, industry or region that's no longer listed.
+- A summary's family is the one that the tune it names is in now, so a new original above that tune changes
+  nothing. If that tune is no longer listed, even through a rename, the summary promises too much.
 - The rows that share a contract's id count together, so splitting or joining them loses nothing. A
   contract never stands in for a grant of the same id, or a grant for a contract.
 - A licence covers its tune's whole family and every place inside its regions, so it shrinks if any of
@@ -92,8 +101,8 @@
 - A loss is worded by what was inside what before the edit.
 - While losses are shown, no summary is written. If another copy has saved accepted.json since they
   were loaded, y accepts nothing, and the files are loaded again.
-- y writes a shrunk grant's summary again if it doesn't promise sole use of the family as that's now
-  called, and removes any such copy in offers/. Other summaries keep whatever was typed in them.
+- y writes again each summary whose tune has left the family that it promises, whichever losses were listed.
+  It leaves one alone if the files have been put right since it asked.
 - A damaged accepted.json stops the load. If it can't be saved, the folder opens with a warning, and
   no decision or summary is saved until it can be. Deleting it accepts the files as they are at the next
   start, but not at a reload.

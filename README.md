@@ -44,13 +44,50 @@ Separate regions with `;`. Write dates as `2027-03-01`, and an open end as `fore
 Any region may be followed by exceptions, as in `North America (except Canada; Texas); Spain`. That
 part covers its region, unlisted places included, less each exception and all that's inside it. A
 licence covers whatever any of its parts covers, so `Europe (except France); Paris` has Paris, and no
-more of France. However you type them, the program writes the same places in the same way: with the
-fewest names, in the order of regions.csv.
+more of France. However you type them, the program shows and grants the same places in the same way:
+with the fewest names, in the order of regions.csv.
 
 The program keeps `register.csv`, which has a row for each decision, and `offers/ID.txt`. Grants in
 the register count just as contracts do, so there's no need to copy them across. If you change a
 held or declined request, it's waiting again, and its old summary is removed. A row's regions are
 written when its own decision is made, and other decisions leave them as they're worded.
+
+## Correcting the lists
+The register keeps the regions that were asked for as you typed them. So if you move a region, a hold or
+a refusal stands, and a grant is asked about for what it loses. There are two limits:
+- A move can't be told from a change if the register and requests.csv word the request differently, as
+  `Europe` and `Europe; Ireland`. That's so of a row that an earlier version saved with the fewest names,
+  and of a request that you've retyped since its decision. If the move sets the two apart, a hold or a
+  refusal is waiting again, and a grant stops the load until you copy the request's regions into its
+  `asked_regions`.
+- The load stops if a move leaves a grant with a place that its request doesn't ask for, as when `Europe`
+  was trimmed to Ireland and Ireland leaves Europe. It also stops if an exception leaves its region.
+
+If you correct the name of a tune, a region or an industry in its list and in requests.csv, a held or
+declined request that uses it has changed, so it's waiting again. If a grant uses it, or a request that's
+gone from requests.csv, the load stops, names the request and says what to do.
+
+## Typing in a summary
+Lines above and below a summary are yours, whatever words they begin with. You can wrap the summary at
+spaces and hyphens, and change the case of its names. No start, reload or y touches the file while its
+decision stands, unless it promises too much or is addressed to another client. A new decision on that
+request replaces it.
+
+A summary promises too much if the granted tune has left the family that it names. If there are losses to
+accept, y writes it again. Otherwise the load stops until you remove it, and then it's written again.
+
+A summary is recognized as a whole: "Offer summary for", "Request" with its date, "Tune", "Industry",
+"Asked for" with its terms, and then "Granted" or the words that say it's on hold or declined. These are
+the limits:
+- If you've reworded those so that the file has no whole summary, it's never removed for its greeting.
+  Its first lines that begin with those words are taken for the summary's, even if they're yours. If they
+  grant what the register doesn't, or can't be read, the load stops. With no "Request" or no "Granted"
+  line, the file isn't checked.
+- If you've reworded or deleted the sentence about sole use, the summary promises too much just if
+  anything after "Granted" says "the X family" of a listed tune X in another family.
+- Another name in a whole summary's own greeting makes it another client's. A hold's or a refusal's is
+  then written again, and a grant's stops the load.
+- If a file has two whole summaries of its request, what each of them grants is checked.
 
 ## When a promise shrinks
 At each start and reload, the files are compared with those that last loaded and were accepted, which
@@ -82,7 +119,7 @@ listed count too: France has Brittany, Paris and the rest of France.
   grant's rivals, which are exactly the waiting and held requests that it would block. An excepted
   place blocks nobody.
 - Rewriting a list of regions with fewer names doesn't change which places it covers, as long as
-  regions.csv stays as it is. `Europe; Ireland` is saved as `Europe`, so it loses Ireland if you move
+  regions.csv stays as it is. `Europe; Ireland` is granted as `Europe`, so it loses Ireland if you move
   that out of Europe.
 
 **Offers**
@@ -132,15 +169,18 @@ listed count too: France has Brittany, Paris and the rest of France.
   granted, and it has the later dates, if there are any. A grant's summary has no later dates.
 - A summary is the same whoever the other clients are and whatever their licences are called, so it
   can't name them. Its offers and later dates do show where and when a tune isn't free.
+- No load opens the queue, and no decision is saved, unless the summaries have been searched for a family
+  that the granted tune has left, and none was found. That search is only tested.
 
 Putting a summary's terms and dates into words is only tested. The proofs say nothing of what's done to
 the files by hand. A summary isn't rewritten when you edit its row of register.csv or move a region.
 
 ## What's checked on every call
 Before the register is saved, its text is read back, and has to give just this decision and all the
-earlier ones that still stand, with their regions worded as they were. It's proved that no save skips
-this. If it failed, no file would be touched. A hold or a refusal no longer stands once its request has
-changed, so the next save drops its row.
+earlier ones that still stand, with their regions worded as they were. This decision's row has to have
+the regions that were asked for as requests.csv words them, if the request is there. It's proved that no
+save skips this. If it failed, no file would be touched. A hold or a refusal no longer stands once its
+request has changed, so the next save drops its row.
 
 ## What's only tested
 - Turning the files' rows into trees, contracts, requests and decisions, and matching names. That
@@ -152,6 +192,8 @@ changed, so the next save drops its row.
 - The wording of the summaries, that a missing one is written, and that an old one is still removed
   after its request's id has been respelled in another case.
 - That a changed request's old summary is removed, and that y writes again one that promises too much.
+- That a summary is found whatever is typed around it and however it's wrapped, and that it's kept.
+- That a decision stands when a region is moved, and what happens to one when a name is corrected.
 - That every licence that has shrunk is in the list, that no other is, and the wording of each loss.
 - That crashes, power cuts, disk faults and a second copy of the program lose no grant, leave none
   unwatched, and leave no summary that the register doesn't back.
