@@ -125,6 +125,22 @@ fn House.covers(self, deal: Deal, place: Size) -> Bool {
     or deal.also is some(other) and around.has(Int(other))
 }
 
+// A grant has the fewest names as the regions first stood, so it loses a region that's moved even
+// if its request named that one too.
+fn granted(asked: Deal) -> Deal {
+  also = asked.also else return asked
+  if also.includes(asked.region) {
+    return Deal { ..asked, region: also, less: none, also: none }
+  }
+
+  if asked.exception() is some(exception) {
+    if also.includes(exception) { return Deal { ..asked, less: none, also: none } }
+    if exception.includes(also) { return asked }
+  }
+
+  if asked.region.includes(also) { Deal { ..asked, also: none } } else { asked }
+}
+
 fn House.family_of(self, deal: Deal) -> List<Text> {
   original = lineage(@tunes, Int(deal.tune)).last()
   Tune.all
@@ -138,7 +154,7 @@ pub fn House.granted_family(self) -> List<Text> { @family_of(@asked) }
 // granted. Each of `places` is a name, and the listed region whose rights it has.
 fn House.rights(self, places: [(Text, Size)]) -> Set<(Text, Text)> {
   var rights = Set<(Text, Text)>()
-  for (id, deal) in @rows.map(((id, deal)) => (id.name, deal)) + [("r1", @asked)] {
+  for (id, deal) in @rows.map(((id, deal)) => (id.name, deal)) + [("r1", granted(@asked))] {
     days = deal.terms().days
     for tune in @family_of(deal) {
       for (name, place) in places {
