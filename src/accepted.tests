@@ -1,13 +1,11 @@
-import time { Date }
-import ./desk { Ruling }
+import ./fixtures { decided_today }
 import ./register_sheet
 import ./sample { sample_books, sample_desk }
 
 // The sample after R-102 is granted.
 fn granted_books() -> Books {
   var desk = sample_desk()
-  on = Date { year: 2027, month: 1, day: 7 }
-  desk.decide(1, Ruling { decision: :granted(desk.requests[1].asked), on })
+  desk.decide(1, decided_today(:granted(desk.requests[1].asked)))
   Books { ..sample_books(), register: register_sheet.to_text(desk) }
 }
 

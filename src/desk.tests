@@ -1,4 +1,4 @@
-import ./fixtures { Deal, register_of }
+import ./fixtures { Deal, decided_today, register_of }
 import ./register { Blocked }
 
 // Ann and Bo both want sole use in Europe.
@@ -12,49 +12,45 @@ fn two_rivals() -> Desk {
   desk
 }
 
-fn today(decision: Decision) -> Ruling {
-  Ruling { decision, on: Date { year: 2027, month: 1, day: 7 } }
-}
-
 test "a grant blocks the request that competed with it" {
   var desk = two_rivals()
   expect desk.rivals(ann.terms()).map(rival => rival.id) == ["R1"]
-  desk.decide(0, today(:granted(ann.terms())))
-  expect desk.decide(1, today(:granted(bo.terms()))) fails Blocked { .. }
+  desk.decide(0, decided_today(:granted(ann.terms())))
+  expect desk.decide(1, decided_today(:granted(bo.terms()))) fails Blocked { .. }
   expect desk.requests[0].status() == "granted" and desk.requests[1].status() == "waiting"
 }
 
 test "a trim leaves the rest for others" {
   var desk = two_rivals()
-  desk.decide(0, today(:granted(Deal { ..ann, region: :france }.terms())))
-  desk.decide(1, today(:granted(Deal { ..bo, region: :spain }.terms())))
+  desk.decide(0, decided_today(:granted(Deal { ..ann, region: :france }.terms())))
+  desk.decide(1, decided_today(:granted(Deal { ..bo, region: :spain }.terms())))
   expect desk.requests.all(request => request.status() == "trimmed" and not request.is_open())
 }
 
 test "a trim can't add to a request, or be for something else" {
   var desk = two_rivals()
   wider = each(Deal { region: :world }, Deal { tune: :brass }, Deal { industry: :cars }, bo)
-  expect desk.decide(0, today(:granted(wider.terms()))) fails Refusal.more_than_asked
+  expect desk.decide(0, decided_today(:granted(wider.terms()))) fails Refusal.more_than_asked
 }
 
 test "a hold stays in the queue and reserves nothing" {
   var desk = two_rivals()
-  desk.decide(0, today(:held))
+  desk.decide(0, decided_today(:held))
   expect desk.register.grants == []
   expect desk.requests[0].is_open() and desk.rivals(bo.terms()).size == 1
-  expect desk.decide(1, today(:granted(bo.terms()))) succeeds
+  expect desk.decide(1, decided_today(:granted(bo.terms()))) succeeds
 }
 
 test "a declined request leaves the queue, and can still be granted" {
   var desk = two_rivals()
-  desk.decide(0, today(:declined))
+  desk.decide(0, decided_today(:declined))
   expect desk.rivals(bo.terms()) == []
-  expect desk.decide(0, today(:granted(ann.terms()))) succeeds
+  expect desk.decide(0, decided_today(:granted(ann.terms()))) succeeds
 }
 
 test "a grant is final" {
   var desk = two_rivals()
-  desk.decide(0, today(:granted(ann.terms())))
+  desk.decide(0, decided_today(:granted(ann.terms())))
   again = each(Decision.held, :declined, :granted(ann.terms()))
-  expect desk.decide(0, today(again)) fails Refusal.already_granted
+  expect desk.decide(0, decided_today(again)) fails Refusal.already_granted
 }

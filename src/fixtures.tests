@@ -1,10 +1,19 @@
 // A small jingle house for tests, and a plain model of the spec that shares no code with the
 // program.
+import time { Date }
 import ./areas { Area }
+import ./desk { Decision, Ruling }
 import ./period { Period }
 import ./register { Grant, Register }
 import ./terms { Catalog, Client, Terms }
 import ./tree { Tree }
+
+pub const today = Date { year: 2027, month: 1, day: 7 }
+
+pub fn decided_today(decision: Decision) -> Ruling { Ruling { decision, on: today } }
+
+// The first line of contracts.csv and of requests.csv.
+pub const terms_header = "id,client,tune,industry,regions,start,end,exclusive\n"
 
 // The cases are in the order of their nodes. `contains` is written out by hand, for the model.
 pub table Region | parent: Size? | contains: Str {

@@ -1,10 +1,12 @@
 import sim
 import system { FakeLog }
 import tasks
-import time { Date }
 import ./areas
 import ./desk { Decision }
-import ./fixtures { Deal, Difference, Region, Tune, places_and_days, register_of }
+import ./disk { file, file_has, make_synth_an_original, replace_in, replace_in_all, summary_of }
+import ./fixtures {
+  Deal, Difference, Region, Tune, decided_today, places_and_days, register_of, terms_header,
+}
 import ./houses { Edit, Edits, House, Rows }
 import ./offers
 import ./period { Period }
@@ -18,27 +20,15 @@ with Fs, Disk, FileInfo, FileControl = sample_disk()
 const maple = 1
 const volta = 2
 
-fn today(decision: Decision) -> Ruling {
-  Ruling { decision, on: Date { year: 2027, month: 1, day: 7 } }
-}
-
 // Grants the request, or its first offer if it's blocked.
 fn grant(seen: Loaded, at: Size) -> Loaded {
   asked = seen.desk.requests[at].asked
   terms = offers.find(seen.desk.register, asked).first() else asked
-  record("house", seen, at, today(:granted(terms)))
-}
-
-fn file(name: Str) -> Text? {
-  Fs.files.get("house/{name}").map(bytes => bytes.utf8_lossy())
-}
-
-fn file_has(name: Str, text: Str) -> Bool {
-  file(name) is some(contents) and contents.contains(text)
+  record("house", seen, at, decided_today(:granted(terms)))
 }
 
 test "a decision updates the register and replaces the summary" {
-  held = record("house", load("house"), maple, today(:held))
+  held = record("house", load("house"), maple, decided_today(:held))
   expect file_has("offers/R-102.txt", "on hold")
   granted = grant(held, maple)
   expect file_has("offers/R-102.txt", "Granted    Canada")
@@ -51,7 +41,7 @@ test "nothing is written for a grant that's blocked" {
     "house",
     seen,
     volta,
-    today(:granted(seen.desk.requests[volta].asked)),
+    decided_today(:granted(seen.desk.requests[volta].asked)),
   ) fails Blocked { .. }
   expect file("register.csv") is none and file("offers/R-103.txt") is none
 }
@@ -97,8 +87,8 @@ test "a register that has lost a grant is refused, until its summary is removed"
 
 test "so is an older copy of the register, in which the request was only held" {
   run_as_written()
-  Fs.write_file("house/requests.csv", sample_file("requests.csv").replace("R-102", `"R, 102"`))
-  held = record("house", load("house"), maple, today(:held))
+  replace_in("requests.csv", "R-102", `"R, 102"`)
+  held = record("house", load("house"), maple, decided_today(:held))
   io.copy_file("house/register.csv", "house/backup.csv")
   _ = grant(held, maple)
   expect load("house") succeeds
@@ -119,7 +109,7 @@ test "so is an older copy in which the request was granted less" {
     days: Period.parse("2027-04-01", "2027-04-30"),
   }
 
-  _ = record("house", seen, maple, today(:granted(april)))
+  _ = record("house", seen, maple, decided_today(:granted(april)))
 
   // The trim is taken back, and the whole year is granted.
   io.rename("house/register.csv", "house/backup.csv")
@@ -137,7 +127,7 @@ test "so is an older copy in which the request was granted less" {
 test "a summary that has been made into a letter still shows a lost grant" {
   run_as_written()
   _ = grant(load("house"), maple)
-  written = io.read_text("house/offers/R-102.txt")
+  written = summary_of("R-102")
   io.save("house/offers/R-102.txt", "Dear Sam,\n\n{written}\nYours, Jo\n".replace("\n", "\r\n"))
   expect load("house") succeeds
 
@@ -148,10 +138,7 @@ test "a summary that has been made into a letter still shows a lost grant" {
 test "a summary that names what's no longer listed stops the load" {
   run_as_written()
   _ = grant(load("house"), maple)
-  for name in ["regions.csv", "requests.csv", "register.csv"] {
-    io.save("house/{name}", io.read_text("house/{name}").replace("Canada", "Quebec"))
-  }
-
+  replace_in_all(["regions.csv", "requests.csv", "register.csv"], "Canada", "Quebec")
   expect load("house") fails Problems {
     lines: [
       "offers/R-102.txt doesn't match R-102 in register.csv, since the region Canada isn't listed. Restore that row, or remove the summary.",
@@ -161,7 +148,7 @@ test "a summary that names what's no longer listed stops the load" {
 
 fn desk_granting(terms: Terms) -> Desk {
   var desk = Desk.new(register_of([]))
-  desk.decide(desk.receive("R1", terms), today(:granted(terms)))
+  desk.decide(desk.receive("R1", terms), decided_today(:granted(terms)))
   desk
 }
 
@@ -178,7 +165,7 @@ test "the files open, and a decision is made, only if the register has all that 
   seen = load("house")
 
   sent = desk_granting(promised)
-  letter = summary.text(sent, sent.requests[0], today(:granted(promised)))
+  letter = summary.text(sent, sent.requests[0], decided_today(:granted(promised)))
   io.save("house/offers/R1.txt", if greeting { "Dear Sam,\n{letter}" } else { letter })
 
   is_backed = (kept.client, kept.tune, kept.industry)
@@ -187,10 +174,10 @@ test "the files open, and a decision is made, only if the register has all that 
     and places_and_days(promised).all(use => places_and_days(kept).has(use))
   if is_backed {
     expect load("house") succeeds
-    expect record("house", seen, 0, today(:held)) succeeds
+    expect record("house", seen, 0, decided_today(:held)) succeeds
   } else {
     expect load("house") fails Problems { .. }
-    expect record("house", seen, 0, today(:held)) fails Changed {}
+    expect record("house", seen, 0, decided_today(:held)) fails Changed {}
   }
 }
 
@@ -202,12 +189,11 @@ fn write_small_house() {
     "{region.name},{region.parent.map(at => Region.all[at].name) else ""}"
   })
 
-  header = "id,client,tune,industry,regions,start,end,exclusive\n"
   io.save("house/tunes.csv", "tune,derived_from\n" + tunes.join("\n").upper_ascii())
   io.save("house/regions.csv", "region,inside\n" + regions.join("\n"))
   io.save("house/industries.csv", "industry\nbanking\ncars")
-  io.save("house/contracts.csv", header)
-  io.save("house/requests.csv", header + "R0,di,polka,cars,asia,2027-01-01,forever,no")
+  io.save("house/contracts.csv", terms_header)
+  io.save("house/requests.csv", terms_header + "R0,di,polka,cars,asia,2027-01-01,forever,no")
 }
 
 test "a register or a folder of summaries that can't be read isn't taken for a missing one" {
@@ -227,7 +213,7 @@ test "nothing is decided after another copy's grant has been lost from the regis
     (volta, Decision.granted(offers.find(seen.desk.register, seen.desk.requests[volta].asked)[0])),
     (maple, Decision.held),
   )
-  expect record("house", seen, at, today(decision)) fails Changed {}
+  expect record("house", seen, at, decided_today(decision)) fails Changed {}
   expect file("register.csv") is none and file_has("offers/R-102.txt", "Granted")
 }
 
@@ -251,7 +237,10 @@ test "of two managers who grant rival requests at once, just one succeeds" {
 // Holds R-102 and then grants it, carrying on from whatever has been saved.
 fn hold_and_grant() {
   var seen = load("house")
-  if seen.desk.requests[maple].ruling is none { seen = record("house", seen, maple, today(:held)) }
+  if seen.desk.requests[maple].ruling is none {
+    seen = record("house", seen, maple, decided_today(:held))
+  }
+
   if seen.desk.requests[maple].is_open() { _ = grant(seen, maple) }
 }
 
@@ -262,7 +251,7 @@ fn summary_agrees_with_register() -> Bool {
 }
 
 test "through crashes, disk faults and a power cut, no grant is lost and no summary is wrong" {
-  _ = record("house", load("house"), volta, today(:declined))
+  _ = record("house", load("house"), volta, decided_today(:declined))
   _ = grant(load("house"), 0)
   always(summary_agrees_with_register, () => {
     is_acknowledged = simulate(() => sim.with_crashes(() => {
@@ -282,14 +271,14 @@ test "through crashes, disk faults and a power cut, no grant is lost and no summ
 test "a granted request can be respelled in another case" {
   run_as_written()
   _ = grant(load("house"), maple)
-  Fs.write_file("house/requests.csv", sample_file("requests.csv").replace("R-102", "r-102"))
+  replace_in("requests.csv", "R-102", "r-102")
   expect load("house").desk.requests[maple].status() == "granted"
 }
 
 test "a new decision replaces the summary from before the id was respelled" {
   run_as_written()
-  _ = record("house", load("house"), maple, today(:declined))
-  Fs.write_file("house/requests.csv", sample_file("requests.csv").replace("R-102", "r-102"))
+  _ = record("house", load("house"), maple, decided_today(:declined))
+  replace_in("requests.csv", "R-102", "r-102")
   _ = grant(load("house"), maple)
   expect io.list_names("house/offers") == ["r-102.txt"]
 }
@@ -309,7 +298,7 @@ test "however a request is respelled, a decision leaves it just the new summary"
   run_as_written()
   requests = sample_file("requests.csv").replace("R-103", "\u{c9}T/10")
   Fs.write_file("house/requests.csv", requests.replace("R-102", Spelling.upper.id))
-  _ = record("house", load("house"), volta, today(:held))
+  _ = record("house", load("house"), volta, decided_today(:held))
   io.save("house/offers/notes.txt", "Ring Sam")
   others = summaries()
 
@@ -325,7 +314,7 @@ test "however a request is respelled, a decision leaves it just the new summary"
       (:declined, "declined")
     }
 
-    _ = record("house", load("house"), maple, today(decision))
+    _ = record("house", load("house"), maple, decided_today(decision))
     own = summaries().filter(text => text.contains("Maple Auto"))
     expect own.size == 1 and own[0].contains(words)
     expect summaries().filter(text => not text.contains("Maple Auto")) == others
@@ -353,7 +342,7 @@ test "after any changes and decisions, a request has a summary only of the decis
   events: Events,
 ) {
   run_as_written()
-  header = "id,client,tune,industry,regions,start,end,exclusive\n"
+  other_row = "X,Xi,Open Road,Cars,Spain,2027-01-01,forever,no\n"
   var row = "R-102,Maple Auto,Open Road Synth,Cars,Canada,2027-04-01,2028-03-31,yes"
   for event in [Event.decline] + events {
     if event is :change(change) {
@@ -368,11 +357,14 @@ test "after any changes and decisions, a request has a summary only of the decis
     }
 
     if event is :respell { row = row.replace("R-102", "r-102") }
-    io.save("house/requests.csv", "{header}X,Xi,Open Road,Cars,Spain,2027-01-01,forever,no\n{row}")
+    io.save("house/requests.csv", terms_header + other_row + row)
     var seen = load("house")
-    if event is :hold { seen = record("house", seen, maple, today(:held)) }
-    if event is :decline { seen = record("house", seen, maple, today(:declined)) }
-    if event is :decide_another { seen = record("house", seen, 0, today(:held)) }
+    if event is :hold { seen = record("house", seen, maple, decided_today(:held)) }
+    if event is :decline {
+      seen = record("house", seen, maple, decided_today(:declined))
+    }
+
+    if event is :decide_another { seen = record("house", seen, 0, decided_today(:held)) }
 
     request = seen.desk.requests[maple]
     own = io.list_names("house/offers").filter(name => name != "X.txt")
@@ -388,11 +380,8 @@ test "after any changes and decisions, a request has a summary only of the decis
 
 test "a summary for another client goes, even if its row has left the register or was changed too" {
   run_as_written()
-  _ = record("house", load("house"), maple, today(:declined))
-  for name in ["requests.csv", "register.csv"] {
-    io.save("house/{name}", io.read_text("house/{name}").replace("Maple Auto", "Alder Bank"))
-  }
-
+  _ = record("house", load("house"), maple, decided_today(:declined))
+  replace_in_all(["requests.csv", "register.csv"], "Maple Auto", "Alder Bank")
   has_row = each(true, false)
   if not has_row { io.remove("house/register.csv") }
   _ = load("house")
@@ -401,12 +390,12 @@ test "a summary for another client goes, even if its row has left the register o
 
 test "a load leaves an unchanged hold's summary alone, and a note that isn't a summary" {
   run_as_written()
-  _ = grant(record("house", load("house"), volta, today(:held)), maple)
+  _ = grant(record("house", load("house"), volta, decided_today(:held)), maple)
   io.save("house/offers/R-101.txt", "Ring Sam")
   before = summaries()
   expect file_has("offers/R-103.txt", "1. North America (except Texas)")
 
-  Fs.write_file("house/requests.csv", sample_file("requests.csv").replace("Volta", "VOLTA"))
+  replace_in("requests.csv", "Volta", "VOLTA")
   _ = load("house")
   expect summaries() == before
 }
@@ -436,11 +425,11 @@ test "after any edits to the files, a decision is saved just if no licence has l
     shrunk = house.shrunk_since(accepted)
     expect Set.of(seen.losses.map(loss => loss.id.lower_ascii())) == shrunk
     if shrunk.is_empty() {
-      expect record("house", seen, 1, today(:held)) succeeds
+      expect record("house", seen, 1, decided_today(:held)) succeeds
       accepted = house
     } else {
       files = copy Fs.files
-      expect record("house", seen, 1, today(:held)) fails Changed {}
+      expect record("house", seen, 1, decided_today(:held)) fails Changed {}
       expect Fs.files == files
       if not is_accepting { continue }
       _ = accept("house", seen)
@@ -450,7 +439,7 @@ test "after any edits to the files, a decision is saved just if no licence has l
 
     // The summary only promises a family that the granted tune is still in.
     if asked.is_exclusive {
-      letter = io.read_text("house/offers/R1.txt").lower_ascii()
+      letter = summary_of("R1").lower_ascii()
       expect house.granted_family().any(tune => letter.contains("of the {tune} family"))
     }
   }
@@ -491,7 +480,12 @@ test "wherever regions are moved, a decision leaves another's row as it was" (
   original = House([], asked)
   original.write()
   first = load("house")
-  decided = if is_granted { grant(first, 0) } else { record("house", first, 0, today(:held)) }
+  decided = if is_granted {
+    grant(first, 0)
+  } else {
+    record("house", first, 0, decided_today(:held))
+  }
+
   row = copy io.read_text("house/register.csv").lines()[1]
 
   var house = copy original
@@ -500,7 +494,7 @@ test "wherever regions are moved, a decision leaves another's row as it was" (
   if has_mistakes() { return }
   _ = accept("house", load("house"))
   seen = load("house")
-  _ = record("house", seen, 1, today(:held))
+  _ = record("house", seen, 1, decided_today(:held))
 
   expect io.read_text("house/register.csv").lines()[1] == row
 
@@ -510,27 +504,23 @@ test "wherever regions are moved, a decision leaves another's row as it was" (
 
 test "regions that were typed by hand stay as typed, until their own request is decided again" {
   run_as_written()
-  _ = record("house", grant(load("house"), 0), volta, today(:held))
+  _ = record("house", grant(load("house"), 0), volta, decided_today(:held))
   granted = "spain;Europe ( EXCEPT Germany;France; Paris)"
   asked = "Ohio; north america"
   typed = io.read_text("house/register.csv")
     .replace("Europe (except France; Germany)", granted)
     .replace("North America", asked)
   io.save("house/register.csv", typed)
-  Fs.write_file("house/requests.csv", sample_file("requests.csv").replace("R-", each("R-", "r-")))
+  replace_in("requests.csv", "R-", each("R-", "r-"))
 
-  var seen = record("house", load("house"), 5, today(:held))
-  seen = record("house", seen, 5, today(:declined))
+  var seen = record("house", load("house"), 5, decided_today(:held))
+  seen = record("house", seen, 5, decided_today(:declined))
   expect file_has("register.csv", `"` + granted + `"`)
     and file_has("register.csv", `"` + asked + `"`)
 
-  _ = record("house", seen, volta, today(each(Decision.held, :declined)))
+  _ = record("house", seen, volta, decided_today(each(Decision.held, :declined)))
   expect file_has("register.csv", granted) and not file_has("register.csv", asked)
   expect file_has("register.csv", "North America")
-}
-
-fn blank_the_parent() {
-  io.save("house/tunes.csv", sample_file("tunes.csv").replace("Synth,Open Road", "Synth,"))
 }
 
 fn shrunk_ids() -> List<Text> { load("house").losses.map(loss => copy loss.id) }
@@ -547,14 +537,14 @@ test "wherever a grant is cut short, it's watched just if it reached the registe
   }))
 
   Disk.restart(Sim.below(9))
-  blank_the_parent()
+  make_synth_an_original()
   expect shrunk_ids()
     == if file_has("register.csv", "R-102") { ["C-13", "R-102"] } else { ["C-13"] }
 }
 
 test "wherever y is cut short, the loss is asked about again or no summary promises too much" {
   _ = grant(load("house"), maple)
-  blank_the_parent()
+  make_synth_an_original()
   is_acknowledged = simulate(() => sim.with_crashes(() => {
     _ = accept("house", load("house")) catch _ { return false }
     _ = load("house") catch _ {}
@@ -571,7 +561,7 @@ test "wherever y is cut short, the loss is asked about again or no summary promi
 
 test "a summary that a killed run removed doesn't come back once the loss is accepted" {
   _ = grant(load("house"), maple)
-  blank_the_parent()
+  make_synth_an_original()
   faults = "crash_after(Fs.remove, 1), error(Disk.open_above, 3, failed(other))"
   simulate(replay: faults, () => sim.with_crashes(() => {
     _ = accept("house", load("house")) catch _ { return }
@@ -584,7 +574,7 @@ test "a summary that a killed run removed doesn't come back once the loss is acc
 
 test "a copy that's asking can't accept away a grant that another copy makes" {
   _ = load("house")
-  blank_the_parent()
+  make_synth_an_original()
   asking = load("house")
   io.save("house/tunes.csv", sample_file("tunes.csv"))
   deciding = load("house")
@@ -598,7 +588,7 @@ test "a copy that's asking can't accept away a grant that another copy makes" {
     if is_accepting { "accepted" } else { "granted" }
   }))
 
-  blank_the_parent()
+  make_synth_an_original()
   if outcomes[0] == "accepted" {
     expect outcomes[1] == "changed" and shrunk_ids().is_empty()
   } else {
@@ -627,7 +617,7 @@ test "a folder from before accepted.json opens, and its grants are watched from 
   _ = grant(load("house"), maple)
   io.remove("house/accepted.json")
   expect shrunk_ids().is_empty()
-  blank_the_parent()
+  make_synth_an_original()
   expect shrunk_ids() == ["C-13", "R-102"]
 }
 
@@ -670,19 +660,13 @@ test "a grant from before there were exceptions asks nothing, and stays as it is
   files = copy Fs.files
   seen = load("house")
   expect seen.losses.is_empty() and Fs.files == files
-  _ = record("house", seen, maple, today(:held))
+  _ = record("house", seen, maple, decided_today(:held))
   expect file_has("register.csv", row) and file("offers/R-103.txt") == letter
-}
-
-fn replace_in(names: [Str], from: Str, to: Str) {
-  for name in names {
-    Fs.files["house/{name}"] = (file(name) else panic("it's there")).replace(from, to).into_bytes()
-  }
 }
 
 // Returns R-102's summary as it is afterward.
 fn type_in_summary(notes: Notes) -> Text {
-  letter = notes.around(io.read_text("house/offers/R-102.txt"))
+  letter = notes.around(summary_of("R-102"))
   io.save("house/offers/R-102.txt", letter)
   letter
 }
@@ -691,11 +675,11 @@ test "whatever is typed around a summary, it stays so while its decision stands"
   run_as_written()
   seen = load("house")
   decision = each(Decision.held, :declined, :granted(seen.desk.requests[maple].asked))
-  _ = record("house", seen, maple, today(decision))
+  _ = record("house", seen, maple, decided_today(decision))
   letter = type_in_summary(notes)
 
-  _ = record("house", load("house"), 0, today(:held))
-  expect load("house").desk.requests[maple].ruling == today(decision)
+  _ = record("house", load("house"), 0, decided_today(:held))
+  expect load("house").desk.requests[maple].ruling == decided_today(decision)
   expect file("offers/R-102.txt") == letter
 }
 
@@ -704,7 +688,7 @@ test "nothing that's typed around a summary hides that it promises too much" (no
   _ = grant(load("house"), maple)
   _ = type_in_summary(notes)
   (from, to) = each(("2028-03-31", "2027-04-30"), ("Maple Auto", "Alder Bank"))
-  replace_in(["requests.csv", "register.csv"], from, to)
+  replace_in_all(["requests.csv", "register.csv"], from, to)
   expect load("house") fails Problems {
     lines: [
       "offers/R-102.txt promises more than register.csv grants to R-102. Restore that row, or remove the summary.",
@@ -714,9 +698,9 @@ test "nothing that's typed around a summary hides that it promises too much" (no
 
 test "or that it's for another client" (notes: Notes) {
   run_as_written()
-  _ = record("house", load("house"), maple, today(:held))
+  _ = record("house", load("house"), maple, decided_today(:held))
   _ = type_in_summary(notes)
-  replace_in(["requests.csv", "register.csv"], "Maple Auto", "Alder Bank")
+  replace_in_all(["requests.csv", "register.csv"], "Maple Auto", "Alder Bank")
   _ = load("house")
   expect file_has("offers/R-102.txt", "Alder Bank") and not file_has("offers/R-102.txt", "Maple")
 }
@@ -724,7 +708,7 @@ test "or that it's for another client" (notes: Notes) {
 test "a line inside a summary, or another request's summary beside it, changes nothing" {
   run_as_written()
   _ = grant(load("house"), maple)
-  written = io.read_text("house/offers/R-102.txt")
+  written = summary_of("R-102")
   other = written.replace("R-102", "R-9").replace("Canada", "World")
   label = each("Request", "Tune", "Industry", "Asked for", "Granted", "No other")
   letter = each(
@@ -740,9 +724,9 @@ test "a line inside a summary, or another request's summary beside it, changes n
 
 test "a summary that's no longer whole still shows a lost grant, and isn't removed as another's" {
   run_as_written()
-  _ = record("house", grant(load("house"), maple), volta, today(:held))
-  replace_in(["offers/R-102.txt", "offers/R-103.txt"], "Asked for", "You wanted")
-  replace_in(["offers/R-103.txt"], "Volta Cars", "Sam at Volta Cars")
+  _ = record("house", grant(load("house"), maple), volta, decided_today(:held))
+  replace_in_all(["offers/R-102.txt", "offers/R-103.txt"], "Asked for", "You wanted")
+  replace_in("offers/R-103.txt", "Volta Cars", "Sam at Volta Cars")
   expect load("house") succeeds
   expect file_has("offers/R-103.txt", "Sam at Volta Cars")
 
@@ -759,7 +743,7 @@ fn grant_and_edit(asked: Deal, notes: Notes, wrapping: Wrapping?, edits: [Edit])
   house.write()
   _ = grant(load("house"), 0)
 
-  written = io.read_text("house/offers/R1.txt")
+  written = summary_of("R1")
   letter = notes.around(wrapping.map(editor => editor.apply(written)) else written)
   io.save("house/offers/R1.txt", letter)
   expect load("house") succeeds
@@ -792,12 +776,12 @@ test "y writes a summary again just if its tune has left the family, however it'
 test "the last sentence can be broken anywhere, even inside a word" {
   run_as_written()
   _ = grant(load("house"), maple)
-  written = io.read_text("house/offers/R-102.txt")
+  written = summary_of("R-102")
   at = written.size - each(2..88)
   letter = "{written[..at]}\n{written[at..]}"
   io.save("house/offers/R-102.txt", letter)
 
-  replace_in(["tunes.csv"], "Acoustic,Open Road", "Acoustic,")
+  replace_in("tunes.csv", "Acoustic,Open Road", "Acoustic,")
   _ = accept("house", load("house"))
   expect file("offers/R-102.txt") == letter
 }
@@ -809,7 +793,7 @@ test "a letter stays, however it's wrapped along with the notes around it" (
   run_as_written()
   seen = load("house")
   decision = each(Decision.held, :declined, :granted(seen.desk.requests[maple].asked))
-  _ = record("house", seen, maple, today(decision))
+  _ = record("house", seen, maple, decided_today(decision))
   letter = wrapping.apply(type_in_summary(notes))
   io.save("house/offers/R-102.txt", letter)
   expect load("house") succeeds
@@ -824,9 +808,9 @@ test "a reworded sentence promises too much just if it names a family that the t
     ("You alone may use the Open Road Synth family.", true),
     ("Regards to the Ruiz family.", true),
   )
-  letter = io.read_text("house/offers/R-102.txt").cut_text("No other client").0 + sentence
+  letter = summary_of("R-102").cut_text("No other client").0 + sentence
   io.save("house/offers/R-102.txt", letter)
-  blank_the_parent()
+  make_synth_an_original()
   _ = accept("house", load("house"))
   expect file("offers/R-102.txt") == if is_kept { letter } else { none }
 }
@@ -857,7 +841,7 @@ test "however the files are accepted, they open just if no summary's tune has le
       seen = load("house")
       io.save("house/offers/R1.txt", letter)
       if has_left {
-        expect record("house", seen, 1, today(:held)) fails Changed {}
+        expect record("house", seen, 1, decided_today(:held)) fails Changed {}
       }
     }
   }
@@ -865,7 +849,7 @@ test "however the files are accepted, they open just if no summary's tune has le
   if has_left {
     expect load("house") fails Problems { .. }
   } else {
-    expect record("house", load("house"), 1, today(:held)) succeeds
+    expect record("house", load("house"), 1, decided_today(:held)) succeeds
   }
 
   expect file("offers/R1.txt") == letter
@@ -892,7 +876,7 @@ test "wherever regions are moved, before and after it, a decision on an untouche
   first = undecided_desk() else return
   whole = first.requests[0].asked
   decision = each(Decision.held, :declined, :granted(whole))
-  _ = record("house", load("house"), 0, today(decision))
+  _ = record("house", load("house"), 0, decided_today(decision))
   letter = file("offers/R1.txt")
 
   // The second time, she moves the very region that the request may not have needed to name.
@@ -910,9 +894,9 @@ test "wherever regions are moved, before and after it, a decision on an untouche
     }
 
     _ = accept("house", load("house"))
-    _ = record("house", load("house"), 1, today(:held))
+    _ = record("house", load("house"), 1, decided_today(:held))
     request = load("house").desk.requests[0]
-    expect request.granted() is not none or request.ruling == today(decision)
+    expect request.granted() is not none or request.ruling == decided_today(decision)
     expect (request.granted() is not none) == (decision is :granted(_))
     expect file("offers/R1.txt") == letter
   }
@@ -924,7 +908,7 @@ test "a request can be decided, whatever is typed around its region's name" {
   marks = ["", "'", " ", "\n", "\u{a0}", "Ohio;"]
   cell = each(marks) + each(marks) + name + each("", "\r\n", "\u{a0}")
   io.append_lines("house/regions.csv", "{name},World\n")
-  replace_in(["requests.csv"], "Canada", "\"{cell}\"")
+  replace_in("requests.csv", "Canada", "\"{cell}\"")
   _ = undecided_desk() else return
   _ = grant(load("house"), maple)
   expect load("house").desk.requests[maple].status() == "granted"
@@ -939,14 +923,14 @@ test "after any edit that leaves the manager's own files right, a hold stands or
   var house = House([], asked)
   house.write()
   row = io.read_text("house/requests.csv").lines()[1].lower_ascii()
-  ruling = today(each(Decision.held, :declined))
+  ruling = decided_today(each(Decision.held, :declined))
   _ = record("house", load("house"), 0, ruling)
   letter = file("offers/R1.txt")
 
   for change in edits { house.apply(change) }
   house.write()
   if renames_industry {
-    replace_in(["industries.csv", "contracts.csv", "requests.csv"], "cars", "autos")
+    replace_in_all(["industries.csv", "contracts.csv", "requests.csv"], "cars", "autos")
   }
 
   _ = undecided_desk() else return
@@ -959,7 +943,7 @@ test "after any edit that leaves the manager's own files right, a hold stands or
     expect seen.desk.requests[0].ruling == if is_untouched { ruling } else { none }
     expect io.list_names("house/offers").has("R1.txt") == is_untouched
     if is_untouched { expect file("offers/R1.txt") == letter }
-    _ = record("house", seen, 1, today(:held))
+    _ = record("house", seen, 1, decided_today(:held))
   }
 }
 
@@ -975,8 +959,8 @@ test "a grant is never dropped for a name that's corrected, and the load says wh
   io.remove("house/accepted.json")
   io.remove("house/offers/R1.txt")
   name = each(asked.tune.name, asked.industry.name, asked.region.name)
-  replace_in(["tunes.csv", "regions.csv", "industries.csv", "requests.csv"], name, "{name} two")
-  if is_withdrawn { replace_in(["requests.csv"], "R1,", "R3,") }
+  replace_in_all(["tunes.csv", "regions.csv", "industries.csv", "requests.csv"], name, "{name} two")
+  if is_withdrawn { replace_in("requests.csv", "R1,", "R3,") }
   _ = load("house") catch problems {
     expect problems.lines.size == 1
       and problems.lines[0].contains("{name} isn't listed. R1 is granted")

@@ -1,6 +1,6 @@
 // Houses whose files are edited at random, and a plain model of what each licence covers.
 import io
-import ./fixtures { Deal, Difference, Region, Tune, breaks_a_promise }
+import ./fixtures { Deal, Difference, Region, Tune, breaks_a_promise, terms_header }
 import ./period { day_text }
 
 // There are so few ids that a contract often has several rows.
@@ -92,14 +92,14 @@ fn lineage(entries: [Entry], at: Size) -> List<Size> {
 
 // Writes the manager's five files in the folder "house".
 pub fn House.write(self) {
-  header = "id,client,tune,industry,regions,start,end,exclusive\n"
   rows = @rows.map(((id, deal)) => @line(id.name, deal, deal.industry.name))
+  requests = @line("R1", @asked, @asked.industry.name) + @line("R2", Deal {}, "toys")
   for (name, text) in [
     ("tunes", "tune,derived_from\n" + lines_of(@tunes)),
     ("regions", "region,inside\n" + lines_of(@regions)),
     ("industries", copy "industry\nbanking\ncars\ntoys"),
-    ("contracts", header + rows.join("")),
-    ("requests", header + @line("R1", @asked, @asked.industry.name) + @line("R2", Deal {}, "toys")),
+    ("contracts", terms_header + rows.join("")),
+    ("requests", terms_header + requests),
   ] {
     io.save("house/{name}.csv", if @is_upper_case { text.upper_ascii() } else { text })
   }

@@ -1,7 +1,6 @@
 import ./books { Books }
+import ./fixtures { terms_header }
 import ./sample { sample_books }
-
-const header = "id,client,tune,industry,regions,start,end,exclusive\n"
 
 fn lost_between(before: Books, now: Books) -> List<Text> {
   (earlier, later) = (before.to_desk().register, now.to_desk().register)
@@ -81,7 +80,7 @@ test "a new exception is a loss, and lost places are written with the fewest nam
 // Ace's contract has these rows, each from its regions to its sole use.
 fn with_rows(rows: [Str]) -> Books {
   lines = rows.map(row => "C,Ace,Open Road,Cars,{row}\n")
-  Books { ..sample_books(), contracts: header + lines.join("") }
+  Books { ..sample_books(), contracts: terms_header + lines.join("") }
 }
 
 test "the rows of one contract count together" {

@@ -1,17 +1,15 @@
 import ./books { Books }
-import ./fixtures { Deal, register_of, small_catalog }
+import ./fixtures { Deal, decided_today, register_of, small_catalog }
 import ./period { Period }
 import ./register { Register }
 import ./sample { sample_books, sample_desk }
 import ./terms { Client }
 
-const today = Date { year: 2027, month: 1, day: 7 }
-
 // The sample's register after R-102 is granted and R-103 is held.
 fn saved() -> Text {
   var desk = sample_desk()
-  desk.decide(1, Ruling { decision: :granted(desk.requests[1].asked), on: today })
-  desk.decide(2, Ruling { decision: :held, on: today })
+  desk.decide(1, decided_today(:granted(desk.requests[1].asked)))
+  desk.decide(2, decided_today(:held))
   to_text(desk)
 }
 
@@ -42,7 +40,7 @@ test "any decisions read back the same, even without the requests" (steps: List<
       :decline => :declined
     }
 
-    desk.decide(at, Ruling { decision, on: today }) catch _ {}
+    desk.decide(at, decided_today(decision)) catch _ {}
   }
 
   var reread = Desk.new(register_of([]))
@@ -55,7 +53,7 @@ test "a name that a spreadsheet would run or change reads back the same" {
   name = each("=1+1", "007", "'007", "'=x", "'tis", "+44", "Smith, \"Bo\"", "Crédit", "3-4")
   var desk = Desk.new(register_of([])), reread = Desk.new(register_of([]))
   at = desk.receive(name, Terms { ..Deal {}.terms(), client: Client(name) })
-  desk.decide(at, Ruling { decision: :held, on: today })
+  desk.decide(at, decided_today(:held))
   replay(edit reread, to_text(desk))
   expect reread.requests == desk.requests
   expect not to_text(desk).contains(`"=`) and not to_text(desk).contains(",=")
@@ -66,7 +64,7 @@ test "so does any name that's made of the marks that CSV and spreadsheets treat 
   name = sheet.name_in("name", each(marks) + each(marks) + each(marks)) catch _ { return }
   var desk = Desk.new(register_of([]))
   at = desk.receive(name, Terms { ..Deal {}.terms(), client: Client(name) })
-  desk.decide(at, Ruling { decision: :granted(desk.requests[at].asked), on: today })
+  desk.decide(at, decided_today(:granted(desk.requests[at].asked)))
   expect parse(desk.register.catalog, to_text(desk)).entries.map(entry => entry.request)
     == desk.requests
 }
@@ -89,7 +87,7 @@ test "a cell of regions that's kept reads back the same, whatever is typed aroun
 test "the first and the last possible days read back the same" {
   var desk = Desk.new(register_of([]))
   at = desk.receive("R0", Terms { ..Deal {}.terms(), days: Period.parse("0000-01-01", "forever") })
-  desk.decide(at, Ruling { decision: :granted(desk.requests[at].asked), on: today })
+  desk.decide(at, decided_today(:granted(desk.requests[at].asked)))
   expect parse(desk.register.catalog, to_text(desk)).entries.map(entry => entry.request)
     == desk.requests
 }

@@ -1,6 +1,5 @@
-import time { Date }
 import ./books { Books }
-import ./fixtures { Deal, breaks_a_promise, register_of }
+import ./fixtures { Deal, breaks_a_promise, decided_today, register_of, terms_header }
 import ./letters { promises_in }
 import ./region_cells
 import ./sample { sample_desk }
@@ -8,7 +7,7 @@ import ./terms { Client }
 
 fn summary_of(at: Size, decision: Decision) -> Text {
   var desk = sample_desk()
-  ruling = Ruling { decision, on: Date { year: 2027, month: 1, day: 7 } }
+  ruling = decided_today(decision)
   desk.decide(at, ruling)
   text(desk, desk.requests[at], ruling)
 }
@@ -60,7 +59,7 @@ test "whatever a grant's summary says of other clients is true, whoever holds wh
   deal: Deal,
 ) {
   var desk = Desk.new(register_of(contracts))
-  ruling = Ruling { decision: :granted(deal.terms()), on: Date { year: 2027, month: 1, day: 7 } }
+  ruling = decided_today(:granted(deal.terms()))
   desk.decide(desk.receive("R1", deal.terms()), ruling) catch _ { return }
 
   stranger = Terms { ..deal.terms(), client: Client("a stranger"), is_exclusive: false }
@@ -127,25 +126,23 @@ test "a grant reads back from its summary, even if its names look like the summa
     "the family",
   )
   terms = each("2027-03-01,2027-03-01", "2027-03-01,forever") + each(",yes", ",no")
-  header = "id,client,tune,industry,regions,start,end,exclusive\n"
   cell = "\"{name}\""
   var desk = Books {
     tunes: "tune,derived_from\n{cell},",
     regions: "region,inside\nOhio,\n{cell},",
     industries: "industry\n{cell}",
-    contracts: header,
-    requests: header + "{cell},{cell},{cell},{cell},\"Ohio;{name}\",{terms}",
+    contracts: terms_header,
+    requests: terms_header + "{cell},{cell},{cell},{cell},\"Ohio;{name}\",{terms}",
   }.to_desk()
 
   asked = copy desk.requests[0].asked
-  on = Date { year: 2027, month: 1, day: 7 }
 
-  held = Ruling { decision: :held, on }
+  held = decided_today(:held)
   desk.decide(0, held)
   file = file_name(desk.requests[0])
   expect promises_in(file, text(desk, desk.requests[0], held)).is_empty()
 
-  granted = Ruling { decision: :granted(asked), on }
+  granted = decided_today(:granted(asked))
   desk.decide(0, granted)
   [promise] = promises_in(file, text(desk, desk.requests[0], granted)) else panic("it's a grant")
   expect promise.id() == name and promise.terms(desk.register.catalog, asked) == asked

@@ -1,9 +1,7 @@
-import ./fixtures { Deal, breaks_a_promise, register_of, small_catalog }
+import ./fixtures { Deal, breaks_a_promise, register_of, small_catalog, terms_header }
 import ./sheet { Problems }
 
-const header = "id,client,tune,industry,regions,start,end,exclusive\n"
-
-fn requests(rows: Str) -> Desk { parse_requests(register_of([]), header + rows) }
+fn requests(rows: Str) -> Desk { parse_requests(register_of([]), terms_header + rows) }
 
 test "a row is read in any case, and its regions are tidied" {
   desk = requests("R1,ann,SUNRISE,Banking,Paris; europe;Spain,1970-01-01,1970-01-10,Yes")
@@ -42,7 +40,7 @@ test "contracts that overlap each other are refused" {
     C1,Ann,bossa,banking,europe,2027-01-01,2027-06-30,yes
     C2,Bo,brass,cars,paris,2027-06-30,2027-12-31,no
     """
-  expect parse_contracts(small_catalog(), header + rows) fails Problems {
+  expect parse_contracts(small_catalog(), terms_header + rows) fails Problems {
     lines: ["contracts.csv, line 4: C2 overlaps C1 (Ann), and sole use was promised"],
   }
 }
@@ -66,6 +64,7 @@ test "every row of contracts is enforced as it's written, even if they share an 
     if not kept.any(earlier => breaks_a_promise(earlier.terms(), deal.terms())) { kept.push(deal) }
   }
 
-  read = parse_contracts(small_catalog(), header + kept.map(deal => row_of("C1", deal)).join(""))
+  read =
+    parse_contracts(small_catalog(), terms_header + kept.map(deal => row_of("C1", deal)).join(""))
   expect read.grants.map(grant => grant.terms) == kept.map(deal => deal.terms())
 }

@@ -1,11 +1,14 @@
 // These tests type into the view with no terminal, and with the sample on a fake disk.
 import io
+import ./disk {
+  delete_row, file_has, make_synth_an_original, replace_in, replace_in_all, summary_of,
+}
+import ./fixtures { terms_header, today }
 import ./sample { sample_disk, sample_file }
 import ./sheet { Problems }
 
 with Fs, Disk, FileInfo, FileControl = sample_disk()
 
-const today = Date { year: 2027, month: 1, day: 7 }
 const escape = "\x1b"
 const down = "\x1b[B"
 
@@ -76,12 +79,8 @@ test "it says so when nothing can be offered" {
 }
 
 test "an empty queue says so" {
-  Fs.files["house/requests.csv"] = copy "id,client,tune,industry,regions,start,end,exclusive".bytes
+  Fs.files["house/requests.csv"] = copy terms_header.trim().bytes
   expect screen_after(down).contains("Nothing is waiting.")
-}
-
-fn file_has(name: Str, text: Str) -> Bool {
-  Fs.files.get("house/{name}") is some(contents) and contents.contains(text)
 }
 
 test "g asks first, and then grants, which blocks the rival" {
@@ -134,11 +133,7 @@ test "r reads the files again, and the selection stays on its request" {
   run_as_written()
   var screen = Screen.open()
   _ = screen.press(down)
-  Fs.write_file(
-    "house/requests.csv",
-    sample_file("requests.csv")
-      .replace("R-101", "R-1,Al,Open Road,Cars,Spain,2027-01-01,forever,no\nR-101"),
-  )
+  replace_in("requests.csv", "R-101", "R-1,Al,Open Road,Cars,Spain,2027-01-01,forever,no\nR-101")
   expect screen.press("r").contains("R-102 for Maple Auto") and screen.app.rows.size == 7
 
   Fs.write_file("house/tunes.csv", "")
@@ -252,10 +247,7 @@ test "the arrows reach an offer beyond the ninth" {
 
 test "a grant that starts in the past is allowed, with a warning" {
   run_as_written()
-  Fs.write_file(
-    "house/requests.csv",
-    sample_file("requests.csv").replace("2027-04-01", "2027-01-06"),
-  )
+  replace_in("requests.csv", "2027-04-01", "2027-01-06")
   expect screen_after(down + "g").contains("It starts in the past.")
   expect screen_after(down + "t\t\t\ry").contains("R-102 is granted.")
 }
@@ -294,10 +286,7 @@ test "whenever a grant is put to the manager, its warnings are in sight" (
     "house/contracts.csv",
     "Y,Ace,Open Road,Cars,Market number 1,2026-01-01,2026-06-30,yes\n",
   )
-  Fs.write_file(
-    "house/requests.csv",
-    sample_file("requests.csv").replace("2027-06-01", "2026-06-01"),
-  )
+  replace_in("requests.csv", "2027-06-01", "2026-06-01")
   var screen = Screen { app: App.open("house"), session: ui.Session.new((columns, rows)) }
 
   // She opens an offer, or reads to the end of one and steps to the other.
@@ -310,7 +299,7 @@ test "whenever a grant is put to the manager, its warnings are in sight" (
 test "a promise that ends the day before forever leaves nothing to offer" {
   run_as_written()
   io.append_lines("house/contracts.csv", "X,Ace,Open Road,Cars,Canada,2020-01-01,9999-12-30,yes\n")
-  Fs.write_file("house/requests.csv", sample_file("requests.csv").replace("2028-03-31", "forever"))
+  replace_in("requests.csv", "2028-03-31", "forever")
   expect screen_after(down + "1y").contains("No part of it is available.")
 }
 
@@ -321,7 +310,7 @@ test "a shared grant's summary doesn't deny the sole use that its client has by 
     "R-107,Harbor Bank,Morning Bell Brass,Banking,Paris,2027-02-01,2027-03-31,no\n",
   )
   expect screen_after(down.repeat(6) + "gy").contains("R-107 is granted.")
-  written = io.read_text("house/offers/R-107.txt")
+  written = summary_of("R-107")
   expect written.ends_with("\nThis grant does not give sole use.\n")
   expect not written.lower_ascii().contains("other client")
 
@@ -396,10 +385,7 @@ test "whatever number is typed, the question names the offer that y grants" (
 test "a refusal's summary goes when its request is changed to another client" {
   run_as_written()
   expect screen_after("dy").contains("R-101 is declined.")
-  Fs.write_file(
-    "house/requests.csv",
-    sample_file("requests.csv").replace("Meridian Savings", "Alder Bank"),
-  )
+  replace_in("requests.csv", "Meridian Savings", "Alder Bank")
   var screen = Screen.open()
   expect screen.app.loaded.desk.requests[0].status() == "waiting"
   expect not Fs.files.has("house/offers/R-101.txt")
@@ -407,15 +393,6 @@ test "a refusal's summary goes when its request is changed to another client" {
   expect screen.press("h").contains("R-101 is held.")
   expect file_has("offers/R-101.txt", "Offer summary for Alder Bank")
   expect not file_has("offers/R-101.txt", "Meridian Savings")
-}
-
-fn replace_in(name: Str, from: Str, to: Str) {
-  io.save("house/{name}", io.read_text("house/{name}").replace(from, to))
-}
-
-fn delete_row(name: Str, id: Str) {
-  rows = io.read_text("house/{name}").lines().filter(line => not line.starts_with(id))
-  io.save("house/{name}", rows.join("\n") + "\n")
 }
 
 // Returns each line of the screen that says what a licence has lost.
@@ -429,7 +406,7 @@ test "a tune that leaves its family is asked about, until it's put back" {
   run_as_written()
   var screen = Screen.open()
   _ = screen.press(down + "gy")
-  replace_in("tunes.csv", "Open Road Synth,Open Road", "Open Road Synth,")
+  make_synth_an_original()
   asking = screen.press("r")
   expect losses_on(asking) == [
     "C-13 (Lone Star Motors) loses Open Road Synth",
@@ -503,7 +480,7 @@ test "y writes again a summary that would promise too much, and leaves the other
   }
 
   io.copy_file("house/offers/R-102.txt", "house/offers/a copy.txt")
-  replace_in("tunes.csv", "Synth,Open Road", "Synth,")
+  make_synth_an_original()
   replace_in("tunes.csv", "Three-Note Bell,Morning Bell Brass", "Three-Note Bell,")
   expect losses_on(screen.press("r")).has("R-101 (Meridian Savings) loses Three-Note Bell")
   expect file_has("offers/R-102.txt", "the Open Road family")
@@ -759,7 +736,7 @@ test "a request with no offers is told when it could run, and is free once it as
 
   declined = screen.press("dy" + right)
   expect declined.contains("It was declined") and later_on(declined) == later_on(shown)
-  expect io.read_text("house/offers/R-105.txt").ends_with(
+  expect summary_of("R-105").ends_with(
     "\n\nYou could ask for all of it from 2030-01-01 to 2030-11-30. Those dates are not reserved.\n"
   )
 
@@ -781,7 +758,7 @@ test "the later dates come under the offers, have no number, and go once it's gr
 
   granted = screen.press("1y" + right)
   expect granted.contains("It was trimmed") and later_on(granted) is none
-  expect not io.read_text("house/offers/R-101.txt").contains("2028-11-01")
+  expect not summary_of("R-101").contains("2028-11-01")
 }
 
 test "a held request keeps its later dates" {
@@ -799,10 +776,10 @@ test "a held request keeps its later dates" {
 test "a summary from before there were later dates stays as it is" {
   run_as_written()
   _ = screen_after(down.repeat(3) + "h")
-  earlier = copy io.read_text("house/offers/R-104.txt").cut_text("\nYou could ask").0
+  earlier = copy summary_of("R-104").cut_text("\nYou could ask").0
   io.save("house/offers/R-104.txt", earlier)
   expect screen_after("h").contains("R-101 is held.")
-  expect io.read_text("house/offers/R-104.txt") == earlier
+  expect summary_of("R-104") == earlier
 }
 
 test "a request that's free, is blocked for good or has no end has no later dates" {
@@ -898,8 +875,6 @@ fn Screen.status(self, id: Str) -> Text {
   (request else panic("it's on the desk")).status()
 }
 
-fn summary_of(id: Str) -> Text { io.read_text("house/offers/{id}.txt") }
-
 test "a hold's letter stays as it's typed, until its request changes" {
   run_as_written()
   _ = screen_after(down.repeat(3) + "h")
@@ -950,7 +925,7 @@ test "y leaves a summary alone if the slip that it asked about has been put righ
   _ = screen_after(down + "gy")
   letter = summary_of("R-102") + "Fee 4000\n"
   io.save("house/offers/R-102.txt", letter)
-  replace_in("tunes.csv", "Synth,Open Road", "Synth,")
+  make_synth_an_original()
 
   var screen = Screen.open()
   io.save("house/tunes.csv", sample_file("tunes.csv"))
@@ -964,7 +939,7 @@ test "a summary of a family that its tune has left stops the load, if there's no
   _ = screen_after(down + "gy")
   letter = summary_of("R-102").replace("the Open Road", each("the Open Road", "the Open\nRoad"))
   io.save("house/offers/R-102.txt", letter)
-  replace_in("tunes.csv", "Synth,Open Road", "Synth,")
+  make_synth_an_original()
   io.remove("house/accepted.json")
 
   files = copy Fs.files
@@ -982,7 +957,7 @@ test "if there are losses, they're asked about first, and y writes it again" {
   run_as_written()
   _ = screen_after(down + "gy")
   io.save("house/offers/R-102.txt", summary_of("R-102").replace("the Open Road", "the Open\nRoad"))
-  replace_in("tunes.csv", "Synth,Open Road", "Synth,")
+  make_synth_an_original()
 
   var screen = Screen.open()
   expect losses_on(screen.press("")) == [
@@ -998,7 +973,7 @@ test "such a summary that's put back stops a decision, and goes with the next lo
   run_as_written()
   _ = screen_after(down + "gy")
   letter = summary_of("R-102")
-  replace_in("tunes.csv", "Synth,Open Road", "Synth,")
+  make_synth_an_original()
   var screen = Screen.open()
   _ = screen.press("y")
 
@@ -1088,7 +1063,7 @@ test "a hold from before the regions were kept as typed stands, until one of the
 }
 
 fn rename(from: Str, to: Str, list: Str = "regions.csv") {
-  for name in [list, "requests.csv"] { replace_in(name, from, to) }
+  replace_in_all([list, "requests.csv"], from, to)
 }
 
 test "a refusal is waiting again once a region's name is corrected" {
