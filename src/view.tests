@@ -1,36 +1,20 @@
 // These tests type into the view with no terminal, and with the sample on a fake disk.
 import io
+import ./decisions { request_on }
 import ./disk {
   delete_row, file_has, make_synth_an_original, replace_in, replace_in_all, summary_of,
 }
-import ./fixtures { terms_header, today }
+import ./fixtures { terms_header }
 import ./sample { sample_disk, sample_file }
+import ./screens {
+  Screen, clear_field, down, end, escape, home, left, losses_on, page_down, right, up,
+}
 import ./sheet { Problems }
 
 with Fs, Disk, FileInfo, FileControl = sample_disk()
 
-const escape = "\x1b"
-const down = "\x1b[B"
-
-type Screen { app: App, session: ui.Session }
-
-fn Screen.open() -> Screen {
-  Screen { app: App.open("house"), session: ui.Session.new((80, 24)) }
-}
-
-// Returns the text on the screen after these keys are typed.
-fn Screen.press(edit self, keys: Str) -> Text {
-  @session.send_keys(keys)
-  @session.render((edit provider) => with ui.View = edit provider { show(edit @app, today) }).text()
-}
-
-fn screen_after(keys: Str) -> Text {
-  var screen = Screen.open()
-  screen.press(keys)
-}
-
 test "a blocked request is shown with the promises it would break, and its offers" {
-  screen = screen_after("")
+  screen = Screen.open().choose("R-101")
   expect screen.contains("Morning Bell Bossa (Morning Bell family) for Banking, exclusive")
   expect screen.contains("Harbor Bank was promised sole use of Morning Bell Brass (C-11)")
   expect screen.contains("The overlap is France, 2027-03-01 to 2027-06-30")
@@ -40,19 +24,26 @@ test "a blocked request is shown with the promises it would break, and its offer
 }
 
 test "a free request names the requests that compete with it" {
-  screen = screen_after(down)
+  screen = Screen.open().choose("R-102")
   expect screen.contains("Free. It breaks no promise.")
   expect screen.contains("Competes with R-103 (Volta Cars, waiting)")
 }
 
+test "the arrows, Home and End choose a request" {
+  var screen = Screen.open()
+  expect screen.press(down + down + up).contains("R-102 for Maple Auto")
+  expect screen.press(end).contains("R-106 for Harbor Bank")
+  expect screen.press(home).contains("R-101 for Meridian Savings")
+}
+
 test "the list says which requests are free" {
-  rows = screen_after("").lines().filter(line => line.contains(" waiting "))
+  rows = Screen.open().press("").lines().filter(line => line.contains(" waiting "))
   expect rows[..4].map(row => (row.contains(" free "), row.contains(" blocked")))
     == [(false, true), (true, false), (false, true), (false, true)]
 }
 
 test "an overlap is shown as the smaller region, whichever side that's on" {
-  expect screen_after(down.repeat(4)).contains("The overlap is Mexico, 2027-02-01 to 2027-12-31")
+  expect Screen.open().choose("R-105").contains("The overlap is Mexico, 2027-02-01 to 2027-12-31")
 }
 
 test "a grant warns of every request that it blocks, even a held one, and of no other" {
@@ -67,25 +58,25 @@ test "a grant warns of every request that it blocks, even a held one, and of no 
       """,
   )
   var screen = Screen.open()
-  expect screen.press(down.repeat(7) + "h").contains("B is held.")
+  expect screen.press_on("B", "h").contains("B is held.")
 
   // R-101's first offer has Ireland and Spain, and it leaves Germany to C.
-  warning = screen.press("\x1b[H1").lines().first_where(line => line.contains("This blocks"))
+  warning = screen.press_on("R-101", "1").lines().first_where(line => line.contains("This blocks"))
   expect warning is some(line) and line.contains("This blocks A (Al, waiting), B (Bea, held)  ")
 }
 
 test "it says so when nothing can be offered" {
-  expect screen_after(down.repeat(4)).contains("No part of it is available.")
+  expect Screen.open().choose("R-105").contains("No part of it is available.")
 }
 
 test "an empty queue says so" {
   Fs.files["house/requests.csv"] = copy terms_header.trim().bytes
-  expect screen_after(down).contains("Nothing is waiting.")
+  expect Screen.open().press(down).contains("Nothing is waiting.")
 }
 
 test "g asks first, and then grants, which blocks the rival" {
   var screen = Screen.open()
-  asking = screen.press(down + "g")
+  asking = screen.press_on("R-102", "g")
   expect asking.contains("Grant R-102 to Maple Auto?") and asking.contains("This blocks R-103")
   expect not Fs.files.has("house/register.csv")
 
@@ -97,24 +88,25 @@ test "g asks first, and then grants, which blocks the rival" {
 }
 
 test "a blocked request can't be granted whole" {
-  expect not screen_after("gy").contains("grant") and not Fs.files.has("house/register.csv")
+  expect not Screen.open().press_on("R-101", "gy").contains("grant")
+    and not Fs.files.has("house/register.csv")
 }
 
 test "Escape or n backs out of a decision" {
   var screen = Screen.open()
-  _ = screen.press(each("1", "d"))
+  _ = screen.press_on("R-101", each("1", "d"))
   _ = screen.press(each(escape, "n"))
   expect not screen.press("y").contains("?") and not Fs.files.has("house/register.csv")
 }
 
 test "a digit grants that offer" {
-  expect screen_after("2y").contains("R-101 is trimmed.")
+  expect Screen.open().press_on("R-101", "2y").contains("R-101 is trimmed.")
   expect file_has("register.csv", "Europe (except France),2027-03-01,2027-10-31,yes")
 }
 
 test "a held request stays in the queue, and a declined one leaves it" {
   var screen = Screen.open()
-  expect screen.press("h").contains("R-101 is held.") and screen.app.rows.size == 6
+  expect screen.press_on("R-101", "h").contains("R-101 is held.") and screen.app.rows.size == 6
   expect screen.press("dy").contains("R-101 is declined.") and screen.app.rows.size == 5
   expect file_has("offers/R-101.txt", "This request is declined.")
 }
@@ -122,7 +114,7 @@ test "a held request stays in the queue, and a declined one leaves it" {
 test "a contract that's added while the dialog is open stops the grant" {
   run_as_written()
   var screen = Screen.open()
-  _ = screen.press(down + "g")
+  _ = screen.press_on("R-102", "g")
   io.append_lines("house/contracts.csv", "C-16,Ace,Open Road,Cars,Canada,2027-01-01,forever,no\n")
   expect screen.press("y").contains("Nothing was decided")
     and not Fs.files.has("house/register.csv")
@@ -132,7 +124,7 @@ test "a contract that's added while the dialog is open stops the grant" {
 test "r reads the files again, and the selection stays on its request" {
   run_as_written()
   var screen = Screen.open()
-  _ = screen.press(down)
+  _ = screen.choose("R-102")
   replace_in("requests.csv", "R-101", "R-1,Al,Open Road,Cars,Spain,2027-01-01,forever,no\nR-101")
   expect screen.press("r").contains("R-102 for Maple Auto") and screen.app.rows.size == 7
 
@@ -146,23 +138,21 @@ test "a full disk is reported, and the request goes on waiting" {
   run_as_written()
   var screen = Screen.open()
   Fs.free_bytes = 0
-  expect screen.press(down + "gy").contains("The decision may not be saved")
-  expect screen.app.loaded.desk.requests[1].status() == "waiting"
+  expect screen.press_on("R-102", "gy").contains("The decision may not be saved")
+  expect screen.status("R-102") == "waiting"
 }
 
 test "a summary that can't be written is reported" {
   run_as_written()
   var screen = Screen.open()
   Fs.free_bytes = 400
-  expect screen.press("h").contains("A summary can't be written")
+  expect screen.press_on("R-101", "h").contains("A summary can't be written")
     and file_has("register.csv", "R-101,held")
 }
 
-const clear_field = "\x15"
-
 test "a trim is checked as it's edited, and can be granted once it's free" {
   var screen = Screen.open()
-  expect screen.press("t\r").contains("Trim the request from Meridian Savings")
+  expect screen.press_on("R-101", "t\r").contains("Trim the request from Meridian Savings")
   expect screen.press("").contains("[x] Germany  blocked")
 
   // Untick Germany, and start after the promise in France.
@@ -181,21 +171,19 @@ test "a trim is checked as it's edited, and can be granted once it's free" {
 }
 
 test "a trim can give up sole use" {
-  expect screen_after(down.repeat(3) + "t\t\t\t \ry").contains("R-104 is trimmed.")
+  expect Screen.open().press_on("R-104", "t\t\t\t \ry").contains("R-104 is trimmed.")
   expect file_has("offers/R-104.txt", "Granted    Ireland, 2027-05-01 to 2028-04-30, not exclusive")
 }
 
 test "Escape drops a trim" {
   var screen = Screen.open()
-  _ = screen.press("t ")
+  _ = screen.press_on("R-101", "t ")
   expect not screen.press(escape).contains("Trim the") and not Fs.files.has("house/register.csv")
 }
 
-const right = "\x1b[C"
-
 test "the decided list shows what was granted, and a grant has no keys" {
   var screen = Screen.open()
-  decided = screen.press("1y" + right)
+  decided = screen.press_on("R-101", "1y" + right)
   expect decided.contains("Queue 5") and decided.contains("Decided 1")
   expect decided.contains("It was trimmed on 2027-01-07.")
   expect decided.contains("Europe (except France; Germany), 2027-03-01 to 2028-02-29")
@@ -203,13 +191,13 @@ test "the decided list shows what was granted, and a grant has no keys" {
 }
 
 test "a declined request can be granted from the decided list" {
-  expect screen_after(down + "dy" + right + "gy").contains("R-102 is granted.")
+  expect Screen.open().press_on("R-102", "dy" + right + "gy").contains("R-102 is granted.")
 }
 
 test "the register lists the contracts and then the grants" {
   var screen = Screen.open()
-  expect screen.press(down + "gy" + right + right + down + down)
-    .contains("Texas, from 2025-01-01, with no end")
+  _ = screen.press_on("R-102", "gy")
+  expect screen.press(right + right + down + down).contains("Texas, from 2025-01-01, with no end")
   expect screen.press(down.repeat(3)).contains("R-102 with Maple Auto")
 }
 
@@ -227,7 +215,7 @@ test "whatever is pressed, the screen agrees with the files and no grant changes
     expect screen.app.loaded.desk.register.grants.first_items(before.size) == before
   }
 
-  expect App.open("house").loaded.desk.requests == screen.app.loaded.desk.requests
+  expect Screen.open().app.loaded.desk.requests == screen.app.loaded.desk.requests
 }
 
 test "the arrows reach an offer beyond the ninth" {
@@ -240,16 +228,17 @@ test "the arrows reach an offer beyond the ninth" {
   }
 
   var screen = Screen.open()
-  expect screen.press(down + "9" + right.repeat(5)).contains("Canada, 2028-02-02 to 2028-02-29")
-  expect screen.press("\x1b[Dy").contains("R-102 is trimmed.")
+  expect screen.press_on("R-102", "9" + right.repeat(5))
+    .contains("Canada, 2028-02-02 to 2028-02-29")
+  expect screen.press(left + "y").contains("R-102 is trimmed.")
   expect file_has("offers/R-102.txt", "Granted    Canada, 2027-11-02 to 2027-11-30")
 }
 
 test "a grant that starts in the past is allowed, with a warning" {
   run_as_written()
   replace_in("requests.csv", "2027-04-01", "2027-01-06")
-  expect screen_after(down + "g").contains("It starts in the past.")
-  expect screen_after(down + "t\t\t\ry").contains("R-102 is granted.")
+  expect Screen.open().press_on("R-102", "g").contains("It starts in the past.")
+  expect Screen.open().press_on("R-102", "t\t\t\ry").contains("R-102 is granted.")
 }
 
 // Ace has all of Ohio's markets but number 1, so an offer for Ohio has to except each of them.
@@ -268,7 +257,7 @@ fn add_markets(count: Size) {
 test "a grant of too many regions to fit the screen still shows what it blocks" {
   run_as_written()
   add_markets(120)
-  expect screen_after(down + down + "1").contains("This blocks R-102 (Maple Auto, waiting)")
+  expect Screen.open().press_on("R-103", "1").contains("This blocks R-102 (Maple Auto, waiting)")
 }
 
 type MarketCount = Int where 2 <= it <= 150
@@ -287,12 +276,11 @@ test "whenever a grant is put to the manager, its warnings are in sight" (
     "Y,Ace,Open Road,Cars,Market number 1,2026-01-01,2026-06-30,yes\n",
   )
   replace_in("requests.csv", "2027-06-01", "2026-06-01")
-  var screen = Screen { app: App.open("house"), session: ui.Session.new((columns, rows)) }
+  var screen = Screen.open(columns, rows)
 
   // She opens an offer, or reads to the end of one and steps to the other.
-  page_down = "\x1b[6~"
-  keys = each("1", "2", "1" + page_down.repeat(20) + right, "2" + page_down.repeat(20) + "\x1b[D")
-  asking = screen.press(down + down + keys)
+  keys = each("1", "2", "1" + page_down.repeat(20) + right, "2" + page_down.repeat(20) + left)
+  asking = screen.press_on("R-103", keys)
   expect asking.contains("This blocks R-102") and asking.contains("It starts in the past.")
 }
 
@@ -300,7 +288,7 @@ test "a promise that ends the day before forever leaves nothing to offer" {
   run_as_written()
   io.append_lines("house/contracts.csv", "X,Ace,Open Road,Cars,Canada,2020-01-01,9999-12-30,yes\n")
   replace_in("requests.csv", "2028-03-31", "forever")
-  expect screen_after(down + "1y").contains("No part of it is available.")
+  expect Screen.open().press_on("R-102", "1y").contains("No part of it is available.")
 }
 
 test "a shared grant's summary doesn't deny the sole use that its client has by a contract" {
@@ -309,7 +297,7 @@ test "a shared grant's summary doesn't deny the sole use that its client has by 
     "house/requests.csv",
     "R-107,Harbor Bank,Morning Bell Brass,Banking,Paris,2027-02-01,2027-03-31,no\n",
   )
-  expect screen_after(down.repeat(6) + "gy").contains("R-107 is granted.")
+  expect Screen.open().press_on("R-107", "gy").contains("R-107 is granted.")
   written = summary_of("R-107")
   expect written.ends_with("\nThis grant does not give sole use.\n")
   expect not written.lower_ascii().contains("other client")
@@ -318,7 +306,7 @@ test "a shared grant's summary doesn't deny the sole use that its client has by 
   earlier =
     written.replace("This grant does not give sole use.", "Other clients may use this tune too.")
   io.save("house/offers/R-107.txt", earlier)
-  expect screen_after("").contains("Decided 1") and file_has("offers/R-107.txt", earlier)
+  expect Screen.open().press("").contains("Decided 1") and file_has("offers/R-107.txt", earlier)
 }
 
 // A promise on the first of each later month leaves R-108 one offer for each month from 2030 on.
@@ -333,15 +321,15 @@ fn add_request_with_offers(count: Size) {
   }
 
   after = start.plus_months(count) else panic("that's a date")
-  end = day_text(after.day_number() - 1)
-  io.append_lines("house/requests.csv", "R-108,Volta Cars,Open Road,Cars,Spain,{start},{end},no\n")
+  last = day_text(after.day_number() - 1)
+  io.append_lines("house/requests.csv", "R-108,Volta Cars,Open Road,Cars,Spain,{start},{last},no\n")
 }
 
 test "typing 10 grants the tenth offer" {
   run_as_written()
   add_request_with_offers(12)
-  var screen = Screen { app: App.open("house"), session: ui.Session.new((80, 80)) }
-  expect screen.press(down.repeat(6)).contains("10 Spain, 2030-09-02 to 2030-09-30")
+  var screen = Screen.open(rows: 80)
+  expect screen.choose("R-108").contains("10 Spain, 2030-09-02 to 2030-09-30")
 
   first = screen.press("1")
   expect first.contains("offer 1 of 12") and screen.press("3") == first
@@ -362,15 +350,15 @@ test "whatever number is typed, the question names the offer that y grants" (
 ) {
   run_as_written()
   add_request_with_offers(count)
-  var screen = Screen { app: App.open("house"), session: ui.Session.new((columns, 24)) }
+  var screen = Screen.open(columns)
   var number = min(each(1, 2, 9), count)
-  expect screen.press(down.repeat(6) + "{number}").contains("offer {number} of {count}")
+  expect screen.press_on("R-108", "{number}").contains("offer {number} of {count}")
   listed = copy screen.app.review?.offers else panic("R-108 is selected")
 
   for key in keys {
     (typed, meant) = match key {
       :digit(digit) => ("{digit}", "{number}{digit}".to_int() else panic("they're digits"))
-      :previous => ("\x1b[D", number - 1)
+      :previous => (left, number - 1)
       :next => (right, number + 1)
     }
 
@@ -379,33 +367,26 @@ test "whatever number is typed, the question names the offer that y grants" (
   }
 
   _ = screen.press("y")
-  expect App.open("house").loaded.desk.requests[6].granted() == listed[number - 1]
+  expect request_on(Screen.open().app.loaded.desk, "R-108").granted() == listed[number - 1]
 }
 
 test "a refusal's summary goes when its request is changed to another client" {
   run_as_written()
-  expect screen_after("dy").contains("R-101 is declined.")
+  expect Screen.open().press_on("R-101", "dy").contains("R-101 is declined.")
   replace_in("requests.csv", "Meridian Savings", "Alder Bank")
   var screen = Screen.open()
-  expect screen.app.loaded.desk.requests[0].status() == "waiting"
+  expect screen.status("R-101") == "waiting"
   expect not Fs.files.has("house/offers/R-101.txt")
 
-  expect screen.press("h").contains("R-101 is held.")
+  expect screen.press_on("R-101", "h").contains("R-101 is held.")
   expect file_has("offers/R-101.txt", "Offer summary for Alder Bank")
   expect not file_has("offers/R-101.txt", "Meridian Savings")
-}
-
-// Returns each line of the screen that says what a licence has lost.
-fn losses_on(screen: Str) -> List<Text> {
-  screen.lines()
-    .map(line => copy line.replace("│", "").trim())
-    .filter(line => line.contains(") loses ") or line.contains(") is "))
 }
 
 test "a tune that leaves its family is asked about, until it's put back" {
   run_as_written()
   var screen = Screen.open()
-  _ = screen.press(down + "gy")
+  _ = screen.press_on("R-102", "gy")
   make_synth_an_original()
   asking = screen.press("r")
   expect losses_on(asking) == [
@@ -436,9 +417,11 @@ test "a place that leaves its region is asked about at each start, until y accep
   _ = declining.press(each("n", "q"))
   expect declining.session.has_quit()
 
-  expect losses_on(screen_after("")) == ["C-11 (Harbor Bank) loses Paris"]
-  expect screen_after("y").contains("1 Europe (except France; Germany), 2027-03-01 to 2028-02-29")
-  expect screen_after("").contains("R-101 for Meridian Savings")
+  expect losses_on(Screen.open().press("")) == ["C-11 (Harbor Bank) loses Paris"]
+  expect Screen.open()
+    .press("y")
+    .contains("1 Europe (except France; Germany), 2027-03-01 to 2028-02-29")
+  expect Screen.open().press("").contains("R-101 for Meridian Savings")
 }
 
 test "a contract that's gone is asked about, and y accepts only what was shown" {
@@ -451,9 +434,10 @@ test "a contract that's gone is asked about, and y accepts only what was shown" 
   replace_in("contracts.csv", "2028-10-31", "2028-06-30")
   shortened: List<Text> = ["C-12 (Lindenkasse) loses 2028-07-01 to 2028-10-31"]
   expect losses_on(screen.press("yh")) == shortened and not Fs.files.has("house/register.csv")
-  expect losses_on(screen_after("")) == shortened
+  expect losses_on(Screen.open().press("")) == shortened
 
-  after = screen.press("y" + down.repeat(4))
+  _ = screen.press("y")
+  after = screen.choose("R-105")
   expect after.contains("R-105 for Popsy Cola") and after.contains("Free. It breaks no promise.")
 }
 
@@ -465,16 +449,17 @@ test "sorting, respelling and widening ask nothing, and what was added is watche
   io.save("house/contracts.csv", rows[0] + "\n" + rows[1..].reversed().join("\n"))
   replace_in("contracts.csv", "Fizzwell", "FIZZWELL")
   replace_in("contracts.csv", "2028-10-31", "2029-10-31")
-  expect screen_after("").contains("R-101 for Meridian Savings")
+  expect Screen.open().press("").contains("R-101 for Meridian Savings")
 
   replace_in("regions.csv", "Lyon,France", "Lyon,Europe")
-  expect losses_on(screen_after("")) == ["C-11 (Harbor Bank) loses Lyon"]
+  expect losses_on(Screen.open().press("")) == ["C-11 (Harbor Bank) loses Lyon"]
 }
 
 test "y writes again a summary that would promise too much, and leaves the others as they are" {
   run_as_written()
   var screen = Screen.open()
-  _ = screen.press("1ygy")
+  _ = screen.press_on("R-101", "1y")
+  _ = screen.press_on("R-102", "gy")
   for name in ["R-101.txt", "R-102.txt"] {
     io.save("house/offers/{name}", "Dear Sam,\n" + io.read_text("house/offers/{name}"))
   }
@@ -529,7 +514,8 @@ test "a long list of losses can be read to its end, and the next list starts at 
   _ = Screen.open()
   delete_row("contracts.csv", "A")
   replace_in("regions.csv", ",Ohio", ",")
-  var screen = Screen { app: App.open("house"), session: ui.Session.new(each((80, 24), (40, 10))) }
+  (columns, rows) = each((80, 24), (40, 10))
+  var screen = Screen.open(columns, rows)
 
   // C-15's one loss is taller than the screen.
   first = screen.press("")
@@ -560,20 +546,12 @@ test "a mistake that's made while it asks is reported, and the question stays" {
   expect losses_on(screen.press("r")) == ["C-15 (Fizzwell) is gone"]
 }
 
-// The selected request's offers, each with its regions and days.
-fn Screen.offers(self) -> List<Text> {
-  listed = @app.review?.offers else panic("a request is selected")
-  listed.map(offer => {
-    "{@app.loaded.desk.register.catalog.region_names(offer.regions)}, {offer.days.describe()}"
-  })
-}
-
 test "an offer has all of a region but what's taken" {
   var screen = Screen.open()
-  expect screen.press(down + down).contains("1 North America (except Texas), 2027-06-01")
+  expect screen.choose("R-103").contains("1 North America (except Texas), 2027-06-01")
   expect screen.offers() == ["North America (except Texas), 2027-06-01 to 2028-05-31"]
 
-  _ = screen.press("\x1b[Agy")
+  _ = screen.press_on("R-102", "gy")
   expect screen.offers() == [
     "North America (except Canada; Texas), 2027-06-01 to 2028-05-31",
     "North America (except Texas), 2028-04-01 to 2028-05-31",
@@ -590,7 +568,7 @@ test "a grant with exceptions has the places that are listed later, unless they'
     "Europe, 2027-07-01 to 2027-10-31",
   ]
 
-  _ = screen.press("1y")
+  _ = screen.press_on("R-101", "1y")
   expect file_has(each("register.csv", "offers/R-101.txt"), "Europe (except France; Germany)")
   expect file_has("offers/R-101.txt", "The excepted places are not granted.")
 
@@ -600,7 +578,7 @@ test "a grant with exceptions has the places that are listed later, unless they'
     "R-107,Alder Bank,Morning Bell,Banking,Portugal; Lyon,2027-08-01,2027-09-30,yes\n",
   )
   screen = Screen.open()
-  shown = screen.press(down.repeat(5))
+  shown = screen.choose("R-107")
   expect shown.contains("Portugal; Lyon, 2027-08-01") and shown.contains("Blocked by 1 licence")
   expect shown.contains("(R-101)") and shown.contains("The overlap is Portugal, 2027-08-01")
   expect screen.offers() == ["Lyon, 2027-08-01 to 2027-09-30"]
@@ -615,20 +593,20 @@ test "one client can have a region, and another its exception" {
   )
   io.append_lines("house/requests.csv", "R-107,Volta Cars,Pocket Polka,Cars,World,{year}")
   var screen = Screen.open()
-  expect screen.press(down.repeat(6)).contains("The overlap is Europe (except France); Paris, 2027")
+  expect screen.choose("R-107").contains("The overlap is Europe (except France); Paris, 2027")
   expect screen.offers()
     == ["World (except Europe); France (except Paris), 2027-01-01 to 2027-12-31"]
 
   expect screen.press("1y").contains("R-107 is trimmed.")
-  expect screen_after("").contains("Decided 1")
+  expect Screen.open().press("").contains("Decided 1")
 }
 
 test "a summary that has lost an exception stops the load" {
   run_as_written()
-  expect screen_after(down + down + "1y").contains("R-103 is trimmed.")
+  expect Screen.open().press_on("R-103", "1y").contains("R-103 is trimmed.")
   path: Path = "house/offers/R-103.txt"
   io.save(path, io.read_text(path).replace(" (except Texas)", ""))
-  expect App.open("house") fails Problems {
+  expect Screen.open() fails Problems {
     lines: [
       "offers/R-103.txt promises more than register.csv grants to R-103. Restore that row, or remove the summary.",
     ],
@@ -637,7 +615,7 @@ test "a summary that has lost an exception stops the load" {
 
 test "a trim shows its regions in words, and grants those words" {
   var screen = Screen.open()
-  rest = screen.press(down + down + "t" + down.repeat(3) + " ")
+  rest = screen.press_on("R-103", "t" + down.repeat(3) + " ")
   expect rest.contains("Regions: North America (except United States)  ")
   expect rest.contains("Free. It breaks no promise.") and rest.contains("[-] North America")
 
@@ -657,9 +635,9 @@ test "a trim names Enter just when it would grant, wherever the focus is and how
   }
 
   var screen = Screen.open()
-  untick_texas = each("", "\x1b[F ")
+  untick_texas = each(copy "", end + " ")
   typed = each("", "\t", "\t\t", "\tx")
-  shown = screen.press(down + down + "t" + untick_texas + typed)
+  shown = screen.press_on("R-103", "t" + untick_texas + typed)
   would_grant = untick_texas != "" and typed != "\tx"
   expect shown.contains("Regions: North America")
   expect shown.contains("Enter grants") == would_grant
@@ -674,7 +652,7 @@ test "a request's own exception can't be ticked, and retyping its places leaves 
     "R-107,Volta Cars,Open Road,Cars,{typed},2027-06-01,2027-12-31,no\n",
   )
   var screen = Screen.open()
-  shown = screen.press(down.repeat(6))
+  shown = screen.choose("R-107")
   expect shown.contains("United States (except Texas), 2027") and shown.contains("Free. It breaks")
 
   expect screen.press("t ").contains("no region is ticked")
@@ -692,7 +670,7 @@ test "a request's own exception can't be ticked, and retyping its places leaves 
     "United States (except Texas); Texas",
   )
   widened = screen.press("r")
-  expect screen.app.loaded.desk.requests[6].status() == "waiting"
+  expect screen.status("R-107") == "waiting"
   expect widened.contains("United States, 2027-06-01") and widened.contains("(C-13)")
 }
 
@@ -701,7 +679,8 @@ test "a new exception is asked about, and dropping it isn't" {
   var screen = Screen.open()
   replace_in("contracts.csv", "World", "World (except Mexico)")
   expect losses_on(screen.press("r")) == ["C-15 (Fizzwell) loses Mexico"]
-  freed = screen.press("y" + down.repeat(4))
+  _ = screen.press("y")
+  freed = screen.choose("R-105")
   expect freed.contains("R-105 for Popsy Cola") and freed.contains("Free. It breaks no promise.")
 
   replace_in("contracts.csv", "World (except Mexico)", "World")
@@ -711,11 +690,6 @@ test "a new exception is asked about, and dropping it isn't" {
   replace_in("contracts.csv", "France", "Brittany; Paris")
   expect losses_on(screen.press("r"))
     == ["C-11 (Harbor Bank) loses France (except Brittany; Paris)"]
-}
-
-// This is tall enough to show all of a request's details at once.
-fn Screen.open_tall() -> Screen {
-  Screen { app: App.open("house"), session: ui.Session.new((80, 40)) }
 }
 
 // Returns the line with the later dates, after the one that's above it.
@@ -730,7 +704,7 @@ const nothing_available = "No part of it is available."
 test "a request with no offers is told when it could run, and is free once it asks for then" {
   run_as_written()
   var screen = Screen.open()
-  shown = screen.press(down.repeat(4))
+  shown = screen.choose("R-105")
   expect later_on(shown) == (nothing_available, "In full later: 2030-01-01 to 2030-11-30")
   expect screen.press("1ygy") == shown and not Fs.files.has("house/register.csv")
 
@@ -741,14 +715,15 @@ test "a request with no offers is told when it could run, and is free once it as
   )
 
   replace_in("requests.csv", "Mexico,2027-02-01,2027-12-31", "Mexico,2030-01-01,2030-11-30")
-  free = screen.press("r\x1b[D" + down.repeat(4))
+  _ = screen.press("r" + left)
+  free = screen.choose("R-105")
   expect free.contains("R-105 for Popsy Cola") and free.contains("Free. It breaks no promise.")
   expect screen.app.review?.request.status() == "waiting" and later_on(free) is none
 }
 
 test "the later dates come under the offers, have no number, and go once it's granted" {
-  var screen = Screen.open_tall()
-  shown = screen.press("")
+  var screen = Screen.open(rows: 40)
+  shown = screen.choose("R-101")
   expect later_on(shown)
     == (
       "4 Europe, 2027-07-01 to 2027-10-31  later start, earlier end",
@@ -762,33 +737,34 @@ test "the later dates come under the offers, have no number, and go once it's gr
 }
 
 test "a held request keeps its later dates" {
-  var screen = Screen.open_tall()
-  shown = screen.press(down.repeat(3))
+  var screen = Screen.open(rows: 40)
+  shown = screen.choose("R-104")
   expect later_on(shown)?.1 == "In full later: 2028-01-01 to 2028-12-31"
   expect screen.offers().size == 2
 
   held = screen.press("h")
   expect held.contains("It was held") and later_on(held) == later_on(shown)
   expect file_has("offers/R-104.txt", "all of it from 2028-01-01 to 2028-12-31.")
-  expect screen_after("").contains("R-101 for Meridian Savings")
+  expect Screen.open().press("").contains("R-101 for Meridian Savings")
 }
 
 test "a summary from before there were later dates stays as it is" {
   run_as_written()
-  _ = screen_after(down.repeat(3) + "h")
+  _ = Screen.open().press_on("R-104", "h")
   earlier = copy summary_of("R-104").cut_text("\nYou could ask").0
   io.save("house/offers/R-104.txt", earlier)
-  expect screen_after("h").contains("R-101 is held.")
+  expect Screen.open().press_on("R-101", "h").contains("R-101 is held.")
   expect summary_of("R-104") == earlier
 }
 
 test "a request that's free, is blocked for good or has no end has no later dates" {
   run_as_written()
-  var screen = Screen.open_tall()
-  expect later_on(screen.press(down.repeat(each(1, 2, 5)))) is none
+  var screen = Screen.open(rows: 40)
+  expect later_on(screen.choose(each("R-102", "R-103", "R-106"))) is none
 
   replace_in("requests.csv", "Mexico,2027-02-01,2027-12-31", "Mexico,2027-02-01,forever")
-  expect later_on(screen.press("r\x1b[H" + down.repeat(4))) is none
+  _ = screen.press("r")
+  expect later_on(screen.choose("R-105")) is none
   expect screen.offers() == ["Mexico, from 2030-01-01, with no end"]
 }
 
@@ -799,9 +775,10 @@ test "the later dates follow a grant with no reload" {
     "R-107,Alder Motors,Open Road,Cars,Canada,2027-09-01,2027-11-30,yes\n",
   )
   var screen = Screen.open()
-  expect screen.press(down.repeat(6)).contains("Free. It breaks no promise.")
+  expect screen.choose("R-107").contains("Free. It breaks no promise.")
 
-  blocked = screen.press("\x1b[H" + down + "gy" + down.repeat(4))
+  _ = screen.press_on("R-102", "gy")
+  blocked = screen.choose("R-107")
   expect blocked.contains("R-107 for Alder Motors")
   expect later_on(blocked)?.1 == "In full later: 2028-04-01 to 2028-06-30"
 }
@@ -810,8 +787,7 @@ test "the later dates can end on 9999-12-30, and no later" {
   run_as_written()
   var screen = Screen.open()
   replace_in("contracts.csv", "2029-12-31", "9999-01-30")
-  expect later_on(screen.press("r" + down.repeat(4)))?.1
-    == "In full later: 9999-01-31 to 9999-12-30"
+  expect later_on(screen.press_on("R-105", "r"))?.1 == "In full later: 9999-01-31 to 9999-12-30"
 
   replace_in("contracts.csv", "9999-01-30", "9999-01-31")
   shown = screen.press("r")
@@ -824,11 +800,11 @@ test "the later dates don't run into a licence that starts after the blocker has
     "house/contracts.csv",
     "C-16,Ace,Pocket Polka,Soft drinks,Mexico,2030-06-01,2030-06-30,yes\n",
   )
-  expect later_on(screen_after(down.repeat(4)))?.1 == "In full later: 2030-07-01 to 2031-05-30"
+  expect later_on(Screen.open().choose("R-105"))?.1 == "In full later: 2030-07-01 to 2031-05-30"
 }
 
 test "on a small screen, the details scroll to the later dates" {
-  expect later_on(screen_after("\t" + down.repeat(3)))?.1
+  expect later_on(Screen.open().press_on("R-101", "\t" + down.repeat(3)))?.1
     == "In full later: 2028-11-01 to 2029-11-01"
 }
 
@@ -840,12 +816,12 @@ fn register_row(id: Str) -> Text {
 test "an exception that's moved into another by mistake outlasts a decision" {
   run_as_written()
   var screen = Screen.open()
-  _ = screen.press("1y")
+  _ = screen.press_on("R-101", "1y")
   row = register_row("R-101")
   expect row.contains("Europe (except France; Germany)")
 
   replace_in("regions.csv", "Germany,Europe", "Germany,France")
-  expect screen.press("rh").contains("R-102 is held.") and register_row("R-101") == row
+  expect screen.press_on("R-102", "rh").contains("R-102 is held.") and register_row("R-101") == row
 
   replace_in("regions.csv", "Germany,France", "Germany,Europe")
   expect losses_on(screen.press("r")) == ["C-11 (Harbor Bank) loses Germany"]
@@ -859,10 +835,11 @@ test "so does a region that's moved into another, as granted and as asked for" {
     "R-107,Volta Cars,Morning Bell,Cars,Brittany; Paris,2027-06-01,2027-12-31,yes\n",
   )
   var screen = Screen.open()
-  expect screen.press(down.repeat(6) + "gy").contains("R-107 is granted.")
+  expect screen.press_on("R-107", "gy").contains("R-107 is granted.")
 
   replace_in("regions.csv", "Paris,France", "Paris,Brittany")
-  expect screen.press("r\x1b[Hh").contains("R-101 is held.")
+  _ = screen.press("r")
+  expect screen.press_on("R-101", "h").contains("R-101 is held.")
   expect register_row("R-107").count("Brittany; Paris") == 2
 
   replace_in("regions.csv", "Paris,Brittany", "Paris,France")
@@ -870,20 +847,15 @@ test "so does a region that's moved into another, as granted and as asked for" {
   expect queue.contains("Loaded the files again.") and queue.contains("R-101 for Meridian Savings")
 }
 
-fn Screen.status(self, id: Str) -> Text {
-  request = @app.loaded.desk.requests.first_where(request => request.id == id)
-  (request else panic("it's on the desk")).status()
-}
-
 test "a hold's letter stays as it's typed, until its request changes" {
   run_as_written()
-  _ = screen_after(down.repeat(3) + "h")
+  _ = Screen.open().press_on("R-104", "h")
   letter =
     "Offer summary for Dana Ruiz, Green Grocer\nFee agreed by phone: $4,000\n" + summary_of("R-104")
   io.save("house/offers/R-104.txt", letter)
 
   var screen = Screen.open()
-  expect screen.press("h").contains("R-101 is held.")
+  expect screen.press_on("R-101", "h").contains("R-101 is held.")
   expect screen.status("R-104") == "held" and summary_of("R-104") == letter
 
   replace_in("requests.csv", "Green Grocer", "Blue Grocer")
@@ -893,7 +865,7 @@ test "a hold's letter stays as it's typed, until its request changes" {
 
 test "a line that begins as one of a summary's does can go above or below it" {
   run_as_written()
-  _ = screen_after(down + each("gy", "h"))
+  _ = Screen.open().press_on("R-102", each("gy", "h"))
   line = each(
     "Request taken by phone on Monday.\n",
     "Tune approved by Dana.\n",
@@ -902,12 +874,13 @@ test "a line that begins as one of a summary's does can go above or below it" {
   )
   letter = each(line + summary_of("R-102"), summary_of("R-102") + line)
   io.save("house/offers/R-102.txt", letter)
-  expect screen_after("h").contains("R-101 is held.") and summary_of("R-102") == letter
+  expect Screen.open().press_on("R-101", "h").contains("R-101 is held.")
+    and summary_of("R-102") == letter
 }
 
 test "y leaves a summary alone if it's wrapped, or its original is respelled or has a new one" {
   run_as_written()
-  _ = screen_after("1y")
+  _ = Screen.open().press_on("R-101", "1y")
   (gap, original) =
     each(("\n", "Morning Bell,"), (" ", "Morning bell,"), (" ", "Morning Bell,Dawn\nDawn,"))
   letter = summary_of("R-101").replace("industry, ", "industry,{gap}") + "Fee 4000\n"
@@ -922,7 +895,7 @@ test "y leaves a summary alone if it's wrapped, or its original is respelled or 
 
 test "y leaves a summary alone if the slip that it asked about has been put right since" {
   run_as_written()
-  _ = screen_after(down + "gy")
+  _ = Screen.open().press_on("R-102", "gy")
   letter = summary_of("R-102") + "Fee 4000\n"
   io.save("house/offers/R-102.txt", letter)
   make_synth_an_original()
@@ -936,7 +909,7 @@ const family_left = "offers/R-102.txt promises the Open Road family, which R-102
 
 test "a summary of a family that its tune has left stops the load, if there's nothing to ask" {
   run_as_written()
-  _ = screen_after(down + "gy")
+  _ = Screen.open().press_on("R-102", "gy")
   letter = summary_of("R-102").replace("the Open Road", each("the Open Road", "the Open\nRoad"))
   io.save("house/offers/R-102.txt", letter)
   make_synth_an_original()
@@ -944,18 +917,18 @@ test "a summary of a family that its tune has left stops the load, if there's no
 
   files = copy Fs.files
   for _ in 0..2 {
-    expect App.open("house") fails Problems { lines: [family_left] }
+    expect Screen.open() fails Problems { lines: [family_left] }
     expect Fs.files == files
   }
 
   io.remove("house/offers/R-102.txt")
-  expect screen_after("").contains("R-101 for Meridian Savings")
+  expect Screen.open().press("").contains("R-101 for Meridian Savings")
   expect file_has("offers/R-102.txt", "the Open Road Synth family")
 }
 
 test "if there are losses, they're asked about first, and y writes it again" {
   run_as_written()
-  _ = screen_after(down + "gy")
+  _ = Screen.open().press_on("R-102", "gy")
   io.save("house/offers/R-102.txt", summary_of("R-102").replace("the Open Road", "the Open\nRoad"))
   make_synth_an_original()
 
@@ -971,14 +944,14 @@ test "if there are losses, they're asked about first, and y writes it again" {
 
 test "such a summary that's put back stops a decision, and goes with the next losses" {
   run_as_written()
-  _ = screen_after(down + "gy")
+  _ = Screen.open().press_on("R-102", "gy")
   letter = summary_of("R-102")
   make_synth_an_original()
   var screen = Screen.open()
   _ = screen.press("y")
 
   io.save("house/offers/R-102.txt", letter)
-  expect screen.press(down + "1y").contains("Nothing was decided")
+  expect screen.press_on("R-103", "1y").contains("Nothing was decided")
   expect not file_has("register.csv", "R-103")
 
   delete_row("contracts.csv", "C-15")
@@ -998,14 +971,14 @@ test "a refusal or a hold stands when a region that its request names is moved" 
   run_as_written()
   add_volta_request("Europe; Ireland")
   (keys, status) = each(("dy", "declined"), ("h", "held"))
-  _ = screen_after(down.repeat(6) + keys)
+  _ = Screen.open().press_on("R-107", keys)
   letter = summary_of("R-107") + "Fee 4000\n"
   io.save("house/offers/R-107.txt", letter)
 
   replace_in("regions.csv", "Ireland,Europe", "Ireland,World")
   var screen = Screen.open()
   expect screen.status("R-107") == status and summary_of("R-107") == letter
-  expect screen.press(down + "h").contains("R-102 is held.")
+  expect screen.press_on("R-102", "h").contains("R-102 is held.")
   screen = Screen.open()
   expect screen.press("").contains("R-101 for Meridian Savings")
   expect screen.status("R-107") == status and summary_of("R-107") == letter
@@ -1018,20 +991,21 @@ test "a refusal or a hold stands when a region that its request names is moved" 
 test "a grant is asked about for the region that's moved, and stays granted" {
   run_as_written()
   add_volta_request("France; Paris")
-  _ = screen_after(down.repeat(6) + "gy")
+  _ = Screen.open().press_on("R-107", "gy")
   replace_in("regions.csv", "Paris,France", "Paris,Europe")
   var screen = Screen.open()
   expect losses_on(screen.press(""))
     == ["C-11 (Harbor Bank) loses Paris", "R-107 (Volta Cars) loses Paris"]
-  expect screen.press("y" + down + "h").contains("R-102 is held.")
+  _ = screen.press("y")
+  expect screen.press_on("R-102", "h").contains("R-102 is held.")
 
-  desk = App.open("house").loaded.desk
-  expect screen_after("").contains("R-101 for Meridian Savings")
-  expect desk.requests[6].granted() is some(terms)
+  desk = Screen.open().app.loaded.desk
+  expect Screen.open().press("").contains("R-101 for Meridian Savings")
+  expect request_on(desk, "R-107").granted() is some(terms)
     and desk.register.catalog.region_names(terms.regions) == "France"
 
   replace_in("requests.csv", "France; Paris", "Spain")
-  expect App.open("house") fails Problems {
+  expect Screen.open() fails Problems {
     lines: ["register.csv, line 3: R-107 has changed in requests.csv since it was granted"],
   }
 }
@@ -1039,9 +1013,9 @@ test "a grant is asked about for the region that's moved, and stays granted" {
 test "a move that would give a grant a place that its request excepts stops the load" {
   run_as_written()
   add_volta_request("Europe (except France; Paris)")
-  _ = screen_after(down.repeat(6) + "gy")
+  _ = Screen.open().press_on("R-107", "gy")
   replace_in("regions.csv", "Paris,France", "Paris,Europe")
-  expect App.open("house") fails Problems {
+  expect Screen.open() fails Problems {
     lines: [
       "register.csv, line 2: that's more than was asked for. If a region has been moved since R-107 was granted, move it back. Otherwise correct this row.",
     ],
@@ -1054,7 +1028,7 @@ test "a move that would give a grant a place that its request excepts stops the 
 test "a hold from before the regions were kept as typed stands, until one of them is moved" {
   run_as_written()
   add_volta_request("Europe; Ireland")
-  _ = screen_after(down.repeat(6) + "h")
+  _ = Screen.open().press_on("R-107", "h")
   replace_in("register.csv", "Europe; Ireland", "Europe")
   expect Screen.open().status("R-107") == "held"
 
@@ -1068,13 +1042,13 @@ fn rename(from: Str, to: Str, list: Str = "regions.csv") {
 
 test "a refusal is waiting again once a region's name is corrected" {
   run_as_written()
-  _ = screen_after(down.repeat(4) + "dy")
+  _ = Screen.open().press_on("R-105", "dy")
   rename("Mexico", "México")
   var screen = Screen.open()
   expect losses_on(screen.press("")) == ["C-15 (Fizzwell) loses Mexico"]
   expect screen.press("y").contains("The losses are accepted.")
   expect screen.status("R-105") == "waiting" and not Fs.files.has("house/offers/R-105.txt")
-  expect screen_after("").contains("R-101 for Meridian Savings")
+  expect Screen.open().press("").contains("R-101 for Meridian Savings")
 }
 
 test "so is a hold, once an industry's name is corrected" {
@@ -1082,7 +1056,7 @@ test "so is a hold, once an industry's name is corrected" {
   io.append_lines("house/industries.csv", "Airlnes\n")
   add_volta_request("Spain")
   replace_in("requests.csv", "Cars,Spain", "Airlnes,Spain")
-  expect screen_after(down.repeat(6) + "h").contains("R-107 is held.")
+  expect Screen.open().press_on("R-107", "h").contains("R-107 is held.")
 
   rename("Airlnes", "Airlines", "industries.csv")
   var screen = Screen.open()
@@ -1092,10 +1066,10 @@ test "so is a hold, once an industry's name is corrected" {
 
 test "correcting a name that's been granted stops the load, which says what to do" {
   run_as_written()
-  _ = screen_after(down + "gy")
+  _ = Screen.open().press_on("R-102", "gy")
   rename("Canada", "Kanada")
   files = copy Fs.files
-  expect App.open("house") fails Problems {
+  expect Screen.open() fails Problems {
     lines: [
       "register.csv, line 2: the region Canada isn't listed. R-102 is granted, so undo that change to the lists, or correct this row and remove its summary.",
     ],
@@ -1104,26 +1078,26 @@ test "correcting a name that's been granted stops the load, which says what to d
   expect Fs.files == files
   if each(true, false) {
     rename("Kanada", "Canada")
-    expect screen_after("").contains("R-101 for Meridian Savings")
+    expect Screen.open().press("").contains("R-101 for Meridian Savings")
   } else {
     replace_in("register.csv", "Canada", "Kanada")
     io.remove("house/offers/R-102.txt")
-    expect screen_after("y").contains("The losses are accepted.")
+    expect Screen.open().press("y").contains("The losses are accepted.")
     expect file_has("offers/R-102.txt", "Granted    Kanada")
   }
 }
 
 test "so does correcting one that only a withdrawn request has" {
   run_as_written()
-  _ = screen_after(down.repeat(4) + each("dy", "h"))
+  _ = Screen.open().press_on("R-105", each("dy", "h"))
   delete_row("requests.csv", "R-105")
   rename("Mexico", "México")
-  expect App.open("house") fails Problems {
+  expect Screen.open() fails Problems {
     lines: [
       "register.csv, line 2: the region Mexico isn't listed. R-105 is no longer in requests.csv, so undo that change to the lists, or correct or delete this row.",
     ],
   }
 
   delete_row("register.csv", "R-105")
-  expect screen_after("y").contains("The losses are accepted.")
+  expect Screen.open().press("y").contains("The losses are accepted.")
 }
