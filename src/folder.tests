@@ -2,13 +2,13 @@ import sim
 import system { FakeLog }
 import tasks
 import ./areas
+import ./decisions { decide, first_grant, grant, request_on }
 import ./desk { Decision }
 import ./disk { file, file_has, make_synth_an_original, replace_in, replace_in_all, summary_of }
 import ./fixtures {
   Deal, Difference, Region, Tune, decided_today, places_and_days, register_of, terms_header,
 }
 import ./houses { Edit, Edits, House, Rows }
-import ./offers
 import ./period { Period }
 import ./region_cells
 import ./sample { sample_disk, sample_file }
@@ -16,33 +16,17 @@ import ./typing { Notes, Wrapping }
 
 with Fs, Disk, FileInfo, FileControl = sample_disk()
 
-// R-102 and R-103 both want Open Road for cars in Canada.
-const maple = 1
-const volta = 2
-
-// Grants the request, or its first offer if it's blocked.
-fn grant(seen: Loaded, at: Size) -> Loaded {
-  asked = seen.desk.requests[at].asked
-  terms = offers.find(seen.desk.register, asked).first() else asked
-  record("house", seen, at, decided_today(:granted(terms)))
-}
-
 test "a decision updates the register and replaces the summary" {
-  held = record("house", load("house"), maple, decided_today(:held))
+  held = decide(load("house"), "R-102", :held)
   expect file_has("offers/R-102.txt", "on hold")
-  granted = grant(held, maple)
+  granted = grant(held, "R-102")
   expect file_has("offers/R-102.txt", "Granted    Canada")
   expect load("house").desk.requests == granted.desk.requests
 }
 
 test "nothing is written for a grant that's blocked" {
   seen = load("house")
-  expect record(
-    "house",
-    seen,
-    volta,
-    decided_today(:granted(seen.desk.requests[volta].asked)),
-  ) fails Blocked { .. }
+  expect decide(seen, "R-103", :granted(request_on(seen.desk, "R-103").asked)) fails Blocked { .. }
   expect file("register.csv") is none and file("offers/R-103.txt") is none
 }
 
@@ -51,17 +35,18 @@ test "nothing is decided from files that have since changed" {
   seen = load("house")
   name = each("tunes", "regions", "industries", "contracts", "requests")
   Fs.write_file("house/{name}.csv", "changed")
-  expect grant(seen, maple) fails Changed {}
+  expect grant(seen, "R-102") fails Changed {}
   expect file("register.csv") is none
 }
 
 test "a grant stands when its summary can't be written, and the next load writes it" {
   run_as_written()
-  _ = grant(load("house"), maple)
+  _ = grant(load("house"), "R-102")
   io.remove("house/offers/R-102.txt")
   Fs.free_bytes = 0
   loaded = load("house")
-  expect loaded.summary_failure is not none and loaded.desk.requests[maple].status() == "granted"
+  expect loaded.summary_failure is not none
+    and request_on(loaded.desk, "R-102").status() == "granted"
 
   Fs.free_bytes = 1_000_000
   expect load("house").summary_failure is none and file_has("offers/R-102.txt", "Granted")
@@ -69,7 +54,7 @@ test "a grant stands when its summary can't be written, and the next load writes
 
 test "a register that has lost a grant is refused, until its summary is removed" {
   run_as_written()
-  _ = grant(load("house"), maple)
+  _ = grant(load("house"), "R-102")
   io.copy_file("house/offers/R-102.txt", "house/offers/a copy.txt")
   expect load("house") succeeds
 
@@ -82,15 +67,15 @@ test "a register that has lost a grant is refused, until its summary is removed"
   }
 
   io.remove("house/offers/R-102.txt")
-  expect load("house").desk.requests[maple].status() == "waiting"
+  expect request_on(load("house").desk, "R-102").status() == "waiting"
 }
 
 test "so is an older copy of the register, in which the request was only held" {
   run_as_written()
   replace_in("requests.csv", "R-102", `"R, 102"`)
-  held = record("house", load("house"), maple, decided_today(:held))
+  held = decide(load("house"), "R, 102", :held)
   io.copy_file("house/register.csv", "house/backup.csv")
-  _ = grant(held, maple)
+  _ = grant(held, "R, 102")
   expect load("house") succeeds
 
   io.copy_file("house/backup.csv", "house/register.csv")
@@ -105,16 +90,16 @@ test "so is an older copy in which the request was granted less" {
   run_as_written()
   seen = load("house")
   april = Terms {
-    ..seen.desk.requests[maple].asked,
+    ..request_on(seen.desk, "R-102").asked,
     days: Period.parse("2027-04-01", "2027-04-30"),
   }
 
-  _ = record("house", seen, maple, decided_today(:granted(april)))
+  _ = decide(seen, "R-102", :granted(april))
 
   // The trim is taken back, and the whole year is granted.
   io.rename("house/register.csv", "house/backup.csv")
   io.remove("house/offers/R-102.txt")
-  _ = grant(accept("house", load("house")), maple)
+  _ = grant(accept("house", load("house")), "R-102")
 
   io.copy_file("house/backup.csv", "house/register.csv")
   expect load("house") fails Problems {
@@ -126,7 +111,7 @@ test "so is an older copy in which the request was granted less" {
 
 test "a summary that has been made into a letter still shows a lost grant" {
   run_as_written()
-  _ = grant(load("house"), maple)
+  _ = grant(load("house"), "R-102")
   written = summary_of("R-102")
   io.save("house/offers/R-102.txt", "Dear Sam,\n\n{written}\nYours, Jo\n".replace("\n", "\r\n"))
   expect load("house") succeeds
@@ -137,7 +122,7 @@ test "a summary that has been made into a letter still shows a lost grant" {
 
 test "a summary that names what's no longer listed stops the load" {
   run_as_written()
-  _ = grant(load("house"), maple)
+  _ = grant(load("house"), "R-102")
   replace_in_all(["regions.csv", "requests.csv", "register.csv"], "Canada", "Quebec")
   expect load("house") fails Problems {
     lines: [
@@ -174,10 +159,10 @@ test "the files open, and a decision is made, only if the register has all that 
     and places_and_days(promised).all(use => places_and_days(kept).has(use))
   if is_backed {
     expect load("house") succeeds
-    expect record("house", seen, 0, decided_today(:held)) succeeds
+    expect decide(seen, "R0", :held) succeeds
   } else {
     expect load("house") fails Problems { .. }
-    expect record("house", seen, 0, decided_today(:held)) fails Changed {}
+    expect decide(seen, "R0", :held) fails Changed {}
   }
 }
 
@@ -205,22 +190,22 @@ test "a register or a folder of summaries that can't be read isn't taken for a m
 test "nothing is decided after another copy's grant has been lost from the register" {
   run_as_written()
   seen = load("house")
-  _ = grant(seen, maple)
+  _ = grant(seen, "R-102")
   io.remove("house/register.csv")
 
   // A grant to Volta would break the promise to Maple, and a hold would remove its only trace.
-  (at, decision) = each(
-    (volta, Decision.granted(offers.find(seen.desk.register, seen.desk.requests[volta].asked)[0])),
-    (maple, Decision.held),
-  )
-  expect record("house", seen, at, decided_today(decision)) fails Changed {}
+  (id, decision) = each(("R-103", first_grant(seen.desk, "R-103")), ("R-102", Decision.held))
+  expect decide(seen, id, decision) fails Changed {}
   expect file("register.csv") is none and file_has("offers/R-102.txt", "Granted")
 }
 
 test "of two managers who grant rival requests at once, just one succeeds" {
   seen = load("house")
-  outcomes = simulate(only: [], () => tasks.map([maple, volta], at => {
-    _ = grant(seen, at) catch e {
+
+  // Both want Open Road for cars in Canada.
+  rivals = ["R-102", "R-103"]
+  outcomes = simulate(only: [], () => tasks.map(rivals, id => {
+    _ = grant(seen, id) catch e {
       return if e is Changed(_) { "changed" } else { "failed" }
     }
 
@@ -229,19 +214,17 @@ test "of two managers who grant rival requests at once, just one succeeds" {
 
   desk = load("house").desk
   expect outcomes.sorted() == ["changed", "granted"]
-  for index, at in [maple, volta] {
-    expect (desk.requests[at].granted() is not none) == (outcomes[index] == "granted")
+  for index, id in rivals {
+    expect (request_on(desk, id).granted() is not none) == (outcomes[index] == "granted")
   }
 }
 
 // Holds R-102 and then grants it, carrying on from whatever has been saved.
 fn hold_and_grant() {
   var seen = load("house")
-  if seen.desk.requests[maple].ruling is none {
-    seen = record("house", seen, maple, decided_today(:held))
-  }
+  if request_on(seen.desk, "R-102").ruling is none { seen = decide(seen, "R-102", :held) }
 
-  if seen.desk.requests[maple].is_open() { _ = grant(seen, maple) }
+  if request_on(seen.desk, "R-102").is_open() { _ = grant(seen, "R-102") }
 }
 
 fn summary_agrees_with_register() -> Bool {
@@ -251,8 +234,8 @@ fn summary_agrees_with_register() -> Bool {
 }
 
 test "through crashes, disk faults and a power cut, no grant is lost and no summary is wrong" {
-  _ = record("house", load("house"), volta, decided_today(:declined))
-  _ = grant(load("house"), 0)
+  _ = decide(load("house"), "R-103", :declined)
+  _ = grant(load("house"), "R-101")
   always(summary_agrees_with_register, () => {
     is_acknowledged = simulate(() => sim.with_crashes(() => {
       hold_and_grant() catch _ { return false }
@@ -264,22 +247,23 @@ test "through crashes, disk faults and a power cut, no grant is lost and no summ
   })
 
   desk = load("house").desk
-  expect desk.requests[0].status() == "trimmed" and desk.requests[volta].status() == "declined"
-  expect (file("offers/R-102.txt") is none) == (desk.requests[maple].ruling is none)
+  expect request_on(desk, "R-101").status() == "trimmed"
+    and request_on(desk, "R-103").status() == "declined"
+  expect (file("offers/R-102.txt") is none) == (request_on(desk, "R-102").ruling is none)
 }
 
 test "a granted request can be respelled in another case" {
   run_as_written()
-  _ = grant(load("house"), maple)
+  _ = grant(load("house"), "R-102")
   replace_in("requests.csv", "R-102", "r-102")
-  expect load("house").desk.requests[maple].status() == "granted"
+  expect request_on(load("house").desk, "R-102").status() == "granted"
 }
 
 test "a new decision replaces the summary from before the id was respelled" {
   run_as_written()
-  _ = record("house", load("house"), maple, decided_today(:declined))
+  _ = decide(load("house"), "R-102", :declined)
   replace_in("requests.csv", "R-102", "r-102")
-  _ = grant(load("house"), maple)
+  _ = grant(load("house"), "R-102")
   expect io.list_names("house/offers") == ["r-102.txt"]
 }
 
@@ -296,9 +280,10 @@ type Steps = List<Step> where it.size <= 8
 
 test "however a request is respelled, a decision leaves it just the new summary" (steps: Steps) {
   run_as_written()
-  requests = sample_file("requests.csv").replace("R-103", "\u{c9}T/10")
+  other_id = "\u{c9}T/10"
+  requests = sample_file("requests.csv").replace("R-103", other_id)
   Fs.write_file("house/requests.csv", requests.replace("R-102", Spelling.upper.id))
-  _ = record("house", load("house"), volta, decided_today(:held))
+  _ = decide(load("house"), other_id, :held)
   io.save("house/offers/notes.txt", "Ring Sam")
   others = summaries()
 
@@ -314,7 +299,7 @@ test "however a request is respelled, a decision leaves it just the new summary"
       (:declined, "declined")
     }
 
-    _ = record("house", load("house"), maple, decided_today(decision))
+    _ = decide(load("house"), Spelling.upper.id, decision)
     own = summaries().filter(text => text.contains("Maple Auto"))
     expect own.size == 1 and own[0].contains(words)
     expect summaries().filter(text => not text.contains("Maple Auto")) == others
@@ -359,14 +344,12 @@ test "after any changes and decisions, a request has a summary only of the decis
     if event is :respell { row = row.replace("R-102", "r-102") }
     io.save("house/requests.csv", terms_header + other_row + row)
     var seen = load("house")
-    if event is :hold { seen = record("house", seen, maple, decided_today(:held)) }
-    if event is :decline {
-      seen = record("house", seen, maple, decided_today(:declined))
-    }
+    if event is :hold { seen = decide(seen, "R-102", :held) }
+    if event is :decline { seen = decide(seen, "R-102", :declined) }
 
-    if event is :decide_another { seen = record("house", seen, 0, decided_today(:held)) }
+    if event is :decide_another { seen = decide(seen, "X", :held) }
 
-    request = seen.desk.requests[maple]
+    request = request_on(seen.desk, "R-102")
     own = io.list_names("house/offers").filter(name => name != "X.txt")
     expect own.is_empty() == (request.ruling is none)
     for name in own {
@@ -380,7 +363,7 @@ test "after any changes and decisions, a request has a summary only of the decis
 
 test "a summary for another client goes, even if its row has left the register or was changed too" {
   run_as_written()
-  _ = record("house", load("house"), maple, decided_today(:declined))
+  _ = decide(load("house"), "R-102", :declined)
   replace_in_all(["requests.csv", "register.csv"], "Maple Auto", "Alder Bank")
   has_row = each(true, false)
   if not has_row { io.remove("house/register.csv") }
@@ -390,7 +373,7 @@ test "a summary for another client goes, even if its row has left the register o
 
 test "a load leaves an unchanged hold's summary alone, and a note that isn't a summary" {
   run_as_written()
-  _ = grant(record("house", load("house"), volta, decided_today(:held)), maple)
+  _ = grant(decide(load("house"), "R-103", :held), "R-102")
   io.save("house/offers/R-101.txt", "Ring Sam")
   before = summaries()
   expect file_has("offers/R-103.txt", "1. North America (except Texas)")
@@ -409,7 +392,7 @@ test "after any edits to the files, a decision is saved just if no licence has l
   run_as_written()
   var house = House(rows, asked)
   house.write()
-  _ = grant(load("house"), 0)
+  _ = grant(load("house"), "R1")
 
   var accepted = house
   for edits in [rounds.0, rounds.1] {
@@ -425,11 +408,11 @@ test "after any edits to the files, a decision is saved just if no licence has l
     shrunk = house.shrunk_since(accepted)
     expect Set.of(seen.losses.map(loss => loss.id.lower_ascii())) == shrunk
     if shrunk.is_empty() {
-      expect record("house", seen, 1, decided_today(:held)) succeeds
+      expect decide(seen, "R2", :held) succeeds
       accepted = house
     } else {
       files = copy Fs.files
-      expect record("house", seen, 1, decided_today(:held)) fails Changed {}
+      expect decide(seen, "R2", :held) fails Changed {}
       expect Fs.files == files
       if not is_accepting { continue }
       _ = accept("house", seen)
@@ -456,7 +439,7 @@ test "a region that only a summary still names can't be renamed" {
   run_as_written()
   var house = House([], Deal { region: :france, also: :spain })
   house.write()
-  _ = grant(load("house"), 0)
+  _ = grant(load("house"), "R1")
 
   // The register is retyped to list France alone, since Spain is now inside it.
   house.apply(:move_region(:spain, :france))
@@ -480,11 +463,7 @@ test "wherever regions are moved, a decision leaves another's row as it was" (
   original = House([], asked)
   original.write()
   first = load("house")
-  decided = if is_granted {
-    grant(first, 0)
-  } else {
-    record("house", first, 0, decided_today(:held))
-  }
+  decided = if is_granted { grant(first, "R1") } else { decide(first, "R1", :held) }
 
   row = copy io.read_text("house/register.csv").lines()[1]
 
@@ -494,17 +473,17 @@ test "wherever regions are moved, a decision leaves another's row as it was" (
   if has_mistakes() { return }
   _ = accept("house", load("house"))
   seen = load("house")
-  _ = record("house", seen, 1, decided_today(:held))
+  _ = decide(seen, "R2", :held)
 
   expect io.read_text("house/register.csv").lines()[1] == row
 
   original.write()
-  expect read_books("house").to_desk().requests[0] == decided.desk.requests[0]
+  expect request_on(read_books("house").to_desk(), "R1") == request_on(decided.desk, "R1")
 }
 
 test "regions that were typed by hand stay as typed, until their own request is decided again" {
   run_as_written()
-  _ = record("house", grant(load("house"), 0), volta, decided_today(:held))
+  _ = decide(grant(load("house"), "R-101"), "R-103", :held)
   granted = "spain;Europe ( EXCEPT Germany;France; Paris)"
   asked = "Ohio; north america"
   typed = io.read_text("house/register.csv")
@@ -513,12 +492,12 @@ test "regions that were typed by hand stay as typed, until their own request is 
   io.save("house/register.csv", typed)
   replace_in("requests.csv", "R-", each("R-", "r-"))
 
-  var seen = record("house", load("house"), 5, decided_today(:held))
-  seen = record("house", seen, 5, decided_today(:declined))
+  var seen = decide(load("house"), "R-106", :held)
+  seen = decide(seen, "R-106", :declined)
   expect file_has("register.csv", `"` + granted + `"`)
     and file_has("register.csv", `"` + asked + `"`)
 
-  _ = record("house", seen, volta, decided_today(each(Decision.held, :declined)))
+  _ = decide(seen, "R-103", each(Decision.held, :declined))
   expect file_has("register.csv", granted) and not file_has("register.csv", asked)
   expect file_has("register.csv", "North America")
 }
@@ -533,7 +512,7 @@ test "wherever a grant is cut short, it's watched just if it reached the registe
   simulate(() => sim.with_crashes(() => {
     if not Log.lines.is_empty() { return }
     Log.line("started")
-    _ = grant(seen, maple) catch _ {}
+    _ = grant(seen, "R-102") catch _ {}
   }))
 
   Disk.restart(Sim.below(9))
@@ -543,7 +522,7 @@ test "wherever a grant is cut short, it's watched just if it reached the registe
 }
 
 test "wherever y is cut short, the loss is asked about again or no summary promises too much" {
-  _ = grant(load("house"), maple)
+  _ = grant(load("house"), "R-102")
   make_synth_an_original()
   is_acknowledged = simulate(() => sim.with_crashes(() => {
     _ = accept("house", load("house")) catch _ { return false }
@@ -560,7 +539,7 @@ test "wherever y is cut short, the loss is asked about again or no summary promi
 }
 
 test "a summary that a killed run removed doesn't come back once the loss is accepted" {
-  _ = grant(load("house"), maple)
+  _ = grant(load("house"), "R-102")
   make_synth_an_original()
   faults = "crash_after(Fs.remove, 1), error(Disk.open_above, 3, failed(other))"
   simulate(replay: faults, () => sim.with_crashes(() => {
@@ -581,7 +560,7 @@ test "a copy that's asking can't accept away a grant that another copy makes" {
 
   // One copy presses y on the list that it has, while the other grants R-102.
   outcomes = simulate(only: [], () => tasks.map([true, false], is_accepting => {
-    _ = (if is_accepting { accept("house", asking) } else { grant(deciding, maple) }) catch e {
+    _ = (if is_accepting { accept("house", asking) } else { grant(deciding, "R-102") }) catch e {
       return if e is Changed(_) { "changed" } else { "failed" }
     }
 
@@ -602,7 +581,7 @@ test "a contract that only another copy has loaded is missed before any decision
   io.append_lines("house/contracts.csv", "C-16,Ace,Open Road,Cars,Canada,2027-01-01,forever,yes\n")
   _ = load("house")
   io.save("house/contracts.csv", sample_file("contracts.csv"))
-  expect grant(seen, maple) fails Changed {}
+  expect grant(seen, "R-102") fails Changed {}
   expect load("house", Frozen.of(seen)).losses.map(loss => copy loss.id) == ["C-16"]
 }
 
@@ -614,7 +593,7 @@ test "a damaged accepted.json isn't taken for a missing one" {
 
 test "a folder from before accepted.json opens, and its grants are watched from then on" {
   run_as_written()
-  _ = grant(load("house"), maple)
+  _ = grant(load("house"), "R-102")
   io.remove("house/accepted.json")
   expect shrunk_ids().is_empty()
   make_synth_an_original()
@@ -660,7 +639,7 @@ test "a grant from before there were exceptions asks nothing, and stays as it is
   files = copy Fs.files
   seen = load("house")
   expect seen.losses.is_empty() and Fs.files == files
-  _ = record("house", seen, maple, decided_today(:held))
+  _ = decide(seen, "R-102", :held)
   expect file_has("register.csv", row) and file("offers/R-103.txt") == letter
 }
 
@@ -674,18 +653,18 @@ fn type_in_summary(notes: Notes) -> Text {
 test "whatever is typed around a summary, it stays so while its decision stands" (notes: Notes) {
   run_as_written()
   seen = load("house")
-  decision = each(Decision.held, :declined, :granted(seen.desk.requests[maple].asked))
-  _ = record("house", seen, maple, decided_today(decision))
+  decision = each(Decision.held, :declined, :granted(request_on(seen.desk, "R-102").asked))
+  _ = decide(seen, "R-102", decision)
   letter = type_in_summary(notes)
 
-  _ = record("house", load("house"), 0, decided_today(:held))
-  expect load("house").desk.requests[maple].ruling == decided_today(decision)
+  _ = decide(load("house"), "R-101", :held)
+  expect request_on(load("house").desk, "R-102").ruling == decided_today(decision)
   expect file("offers/R-102.txt") == letter
 }
 
 test "nothing that's typed around a summary hides that it promises too much" (notes: Notes) {
   run_as_written()
-  _ = grant(load("house"), maple)
+  _ = grant(load("house"), "R-102")
   _ = type_in_summary(notes)
   (from, to) = each(("2028-03-31", "2027-04-30"), ("Maple Auto", "Alder Bank"))
   replace_in_all(["requests.csv", "register.csv"], from, to)
@@ -698,7 +677,7 @@ test "nothing that's typed around a summary hides that it promises too much" (no
 
 test "or that it's for another client" (notes: Notes) {
   run_as_written()
-  _ = record("house", load("house"), maple, decided_today(:held))
+  _ = decide(load("house"), "R-102", :held)
   _ = type_in_summary(notes)
   replace_in_all(["requests.csv", "register.csv"], "Maple Auto", "Alder Bank")
   _ = load("house")
@@ -707,7 +686,7 @@ test "or that it's for another client" (notes: Notes) {
 
 test "a line inside a summary, or another request's summary beside it, changes nothing" {
   run_as_written()
-  _ = grant(load("house"), maple)
+  _ = grant(load("house"), "R-102")
   written = summary_of("R-102")
   other = written.replace("R-102", "R-9").replace("Canada", "World")
   label = each("Request", "Tune", "Industry", "Asked for", "Granted", "No other")
@@ -724,7 +703,7 @@ test "a line inside a summary, or another request's summary beside it, changes n
 
 test "a summary that's no longer whole still shows a lost grant, and isn't removed as another's" {
   run_as_written()
-  _ = record("house", grant(load("house"), maple), volta, decided_today(:held))
+  _ = decide(grant(load("house"), "R-102"), "R-103", :held)
   replace_in_all(["offers/R-102.txt", "offers/R-103.txt"], "Asked for", "You wanted")
   replace_in("offers/R-103.txt", "Volta Cars", "Sam at Volta Cars")
   expect load("house") succeeds
@@ -741,7 +720,7 @@ fn grant_and_edit(asked: Deal, notes: Notes, wrapping: Wrapping?, edits: [Edit])
   for tune in Tune.all { house.apply(:rename_tune(tune)) }
   for place in Region.all { house.apply(:rename_region(place)) }
   house.write()
-  _ = grant(load("house"), 0)
+  _ = grant(load("house"), "R1")
 
   written = summary_of("R1")
   letter = notes.around(wrapping.map(editor => editor.apply(written)) else written)
@@ -767,7 +746,7 @@ test "y writes a summary again just if its tune has left the family, however it'
 
   _ = accept("house", load("house"))
   desk = load("house").desk
-  request = desk.requests[0]
+  request = request_on(desk, "R1")
   ruling = request.ruling else panic("it was granted")
   expect file("offers/R1.txt")
     == if has_left { summary.text(desk, request, ruling) } else { letter }
@@ -775,7 +754,7 @@ test "y writes a summary again just if its tune has left the family, however it'
 
 test "the last sentence can be broken anywhere, even inside a word" {
   run_as_written()
-  _ = grant(load("house"), maple)
+  _ = grant(load("house"), "R-102")
   written = summary_of("R-102")
   at = written.size - each(2..88)
   letter = "{written[..at]}\n{written[at..]}"
@@ -792,8 +771,8 @@ test "a letter stays, however it's wrapped along with the notes around it" (
 ) {
   run_as_written()
   seen = load("house")
-  decision = each(Decision.held, :declined, :granted(seen.desk.requests[maple].asked))
-  _ = record("house", seen, maple, decided_today(decision))
+  decision = each(Decision.held, :declined, :granted(request_on(seen.desk, "R-102").asked))
+  _ = decide(seen, "R-102", decision)
   letter = wrapping.apply(type_in_summary(notes))
   io.save("house/offers/R-102.txt", letter)
   expect load("house") succeeds
@@ -802,7 +781,7 @@ test "a letter stays, however it's wrapped along with the notes around it" (
 
 test "a reworded sentence promises too much just if it names a family that the tune isn't in" {
   run_as_written()
-  _ = grant(load("house"), maple)
+  _ = grant(load("house"), "R-102")
   (sentence, is_kept) = each(
     ("You alone may use the OPEN\nROAD family.", false),
     ("You alone may use the Open Road Synth family.", true),
@@ -840,16 +819,14 @@ test "however the files are accepted, they open just if no summary's tune has le
       _ = accept("house", load("house"))
       seen = load("house")
       io.save("house/offers/R1.txt", letter)
-      if has_left {
-        expect record("house", seen, 1, decided_today(:held)) fails Changed {}
-      }
+      if has_left { expect decide(seen, "R2", :held) fails Changed {} }
     }
   }
 
   if has_left {
     expect load("house") fails Problems { .. }
   } else {
-    expect record("house", load("house"), 1, decided_today(:held)) succeeds
+    expect decide(load("house"), "R2", :held) succeeds
   }
 
   expect file("offers/R1.txt") == letter
@@ -874,9 +851,9 @@ test "wherever regions are moved, before and after it, a decision on an untouche
   var house = House([], Deal { ..asked, also })
   house.move_regions(moves.0)
   first = undecided_desk() else return
-  whole = first.requests[0].asked
+  whole = request_on(first, "R1").asked
   decision = each(Decision.held, :declined, :granted(whole))
-  _ = record("house", load("house"), 0, decided_today(decision))
+  _ = decide(load("house"), "R1", decision)
   letter = file("offers/R1.txt")
 
   // The second time, she moves the very region that the request may not have needed to name.
@@ -887,15 +864,15 @@ test "wherever regions are moved, before and after it, a decision on an untouche
     if decision is :granted(_) {
       // A move can take a place that the request excepts into the grant, which the rules forbid.
       given = region_cells.parse(atlas, first.register.catalog.region_names(whole.regions))
-      if not areas.includes(atlas, now.requests[0].asked.regions, given) {
+      if not areas.includes(atlas, request_on(now, "R1").asked.regions, given) {
         expect asked.exception() is not none and load("house") fails Problems { .. }
         continue
       }
     }
 
     _ = accept("house", load("house"))
-    _ = record("house", load("house"), 1, decided_today(:held))
-    request = load("house").desk.requests[0]
+    _ = decide(load("house"), "R2", :held)
+    request = request_on(load("house").desk, "R1")
     expect request.granted() is not none or request.ruling == decided_today(decision)
     expect (request.granted() is not none) == (decision is :granted(_))
     expect file("offers/R1.txt") == letter
@@ -910,8 +887,8 @@ test "a request can be decided, whatever is typed around its region's name" {
   io.append_lines("house/regions.csv", "{name},World\n")
   replace_in("requests.csv", "Canada", "\"{cell}\"")
   _ = undecided_desk() else return
-  _ = grant(load("house"), maple)
-  expect load("house").desk.requests[maple].status() == "granted"
+  _ = grant(load("house"), "R-102")
+  expect request_on(load("house").desk, "R-102").status() == "granted"
 }
 
 test "after any edit that leaves the manager's own files right, a hold stands or is waiting again" (
@@ -923,8 +900,8 @@ test "after any edit that leaves the manager's own files right, a hold stands or
   var house = House([], asked)
   house.write()
   row = io.read_text("house/requests.csv").lines()[1].lower_ascii()
-  ruling = decided_today(each(Decision.held, :declined))
-  _ = record("house", load("house"), 0, ruling)
+  decision = each(Decision.held, :declined)
+  _ = decide(load("house"), "R1", decision)
   letter = file("offers/R1.txt")
 
   for change in edits { house.apply(change) }
@@ -940,10 +917,11 @@ test "after any edit that leaves the manager's own files right, a hold stands or
   for _ in 0..2 {
     _ = accept("house", load("house"))
     seen = load("house")
-    expect seen.desk.requests[0].ruling == if is_untouched { ruling } else { none }
+    expect request_on(seen.desk, "R1").ruling
+      == if is_untouched { decided_today(decision) } else { none }
     expect io.list_names("house/offers").has("R1.txt") == is_untouched
     if is_untouched { expect file("offers/R1.txt") == letter }
-    _ = record("house", seen, 1, decided_today(:held))
+    _ = decide(seen, "R2", :held)
   }
 }
 
@@ -953,7 +931,7 @@ test "a grant is never dropped for a name that's corrected, and the load says wh
 ) {
   run_as_written()
   House([], asked).write()
-  _ = grant(load("house"), 0)
+  _ = grant(load("house"), "R1")
 
   // With these gone, only the register knows of the grant.
   io.remove("house/accepted.json")

@@ -24,9 +24,9 @@ pub fn Screen.open(columns: Size = 80, rows: Size = 24) -> Screen {
 // Returns the text on the screen after these keys are typed.
 pub fn Screen.press(edit self, keys: Str) -> Text {
   @session.send_keys(keys)
-  @session.render((edit provider) => with ui.View = edit provider {
-    view.show(edit @app, today)
-  }).text()
+  @session
+    .render((edit provider) => with ui.View = edit provider { view.show(edit @app, today) })
+    .text()
 }
 
 // Goes to a request in the list that's shown, by the arrows. Returns the text on the screen.
