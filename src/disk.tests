@@ -31,3 +31,23 @@ pub fn delete_row(name: Str, id: Str) {
 
 // Makes R-102's tune an original, so that it leaves the Open Road family.
 pub fn make_synth_an_original() { replace_in("tunes.csv", "Synth,Open Road", "Synth,") }
+
+// Ace has all of Ohio's markets but number 1, so an offer for Ohio has to except each of them.
+pub fn add_markets(count: Size) {
+  rows = List.filled_by(count, number => "Market number {number},Ohio\n")
+  io.append_lines("house/regions.csv", rows.join(""))
+  taken = List
+    .filled_by(count, number => "Market number {number}")
+    .filter(name => name != "Market number 1")
+  io.append_lines(
+    "house/contracts.csv",
+    "X,Ace,Open Road,Cars,{taken.join(";")},2027-01-01,forever,yes\n",
+  )
+}
+
+pub fn add_volta_request(regions: Str) {
+  io.append_lines(
+    "house/requests.csv",
+    "R-107,Volta Cars,Morning Bell,Cars,{regions},2027-06-01,2027-12-31,yes\n",
+  )
+}

@@ -14,6 +14,8 @@ pub const page_down = "\x1b[6~"
 pub const escape = "\x1b"
 pub const clear_field = "\x15"
 
+pub type Columns = Int where 60 <= it <= 120
+
 pub data Screen { app: App, session: ui.Session }
 
 // Starts the program.

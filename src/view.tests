@@ -2,9 +2,9 @@
 import io
 import ./decisions { request_on }
 import ./disk {
-  delete_row, file_has, make_synth_an_original, replace_in, replace_in_all, summary_of,
+  add_markets, add_volta_request, delete_row, file_has, make_synth_an_original, replace_in,
+  replace_in_all, summary_of,
 }
-import ./fixtures { terms_header }
 import ./sample { sample_disk, sample_file }
 import ./screens {
   Screen, clear_field, down, end, escape, home, left, losses_on, page_down, right, up,
@@ -12,104 +12,6 @@ import ./screens {
 import ./sheet { Problems }
 
 with Fs, Disk, FileInfo, FileControl = sample_disk()
-
-test "a blocked request is shown with the promises it would break, and its offers" {
-  screen = Screen.open().choose("R-101")
-  expect screen.contains("Morning Bell Bossa (Morning Bell family) for Banking, exclusive")
-  expect screen.contains("Harbor Bank was promised sole use of Morning Bell Brass (C-11)")
-  expect screen.contains("The overlap is France, 2027-03-01 to 2027-06-30")
-  expect screen.contains(
-    "1 Europe (except France; Germany), 2027-03-01 to 2028-02-29  fewer regions"
-  )
-}
-
-test "a free request names the requests that compete with it" {
-  screen = Screen.open().choose("R-102")
-  expect screen.contains("Free. It breaks no promise.")
-  expect screen.contains("Competes with R-103 (Volta Cars, waiting)")
-}
-
-test "the arrows, Home and End choose a request" {
-  var screen = Screen.open()
-  expect screen.press(down + down + up).contains("R-102 for Maple Auto")
-  expect screen.press(end).contains("R-106 for Harbor Bank")
-  expect screen.press(home).contains("R-101 for Meridian Savings")
-}
-
-test "the list says which requests are free" {
-  rows = Screen.open().press("").lines().filter(line => line.contains(" waiting "))
-  expect rows[..4].map(row => (row.contains(" free "), row.contains(" blocked")))
-    == [(false, true), (true, false), (false, true), (false, true)]
-}
-
-test "an overlap is shown as the smaller region, whichever side that's on" {
-  expect Screen.open().choose("R-105").contains("The overlap is Mexico, 2027-02-01 to 2027-12-31")
-}
-
-test "a grant warns of every request that it blocks, even a held one, and of no other" {
-  run_as_written()
-  io.append_lines(
-    "house/requests.csv",
-    """
-      A,Al,Morning Bell,Banking,Spain,2027-03-01,forever,no
-      B,Bea,Morning Bell,Banking,Ireland,2027-03-01,forever,no
-      C,Cy,Morning Bell,Banking,Germany,2027-03-01,2027-03-01,no
-
-      """,
-  )
-  var screen = Screen.open()
-  expect screen.press_on("B", "h").contains("B is held.")
-
-  // R-101's first offer has Ireland and Spain, and it leaves Germany to C.
-  warning = screen.press_on("R-101", "1").lines().first_where(line => line.contains("This blocks"))
-  expect warning is some(line) and line.contains("This blocks A (Al, waiting), B (Bea, held)  ")
-}
-
-test "it says so when nothing can be offered" {
-  expect Screen.open().choose("R-105").contains("No part of it is available.")
-}
-
-test "an empty queue says so" {
-  Fs.files["house/requests.csv"] = copy terms_header.trim().bytes
-  expect Screen.open().press(down).contains("Nothing is waiting.")
-}
-
-test "g asks first, and then grants, which blocks the rival" {
-  var screen = Screen.open()
-  asking = screen.press_on("R-102", "g")
-  expect asking.contains("Grant R-102 to Maple Auto?") and asking.contains("This blocks R-103")
-  expect not Fs.files.has("house/register.csv")
-
-  after = screen.press("y")
-  expect after.contains("R-102 is granted. Its summary is offers/R-102.txt.")
-  expect after.contains("Maple Auto was promised sole use of Open Road Synth (R-102)")
-  expect file_has("register.csv", "R-102,granted,2027-01-07")
-  expect file_has("offers/R-102.txt", "Granted    Canada")
-}
-
-test "a blocked request can't be granted whole" {
-  expect not Screen.open().press_on("R-101", "gy").contains("grant")
-    and not Fs.files.has("house/register.csv")
-}
-
-test "Escape or n backs out of a decision" {
-  var screen = Screen.open()
-  _ = screen.press_on("R-101", each("1", "d"))
-  _ = screen.press(each(escape, "n"))
-  expect not screen.press("y").contains("?") and not Fs.files.has("house/register.csv")
-}
-
-test "a digit grants that offer" {
-  expect Screen.open().press_on("R-101", "2y").contains("R-101 is trimmed.")
-  expect file_has("register.csv", "Europe (except France),2027-03-01,2027-10-31,yes")
-}
-
-test "a held request stays in the queue, and a declined one leaves it" {
-  var screen = Screen.open()
-  expect screen.press_on("R-101", "h").contains("R-101 is held.") and screen.app.rows.size == 6
-  expect screen.press("dy").contains("R-101 is declined.") and screen.app.rows.size == 5
-  expect file_has("offers/R-101.txt", "This request is declined.")
-}
 
 test "a contract that's added while the dialog is open stops the grant" {
   run_as_written()
@@ -119,19 +21,6 @@ test "a contract that's added while the dialog is open stops the grant" {
   expect screen.press("y").contains("Nothing was decided")
     and not Fs.files.has("house/register.csv")
   expect screen.press("\r").contains("Ace already uses Open Road (C-16)")
-}
-
-test "r reads the files again, and the selection stays on its request" {
-  run_as_written()
-  var screen = Screen.open()
-  _ = screen.choose("R-102")
-  replace_in("requests.csv", "R-101", "R-1,Al,Open Road,Cars,Spain,2027-01-01,forever,no\nR-101")
-  expect screen.press("r").contains("R-102 for Maple Auto") and screen.app.rows.size == 7
-
-  Fs.write_file("house/tunes.csv", "")
-  expect screen.press("r").contains("tunes.csv has no column named tune")
-  expect screen.press("\r").contains("This is out of date.")
-  expect screen.press("gy").contains("Nothing was decided")
 }
 
 test "a full disk is reported, and the request goes on waiting" {
@@ -181,116 +70,6 @@ test "Escape drops a trim" {
   expect not screen.press(escape).contains("Trim the") and not Fs.files.has("house/register.csv")
 }
 
-test "the decided list shows what was granted, and a grant has no keys" {
-  var screen = Screen.open()
-  decided = screen.press_on("R-101", "1y" + right)
-  expect decided.contains("Queue 5") and decided.contains("Decided 1")
-  expect decided.contains("It was trimmed on 2027-01-07.")
-  expect decided.contains("Europe (except France; Germany), 2027-03-01 to 2028-02-29")
-  expect screen.press("hdyt2y") == decided
-}
-
-test "a declined request can be granted from the decided list" {
-  expect Screen.open().press_on("R-102", "dy" + right + "gy").contains("R-102 is granted.")
-}
-
-test "the register lists the contracts and then the grants" {
-  var screen = Screen.open()
-  _ = screen.press_on("R-102", "gy")
-  expect screen.press(right + right + down + down).contains("Texas, from 2025-01-01, with no end")
-  expect screen.press(down.repeat(3)).contains("R-102 with Maple Auto")
-}
-
-test "whatever is pressed, the screen agrees with the files and no grant changes" (
-  choices: List<u8>,
-) {
-  run_as_written()
-  var screen = Screen.open()
-  _ = screen.press("")
-  for choice in choices.first_items(40) {
-    before = copy screen.app.loaded.desk.register.grants
-    events = screen.session.active_events().filter(event => event is not :key(:char('q'), _))
-    screen.session.send_event(events[Int(choice) % events.size])
-    _ = screen.press("")
-    expect screen.app.loaded.desk.register.grants.first_items(before.size) == before
-  }
-
-  expect Screen.open().app.loaded.desk.requests == screen.app.loaded.desk.requests
-}
-
-test "the arrows reach an offer beyond the ninth" {
-  run_as_written()
-
-  // A promise on the first of each month leaves R-102 twelve gaps.
-  for month in 0..12 {
-    first = Date { year: 2027, month: 4, day: 1 }.plus_months(month) else panic("that's a date")
-    io.append_lines("house/contracts.csv", "X,Ace,Open Road,Cars,Canada,{first},{first},yes\n")
-  }
-
-  var screen = Screen.open()
-  expect screen.press_on("R-102", "9" + right.repeat(5))
-    .contains("Canada, 2028-02-02 to 2028-02-29")
-  expect screen.press(left + "y").contains("R-102 is trimmed.")
-  expect file_has("offers/R-102.txt", "Granted    Canada, 2027-11-02 to 2027-11-30")
-}
-
-test "a grant that starts in the past is allowed, with a warning" {
-  run_as_written()
-  replace_in("requests.csv", "2027-04-01", "2027-01-06")
-  expect Screen.open().press_on("R-102", "g").contains("It starts in the past.")
-  expect Screen.open().press_on("R-102", "t\t\t\ry").contains("R-102 is granted.")
-}
-
-// Ace has all of Ohio's markets but number 1, so an offer for Ohio has to except each of them.
-fn add_markets(count: Size) {
-  rows = List.filled_by(count, number => "Market number {number},Ohio\n")
-  io.append_lines("house/regions.csv", rows.join(""))
-  taken = List
-    .filled_by(count, number => "Market number {number}")
-    .filter(name => name != "Market number 1")
-  io.append_lines(
-    "house/contracts.csv",
-    "X,Ace,Open Road,Cars,{taken.join(";")},2027-01-01,forever,yes\n",
-  )
-}
-
-test "a grant of too many regions to fit the screen still shows what it blocks" {
-  run_as_written()
-  add_markets(120)
-  expect Screen.open().press_on("R-103", "1").contains("This blocks R-102 (Maple Auto, waiting)")
-}
-
-type MarketCount = Int where 2 <= it <= 150
-type Columns = Int where 60 <= it <= 120
-type Rows = Int where 10 <= it <= 30
-
-test "whenever a grant is put to the manager, its warnings are in sight" (
-  markets: MarketCount,
-  columns: Columns,
-  rows: Rows,
-) {
-  run_as_written()
-  add_markets(markets)
-  io.append_lines(
-    "house/contracts.csv",
-    "Y,Ace,Open Road,Cars,Market number 1,2026-01-01,2026-06-30,yes\n",
-  )
-  replace_in("requests.csv", "2027-06-01", "2026-06-01")
-  var screen = Screen.open(columns, rows)
-
-  // She opens an offer, or reads to the end of one and steps to the other.
-  keys = each("1", "2", "1" + page_down.repeat(20) + right, "2" + page_down.repeat(20) + left)
-  asking = screen.press_on("R-103", keys)
-  expect asking.contains("This blocks R-102") and asking.contains("It starts in the past.")
-}
-
-test "a promise that ends the day before forever leaves nothing to offer" {
-  run_as_written()
-  io.append_lines("house/contracts.csv", "X,Ace,Open Road,Cars,Canada,2020-01-01,9999-12-30,yes\n")
-  replace_in("requests.csv", "2028-03-31", "forever")
-  expect Screen.open().press_on("R-102", "1y").contains("No part of it is available.")
-}
-
 test "a shared grant's summary doesn't deny the sole use that its client has by a contract" {
   run_as_written()
   io.append_lines(
@@ -307,67 +86,6 @@ test "a shared grant's summary doesn't deny the sole use that its client has by 
     written.replace("This grant does not give sole use.", "Other clients may use this tune too.")
   io.save("house/offers/R-107.txt", earlier)
   expect Screen.open().press("").contains("Decided 1") and file_has("offers/R-107.txt", earlier)
-}
-
-// A promise on the first of each later month leaves R-108 one offer for each month from 2030 on.
-fn add_request_with_offers(count: Size) {
-  start = Date { year: 2030, month: 1, day: 1 }
-  for month in 1..count {
-    first = start.plus_months(month) else panic("that's a date")
-    io.append_lines(
-      "house/contracts.csv",
-      "C-20,Lone Star Motors,Open Road,Cars,Spain,{first},{first},yes\n",
-    )
-  }
-
-  after = start.plus_months(count) else panic("that's a date")
-  last = day_text(after.day_number() - 1)
-  io.append_lines("house/requests.csv", "R-108,Volta Cars,Open Road,Cars,Spain,{start},{last},no\n")
-}
-
-test "typing 10 grants the tenth offer" {
-  run_as_written()
-  add_request_with_offers(12)
-  var screen = Screen.open(rows: 80)
-  expect screen.choose("R-108").contains("10 Spain, 2030-09-02 to 2030-09-30")
-
-  first = screen.press("1")
-  expect first.contains("offer 1 of 12") and screen.press("3") == first
-  expect screen.press("0").contains("offer 10 of 12")
-  expect screen.press("y").contains("R-108 is trimmed.")
-  expect file_has("offers/R-108.txt", "Granted    Spain, 2030-09-02 to 2030-09-30")
-}
-
-type OfferCount = Int where 2 <= it <= 25
-type Digit = Int where 0 <= it <= 9
-type OfferKey = digit(Digit) | previous | next
-type OfferKeys = List<OfferKey> where it.size <= 5
-
-test "whatever number is typed, the question names the offer that y grants" (
-  count: OfferCount,
-  keys: OfferKeys,
-  columns: Columns,
-) {
-  run_as_written()
-  add_request_with_offers(count)
-  var screen = Screen.open(columns)
-  var number = min(each(1, 2, 9), count)
-  expect screen.press_on("R-108", "{number}").contains("offer {number} of {count}")
-  listed = copy screen.app.review?.offers else panic("R-108 is selected")
-
-  for key in keys {
-    (typed, meant) = match key {
-      :digit(digit) => ("{digit}", "{number}{digit}".to_int() else panic("they're digits"))
-      :previous => (left, number - 1)
-      :next => (right, number + 1)
-    }
-
-    if 1 <= meant <= count { number = meant }
-    expect screen.press(typed).contains("offer {number} of {count}")
-  }
-
-  _ = screen.press("y")
-  expect request_on(Screen.open().app.loaded.desk, "R-108").granted() == listed[number - 1]
 }
 
 test "a refusal's summary goes when its request is changed to another client" {
@@ -544,18 +262,6 @@ test "a mistake that's made while it asks is reported, and the question stays" {
 
   Fs.write_file("house/tunes.csv", sample_file("tunes.csv"))
   expect losses_on(screen.press("r")) == ["C-15 (Fizzwell) is gone"]
-}
-
-test "an offer has all of a region but what's taken" {
-  var screen = Screen.open()
-  expect screen.choose("R-103").contains("1 North America (except Texas), 2027-06-01")
-  expect screen.offers() == ["North America (except Texas), 2027-06-01 to 2028-05-31"]
-
-  _ = screen.press_on("R-102", "gy")
-  expect screen.offers() == [
-    "North America (except Canada; Texas), 2027-06-01 to 2028-05-31",
-    "North America (except Texas), 2028-04-01 to 2028-05-31",
-  ]
 }
 
 test "a grant with exceptions has the places that are listed later, unless they're in one" {
@@ -958,13 +664,6 @@ test "such a summary that's put back stops a decision, and goes with the next lo
   expect losses_on(screen.press("\rr")) == ["C-15 (Fizzwell) is gone"]
   expect screen.press("y").contains("The losses are accepted.")
   expect file_has("offers/R-102.txt", "the Open Road Synth family")
-}
-
-fn add_volta_request(regions: Str) {
-  io.append_lines(
-    "house/requests.csv",
-    "R-107,Volta Cars,Morning Bell,Cars,{regions},2027-06-01,2027-12-31,yes\n",
-  )
 }
 
 test "a refusal or a hold stands when a region that its request names is moved" {
