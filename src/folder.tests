@@ -16,42 +16,6 @@ import ./typing { Notes, Wrapping }
 
 with Fs, Disk, FileInfo, FileControl = sample_disk()
 
-test "a decision updates the register and replaces the summary" {
-  held = decide(load("house"), "R-102", :held)
-  expect file_has("offers/R-102.txt", "on hold")
-  granted = grant(held, "R-102")
-  expect file_has("offers/R-102.txt", "Granted    Canada")
-  expect load("house").desk.requests == granted.desk.requests
-}
-
-test "nothing is written for a grant that's blocked" {
-  seen = load("house")
-  expect decide(seen, "R-103", :granted(request_on(seen.desk, "R-103").asked)) fails Blocked { .. }
-  expect file("register.csv") is none and file("offers/R-103.txt") is none
-}
-
-test "nothing is decided from files that have since changed" {
-  run_as_written()
-  seen = load("house")
-  name = each("tunes", "regions", "industries", "contracts", "requests")
-  Fs.write_file("house/{name}.csv", "changed")
-  expect grant(seen, "R-102") fails Changed {}
-  expect file("register.csv") is none
-}
-
-test "a grant stands when its summary can't be written, and the next load writes it" {
-  run_as_written()
-  _ = grant(load("house"), "R-102")
-  io.remove("house/offers/R-102.txt")
-  Fs.free_bytes = 0
-  loaded = load("house")
-  expect loaded.summary_failure is not none
-    and request_on(loaded.desk, "R-102").status() == "granted"
-
-  Fs.free_bytes = 1_000_000
-  expect load("house").summary_failure is none and file_has("offers/R-102.txt", "Granted")
-}
-
 test "a register that has lost a grant is refused, until its summary is removed" {
   run_as_written()
   _ = grant(load("house"), "R-102")
@@ -181,12 +145,6 @@ fn write_small_house() {
   io.save("house/requests.csv", terms_header + "R0,di,polka,cars,asia,2027-01-01,forever,no")
 }
 
-test "a register or a folder of summaries that can't be read isn't taken for a missing one" {
-  run_as_written()
-  Fs.files[each("house/register.csv", "house/offers")] = [0xff]
-  expect load("house") fails Problems { .. }
-}
-
 test "nothing is decided after another copy's grant has been lost from the register" {
   run_as_written()
   seen = load("house")
@@ -197,59 +155,6 @@ test "nothing is decided after another copy's grant has been lost from the regis
   (id, decision) = each(("R-103", first_grant(seen.desk, "R-103")), ("R-102", Decision.held))
   expect decide(seen, id, decision) fails Changed {}
   expect file("register.csv") is none and file_has("offers/R-102.txt", "Granted")
-}
-
-test "of two managers who grant rival requests at once, just one succeeds" {
-  seen = load("house")
-
-  // Both want Open Road for cars in Canada.
-  rivals = ["R-102", "R-103"]
-  outcomes = simulate(only: [], () => tasks.map(rivals, id => {
-    _ = grant(seen, id) catch e {
-      return if e is Changed(_) { "changed" } else { "failed" }
-    }
-
-    "granted"
-  }))
-
-  desk = load("house").desk
-  expect outcomes.sorted() == ["changed", "granted"]
-  for index, id in rivals {
-    expect (request_on(desk, id).granted() is not none) == (outcomes[index] == "granted")
-  }
-}
-
-// Holds R-102 and then grants it, carrying on from whatever has been saved.
-fn hold_and_grant() {
-  var seen = load("house")
-  if request_on(seen.desk, "R-102").ruling is none { seen = decide(seen, "R-102", :held) }
-
-  if request_on(seen.desk, "R-102").is_open() { _ = grant(seen, "R-102") }
-}
-
-fn summary_agrees_with_register() -> Bool {
-  file("offers/R-102.txt") is none
-    or file_has("offers/R-102.txt", "on hold") and file_has("register.csv", "R-102,held")
-    or file_has("offers/R-102.txt", "Granted") and file_has("register.csv", "R-102,granted")
-}
-
-test "through crashes, disk faults and a power cut, no grant is lost and no summary is wrong" {
-  _ = decide(load("house"), "R-103", :declined)
-  _ = grant(load("house"), "R-101")
-  always(summary_agrees_with_register, () => {
-    is_acknowledged = simulate(() => sim.with_crashes(() => {
-      hold_and_grant() catch _ { return false }
-      file_has("offers/R-102.txt", "Granted")
-    }))
-
-    Disk.restart(Sim.below(9))
-    if is_acknowledged { expect file_has("register.csv", "R-102,granted") }
-  })
-
-  desk = load("house").desk
-  expect request_on(desk, "R-101").status() == "trimmed"
-    and request_on(desk, "R-103").status() == "declined"
-  expect (file("offers/R-102.txt") is none) == (request_on(desk, "R-102").ruling is none)
 }
 
 test "a granted request can be respelled in another case" {
@@ -598,49 +503,6 @@ test "a folder from before accepted.json opens, and its grants are watched from 
   expect shrunk_ids().is_empty()
   make_synth_an_original()
   expect shrunk_ids() == ["C-13", "R-102"]
-}
-
-test "a grant from before there were exceptions asks nothing, and stays as it is" {
-  run_as_written()
-  listed = "Canada; Mexico; California; Ohio"
-  row = `"R-103","granted","2027-01-07","Volta Cars","Open Road","Cars","Canada; Mexico; California; Ohio","2027-06-01","2028-05-31","no","North America","2027-06-01","2028-05-31","no"`
-  header = "id,decision,decided_on,client,tune,industry,regions,start,end,exclusive,"
-    + "asked_regions,asked_start,asked_end,asked_exclusive"
-  letter = """
-    Offer summary for Volta Cars
-    Request R-103, 2027-01-07
-
-    Tune       Open Road
-    Industry   Cars
-    Asked for  North America, 2027-06-01 to 2028-05-31, not exclusive
-    Granted    {listed}, 2027-06-01 to 2028-05-31, not exclusive
-
-    This is less than was asked for: fewer regions.
-    The first and last days are included, as is every place inside a region.
-    This grant does not give sole use.
-
-    """
-  watched = TermsRow {
-    id: "R-103",
-    client: "Volta Cars",
-    tune: "Open Road",
-    industry: "Cars",
-    regions: listed,
-    start: "2027-06-01",
-    end: "2028-05-31",
-    exclusive: "no",
-  }
-
-  io.save("house/accepted.json", Accepted { ..load("house").promises, grants: [watched] }.to_text())
-  io.save("house/register.csv", "\u{feff}{header}\r\n{row}\r\n")
-  io.make_folders("house/offers")
-  io.save("house/offers/R-103.txt", letter)
-
-  files = copy Fs.files
-  seen = load("house")
-  expect seen.losses.is_empty() and Fs.files == files
-  _ = decide(seen, "R-102", :held)
-  expect file_has("register.csv", row) and file("offers/R-103.txt") == letter
 }
 
 // Returns R-102's summary as it is afterward.

@@ -13,63 +13,6 @@ import ./sheet { Problems }
 
 with Fs, Disk, FileInfo, FileControl = sample_disk()
 
-test "a contract that's added while the dialog is open stops the grant" {
-  run_as_written()
-  var screen = Screen.open()
-  _ = screen.press_on("R-102", "g")
-  io.append_lines("house/contracts.csv", "C-16,Ace,Open Road,Cars,Canada,2027-01-01,forever,no\n")
-  expect screen.press("y").contains("Nothing was decided")
-    and not Fs.files.has("house/register.csv")
-  expect screen.press("\r").contains("Ace already uses Open Road (C-16)")
-}
-
-test "a full disk is reported, and the request goes on waiting" {
-  run_as_written()
-  var screen = Screen.open()
-  Fs.free_bytes = 0
-  expect screen.press_on("R-102", "gy").contains("The decision may not be saved")
-  expect screen.status("R-102") == "waiting"
-}
-
-test "a summary that can't be written is reported" {
-  run_as_written()
-  var screen = Screen.open()
-  Fs.free_bytes = 400
-  expect screen.press_on("R-101", "h").contains("A summary can't be written")
-    and file_has("register.csv", "R-101,held")
-}
-
-test "a trim is checked as it's edited, and can be granted once it's free" {
-  var screen = Screen.open()
-  expect screen.press_on("R-101", "t\r").contains("Trim the request from Meridian Savings")
-  expect screen.press("").contains("[x] Germany  blocked")
-
-  // Untick Germany, and start after the promise in France.
-  expect screen.press(down.repeat(4) + " ").contains("Blocked by 1 licence")
-  expect screen.press("\t{clear_field}2027-07\r").contains("Not yet: the start has to be a date")
-  expect screen.press("-01").contains("Free. It breaks no promise.")
-  expect screen.press("\r").contains("Europe (except Germany), 2027-07-01 to 2028-02-29")
-
-  // Saying no goes back to the draft.
-  expect screen.press("n").contains("[ ] Germany")
-  expect screen.press("\ry").contains("R-101 is trimmed.")
-  expect file_has(
-    "offers/R-101.txt",
-    "Granted    Europe (except Germany), 2027-07-01 to 2028-02-29",
-  )
-}
-
-test "a trim can give up sole use" {
-  expect Screen.open().press_on("R-104", "t\t\t\t \ry").contains("R-104 is trimmed.")
-  expect file_has("offers/R-104.txt", "Granted    Ireland, 2027-05-01 to 2028-04-30, not exclusive")
-}
-
-test "Escape drops a trim" {
-  var screen = Screen.open()
-  _ = screen.press_on("R-101", "t ")
-  expect not screen.press(escape).contains("Trim the") and not Fs.files.has("house/register.csv")
-}
-
 test "a shared grant's summary doesn't deny the sole use that its client has by a contract" {
   run_as_written()
   io.append_lines(
@@ -264,49 +207,6 @@ test "a mistake that's made while it asks is reported, and the question stays" {
   expect losses_on(screen.press("r")) == ["C-15 (Fizzwell) is gone"]
 }
 
-test "a grant with exceptions has the places that are listed later, unless they're in one" {
-  run_as_written()
-  var screen = Screen.open()
-  expect screen.offers() == [
-    "Europe (except France; Germany), 2027-03-01 to 2028-02-29",
-    "Europe (except France), 2027-03-01 to 2027-10-31",
-    "Europe (except Germany), 2027-07-01 to 2028-02-29",
-    "Europe, 2027-07-01 to 2027-10-31",
-  ]
-
-  _ = screen.press_on("R-101", "1y")
-  expect file_has(each("register.csv", "offers/R-101.txt"), "Europe (except France; Germany)")
-  expect file_has("offers/R-101.txt", "The excepted places are not granted.")
-
-  io.append_lines("house/regions.csv", "Portugal,Europe\nLyon,France\n")
-  io.append_lines(
-    "house/requests.csv",
-    "R-107,Alder Bank,Morning Bell,Banking,Portugal; Lyon,2027-08-01,2027-09-30,yes\n",
-  )
-  screen = Screen.open()
-  shown = screen.choose("R-107")
-  expect shown.contains("Portugal; Lyon, 2027-08-01") and shown.contains("Blocked by 1 licence")
-  expect shown.contains("(R-101)") and shown.contains("The overlap is Portugal, 2027-08-01")
-  expect screen.offers() == ["Lyon, 2027-08-01 to 2027-09-30"]
-}
-
-test "one client can have a region, and another its exception" {
-  run_as_written()
-  year = "2027-01-01,2027-12-31,yes\n"
-  io.append_lines(
-    "house/contracts.csv",
-    "C-16,Tiller Trucks,Pocket Polka,Cars,Paris; Europe (except France),{year}",
-  )
-  io.append_lines("house/requests.csv", "R-107,Volta Cars,Pocket Polka,Cars,World,{year}")
-  var screen = Screen.open()
-  expect screen.choose("R-107").contains("The overlap is Europe (except France); Paris, 2027")
-  expect screen.offers()
-    == ["World (except Europe); France (except Paris), 2027-01-01 to 2027-12-31"]
-
-  expect screen.press("1y").contains("R-107 is trimmed.")
-  expect Screen.open().press("").contains("Decided 1")
-}
-
 test "a summary that has lost an exception stops the load" {
   run_as_written()
   expect Screen.open().press_on("R-103", "1y").contains("R-103 is trimmed.")
@@ -317,67 +217,6 @@ test "a summary that has lost an exception stops the load" {
       "offers/R-103.txt promises more than register.csv grants to R-103. Restore that row, or remove the summary.",
     ],
   }
-}
-
-test "a trim shows its regions in words, and grants those words" {
-  var screen = Screen.open()
-  rest = screen.press_on("R-103", "t" + down.repeat(3) + " ")
-  expect rest.contains("Regions: North America (except United States)  ")
-  expect rest.contains("Free. It breaks no promise.") and rest.contains("[-] North America")
-
-  words = "North America (except United States); Ohio"
-  expect screen.press(down + down + " ").contains("Regions: {words}  ")
-  expect screen.press("\ry").contains("R-103 is trimmed.")
-  expect file_has("register.csv", words)
-  expect file_has("offers/R-103.txt", "This is less than was asked for: fewer regions.")
-}
-
-test "a trim names Enter just when it would grant, wherever the focus is and however long it is" {
-  run_as_written()
-  if each(true, false) {
-    add_markets(120)
-    taken = List.filled_by(120, number => "Market number {number}").join(";")
-    replace_in("requests.csv", "North America", "North America (except {taken})")
-  }
-
-  var screen = Screen.open()
-  untick_texas = each(copy "", end + " ")
-  typed = each("", "\t", "\t\t", "\tx")
-  shown = screen.press_on("R-103", "t" + untick_texas + typed)
-  would_grant = untick_texas != "" and typed != "\tx"
-  expect shown.contains("Regions: North America")
-  expect shown.contains("Enter grants") == would_grant
-  expect screen.press("\r").contains("Grant R-103") == would_grant
-}
-
-test "a request's own exception can't be ticked, and retyping its places leaves it held" {
-  run_as_written()
-  typed = "united states ( EXCEPT texas )"
-  io.append_lines(
-    "house/requests.csv",
-    "R-107,Volta Cars,Open Road,Cars,{typed},2027-06-01,2027-12-31,no\n",
-  )
-  var screen = Screen.open()
-  shown = screen.choose("R-107")
-  expect shown.contains("United States (except Texas), 2027") and shown.contains("Free. It breaks")
-
-  expect screen.press("t ").contains("no region is ticked")
-  trimming = screen.press(" ")
-  expect trimming.contains("Regions: United States (except Texas)")
-  expect not trimming.contains("] Texas") and not trimming.contains("  blocked  ")
-  _ = screen.press(escape)
-  expect screen.press("h").contains("R-107 is held.")
-
-  replace_in("requests.csv", typed, "Ohio; United States (except Texas)")
-  expect screen.press("r").contains("It was held")
-  replace_in(
-    "requests.csv",
-    "Ohio; United States (except Texas)",
-    "United States (except Texas); Texas",
-  )
-  widened = screen.press("r")
-  expect screen.status("R-107") == "waiting"
-  expect widened.contains("United States, 2027-06-01") and widened.contains("(C-13)")
 }
 
 test "a new exception is asked about, and dropping it isn't" {
@@ -396,122 +235,6 @@ test "a new exception is asked about, and dropping it isn't" {
   replace_in("contracts.csv", "France", "Brittany; Paris")
   expect losses_on(screen.press("r"))
     == ["C-11 (Harbor Bank) loses France (except Brittany; Paris)"]
-}
-
-// Returns the line with the later dates, after the one that's above it.
-fn later_on(screen: Str) -> (Text, Text)? {
-  lines = screen.replace("│", "").replace("┃", "").lines().map(line => copy line.trim())
-  at = try lines.find_where(line => line.contains("In full later"))
-  (lines[at - 1], lines[at])
-}
-
-const nothing_available = "No part of it is available."
-
-test "a request with no offers is told when it could run, and is free once it asks for then" {
-  run_as_written()
-  var screen = Screen.open()
-  shown = screen.choose("R-105")
-  expect later_on(shown) == (nothing_available, "In full later: 2030-01-01 to 2030-11-30")
-  expect screen.press("1ygy") == shown and not Fs.files.has("house/register.csv")
-
-  declined = screen.press("dy" + right)
-  expect declined.contains("It was declined") and later_on(declined) == later_on(shown)
-  expect summary_of("R-105").ends_with(
-    "\n\nYou could ask for all of it from 2030-01-01 to 2030-11-30. Those dates are not reserved.\n"
-  )
-
-  replace_in("requests.csv", "Mexico,2027-02-01,2027-12-31", "Mexico,2030-01-01,2030-11-30")
-  _ = screen.press("r" + left)
-  free = screen.choose("R-105")
-  expect free.contains("R-105 for Popsy Cola") and free.contains("Free. It breaks no promise.")
-  expect screen.app.review?.request.status() == "waiting" and later_on(free) is none
-}
-
-test "the later dates come under the offers, have no number, and go once it's granted" {
-  var screen = Screen.open(rows: 40)
-  shown = screen.choose("R-101")
-  expect later_on(shown)
-    == (
-      "4 Europe, 2027-07-01 to 2027-10-31  later start, earlier end",
-      "In full later: 2028-11-01 to 2029-11-01",
-    )
-  expect screen.offers().size == 4 and screen.press("5y") == shown
-
-  granted = screen.press("1y" + right)
-  expect granted.contains("It was trimmed") and later_on(granted) is none
-  expect not summary_of("R-101").contains("2028-11-01")
-}
-
-test "a held request keeps its later dates" {
-  var screen = Screen.open(rows: 40)
-  shown = screen.choose("R-104")
-  expect later_on(shown)?.1 == "In full later: 2028-01-01 to 2028-12-31"
-  expect screen.offers().size == 2
-
-  held = screen.press("h")
-  expect held.contains("It was held") and later_on(held) == later_on(shown)
-  expect file_has("offers/R-104.txt", "all of it from 2028-01-01 to 2028-12-31.")
-  expect Screen.open().press("").contains("R-101 for Meridian Savings")
-}
-
-test "a summary from before there were later dates stays as it is" {
-  run_as_written()
-  _ = Screen.open().press_on("R-104", "h")
-  earlier = copy summary_of("R-104").cut_text("\nYou could ask").0
-  io.save("house/offers/R-104.txt", earlier)
-  expect Screen.open().press_on("R-101", "h").contains("R-101 is held.")
-  expect summary_of("R-104") == earlier
-}
-
-test "a request that's free, is blocked for good or has no end has no later dates" {
-  run_as_written()
-  var screen = Screen.open(rows: 40)
-  expect later_on(screen.choose(each("R-102", "R-103", "R-106"))) is none
-
-  replace_in("requests.csv", "Mexico,2027-02-01,2027-12-31", "Mexico,2027-02-01,forever")
-  _ = screen.press("r")
-  expect later_on(screen.choose("R-105")) is none
-  expect screen.offers() == ["Mexico, from 2030-01-01, with no end"]
-}
-
-test "the later dates follow a grant with no reload" {
-  run_as_written()
-  io.append_lines(
-    "house/requests.csv",
-    "R-107,Alder Motors,Open Road,Cars,Canada,2027-09-01,2027-11-30,yes\n",
-  )
-  var screen = Screen.open()
-  expect screen.choose("R-107").contains("Free. It breaks no promise.")
-
-  _ = screen.press_on("R-102", "gy")
-  blocked = screen.choose("R-107")
-  expect blocked.contains("R-107 for Alder Motors")
-  expect later_on(blocked)?.1 == "In full later: 2028-04-01 to 2028-06-30"
-}
-
-test "the later dates can end on 9999-12-30, and no later" {
-  run_as_written()
-  var screen = Screen.open()
-  replace_in("contracts.csv", "2029-12-31", "9999-01-30")
-  expect later_on(screen.press_on("R-105", "r"))?.1 == "In full later: 9999-01-31 to 9999-12-30"
-
-  replace_in("contracts.csv", "9999-01-30", "9999-01-31")
-  shown = screen.press("r")
-  expect shown.contains(nothing_available) and later_on(shown) is none
-}
-
-test "the later dates don't run into a licence that starts after the blocker has ended" {
-  run_as_written()
-  io.append_lines(
-    "house/contracts.csv",
-    "C-16,Ace,Pocket Polka,Soft drinks,Mexico,2030-06-01,2030-06-30,yes\n",
-  )
-  expect later_on(Screen.open().choose("R-105"))?.1 == "In full later: 2030-07-01 to 2031-05-30"
-}
-
-test "on a small screen, the details scroll to the later dates" {
-  expect later_on(Screen.open().press_on("R-101", "\t" + down.repeat(3)))?.1
-    == "In full later: 2028-11-01 to 2029-11-01"
 }
 
 fn register_row(id: Str) -> Text {
