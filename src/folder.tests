@@ -288,54 +288,11 @@ test "a load leaves an unchanged hold's summary alone, and a note that isn't a s
   expect summaries() == before
 }
 
-test "after any edits to the files, a decision is saved just if no licence has lost anything" (
-  rows: Rows,
-  asked: Deal,
-  rounds: (Edits, Edits),
-  is_accepting: Bool,
-) {
-  run_as_written()
-  var house = House(rows, asked)
-  house.write()
-  _ = grant(load("house"), "R1")
-
-  var accepted = house
-  for edits in [rounds.0, rounds.1] {
-    for change in edits { house.apply(change) }
-    house.write()
-
-    if has_mistakes() {
-      expect load("house") fails Problems { .. }
-      continue
-    }
-
-    seen = load("house")
-    shrunk = house.shrunk_since(accepted)
-    expect Set.of(seen.losses.map(loss => loss.id.lower_ascii())) == shrunk
-    if shrunk.is_empty() {
-      expect decide(seen, "R2", :held) succeeds
-      accepted = house
-    } else {
-      files = copy Fs.files
-      expect decide(seen, "R2", :held) fails Changed {}
-      expect Fs.files == files
-      if not is_accepting { continue }
-      _ = accept("house", seen)
-      expect load("house").losses.is_empty()
-      accepted = house
-    }
-
-    // The summary only promises a family that the granted tune is still in.
-    if asked.is_exclusive {
-      letter = summary_of("R1").lower_ascii()
-      expect house.granted_family().any(tune => letter.contains("of the {tune} family"))
-    }
-  }
-}
+pub fn books_on_disk() -> Books { read_books("house") }
 
 // Whether the files show a mistake by themselves, such as an overlap, or a summary that names a
 // region which isn't listed.
-fn has_mistakes() -> Bool {
+pub fn has_mistakes() -> Bool {
   desk = read_books("house").to_desk() catch _ { return true }
   not lost_grants("house", desk).is_empty()
 }
@@ -405,104 +362,6 @@ test "regions that were typed by hand stay as typed, until their own request is 
   _ = decide(seen, "R-103", each(Decision.held, :declined))
   expect file_has("register.csv", granted) and not file_has("register.csv", asked)
   expect file_has("register.csv", "North America")
-}
-
-fn shrunk_ids() -> List<Text> { load("house").losses.map(loss => copy loss.id) }
-
-test "wherever a grant is cut short, it's watched just if it reached the register"
-    with Log = FakeLog.new() {
-  seen = load("house")
-
-  // Nothing runs after a crash, since a load would mend accepted.json.
-  simulate(() => sim.with_crashes(() => {
-    if not Log.lines.is_empty() { return }
-    Log.line("started")
-    _ = grant(seen, "R-102") catch _ {}
-  }))
-
-  Disk.restart(Sim.below(9))
-  make_synth_an_original()
-  expect shrunk_ids()
-    == if file_has("register.csv", "R-102") { ["C-13", "R-102"] } else { ["C-13"] }
-}
-
-test "wherever y is cut short, the loss is asked about again or no summary promises too much" {
-  _ = grant(load("house"), "R-102")
-  make_synth_an_original()
-  is_acknowledged = simulate(() => sim.with_crashes(() => {
-    _ = accept("house", load("house")) catch _ { return false }
-    _ = load("house") catch _ {}
-    true
-  }))
-
-  Disk.restart(Sim.below(9))
-  if shrunk_ids().is_empty() {
-    expect file_has("offers/R-102.txt", "the Open Road Synth family")
-  } else {
-    expect not is_acknowledged and shrunk_ids() == ["C-13", "R-102"]
-  }
-}
-
-test "a summary that a killed run removed doesn't come back once the loss is accepted" {
-  _ = grant(load("house"), "R-102")
-  make_synth_an_original()
-  faults = "crash_after(Fs.remove, 1), error(Disk.open_above, 3, failed(other))"
-  simulate(replay: faults, () => sim.with_crashes(() => {
-    _ = accept("house", load("house")) catch _ { return }
-    _ = load("house") catch _ {}
-  }))
-
-  Disk.restart(each(0..9))
-  expect not shrunk_ids().is_empty() or file_has("offers/R-102.txt", "the Open Road Synth family")
-}
-
-test "a copy that's asking can't accept away a grant that another copy makes" {
-  _ = load("house")
-  make_synth_an_original()
-  asking = load("house")
-  io.save("house/tunes.csv", sample_file("tunes.csv"))
-  deciding = load("house")
-
-  // One copy presses y on the list that it has, while the other grants R-102.
-  outcomes = simulate(only: [], () => tasks.map([true, false], is_accepting => {
-    _ = (if is_accepting { accept("house", asking) } else { grant(deciding, "R-102") }) catch e {
-      return if e is Changed(_) { "changed" } else { "failed" }
-    }
-
-    if is_accepting { "accepted" } else { "granted" }
-  }))
-
-  make_synth_an_original()
-  if outcomes[0] == "accepted" {
-    expect outcomes[1] == "changed" and shrunk_ids().is_empty()
-  } else {
-    expect outcomes == ["changed", "granted"] and shrunk_ids() == ["C-13", "R-102"]
-  }
-}
-
-test "a contract that only another copy has loaded is missed before any decision" {
-  run_as_written()
-  seen = load("house")
-  io.append_lines("house/contracts.csv", "C-16,Ace,Open Road,Cars,Canada,2027-01-01,forever,yes\n")
-  _ = load("house")
-  io.save("house/contracts.csv", sample_file("contracts.csv"))
-  expect grant(seen, "R-102") fails Changed {}
-  expect load("house", Frozen.of(seen)).losses.map(loss => copy loss.id) == ["C-16"]
-}
-
-test "a damaged accepted.json isn't taken for a missing one" {
-  run_as_written()
-  Fs.files["house/accepted.json"] = each(List<u8>(), [0xff], copy `{"tunes":""}`.bytes)
-  expect load("house") fails Problems { .. }
-}
-
-test "a folder from before accepted.json opens, and its grants are watched from then on" {
-  run_as_written()
-  _ = grant(load("house"), "R-102")
-  io.remove("house/accepted.json")
-  expect shrunk_ids().is_empty()
-  make_synth_an_original()
-  expect shrunk_ids() == ["C-13", "R-102"]
 }
 
 // Returns R-102's summary as it is afterward.
@@ -700,7 +559,7 @@ fn House.move_regions(edit self, moves: Moves) {
 }
 
 // Returns the desk without the register, unless an exception is no longer inside its region.
-fn undecided_desk() -> Desk? {
+pub fn undecided_desk() -> Desk? {
   Books { ..read_books("house"), register: none }.to_desk() catch _ { return none }
 }
 

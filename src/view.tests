@@ -44,78 +44,6 @@ test "a refusal's summary goes when its request is changed to another client" {
   expect not file_has("offers/R-101.txt", "Meridian Savings")
 }
 
-test "a tune that leaves its family is asked about, until it's put back" {
-  run_as_written()
-  var screen = Screen.open()
-  _ = screen.press_on("R-102", "gy")
-  make_synth_an_original()
-  asking = screen.press("r")
-  expect losses_on(asking) == [
-    "C-13 (Lone Star Motors) loses Open Road Synth",
-    "R-102 (Maple Auto) loses Open Road; Open Road Acoustic",
-  ]
-
-  files = copy Fs.files
-  for key in ["g", "1", "t", "h", "d", "\r", escape] { expect screen.press(key) == asking }
-  expect Fs.files == files
-
-  Fs.write_file("house/tunes.csv", sample_file("tunes.csv"))
-  queue = screen.press("r")
-  expect queue.contains("R-103 for Volta Cars") and losses_on(queue).is_empty()
-
-  // Canada is only offered from the day after Maple Auto's year ends.
-  expect queue.contains("1 North America (except Canada; Texas), 2027-06-01 to 2028-05-31")
-  expect queue.contains("2 North America (except Texas), 2028-04-01 to 2028-05-31")
-  expect screen.app.review?.offers.size == 2
-}
-
-test "a place that leaves its region is asked about at each start, until y accepts it" {
-  run_as_written()
-  _ = Screen.open()
-  replace_in("regions.csv", "Paris,France", "Paris,Europe")
-  var declining = Screen.open()
-  expect losses_on(declining.press("")) == ["C-11 (Harbor Bank) loses Paris"]
-  _ = declining.press(each("n", "q"))
-  expect declining.session.has_quit()
-
-  expect losses_on(Screen.open().press("")) == ["C-11 (Harbor Bank) loses Paris"]
-  expect Screen.open()
-    .press("y")
-    .contains("1 Europe (except France; Germany), 2027-03-01 to 2028-02-29")
-  expect Screen.open().press("").contains("R-101 for Meridian Savings")
-}
-
-test "a contract that's gone is asked about, and y accepts only what was shown" {
-  run_as_written()
-  _ = Screen.open()
-  delete_row("contracts.csv", "C-15")
-  var screen = Screen.open()
-  expect losses_on(screen.press("")) == ["C-15 (Fizzwell) is gone"]
-
-  replace_in("contracts.csv", "2028-10-31", "2028-06-30")
-  shortened: List<Text> = ["C-12 (Lindenkasse) loses 2028-07-01 to 2028-10-31"]
-  expect losses_on(screen.press("yh")) == shortened and not Fs.files.has("house/register.csv")
-  expect losses_on(Screen.open().press("")) == shortened
-
-  _ = screen.press("y")
-  after = screen.choose("R-105")
-  expect after.contains("R-105 for Popsy Cola") and after.contains("Free. It breaks no promise.")
-}
-
-test "sorting, respelling and widening ask nothing, and what was added is watched from then on" {
-  run_as_written()
-  _ = Screen.open()
-  replace_in("regions.csv", "Paris,France", "Paris,Brittany\nLyon,France")
-  rows = sample_file("contracts.csv").lines().map(line => copy line)
-  io.save("house/contracts.csv", rows[0] + "\n" + rows[1..].reversed().join("\n"))
-  replace_in("contracts.csv", "Fizzwell", "FIZZWELL")
-  replace_in("contracts.csv", "2028-10-31", "2029-10-31")
-  expect Screen.open().press("").contains("R-101 for Meridian Savings")
-
-  replace_in("regions.csv", "Lyon,France", "Lyon,Europe")
-  expect losses_on(Screen.open().press("")) == ["C-11 (Harbor Bank) loses Lyon"]
-}
-
 test "y writes again a summary that would promise too much, and leaves the others as they are" {
   run_as_written()
   var screen = Screen.open()
@@ -137,76 +65,6 @@ test "y writes again a summary that would promise too much, and leaves the other
   expect file_has("offers/R-101.txt", "Dear Sam")
 }
 
-test "a folder whose accepted.json can't be saved opens, and is watched for as long as it's open" {
-  run_as_written()
-  if each(true, false) { _ = Screen.open() }
-  io.append_lines("house/contracts.csv", "C-16,Ace,Open Road,Cars,Spain,2027-01-01,forever,no\n")
-  Fs.free_bytes = 400
-  var screen = Screen.open()
-  expect screen.press("").contains("accepted.json can't be saved")
-  expect screen.press("\rh").contains("The decision may not be saved")
-  expect not Fs.files.has("house/register.csv")
-
-  Fs.free_bytes = 1_000_000
-  delete_row("contracts.csv", "C-16")
-  expect losses_on(screen.press("\rr")) == ["C-16 (Ace) is gone"]
-  expect screen.press("y").contains("The losses are accepted.")
-}
-
-test "deleting accepted.json while the folder is open accepts nothing" {
-  run_as_written()
-  var screen = Screen.open()
-  io.remove("house/accepted.json")
-  delete_row("contracts.csv", "C-15")
-  expect screen.press("h").contains("Nothing was decided")
-  expect losses_on(screen.press("\r")) == ["C-15 (Fizzwell) is gone"]
-}
-
-test "a long list of losses can be read to its end, and the next list starts at its top" {
-  run_as_written()
-  add_markets(300)
-  for number in 0..40 {
-    io.append_lines(
-      "house/contracts.csv",
-      "A{number},Al,Pocket Polka,Cars,Spain,2027-01-01,forever,no\n",
-    )
-  }
-
-  _ = Screen.open()
-  delete_row("contracts.csv", "A")
-  replace_in("regions.csv", ",Ohio", ",")
-  (columns, rows) = each((80, 24), (40, 10))
-  var screen = Screen.open(columns, rows)
-
-  // C-15's one loss is taller than the screen.
-  first = screen.press("")
-  var read = copy first, shown = copy first
-  loop {
-    next = screen.press(down)
-    if next == shown { break }
-    read += next
-    shown = next
-  }
-
-  expect read.contains(" 150;") and read.contains(" 299") and shown.contains("A39 (Al) is gone")
-
-  // The scroll bar's length depends on which items have been measured.
-  expect screen.press("r").replace("┃", " ").lines()[..6] == first.replace("┃", " ").lines()[..6]
-}
-
-test "a mistake that's made while it asks is reported, and the question stays" {
-  run_as_written()
-  _ = Screen.open()
-  delete_row("contracts.csv", "C-15")
-  var screen = Screen.open()
-  Fs.write_file("house/tunes.csv", "")
-  expect screen.press("r").contains("tunes.csv has no column named tune")
-  expect losses_on(screen.press("y\r")) == ["C-15 (Fizzwell) is gone"]
-
-  Fs.write_file("house/tunes.csv", sample_file("tunes.csv"))
-  expect losses_on(screen.press("r")) == ["C-15 (Fizzwell) is gone"]
-}
-
 test "a summary that has lost an exception stops the load" {
   run_as_written()
   expect Screen.open().press_on("R-103", "1y").contains("R-103 is trimmed.")
@@ -217,24 +75,6 @@ test "a summary that has lost an exception stops the load" {
       "offers/R-103.txt promises more than register.csv grants to R-103. Restore that row, or remove the summary.",
     ],
   }
-}
-
-test "a new exception is asked about, and dropping it isn't" {
-  run_as_written()
-  var screen = Screen.open()
-  replace_in("contracts.csv", "World", "World (except Mexico)")
-  expect losses_on(screen.press("r")) == ["C-15 (Fizzwell) loses Mexico"]
-  _ = screen.press("y")
-  freed = screen.choose("R-105")
-  expect freed.contains("R-105 for Popsy Cola") and freed.contains("Free. It breaks no promise.")
-
-  replace_in("contracts.csv", "World (except Mexico)", "World")
-  blocked = screen.press("r")
-  expect blocked.contains("R-105 for Popsy Cola") and blocked.contains("Blocked by 1 licence")
-
-  replace_in("contracts.csv", "France", "Brittany; Paris")
-  expect losses_on(screen.press("r"))
-    == ["C-11 (Harbor Bank) loses France (except Brittany; Paris)"]
 }
 
 fn register_row(id: Str) -> Text {
