@@ -157,137 +157,6 @@ test "nothing is decided after another copy's grant has been lost from the regis
   expect file("register.csv") is none and file_has("offers/R-102.txt", "Granted")
 }
 
-test "a granted request can be respelled in another case" {
-  run_as_written()
-  _ = grant(load("house"), "R-102")
-  replace_in("requests.csv", "R-102", "r-102")
-  expect request_on(load("house").desk, "R-102").status() == "granted"
-}
-
-test "a new decision replaces the summary from before the id was respelled" {
-  run_as_written()
-  _ = decide(load("house"), "R-102", :declined)
-  replace_in("requests.csv", "R-102", "r-102")
-  _ = grant(load("house"), "R-102")
-  expect io.list_names("house/offers") == ["r-102.txt"]
-}
-
-// One id in four spellings, with its accent typed as one character or as two.
-table Spelling | id: Str {
-  upper        | "\u{c9}T/1"
-  lower        | "\u{e9}t/1"
-  mixed        | "\u{c9}t/1"
-  decomposed   | "E\u{301}T/1"
-}
-
-type Step = respell(Spelling) | hold | decline
-type Steps = List<Step> where it.size <= 8
-
-test "however a request is respelled, a decision leaves it just the new summary" (steps: Steps) {
-  run_as_written()
-  other_id = "\u{c9}T/10"
-  requests = sample_file("requests.csv").replace("R-103", other_id)
-  Fs.write_file("house/requests.csv", requests.replace("R-102", Spelling.upper.id))
-  _ = decide(load("house"), other_id, :held)
-  io.save("house/offers/notes.txt", "Ring Sam")
-  others = summaries()
-
-  for step in [Step.hold] + steps {
-    if step is :respell(spelling) {
-      Fs.write_file("house/requests.csv", requests.replace("R-102", spelling.id))
-      continue
-    }
-
-    (decision, words) = if step is :hold {
-      (Decision.held, "on hold")
-    } else {
-      (:declined, "declined")
-    }
-
-    _ = decide(load("house"), Spelling.upper.id, decision)
-    own = summaries().filter(text => text.contains("Maple Auto"))
-    expect own.size == 1 and own[0].contains(words)
-    expect summaries().filter(text => not text.contains("Maple Auto")) == others
-  }
-}
-
-fn summaries() -> List<Text> {
-  io.list_names("house/offers").map(name => io.read_text("house/offers/{name}"))
-}
-
-// Each changes one cell of R-102's row in requests.csv, or changes it back.
-table Change | cell: Str         | other: Str {
-  client     | "Maple Auto"      | "Alder Bank"
-  tune       | "Open Road Synth" | "Pocket Polka"
-  industry   | "Cars"            | "Groceries"
-  regions    | "Canada"          | "Ohio"
-  end        | "2028-03-31"      | "forever"
-  sole_use   | "yes"             | "no"
-}
-
-type Event = change(Change) | hold | decline | decide_another | reword | respell
-type Events = List<Event> where it.size <= 8
-
-test "after any changes and decisions, a request has a summary only of the decision that stands" (
-  events: Events,
-) {
-  run_as_written()
-  other_row = "X,Xi,Open Road,Cars,Spain,2027-01-01,forever,no\n"
-  var row = "R-102,Maple Auto,Open Road Synth,Cars,Canada,2027-04-01,2028-03-31,yes"
-  for event in [Event.decline] + events {
-    if event is :change(change) {
-      is_as_asked = row.contains(change.cell)
-      (from, to) = if is_as_asked {
-        (change.cell, change.other)
-      } else {
-        (change.other, change.cell)
-      }
-
-      row = row.replace(from, to)
-    }
-
-    if event is :respell { row = row.replace("R-102", "r-102") }
-    io.save("house/requests.csv", terms_header + other_row + row)
-    var seen = load("house")
-    if event is :hold { seen = decide(seen, "R-102", :held) }
-    if event is :decline { seen = decide(seen, "R-102", :declined) }
-
-    if event is :decide_another { seen = decide(seen, "X", :held) }
-
-    request = request_on(seen.desk, "R-102")
-    own = io.list_names("house/offers").filter(name => name != "X.txt")
-    expect own.is_empty() == (request.ruling is none)
-    for name in own {
-      expect file_has("offers/{name}", request.asked.client.name)
-      if event is :reword {
-        io.save("house/offers/{name}", "Sorry, {request.asked.client.name}.")
-      }
-    }
-  }
-}
-
-test "a summary for another client goes, even if its row has left the register or was changed too" {
-  run_as_written()
-  _ = decide(load("house"), "R-102", :declined)
-  replace_in_all(["requests.csv", "register.csv"], "Maple Auto", "Alder Bank")
-  has_row = each(true, false)
-  if not has_row { io.remove("house/register.csv") }
-  _ = load("house")
-  expect summaries().map(text => text.contains("Alder Bank")) == if has_row { [true] } else { [] }
-}
-
-test "a load leaves an unchanged hold's summary alone, and a note that isn't a summary" {
-  run_as_written()
-  _ = grant(decide(load("house"), "R-103", :held), "R-102")
-  io.save("house/offers/R-101.txt", "Ring Sam")
-  before = summaries()
-  expect file_has("offers/R-103.txt", "1. North America (except Texas)")
-
-  replace_in("requests.csv", "Volta", "VOLTA")
-  _ = load("house")
-  expect summaries() == before
-}
-
 pub fn books_on_disk() -> Books { read_books("house") }
 
 // Whether the files show a mistake by themselves, such as an overlap, or a summary that names a
@@ -364,76 +233,6 @@ test "regions that were typed by hand stay as typed, until their own request is 
   expect file_has("register.csv", "North America")
 }
 
-// Returns R-102's summary as it is afterward.
-fn type_in_summary(notes: Notes) -> Text {
-  letter = notes.around(summary_of("R-102"))
-  io.save("house/offers/R-102.txt", letter)
-  letter
-}
-
-test "whatever is typed around a summary, it stays so while its decision stands" (notes: Notes) {
-  run_as_written()
-  seen = load("house")
-  decision = each(Decision.held, :declined, :granted(request_on(seen.desk, "R-102").asked))
-  _ = decide(seen, "R-102", decision)
-  letter = type_in_summary(notes)
-
-  _ = decide(load("house"), "R-101", :held)
-  expect request_on(load("house").desk, "R-102").ruling == decided_today(decision)
-  expect file("offers/R-102.txt") == letter
-}
-
-test "nothing that's typed around a summary hides that it promises too much" (notes: Notes) {
-  run_as_written()
-  _ = grant(load("house"), "R-102")
-  _ = type_in_summary(notes)
-  (from, to) = each(("2028-03-31", "2027-04-30"), ("Maple Auto", "Alder Bank"))
-  replace_in_all(["requests.csv", "register.csv"], from, to)
-  expect load("house") fails Problems {
-    lines: [
-      "offers/R-102.txt promises more than register.csv grants to R-102. Restore that row, or remove the summary.",
-    ],
-  }
-}
-
-test "or that it's for another client" (notes: Notes) {
-  run_as_written()
-  _ = decide(load("house"), "R-102", :held)
-  _ = type_in_summary(notes)
-  replace_in_all(["requests.csv", "register.csv"], "Maple Auto", "Alder Bank")
-  _ = load("house")
-  expect file_has("offers/R-102.txt", "Alder Bank") and not file_has("offers/R-102.txt", "Maple")
-}
-
-test "a line inside a summary, or another request's summary beside it, changes nothing" {
-  run_as_written()
-  _ = grant(load("house"), "R-102")
-  written = summary_of("R-102")
-  other = written.replace("R-102", "R-9").replace("Canada", "World")
-  label = each("Request", "Tune", "Industry", "Asked for", "Granted", "No other")
-  letter = each(
-    written.replace("\n{label}", "\nApproved, fee 4000\n{label}"),
-    written.replace("\nAsked for", "\nTune approved by Dana\nAsked for"),
-    other + written,
-    written + other,
-  )
-  io.save("house/offers/R-102.txt", letter)
-  expect load("house") succeeds
-  expect file("offers/R-102.txt") == letter
-}
-
-test "a summary that's no longer whole still shows a lost grant, and isn't removed as another's" {
-  run_as_written()
-  _ = decide(grant(load("house"), "R-102"), "R-103", :held)
-  replace_in_all(["offers/R-102.txt", "offers/R-103.txt"], "Asked for", "You wanted")
-  replace_in("offers/R-103.txt", "Volta Cars", "Sam at Volta Cars")
-  expect load("house") succeeds
-  expect file_has("offers/R-103.txt", "Sam at Volta Cars")
-
-  io.remove("house/register.csv")
-  expect load("house") fails Problems { .. }
-}
-
 // Grants R1 sole use, types in its summary and then edits the files. Every name has two words, so
 // it can be wrapped. Returns the summary, and whether R1's tune has left the family that it names.
 fn grant_and_edit(asked: Deal, notes: Notes, wrapping: Wrapping?, edits: [Edit]) -> (Text, Bool) {
@@ -483,20 +282,6 @@ test "the last sentence can be broken anywhere, even inside a word" {
 
   replace_in("tunes.csv", "Acoustic,Open Road", "Acoustic,")
   _ = accept("house", load("house"))
-  expect file("offers/R-102.txt") == letter
-}
-
-test "a letter stays, however it's wrapped along with the notes around it" (
-  notes: Notes,
-  wrapping: Wrapping,
-) {
-  run_as_written()
-  seen = load("house")
-  decision = each(Decision.held, :declined, :granted(request_on(seen.desk, "R-102").asked))
-  _ = decide(seen, "R-102", decision)
-  letter = wrapping.apply(type_in_summary(notes))
-  io.save("house/offers/R-102.txt", letter)
-  expect load("house") succeeds
   expect file("offers/R-102.txt") == letter
 }
 

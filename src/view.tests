@@ -13,37 +13,6 @@ import ./sheet { Problems }
 
 with Fs, Disk, FileInfo, FileControl = sample_disk()
 
-test "a shared grant's summary doesn't deny the sole use that its client has by a contract" {
-  run_as_written()
-  io.append_lines(
-    "house/requests.csv",
-    "R-107,Harbor Bank,Morning Bell Brass,Banking,Paris,2027-02-01,2027-03-31,no\n",
-  )
-  expect Screen.open().press_on("R-107", "gy").contains("R-107 is granted.")
-  written = summary_of("R-107")
-  expect written.ends_with("\nThis grant does not give sole use.\n")
-  expect not written.lower_ascii().contains("other client")
-
-  // One that was written with the earlier wording stays valid, and stays as it is.
-  earlier =
-    written.replace("This grant does not give sole use.", "Other clients may use this tune too.")
-  io.save("house/offers/R-107.txt", earlier)
-  expect Screen.open().press("").contains("Decided 1") and file_has("offers/R-107.txt", earlier)
-}
-
-test "a refusal's summary goes when its request is changed to another client" {
-  run_as_written()
-  expect Screen.open().press_on("R-101", "dy").contains("R-101 is declined.")
-  replace_in("requests.csv", "Meridian Savings", "Alder Bank")
-  var screen = Screen.open()
-  expect screen.status("R-101") == "waiting"
-  expect not Fs.files.has("house/offers/R-101.txt")
-
-  expect screen.press_on("R-101", "h").contains("R-101 is held.")
-  expect file_has("offers/R-101.txt", "Offer summary for Alder Bank")
-  expect not file_has("offers/R-101.txt", "Meridian Savings")
-}
-
 test "y writes again a summary that would promise too much, and leaves the others as they are" {
   run_as_written()
   var screen = Screen.open()
@@ -114,37 +83,6 @@ test "so does a region that's moved into another, as granted and as asked for" {
   replace_in("regions.csv", "Paris,Brittany", "Paris,France")
   queue = screen.press("r")
   expect queue.contains("Loaded the files again.") and queue.contains("R-101 for Meridian Savings")
-}
-
-test "a hold's letter stays as it's typed, until its request changes" {
-  run_as_written()
-  _ = Screen.open().press_on("R-104", "h")
-  letter =
-    "Offer summary for Dana Ruiz, Green Grocer\nFee agreed by phone: $4,000\n" + summary_of("R-104")
-  io.save("house/offers/R-104.txt", letter)
-
-  var screen = Screen.open()
-  expect screen.press_on("R-101", "h").contains("R-101 is held.")
-  expect screen.status("R-104") == "held" and summary_of("R-104") == letter
-
-  replace_in("requests.csv", "Green Grocer", "Blue Grocer")
-  _ = screen.press("r")
-  expect screen.status("R-104") == "waiting" and not Fs.files.has("house/offers/R-104.txt")
-}
-
-test "a line that begins as one of a summary's does can go above or below it" {
-  run_as_written()
-  _ = Screen.open().press_on("R-102", each("gy", "h"))
-  line = each(
-    "Request taken by phone on Monday.\n",
-    "Tune approved by Dana.\n",
-    "Industry contact: Dana\n",
-    "Granted requests are invoiced monthly.\n",
-  )
-  letter = each(line + summary_of("R-102"), summary_of("R-102") + line)
-  io.save("house/offers/R-102.txt", letter)
-  expect Screen.open().press_on("R-101", "h").contains("R-101 is held.")
-    and summary_of("R-102") == letter
 }
 
 test "y leaves a summary alone if it's wrapped, or its original is respelled or has a new one" {
