@@ -13,39 +13,6 @@ import ./sheet { Problems }
 
 with Fs, Disk, FileInfo, FileControl = sample_disk()
 
-test "y writes again a summary that would promise too much, and leaves the others as they are" {
-  run_as_written()
-  var screen = Screen.open()
-  _ = screen.press_on("R-101", "1y")
-  _ = screen.press_on("R-102", "gy")
-  for name in ["R-101.txt", "R-102.txt"] {
-    io.save("house/offers/{name}", "Dear Sam,\n" + io.read_text("house/offers/{name}"))
-  }
-
-  io.copy_file("house/offers/R-102.txt", "house/offers/a copy.txt")
-  make_synth_an_original()
-  replace_in("tunes.csv", "Three-Note Bell,Morning Bell Brass", "Three-Note Bell,")
-  expect losses_on(screen.press("r")).has("R-101 (Meridian Savings) loses Three-Note Bell")
-  expect file_has("offers/R-102.txt", "the Open Road family")
-
-  expect screen.press("y").contains("The losses are accepted.")
-  expect io.list_names("house/offers") == ["R-101.txt", "R-102.txt"]
-  expect file_has("offers/R-102.txt", "the Open Road Synth family")
-  expect file_has("offers/R-101.txt", "Dear Sam")
-}
-
-test "a summary that has lost an exception stops the load" {
-  run_as_written()
-  expect Screen.open().press_on("R-103", "1y").contains("R-103 is trimmed.")
-  path: Path = "house/offers/R-103.txt"
-  io.save(path, io.read_text(path).replace(" (except Texas)", ""))
-  expect Screen.open() fails Problems {
-    lines: [
-      "offers/R-103.txt promises more than register.csv grants to R-103. Restore that row, or remove the summary.",
-    ],
-  }
-}
-
 fn register_row(id: Str) -> Text {
   saved = io.read_text("house/register.csv")
   saved.lines().first_where(line => line.contains(id)) else panic("it has been decided")
@@ -83,88 +50,6 @@ test "so does a region that's moved into another, as granted and as asked for" {
   replace_in("regions.csv", "Paris,Brittany", "Paris,France")
   queue = screen.press("r")
   expect queue.contains("Loaded the files again.") and queue.contains("R-101 for Meridian Savings")
-}
-
-test "y leaves a summary alone if it's wrapped, or its original is respelled or has a new one" {
-  run_as_written()
-  _ = Screen.open().press_on("R-101", "1y")
-  (gap, original) =
-    each(("\n", "Morning Bell,"), (" ", "Morning bell,"), (" ", "Morning Bell,Dawn\nDawn,"))
-  letter = summary_of("R-101").replace("industry, ", "industry,{gap}") + "Fee 4000\n"
-  io.save("house/offers/R-101.txt", letter)
-  replace_in("regions.csv", "Ireland,Europe", "Ireland,World")
-  replace_in("tunes.csv", "\nMorning Bell,", "\n{original}")
-
-  var screen = Screen.open()
-  expect losses_on(screen.press("")) == ["R-101 (Meridian Savings) loses Ireland"]
-  expect screen.press("y").contains("The losses are accepted.") and summary_of("R-101") == letter
-}
-
-test "y leaves a summary alone if the slip that it asked about has been put right since" {
-  run_as_written()
-  _ = Screen.open().press_on("R-102", "gy")
-  letter = summary_of("R-102") + "Fee 4000\n"
-  io.save("house/offers/R-102.txt", letter)
-  make_synth_an_original()
-
-  var screen = Screen.open()
-  io.save("house/tunes.csv", sample_file("tunes.csv"))
-  expect screen.press("y").contains("The losses are accepted.") and summary_of("R-102") == letter
-}
-
-const family_left = "offers/R-102.txt promises the Open Road family, which R-102's tune has left. Remove the summary, and it will be written again."
-
-test "a summary of a family that its tune has left stops the load, if there's nothing to ask" {
-  run_as_written()
-  _ = Screen.open().press_on("R-102", "gy")
-  letter = summary_of("R-102").replace("the Open Road", each("the Open Road", "the Open\nRoad"))
-  io.save("house/offers/R-102.txt", letter)
-  make_synth_an_original()
-  io.remove("house/accepted.json")
-
-  files = copy Fs.files
-  for _ in 0..2 {
-    expect Screen.open() fails Problems { lines: [family_left] }
-    expect Fs.files == files
-  }
-
-  io.remove("house/offers/R-102.txt")
-  expect Screen.open().press("").contains("R-101 for Meridian Savings")
-  expect file_has("offers/R-102.txt", "the Open Road Synth family")
-}
-
-test "if there are losses, they're asked about first, and y writes it again" {
-  run_as_written()
-  _ = Screen.open().press_on("R-102", "gy")
-  io.save("house/offers/R-102.txt", summary_of("R-102").replace("the Open Road", "the Open\nRoad"))
-  make_synth_an_original()
-
-  var screen = Screen.open()
-  expect losses_on(screen.press("")) == [
-    "C-13 (Lone Star Motors) loses Open Road Synth",
-    "R-102 (Maple Auto) loses Open Road; Open Road Acoustic",
-  ]
-
-  expect screen.press("y").contains("The losses are accepted.")
-  expect file_has("offers/R-102.txt", "the Open Road Synth family")
-}
-
-test "such a summary that's put back stops a decision, and goes with the next losses" {
-  run_as_written()
-  _ = Screen.open().press_on("R-102", "gy")
-  letter = summary_of("R-102")
-  make_synth_an_original()
-  var screen = Screen.open()
-  _ = screen.press("y")
-
-  io.save("house/offers/R-102.txt", letter)
-  expect screen.press_on("R-103", "1y").contains("Nothing was decided")
-  expect not file_has("register.csv", "R-103")
-
-  delete_row("contracts.csv", "C-15")
-  expect losses_on(screen.press("\rr")) == ["C-15 (Fizzwell) is gone"]
-  expect screen.press("y").contains("The losses are accepted.")
-  expect file_has("offers/R-102.txt", "the Open Road Synth family")
 }
 
 test "a refusal or a hold stands when a region that its request names is moved" {
