@@ -19,6 +19,7 @@ pub type Edit =
   | change_case
 
 pub type Edits = List<Edit> where it.size <= 3
+pub type Moves = List<(Region, Region?)> where 1 <= it.size <= 3
 pub type Rows = List<(ContractId, Deal)> where it.size <= 5
 
 data Entry { name: Text, parent: Size? }
