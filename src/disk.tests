@@ -24,8 +24,10 @@ pub fn replace_in_all(names: [Str], from: Str, to: Str) {
   for name in names { replace_in(name, from, to) }
 }
 
+// Deletes each row whose id begins so. The register puts some of its rows in quotes.
 pub fn delete_row(name: Str, id: Str) {
-  rows = io.read_text("house/{name}").lines().filter(line => not line.starts_with(id))
+  rows =
+    io.read_text("house/{name}").lines().filter(line => not line.trim_prefix("\"").starts_with(id))
   io.save("house/{name}", rows.join("\n") + "\n")
 }
 

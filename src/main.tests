@@ -2,6 +2,7 @@
 import sockets { FakeSignals }
 import system { FakeEnv, FakeLog, FakeStdin, FakeStdout }
 import unix { FakeStderr, FakeTerminal }
+import ./disk { replace_in }
 import ./sample { sample_disk }
 
 with Env = FakeEnv { vars: Map(), arguments: ["house"] },
@@ -34,7 +35,7 @@ test "the terminal is put back after SIGTERM" {
   expect Terminal.mode is :normal and Signals.exit_signal == :term
 }
 
-test "it says so if there's no terminal" {
+test "a start with no terminal says so" {
   Terminal.attached = false
   expect main() == 1 and Log.lines.any(line => line.contains("can't use the terminal"))
 }
@@ -48,6 +49,23 @@ test "a file that's missing or wrong is named, and the screen doesn't open" {
   _ = Fs.files.swap_remove("house/contracts.csv")
   expect main() == 1
     and Stderr.bytes.contains("tunefree: house/contracts.csv: no such file or folder")
+}
+
+test "a load that stops exits with 1, prints just its line and changes no file" {
+  run_as_written()
+  Stdin.after(1s, "hq")
+  expect main() == 0
+  replace_in("register.csv", "R-101,held", "R-101,granted")
+  files = copy Fs.files
+  expect main() == 1 and Fs.files == files
+  expect Stderr.bytes.utf8() == "tunefree: register.csv, line 2: the region is blank\n"
+}
+
+test "a command line with no folder, or with two, exits with 2 and writes no file" {
+  run_as_written()
+  Env.arguments = List.filled(each(0, 2), copy "house")
+  files = copy Fs.files
+  expect main() == 2 and Fs.files == files
 }
 
 test "a decision is saved at once, under the date in the manager's time zone" {

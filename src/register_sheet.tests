@@ -59,7 +59,7 @@ test "a name that a spreadsheet would run or change reads back the same" {
   expect not to_text(desk).contains(`"=`) and not to_text(desk).contains(",=")
 }
 
-test "so does any name that's made of the marks that CSV and spreadsheets treat specially" {
+test "any name that's made of the marks that CSV and spreadsheets treat specially reads back" {
   marks = ["", "'", "=", "-", ",", ";", "\"", " ", "7", "a", "\u{feff}"]
   name = sheet.name_in("name", each(marks) + each(marks) + each(marks)) catch _ { return }
   var desk = Desk.new(register_of([]))

@@ -2,7 +2,10 @@
 import extra/term_ui as ui
 import ./app { App }
 import ./fixtures { today }
+import ./sample { sample_disk }
 import ./view
+
+with Fs, Disk, FileInfo, FileControl = sample_disk()
 
 pub const up = "\x1b[A"
 pub const down = "\x1b[B"
@@ -21,6 +24,17 @@ pub data Screen { app: App, session: ui.Session }
 // Starts the program.
 pub fn Screen.open(columns: Size = 80, rows: Size = 24) -> Screen {
   Screen { app: App.open("house"), session: ui.Session.new((columns, rows)) }
+}
+
+// A start stops with just this line, and changes no file.
+pub fn expect_stop(line: Str) {
+  files = copy Fs.files
+  _ = Screen.open() catch problems {
+    expect problems.lines == [copy line] and Fs.files == files
+    return
+  }
+
+  panic("the folder opened")
 }
 
 // Returns the text on the screen after these keys are typed.

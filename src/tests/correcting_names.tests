@@ -1,8 +1,10 @@
-// What becomes of a decision when a name is corrected in the lists.
+// What becomes of a decision when a name or an id is corrected.
 import io
 import ../decisions { decide, grant, request_on }
 import ../desk { Decision }
-import ../disk { add_volta_request, delete_row, file, file_has, replace_in, replace_in_all }
+import ../disk {
+  add_volta_request, delete_row, file, file_has, replace_in, replace_in_all, summary_of,
+}
 import ../fixtures { Deal, decided_today }
 import ../folder { accept, load, undecided_desk }
 import ../houses { Edits, House }
@@ -133,4 +135,16 @@ test "correcting a name that only a withdrawn request has stops the load, which 
 
   delete_row("register.csv", "R-105")
   expect Screen.open().press("y").contains("The losses are accepted.")
+}
+
+test "correcting a held request's id leaves the old one in the queue, with its summary" {
+  run_as_written()
+  _ = Screen.open().press_on("R-105", "h")
+  letter = summary_of("R-105")
+  replace_in("requests.csv", "R-105", "R-205")
+  var screen = Screen.open()
+  rows = screen.app.rows.map(at => copy screen.app.loaded.desk.requests[at].id)
+  expect rows == ["R-101", "R-102", "R-103", "R-104", "R-205", "R-106", "R-105"]
+  expect screen.status("R-205") == "waiting" and screen.status("R-105") == "held"
+  expect screen.press("").contains("Queue 7") and summary_of("R-105") == letter
 }

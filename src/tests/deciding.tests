@@ -1,6 +1,6 @@
 // The keys that grant, hold and decline, and the warnings before a grant.
 import io
-import ../disk { add_markets, file_has, replace_in }
+import ../disk { add_markets, file_has, replace_in, summary_of }
 import ../sample { sample_disk }
 import ../screens { Columns, Screen, escape, left, page_down, right }
 
@@ -43,6 +43,18 @@ test "a held request stays in the queue, and a declined one leaves it" {
 
 test "a declined request can be granted from the decided list" {
   expect Screen.open().press_on("R-102", "dy" + right + "gy").contains("R-102 is granted.")
+}
+
+test "h turns a refusal into a hold with no question, and replaces what was typed in its summary" {
+  run_as_written()
+  _ = Screen.open().press_on("R-105", "dy")
+  io.append_lines("house/offers/R-105.txt", "Fee 4000\n")
+  var screen = Screen.open()
+  _ = screen.press(right)
+  held = screen.press_on("R-105", "h")
+  expect held.contains("R-105 is held.") and held.contains("Queue 6") and held.contains("Decided 0")
+  expect summary_of("R-105").contains("This request is on hold.")
+  expect not summary_of("R-105").contains("Fee 4000")
 }
 
 test "whatever is pressed, the screen agrees with the files and no grant changes" (

@@ -9,7 +9,7 @@ import ../folder { accept, load, undecided_desk }
 import ../houses { House, Moves }
 import ../region_cells
 import ../sample { sample_disk }
-import ../screens { Screen, losses_on }
+import ../screens { Screen, down, expect_stop, losses_on }
 import ../sheet { Problems }
 
 with Fs, Disk, FileInfo, FileControl = sample_disk()
@@ -86,6 +86,37 @@ test "a move that would give a grant a place that its request excepts stops the 
 
   replace_in("regions.csv", "Paris,Europe", "Paris,France")
   expect Screen.open().status("R-107") == "granted"
+}
+
+test "moving the one region that a trim granted out of its request stops the load, until it's back" {
+  run_as_written()
+  var screen = Screen.open()
+  ireland_alone = "t " + down.repeat(5) + " "
+  expect screen.press_on("R-101", ireland_alone).contains("Regions: Ireland  ")
+  expect screen.press("\ry").contains("R-101 is trimmed.")
+  replace_in("regions.csv", "Ireland,Europe", "Ireland,World")
+  expect_stop(
+    "register.csv, line 2: that's more than was asked for. If a region has been moved since R-101 was granted, move it back. Otherwise correct this row."
+  )
+
+  replace_in("regions.csv", "Ireland,World", "Ireland,Europe")
+  expect Screen.open().press("").contains("R-102 for Maple Auto")
+}
+
+test "moving a grant's exception out of its region stops the load, until its row is corrected" {
+  run_as_written()
+  _ = Screen.open().press_on("R-101", "1y")
+  replace_in("regions.csv", "Germany,Europe", "Germany,World")
+  expect_stop(
+    "register.csv, line 2: the exception Germany isn't inside Europe. R-101 is granted, so undo that change to the lists, or correct this row and remove its summary."
+  )
+
+  replace_in("register.csv", "Europe (except France; Germany)", "Europe (except France)")
+  io.remove("house/offers/R-101.txt")
+  expect Screen.open().press("").contains("R-102 for Maple Auto")
+  expect summary_of("R-101")
+    .lines()
+    .has("Granted    Europe (except France), 2027-03-01 to 2028-02-29, exclusive")
 }
 
 test "wherever regions are moved, before or after, a decision on an untouched request stands" (

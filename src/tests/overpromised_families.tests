@@ -7,7 +7,7 @@ import ../fixtures { Deal, Region, Tune }
 import ../folder { Changed, accept, books_on_disk, has_mistakes, load }
 import ../houses { Edit, Edits, House }
 import ../sample { sample_disk, sample_file }
-import ../screens { Screen, losses_on }
+import ../screens { Screen, expect_stop, losses_on }
 import ../sheet { Problems }
 import ../summary
 import ../typing { Notes, Wrapping }
@@ -46,15 +46,47 @@ test "a summary of a family that its tune has left stops the load, if there's no
   make_synth_an_original()
   io.remove("house/accepted.json")
 
-  files = copy Fs.files
-  for _ in 0..2 {
-    expect Screen.open() fails Problems { lines: [family_left] }
-    expect Fs.files == files
-  }
+  for _ in 0..2 { expect_stop(family_left) }
 
   io.remove("house/offers/R-102.txt")
   expect Screen.open().press("").contains("R-101 for Meridian Savings")
   expect file_has("offers/R-102.txt", "the Open Road Synth family")
+}
+
+test "a grant that the register has lost is reported before a family that a tune has left" {
+  run_as_written()
+  var screen = Screen.open()
+  _ = screen.press_on("R-101", "1y")
+  _ = screen.press_on("R-102", "gy")
+  delete_row("register.csv", "R-101")
+  make_synth_an_original()
+  io.remove("house/accepted.json")
+  expect_stop(
+    "offers/R-101.txt grants R-101, but register.csv doesn't. Restore that row, or remove the summary."
+  )
+
+  io.remove("house/offers/R-101.txt")
+  expect_stop(family_left)
+}
+
+test "a file that promises two families which its tune isn't in is reported once, for the last" {
+  run_as_written()
+  _ = Screen.open().press_on("R-102", "gy")
+  letter = summary_of("R-102")
+  io.save("house/offers/R-102.txt", letter.replace("the Open Road", "the Pocket Polka") + letter)
+  make_synth_an_original()
+  io.remove("house/accepted.json")
+  expect_stop(family_left)
+}
+
+test "a summary of an old family doesn't stop a load that removes it as another client's" {
+  run_as_written()
+  _ = Screen.open().press_on("R-102", "gy")
+  io.rename("house/offers/R-102.txt", "house/offers/R-103.txt")
+  make_synth_an_original()
+  io.remove("house/accepted.json")
+  expect Screen.open().press("").contains("R-101 for Meridian Savings")
+  expect io.list_names("house/offers") == ["R-102.txt"]
 }
 
 test "however the files are accepted, they open just if no summary's tune has left its family" (

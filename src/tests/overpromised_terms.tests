@@ -11,7 +11,7 @@ import ../houses { House }
 import ../period { Period }
 import ../register_sheet
 import ../sample { sample_disk }
-import ../screens { Screen }
+import ../screens { Screen, expect_stop }
 import ../sheet { Problems }
 import ../summary
 import ../terms { Terms }
@@ -105,6 +105,23 @@ test "a summary that has been made into a letter still shows a lost grant" {
 
   io.remove("house/register.csv")
   expect load("house") fails Problems { .. }
+}
+
+test "an empty summary stays empty, and of the other files in offers/ only a .txt is checked" {
+  run_as_written()
+  _ = Screen.open().press_on("R-102", "gy")
+  letter = summary_of("R-102")
+  io.save("house/offers/R-102.txt", "")
+  expect Screen.open().press("").contains("R-101 for Meridian Savings")
+    and summary_of("R-102") == ""
+
+  io.save("house/offers/R-102.bak", letter.replace("Canada", "World"))
+  expect Screen.open().press("").contains("R-101 for Meridian Savings")
+
+  io.rename("house/offers/R-102.bak", "house/offers/old.txt")
+  expect_stop(
+    "offers/old.txt promises more than register.csv grants to R-102. Restore that row, or remove the summary."
+  )
 }
 
 test "a summary that has lost an exception stops the load" {

@@ -2,7 +2,7 @@
 import io
 import ../decisions { decide, grant, request_on }
 import ../desk { Decision }
-import ../disk { add_volta_request, file_has, replace_in }
+import ../disk { add_volta_request, delete_row, file_has, replace_in }
 import ../fixtures { Deal }
 import ../folder { accept, books_on_disk, has_mistakes, load, undecided_desk }
 import ../houses { House, Moves }
@@ -14,6 +14,12 @@ with Fs, Disk, FileInfo, FileControl = sample_disk()
 fn register_row(id: Str) -> Text {
   saved = io.read_text("house/register.csv")
   saved.lines().first_where(line => line.contains(id)) else panic("it has been decided")
+}
+
+// Returns a row's `regions` and `asked_regions`.
+fn regions_in_row(id: Str) -> (Text, Text) {
+  cells = register_row(id).replace("\"", "").split(',').map(cell => copy cell)
+  (cells[6], cells[10])
 }
 
 test "an exception that's moved into another by mistake outlasts a decision" {
@@ -93,6 +99,19 @@ test "regions that were typed by hand stay as typed, until their own request is 
   _ = decide(seen, "R-103", each(Decision.held, :declined))
   expect file_has("register.csv", granted) and not file_has("register.csv", asked)
   expect file_has("register.csv", "North America")
+}
+
+test "a withdrawn request's regions stay as typed, until its own decision gives them the fewest names" {
+  run_as_written()
+  add_volta_request("France; Paris")
+  _ = Screen.open().press_on("R-107", "h")
+  delete_row("requests.csv", "R-107")
+  var screen = Screen.open()
+  expect screen.press_on("R-101", "h").contains("R-101 is held.")
+  expect screen.status("R-107") == "held" and regions_in_row("R-107") == ("", "France; Paris")
+
+  expect screen.press_on("R-107", "gy").contains("R-107 is granted.")
+  expect regions_in_row("R-107") == ("France", "France")
 }
 
 test "a request can be decided, whatever is typed around its region's name" {
