@@ -1,9 +1,9 @@
 // accepted.json, which has the contracts, the grants and the trees as they were last accepted.
 import json { Json }
-import unicode
 import ./books { Books }
 import ./catalog_sheets
 import ./desk { Desk }
+import ./ids
 import ./losses { Comparison, Loss }
 import ./register { Grant }
 import ./sheet { Problems }
@@ -71,8 +71,7 @@ fn Accepted.read(self, in_register: [Grant]) -> (Catalog, List<Grant>, List<Gran
     @contracts,
     (row, _) => contracts.push(row.grant(catalog)),
   )
-  if @pending is some(row)
-      and in_register.any(grant => unicode.name_key(grant.id) == unicode.name_key(row.id)) {
+  if @pending is some(row) and in_register.any(grant => ids.are_same(grant.id, row.id)) {
     grants.push(row.grant(catalog))
   }
 

@@ -6,10 +6,10 @@
 // accepted.json only moves on when nothing has shrunk, or when the manager accepts the losses. A
 // grant is noted there before it's saved, so that a crash can't leave it unwatched.
 import io
-import unicode
 import ./accepted { Accepted }
 import ./books { Books }
 import ./desk { Desk, Refusal, Request, Ruling, can_decide }
+import ./ids
 import ./letters { Promise }
 import ./losses { Loss }
 import ./register { Blocked, Grant }
@@ -243,8 +243,7 @@ pub fn record(folder: Path, seen: Loaded, at: Size, ruling: Ruling) -> Loaded
   }
 
   if typed is some(cell) {
-    kept[unicode.name_key(id)] =
-      register_sheet.own_wording(desk.register.catalog, desk.requests[at], cell)
+    kept[ids.key(id)] = register_sheet.own_wording(desk.register.catalog, desk.requests[at], cell)
   }
 
   register = register_sheet.to_text(desk, kept)
@@ -290,7 +289,7 @@ fn remove_stale_summaries(folder: Path, books: Books, desk: Desk) {
 
   saved = books.register.map(text => register_sheet.parse(desk.register.catalog, text))
   was_decided = (saved else register_sheet.Saved {}).keys()
-  requests = Map.of(desk.requests, request => (unicode.name_key(request.id), request))
+  requests = Map.of(desk.requests, request => (ids.key(request.id), request))
   for name in summary_names(folder) {
     key = summary.id_key_in(name) else continue
     request = requests.get(key) else continue
@@ -403,7 +402,7 @@ fn families_left(folder: Path, desk: Desk) -> Map<Text, Text> {
   granted = granted_by_id(desk)
   var lines = Map<Text, Text>()
   for (name, promise) in promises_in_summaries(folder) {
-    kept = granted.get(unicode.name_key(promise.id())) else continue
+    kept = granted.get(ids.key(promise.id())) else continue
     family = promise.family_left(desk.register.catalog.tunes, kept) else continue
     lines[name] =
       "offers/{name} promises the {family} family, which {promise.id()}'s tune has left. "
@@ -416,7 +415,7 @@ fn families_left(folder: Path, desk: Desk) -> Map<Text, Text> {
 fn granted_by_id(desk: Desk) -> Map<Text, Terms> {
   var granted = Map<Text, Terms>()
   for request in desk.requests {
-    if request.granted() is some(terms) { granted[unicode.name_key(request.id)] = terms }
+    if request.granted() is some(terms) { granted[ids.key(request.id)] = terms }
   }
 
   granted
@@ -437,8 +436,8 @@ fn promises_in_summaries(folder: Path) -> List<(Text, Promise)> {
 
 // Says why the grants, by the keys of their ids, don't keep this promise.
 fn shortfall(catalog: Catalog, promise: Promise, granted: Map<Text, Terms>) -> Text? {
-  kept = granted.get(unicode.name_key(promise.id()))
-    else return "grants {promise.id()}, but register.csv doesn't"
+  kept =
+    granted.get(ids.key(promise.id())) else return "grants {promise.id()}, but register.csv doesn't"
   promised = promise.terms(catalog, kept) catch mistake {
     return "doesn't match {promise.id()} in register.csv, since {mistake.message}"
   }

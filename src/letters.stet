@@ -4,6 +4,7 @@
 // may have wrapped it, so a line break can stand for a space.
 import time { Date }
 import unicode
+import ./ids
 import ./period { Period }
 import ./summary
 import ./terms { Catalog, Client, Terms }
@@ -94,7 +95,7 @@ fn original_in(closing: Str) -> Str? {
 // Returns the whole summaries of the request that the file is named for, or else any others.
 fn letters_in(name: Str, text: Str) -> List<Letter> {
   whole = sections(text).filter_map(section => whole_letter(section))
-  own = whole.filter(letter => unicode.name_key(letter.id) == summary.id_key_in(name))
+  own = whole.filter(letter => ids.key(letter.id) == summary.id_key_in(name))
   if own.is_empty() { whole } else { own }
 }
 

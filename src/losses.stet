@@ -1,7 +1,7 @@
 // Finds what contracts or grants have lost between two versions of the files. Positions in a tree
 // differ from one version to the next, so tunes, places and industries are matched by name.
-import unicode
 import ./areas { covers }
+import ./ids { is_same_id }
 import ./period { Day, Period, end_of_time }
 import ./register { Grant }
 import ./terms { Catalog, Terms }
@@ -105,22 +105,20 @@ pub fn Comparison.losses(self, promised: [Grant], held: [Grant]) -> List<Loss> {
   // No loss is missed.
   claim every grant in promised {
     if result.is_empty() {
-      @is_kept(grant.terms, held.filter(other => key_of(other) == key_of(grant)))
+      @is_kept(grant.terms, held.filter(other => is_same_id(other.id, grant.id)))
     }
   }
 
-  earlier = promised.group_by(key_of)
-  rows = held.group_by(key_of)
+  earlier = promised.group_by(grant => ids.key(grant.id))
+  rows = held.group_by(grant => ids.key(grant.id))
   losses = promised.flat_map(grant => {
-    key = key_of(grant)
+    key = ids.key(grant.id)
     lost = @lost_by(grant.terms, rows.get(key) else [], has_other_rows: earlier[key].size > 1)
     lost.map(words => Loss { id: grant.id, client: grant.terms.client.name, words })
   })
 
   Set.of(losses).keys()
 }
-
-fn key_of(grant: Grant) -> Text { unicode.name_key(grant.id) }
 
 // Says what a row had that none of its licence's rows has now.
 fn Comparison.lost_by(self, was: Terms, grants: [Grant], has_other_rows: Bool) -> List<Text> {

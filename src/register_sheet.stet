@@ -3,6 +3,7 @@ import csv
 import time { Date }
 import unicode
 import ./desk { Decision, Desk, Refusal, Request, Ruling }
+import ./ids { is_same_id }
 import ./register { Blocked, Grant }
 import ./sheet { Mistake, Problems }
 import ./terms { Catalog, Terms, is_listed }
@@ -42,20 +43,22 @@ pub data Wording { granted: Text, asked: Text }
 pub fn other_wordings(catalog: Catalog, saved: Text?, id: Str) -> Map<Text, Wording> {
   claim if succeeds and saved is some(text) {
     parse(catalog, text) returns rows and every entry in rows.entries {
-      result.get(key_of(entry))
-        == if key_of(entry) == unicode.name_key(id) { none } else { entry.wording }
+      result.get(ids.key(entry.request.id))
+        == if is_same_id(entry.request.id, id) { none } else { entry.wording }
     }
   }
 
   var wordings = Map<Text, Wording>()
   entries = parse(catalog, saved else return wordings).entries
   for at, entry in entries {
-    invariant not wordings.has(unicode.name_key(id))
+    invariant not wordings.has(ids.key(id))
     invariant every done in entries[..at] {
-      key_of(done) == unicode.name_key(id) or wordings.get(key_of(done)) == done.wording
+      is_same_id(done.request.id, id) or wordings.get(ids.key(done.request.id)) == done.wording
     }
 
-    if key_of(entry) != unicode.name_key(id) { wordings[key_of(entry)] = entry.wording }
+    if not ids.are_same(entry.request.id, id) {
+      wordings[ids.key(entry.request.id)] = entry.wording
+    }
   }
 
   wordings
@@ -73,11 +76,9 @@ pub spec fn is_worded_as_typed(catalog: Catalog, requests: Str, text: Str, id: S
   terms_sheets.typed_regions(requests, id) returns typed
     and parse(catalog, text) returns rows
     and every row in rows.entries {
-      if key_of(row) == unicode.name_key(id) and typed is some(cell) { row.wording.asked == cell }
+      if is_same_id(row.request.id, id) and typed is some(cell) { row.wording.asked == cell }
     }
 }
-
-fn key_of(entry: Entry) -> Text { unicode.name_key(entry.request.id) }
 
 // Whether each row that's in both texts, other than this request's, words its regions as it did.
 pub spec fn rewords_no_other(catalog: Catalog, earlier: Text?, text: Str, id: Str) -> Bool {
@@ -86,7 +87,7 @@ pub spec fn rewords_no_other(catalog: Catalog, earlier: Text?, text: Str, id: St
     and parse(catalog, text) returns rows
     and every was in old_rows.entries {
       every row in rows.entries {
-        if key_of(row) == key_of(was) and key_of(row) != unicode.name_key(id) {
+        if is_same_id(row.request.id, was.request.id) and not is_same_id(row.request.id, id) {
           row.wording == was.wording
         }
       }
@@ -105,7 +106,7 @@ pub fn to_text(desk: Desk, kept: Map<Text, Wording> = Map()) -> Text {
   claim reads_back_as(desk.register.catalog, result, desk.requests)
   claim agrees_with(desk, result)
   claim parse(desk.register.catalog, result) returns rows and every row in rows.entries {
-    if kept.get(key_of(row)) is some(wording) { row.wording == wording }
+    if kept.get(ids.key(row.request.id)) is some(wording) { row.wording == wording }
   }
 
   // Nothing is proved of how csv writes a record, so the text is read back before it can be saved.
@@ -118,7 +119,7 @@ pub fn to_text(desk: Desk, kept: Map<Text, Wording> = Map()) -> Text {
   }
 
   if entries.any(entry => {
-    kept.get(key_of(entry)) is some(wording) and entry.wording != wording
+    kept.get(ids.key(entry.request.id)) is some(wording) and entry.wording != wording
   }) {
     panic("the new register rewords another request's regions")
   }
@@ -142,7 +143,7 @@ fn write_rows(desk: Desk, kept: Map<Text, Wording>) -> Text {
   for request in desk.requests {
     ruling = request.ruling else continue
     var row = row_for(desk.register.catalog, request, ruling)
-    if kept.get(unicode.name_key(request.id)) is some(wording) {
+    if kept.get(ids.key(request.id)) is some(wording) {
       (row.regions, row.asked_regions) = (wording.granted, wording.asked)
     }
 
@@ -196,7 +197,7 @@ pub data Saved { entries: List<Entry> = [], outdated: List<Outdated> = [] }
 
 // Returns the keys of all the rows' ids.
 pub fn Saved.keys(self) -> Set<Text> {
-  Set.of(@entries.map(entry => key_of(entry)) + @outdated.map(row => unicode.name_key(row.id)))
+  Set.of(@entries.map(entry => ids.key(entry.request.id)) + @outdated.map(row => ids.key(row.id)))
 }
 
 pub fn parse(catalog: Catalog, text: Str) -> Saved {
@@ -207,24 +208,22 @@ pub fn parse(catalog: Catalog, text: Str) -> Saved {
   claim if succeeds {
     every a in result.entries {
       every b in result.entries {
-        if key_of(a) == key_of(b) { a.wording == b.wording }
+        if is_same_id(a.request.id, b.request.id) { a.wording == b.wording }
       }
     }
   }
 
   var entries = List<Entry>(), outdated = List<Outdated>(), seen = Set<Text>()
   sheet.each_row<RegisterRow>(file_name, text, is_rewritten: true, (row, line) => {
-    invariant every entry in entries { seen.has(key_of(entry)) }
+    invariant every entry in entries { seen.has(ids.key(entry.request.id)) }
     invariant every a in entries {
       every b in entries {
-        if key_of(a) == key_of(b) { a.wording == b.wording }
+        if is_same_id(a.request.id, b.request.id) { a.wording == b.wording }
       }
     }
 
     id = row.asked().request_id()
-    if not seen.add(unicode.name_key(id)) {
-      fail Mistake { message: "{id} has been decided twice" }
-    }
+    if not seen.add(ids.key(id)) { fail Mistake { message: "{id} has been decided twice" } }
 
     (asked, decision) = (row.asked().terms(catalog), row.to_decision(catalog)) catch mistake {
       if not mistake.depends_on_lists { fail mistake }
@@ -250,7 +249,7 @@ pub fn parse(catalog: Catalog, text: Str) -> Saved {
 // case.
 pub spec fn is_grant_of(grant: Grant, saved: Request) -> Bool {
   saved.granted() is some(terms)
-    and unicode.name_key(grant.id) == unicode.name_key(saved.id)
+    and is_same_id(grant.id, saved.id)
     and grant.terms == terms.respelled(grant.terms.client)
 }
 
@@ -274,7 +273,7 @@ pub fn replay(edit desk: Desk, text: Str) {
   var positions = positions_by_id(desk.requests)
 
   // A request in requests.csv fits the lists, so it has changed since, and is left waiting.
-  var problems = outdated.filter(row => not positions.has(unicode.name_key(row.id))).map(row => {
+  var problems = outdated.filter(row => not positions.has(ids.key(row.id))).map(row => {
     advice = "{row.id} is no longer in requests.csv, so undo that change to the lists, "
       + "or correct or delete this row."
     sheet.located(file_name, row.line, "{row.reason}. {advice}")
@@ -288,7 +287,7 @@ pub fn replay(edit desk: Desk, text: Str) {
     invariant if was_undecided { has_every_grant(entries, desk.requests) }
 
     saved = entry.request
-    at = positions.get(unicode.name_key(saved.id)) else desk.receive(saved.id, saved.asked)
+    at = positions.get(ids.key(saved.id)) else desk.receive(saved.id, saved.asked)
     restore(edit desk, at, saved) catch mistake {
       problems.push(sheet.located(file_name, entry.line, mistake.message))
     }
@@ -330,16 +329,14 @@ pub spec fn agrees_with(desk: Desk, text: Text?) -> Bool {
 }
 
 spec fn are_positions_in(requests: [Request], positions: Map<Text, Size>) -> Bool {
-  every key, at in positions {
-    at < requests.size and unicode.name_key(requests[at].id) == key
-  }
+  every key, at in positions { at < requests.size and ids.key(requests[at].id) == key }
 }
 
 fn positions_by_id(requests: [Request]) -> Map<Text, Size> {
   claim are_positions_in(requests, result)
 
   var positions = Map<Text, Size>()
-  for at, request in requests { positions[unicode.name_key(request.id)] = at }
+  for at, request in requests { positions[ids.key(request.id)] = at }
 
   positions
 }

@@ -1,6 +1,6 @@
 // The offer summary, which is written for the client. So it never says who else holds a licence.
-import unicode
 import ./desk { Decision, Desk, Request, Ruling }
+import ./ids
 import ./offers { could_grant, could_run }
 import ./period { Period, day_text }
 import ./register { Register, differ_only_in_names }
@@ -9,13 +9,11 @@ import ./terms { Catalog, Terms, gives_no_more }
 pub fn file_name(request: Request) -> Text { "{request.id.percent_encode()}.txt" }
 
 // Whether this is the request's file name, under any spelling of its id.
-pub fn is_file_of(name: Str, request: Request) -> Bool {
-  id_key_in(name) == unicode.name_key(request.id)
-}
+pub fn is_file_of(name: Str, request: Request) -> Bool { id_key_in(name) == ids.key(request.id) }
 
 // Returns the key of the id that a file is named for.
 pub fn id_key_in(name: Str) -> Text? {
-  unicode.name_key(try (try name.strip_suffix(".txt")).percent_decode())
+  ids.key(try (try name.strip_suffix(".txt")).percent_decode())
 }
 
 pub fn text(desk: Desk, request: Request, ruling: Ruling) -> Text {

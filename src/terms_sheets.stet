@@ -3,6 +3,7 @@ import csv
 import json { Json }
 import unicode
 import ./desk { Desk }
+import ./ids
 import ./period { Period }
 import ./region_cells
 import ./register { Blocked, Grant, Register }
@@ -64,11 +65,12 @@ pub fn parse_requests(contracts: Register, text: Str) -> Desk {
   var desk = Desk.new(contracts), lines_by_id = Map<Text, Int>()
   sheet.each_row<TermsRow>("requests.csv", text, (row, line) => {
     id = row.request_id()
-    if lines_by_id.get(unicode.name_key(id)) is some(earlier) {
+    key = ids.key(id)
+    if lines_by_id.get(key) is some(earlier) {
       fail Mistake { message: "{id} is already on line {earlier}" }
     }
 
-    lines_by_id[unicode.name_key(id)] = line
+    lines_by_id[key] = line
     _ = desk.receive(id, row.terms(contracts.catalog))
   })
 
@@ -79,7 +81,7 @@ pub fn parse_requests(contracts: Register, text: Str) -> Desk {
 pub fn typed_regions(text: Str, id: Str) -> Text? {
   var typed: Text? = none
   sheet.each_row<TermsRow>("requests.csv", text, (row, _) => {
-    if unicode.name_key(row.id) == unicode.name_key(id) { typed = unicode.trim(row.regions) }
+    if ids.are_same(row.id, id) { typed = unicode.trim(row.regions) }
   })
 
   typed
