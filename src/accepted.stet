@@ -29,13 +29,8 @@ pub fn Accepted.new(books: Books, desk: Desk) -> Accepted {
     regions: books.regions,
     industries: books.industries,
     contracts: books.contracts,
-    grants: grants_of(desk).map(grant => TermsRow(desk.register.catalog, grant)),
+    grants: desk.grants().map(grant => TermsRow(desk.register.catalog, grant)),
   }
-}
-
-fn grants_of(desk: Desk) -> List<Grant> {
-  desk.requests.filter_map(request => request.granted()
-    .map(terms => Grant { id: request.id, terms }))
 }
 
 pub fn Accepted.to_text(self) -> Text { json.encode(self) }
@@ -52,7 +47,7 @@ fn damaged() -> Problems {
 
 // Returns what the contracts and then the grants have lost, if the files now describe this desk.
 pub fn Accepted.losses(self, desk: Desk) -> List<Loss> {
-  grants = grants_of(desk)
+  grants = desk.grants()
 
   // The register lists the contracts before the grants.
   contracts = desk.register.grants[..desk.register.grants.size - grants.size]

@@ -18,6 +18,9 @@ pub fn Request.granted(self) -> Terms? {
   if @ruling?.decision is some(:granted(terms)) { terms } else { none }
 }
 
+// Returns its entry in the register, if it has been granted.
+pub fn Request.grant(self) -> Grant? { Grant { id: @id, terms: try @granted() } }
+
 // Whether it's still in the queue.
 pub fn Request.is_open(self) -> Bool { @ruling?.decision is none | some(:held) }
 
@@ -51,6 +54,9 @@ pub table Refusal | message: Str {
 }
 
 pub fn Desk.new(contracts: Register) -> Desk { Desk { register: contracts } }
+
+// Returns the grants that were made on requests, and so none of the contracts.
+pub fn Desk.grants(self) -> List<Grant> { @requests.filter_map(request => request.grant()) }
 
 // Adds a waiting request, and returns its position.
 pub fn Desk.receive(edit self, id: Str, asked: Terms) -> Size {

@@ -12,7 +12,7 @@ import ./desk { Desk, Refusal, Request, Ruling, can_decide }
 import ./ids
 import ./letters { Promise }
 import ./losses { Loss }
-import ./register { Blocked, Grant }
+import ./register { Blocked }
 import ./register_sheet { agrees_with, is_worded_as_typed, reads_back_as, rewords_no_other }
 import ./sheet { Problems }
 import ./summary
@@ -248,10 +248,7 @@ pub fn record(folder: Path, seen: Loaded, at: Size, ruling: Ruling) -> Loaded
 
   register = register_sheet.to_text(desk, kept)
 
-  pending = desk.requests[at].granted().map(terms => {
-    TermsRow(desk.register.catalog, Grant { id: desk.requests[at].id, terms })
-  })
-
+  pending = desk.requests[at].grant().map(grant => TermsRow(desk.register.catalog, grant))
   books = save_accepted(folder, seen.books, Accepted { ..seen.promises, pending })
   remove_summaries(folder, desk.requests[at])
   save_register(folder, register)
@@ -413,12 +410,7 @@ fn families_left(folder: Path, desk: Desk) -> Map<Text, Text> {
 }
 
 fn granted_by_id(desk: Desk) -> Map<Text, Terms> {
-  var granted = Map<Text, Terms>()
-  for request in desk.requests {
-    if request.granted() is some(terms) { granted[ids.key(request.id)] = terms }
-  }
-
-  granted
+  Map.of(desk.grants(), grant => (ids.key(grant.id), grant.terms))
 }
 
 // Returns the name of each summary that grants something, and what it grants.

@@ -8,7 +8,7 @@ import ./ids
 import ./period { Period }
 import ./summary
 import ./terms { Catalog, Client, Terms }
-import ./terms_sheets { TermsRow }
+import ./terms_sheets { TermsRow, yes_or_no }
 import ./tree { Tree }
 
 const greeting = "Offer summary for"
@@ -59,7 +59,7 @@ pub fn Promise.terms(self, catalog: Catalog, kept: Terms) -> Terms {
     regions: @extent.regions,
     start: @extent.start,
     end: @extent.end,
-    exclusive: if @extent.is_exclusive { "yes" } else { "no" },
+    exclusive: yes_or_no(@extent.is_exclusive),
   }.terms(catalog)
 }
 

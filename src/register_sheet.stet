@@ -7,7 +7,7 @@ import ./ids { is_same_id }
 import ./register { Blocked, Grant }
 import ./sheet { Mistake, Problems }
 import ./terms { Catalog, Terms, is_listed }
-import ./terms_sheets { TermsRow }
+import ./terms_sheets { TermsRow, yes_or_no }
 
 const file_name = "register.csv"
 
@@ -181,10 +181,6 @@ fn row_for(catalog: Catalog, request: Request, ruling: Ruling) -> RegisterRow {
       exclusive: yes_or_no(terms.is_exclusive),
     }
   }
-}
-
-fn yes_or_no(answer: Bool) -> Str {
-  if answer { "yes" } else { "no" }
 }
 
 // A decided request, the line of the file that it's on, and how that words its regions.

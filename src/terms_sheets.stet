@@ -33,8 +33,12 @@ pub fn TermsRow.new(catalog: Catalog, grant: Grant) -> TermsRow {
     regions: catalog.region_names(terms.regions),
     start: period.day_text(terms.days.first),
     end: period.day_text(terms.days.last),
-    exclusive: if terms.is_exclusive { "yes" } else { "no" },
+    exclusive: yes_or_no(terms.is_exclusive),
   }
+}
+
+pub fn yes_or_no(answer: Bool) -> Str {
+  if answer { "yes" } else { "no" }
 }
 
 // A request's id names its summary, and file systems stop at 255 bytes.
