@@ -7,11 +7,10 @@ import unicode
 import ./ids
 import ./period { Period }
 import ./summary
+import ./summary_words
 import ./terms { Catalog, Client, Terms }
 import ./terms_sheets { TermsRow, yes_or_no }
 import ./tree { Tree }
-
-const greeting = "Offer summary for"
 
 // Each name runs on to the next label, so it has any lines that were typed in between. `granted`
 // is all that follows that label.
@@ -40,7 +39,8 @@ pub fn is_for_another_client(name: Str, text: Str, client: Client) -> Bool {
 // If the client's own name has the greeting in it, a letter only has what comes after that.
 fn Letter.is_for(self, client: Client) -> Bool {
   begins_with_name(@client, client.name)
-    or client.name.cut_last_text("{greeting} ").1 is some(rest) and begins_with_name(@client, rest)
+    or client.name.cut_last_text("{summary_words.greeting} ").1 is some(rest)
+      and begins_with_name(@client, rest)
 }
 
 pub fn Promise.id(self) -> Str { @letter.id }
@@ -88,8 +88,8 @@ pub fn Promise.family_left(self, tunes: Tree, kept: Terms) -> Text? {
 
 // Returns the name in the first sentence about sole use. Any later one is the manager's.
 fn original_in(closing: Str) -> Str? {
-  (_, sentence) = try cut_at_first(closing, "No other client may use a tune of the")
-  (try cut_at_first(sentence, "family in this industry,")).0
+  (_, sentence) = try cut_at_first(closing, summary_words.before_original)
+  (try cut_at_first(sentence, summary_words.after_original)).0
 }
 
 // Returns the whole summaries of the request that the file is named for, or else any others.
@@ -104,7 +104,7 @@ fn sections(text: Str) -> List<Text> {
   lines = text.trim_prefix("\u{feff}").lines().map(line => line.trim())
   tidy = "\n{lines.filter(line => not line.is_empty()).join("\n")}\n"
   var found = List<Text>(), start: Size = 0
-  for at in positions(tidy, greeting) {
+  for at in positions(tidy, summary_words.greeting) {
     found.push("{tidy[start..at]}\n")
     start = at
   }
@@ -114,17 +114,17 @@ fn sections(text: Str) -> List<Text> {
 
 fn whole_letter(section: Str) -> Letter? {
   (heading, outcome) = try cut_after_extent(section)
-  (_, from_client) = try cut_at(heading, greeting)
-  (client, from_request) = try cut_at(from_client, "Request")
-  (request, from_tune) = try cut_at(from_request, "Tune")
-  (tune, from_industry) = try cut_at(from_tune, "Industry")
-  (industry, _) = try cut_at(from_industry, "Asked for")
+  (_, from_client) = try cut_at(heading, summary_words.greeting)
+  (client, from_request) = try cut_at(from_client, summary_words.request)
+  (request, from_tune) = try cut_at(from_request, summary_words.tune)
+  (tune, from_industry) = try cut_at(from_tune, summary_words.industry)
+  (industry, _) = try cut_at(from_industry, summary_words.asked)
   id = try first_lines(request).filter_map(lines => id_before_date(lines)).first()
 
   letter = Letter { id, client, tune, industry, granted: none }
-  grant = cut_at_first(outcome, "Granted")
+  grant = cut_at_first(outcome, summary_words.granted)
   before_grant = unwrapped(grant?.0 else outcome)
-  if ["on hold", "declined"].any(state => before_grant.contains("This request is {state}")) {
+  if before_grant.contains(summary_words.held) or before_grant.contains(summary_words.declined) {
     return letter
   }
 
@@ -143,11 +143,11 @@ fn id_before_date(words: Str) -> Text? {
 fn reworded_letter(text: Str) -> Letter? {
   lines = "\n{text.lines().join("\n")}"
   Letter {
-    id: first_line(try after_label(lines, "Request")).cut_last(',').0,
-    client: after_label(lines, greeting) else "",
-    tune: after_label(lines, "Tune") else "",
-    industry: after_label(lines, "Industry") else "",
-    granted: try after_label(lines, "Granted"),
+    id: first_line(try after_label(lines, summary_words.request)).cut_last(',').0,
+    client: after_label(lines, summary_words.greeting) else "",
+    tune: after_label(lines, summary_words.tune) else "",
+    industry: after_label(lines, summary_words.industry) else "",
+    granted: try after_label(lines, summary_words.granted),
   }
 }
 

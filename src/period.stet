@@ -91,6 +91,7 @@ pub fn day_text(day: Day) -> Text {
   if day == end_of_time { "forever" } else { "{Date.from_day_number(day)}" }
 }
 
+// Saved summaries are read back by these words. See summary_words before you change them.
 pub fn Period.describe(self) -> Text {
   if @last == end_of_time { return "from {day_text(@first)}, with no end" }
   "{day_text(@first)} to {day_text(@last)}"

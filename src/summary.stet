@@ -4,6 +4,7 @@ import ./ids
 import ./offers { could_grant, could_run }
 import ./period { Period, day_text }
 import ./register { Register, differ_only_in_names }
+import ./summary_words as words
 import ./terms { Catalog, Terms, gives_no_more }
 
 pub fn file_name(request: Request) -> Text { "{request.id.percent_encode()}.txt" }
@@ -19,17 +20,17 @@ pub fn id_key_in(name: Str) -> Text? {
 pub fn text(desk: Desk, request: Request, ruling: Ruling) -> Text {
   proved require desk.requests.has(request) and request.ruling == ruling
 
-  claim any letter(_, _, _, _, _) returned lines {
+  claim any lines_of(_, _, _, _, _) returned lines {
     result == joined(lines) and is_backed(desk.register, request, lines)
   }
 
   // What it lists as available could be granted.
-  claim before letter(_, _, _, listed, _) {
+  claim before lines_of(_, _, _, listed, _) {
     every offer in listed { could_grant(desk.register, request.asked, offer) }
   }
 
   // A hold or a refusal has the later dates, which are free, and a grant has none.
-  claim before letter(_, _, _, _, dates) {
+  claim before lines_of(_, _, _, _, dates) {
     if ruling.decision is :granted(_) {
       dates is none
     } else {
@@ -41,7 +42,7 @@ pub fn text(desk: Desk, request: Request, ruling: Ruling) -> Text {
   is_grant = ruling.decision is :granted(_)
   available = if is_grant { List<Terms>() } else { offers.find(desk.register, request.asked) }
   later = if is_grant { none } else { offers.later_dates(desk.register, request.asked) }
-  joined(letter(desk.register.catalog, request, ruling, available, later))
+  joined(lines_of(desk.register.catalog, request, ruling, available, later))
 }
 
 // A summary is the same whoever the other clients are, whatever their licences are called, and
@@ -71,6 +72,7 @@ spec fn is_backed(register: Register, request: Request, lines: [Text]) -> Bool {
 }
 
 // Only two kinds of line promise anything. One says what's granted, and one that it's for sole use.
+// Their words are spelled out again here, so that the claim doesn't follow a slip in summary_words.
 spec fn promises_only(catalog: Catalog, lines: [Text], granted: Terms?) -> Bool {
   every line in lines {
     (not line.starts_with("Granted")
@@ -80,7 +82,7 @@ spec fn promises_only(catalog: Catalog, lines: [Text], granted: Terms?) -> Bool 
 }
 
 // This isn't given the register, so it has no other client to name.
-fn letter(
+fn lines_of(
   catalog: Catalog,
   request: Request,
   ruling: Ruling,
@@ -93,13 +95,15 @@ fn letter(
   claim if request.granted() is some(terms) { result.has(granted_line(catalog, terms)) }
 
   asked = request.asked
+
+  // The spaces after the labels line their values up.
   var lines: List<Text> = [
-    "Offer summary for {asked.client.name}",
-    "Request {request.id}, {ruling.on}",
+    "{words.greeting} {asked.client.name}",
+    "{words.request} {request.id}, {ruling.on}",
     "",
-    "Tune       {catalog.tunes.name(asked.tune)}",
-    "Industry   {catalog.industries.name(asked.industry)}",
-    "Asked for  {extent(catalog, asked)}",
+    "{words.tune}       {catalog.tunes.name(asked.tune)}",
+    "{words.industry}   {catalog.industries.name(asked.industry)}",
+    "{words.asked}  {extent(catalog, asked)}",
   ]
 
   lines += outcome(catalog, asked, ruling.decision)
@@ -125,12 +129,14 @@ fn later_line(days: Period) -> Text {
 fn outcome(catalog: Catalog, asked: Terms, decision: Decision) -> List<Text> {
   match decision {
     :granted(terms) => [granted_line(catalog, terms), ""] + grant_notes(catalog, asked, terms)
-    :held => ["", "This request is on hold. Nothing is granted or reserved."]
-    :declined => ["", "This request is declined. Nothing is granted."]
+    :held => ["", "{words.held}. Nothing is granted or reserved."]
+    :declined => ["", "{words.declined}. Nothing is granted."]
   }
 }
 
-fn granted_line(catalog: Catalog, terms: Terms) -> Text { "Granted    {extent(catalog, terms)}" }
+fn granted_line(catalog: Catalog, terms: Terms) -> Text {
+  "{words.granted}    {extent(catalog, terms)}"
+}
 
 fn grant_notes(catalog: Catalog, asked: Terms, terms: Terms) -> List<Text> {
   var notes = List<Text>()
@@ -157,7 +163,7 @@ fn grant_notes(catalog: Catalog, asked: Terms, terms: Terms) -> List<Text> {
 
 fn sole_use_line(catalog: Catalog, terms: Terms) -> Text {
   original = catalog.tunes.name(catalog.tunes.root(terms.tune))
-  "No other client may use a tune of the {original} family in this industry, there and then."
+  "{words.before_original} {original} {words.after_original} there and then."
 }
 
 fn extent(catalog: Catalog, terms: Terms) -> Text {

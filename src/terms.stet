@@ -24,6 +24,7 @@ pub data Terms {
   is_exclusive: Bool,
 } where not regions.is_empty()
 
+// Saved summaries are read back by these words. See summary_words before you change them.
 pub fn Terms.exclusivity(self) -> Str {
   if @is_exclusive { "exclusive" } else { "not exclusive" }
 }
