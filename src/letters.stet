@@ -11,6 +11,10 @@ import ./summary_words
 import ./terms { Catalog, Client, Terms }
 import ./terms_sheets { TermsRow, yes_or_no }
 import ./tree { Tree }
+import ./wrapped_text {
+  beginnings, begins_with_name, first_line, positions_of, spells, split_at_label, split_at_phrase,
+  unwrapped,
+}
 
 // Each name runs on to the next label, so it has any lines that were typed in between. `granted`
 // is all that follows that label.
@@ -25,7 +29,7 @@ pub fn promises_in(name: Str, text: Str) -> List<Promise> {
   if found.is_empty() and reworded_letter(text) is some(letter) { found.push(letter) }
   found.filter_map(letter => {
     granted = try letter.granted
-    (words, closing) = cut_after_extent(granted) else (first_line(granted), granted[..])
+    (words, closing) = split_after_extent(granted) else (first_line(granted), granted[..])
     Promise { letter, extent: extent_in(words), closing }
   })
 }
@@ -88,8 +92,8 @@ pub fn Promise.family_left(self, tunes: Tree, kept: Terms) -> Text? {
 
 // Returns the name in the first sentence about sole use. Any later one is the manager's.
 fn original_in(closing: Str) -> Str? {
-  (_, sentence) = try cut_at_first(closing, summary_words.before_original)
-  (try cut_at_first(sentence, summary_words.after_original)).0
+  (_, sentence) = try split_at_phrase(closing, summary_words.before_original)
+  (try split_at_phrase(sentence, summary_words.after_original)).0
 }
 
 // Returns the whole summaries of the request that the file is named for, or else any others.
@@ -104,7 +108,7 @@ fn sections(text: Str) -> List<Text> {
   lines = text.trim_prefix("\u{feff}").lines().map(line => line.trim())
   tidy = "\n{lines.filter(line => not line.is_empty()).join("\n")}\n"
   var found = List<Text>(), start: Size = 0
-  for at in positions(tidy, summary_words.greeting) {
+  for at in positions_of(tidy, summary_words.greeting) {
     found.push("{tidy[start..at]}\n")
     start = at
   }
@@ -113,16 +117,16 @@ fn sections(text: Str) -> List<Text> {
 }
 
 fn whole_letter(section: Str) -> Letter? {
-  (heading, outcome) = try cut_after_extent(section)
-  (_, from_client) = try cut_at(heading, summary_words.greeting)
-  (client, from_request) = try cut_at(from_client, summary_words.request)
-  (request, from_tune) = try cut_at(from_request, summary_words.tune)
-  (tune, from_industry) = try cut_at(from_tune, summary_words.industry)
-  (industry, _) = try cut_at(from_industry, summary_words.asked)
-  id = try first_lines(request).filter_map(lines => id_before_date(lines)).first()
+  (heading, outcome) = try split_after_extent(section)
+  (_, from_client) = try split_at_label(heading, summary_words.greeting)
+  (client, from_request) = try split_at_label(from_client, summary_words.request)
+  (request, from_tune) = try split_at_label(from_request, summary_words.tune)
+  (tune, from_industry) = try split_at_label(from_tune, summary_words.industry)
+  (industry, _) = try split_at_label(from_industry, summary_words.asked)
+  id = try beginnings(request).filter_map(lines => id_before_date(lines)).first()
 
   letter = Letter { id, client, tune, industry, granted: none }
-  grant = cut_at_first(outcome, summary_words.granted)
+  grant = split_at_phrase(outcome, summary_words.granted)
   before_grant = unwrapped(grant?.0 else outcome)
   if before_grant.contains(summary_words.held) or before_grant.contains(summary_words.declined) {
     return letter
@@ -170,8 +174,8 @@ fn extent_in(words: Str) -> Extent {
   Extent { regions, start, end: end else "", is_exclusive: exclusivity != " not exclusive" }
 }
 
-// Cuts the text where its first extent ends.
-fn cut_after_extent(text: Str) -> (Str, Str)? {
+// Splits the text where its first extent ends.
+fn split_after_extent(text: Str) -> (Str, Str)? {
   var rest = text
   while rest.cut_text("exclusive").1 is some(later) {
     head = text[..text.size - later.size]
@@ -185,65 +189,6 @@ fn cut_after_extent(text: Str) -> (Str, Str)? {
 fn Extent.has_days(self) -> Bool {
   _ = Period.parse(@start, @end) catch _ { return false }
   true
-}
-
-// Returns the position of the space or line break before each occurrence of these words.
-fn positions(text: Str, label: Str) -> List<Size> {
-  flat = text.replace("\n", " ")
-  var found = List<Size>(), from: Size = 0
-  while flat.bytes[from..].find_bytes(" {label} ") is some(offset) {
-    found.push(from + offset)
-    from += offset + 1
-  }
-
-  found
-}
-
-// Returns what comes before and after the label at one of its positions.
-fn cut(text: Str, at: Size, label: Str) -> (Str, Str) {
-  (text[..at], text[at + 1 + label.size..].trim_start())
-}
-
-fn cut_at_first(text: Str, label: Str) -> (Str, Str)? {
-  cut(text, try positions(text, label).first(), label)
-}
-
-// A name may have a label's words in it, so a label that begins a line goes before any other.
-fn cut_at(text: Str, label: Str) -> (Str, Str)? {
-  found = positions(text, label)
-  cut(text, try (found.first_where(at => text[at] == '\n') else found.first()), label)
-}
-
-fn first_line(text: Str) -> Str { text.cut('\n').0.trim() }
-
-// Returns the first line, the first two and so on.
-fn first_lines(text: Str) -> List<Str> {
-  var found = List<Str>()
-  for at, byte in text.bytes {
-    if byte == '\n' { found.push(text[..at]) }
-  }
-
-  found + [text]
-}
-
-// A line that was broken after a hyphen had no space there.
-fn unwrapped(text: Str) -> Text {
-  text.replace(" -\n", " - ").replace("-\n", "-").replace("\n", " ")
-}
-
-// Whether the words are this name, in any case and wherever it was broken.
-fn spells(words: Str, name: Str) -> Bool {
-  key = unicode.name_key(name)
-  var rest = key[..]
-  for line in words.lines() {
-    rest = (rest.strip_prefix(unicode.name_key(line)) else return false).trim_start()
-  }
-
-  rest.is_empty()
-}
-
-fn begins_with_name(text: Str, name: Str) -> Bool {
-  first_lines(text).any(lines => spells(lines, name))
 }
 
 fn name_at_start(text: Str, expected: Str) -> Text {
