@@ -10,13 +10,14 @@ import ./accepted { Accepted }
 import ./books { Books }
 import ./desk { Desk, Refusal, Request, Ruling, can_decide }
 import ./ids
-import ./letters { Promise }
 import ./losses { Loss }
+import ./overpromises { Overpromise }
 import ./register { Blocked }
 import ./register_sheet { agrees_with, is_worded_as_typed, reads_back_as, rewords_no_other }
 import ./sheet { Problems }
+import ./stale_summaries
 import ./summary
-import ./terms { Catalog, Terms }
+import ./summary_reader { SummaryFile }
 import ./terms_sheets { TermsRow }
 
 // How long to wait while another copy of the program is loading or saving.
@@ -44,16 +45,17 @@ pub data Changed {}
 pub fn load(folder: Path, earlier: Frozen<Loaded>? = none) -> Loaded fails Problems {
   claim before read_books(_) { io.lock returned _ }
   claim before catch_up(_, books, _) { last read_books returned read and read == books }
-  claim before remove_stale_summaries(_, _, _) {
-    last lost_grants returned lost and lost.is_empty()
+  claim before remove_from_offers(_, names) {
+    last overpromises.of_terms returned found
+      and found.is_empty()
+      and last stale_summaries.find returned stale
+      and names == stale
   }
 
-  claim if succeeds { remove_stale_summaries returned _ }
+  claim if succeeds { remove_from_offers returned _ }
 
   // The queue only opens if no summary was found to promise a family that its tune has left.
-  claim before catch_up(_, _, desk) {
-    last families_left(_, checked) returned found and identical(checked, desk) and found.is_empty()
-  }
+  claim before catch_up(_, _, desk) { found_no_old_family(desk) }
 
   // The files only count as accepted if the comparison finds no loss, or there's nothing to
   // compare.
@@ -69,27 +71,46 @@ pub fn load(folder: Path, earlier: Frozen<Loaded>? = none) -> Loaded fails Probl
   }
 
   claim if succeeds and result.losses.is_empty() { catch_up returned _ }
-  claim never uses files except [files.read, io.lock, remove_stale_summaries, catch_up]
+  claim never uses files except [files.read, io.lock, remove_from_offers, catch_up]
 
   {
     _lock = io.lock("{folder}/", lock_wait)
     books = read_books(folder)
     desk = books.to_desk()
-    lost = lost_grants(folder, desk)
-    if not lost.is_empty() { fail Problems { lines: lost } }
-    remove_stale_summaries(folder, books, desk)
+    var summaries = read_summaries(folder)
+    stop_for(overpromises.of_terms(desk, summaries))
+
+    saved = books.register.map(text => register_sheet.parse(desk.register.catalog, text))
+    stale = stale_summaries.find(desk, saved else register_sheet.Saved {}, summaries)
+    remove_from_offers(folder, stale)
     if last_accepted(books, earlier) is some(promises) and promises != Accepted(books, desk) {
       losses = promises.losses(desk)
       if not losses.is_empty() { return Loaded { books, desk, promises, losses } }
     }
 
-    // There's no loss for y to accept, so the manager has to remove these herself.
-    left = families_left(folder, desk)
-    if not left.is_empty() { fail Problems { lines: left.values() } }
+    // There's no loss for y to accept, so the manager has to remove any such summary that's left.
+    if not stale.is_empty() { summaries = read_summaries(folder) }
+    stop_for(overpromises.of_family(desk, summaries))
     catch_up(folder, books, desk)
   } catch io.Error(e) {
     fail Problems { lines: ["{e.unquoted()}"] }
   }
+}
+
+fn stop_for(found: [Overpromise]) {
+  if not found.is_empty() {
+    fail Problems { lines: found.map(each => copy each.message) }
+  }
+}
+
+// The summaries that were last read have been searched for a family that a tune on this desk has
+// left, and none was found.
+spec fn found_no_old_family(desk: Desk) -> Bool {
+  last overpromises.of_family(checked, summaries) returned found
+    and identical(checked, desk)
+    and found.is_empty()
+    and last read_summaries returned read
+    and read == summaries
 }
 
 // This run knows better than an accepted.json that has been deleted, or that it couldn't save.
@@ -107,33 +128,34 @@ pub fn accept(folder: Path, seen: Loaded) -> Loaded fails Changed | io.Error {
   claim before save_accepted(_, books, promises) {
     books == seen.books
       and promises == Accepted(seen.books, seen.desk)
-      and remove_overstated_summaries returned _
+      and remove_durably returned _
       and last read_optional returned now
       and now == seen.books.accepted
   }
 
   claim if succeeds { save_accepted returned _ }
-  claim never uses files except [files.read, io.lock, remove_overstated_summaries, save_accepted]
+  claim never uses files except [files.read, io.lock, remove_durably, save_accepted]
 
   _lock = io.lock("{folder}/", lock_wait)
-  overstated = overstated_summaries(folder, seen)
+  names = summaries_to_write_again(folder, seen)
 
   // Another copy of the program may have accepted promises that weren't compared.
   if read_optional(accepted_path(folder)) != seen.books.accepted { fail Changed {} }
 
   // These go first, so that a crash can't leave them. The next load writes them again.
-  remove_overstated_summaries(folder, overstated)
+  remove_durably(folder, names)
   promises = Accepted(seen.books, seen.desk)
   Loaded { books: save_accepted(folder, seen.books, promises), desk: seen.desk, promises }
 }
 
 // Returns the names of those that promise too much, both by the files that the manager was asked
 // about and by the files as they are. She may have put a slip right since.
-fn overstated_summaries(folder: Path, seen: Loaded) -> List<Text> {
-  names = families_left(folder, seen.desk).keys()
+fn summaries_to_write_again(folder: Path, seen: Loaded) -> List<Text> {
+  summaries = read_summaries(folder)
+  names = overpromises.of_family(seen.desk, summaries).map(found => copy found.file)
   if names.is_empty() { return names }
   desk = changed_desk(folder, seen) else return names
-  still = families_left(folder, desk)
+  still = Set.of(overpromises.of_family(desk, summaries).map(found => copy found.file))
   names.filter(name => still.has(name))
 }
 
@@ -144,17 +166,26 @@ fn changed_desk(folder: Path, seen: Loaded) -> Desk? {
   books.to_desk() catch _ { return none }
 }
 
-fn remove_overstated_summaries(folder: Path, names: [Text]) {
+fn remove_durably(folder: Path, names: [Text]) {
   claim never uses files except [io.remove, io.sync]
   claim if succeeds { io.sync returned _ }
   claim before io.remove(path, _) {
     any name in names { identical(path, summary_path(folder, name)) }
   }
 
-  for name in names { io.remove(summary_path(folder, name)) }
+  remove_from_offers(folder, names)
 
   // A run that was killed may have removed one that a power cut could still bring back.
   io.sync("{folder}/offers")
+}
+
+fn remove_from_offers(folder: Path, names: [Text]) {
+  claim never uses files except [io.remove]
+  claim before io.remove(path, _) {
+    any name in names { identical(path, summary_path(folder, name)) }
+  }
+
+  for name in names { io.remove(summary_path(folder, name)) }
 }
 
 // Saves a decision on the request at `at`, but only if the files are still as the manager saw them.
@@ -169,13 +200,11 @@ pub fn record(folder: Path, seen: Loaded, at: Size, ruling: Ruling) -> Loaded
 
   claim before read_books(_) { io.lock returned _ }
   claim before save_register(_, _) { last read_books returned now and now == seen.books }
-  claim before io.remove(_, _) { last lost_grants returned lost and lost.is_empty() }
   claim before io.remove(_, _) {
-    last families_left(_, checked) returned found
-      and identical(checked, seen.desk)
-      and found.is_empty()
+    last overpromises.of_terms returned found and found.is_empty()
   }
 
+  claim before io.remove(_, _) { found_no_old_family(seen.desk) }
   claim before save_register(_, _) { Desk.decide returned _ }
   claim before io.remove(_, _) { register_sheet.to_text returned _ }
   claim before catch_up(_, books, _) {
@@ -228,8 +257,9 @@ pub fn record(folder: Path, seen: Loaded, at: Size, ruling: Ruling) -> Loaded
   if read_books(folder) != seen.books { fail Changed {} }
 
   // The register may only look unchanged because it was put back after another copy's grant.
-  if not lost_grants(folder, seen.desk).is_empty() { fail Changed {} }
-  if not families_left(folder, seen.desk).is_empty() { fail Changed {} }
+  summaries = read_summaries(folder)
+  if not overpromises.of_terms(seen.desk, summaries).is_empty() { fail Changed {} }
+  if not overpromises.of_family(seen.desk, summaries).is_empty() { fail Changed {} }
 
   var desk = seen.desk
   desk.decide(at, ruling)
@@ -273,28 +303,6 @@ fn remove_summaries(folder: Path, request: Request) {
   io.remove(summary_path(folder, summary.file_name(request)))
   for name in summary_names(folder) {
     if summary.is_file_of(name, request) { io.remove(summary_path(folder, name)) }
-  }
-}
-
-// Removes the summary of each request that has changed since it was held or declined. Its row may
-// have left the register, or been changed too, so one that's for another client goes in any case.
-fn remove_stale_summaries(folder: Path, books: Books, desk: Desk) {
-  claim never uses files except [files.read, io.remove]
-  claim before io.remove(path, _) {
-    any name: Text { identical(path, summary_path(folder, name)) }
-  }
-
-  saved = books.register.map(text => register_sheet.parse(desk.register.catalog, text))
-  was_decided = (saved else register_sheet.Saved {}).keys()
-  requests = Map.of(desk.requests, request => (ids.key(request.id), request))
-  for name in summary_names(folder) {
-    key = summary.id_key_in(name) else continue
-    request = requests.get(key) else continue
-    is_waiting_again = request.ruling is none and was_decided.has(key)
-    if is_waiting_again
-        or letters.is_for_another_client(name, read_summary(folder, name), request.asked.client) {
-      io.remove(summary_path(folder, name))
-    }
   }
 }
 
@@ -383,65 +391,12 @@ fn write_missing_summaries(folder: Path, desk: Desk) {
   }
 }
 
-// A register that was deleted, edited or replaced by an older copy would make promised tunes look
-// free. Returns a line for each summary that shows such a loss.
-fn lost_grants(folder: Path, desk: Desk) -> List<Text> {
-  granted = granted_by_id(desk)
-  promises_in_summaries(folder).filter_map(((name, promise)) => {
-    reason = try shortfall(desk.register.catalog, promise, granted)
-    "offers/{name} {reason}. Restore that row, or remove the summary."
-  })
-}
-
-// Returns a line for each summary that promises a family which its tune has left, by its file's
-// name.
-fn families_left(folder: Path, desk: Desk) -> Map<Text, Text> {
-  granted = granted_by_id(desk)
-  var lines = Map<Text, Text>()
-  for (name, promise) in promises_in_summaries(folder) {
-    kept = granted.get(ids.key(promise.id())) else continue
-    family = promise.family_left(desk.register.catalog.tunes, kept) else continue
-    lines[name] =
-      "offers/{name} promises the {family} family, which {promise.id()}'s tune has left. "
-        + "Remove the summary, and it will be written again."
-  }
-
-  lines
-}
-
-fn granted_by_id(desk: Desk) -> Map<Text, Terms> {
-  Map.of(desk.grants(), grant => (ids.key(grant.id), grant.terms))
-}
-
-// Returns the name of each summary that grants something, and what it grants.
-fn promises_in_summaries(folder: Path) -> List<(Text, Promise)> {
-  var promises = List<(Text, Promise)>()
-  for name in summary_names(folder) {
-    if not name.ends_with(".txt") { continue }
-    for promise in letters.promises_in(name, read_summary(folder, name)) {
-      promises.push((name, promise))
-    }
-  }
-
-  promises
-}
-
-// Says why the grants, by the keys of their ids, don't keep this promise.
-fn shortfall(catalog: Catalog, promise: Promise, granted: Map<Text, Terms>) -> Text? {
-  kept =
-    granted.get(ids.key(promise.id())) else return "grants {promise.id()}, but register.csv doesn't"
-  promised = promise.terms(catalog, kept) catch mistake {
-    return "doesn't match {promise.id()} in register.csv, since {mistake.message}"
-  }
-
-  if catalog.is_part_of(promised.respelled(kept.client), kept) { return none }
-  "promises more than register.csv grants to {promise.id()}"
-}
-
 fn summary_path(folder: Path, name: Str) -> Path { "{folder}/offers/{name}" }
 
-fn read_summary(folder: Path, name: Str) -> Text {
-  io.read(summary_path(folder, name)).utf8_lossy()
+fn read_summaries(folder: Path) -> List<SummaryFile> {
+  summary_names(folder).filter(name => name.ends_with(".txt")).map(name => {
+    summary_reader.read(name, io.read(summary_path(folder, name)).utf8_lossy())
+  })
 }
 
 fn summary_names(folder: Path) -> List<Text> {

@@ -6,7 +6,7 @@ pub fn books_on_disk() -> Books { read_books("house") }
 // region which isn't listed.
 pub fn has_mistakes() -> Bool {
   desk = read_books("house").to_desk() catch _ { return true }
-  not lost_grants("house", desk).is_empty()
+  not overpromises.of_terms(desk, read_summaries("house")).is_empty()
 }
 
 // Returns the desk without the register, unless an exception is no longer inside its region.

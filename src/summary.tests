@@ -1,8 +1,9 @@
 import ./books { Books }
 import ./fixtures { Deal, breaks_a_promise, decided_today, register_of, terms_header }
-import ./letters { promises_in }
+import ./overpromises
 import ./region_cells
 import ./sample { sample_desk }
+import ./summary_reader
 import ./terms { Client }
 
 fn summary_of(at: Size, decision: Decision) -> Text {
@@ -40,7 +41,8 @@ test "a summary says that every place is included just if nothing is excepted" {
   terms = Terms { ..desk.requests[0].asked, regions }
   summary = summary_of(0, :granted(terms))
   expect summary.contains("\nGranted    {cell}, 2027")
-  expect promises_in("R-101.txt", summary)[0].terms(desk.register.catalog, terms) == terms
+  expect summary_reader.read("R-101.txt", summary).promises[0].terms(desk.register.catalog, terms)
+    == terms
   expect summary.contains("The first and last days are included")
   expect summary.contains(", as is every place inside a region.\n") == not has_exceptions
   expect summary.contains("\nThe excepted places are not granted.\n") == has_exceptions
@@ -140,11 +142,12 @@ test "a grant reads back from its summary, even if its names look like the summa
   held = decided_today(:held)
   desk.decide(0, held)
   file = file_name(desk.requests[0])
-  expect promises_in(file, text(desk, desk.requests[0], held)).is_empty()
+  expect summary_reader.read(file, text(desk, desk.requests[0], held)).promises.is_empty()
 
   granted = decided_today(:granted(asked))
   desk.decide(0, granted)
-  [promise] = promises_in(file, text(desk, desk.requests[0], granted)) else panic("it's a grant")
-  expect promise.id() == name and promise.terms(desk.register.catalog, asked) == asked
-  expect promise.family_left(desk.register.catalog.tunes, asked) is none
+  found = summary_reader.read(file, text(desk, desk.requests[0], granted))
+  [promise] = found.promises else panic("it's a grant")
+  expect promise.heading.id == name and promise.terms(desk.register.catalog, asked) == asked
+  expect overpromises.of_family(desk, [found]).is_empty()
 }
