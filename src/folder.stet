@@ -27,9 +27,9 @@ const lock_wait = 10s
 pub type Loaded {
   books: Books,
   pub readonly desk: Desk,
-  // The promises as they were last accepted.
-  promises: Accepted,
-  // What they have lost since. While there's any, nothing can be decided.
+  // The contracts, grants and trees as they were last accepted.
+  baseline: Accepted,
+  // What the contracts and grants have lost since. While there's any, nothing can be decided.
   pub readonly losses: List<Loss> = [],
   // Why accepted.json is behind the files, if nothing has shrunk and it still is.
   pub readonly watch_failure: Text? = none,
@@ -83,9 +83,9 @@ pub fn load(folder: Path, earlier: Frozen<Loaded>? = none) -> Loaded fails Probl
     saved = books.register.map(text => register_sheet.parse(desk.register.catalog, text))
     stale = stale_summaries.find(desk, saved else register_sheet.Saved {}, summaries)
     remove_from_offers(folder, stale)
-    if last_accepted(books, earlier) is some(promises) and promises != Accepted(books, desk) {
-      losses = promises.losses(desk)
-      if not losses.is_empty() { return Loaded { books, desk, promises, losses } }
+    if last_accepted(books, earlier) is some(baseline) and baseline != Accepted(books, desk) {
+      losses = baseline.losses(desk)
+      if not losses.is_empty() { return Loaded { books, desk, baseline, losses } }
     }
 
     // There's no loss for y to accept, so the manager has to remove any such summary that's left.
@@ -116,7 +116,7 @@ spec fn found_no_old_family(desk: Desk) -> Bool {
 // This run knows better than an accepted.json that has been deleted, or that it couldn't save.
 fn last_accepted(books: Books, earlier: Frozen<Loaded>?) -> Accepted? {
   if earlier is some(seen) and (books.accepted is none or books.accepted == seen.books.accepted) {
-    return seen.promises
+    return seen.baseline
   }
 
   accepted.parse(try books.accepted)
@@ -125,9 +125,9 @@ fn last_accepted(books: Books, earlier: Frozen<Loaded>?) -> Accepted? {
 // Accepts the files as the manager saw them, so whatever they have lost since is still a loss.
 pub fn accept(folder: Path, seen: Loaded) -> Loaded fails Changed | io.Error {
   claim before read_optional(_) { io.lock returned _ }
-  claim before save_accepted(_, books, promises) {
+  claim before save_accepted(_, books, baseline) {
     books == seen.books
-      and promises == Accepted(seen.books, seen.desk)
+      and baseline == Accepted(seen.books, seen.desk)
       and remove_durably returned _
       and last read_optional returned now
       and now == seen.books.accepted
@@ -144,8 +144,8 @@ pub fn accept(folder: Path, seen: Loaded) -> Loaded fails Changed | io.Error {
 
   // These go first, so that a crash can't leave them. The next load writes them again.
   remove_durably(folder, names)
-  promises = Accepted(seen.books, seen.desk)
-  Loaded { books: save_accepted(folder, seen.books, promises), desk: seen.desk, promises }
+  baseline = Accepted(seen.books, seen.desk)
+  Loaded { books: save_accepted(folder, seen.books, baseline), desk: seen.desk, baseline }
 }
 
 // Returns the names of those that promise too much, both by the files that the manager was asked
@@ -279,7 +279,7 @@ pub fn record(folder: Path, seen: Loaded, at: Size, ruling: Ruling) -> Loaded
   register = register_sheet.to_text(desk, kept)
 
   pending = desk.requests[at].grant().map(grant => TermsRow(desk.register.catalog, grant))
-  books = save_accepted(folder, seen.books, Accepted { ..seen.promises, pending })
+  books = save_accepted(folder, seen.books, Accepted { ..seen.baseline, pending })
   remove_summaries(folder, desk.requests[at])
   save_register(folder, register)
   catch_up(folder, Books { ..books, register }, desk)
@@ -321,15 +321,15 @@ fn save_register(folder: Path, text: Str) {
 fn accepted_path(folder: Path) -> Path { "{folder}/accepted.json" }
 
 // Returns the books as they are afterward.
-fn save_accepted(folder: Path, books: Books, promises: Accepted) -> Books {
+fn save_accepted(folder: Path, books: Books, baseline: Accepted) -> Books {
   claim before io.save(path, _, _) { identical(path, accepted_path(folder)) }
   claim never uses files except [io.sync_parent, io.save]
-  claim if succeeds { result == Books { ..books, accepted: promises.to_text() } }
+  claim if succeeds { result == Books { ..books, accepted: baseline.to_text() } }
   claim if succeeds and result != books {
     any io.save(_, saved, is_durable) returned _ { result.accepted == saved.utf8() and is_durable }
   }
 
-  text = promises.to_text()
+  text = baseline.to_text()
   if books.accepted != text {
     // A run that was killed may have left a register that a power cut could still undo.
     io.sync_parent(register_path(folder))
@@ -351,16 +351,16 @@ fn catch_up(folder: Path, take books: Books, take desk: Desk) -> Loaded {
     identical(summarized, old desk) and save_accepted returned _
   }
 
-  promises = Accepted(books, desk)
-  saved = save_accepted(folder, books, promises) catch e {
-    return Loaded { books, desk, promises, watch_failure: "{e.unquoted()}" }
+  baseline = Accepted(books, desk)
+  saved = save_accepted(folder, books, baseline) catch e {
+    return Loaded { books, desk, baseline, watch_failure: "{e.unquoted()}" }
   }
 
   write_missing_summaries(folder, desk) catch e {
-    return Loaded { books: saved, desk, promises, summary_failure: "{e.unquoted()}" }
+    return Loaded { books: saved, desk, baseline, summary_failure: "{e.unquoted()}" }
   }
 
-  Loaded { books: saved, desk, promises }
+  Loaded { books: saved, desk, baseline }
 }
 
 fn write_missing_summaries(folder: Path, desk: Desk) {
