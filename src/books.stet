@@ -1,7 +1,7 @@
 // The text of a jingle house's files, and the desk that they describe.
 import ./catalog_sheets
 import ./desk { Desk }
-import ./register_sheet { agrees_with }
+import ./register_replay { agrees_with }
 import ./terms_sheets
 
 pub data Books {
@@ -29,6 +29,6 @@ pub fn Books.to_desk(self) -> Desk {
   catalog = catalog_sheets.parse(@tunes, @regions, @industries)
   contracts = terms_sheets.parse_contracts(catalog, @contracts)
   var desk = terms_sheets.parse_requests(contracts, @requests)
-  if @register is some(saved) { register_sheet.replay(edit desk, saved) }
+  if @register is some(saved) { register_replay.replay(edit desk, saved) }
   desk
 }

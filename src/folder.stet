@@ -13,7 +13,9 @@ import ./ids
 import ./losses { Loss }
 import ./overpromises { Overpromise }
 import ./register { Blocked }
-import ./register_sheet { agrees_with, is_worded_as_typed, reads_back_as, rewords_no_other }
+import ./register_replay { agrees_with }
+import ./register_sheet { is_worded_as_typed, rewords_no_other }
+import ./register_writer { reads_back_as }
 import ./sheet { Problems }
 import ./stale_summaries
 import ./summary
@@ -206,7 +208,7 @@ pub fn record(folder: Path, seen: Loaded, at: Size, ruling: Ruling) -> Loaded
 
   claim before io.remove(_, _) { found_no_old_family(seen.desk) }
   claim before save_register(_, _) { Desk.decide returned _ }
-  claim before io.remove(_, _) { register_sheet.to_text returned _ }
+  claim before io.remove(_, _) { register_writer.to_text returned _ }
   claim before catch_up(_, books, _) {
     any save_register(_, text) returned _ { books.register == text }
   }
@@ -276,7 +278,7 @@ pub fn record(folder: Path, seen: Loaded, at: Size, ruling: Ruling) -> Loaded
     kept[ids.key(id)] = register_sheet.own_wording(desk.register.catalog, desk.requests[at], cell)
   }
 
-  register = register_sheet.to_text(desk, kept)
+  register = register_writer.to_text(desk, kept)
 
   pending = desk.requests[at].grant().map(grant => TermsRow(desk.register.catalog, grant))
   books = save_accepted(folder, seen.books, Accepted { ..seen.baseline, pending })

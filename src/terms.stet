@@ -1,7 +1,7 @@
 // What a licence covers, and when two licences can't both be given.
 import unicode
 import ./areas { Area, are_listed, covers }
-import ./period { Day, Period }
+import ./period { Period }
 import ./tree { Node, Tree, root_of }
 
 // The names that terms can use. No industry is under another.
