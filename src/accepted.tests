@@ -1,12 +1,12 @@
 import ./fixtures { decided_today }
-import ./register_writer
+import ./register_writer { register_text }
 import ./sample { sample_books, sample_desk }
 
 // The sample after R-102 is granted.
 fn granted_books() -> Books {
   var desk = sample_desk()
   desk.decide(1, decided_today(:granted(desk.requests[1].asked)))
-  Books { ..sample_books(), register: register_writer.to_text(desk) }
+  Books { ..sample_books(), register: register_text(desk) }
 }
 
 fn accepted(books: Books) -> Accepted { Accepted(books, books.to_desk()) }

@@ -2,6 +2,8 @@
 import ./catalog_sheets
 import ./desk { Desk }
 import ./register_replay { agrees_with }
+import ./register_sheet { Saved }
+import ./terms { Catalog }
 import ./terms_sheets
 
 pub data Books {
@@ -31,4 +33,9 @@ pub fn Books.to_desk(self) -> Desk {
   var desk = terms_sheets.parse_requests(contracts, @requests)
   if @register is some(saved) { register_replay.replay(edit desk, saved) }
   desk
+}
+
+// Returns the rows of the register as they're written, before any is checked against its request.
+pub fn Books.saved_rows(self, catalog: Catalog) -> Saved {
+  register_sheet.parse(catalog, @register else return Saved {})
 }

@@ -9,18 +9,17 @@ import io
 import ./accepted { Accepted }
 import ./books { Books }
 import ./desk { Desk, Refusal, Request, Ruling, can_decide }
-import ./ids
 import ./losses { Loss }
 import ./overpromises { Overpromise }
 import ./register { Blocked }
 import ./register_replay { agrees_with }
-import ./register_sheet { is_worded_as_typed, rewords_no_other }
 import ./register_writer { reads_back_as }
 import ./sheet { Problems }
 import ./stale_summaries
 import ./summary
 import ./summary_reader { SummaryFile }
 import ./terms_sheets { TermsRow }
+import ./wordings { Wordings, are_wordings_in, is_worded_as_typed, rewords_no_other }
 
 // How long to wait while another copy of the program is loading or saving.
 const lock_wait = 10s
@@ -29,6 +28,7 @@ const lock_wait = 10s
 pub type Loaded {
   books: Books,
   pub readonly desk: Desk,
+  wordings: Wordings,
   // The contracts, grants and trees as they were last accepted.
   baseline: Accepted,
   // What the contracts and grants have lost since. While there's any, nothing can be decided.
@@ -39,6 +39,7 @@ pub type Loaded {
   pub readonly summary_failure: Text? = none,
 }
   claim agrees_with(@desk, @books.register)
+  claim are_wordings_in(@wordings, @desk.register.catalog, @books.requests, @books.register)
 
 // The files aren't as they were when they were loaded, or have shrunk since they were accepted.
 pub data Changed {}
@@ -46,7 +47,7 @@ pub data Changed {}
 // `earlier` is what this run last loaded.
 pub fn load(folder: Path, earlier: Frozen<Loaded>? = none) -> Loaded fails Problems {
   claim before read_books(_) { io.lock returned _ }
-  claim before catch_up(_, books, _) { last read_books returned read and read == books }
+  claim before catch_up(_, books, _, _) { last read_books returned read and read == books }
   claim before remove_from_offers(_, names) {
     last overpromises.of_terms returned found
       and found.is_empty()
@@ -57,11 +58,11 @@ pub fn load(folder: Path, earlier: Frozen<Loaded>? = none) -> Loaded fails Probl
   claim if succeeds { remove_from_offers returned _ }
 
   // The queue only opens if no summary was found to promise a family that its tune has left.
-  claim before catch_up(_, _, desk) { found_no_old_family(desk) }
+  claim before catch_up(_, _, desk, _) { found_no_old_family(desk) }
 
   // The files only count as accepted if the comparison finds no loss, or there's nothing to
   // compare.
-  claim before catch_up(_, books, desk) {
+  claim before catch_up(_, books, desk, _) {
     last last_accepted(of_books, _) returned known
       and of_books == books
       and (known is none
@@ -79,21 +80,23 @@ pub fn load(folder: Path, earlier: Frozen<Loaded>? = none) -> Loaded fails Probl
     _lock = io.lock("{folder}/", lock_wait)
     books = read_books(folder)
     desk = books.to_desk()
+    saved = books.saved_rows(desk.register.catalog)
+    wordings = Wordings(books.requests, saved)
+
     var summaries = read_summaries(folder)
     stop_for(overpromises.of_terms(desk, summaries))
-
-    saved = books.register.map(text => register_sheet.parse(desk.register.catalog, text))
-    stale = stale_summaries.find(desk, saved else register_sheet.Saved {}, summaries)
+    stale = stale_summaries.find(desk, saved, summaries)
     remove_from_offers(folder, stale)
+
     if last_accepted(books, earlier) is some(baseline) and baseline != Accepted(books, desk) {
       losses = baseline.losses(desk)
-      if not losses.is_empty() { return Loaded { books, desk, baseline, losses } }
+      if not losses.is_empty() { return Loaded { books, desk, wordings, baseline, losses } }
     }
 
     // There's no loss for y to accept, so the manager has to remove any such summary that's left.
     if not stale.is_empty() { summaries = read_summaries(folder) }
     stop_for(overpromises.of_family(desk, summaries))
-    catch_up(folder, books, desk)
+    catch_up(folder, books, desk, wordings)
   } catch io.Error(e) {
     fail Problems { lines: ["{e.unquoted()}"] }
   }
@@ -147,7 +150,8 @@ pub fn accept(folder: Path, seen: Loaded) -> Loaded fails Changed | io.Error {
   // These go first, so that a crash can't leave them. The next load writes them again.
   remove_durably(folder, names)
   baseline = Accepted(seen.books, seen.desk)
-  Loaded { books: save_accepted(folder, seen.books, baseline), desk: seen.desk, baseline }
+  books = save_accepted(folder, seen.books, baseline)
+  Loaded { books, desk: seen.desk, wordings: seen.wordings, baseline }
 }
 
 // Returns the names of those that promise too much, both by the files that the manager was asked
@@ -209,7 +213,7 @@ pub fn record(folder: Path, seen: Loaded, at: Size, ruling: Ruling) -> Loaded
   claim before io.remove(_, _) { found_no_old_family(seen.desk) }
   claim before save_register(_, _) { Desk.decide returned _ }
   claim before io.remove(_, _) { register_writer.to_text returned _ }
-  claim before catch_up(_, books, _) {
+  claim before catch_up(_, books, _, _) {
     any save_register(_, text) returned _ { books.register == text }
   }
 
@@ -263,28 +267,16 @@ pub fn record(folder: Path, seen: Loaded, at: Size, ruling: Ruling) -> Loaded
   if not overpromises.of_terms(seen.desk, summaries).is_empty() { fail Changed {} }
   if not overpromises.of_family(seen.desk, summaries).is_empty() { fail Changed {} }
 
-  var desk = seen.desk
+  var desk = seen.desk, wordings = seen.wordings
   desk.decide(at, ruling)
-  id = desk.requests[at].id
-  var kept = register_sheet.other_wordings(desk.register.catalog, seen.books.register, id) catch _ {
-    panic("the register was read when it was loaded")
-  }
-
-  typed = terms_sheets.typed_regions(seen.books.requests, id) catch _ {
-    panic("the requests were read when they were loaded")
-  }
-
-  if typed is some(cell) {
-    kept[ids.key(id)] = register_sheet.own_wording(desk.register.catalog, desk.requests[at], cell)
-  }
-
-  register = register_writer.to_text(desk, kept)
+  wordings.word_row(desk.register.catalog, desk.requests[at])
+  register = register_writer.to_text(desk, wordings)
 
   pending = desk.requests[at].grant().map(grant => TermsRow(desk.register.catalog, grant))
   books = save_accepted(folder, seen.books, Accepted { ..seen.baseline, pending })
   remove_summaries(folder, desk.requests[at])
   save_register(folder, register)
-  catch_up(folder, Books { ..books, register }, desk)
+  catch_up(folder, Books { ..books, register }, desk, wordings)
 }
 
 // There's one for each way that the request's id has been spelled.
@@ -343,8 +335,9 @@ fn save_accepted(folder: Path, books: Books, baseline: Accepted) -> Books {
 
 // Brings accepted.json and then the summaries up to date, so that a summary only promises what's
 // watched. A failure doesn't undo a decision, so it's only reported.
-fn catch_up(folder: Path, take books: Books, take desk: Desk) -> Loaded {
+fn catch_up(folder: Path, take books: Books, take desk: Desk, take wordings: Wordings) -> Loaded {
   proved require agrees_with(desk, books.register)
+  proved require are_wordings_in(wordings, desk.register.catalog, books.requests, books.register)
 
   claim result.books == Books { ..old books, accepted: result.books.accepted }
   claim identical(result.desk, old desk)
@@ -355,14 +348,14 @@ fn catch_up(folder: Path, take books: Books, take desk: Desk) -> Loaded {
 
   baseline = Accepted(books, desk)
   saved = save_accepted(folder, books, baseline) catch e {
-    return Loaded { books, desk, baseline, watch_failure: "{e.unquoted()}" }
+    return Loaded { books, desk, wordings, baseline, watch_failure: "{e.unquoted()}" }
   }
 
   write_missing_summaries(folder, desk) catch e {
-    return Loaded { books: saved, desk, baseline, summary_failure: "{e.unquoted()}" }
+    return Loaded { books: saved, desk, wordings, baseline, summary_failure: "{e.unquoted()}" }
   }
 
-  Loaded { books: saved, desk, baseline }
+  Loaded { books: saved, desk, wordings, baseline }
 }
 
 fn write_missing_summaries(folder: Path, desk: Desk) {

@@ -34,65 +34,8 @@ pub data RegisterRow {
 
 pub RegisterRow is csv.Csv { is_saved = true }
 
-// A row's `regions` and `asked_regions` as they're typed, less any spaces at either end. The same
-// places may take fewer names while a region is misplaced, but those names would mean other places
-// once it's moved back.
+// A row's `regions` and `asked_regions` as they're typed, less any spaces at either end.
 pub data Wording { granted: Text, asked: Text }
-
-// Returns the wording of every saved row but this request's, by the keys of their ids.
-pub fn other_wordings(catalog: Catalog, saved: Text?, id: Str) -> Map<Text, Wording> {
-  claim if succeeds and saved is some(text) {
-    parse(catalog, text) returns rows and every entry in rows.entries {
-      result.get(ids.key(entry.request.id))
-        == if is_same_id(entry.request.id, id) { none } else { entry.wording }
-    }
-  }
-
-  var wordings = Map<Text, Wording>()
-  entries = parse(catalog, saved else return wordings).entries
-  for at, entry in entries {
-    invariant not wordings.has(ids.key(id))
-    invariant every done in entries[..at] {
-      is_same_id(done.request.id, id) or wordings.get(ids.key(done.request.id)) == done.wording
-    }
-
-    if not ids.are_same(entry.request.id, id) {
-      wordings[ids.key(entry.request.id)] = entry.wording
-    }
-  }
-
-  wordings
-}
-
-// What was asked for is saved as it's typed in requests.csv, so that the two go on meaning the same
-// places wherever a region is moved. What's granted has the fewest names.
-pub fn own_wording(catalog: Catalog, request: Request, typed: Str) -> Wording {
-  granted = request.granted().map(terms => catalog.region_names(terms.regions))
-  Wording { granted: granted else "", asked: typed }
-}
-
-// Whether this request's row has the regions that it asks for just as requests.csv does.
-pub spec fn is_worded_as_typed(catalog: Catalog, requests: Str, text: Str, id: Str) -> Bool {
-  terms_sheets.typed_regions(requests, id) returns typed
-    and parse(catalog, text) returns rows
-    and every row in rows.entries {
-      if is_same_id(row.request.id, id) and typed is some(cell) { row.wording.asked == cell }
-    }
-}
-
-// Whether each row that's in both texts, other than this request's, words its regions as it did.
-pub spec fn rewords_no_other(catalog: Catalog, earlier: Text?, text: Str, id: Str) -> Bool {
-  saved = earlier else return true
-  parse(catalog, saved) returns old_rows
-    and parse(catalog, text) returns rows
-    and every was in old_rows.entries {
-      every row in rows.entries {
-        if is_same_id(row.request.id, was.request.id) and not is_same_id(row.request.id, id) {
-          row.wording == was.wording
-        }
-      }
-    }
-}
 
 // A decided request, the line of the file that it's on, and how that words its regions.
 pub data Entry { line: Int, request: Request, wording: Wording }

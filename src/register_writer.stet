@@ -2,11 +2,11 @@
 import csv
 import time { Date }
 import ./desk { Desk, Request, Ruling }
-import ./ids
 import ./register_replay { agrees_with }
 import ./register_sheet { RegisterRow, Wording, parse }
 import ./terms { Catalog }
 import ./terms_sheets { yes_or_no }
+import ./wordings { Wordings, is_worded_by }
 
 // Whether the text reads back as just the decided ones among these requests.
 pub spec fn reads_back_as(catalog: Catalog, text: Str, requests: [Request]) -> Bool {
@@ -15,16 +15,13 @@ pub spec fn reads_back_as(catalog: Catalog, text: Str, requests: [Request]) -> B
       == requests.filter(request => request.ruling is not none)
 }
 
-// A row that has no wording in `kept` is written with the fewest names.
-pub fn to_text(desk: Desk, kept: Map<Text, Wording> = Map()) -> Text {
+pub fn to_text(desk: Desk, wordings: Wordings) -> Text {
   claim reads_back_as(desk.register.catalog, result, desk.requests)
   claim agrees_with(desk, result)
-  claim parse(desk.register.catalog, result) returns rows and every row in rows.entries {
-    if kept.get(ids.key(row.request.id)) is some(wording) { row.wording == wording }
-  }
+  claim is_worded_by(wordings, desk.register.catalog, result)
 
   // Nothing is proved of how csv writes a record, so the text is read back before it can be saved.
-  text = write_rows(desk, kept)
+  text = write_rows(desk, wordings)
   read = parse(desk.register.catalog, text) catch _ { panic("the new register can't be read") }
   entries = read.entries
   if entries.map(entry => entry.request)
@@ -32,10 +29,8 @@ pub fn to_text(desk: Desk, kept: Map<Text, Wording> = Map()) -> Text {
     panic("the new register doesn't read back the same")
   }
 
-  if entries.any(entry => {
-    kept.get(ids.key(entry.request.id)) is some(wording) and entry.wording != wording
-  }) {
-    panic("the new register rewords another request's regions")
+  if entries.any(entry => entry.wording != wordings.of_row(entry.request.id)) {
+    panic("the new register's regions don't read back as they were worded")
   }
 
   prove every request in desk.requests {
@@ -51,16 +46,12 @@ pub fn to_text(desk: Desk, kept: Map<Text, Wording> = Map()) -> Text {
   text
 }
 
-fn write_rows(desk: Desk, kept: Map<Text, Wording>) -> Text {
+fn write_rows(desk: Desk, wordings: Wordings) -> Text {
   var writer = csv.Writer.for_people(',')
   writer.write_header<RegisterRow>()
   for request in desk.requests {
     ruling = request.ruling else continue
-    var row = row_for(desk.register.catalog, request, ruling)
-    if kept.get(ids.key(request.id)) is some(wording) {
-      (row.regions, row.asked_regions) = (wording.granted, wording.asked)
-    }
-
+    row = row_for(desk.register.catalog, request, ruling, wordings.of_row(request.id))
     writer.write_record(row) catch _ { panic("a row has the header's columns") }
   }
 
@@ -68,7 +59,7 @@ fn write_rows(desk: Desk, kept: Map<Text, Wording>) -> Text {
   "\u{feff}{writer.take_text()}"
 }
 
-fn row_for(catalog: Catalog, request: Request, ruling: Ruling) -> RegisterRow {
+fn row_for(catalog: Catalog, request: Request, ruling: Ruling, wording: Wording) -> RegisterRow {
   asked = request.asked
   row = RegisterRow {
     id: request.id,
@@ -77,7 +68,8 @@ fn row_for(catalog: Catalog, request: Request, ruling: Ruling) -> RegisterRow {
     client: asked.client.name,
     tune: catalog.tunes.name(asked.tune),
     industry: catalog.industries.name(asked.industry),
-    asked_regions: catalog.region_names(asked.regions),
+    regions: wording.granted,
+    asked_regions: wording.asked,
     asked_start: Date.from_day_number(asked.days.first),
     asked_end: Date.from_day_number(asked.days.last),
     asked_exclusive: yes_or_no(asked.is_exclusive),
@@ -89,7 +81,6 @@ fn row_for(catalog: Catalog, request: Request, ruling: Ruling) -> RegisterRow {
     :granted(terms) => RegisterRow {
       ..row,
       decision: :granted,
-      regions: catalog.region_names(terms.regions),
       start: Date.from_day_number(terms.days.first),
       end: Date.from_day_number(terms.days.last),
       exclusive: yes_or_no(terms.is_exclusive),

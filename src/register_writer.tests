@@ -1,21 +1,28 @@
 import ./desk { Decision }
-import ./fixtures { Deal, decided_today, register_of, small_catalog }
+import ./fixtures { Deal, decided_today, register_of, small_catalog, terms_header }
 import ./period { Period }
 import ./register { Register }
 import ./register_replay { replay }
-import ./register_sheet { other_wordings }
+import ./register_sheet { Saved }
 import ./sample { sample_desk }
 import ./sheet
 import ./terms { Client, Terms }
 
 type Choice = grant | trim(Deal) | hold | decline
 
+// Words each row as its own decision would, for requests that aren't in requests.csv.
+pub fn register_text(desk: Desk) -> Text {
+  var wordings = Wordings(terms_header, Saved {}) catch _ { panic("it has no rows") }
+  for request in desk.requests { wordings.word_row(desk.register.catalog, request) }
+  to_text(desk, wordings)
+}
+
 // The sample's register after R-102 is granted and R-103 is held.
 pub fn sample_register() -> Text {
   var desk = sample_desk()
   desk.decide(1, decided_today(:granted(desk.requests[1].asked)))
   desk.decide(2, decided_today(:held))
-  to_text(desk)
+  register_text(desk)
 }
 
 test "the register has what was granted and what was asked for" {
@@ -40,7 +47,7 @@ test "any decisions read back the same, even without the requests" (steps: List<
   }
 
   var reread = Desk.new(register_of([]))
-  replay(edit reread, to_text(desk))
+  replay(edit reread, register_text(desk))
   expect reread.requests == desk.requests.filter(request => request.ruling is not none)
   expect reread.register.grants == desk.register.grants
 }
@@ -50,9 +57,9 @@ test "a name that a spreadsheet would run or change reads back the same" {
   var desk = Desk.new(register_of([])), reread = Desk.new(register_of([]))
   at = desk.receive(name, Terms { ..Deal {}.terms(), client: Client(name) })
   desk.decide(at, decided_today(:held))
-  replay(edit reread, to_text(desk))
+  replay(edit reread, register_text(desk))
   expect reread.requests == desk.requests
-  expect not to_text(desk).contains(`"=`) and not to_text(desk).contains(",=")
+  expect not register_text(desk).contains(`"=`) and not register_text(desk).contains(",=")
 }
 
 test "any name that's made of the marks that CSV and spreadsheets treat specially reads back" {
@@ -61,7 +68,7 @@ test "any name that's made of the marks that CSV and spreadsheets treat speciall
   var desk = Desk.new(register_of([]))
   at = desk.receive(name, Terms { ..Deal {}.terms(), client: Client(name) })
   desk.decide(at, decided_today(:granted(desk.requests[at].asked)))
-  expect parse(desk.register.catalog, to_text(desk)).entries.map(entry => entry.request)
+  expect parse(desk.register.catalog, register_text(desk)).entries.map(entry => entry.request)
     == desk.requests
 }
 
@@ -76,14 +83,14 @@ test "a cell of regions that's kept reads back the same, whatever is typed aroun
   typed = "{header}\nR0,held,2027-01-07,ann,polka,cars,,,,,\"{cell}\",2027-01-01,2027-01-01,no"
   var desk = Desk.new(Register.new(catalog))
   replay(edit desk, typed) catch _ { return }
-  kept = other_wordings(catalog, typed, "R1")
-  expect other_wordings(catalog, to_text(desk, kept), "R1") == kept
+  read = Wordings(terms_header, parse(catalog, typed))
+  expect Wordings(terms_header, parse(catalog, to_text(desk, read))).rows == read.rows
 }
 
 test "the first and the last possible days read back the same" {
   var desk = Desk.new(register_of([]))
   at = desk.receive("R0", Terms { ..Deal {}.terms(), days: Period.parse("0000-01-01", "forever") })
   desk.decide(at, decided_today(:granted(desk.requests[at].asked)))
-  expect parse(desk.register.catalog, to_text(desk)).entries.map(entry => entry.request)
+  expect parse(desk.register.catalog, register_text(desk)).entries.map(entry => entry.request)
     == desk.requests
 }

@@ -81,11 +81,11 @@ pub fn parse_requests(contracts: Register, text: Str) -> Desk {
   desk
 }
 
-// Returns a request's regions as they're typed, if it's in this text of requests.csv.
-pub fn typed_regions(text: Str, id: Str) -> Text? {
-  var typed: Text? = none
+// Returns each request's regions as they're typed in this text of requests.csv, by its id's key.
+pub fn typed_regions(text: Str) -> Map<Text, Text> {
+  var typed = Map<Text, Text>()
   sheet.each_row<TermsRow>("requests.csv", text, (row, _) => {
-    if ids.are_same(row.id, id) { typed = unicode.trim(row.regions) }
+    typed[ids.key(row.id)] = unicode.trim(row.regions)
   })
 
   typed

@@ -9,7 +9,7 @@ import ../fixtures {
 import ../folder { Changed, accept, load }
 import ../houses { House }
 import ../period { Period }
-import ../register_writer
+import ../register_writer { register_text }
 import ../sample { sample_disk }
 import ../screens { Screen, expect_stop }
 import ../sheet { Problems }
@@ -156,7 +156,7 @@ test "a region that only a summary still names can't be renamed" {
   // The register is retyped to list France alone, since Spain is now inside it.
   house.apply(:move_region(:spain, :france))
   house.write()
-  io.save("house/register.csv", register_writer.to_text(load("house").desk))
+  io.save("house/register.csv", register_text(load("house").desk))
   expect not file_has("register.csv", "spain")
 
   house.apply(:rename_region(:spain))
@@ -185,7 +185,7 @@ test "the files open, and a decision is made, only if the register has all that 
   promised = deal.terms()
   kept = deal.changed(each(Difference.all), other).terms()
   write_small_house()
-  io.save("house/register.csv", register_writer.to_text(desk_granting(kept)))
+  io.save("house/register.csv", register_text(desk_granting(kept)))
   seen = load("house")
 
   sent = desk_granting(promised)
