@@ -42,8 +42,18 @@ pub spec fn is_review_of(desk: Desk, review: Review) -> Bool {
     }
 }
 
-// A dialog that confirms a decision is about the selected request.
-pub type Dialog = closed | confirm(Decision) | trouble(title: Text, lines: List<Text>)
+// The decisions that the manager is asked to confirm. A hold is made at once.
+pub type Proposal = grant(Terms) | decline
+
+pub fn Proposal.decision(self) -> Decision {
+  match self {
+    :grant(terms) => :granted(terms)
+    :decline => :declined
+  }
+}
+
+// A dialog that confirms a proposal is about the selected request.
+pub type Dialog = closed | confirm(Proposal) | trouble(title: Text, lines: List<Text>)
 
 // The state is copied for every key, so its large parts are Frozen.
 pub type App {
@@ -64,7 +74,7 @@ pub type App {
 }
   // The review is never left over from before a decision or a load.
   claim if @review is some(review) { is_review_of(@loaded.desk, review) }
-  claim if @dialog is :confirm(decision) { can_make(@loaded.desk, @review, decision) }
+  claim if @dialog is :confirm(proposal) { can_make(@loaded.desk, @review, proposal.decision()) }
   claim if @draft is some(draft) { can_trim(@loaded.desk, @review, draft) }
 
 // Whether the desk would accept this decision on the selected request.
@@ -138,12 +148,12 @@ pub fn App.accept_losses(edit self) {
   }
 }
 
-pub fn App.ask_to_confirm(edit self, decision: Decision) {
-  proved require can_make(@loaded.desk, @review, decision)
+pub fn App.ask_to_confirm(edit self, proposal: Proposal) {
+  proved require can_make(@loaded.desk, @review, proposal.decision())
 
-  claim identical(self, App { ..old self, dialog: :confirm(decision) })
+  claim identical(self, App { ..old self, dialog: :confirm(proposal) })
 
-  @dialog = :confirm(decision)
+  @dialog = :confirm(proposal)
 }
 
 pub fn App.close_dialog(edit self) { @dialog = :closed }

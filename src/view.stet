@@ -96,7 +96,7 @@ fn decision_keys(edit app: App, review: Review, today: Date) {
     and review.request.granted() is none
 
   if review.blockers.is_empty() and ui.is_pressed(:char('g'), help: "grant") {
-    app.ask_to_confirm(:granted(review.request.asked))
+    app.ask_to_confirm(:grant(review.request.asked))
   }
 
   // The help has one entry for all of the digits, which reads "1 to 4 take offer".
@@ -105,7 +105,7 @@ fn decision_keys(edit app: App, review: Review, today: Date) {
   for index, offer in review.offers.first_items(9) {
     digit = Char(u8('1' + index))
     if ui.is_pressed(:char(digit), help: if index == 0 { offers_help } else { "" }) {
-      app.ask_to_confirm(:granted(offer))
+      app.ask_to_confirm(:grant(offer))
     }
   }
 
@@ -115,7 +115,7 @@ fn decision_keys(edit app: App, review: Review, today: Date) {
 
   // A hold moves on from this review, so it's made after the other keys have been read.
   is_held = ui.is_pressed(:char('h'), help: "hold")
-  if ui.is_pressed(:char('d'), help: "decline") { app.ask_to_confirm(:declined) }
+  if ui.is_pressed(:char('d'), help: "decline") { app.ask_to_confirm(:decline) }
   if is_held { app.decide(:held, today) }
 }
 
