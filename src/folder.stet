@@ -9,6 +9,7 @@ import io
 import ./accepted { Accepted }
 import ./books { Books }
 import ./desk { Desk, Refusal, Request, Ruling, can_decide }
+import ./ids
 import ./losses { Loss }
 import ./overpromises { Overpromise }
 import ./register { Blocked }
@@ -271,6 +272,11 @@ pub fn record(folder: Path, seen: Loaded, at: Size, ruling: Ruling) -> Loaded
   desk.decide(at, ruling)
   wordings.word_row(desk.register.catalog, desk.requests[at])
   register = register_writer.to_text(desk, wordings)
+  prove if seen.wordings.typed.get(ids.key(request.id)) is some(cell) {
+    wordings.rows.get(ids.key(request.id)) is some(row) and row.asked == cell
+  }
+
+  prove is_worded_as_typed(catalog, seen.books.requests, register, request.id)
 
   pending = desk.requests[at].grant().map(grant => TermsRow(desk.register.catalog, grant))
   books = save_accepted(folder, seen.books, Accepted { ..seen.baseline, pending })

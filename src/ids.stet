@@ -1,7 +1,7 @@
 // The ids of requests and contracts, which are the same in any case.
 import unicode
 
-// The claims use this, and not the functions below, so that a slip in those can't change them.
+// This doesn't use `key`, so a slip there breaks the claim on `are_same`.
 pub spec fn is_same_id(a: Str, b: Str) -> Bool { unicode.name_key(a) == unicode.name_key(b) }
 
 // Returns what all the spellings of an id have in common, for a Map or a Set of ids.

@@ -1,7 +1,7 @@
 // Finds what contracts or grants have lost between two versions of the files. Positions in a tree
 // differ from one version to the next, so tunes, places and industries are matched by name.
 import ./areas { covers }
-import ./ids { is_same_id }
+import ./ids
 import ./period { Day, Period, end_of_time }
 import ./register { Grant }
 import ./terms { Catalog, Terms }
@@ -105,7 +105,7 @@ pub fn Comparison.losses(self, promised: [Grant], held: [Grant]) -> List<Loss> {
   // No loss is missed.
   claim every grant in promised {
     if result.is_empty() {
-      @is_kept(grant.terms, held.filter(other => is_same_id(other.id, grant.id)))
+      @is_kept(grant.terms, held.filter(other => ids.key(other.id) == ids.key(grant.id)))
     }
   }
 

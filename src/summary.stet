@@ -94,19 +94,7 @@ fn lines_of(
   claim promises_only(catalog, result, request.granted())
   claim if request.granted() is some(terms) { result.has(granted_line(catalog, terms)) }
 
-  asked = request.asked
-
-  // The spaces after the labels line their values up.
-  var lines: List<Text> = [
-    "{words.greeting} {asked.client.name}",
-    "{words.request} {request.id}, {ruling.on}",
-    "",
-    "{words.tune}       {catalog.tunes.name(asked.tune)}",
-    "{words.industry}   {catalog.industries.name(asked.industry)}",
-    "{words.asked}  {extent(catalog, asked)}",
-  ]
-
-  lines += outcome(catalog, asked, ruling.decision)
+  var lines = heading(catalog, request, ruling) + outcome(catalog, request.asked, ruling.decision)
   if not available.is_empty() {
     lines += ["", "These parts are available, but not reserved:"]
   }
@@ -121,24 +109,45 @@ fn lines_of(
   lines
 }
 
+fn heading(catalog: Catalog, request: Request, ruling: Ruling) -> List<Text> {
+  claim promises_only(catalog, result, none)
+
+  asked = request.asked
+
+  // The spaces after the labels line their values up.
+  [
+    words.greeting + " {asked.client.name}",
+    words.request + " {request.id}, {ruling.on}",
+    "",
+    words.tune + "       {catalog.tunes.name(asked.tune)}",
+    words.industry + "   {catalog.industries.name(asked.industry)}",
+    words.asked + "  {extent(catalog, asked)}",
+  ]
+}
+
 fn later_line(days: Period) -> Text {
   dates = "from {day_text(days.first)} to {day_text(days.last)}"
   "You could ask for all of it {dates}. Those dates are not reserved."
 }
 
 fn outcome(catalog: Catalog, asked: Terms, decision: Decision) -> List<Text> {
+  claim promises_only(catalog, result, if decision is :granted(terms) { terms } else { none })
+  claim if decision is :granted(terms) { result.has(granted_line(catalog, terms)) }
+
   match decision {
     :granted(terms) => [granted_line(catalog, terms), ""] + grant_notes(catalog, asked, terms)
-    :held => ["", "{words.held}. Nothing is granted or reserved."]
-    :declined => ["", "{words.declined}. Nothing is granted."]
+    :held => ["", words.held + ". Nothing is granted or reserved."]
+    :declined => ["", words.declined + ". Nothing is granted."]
   }
 }
 
 fn granted_line(catalog: Catalog, terms: Terms) -> Text {
-  "{words.granted}    {extent(catalog, terms)}"
+  words.granted + "    {extent(catalog, terms)}"
 }
 
 fn grant_notes(catalog: Catalog, asked: Terms, terms: Terms) -> List<Text> {
+  claim promises_only(catalog, result, terms)
+
   var notes = List<Text>()
   if terms != asked {
     notes.push("This is less than was asked for: {offers.concession_labels(terms, asked)}.")
@@ -163,7 +172,7 @@ fn grant_notes(catalog: Catalog, asked: Terms, terms: Terms) -> List<Text> {
 
 fn sole_use_line(catalog: Catalog, terms: Terms) -> Text {
   original = catalog.tunes.name(catalog.tunes.root(terms.tune))
-  "{words.before_original} {original} {words.after_original} there and then."
+  words.before_original + " {original} {words.after_original} there and then."
 }
 
 fn extent(catalog: Catalog, terms: Terms) -> Text {
