@@ -94,7 +94,8 @@ pub fn load(folder: Path, earlier: Frozen<Loaded>? = none) -> Loaded fails Probl
       if not losses.is_empty() { return Loaded { books, desk, wordings, baseline, losses } }
     }
 
-    // There's no loss for y to accept, so the manager has to remove any such summary that's left.
+    // With no loss for y to accept, the manager has to remove a summary of an old family herself.
+    // One that has just been removed doesn't count.
     if not stale.is_empty() { summaries = read_summaries(folder) }
     stop_for(overpromises.of_family(desk, summaries))
     catch_up(folder, books, desk, wordings)
@@ -272,6 +273,8 @@ pub fn record(folder: Path, seen: Loaded, at: Size, ruling: Ruling) -> Loaded
   desk.decide(at, ruling)
   wordings.word_row(desk.register.catalog, desk.requests[at])
   register = register_writer.to_text(desk, wordings)
+
+  // The row was worded from what's typed, and the text has each row as it was worded.
   prove if seen.wordings.typed.get(ids.key(request.id)) is some(cell) {
     wordings.rows.get(ids.key(request.id)) is some(row) and row.asked == cell
   }
