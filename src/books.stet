@@ -3,8 +3,8 @@ import ./catalog_sheets
 import ./desk { Desk }
 import ./register_replay { agrees_with }
 import ./register_sheet { Saved }
-import ./terms { Catalog }
 import ./terms_sheets
+import ./wordings { Wordings, are_wordings_in }
 
 pub data Books {
   tunes: Text,
@@ -18,24 +18,28 @@ pub data Books {
   accepted: Text? = none,
 }
 
-pub fn Books.to_desk(self) -> Desk {
-  claim if succeeds { agrees_with(result, @register) }
+// `saved` has every row of the register, even one whose decision no longer stands.
+pub data Contents { desk: Desk, saved: Saved, wordings: Wordings }
+
+pub fn Books.parse(self) -> Contents {
+  claim if succeeds { agrees_with(result.desk, @register) }
+  claim if succeeds {
+    are_wordings_in(result.wordings, result.desk.register.catalog, @requests, @register)
+  }
 
   // Every contract that was read is enforced too.
   claim if succeeds {
     any terms_sheets.parse_contracts(_, text) returned read {
-      text == @contracts and read.grants.is_prefix_of(result.register.grants)
+      text == @contracts and read.grants.is_prefix_of(result.desk.register.grants)
     }
   }
 
   catalog = catalog_sheets.parse(@tunes, @regions, @industries)
   contracts = terms_sheets.parse_contracts(catalog, @contracts)
-  var desk = terms_sheets.parse_requests(contracts, @requests)
-  if @register is some(saved) { register_replay.replay(edit desk, saved) }
-  desk
+  requests = terms_sheets.parse_requests(contracts, @requests)
+  var desk = take requests.desk
+  saved = if @register is some(text) { register_replay.replay(edit desk, text) } else { Saved {} }
+  Contents { desk, wordings: Wordings(requests.typed_regions, saved), saved }
 }
 
-// Returns the rows of the register as they're written, before any is checked against its request.
-pub fn Books.saved_rows(self, catalog: Catalog) -> Saved {
-  register_sheet.parse(catalog, @register else return Saved {})
-}
+pub fn Books.to_desk(self) -> Desk { @parse().desk }

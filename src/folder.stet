@@ -7,9 +7,8 @@
 // grant is noted there before it's saved, so that a crash can't leave it unwatched.
 import io
 import ./accepted { Accepted }
-import ./books { Books }
+import ./books { Books, Contents }
 import ./desk { Desk, Refusal, Request, Ruling, can_decide }
-import ./ids
 import ./losses { Loss }
 import ./overpromises { Overpromise }
 import ./register { Blocked }
@@ -80,9 +79,7 @@ pub fn load(folder: Path, earlier: Frozen<Loaded>? = none) -> Loaded fails Probl
   {
     _lock = io.lock("{folder}/", lock_wait)
     books = read_books(folder)
-    desk = books.to_desk()
-    saved = books.saved_rows(desk.register.catalog)
-    wordings = Wordings(books.requests, saved)
+    Contents { desk, saved, wordings } = books.parse()
 
     var summaries = read_summaries(folder)
     stop_for(overpromises.of_terms(desk, summaries))
@@ -245,7 +242,9 @@ pub fn record(folder: Path, seen: Loaded, at: Size, ruling: Ruling) -> Loaded
 
   // The regions that were asked for are saved as they're typed, so no move can set the two apart.
   claim before save_register(_, text) {
-    is_worded_as_typed(catalog, seen.books.requests, text, request.id)
+    if seen.wordings.typed.get(at) is some(cell) {
+      is_worded_as_typed(catalog, cell, text, request.id)
+    }
   }
 
   // The old summary goes first, so that a crash can't leave it beside the new decision.
@@ -271,15 +270,8 @@ pub fn record(folder: Path, seen: Loaded, at: Size, ruling: Ruling) -> Loaded
 
   var desk = seen.desk, wordings = seen.wordings
   desk.decide(at, ruling)
-  wordings.word_row(desk.register.catalog, desk.requests[at])
+  wordings.word_row(desk, at)
   register = register_writer.to_text(desk, wordings)
-
-  // The row was worded from what's typed, and the text has each row as it was worded.
-  prove if seen.wordings.typed.get(ids.key(request.id)) is some(cell) {
-    wordings.rows.get(ids.key(request.id)) is some(row) and row.asked == cell
-  }
-
-  prove is_worded_as_typed(catalog, seen.books.requests, register, request.id)
 
   pending = desk.requests[at].grant().map(grant => TermsRow(desk.register.catalog, grant))
   books = save_accepted(folder, seen.books, Accepted { ..seen.baseline, pending })

@@ -7,7 +7,12 @@ import ./sheet { Mistake, Problems }
 import ./terms_sheets
 
 // Makes each saved decision again, so that an edited file gets the same checks as the manager does.
-pub fn replay(edit desk: Desk, text: Str) {
+// Returns the rows that it read.
+pub fn replay(edit desk: Desk, text: Str) -> Saved {
+  claim if succeeds {
+    parse(old desk.register.catalog, text) returns rows and identical(rows, result)
+  }
+
   // No saved grant is skipped or changed, and no other is made up.
   claim if succeeds {
     parse(old desk.register.catalog, text) returns rows
@@ -47,6 +52,7 @@ pub fn replay(edit desk: Desk, text: Str) {
   }
 
   if not problems.is_empty() { fail Problems { lines: problems } }
+  Saved { entries, outdated }
 }
 
 fn restore(edit desk: Desk, at: Size, saved: Request) {

@@ -1,5 +1,5 @@
 import ./desk { Decision }
-import ./fixtures { Deal, decided_today, register_of, small_catalog, terms_header }
+import ./fixtures { Deal, decided_today, register_of, small_catalog }
 import ./period { Period }
 import ./register { Register }
 import ./register_replay { replay }
@@ -12,8 +12,8 @@ type Choice = grant | trim(Deal) | hold | decline
 
 // Words each row as its own decision would, for requests that aren't in requests.csv.
 pub fn register_text(desk: Desk) -> Text {
-  var wordings = Wordings(terms_header, Saved {}) catch _ { panic("it has no rows") }
-  for request in desk.requests { wordings.word_row(desk.register.catalog, request) }
+  var wordings = Wordings([], Saved {})
+  for at in 0..desk.requests.size { wordings.word_row(desk, at) }
   to_text(desk, wordings)
 }
 
@@ -47,7 +47,7 @@ test "any decisions read back the same, even without the requests" (steps: List<
   }
 
   var reread = Desk.new(register_of([]))
-  replay(edit reread, register_text(desk))
+  _ = replay(edit reread, register_text(desk))
   expect reread.requests == desk.requests.filter(request => request.ruling is not none)
   expect reread.register.grants == desk.register.grants
 }
@@ -57,7 +57,7 @@ test "a name that a spreadsheet would run or change reads back the same" {
   var desk = Desk.new(register_of([])), reread = Desk.new(register_of([]))
   at = desk.receive(name, Terms { ..Deal {}.terms(), client: Client(name) })
   desk.decide(at, decided_today(:held))
-  replay(edit reread, register_text(desk))
+  _ = replay(edit reread, register_text(desk))
   expect reread.requests == desk.requests
   expect not register_text(desk).contains(`"=`) and not register_text(desk).contains(",=")
 }
@@ -82,9 +82,8 @@ test "a cell of regions that's kept reads back the same, whatever is typed aroun
   header = csv.column_names<RegisterRow>().join(",")
   typed = "{header}\nR0,held,2027-01-07,ann,polka,cars,,,,,\"{cell}\",2027-01-01,2027-01-01,no"
   var desk = Desk.new(Register.new(catalog))
-  replay(edit desk, typed) catch _ { return }
-  read = Wordings(terms_header, parse(catalog, typed))
-  expect Wordings(terms_header, parse(catalog, to_text(desk, read))).rows == read.rows
+  read = Wordings([], replay(edit desk, typed) catch _ { return })
+  expect Wordings([], parse(catalog, to_text(desk, read))).rows == read.rows
 }
 
 test "the first and the last possible days read back the same" {

@@ -60,13 +60,17 @@ pub fn overlap(id: Str, blocked: Blocked) -> Mistake {
   Mistake { message: "{id} overlaps {others}, and sole use was promised" }
 }
 
-pub fn parse_requests(contracts: Register, text: Str) -> Desk {
+// `typed_regions` has each request's regions as they're typed, in the order of the desk's requests.
+pub data Requests { desk: Desk, typed_regions: List<Text> }
+
+pub fn parse_requests(contracts: Register, text: Str) -> Requests {
   claim if succeeds {
-    identical(result.register, contracts)
-      and every request in result.requests { request.ruling is none }
+    identical(result.desk.register, contracts)
+      and every request in result.desk.requests { request.ruling is none }
+      and result.typed_regions.size == result.desk.requests.size
   }
 
-  var desk = Desk.new(contracts), lines_by_id = Map<Text, Int>()
+  var desk = Desk.new(contracts), typed_regions = List<Text>(), lines_by_id = Map<Text, Int>()
   sheet.each_row<TermsRow>("requests.csv", text, (row, line) => {
     id = row.request_id()
     key = ids.key(id)
@@ -76,19 +80,10 @@ pub fn parse_requests(contracts: Register, text: Str) -> Desk {
 
     lines_by_id[key] = line
     _ = desk.receive(id, row.terms(contracts.catalog))
+    typed_regions.push(unicode.trim(row.regions))
   })
 
-  desk
-}
-
-// Returns each request's regions as they're typed in this text of requests.csv, by its id's key.
-pub fn typed_regions(text: Str) -> Map<Text, Text> {
-  var typed = Map<Text, Text>()
-  sheet.each_row<TermsRow>("requests.csv", text, (row, _) => {
-    typed[ids.key(row.id)] = unicode.trim(row.regions)
-  })
-
-  typed
+  Requests { desk, typed_regions }
 }
 
 pub fn TermsRow.request_id(self) -> Text {

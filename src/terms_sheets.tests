@@ -1,7 +1,7 @@
 import ./fixtures { Deal, breaks_a_promise, register_of, small_catalog, terms_header }
 import ./sheet { Problems }
 
-fn requests(rows: Str) -> Desk { parse_requests(register_of([]), terms_header + rows) }
+fn requests(rows: Str) -> Desk { parse_requests(register_of([]), terms_header + rows).desk }
 
 test "a row is read in any case, and its regions are tidied" {
   desk = requests("R1,ann,SUNRISE,Banking,Paris; europe;Spain,1970-01-01,1970-01-10,Yes")

@@ -2,35 +2,44 @@
 //
 // The same places may take fewer names while a region is misplaced, but those names would mean
 // other places once it's moved back. So a row is only worded when its own decision is made.
-import ./desk { Request }
+import ./desk { Desk }
 import ./ids { is_same_id }
+import ./register { Register }
 import ./register_sheet { Saved, Wording, parse }
 import ./terms { Catalog }
-import ./terms_sheets { typed_regions }
+import ./terms_sheets { parse_requests }
 
-// Both maps go by the keys of the requests' ids.
 pub type Wordings {
-  // The regions that each request asks for, as they're typed in requests.csv.
-  pub readonly typed: Map<Text, Text>,
+  // The regions that each request in requests.csv asks for, as they're typed there. Those requests
+  // are the first on the desk, in the same order.
+  pub readonly typed: List<Text>,
+  // By the keys of the requests' ids.
   pub readonly rows: Map<Text, Wording>,
 }
 
-// `requests` is the text of requests.csv.
-pub fn Wordings.new(requests: Str, saved: Saved) -> Wordings {
-  Wordings {
-    typed: typed_regions(requests),
-    rows: Map.of(saved.entries, entry => (ids.key(entry.request.id), entry.wording)),
+pub fn Wordings.new(take typed: List<Text>, saved: Saved) -> Wordings {
+  proved require every a in saved.entries {
+    every b in saved.entries {
+      if is_same_id(a.request.id, b.request.id) { a.wording == b.wording }
+    }
   }
+
+  claim result.typed == old typed
+  claim every entry in saved.entries { result.rows.get(ids.key(entry.request.id)) == entry.wording }
+
+  rows = Map.of(saved.entries, entry => (ids.key(entry.request.id), entry.wording))
+  Wordings { typed, rows }
 }
 
 // Words the row of a request that has just been decided. What's granted has the fewest names. What
 // was asked for is as it's typed, if the request is still in requests.csv, so that the two go on
 // meaning the same places wherever a region is moved.
-pub fn Wordings.word_row(edit self, catalog: Catalog, request: Request) {
-  key = ids.key(request.id)
+pub fn Wordings.word_row(edit self, desk: Desk, at: Size) {
+  catalog = desk.register.catalog
+  request = desk.requests[at]
   granted = request.granted().map(terms => catalog.region_names(terms.regions)) else ""
-  asked = copy @typed.get(key) else catalog.region_names(request.asked.regions)
-  @rows[key] = Wording { granted, asked }
+  asked = copy @typed.get(at) else catalog.region_names(request.asked.regions)
+  @rows[ids.key(request.id)] = Wording { granted, asked }
 }
 
 pub fn Wordings.of_row(self, id: Str) -> Wording {
@@ -44,9 +53,9 @@ pub spec fn are_wordings_in(
   requests: Str,
   register: Text?,
 ) -> Bool {
-  typed_regions(requests) returns typed
-    and wordings.typed == typed
-    and if register is some(text) { is_worded_by(wordings, catalog, text) }
+  (any contracts: Register {
+    parse_requests(contracts, requests) returns read and read.typed_regions == wordings.typed
+  }) and if register is some(text) { is_worded_by(wordings, catalog, text) }
 }
 
 pub spec fn is_worded_by(wordings: Wordings, catalog: Catalog, text: Str) -> Bool {
@@ -54,15 +63,11 @@ pub spec fn is_worded_by(wordings: Wordings, catalog: Catalog, text: Str) -> Boo
     and every row in rows.entries { wordings.rows.get(ids.key(row.request.id)) == row.wording }
 }
 
-// Whether this request's row has the regions that it asks for just as requests.csv does.
-pub spec fn is_worded_as_typed(catalog: Catalog, requests: Str, text: Str, id: Str) -> Bool {
-  typed_regions(requests) returns typed
-    and parse(catalog, text) returns rows
-    and every row in rows.entries {
-      if is_same_id(row.request.id, id) and typed.get(ids.key(id)) is some(cell) {
-        row.wording.asked == cell
-      }
-    }
+// Whether this request's row has the regions that it asks for just as they were typed.
+pub spec fn is_worded_as_typed(catalog: Catalog, typed: Str, text: Str, id: Str) -> Bool {
+  parse(catalog, text) returns rows and every row in rows.entries {
+    if is_same_id(row.request.id, id) { row.wording.asked == typed }
+  }
 }
 
 // Whether each row that's in both texts, other than this request's, words its regions as it did.
