@@ -1,35 +1,62 @@
 # Is This Tune Free
 
-A full-screen clearance queue for a jingle house. It shows each waiting request with the promises of
-sole use that it would break, and the parts that are still available. You grant, trim, hold or
-decline it, and the program updates the register and writes an offer summary for the client.
+A jingle house licenses the same melodies to many clients, and sometimes promises one of them sole use.
+This full-screen program helps its manager keep those promises. It shows her each waiting request, the
+promises that it would break and the parts that are still available. She grants, trims, holds or declines
+it, and the program updates the register and writes an offer summary for the client.
+
+## Try it
+Build the program, and open a copy of the sample:
 
     stet build
     cp -r sample tmp/house
     tmp/main tmp/house
 
+The first request, R-101, asks for sole use of Morning Bell Bossa for banking in Europe. It's blocked,
+because two other banks have tunes of the same family there:
+
+    Blocked by 2 licences
+    × Harbor Bank was promised sole use of Morning Bell Brass (C-11)
+      The overlap is France, 2027-03-01 to 2027-06-30
+    × Lindenkasse was promised sole use of Morning Bell (C-12)
+      The overlap is Germany, 2027-11-01 to 2028-02-29
+    Still available
+    1 Europe (except France; Germany), 2027-03-01 to 2028-02-29  fewer regions
+
+Press 1 to take the first offer, y to grant it, and q to quit. Then read the client's summary:
+
+    cat tmp/house/offers/R-101.txt
+
+Under its greeting and date, it says:
+
+    Tune       Morning Bell Bossa
+    Industry   Banking
+    Asked for  Europe, 2027-03-01 to 2028-02-29, exclusive
+    Granted    Europe (except France; Germany), 2027-03-01 to 2028-02-29, exclusive
+
+    This is less than was asked for: fewer regions.
+    The first and last days are included.
+    The excepted places are not granted.
+    No other client may use a tune of the Morning Bell family in this industry, there and then.
+
+## The keys
+Each decision is saved as it's made. A grant, a trim or a refusal asks first, and you answer y or n.
+
 | Key | What it does |
 |-|-|
 | ↑ ↓ | Chooses a row. After Tab, they scroll the details |
 | ← → | Switches between the queue, the decided requests and the register |
-| g | Grants a free request. Like a trim or a refusal, it asks first: y or n |
-| 1, 2, … | Grants that offer. While it asks, a further digit extends the number, and ← and → step through all the offers |
-| t | Trims by hand. Space ticks or unticks a region, Tab moves to the dates, and Enter grants |
-| h, d | Holds it in the queue, or declines it. Either can be decided again |
-| r, q | Reads the files again, or quits. Each decision is saved as it's made |
+| g | Grants a free request |
+| 1, 2, … | Grants that offer. While it asks, ← and → step through all the offers |
+| t | Trims by hand. Space ticks a region, Tab moves to the dates, and Enter grants |
+| h, d | Holds the request in the queue, or declines it. Either can be decided again |
+| r, q | Reads the files again, or quits |
 
-Under its offers, a blocked request says when all of it could run:
+Under its offers, a blocked request may say "In full later", with the first dates on which all of it is
+free. If the client wants those, change the request's dates.
 
-    In full later: 2030-01-01 to 2030-11-30
-
-Those are the first later dates, of just as many days, on which no licence would block it. No key grants
-them and nothing reserves them, so change the request's dates if the client wants them. A new summary of
-a hold or a refusal ends with them too. There's no such line if the request has no end, if a licence with
-no end is in the way, or if the dates would run past 9999-12-30.
-
-## The folder
-You keep five CSV files in UTF-8, as in sample/. The program never changes them. It ignores other
-columns, but no two may have the same heading.
+## The files
+You keep five CSV files in UTF-8, as in sample/, and the program never changes them.
 
 | File | Columns |
 |-|-|
@@ -38,166 +65,88 @@ columns, but no two may have the same heading.
 | industries.csv | `industry` |
 | contracts.csv, requests.csv | `id`, `client`, `tune`, `industry`, `regions`, `start`, `end`, `exclusive` |
 
-Separate regions with `;`. Write dates as `2027-03-01`, and an open end as `forever`. `exclusive` is
-`yes` or `no`. A mistake, such as a name that isn't listed, is reported with its file and line.
+Write dates as `2027-03-01`, an open end as `forever`, and `exclusive` as `yes` or `no`. Separate regions
+with `;`. Any of them may have exceptions, as in `North America (except Canada; Texas); Spain`.
 
-Any region may be followed by exceptions, as in `North America (except Canada; Texas); Spain`. That
-part covers its region, unlisted places included, less each exception and all that's inside it. A
-licence covers whatever any of its parts covers, so `Europe (except France); Paris` has Paris, and no
-more of France. However you type them, the program shows and grants the same places in the same way:
-with the fewest names, in the order of regions.csv.
+The program keeps the rest. `register.csv` has a row for each decision, and its grants count just as
+contracts do. `offers/` has the summaries, and you can type above and below one to make it a letter.
+`accepted.json` remembers what has been promised.
 
-The program keeps `register.csv`, which has a row for each decision, and `offers/ID.txt`. Grants in
-the register count just as contracts do, so there's no need to copy them across. If you change a
-held or declined request, it's waiting again, and its old summary is removed. A row's regions are
-written when its own decision is made, and other decisions leave them as they're worded.
+### If the load stops
+The message names the file, and the line of a mistake in a row. Correct it, and start again or press r.
+If it says that a summary promises what the register doesn't, a grant may have been lost, so restore its
+row of register.csv. If the register is right, remove the summary, and a decided request gets a new one.
 
-## Correcting the lists
-The register keeps the regions that were asked for as you typed them. So if you move a region, a hold or
-a refusal stands, and a grant is asked about for what it loses. There are two limits:
-- A move can't be told from a change if the register and requests.csv word the request differently, as
-  `Europe` and `Europe; Ireland`. That's so of a row that an earlier version saved with the fewest names,
-  and of a request that you've retyped since its decision. If the move sets the two apart, a hold or a
-  refusal is waiting again, and a grant stops the load until you copy the request's regions into its
-  `asked_regions`.
-- The load stops if a move leaves a grant with a place that its request doesn't ask for, as when `Europe`
-  was trimmed to Ireland and Ireland leaves Europe. It also stops if an exception leaves its region.
+### If it asks about losses
+If your edits leave a contract or a grant with less than it had, the program lists each loss, and nothing
+can be decided until you answer. If it was a slip, correct the files and press r. Press y to accept the
+listed losses for good, or n to quit and be asked again. If a granted tune has left the family that its
+summary names, y writes that summary again, without what you typed in it.
 
-If you correct the name of a tune, a region or an industry in its list and in requests.csv, a held or
-declined request that uses it has changed, so it's waiting again. If a grant uses it, or a request that's
-gone from requests.csv, the load stops, names the request and says what to do.
-
-## Typing in a summary
-Lines above and below a summary are yours, whatever words they begin with. You can wrap the summary at
-spaces and hyphens, and change the case of its names. No start, reload or y touches the file while its
-decision stands, unless it promises too much or is addressed to another client. A new decision on that
-request replaces it.
-
-A summary promises too much if the granted tune has left the family that it names. If there are losses to
-accept, y writes it again. Otherwise the load stops until you remove it, and then it's written again.
-
-A summary is recognized as a whole: "Offer summary for", "Request" with its date, "Tune", "Industry",
-"Asked for" with its terms, and then "Granted" or the words that say it's on hold or declined. These are
-the limits:
-- If you've reworded those so that the file has no whole summary, it's never removed for its greeting.
-  Its first lines that begin with those words are taken for the summary's, even if they're yours. If they
-  grant what the register doesn't, or can't be read, the load stops. With no "Request" or no "Granted"
-  line, the file isn't checked.
-- If you've reworded or deleted the sentence about sole use, the summary promises too much just if
-  anything after "Granted" says "the X family" of a listed tune X in another family.
-- Another name in a whole summary's own greeting makes it another client's. A hold's or a refusal's is
-  then written again, and a grant's stops the load.
-- If a file has two whole summaries of its request, what each of them grants is checked.
-
-## When a promise shrinks
-At each start and reload, the files are compared with those that last loaded and were accepted, which
-the program keeps in `accepted.json`. A folder without that file opens, and is watched from then on.
-
-A contract or grant, exclusive or not, has shrunk if it covers fewer tunes, places or days than it did,
-has lost its sole use, has another client or industry, or is gone. So a new exception is a loss, and so
-is a place that's moved into one. Each loss is listed with its id and client, and nothing can be
-decided until you answer.
-
-| Key | What it does |
-|-|-|
-| ↑ ↓, Page Up, Page Down, Home, End | Scrolls the list |
-| y | Accepts just the losses in the list, for good. A summary that would then promise too much is written again, and any copy of it in offers/ is removed |
-| r | Reads the files again, after you've corrected them |
-| n, q | Quits and accepts nothing, so the next start asks again |
-
-Adding or sorting rows, changing a name's case, dropping an exception and widening a licence ask
-nothing. **A rename can't be told from a loss, so it asks too.**
-
-## What's proved
-These hold for the contracts, requests and trees as they were read from the files. Places that aren't
-listed count too: France has Brittany, Paris and the rest of France.
-
-**The check**
-- An exclusive contract or grant never overlaps another client's for the same tune family, industry,
-  place and day, where a region includes every region inside it, other than its exceptions.
-- The check finds exactly the contracts and grants that a request would clash with. It also finds a
-  grant's rivals, which are exactly the waiting and held requests that it would block. An excepted
-  place blocks nobody.
-- Rewriting a list of regions with fewer names doesn't change which places it covers, as long as
-  regions.csv stays as it is. `Europe; Ireland` is granted as `Europe`, so it loses Ireland if you move
-  that out of Europe.
-
-**Offers**
-- Every offer passes the same check as a new request, and gives no more than was asked for.
-- Nothing that's free is left out. If a blocked request could be granted just one place or one whole
-  region for a run of days, then some offer includes all of that, with sole use if that could be given.
-- Each offer has every place that was asked for and is free on all of the offer's days.
-- The search for offers can't crash.
-
-**Later dates**
-- They start later than the request, have just as many days, and end by 9999-12-30. Every licence that
-  blocks the request ends before they start, and the request would pass the check with those dates.
-- If a blocked request has any such dates, the earliest are found. A request that's free or has no end
-  gets none.
-
+## Limits
 **Decisions**
-- A request that has been granted can't be decided again. Any other can be held or declined, and can be
-  granted exactly when the grant clashes with nothing and gives no more than was asked for.
-- A grant adds only itself to the register, and a hold or a refusal adds nothing. No decision changes
-  an earlier grant, another request, or the tunes, regions and industries.
-- The screen never submits a grant, an offer or a trim that would be refused. The blockers, offers,
-  later dates and rivals that it keeps for a request are never left over from before a decision or a load.
+- **h asks no question.** It turns a refusal into a hold, and replaces the summary and all that you typed in it.
+- **A slip in requests.csv can erase a hold or a refusal.** The next load removes its summary, and the next
+  decision drops its row, so correcting the slip then brings neither back.
+- A hold reserves nothing, and nor do the later dates.
+- No key takes a grant back. Delete its row and its summary, and accept the loss.
+- Correcting a held request's id leaves it in the queue twice, and the old id can still be decided.
+- A held request that you change and then delete comes back with its old terms, if nothing was decided in between.
 
-**Promises that shrink**
-- If no loss is found, each contract and grant still gives its client every tune, place and day that it
-  did, in the same industry, and with sole use if it had that. What it gave before comes from
-  accepted.json. Reading that back, choosing what to compare, and allowing for newly listed places are
-  only tested.
-- A load only updates accepted.json if it finds no loss, or has nothing to compare with. y accepts the
-  files as they were when the losses were shown, and only if accepted.json hasn't changed since.
-- No decision is saved from a load that found a loss.
-
-**The files**
-- Just before a decision is saved, the CSV files and accepted.json are read again, and it's only saved
-  if none has changed. The request's old summary is removed first, and the new one is written last.
-- Loading enforces every grant that's read from register.csv, and grants no other request. Restoring
-  holds and refusals is only tested.
-- The only files that are written or removed are the register, accepted.json and those in offers/. A
-  summary is saved under its own request's name. Making a safe file name from an id such as `../x` is
-  only tested.
-- Nothing is proved about which summaries a load or y removes, so keep your own notes outside offers/.
+**Editing the lists**
+- A tune has one parent, a region is directly inside at most one other, and industries don't nest. A
+  request's id can have at most 64 bytes.
+- A rename can't be told from a loss, so it asks too. It stops the load if a grant or a withdrawn request has
+  the old name, and a hold or a refusal that has it is waiting again.
+- A grant is always checked against what was asked for, even after a move. So the load stops if `Europe` was
+  trimmed to Ireland and Ireland leaves Europe, until you move it back or correct the row.
+- Moving an exception out of its region stops the load, even if an offer made that exception.
+- A move can look like a change to a request whose regions were retyped after its decision, or saved by an earlier
+  version. A hold or a refusal is then waiting again, and a grant stops the load until you copy the request's
+  regions into its `asked_regions`.
+- If two regions' names differ only by a last ")", granting an offer that excepts one can panic, and saves nothing.
 
 **Summaries**
-- A "Granted" line is only written for a grant that the register holds for that request, and a promise
-  of sole use only for an exclusive one.
-- When a hold's or a refusal's summary is written, the parts that it lists as available could be
-  granted, and it has the later dates, if there are any. A grant's summary has no later dates.
-- A summary is the same whoever the other clients are and whatever their licences are called, so it
-  can't name them. Its offers and later dates do show where and when a tune isn't free.
-- No load opens the queue, and no decision is saved, unless the summaries have been searched for a family
-  that the granted tune has left, and none was found. That search is only tested.
+- A summary isn't kept up to date, so delete it after you edit its row. One that you empty stays empty.
+- Rewording a grant's greeting, labels or terms can stop the load, and the message then blames the register.
+  A file that has lost its "Request" or "Granted" line isn't checked at all.
+- A summary that's written again while a region is misplaced can lose an exception, and so read as granting that place.
+- Keep other files out of offers/. A .txt with lines that begin "Request" and "Granted" can stop the load, and
+  so can an editor's dangling link.
 
-Putting a summary's terms and dates into words is only tested. The proofs say nothing of what's done to
-the files by hand. A summary isn't rewritten when you edit its row of register.csv or move a region.
+**Size**
+- With 20,000 contracts, 2,000 requests and 1,000 regions, it opens in about a second, and lists a loss for every
+  contract in about two. Contracts for the whole world take several times as long, and one id with 2,000 such
+  rows can take over a minute.
 
-## What's checked on every call
-Before the register is saved, its text is read back, and has to give just this decision and all the
-earlier ones that still stand, with their regions worded as they were. This decision's row has to have
-the regions that were asked for as requests.csv words them, if the request is there. It's proved that no
-save skips this. If it failed, no file would be touched. A hold or a refusal no longer stands once its
-request has changed, so the next save drops its row.
+## What's proved
+These hold for the contracts, requests and trees as they were read from the files.
+- An exclusive contract or grant never overlaps another client's for the same tune family, industry, place and
+  day. The check finds exactly the licences that block a request, and the queued requests that a grant would block.
+- Every offer passes that check, and gives no more than was asked for. If one place or one whole region of a
+  blocked request could be granted for a run of days, some offer has all of that. The search for offers can't crash.
+- The later dates are the first after the request's own that have just as many days and pass the check.
+- A request that isn't granted yet can be granted exactly when the grant clashes with nothing and gives no more
+  than was asked for. No decision changes an earlier grant or another request, and the screen never submits one
+  that would be refused.
+- If a comparison finds no loss, each licence that it compared still gives its client all that it did. No
+  decision is saved from a load that found a loss, or if the CSV files or accepted.json have changed since.
+- A load enforces every grant that it reads from register.csv, and grants no other request. Only the register,
+  accepted.json and files in offers/ are ever written or removed.
+- A new summary has a "Granted" line only for a grant that the register holds, and promises sole use only for an
+  exclusive one. It's the same whoever the other clients are, so it can't name them.
+
+One rule is checked on every save, and it's proved that no save skips the check. The new register has to read
+back as this decision and all those that still stand, with this request's regions as they were typed and no
+other row's reworded.
 
 ## What's only tested
-- Turning the files' rows into trees, contracts, requests and decisions, and matching names. That
-  includes reading exceptions, and refusing those that are wrong.
-- That the same places are written in the same way, with the fewest names and in your order, and that a
-  decision writes its own row so.
-- What the screen draws, what each key and tick does, and which row is selected.
-- The order of the offers, and that no two are alike.
-- The wording of the summaries, that a missing one is written, and that an old one is still removed
-  after its request's id has been respelled in another case.
-- That a changed request's old summary is removed, and that y writes again one that promises too much.
-- That a summary is found whatever is typed around it and however it's wrapped, and that it's kept.
-- That a decision stands when a region is moved, and what happens to one when a name is corrected.
-- That every licence that has shrunk is in the list, that no other is, and the wording of each loss.
-- That crashes, power cuts, disk faults and a second copy of the program lose no grant, leave none
-  unwatched, and leave no summary that the register doesn't back.
-- That a summary which promises more than register.csv holds stops a load or a decision.
-- Size. With 20,000 contracts, 2,000 requests and 1,000 regions, it opens in about a second, even if
-  one request is blocked by 1,000 licences in different places. Listing a loss for every contract
-  takes about two, as it does if every one gains exceptions.
+- Reading the files is only tested. That includes matching names, restoring holds and refusals, and what
+  becomes of a decision when the lists are edited.
+- Tests alone cover which licences are compared with accepted.json, newly listed places, and the list of losses.
+- The screen, the keys, the order of the offers and the wording of regions and summaries are only tested, and so
+  is making a safe file name from an id.
+- Nothing is proved about which summaries are found to promise too much or are removed, so keeping what you
+  typed is only tested.
+- Crashes, power cuts, disk faults and a second copy of the program are simulated, to test that they lose no grant
+  and leave no summary that the register doesn't back. The times above are measured.

@@ -7,9 +7,19 @@ from pathlib import Path
 sys.dont_write_bytecode = True
 from terminal import Terminal
 
-shutil.copytree(Path(__file__).parent.parent / "sample", "house")
+SAMPLE = Path(__file__).parent.parent / "sample"
 DOWN = "\x1b[B"
 
+# This is the example in README.md.
+shutil.copytree(SAMPLE, "example")
+screen = Terminal("example")
+screen.press("", "Lindenkasse was promised sole use of Morning Bell (C-12)")
+screen.press("1y", "R-101 is trimmed.")
+screen.quit()
+granted = "Granted    Europe (except France; Germany), 2027-03-01 to 2028-02-29, exclusive"
+assert granted in Path("example/offers/R-101.txt").read_text()
+
+shutil.copytree(SAMPLE, "house")
 screen = Terminal("house")
 screen.press("", "Blocked by 2 licences")
 screen.press(DOWN, "Free. It breaks no promise.")
